@@ -1,0 +1,39 @@
+# Notes
+
+## Open questions
+The brief is silent on these. Each has the answer that the app gives today.
+
+- **Is there one mentor, or several?** Mentors work as a team. Any of them may edit any crop and review anyone's report but their own.
+- **Can a mentor undo an acceptance?** No, so a locked date stays locked. The page says which date will lock before they accept.
+- **Does a task that's sent back get more time?** No. It keeps its deadline, so it's late again if that has passed.
+- **What about a task that's written after its deadline has passed for someone?** They're late with it at once, since a deadline follows only from the plot.
+
+## Rules that must always hold
+
+### Who may see and do what
+- A **visitor** sees only the forms for signing in and joining. Anyone may join, as a learner.
+- A **learner** sees the open crops and their own sowings. They start a sowing, record its dates, report on its tasks and end it. They never see another learner's sowing.
+- A **mentor** also writes crops and tasks, sees every sowing and who is behind, and accepts reports or sends them back. They may invite learners and disable them.
+- An **admin** is a mentor who also gives out roles, and sets the garden's name and time zone.
+
+### Deadlines
+- A task has no deadline, and can't be late, until its milestone is recorded.
+- Its deadline is then the milestone's date plus the task's days. It's late from the day after that.
+- Nobody is late with a task that's waiting for a mentor, that's accepted, or that belongs to a sowing that has ended.
+
+### Dates
+- Only the learner records, corrects or clears their dates. Not even an admin can.
+- A date locks once a mentor accepts a task that depends on it.
+- A crop is sown before it sprouts, and sprouts before it flowers, though two may fall on one day.
+- No date is in the future.
+
+### Reports
+- Only the learner reports on their tasks, and only once the milestone is recorded.
+- Only a mentor accepts a report or sends it back, and never their own.
+- A mentor never accepts a report, or locks a date, that has changed since they saw it.
+- An accepted task stays accepted, just as it was.
+
+### Starting again
+- A restart never carries anything over: a new sowing has no dates and no finished tasks.
+- An old sowing stays on record. It's never removed, and never changes once it has ended.
+- A learner has at most one sowing of a crop growing at a time.
