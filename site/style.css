@@ -17,3 +17,30 @@
 .sign-in-again > .row { order: -1 }
 .sign-in-again::backdrop { background: var(--background) }
 fieldset[name=code] { display: contents }
+.covers-card { color: inherit; text-decoration: none }
+.covers-card::after { content: ""; position: absolute; inset: 0 }
+.card:has(.covers-card) { position: relative }
+.card:has(.covers-card:hover) { border-color: var(--primary) }
+.prose { white-space: pre-line; overflow-wrap: anywhere; max-width: 65ch }
+.page-title { display: flex; align-items: center; gap: 1rem; min-width: 0; overflow-wrap: anywhere }
+dialog > h2 { margin-block-end: 1rem }
+
+/* A milestone and its tasks. A stem runs down from each picture to the next. */
+.stage { position: relative; display: grid; grid-template-columns: auto minmax(0, 1fr); gap: 0.5rem 1.25rem; align-items: center }
+.stage:has(+ .stage)::before {
+  content: "";
+  position: absolute;
+  inset: 5.5rem auto -1.25rem calc(2.5rem - 1px);
+  border-inline-start: 2px dotted var(--input);
+}
+.stage-head { display: flex; flex-wrap: wrap; align-items: center; justify-content: space-between; gap: 0.5rem 1rem }
+.stage-tasks { grid-column: 2; display: grid; gap: 0.75rem; margin: 0; padding: 0; list-style: none }
+.task { display: grid; gap: 0.75rem; padding: 1rem 1.25rem }
+.task-head { display: flex; align-items: start; gap: 0.25rem }
+.task-head > hgroup { flex: 1; min-width: 0; overflow-wrap: anywhere }
+
+@media (width < 40rem) {
+  .stage { --plant-size: 3.5rem; column-gap: 0.75rem }
+  .stage:has(+ .stage)::before { display: none }
+  .stage-tasks { grid-column: 1 / -1 }
+}

@@ -1,28 +1,120 @@
 import test_tabs { css }
-import server/scenarios
+import server/scenarios { TestClient }
 import ./account { joined, signed_in }
 import ./main { play }
+import ./people { invited }
+import ./tasks
 
 with scenarios
 
-test "a mentor adds crops, which learners don't see until they're open" with test_tabs {
-  play(() => {
-    tab = signed_in("admin").open_tab("/crops")
-    for name in ["Tomatoes", "beans"] {
-      tab.click("New crop")
-      tab.type("Name", name)
-      tab.click("Add crop")
-    }
+// The crop that most scenes use. Its tasks are written out of order on purpose.
+pub fn open_beans(mentor: TestClient) -> Text {
+  id = mentor.send(Server.crops.add(CropDetails { name: "Beans", about: "" }))
+  for task in [
+    Task { title: "Thin", milestone: :sprouted, days_after: 10, instructions: "Leave 10 cm." },
+    Task { title: "Pick", milestone: :flowered, days_after: 14, instructions: "" },
+    Task { title: "Water", milestone: :sown, days_after: 2, instructions: "" },
+  ] {
+    mentor.send(Server.tasks.add(id, task))
+  }
 
-    expect tab.texts(css(".crop-card h2")) == ["beans", "Tomatoes"]
-    learner = joined("ann").open_tab("/crops")
-    expect learner.count(css(".crop-card")) == 0 and not learner.is_visible("New crop")
+  mentor.send(Server.crops.set_open(id, true))
+  id
+}
+
+pub fn task_named(mentor: TestClient, crop_id: Str, title: Str) -> CropTask {
+  crop = mentor.send(Server.crops.one(crop_id))
+  copy (crop.tasks.first_where(it => it.task.title == title) else panic("no such task"))
+}
+
+test "a mentor writes a crop, which learners see once it's open" with test_tabs {
+  play(() => {
+    (tab, ann) = (signed_in("admin").open_tab("/crops"), joined("ann").open_tab("/crops"))
+    tab.click("New crop")
+    tab.type("Name", "Radishes")
+    tab.click("Add crop")
+    tab.click("Open to learners")
+    expect tab.has_text(css("body"), "Write at least one task before you open this crop.")
+
+    tab.click("Add a task after sprouting")
+    tab.type("What to do", "Thin")
+    tab.type("Days to do it", "366")
+    tab.click("Add task")
+    expect tab.is_visible("Choose from 0 to 365 days.")
+    tab.type("Days to do it", "10")
+    tab.click("Add task")
+    ann.reload()
+    expect ann.count(css(".crop-card")) == 0 and not ann.is_visible("New crop")
+
+    tab.click("Open to learners")
+    ann.reload()
+    expect ann.is_visible("1 task")
+    ann.click("Radishes")
+    expect ann.texts(css(".task p")) == ["10 days after sprouting"]
+    expect not ann.is_visible("Edit Thin") and not ann.is_visible("Close to new learners")
   })
 }
 
-test "a learner can't write a crop" {
+test "crops are listed by name, and tasks in the order that they're met" with test_tabs {
   play(() => {
+    mentor = signed_in("admin")
+    beans = open_beans(mentor)
+    _ = mentor.send(Server.crops.add(CropDetails { name: "asters", about: "" }))
+    mentor.send(Server.tasks.add(beans, Task { title: "Label", days_after: 0, instructions: "" }))
+    tab = mentor.open_tab("/crops")
+    expect tab.texts(css(".crop-card h2")) == ["asters", "Beans"]
+    tab.click("Beans")
+    expect tab.texts(css(".task h3")) == ["Label", "Water", "Thin", "Pick"]
+  })
+}
+
+test "a mentor edits and removes a task, and then renames and deletes the crop" with test_tabs {
+  play(() => {
+    mentor = signed_in("admin")
+    tab = mentor.open_tab("/crops/{open_beans(mentor)}")
+    tab.click("Edit Pick")
+    tab.type("Counted from", "sown")
+    tab.click("Save")
+    tab.click("Remove Water")
+    tab.click("Remove")
+    expect tab.texts(css(".task hgroup p")) == ["14 days after sowing", "10 days after sprouting"]
+
+    tab.click("More about this crop")
+    tab.click("Edit crop")
+    tab.type("Name", "Peas")
+    tab.click("Save")
+    expect tab.texts(css("h1")) == ["Peas"]
+    tab.click("More about this crop")
+    tab.click("Delete crop")
+    tab.click("Delete")
+    expect tab.address() == "/crops" and tab.count(css(".crop-card")) == 0
+  })
+}
+
+test "one mentor's edit doesn't silently replace another's" {
+  play(() => {
+    (admin, (mo, _)) = (signed_in("admin"), invited("mo", :mentor))
+    beans = open_beans(admin)
+    seen = task_named(mo, beans, "Thin")
+    _ = admin.send(Server.tasks.update(beans, seen.id, Edit.of(seen.task, Task {
+      ..seen.task,
+      days_after: 12,
+    })))
+
+    late_edit = Edit.of(seen.task, Task { ..seen.task, days_after: 8 })
+    expect mo.send(Server.tasks.update(beans, seen.id, late_edit)) fails e
+      and e.code == "changed_elsewhere"
+    expect mo.send(Server.tasks.remove(beans, Seen.of(seen))) fails e
+      and e.code == "changed_elsewhere"
+    expect task_named(mo, beans, "Thin").task.days_after == 12
+  })
+}
+
+test "a learner can't write a crop, or open a closed one by its address" {
+  play(() => {
+    (mentor, ann) = (signed_in("admin"), joined("ann"))
     adding = Server.crops.add(CropDetails { name: "Weeds", about: "" })
-    expect joined("ann").send(adding) fails e and e.kind is :forbidden
+    expect ann.send(adding) fails e and e.kind is :forbidden
+    expect ann.send(Server.crops.one(mentor.send(adding))) fails e and e.kind is :not_found
   })
 }

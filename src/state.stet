@@ -3,14 +3,18 @@
 import server/members
 import server/saved_state
 import server/store
-import ../share/course { CropDetails }
+import ../share/course { CropDetails, Task }
 import ./roles { Role }
 
 pub type UserName = Text
   where not it.is_blank() and it.char_count() <= 100, "Enter a name of up to 100 characters."
 
 // Learners can only start a crop while it's open, so a mentor has time to write its tasks.
-pub data Crop { details: CropDetails, is_open: Bool = false }
+pub data Crop {
+  details: CropDetails,
+  tasks: Map<Text, Task> = Map(),  // by id
+  is_open: Bool = false,
+}
 
 pub type State {
   // By user id. Show these to others, and not email addresses.

@@ -1,11 +1,10 @@
 // The list of crops.
-import editing { Draft }
 import icons { Icon }
-import widgets/dialog
-import ../../share/course { CropDetails, CropKind }
 import ../../src/account
-import ../../src/crops { ListedCrop }
-import ./layout { Field, Shell, TextBox }
+import ../../src/crops { ShownCrop }
+import ./crop_forms { NewCropDialog }
+import ./drawings { Emblem }
+import ./layout { Shell }
 
 view CropsScreen() at "/crops" in Shell {
   live me = await Server.account.me()
@@ -31,42 +30,14 @@ view CropsScreen() at "/crops" in Shell {
   if @is_adding { <NewCropDialog on.close={@is_adding = false}/> }
 }
 
-view CropCard(crop: ListedCrop) {
+view CropCard(crop: ShownCrop) {
   <li class="card crop-card">
-    <h2>{crop.details.name}</h2>
-    <p class="muted">{crop.details.about}</p>
+    <Emblem kind={crop.details.kind}/>
+    <div>
+      <h2><a class="covers-card" href="/crops/{crop.id}">{crop.details.name}</a></h2>
+      <p class="muted">{crop.tasks.size.with_noun("task", "tasks")}</p>
+    </div>
+    if not crop.is_open { <span class="badge">"Closed"</span> }
+    <p class="about">{crop.details.about}</p>
   </li>
-}
-
-view NewCropDialog(on.close) {
-  var draft = Draft<CropDetails>.blank()
-
-  <dialog.Dialog aria-label="New crop" on.close={on.close()}>
-    <h2>"New crop"</h2>
-    <form
-      edits={edit @draft}
-      key={1}
-      on.submit={
-        _ = await Server.crops.add(form)
-        await on.close()
-      }
-    >
-      <CropFields crop={edit @draft}/>
-      <footer>
-        <button type="button" on.click={on.close()}>"Cancel"</button>
-        <button class="primary">"Add crop"</button>
-      </footer>
-    </form>
-  </dialog.Dialog>
-}
-
-view CropFields(edit crop: Draft<CropDetails>) {
-  <Field label="Name" value={edit @crop.name} required autofocus/>
-  <label>
-    "Kind"
-    <select value={edit @crop.kind}>
-      for kind in CropKind.all { <option value={kind.name}>{kind.label}</option> }
-    </select>
-  </label>
-  <TextBox label="About this crop" value={edit @crop.about}/>
 }

@@ -72,3 +72,10 @@ pub view Field(label: Str, ...input) {<div><label>{label} <input .../></label></
 pub view TextBox(label: Str, ...textarea) {
   <div><label>{label} <textarea ...></textarea></label></div>
 }
+
+pub view FormButtons(accept: Str, on.cancel) {
+  <footer>
+    <button type="button" on.click={on.cancel()}>"Cancel"</button>
+    <button class="primary">{accept}</button>
+  </footer>
+}
