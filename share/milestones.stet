@@ -1,4 +1,5 @@
-// The three moments in a crop's life that tasks are tied to.
+// The three moments in a crop's life that tasks are tied to, and when they came for one sowing.
+import time { Date }
 
 // The noun completes "10 days after …".
 pub table Milestone | label: Str | noun: Str {
@@ -6,3 +7,53 @@ pub table Milestone | label: Str | noun: Str {
   sprouted          | "Sprouted" | "sprouting"
   flowered          | "Flowered" | "flowering"
 }
+
+pub table Milestone.previous(self) -> Milestone? {
+  :sown     => none
+  :sprouted => Milestone.sown
+  :flowered => Milestone.sprouted
+}
+
+pub table Milestone.next(self) -> Milestone? {
+  :sown     => Milestone.sprouted
+  :sprouted => Milestone.flowered
+  :flowered => none
+}
+
+// A crop is sown before it sprouts, and sprouts before it flowers, though two may fall on one day.
+pub data Dates { sown: Date? = none, sprouted: Date? = none, flowered: Date? = none }
+  where follows(sprouted, sown) and follows(flowered, sprouted)
+
+fn follows(later: Date?, earlier: Date?) -> Bool {
+  day = later else return true
+  earlier is some(first) and first <= day
+}
+
+pub fn Dates.on(self, milestone: Milestone) -> Date? {
+  match milestone {
+    :sown => @sown
+    :sprouted => @sprouted
+    :flowered => @flowered
+  }
+}
+
+// Returns none if the dates would be out of order.
+pub fn Dates.changed(self, milestone: Milestone, date: Date?) -> Dates? {
+  claim if result is some(dates) {
+    every other: Milestone {
+      dates.on(other) == if other == milestone { date } else { @on(other) }
+    }
+  }
+
+  sown = if milestone is :sown { date } else { @sown }
+  sprouted = if milestone is :sprouted { date } else { @sprouted }
+  flowered = if milestone is :flowered { date } else { @flowered }
+  if not follows(sprouted, sown) or not follows(flowered, sprouted) { return none }
+  Dates { sown, sprouted, flowered }
+}
+
+// The furthest milestone that has been recorded.
+pub fn Dates.reached(self) -> Milestone? { Milestone.all.last_where(it => @on(it) is not none) }
+
+// The first milestone that hasn't been.
+pub fn Dates.awaited(self) -> Milestone? { Milestone.all.first_where(it => @on(it) is none) }
