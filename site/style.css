@@ -22,7 +22,10 @@ fieldset[name=code] { display: contents }
 .card:has(.covers-card) { position: relative }
 .card:has(.covers-card:hover) { border-color: var(--primary) }
 .prose { white-space: pre-line; overflow-wrap: anywhere; max-width: 65ch }
-.page-title { display: flex; align-items: center; gap: 1rem; min-width: 0; overflow-wrap: anywhere }
+.page-title { display: flex; flex: 1 1 16rem; align-items: center; gap: 1rem; min-width: 0; overflow-wrap: anywhere }
+.page-title h1, .stage h2, .card h2 { margin: 0 }
+.page-title p { margin: 0 }
+h2 { font-family: var(--font-heading); font-size: 1.3rem }
 dialog > h2 { margin-block-end: 1rem }
 
 /* A milestone and its tasks. A stem runs down from each picture to the next. */

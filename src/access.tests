@@ -3,6 +3,7 @@ import server/scenarios { anonymous }
 import server/two_worlds
 import ./account { joined, signed_in }
 import ./crops { open_beans }
+import ./garden { set_zone }
 import ./main { play }
 import ./people { invited }
 
@@ -13,6 +14,7 @@ test "each route keeps users apart" with scenarios {
   access_test.run(play, set_up_users, [
     :shared("/_calls/account/join"),
     :shared("/_calls/reset/*"),
+    :shared_reply("/_calls/garden/settings"),
     :shared("/_calls/crops/list"),
     :shared("/_calls/crops/one"),
   ])
@@ -46,19 +48,26 @@ fn set_up_users(name: Str) -> Customer {
   expect signed_out.post("/_calls/sign_out", "").status() == 204
   ((clerk, _), (leaver, leaver_id)) =
     (invited("clerk-{name}", :mentor), invited("left-{name}", :mentor))
+  set_zone(admin, "Europe/London")
   _ = open_beans(admin)
   Customer {
     people: [user],
     staff: [copy admin, copy clerk],  // They may see every user's data.
     staff_only: [
       "/_calls/people/*",
+      "/_calls/garden/update",
+      "/_calls/garden/zones",
       "/_calls/tasks/*",
       "/_calls/crops/add",
       "/_calls/crops/update",
       "/_calls/crops/set_open",
       "/_calls/crops/delete",
     ],
-    refused: [(signed_out, "/_calls/account/me"), (clerk, only_for_admins)],
+    refused: [
+      (signed_out, "/_calls/account/me"),
+      (copy clerk, only_for_admins),
+      (clerk, "/_calls/garden/update"),
+    ],
     leavers: [(leaver, admin.new_call(Server.people.set_disabled(leaver_id, true)))],
   }
 }

@@ -9,6 +9,12 @@ import ./roles { Role }
 pub type UserName = Text
   where not it.is_blank() and it.char_count() <= 100, "Enter a name of up to 100 characters."
 
+pub type GardenName = Text
+  where not it.is_blank() and it.char_count() <= 40, "Enter a name of up to 40 characters."
+
+// The zone is a name such as Europe/Berlin. Until there's one, the garden goes by UTC.
+pub data Garden { name: GardenName = "Sowing Day", zone: Text? = none }
+
 // Learners can only start a crop while it's open, so a mentor has time to write its tasks.
 pub data Crop {
   details: CropDetails,
@@ -17,6 +23,7 @@ pub data Crop {
 }
 
 pub type State {
+  pub garden: Garden = Garden {},
   // By user id. Show these to others, and not email addresses.
   pub names: store.Table<Text, UserName> = store.Table(),
   pub crops: store.Table<Text, Crop> = store.Table(),  // by id
@@ -43,11 +50,14 @@ pub State is saved_state.Stored {
   // This runs after every change, and nothing is saved if a rule is broken. Each `proved require`
   // has the prover show that no mutation can break its rule.
   fn rules(before: State, after: State, edit tx: saved_state.Tx) {
-    State { names, crops } = after
+    State { garden, names, crops } = after
     is_mentor = tx.role >= Role.mentor.rank()
 
     only_own_name = names.all_changes(before.names, (member_id, _, _) => member_id == tx.user_id)
     tx.guard_rule("only a mentor can set someone else's name", only_own_name or is_mentor)
+
+    garden_by_admins = garden == before.garden or tx.role >= Role.admin.rank()
+    tx.guard_rule("only an admin changes the garden's settings", garden_by_admins)
 
     crops_by_mentors = crops.all_changes(before.crops, (_, _, _) => is_mentor)
     kept_crops = tx.keeps_rule("only a mentor writes crops and tasks", crops_by_mentors)

@@ -22,3 +22,9 @@ test "only a mentor writes crops and tasks" {
   expect broken_rule(State {}, "ann", :learner, db => db.crops.put("beans", beans))
     == "only a mentor writes crops and tasks"
 }
+
+test "only an admin changes the garden's settings" {
+  expect broken_rule(State {}, "al", :admin, db => db.garden.name = "Mill Lane") == ""
+  expect broken_rule(State {}, "mo", :mentor, db => db.garden.name = "Mill Lane")
+    == "only an admin changes the garden's settings"
+}

@@ -6,6 +6,7 @@ import ./layout { Layout, Shell }
 import ./account_screen
 import ./crop_screen
 import ./crops_screen
+import ./garden_screen
 import ./people_screen
 import ./reset_screens
 import ./sign_in { SignInForm }

@@ -6,6 +6,7 @@ import widgets/dialog
 import widgets/menus
 import widgets/toasts
 import ../../src/account
+import ../../src/garden
 import ./sign_in { SignInAgain }
 
 // Goes around every screen, including the sign-in form.
@@ -28,12 +29,13 @@ pub view Doorway(children: view()) in Layout { <main class="flow narrow">childre
 // Goes around the screens that need an account.
 pub view Shell(children: view()) in Layout {
   live me = await Server.account.me()
+  live settings = await Server.garden.settings()
 
   task live { await Server.follow_changes() }
 
   <div class="shell">
     <header>
-      <a class="brand" href="/"><Icon name={icons.sprout}/>"Sowing Day"</a>
+      <a class="brand" href="/"><Icon name={icons.sprout}/>{@settings.name}</a>
       <nav aria-label="Main">
         <NavLink section="crops" icon={icons.book_open}>"Crops"</NavLink>
       </nav>
@@ -60,6 +62,9 @@ view AccountMenu(me: account.Me) {
       }
       <menus.MenuLink href="/account">"Your account"</menus.MenuLink>
       if me.is_mentor { <menus.MenuLink href="/people">"People"</menus.MenuLink> }
+      if me.is_admin {
+        <menus.MenuLink href="/garden">"Garden settings"</menus.MenuLink>
+      }
       <menus.MenuItem on.click={Server.sign_out("/")}>"Sign out"</menus.MenuItem>
     </menus.Menu>
   </div>

@@ -1,0 +1,38 @@
+// The garden's name, and its time zone, which decides when a day ends for everyone's deadlines.
+import calls { Edit }
+import text_search
+import time { Date }
+import tzdata
+import server/backend { Staff, User }
+import ./roles
+import ./state { GardenName, State }
+
+pub data Settings { name: GardenName, zone: Text? }
+
+pub fn today(db: State, now: Moment) -> Date {
+  name = db.garden.zone else return time.date(now)
+  zone = tzdata.load(name) else panic("only a known zone is saved")
+  zone.to_local(now).date
+}
+
+fn settings_in(db: State) -> Settings { Settings { name: db.garden.name, zone: db.garden.zone } }
+
+export query settings(_: User, db: State) -> Settings { settings_in(db) }
+
+export query zones(_: Staff, search: Text) -> List<Text> {
+  var found = tzdata.names()
+    .filter(name => text_search.contains(name.replace("_", " "), search.replace("_", " ")))
+  found.truncate(30)
+  found
+}
+
+export mutation update(staff: Staff, edit db: State, change: Edit<Settings>) -> Settings {
+  roles.check_at_least(staff.role, :admin)
+  Settings { name, zone } = change.over(settings_in(db))
+  if zone is some(chosen) and tzdata.load(chosen) is none {
+    fail calls.invalid("Choose a time zone from the list.")
+  }
+
+  db.garden = state.Garden { name, zone }
+  settings_in(db)
+}
