@@ -1,0 +1,132 @@
+// One learner's attempt at one crop, and each step that changes it. Nothing here knows who is
+// asking, which is for access.stet to decide.
+import calls
+import time { Date }
+import ../share/course { Task }
+import ../share/deadlines { Progress }
+import ../share/milestones { Dates, Milestone }
+import ../share/reporting { MessageKind, Note, Outcome, Verdict }
+
+pub data Message { kind: MessageKind, author_id: Text, note: Note, sent_on: Date }
+
+// What has been said about one task. It keeps the task as it was when it was first reported on, so
+// a later edit to the course can't move its deadline or change which date it locks.
+pub data Work { task: Task, progress: Progress, messages: List<Message> = [] }
+
+// A date that a milestone once had. Mentors see these, since moving a date moves its deadlines.
+pub data Correction { milestone: Milestone, was: Date }
+
+// `tasks` is the course as it stood, so that later edits don't rewrite the record.
+pub data Ending { outcome: Outcome, note: Note, ended_on: Date, tasks: Map<Text, Task> }
+
+pub data Sowing {
+  crop_id: Text,
+  attempt: Int,  // 1 for the learner's first sowing of this crop
+  started_on: Date,
+  dates: Dates = Dates {},
+  corrections: List<Correction> = [],
+  work: Map<Text, Work> = Map(),  // by task id
+  ending: Ending? = none,
+}
+
+pub fn Sowing.has_ended(self) -> Bool { @ending is not none }
+
+pub fn Sowing.check_growing(self) {
+  if @has_ended() {
+    fail calls.invalid("This sowing has ended, so it can't be changed.")
+  }
+}
+
+// ## Dates
+
+// Someone may join with a crop that's already in the ground. Anything older is a mistyped year.
+const max_days_before_start = 365
+
+pub fn Sowing.is_locked(self, milestone: Milestone) -> Bool {
+  @work.any((_, work) => work.progress is :accepted and work.task.milestone == milestone)
+}
+
+// Records a milestone, corrects it, or clears it if the date is none.
+pub fn Sowing.set_date(edit self, milestone: Milestone, date: Date?, today: Date) {
+  claim if succeeds { @dates.on(milestone) == date }
+  claim if succeeds and date is some(day) { day <= today }
+
+  @check_growing()
+  if @is_locked(milestone) {
+    fail calls.invalid(
+      "That date is locked, since a mentor has accepted a task that depends on it."
+    )
+  }
+
+  if date is some(day) {
+    if day > today {
+      fail calls.invalid("That day hasn't come yet. Record it once it has happened.")
+    }
+
+    if time.days_between(day, @started_on) > max_days_before_start {
+      fail calls.invalid("That's over a year before you started this crop. Check the year.")
+    }
+  }
+
+  dates = @dates.changed(milestone, date)
+    else fail calls.invalid(why_out_of_order(@dates, milestone, date))
+  if @dates.on(milestone) is some(was) and date != was {
+    correction = Correction { milestone, was }
+    if not @corrections.has(correction) { @corrections.push(correction) }
+  }
+
+  @dates = dates
+}
+
+fn why_out_of_order(dates: Dates, milestone: Milestone, date: Date?) -> Text {
+  if date is some(day) and milestone.previous() is some(previous) {
+    earliest = dates.on(previous) else return "Record the day of {previous.noun} first."
+    if day < earliest {
+      return "The day of {milestone.noun} can't be before the day of {previous.noun}."
+    }
+  }
+
+  next = milestone.next() else panic("only a later date is left to be in the way")
+  if date is none { return "Clear the day of {next.noun} first." }
+  "The day of {milestone.noun} can't be after the day of {next.noun}."
+}
+
+// ## Reports
+
+// Hands a task in, adds to a report that's waiting, or answers one that was sent back.
+pub fn Sowing.report(edit self, task_id: Str, task: Task, take message: Message) {
+  @check_growing()
+  var work = copy @work.get(task_id) else Work { task, progress: :unreported }
+  if work.progress is :accepted { fail calls.invalid("That task has already been accepted.") }
+  if @dates.on(work.task.milestone) is none {
+    fail calls.invalid(
+      "Record the day of {work.task.milestone.noun} before you report on this task."
+    )
+  }
+
+  work.progress = :handed_in
+  work.messages.push(message)
+  @work[task_id] = work
+}
+
+pub fn Sowing.review(
+  edit self,
+  task_id: Str,
+  verdict: Verdict,
+  mentor_id: Str,
+  note: Note,
+  today: Date,
+) {
+  @check_growing()
+  edit work = @work.get(task_id) else fail calls.invalid("There's no report on that task yet.")
+  if work.progress is not :handed_in {
+    fail calls.invalid("That report has already been reviewed.")
+  }
+
+  if @dates.on(work.task.milestone) is none {
+    fail calls.invalid("The learner has cleared the date that this task depends on.")
+  }
+
+  work.progress = if verdict is :accept { :accepted } else { :sent_back }
+  work.messages.push(Message { kind: :review(verdict), author_id: mentor_id, note, sent_on: today })
+}
