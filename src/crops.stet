@@ -60,5 +60,9 @@ export mutation set_open(mentor: Staff, edit db: State, id: Text, is_open: Bool)
 export mutation delete(mentor: Staff, edit db: State, seen: Seen<ShownCrop>) {
   id = seen.value.id
   seen.check_unchanged(shown(id, access.crop_to_edit(db, mentor, id)))
+  if db.sowings.count_by(it => it.crop, id) > 0 {
+    fail calls.invalid("Someone has sown this crop, so it stays on record. Close it instead.")
+  }
+
   db.crops.remove(id)
 }

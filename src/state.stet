@@ -1,10 +1,13 @@
 // What the server saves, and the rules that it follows. Rows are held in memory, and each change is
 // synced to a log on disk before the reply is sent.
 import server/members
+import server/private_rows { Private }
 import server/saved_state
 import server/store
 import ../share/course { CropDetails, Task }
 import ./roles { Role }
+import ./sowing { Sowing }
+import ./sowing_rules
 
 pub type UserName = Text
   where not it.is_blank() and it.char_count() <= 100, "Enter a name of up to 100 characters."
@@ -22,11 +25,30 @@ pub data Crop {
   is_open: Bool = false,
 }
 
+pub data SowingIndexes {
+  learner: store.Index<Text>,
+  crop: store.Index<Text>,
+  growing: store.Index<(Text, Text)>,  // by learner and crop, so nobody has two of one crop growing
+}
+
+pub SowingIndexes is store.Indexes<Text, Private<Sowing>> {
+  fn add_keys(edit self, _id: Text, stored: Private<Sowing>) {
+    sowing = stored.read_for_index(@crop)
+    @learner.add(stored.owner)
+    @crop.add(sowing.crop_id)
+    if not sowing.has_ended() { @growing.add_unique((stored.owner, sowing.crop_id)) }
+  }
+}
+
+// By id. A row's owner is the learner.
+pub type Sowings = store.Table<Text, Private<Sowing>, store.InMemory, SowingIndexes>
+
 pub type State {
   pub garden: Garden = Garden {},
   // By user id. Show these to others, and not email addresses.
   pub names: store.Table<Text, UserName> = store.Table(),
   pub crops: store.Table<Text, Crop> = store.Table(),  // by id
+  pub sowings: Sowings = store.Table(),
 }
 
 pub State is store.Tables
@@ -50,7 +72,7 @@ pub State is saved_state.Stored {
   // This runs after every change, and nothing is saved if a rule is broken. Each `proved require`
   // has the prover show that no mutation can break its rule.
   fn rules(before: State, after: State, edit tx: saved_state.Tx) {
-    State { garden, names, crops } = after
+    State { garden, names, crops, sowings } = after
     is_mentor = tx.role >= Role.mentor.rank()
 
     only_own_name = names.all_changes(before.names, (member_id, _, _) => member_id == tx.user_id)
@@ -62,5 +84,85 @@ pub State is saved_state.Stored {
     crops_by_mentors = crops.all_changes(before.crops, (_, _, _) => is_mentor)
     kept_crops = tx.keeps_rule("only a mentor writes crops and tasks", crops_by_mentors)
     proved require kept_crops
+
+    start_blank = sowings.all_changes(before.sowings, (_, old_row, new_row) => {
+      (none, some(added)) = (old_row, new_row) else return true
+      added.owner == tx.user_id and sowing_rules.is_blank(contents(added))
+    })
+
+    kept_blank =
+      tx.keeps_rule("a new sowing is the learner's own, with nothing carried over", start_blank)
+    proved require kept_blank
+
+    on_record = sowings.all_changes(before.sowings, (_, old_row, new_row) => {
+      was = old_row else return true
+      now = new_row else return false
+      now.owner == was.owner and sowing_rules.stays_on_record(contents(was), contents(now))
+    })
+
+    kept_record = tx.keeps_rule("a sowing stays on record", on_record)
+    proved require kept_record
+
+    own_dates = all_edits(before.sowings, sowings, (learner_id, was, now) => {
+      learner_id == tx.user_id or (now.dates == was.dates and now.ending == was.ending)
+    })
+
+    kept_own_dates = tx.keeps_rule("only the learner records dates or ends a sowing", own_dates)
+    proved require kept_own_dates
+
+    own_part = all_edits(before.sowings, sowings, (learner_id, was, now) => {
+      if learner_id == tx.user_id { return sowing_rules.only_hands_in(was, now) }
+      is_mentor and sowing_rules.only_reviews(was, now)
+    })
+
+    kept_own_part =
+      tx.keeps_rule("the learner reports, and a mentor who isn't them reviews", own_part)
+    proved require kept_own_part
+
+    stay_accepted = all_edits(
+      before.sowings,
+      sowings,
+      (_, was, now) => sowing_rules.keeps_accepted_tasks(was, now),
+    )
+    kept_accepted = tx.keeps_rule("an accepted task stays as it was", stay_accepted)
+    proved require kept_accepted
+
+    stay_locked =
+      all_edits(before.sowings, sowings, (_, was, now) => sowing_rules.keeps_locked_dates(was, now))
+    kept_locked =
+      tx.keeps_rule("a date is locked by an accepted task that depends on it", stay_locked)
+    proved require kept_locked
   }
+
+  // A reference takes two rules, since it can be broken from either end.
+  fn invariants(before: State, after: State, edit checks: saved_state.Checks) {
+    State { crops, sowings, .. } = after
+    crop_exists = sowings.all_new_values(
+      before.sowings,
+      stored => contents(stored).crop_id,
+      id => crops.has(id),
+    )
+    checks.guard_rule("a sowing's crop exists", crop_exists)
+
+    none_sown = crops.all_changes(
+      before.crops,
+      (id, _, _) => crops.has(id) or sowings.count_by(it => it.crop, id) == 0,
+    )
+    checks.guard_rule("a crop that has been sown isn't deleted", none_sown)
+  }
+}
+
+// The rules look inside everyone's sowings. The claim in main.stet keeps exports from calling this.
+fn contents(stored: Private<Sowing>) -> read Sowing {
+  from stored
+
+  stored.read(private_rows.read_as(stored.owner)) else panic("its owner can read a row")
+}
+
+// Tests each sowing that was edited, given its learner's id and what it was and is.
+fn all_edits(before: Sowings, after: Sowings, rule: fn(Str, Sowing, Sowing) -> Bool) -> Bool {
+  after.all_changes(before, (_, old_row, new_row) => {
+    (some(was), some(now)) = (old_row, new_row) else return true
+    rule(was.owner, contents(was), contents(now))
+  })
 }

@@ -1,5 +1,8 @@
 // These tests break each rule in `State.rules` on purpose. The mutations never do, so nothing else
 // would notice if a rule were weakened or removed.
+import ../share/deadlines { Progress }
+import ../share/milestones { Dates, march }
+import ./sowing { Ending, report_by, sprouted_beans, thinned_beans }
 
 // Returns the name of the rule that refuses this edit, or "" if it's allowed.
 fn broken_rule(before: State, user_id: Str, role: Role, make_edit: fn(edit State)) -> Text {
@@ -27,4 +30,109 @@ test "only an admin changes the garden's settings" {
   expect broken_rule(State {}, "al", :admin, db => db.garden.name = "Mill Lane") == ""
   expect broken_rule(State {}, "mo", :mentor, db => db.garden.name = "Mill Lane")
     == "only an admin changes the garden's settings"
+}
+
+// ## Sowings
+
+// Ann has one sowing, whose id is "first".
+fn garden_with(sowing: Sowing) -> State {
+  var db = State {}
+  db.crops.put("beans", Crop { details: CropDetails { name: "Beans", about: "" } })
+  db.sowings.put("first", Private("ann", sowing))
+  db
+}
+
+fn broken_by_edit(user_id: Str, role: Role, was: Sowing, now: Sowing) -> Text {
+  broken_rule(garden_with(was), user_id, role, db => db.sowings.put("first", Private("ann", now)))
+}
+
+fn failed(sowing: Sowing) -> Sowing {
+  Sowing {
+    ..sowing,
+    ending: Ending { outcome: :failed, note: "", ended_on: march(20), tasks: Map() },
+  }
+}
+
+fn sprouted_later(sowing: Sowing) -> Sowing {
+  Sowing { ..sowing, dates: Dates { sown: march(1), sprouted: march(9) } }
+}
+
+test "a new sowing is the learner's own, with nothing carried over" {
+  rule = "a new sowing is the learner's own, with nothing carried over"
+  (first, blank) =
+    (thinned_beans(:accepted), Sowing { crop_id: "beans", attempt: 2, started_on: march(20) })
+  before = garden_with(failed(first))
+  expect broken_rule(before, "ann", :learner, db => db.sowings.put("second", Private("ann", blank)))
+    == ""
+  expect broken_rule(before, "al", :admin, db => db.sowings.put("second", Private("ann", blank)))
+    == rule
+  for second in [Sowing { ..blank, work: first.work }, Sowing { ..blank, dates: first.dates }] {
+    expect broken_rule(
+      before,
+      "ann",
+      :learner,
+      db => db.sowings.put("second", Private("ann", second)),
+    ) == rule
+  }
+}
+
+test "a sowing stays on record" {
+  (rule, beans) = ("a sowing stays on record", sprouted_beans())
+  expect broken_rule(garden_with(beans), "ann", :learner, db => db.sowings.remove("first")) == rule
+  expect broken_rule(
+    garden_with(beans),
+    "ann",
+    :learner,
+    db => db.sowings.put("first", Private("bo", beans)),
+  ) == rule
+  expect broken_by_edit("ann", :learner, beans, failed(beans)) == ""
+  expect broken_by_edit("ann", :learner, failed(beans), beans) == rule
+  expect broken_by_edit("ann", :learner, failed(beans), failed(sprouted_later(beans))) == rule
+  expect broken_by_edit("ann", :learner, thinned_beans(:sent_back), beans) == rule
+}
+
+test "only the learner records dates or ends a sowing" {
+  beans = sprouted_beans()
+  expect broken_by_edit("ann", :learner, beans, sprouted_later(beans)) == ""
+  expect broken_by_edit("bo", each(Role.all), beans, each(sprouted_later(beans), failed(beans)))
+    == "only the learner records dates or ends a sowing"
+}
+
+test "the learner reports, and a mentor who isn't them reviews" {
+  rule = "the learner reports, and a mentor who isn't them reviews"
+  (beans, handed_in) = (sprouted_beans(), thinned_beans(:handed_in))
+  reviewed = thinned_beans(each(Progress.accepted, Progress.sent_back))
+  expect broken_by_edit("ann", :learner, beans, handed_in) == ""
+  expect broken_by_edit("mo", :mentor, handed_in, reviewed) == ""
+  expect broken_by_edit("mo", :mentor, beans, each(copy handed_in, copy reviewed)) == rule
+  expect broken_by_edit("bo", :learner, handed_in, reviewed) == rule
+  expect broken_by_edit("ann", :admin, handed_in, reviewed) == rule
+
+  dates = Dates { sown: march(1) }
+  expect broken_by_edit("ann", :learner, Sowing { ..beans, dates }, Sowing { ..handed_in, dates })
+    == rule
+  expect broken_by_edit("mo", :mentor, Sowing { ..handed_in, dates }, Sowing { ..reviewed, dates })
+    == rule
+}
+
+test "an accepted task stays as it was" {
+  expect broken_by_edit("ann", :learner, thinned_beans(:accepted), thinned_beans(:handed_in))
+    == "an accepted task stays as it was"
+}
+
+test "a date is locked by an accepted task that depends on it" {
+  (handed_in, accepted) = (thinned_beans(:handed_in), thinned_beans(:accepted))
+  expect broken_by_edit("ann", :learner, handed_in, sprouted_later(handed_in)) == ""
+  cleared = Sowing { ..accepted, dates: Dates { sown: march(1) } }
+  expect broken_by_edit("ann", :learner, accepted, each(sprouted_later(accepted), cleared))
+    == "a date is locked by an accepted task that depends on it"
+}
+
+test "a sowing's crop exists" {
+  before = garden_with(sprouted_beans())
+  expect broken_rule(before, "mo", :mentor, db => db.crops.remove("beans"))
+    == "a crop that has been sown isn't deleted"
+  peas = Sowing { crop_id: "peas", attempt: 1, started_on: march(1) }
+  expect broken_rule(before, "ann", :learner, db => db.sowings.put("second", Private("ann", peas)))
+    == "a sowing's crop exists"
 }
