@@ -2,7 +2,9 @@
 // test the user themselves. An export that takes `Staff` is only for mentors and admins.
 import calls
 import server/backend { Staff, User }
+import server/private_rows { Private }
 import ./roles { Role }
+import ./sowing { Sowing }
 import ./state { Crop, State }
 
 pub fn is_mentor(user: User) -> Bool { user.role >= Role.mentor.rank() }
@@ -26,4 +28,54 @@ pub fn crop(db: State, user: User, id: Str) -> Crop {
 // Mentors work as a team, so any of them may edit any crop.
 pub fn crop_to_edit(db: State, _mentor: Staff, id: Str) -> Crop {
   db.crops.get(id) else fail calls.not_found(no_such_crop)
+}
+
+// ## Sowings
+
+pub data SowingRow { id: Text, learner_id: Text, sowing: Sowing }
+
+pub fn SowingRow.save(self, edit db: State) { db.sowings.put(@id, Private(@learner_id, @sowing)) }
+
+// This is the only way for an export to look inside a saved sowing.
+pub fn open(user: User, id: Str, stored: Private<Sowing>) -> SowingRow? {
+  claim (result is not none) == (stored.owner == user.id or user.role >= Role.mentor.rank())
+
+  if stored.owner != user.id and not is_mentor(user) { return none }
+  sowing = try stored.read(private_rows.read_as(stored.owner))
+  SowingRow { id, learner_id: stored.owner, sowing }
+}
+
+pub fn is_own(user: User, row: SowingRow) -> Bool { row.learner_id == user.id }
+
+// Another learner gets the same answer as for a sowing that doesn't exist.
+pub fn sowing(db: State, user: User, id: Str) -> SowingRow {
+  stored = db.sowings.get(id) else fail calls.not_found()
+  open(user, id, stored) else fail calls.not_found()
+}
+
+pub fn own_sowing(db: State, user: User, id: Str) -> SowingRow {
+  row = sowing(db, user, id)
+  if not is_own(user, row) {
+    fail calls.forbidden("Only the learner can do that for their own plot.")
+  }
+
+  row
+}
+
+// Oldest first.
+pub fn own_sowings(db: State, user: User) -> List<SowingRow> {
+  db.sowings
+    .all_with_key(it => it.learner, user.id)
+    .to_list()
+    .filter_map(((id, stored)) => open(user, id, stored))
+}
+
+pub fn growing_id(db: State, user: User, crop_id: Str) -> Text? {
+  (id, _) = try db.sowings.find(it => it.growing, (user.id, crop_id))
+  id
+}
+
+// Whoever may see a sowing may see its crop, even once that's closed.
+pub fn crop_of(db: State, row: SowingRow) -> Crop {
+  db.crops.get(row.sowing.crop_id) else panic("a crop that has been sown isn't deleted")
 }

@@ -6,6 +6,7 @@ import ./crops { open_beans }
 import ./garden { set_zone }
 import ./main { play }
 import ./people { invited }
+import ./sowings { sprouted }
 
 // This fails if a user can see or change what's another's, or use what's only for staff. It finds
 // each export by itself, and what the app is meant to share is listed here.
@@ -17,6 +18,7 @@ test "each route keeps users apart" with scenarios {
     :shared_reply("/_calls/garden/settings"),
     :shared("/_calls/crops/list"),
     :shared("/_calls/crops/one"),
+    :shared_input("/_calls/sowings/*", "crop_id"),
   ])
 }
 
@@ -49,7 +51,7 @@ fn set_up_users(name: Str) -> Customer {
   ((clerk, _), (leaver, leaver_id)) =
     (invited("clerk-{name}", :mentor), invited("left-{name}", :mentor))
   set_zone(admin, "Europe/London")
-  _ = open_beans(admin)
+  _ = sprouted(user, open_beans(admin))
   Customer {
     people: [user],
     staff: [copy admin, copy clerk],  // They may see every user's data.

@@ -7,6 +7,7 @@ import ./crops
 import ./garden
 import ./people
 import ./reset
+import ./sowings
 import ./state { database }
 import ./tasks
 
@@ -24,6 +25,7 @@ pub fn add(edit router: backend.Router) {
   garden.add_routes(edit router)
   people.add_routes(edit router)
   reset.add_routes(edit router)
+  sowings.add_routes(edit router)
   tasks.add_routes(edit router)
   backend.add_sign_out(edit router, database)
   router.background(() => account_mail.send_codes(database))

@@ -10,6 +10,7 @@ import ./garden_screen
 import ./people_screen
 import ./reset_screens
 import ./sign_in { SignInForm }
+import ./sowing_screen
 
 const config = site.Config {}
 

@@ -7,6 +7,7 @@ import widgets/menus
 import ../../share/milestones { Milestone }
 import ../../src/account
 import ../../src/crops { CropTask, ShownCrop }
+import ../../src/sowings
 import ../../src/tasks
 import ./crop_forms { EditCropDialog, EditTaskDialog, NewTaskDialog }
 import ./drawings { Emblem, Plant }
@@ -15,6 +16,7 @@ import ./layout { Shell }
 view CropScreen(id: Text) at "/crops/{id}" in Shell {
   live me = await Server.account.me()
   live crop = await Server.crops.one(id)
+  live growing_id = await Server.sowings.growing(id)
 
   <title>{@crop.details.name}</title>
   <header>
@@ -23,6 +25,19 @@ view CropScreen(id: Text) at "/crops/{id}" in Shell {
       <h1>{@crop.details.name}</h1>
     </div>
     <div class="row">
+      if @growing_id is some(sowing_id) {
+        <a class="button primary" href="/sowings/{sowing_id}">"Go to my sowing"</a>
+      } else if @crop.is_open {
+        <button
+          class.primary={not @me.is_mentor}
+          on.click={
+            sowing_id = await Server.sowings.start(id)
+            router.push("/sowings/{sowing_id}")
+          }
+        >
+          "Start growing"
+        </button>
+      }
       if @me.is_mentor { <MentorTools crop={@crop}/> }
     </div>
   </header>

@@ -1,0 +1,37 @@
+// One task in a sowing.
+import time { Date }
+import ../../src/assignments { Assignment }
+import ../../src/sowings { ShownSowing }
+import ./wording
+
+pub view StatusBadge(assignment: Assignment, today: Date) {
+  live is_near = assignment.due is some(due) and time.days_between(today, due) <= 2
+
+  <span
+    class="badge"
+    class.danger={assignment.status is :late}
+    class.warning={assignment.status is :to_do and @is_near}
+    class.hue-1={assignment.status is :in_review}
+    class.success={assignment.status is :accepted}
+  >
+    {wording.status(assignment, today)}
+  </span>
+}
+
+pub view TaskCard(sowing: ShownSowing, assignment: Assignment) {
+  live task = assignment.task
+
+  <li id="task-{assignment.task_id}" class="card task is-{assignment.status.name}">
+    <div class="task-head">
+      <hgroup>
+        <h3>{@task.title}</h3>
+        <p>
+          {@task.timing()}
+          if assignment.due is some(due) { " · by {wording.day(due, sowing.today)}" }
+        </p>
+      </hgroup>
+      <StatusBadge assignment={assignment} today={sowing.today}/>
+    </div>
+    if not @task.instructions.is_blank() { <p class="prose">{@task.instructions}</p> }
+  </li>
+}

@@ -1,0 +1,118 @@
+// Starting a sowing, reading one, and recording its dates.
+import calls { Edit }
+import time { Date }
+import server/backend { Now, Tx, User }
+import server/private_rows { Private }
+import ../share/course { CropKind }
+import ../share/milestones { Dates, Milestone }
+import ./access
+import ./access { SowingRow }
+import ./account
+import ./assignments { Assignment }
+import ./garden
+import ./sowing { Sowing }
+import ./state { State }
+
+pub data Summary {
+  key id: Text,
+  learner: Text,
+  crop_id: Text,
+  crop: Text,
+  kind: CropKind,
+  attempt: Int,
+  started_on: Date,
+  dates: Dates,
+  assignments: List<Assignment>,
+}
+
+pub fn summary(db: State, row: SowingRow, today: Date) -> Summary {
+  crop = access.crop_of(db, row)
+  Summary {
+    id: row.id,
+    learner: account.name_of(db, row.learner_id),
+    crop_id: row.sowing.crop_id,
+    crop: crop.details.name,
+    kind: crop.details.kind,
+    attempt: row.sowing.attempt,
+    started_on: row.sowing.started_on,
+    dates: row.sowing.dates,
+    assignments: assignments.all(row.sowing, crop.tasks, today),
+  }
+}
+
+pub data ShownMilestone {
+  key milestone: Milestone,
+  date: Date?,
+  earlier_dates: List<Date>,
+  is_locked: Bool,
+}
+
+fn shown_milestone(sowing: Sowing, milestone: Milestone) -> ShownMilestone {
+  date = sowing.dates.on(milestone)
+  corrections = sowing.corrections.filter(it => it.milestone == milestone and date != it.was)
+  ShownMilestone {
+    milestone,
+    date,
+    earlier_dates: corrections.map(it => it.was),
+    is_locked: sowing.is_locked(milestone),
+  }
+}
+
+pub data ShownSowing {
+  summary: Summary,
+  today: Date,
+  is_own: Bool,
+  may_edit: Bool,
+  milestones: List<ShownMilestone>,
+}
+
+export query one(user: User, db: State, now: Now, id: Text) -> ShownSowing {
+  (row, today) = (access.sowing(db, user, id), garden.today(db, now))
+  is_own = access.is_own(user, row)
+  ShownSowing {
+    summary: summary(db, row, today),
+    today,
+    is_own,
+    may_edit: is_own and not row.sowing.has_ended(),
+    milestones: Milestone.all.map(milestone => shown_milestone(row.sowing, milestone)),
+  }
+}
+
+// The id of the sowing of this crop that the user has growing, if there is one.
+export query growing(user: User, db: State, crop_id: Text) -> Text? {
+  access.growing_id(db, user, crop_id)
+}
+
+// Returns the sowing's id. Someone who is already growing this crop gets the sowing that they have,
+// as when they press Start on a second device.
+export mutation start(user: User, edit db: State, edit tx: Tx, crop_id: Text) -> Text {
+  if access.growing_id(db, user, crop_id) is some(id) { return id }
+  if not access.crop(db, user, crop_id).is_open {
+    fail calls.invalid("This crop is closed, so nobody new can start it.")
+  }
+
+  add_blank(user, edit db, edit tx, crop_id)
+}
+
+pub fn add_blank(user: User, edit db: State, edit tx: Tx, crop_id: Str) -> Text {
+  earlier = access.own_sowings(db, user).count(row => row.sowing.crop_id == crop_id)
+  blank = Sowing { crop_id, attempt: earlier + 1, started_on: garden.today(db, tx.now) }
+  id = tx.new_id()
+  db.sowings.insert(id, Private(user.id, blank))
+  id
+}
+
+export mutation set_date(
+  user: User,
+  edit db: State,
+  now: Now,
+  id: Text,
+  milestone: Milestone,
+  change: Edit<Date?>,
+) -> Date? {
+  var row = access.own_sowing(db, user, id)
+  date = change.over(row.sowing.dates.on(milestone))
+  row.sowing.set_date(milestone, date, garden.today(db, now))
+  row.save(edit db)
+  date
+}
