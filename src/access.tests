@@ -1,11 +1,13 @@
 import server/access_test { Customer }
 import server/scenarios { anonymous }
 import server/two_worlds
+import ../share/reporting { Note }
 import ./account { joined, signed_in }
 import ./crops { open_beans }
 import ./garden { set_zone }
 import ./main { play }
 import ./people { invited }
+import ./reports { hand_in }
 import ./sowings { sprouted }
 
 // This fails if a user can see or change what's another's, or use what's only for staff. It finds
@@ -51,7 +53,8 @@ fn set_up_users(name: Str) -> Customer {
   ((clerk, _), (leaver, leaver_id)) =
     (invited("clerk-{name}", :mentor), invited("left-{name}", :mentor))
   set_zone(admin, "Europe/London")
-  _ = sprouted(user, open_beans(admin))
+  sowing_id = sprouted(user, open_beans(admin))
+  hand_in(user, sowing_id, "Thin", note_from(name))
   Customer {
     people: [user],
     staff: [copy admin, copy clerk],  // They may see every user's data.
@@ -73,3 +76,6 @@ fn set_up_users(name: Str) -> Customer {
     leavers: [(leaver, admin.new_call(Server.people.set_disabled(leaver_id, true)))],
   }
 }
+
+// The test knows a leak by the name in it.
+fn note_from(name: Str) -> Note { Note.of("Done by {name}.") else panic("that's short enough") }

@@ -6,6 +6,7 @@ import ./account_mail
 import ./crops
 import ./garden
 import ./people
+import ./reports
 import ./reset
 import ./sowings
 import ./state { database }
@@ -24,6 +25,7 @@ pub fn add(edit router: backend.Router) {
   crops.add_routes(edit router)
   garden.add_routes(edit router)
   people.add_routes(edit router)
+  reports.add_routes(edit router)
   reset.add_routes(edit router)
   sowings.add_routes(edit router)
   tasks.add_routes(edit router)

@@ -93,6 +93,9 @@ fn why_out_of_order(dates: Dates, milestone: Milestone, date: Date?) -> Text {
 
 // ## Reports
 
+// Only adding to a report that's waiting is limited, so a task that's owed can always be handed in.
+const max_messages = 50
+
 // Hands a task in, adds to a report that's waiting, or answers one that was sent back.
 pub fn Sowing.report(edit self, task_id: Str, task: Task, take message: Message) {
   @check_growing()
@@ -102,6 +105,10 @@ pub fn Sowing.report(edit self, task_id: Str, task: Task, take message: Message)
     fail calls.invalid(
       "Record the day of {work.task.milestone.noun} before you report on this task."
     )
+  }
+
+  if work.progress is :handed_in and work.messages.size >= max_messages {
+    fail calls.invalid("This report is full. Wait for a mentor to read it.")
   }
 
   work.progress = :handed_in

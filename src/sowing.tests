@@ -83,3 +83,11 @@ test "a report can't be accepted while its date is cleared" {
   beans.set_date(:sprouted, none, march(20))
   expect beans.review("thin", :accept, "mo", "", march(20)) fails _
 }
+
+test "a report that's full takes no more, until it's sent back" {
+  var beans = sprouted_beans()
+  for _ in 0..max_messages { beans.report("thin", thinning, report_by("ann")) }
+  expect beans.report("thin", thinning, report_by("ann")) fails e and e.message.contains("full")
+  beans.review("thin", :send_back, "mo", "More.", march(13))
+  beans.report("thin", thinning, report_by("ann"))
+}

@@ -12,6 +12,7 @@ import ./assignments { Assignment }
 import ./garden
 import ./sowing { Sowing }
 import ./state { State }
+import ./threads { Thread }
 
 pub data Summary {
   key id: Text,
@@ -64,6 +65,7 @@ pub data ShownSowing {
   is_own: Bool,
   may_edit: Bool,
   milestones: List<ShownMilestone>,
+  threads: List<Thread>,
 }
 
 export query one(user: User, db: State, now: Now, id: Text) -> ShownSowing {
@@ -75,6 +77,7 @@ export query one(user: User, db: State, now: Now, id: Text) -> ShownSowing {
     is_own,
     may_edit: is_own and not row.sowing.has_ended(),
     milestones: Milestone.all.map(milestone => shown_milestone(row.sowing, milestone)),
+    threads: row.sowing.work.map((task_id, work) => threads.thread(db, row, task_id, work)),
   }
 }
 

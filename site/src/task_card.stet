@@ -2,6 +2,7 @@
 import time { Date }
 import ../../src/assignments { Assignment }
 import ../../src/sowings { ShownSowing }
+import ./messages { Messages, ReportForm }
 import ./wording
 
 pub view StatusBadge(assignment: Assignment, today: Date) {
@@ -20,6 +21,7 @@ pub view StatusBadge(assignment: Assignment, today: Date) {
 
 pub view TaskCard(sowing: ShownSowing, assignment: Assignment) {
   live task = assignment.task
+  live thread = sowing.threads.first_where(it => it.submission.task_id == assignment.task_id)
 
   <li id="task-{assignment.task_id}" class="card task is-{assignment.status.name}">
     <div class="task-head">
@@ -33,5 +35,9 @@ pub view TaskCard(sowing: ShownSowing, assignment: Assignment) {
       <StatusBadge assignment={assignment} today={sowing.today}/>
     </div>
     if not @task.instructions.is_blank() { <p class="prose">{@task.instructions}</p> }
+    if @thread is some(thread) { <Messages thread={thread} today={sowing.today}/> }
+    if sowing.may_edit and assignment.status is :to_do | :late | :in_review {
+      <ReportForm sowing_id={sowing.summary.id} assignment={assignment}/>
+    }
   </li>
 }

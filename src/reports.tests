@@ -1,0 +1,67 @@
+import test_tabs { css }
+import server/scenarios { TestClient, wait }
+import ./account { joined, signed_in }
+import ./crops { open_beans, task_named }
+import ./main { play }
+import ./sowings { badges, sprouted }
+import ./tasks
+
+with scenarios
+
+pub fn task_id(client: TestClient, id: Str, title: Str) -> Text {
+  all = client.send(Server.sowings.one(id)).summary.assignments
+  copy (all.first_where(it => it.task.title == title) else panic("no such task")).task_id
+}
+
+pub fn hand_in(learner: TestClient, id: Str, title: Str, note: Note = "Done.") {
+  learner.send(Server.reports.send(id, task_id(learner, id, title), note))
+}
+
+test "a learner hands a task in, which stops it being late, and adds to the report" with test_tabs {
+  play(() => {
+    ann = joined("ann")
+    tab = ann.open_tab("/sowings/{sprouted(ann, open_beans(signed_in("admin")))}")
+    tab.click("Write my report: Thin")
+    tab.type(css("textarea"), " ")
+    tab.click("Hand in")
+    expect tab.is_visible("Say what you did.")
+    tab.type(css("textarea"), "Kept six.")
+    tab.click("Hand in")
+    expect badges(tab) == ["17 days late", "Handed in", "No deadline yet"]
+
+    tab.click("Add to my report: Thin")
+    tab.type(css("textarea"), "Make that five.")
+    tab.click("Hand in")
+    expect tab.texts(css(".messages .prose")) == ["Kept six.", "Make that five."]
+    expect tab.texts(css(".byline"))[0] == "ann reported · Mon, Mar 1"
+    expect not tab.is_visible("Write my report: Pick")
+  })
+}
+
+test "nobody reports before the milestone, for someone else, or on a task that's gone" {
+  play(() => {
+    (admin, ann) = (signed_in("admin"), joined("ann"))
+    beans = open_beans(admin)
+    id = sprouted(ann, beans)
+    expect hand_in(ann, id, "Pick") fails e and e.message.contains("Record the day of flowering")
+    expect hand_in(admin, id, "Thin") fails e and e.kind is :forbidden
+
+    thin = task_named(admin, beans, "Thin")
+    admin.send(Server.tasks.remove(beans, calls.Seen.of(thin)))
+    expect ann.send(Server.reports.send(id, thin.id, "Done.")) fails e
+      and e.message == "That task has been removed from the course."
+  })
+}
+
+test "a report is saved once, whatever the network does" with test_tabs {
+  play(() => {
+    ann = joined("ann")
+    tab = ann.open_tab("/sowings/{sprouted(ann, open_beans(signed_in("admin")))}")
+    tab.click("Write my report: Thin")
+    tab.type(css("textarea"), "Kept six.")
+    tab.set_network(each(:lost_request(1), :lost_reply(1), :repeat(5s)))
+    tab.click("Hand in")
+    wait(45s)
+    expect tab.texts(css(".messages .prose")) == ["Kept six."]
+  })
+}
