@@ -7,6 +7,8 @@
   --font-heading: "Iowan Old Style", "Palatino Linotype", Palatino, Georgia, "Liberation Serif", serif;
 }
 
+.bare-list { padding: 0; list-style: none }
+.reading-width { max-width: 50rem }
 .short-form { max-width: 30rem }
 .cards { display: grid; gap: 1rem; grid-template-columns: repeat(auto-fill, minmax(min(19rem, 100%), 1fr)); list-style: none; padding: 0 }
 
@@ -40,6 +42,8 @@ dialog > h2 { margin-block-end: 1rem }
 .stage-tasks { grid-column: 2; display: grid; gap: 0.75rem; margin: 0; padding: 0; list-style: none }
 .task { display: grid; gap: 0.75rem; padding: 1rem 1.25rem }
 .task-head { display: flex; align-items: start; gap: 0.25rem }
+.task-head > :first-child:not(hgroup) { margin-inline-end: 0.5rem }
+.lock-notice { flex: 1 1 14rem; font-size: 0.9em }
 .task-head > hgroup { flex: 1; min-width: 0; overflow-wrap: anywhere }
 
 @media (width < 40rem) {

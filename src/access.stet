@@ -1,7 +1,7 @@
 // Who may see and do what. Queries and mutations get their rows from these functions, and don't
 // test the user themselves. An export that takes `Staff` is only for mentors and admins.
 import calls
-import server/backend { Staff, User }
+import server/backend { Staff, Tx, User }
 import server/private_rows { Private }
 import ./roles { Role }
 import ./sowing { Sowing }
@@ -60,6 +60,23 @@ pub fn own_sowing(db: State, user: User, id: Str) -> SowingRow {
   }
 
   row
+}
+
+pub fn may_review(user: User, row: SowingRow) -> Bool { is_mentor(user) and not is_own(user, row) }
+
+pub fn sowing_to_review(db: State, mentor: Staff, tx: Tx, id: Str) -> SowingRow {
+  row = sowing(db, User.of_staff(mentor), id)
+  if row.learner_id == tx.user_id {
+    fail calls.forbidden("Another mentor has to review your own report.")
+  }
+
+  row
+}
+
+// Everyone's sowings that haven't ended.
+pub fn growing_sowings(db: State, mentor: Staff) -> List<SowingRow> {
+  user = User.of_staff(mentor)
+  db.sowings.all_by(it => it.growing).to_list().filter_map(((id, stored)) => open(user, id, stored))
 }
 
 // Oldest first.

@@ -62,6 +62,7 @@ fn set_up_users(name: Str) -> Customer {
       "/_calls/people/*",
       "/_calls/garden/update",
       "/_calls/garden/zones",
+      "/_calls/reviews/*",
       "/_calls/tasks/*",
       "/_calls/crops/add",
       "/_calls/crops/update",

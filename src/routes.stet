@@ -8,6 +8,7 @@ import ./garden
 import ./people
 import ./reports
 import ./reset
+import ./reviews
 import ./sowings
 import ./state { database }
 import ./tasks
@@ -27,6 +28,7 @@ pub fn add(edit router: backend.Router) {
   people.add_routes(edit router)
   reports.add_routes(edit router)
   reset.add_routes(edit router)
+  reviews.add_routes(edit router)
   sowings.add_routes(edit router)
   tasks.add_routes(edit router)
   backend.add_sign_out(edit router, database)

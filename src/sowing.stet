@@ -13,6 +13,12 @@ pub data Message { kind: MessageKind, author_id: Text, note: Note, sent_on: Date
 // a later edit to the course can't move its deadline or change which date it locks.
 pub data Work { task: Task, progress: Progress, messages: List<Message> = [] }
 
+// The day of the first report that no mentor has answered, if there is one.
+pub fn Work.handed_in_on(self) -> Date? {
+  answered = @messages.find_last_where(it => it.kind is not :report) else -1
+  @messages.get(answered + 1)?.sent_on
+}
+
 // A date that a milestone once had. Mentors see these, since moving a date moves its deadlines.
 pub data Correction { milestone: Milestone, was: Date }
 

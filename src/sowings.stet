@@ -64,6 +64,7 @@ pub data ShownSowing {
   today: Date,
   is_own: Bool,
   may_edit: Bool,
+  may_review: Bool,
   milestones: List<ShownMilestone>,
   threads: List<Thread>,
 }
@@ -76,6 +77,7 @@ export query one(user: User, db: State, now: Now, id: Text) -> ShownSowing {
     today,
     is_own,
     may_edit: is_own and not row.sowing.has_ended(),
+    may_review: access.may_review(user, row),
     milestones: Milestone.all.map(milestone => shown_milestone(row.sowing, milestone)),
     threads: row.sowing.work.map((task_id, work) => threads.thread(db, row, task_id, work)),
   }

@@ -8,6 +8,7 @@ import ./crop_screen
 import ./crops_screen
 import ./garden_screen
 import ./people_screen
+import ./reports_screen
 import ./reset_screens
 import ./sign_in { SignInForm }
 import ./sowing_screen

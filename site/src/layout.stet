@@ -7,6 +7,7 @@ import widgets/menus
 import widgets/toasts
 import ../../src/account
 import ../../src/garden
+import ../../src/reviews
 import ./sign_in { SignInAgain }
 
 // Goes around every screen, including the sign-in form.
@@ -37,12 +38,22 @@ pub view Shell(children: view()) in Layout {
     <header>
       <a class="brand" href="/"><Icon name={icons.sprout}/>{@settings.name}</a>
       <nav aria-label="Main">
+        if @me.is_mentor { <MentorLinks/> }
         <NavLink section="crops" icon={icons.book_open}>"Crops"</NavLink>
       </nav>
       <AccountMenu me={@me}/>
     </header>
     <main class="flow">children()</main>
   </div>
+}
+
+view MentorLinks() {
+  live waiting = Server.reviews.waiting_count()
+
+  <NavLink section="reports" icon={icons.inbox}>
+    "Reports"
+    if @waiting is some(count) and count > 0 { <span class="badge primary">"{count}"</span> }
+  </NavLink>
 }
 
 view NavLink(section: Str, icon: icons.Drawing, children: view()) {

@@ -3,6 +3,7 @@ import time { Date }
 import ../../src/assignments { Assignment }
 import ../../src/sowings { ShownSowing }
 import ./messages { Messages, ReportForm }
+import ./review_form { ReviewForm }
 import ./wording
 
 pub view StatusBadge(assignment: Assignment, today: Date) {
@@ -35,7 +36,17 @@ pub view TaskCard(sowing: ShownSowing, assignment: Assignment) {
       <StatusBadge assignment={assignment} today={sowing.today}/>
     </div>
     if not @task.instructions.is_blank() { <p class="prose">{@task.instructions}</p> }
-    if @thread is some(thread) { <Messages thread={thread} today={sowing.today}/> }
+    if @thread is some(thread) {
+      <Messages thread={thread} today={sowing.today}/>
+      if sowing.may_review and assignment.status is :in_review {
+        <ReviewForm
+          submission={thread.submission}
+          assignment={assignment}
+          learner={sowing.summary.learner}
+          today={sowing.today}
+        />
+      }
+    }
     if sowing.may_edit and assignment.status is :to_do | :late | :in_review {
       <ReportForm sowing_id={sowing.summary.id} assignment={assignment}/>
     }

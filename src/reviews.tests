@@ -1,0 +1,137 @@
+import tasks
+import test_tabs { css }
+import server/scenarios { TestClient, becomes_true, day, move_clock }
+import ./account { joined, signed_in }
+import ./crops { open_beans }
+import ./main { play }
+import ./people { invited }
+import ./reports { hand_in, task_id }
+import ./sowings { badges, february, record, sprouted }
+
+with scenarios
+
+pub fn as_seen(client: TestClient, id: Str, title: Str) -> Seen<Submission> {
+  wanted = task_id(client, id, title)
+  all = client.send(Server.sowings.one(id)).threads.map(it => it.submission)
+  Seen.of(all.first_where(it => it.task_id == wanted) else panic("it hasn't been reported on"))
+}
+
+pub fn accept(mentor: TestClient, id: Str, title: Str) {
+  mentor.send(Server.reviews.decide(as_seen(mentor, id, title), :accept, ""))
+}
+
+test "accepting a task locks the date that it depends on, and no other" with test_tabs {
+  play(() => {
+    (admin, ann) = (signed_in("admin"), joined("ann"))
+    id = sprouted(ann, open_beans(admin))
+    hand_in(ann, id, "Thin")
+    (desk, plot) = (admin.open_tab("/reports"), ann.open_tab("/sowings/{id}"))
+    expect desk.is_visible("Accepting is final, and locks the day of sprouting at Wed, Feb 17.")
+    desk.click("Accept Thin by ann")
+    expect desk.count(css(".task")) == 0
+
+    expect becomes_true(15s, () => badges(plot) == ["17 days late", "Accepted", "No deadline yet"])
+    expect plot.is_visible("Attempt 1 · 1 of 3 accepted")
+    expect plot.is_visible("Change the day of sowing")
+      and not plot.is_visible("Change the day of sprouting")
+    expect record(ann, id, :sprouted, each(some(february(18)), none)) fails e
+      and e.message.contains("locked")
+    expect hand_in(ann, id, "Thin") fails e and e.message == "That task has already been accepted."
+    record(ann, id, :sown, february(9))
+  })
+}
+
+test "a report that's sent back needs a reason, and is owed again" with test_tabs {
+  play(() => {
+    (admin, ann) = (signed_in("admin"), joined("ann"))
+    id = sprouted(ann, open_beans(admin))
+    hand_in(ann, id, "Thin")
+    desk = admin.open_tab("/sowings/{id}")
+    desk.click("Send back Thin by ann")
+    expect desk.is_visible("Say what's still needed, so that they can put it right.")
+    desk.type("Your reply to Thin by ann", "Take out two more.")
+    desk.click("Send back Thin by ann")
+
+    plot = ann.open_tab("/sowings/{id}")
+    expect badges(plot)[1] == "2 days late" and plot.is_visible("Report again: Thin")
+    expect plot.texts(css(".byline"))[1] == "Admin sent this back · Mon, Mar 1"
+    expect plot.is_visible("Change the day of sprouting")
+  })
+}
+
+test "the queue has what's waiting, oldest first, and says what came late" with test_tabs {
+  play(() => {
+    (admin, ann, bo) = (signed_in("admin"), joined("ann"), joined("bo"))
+    beans = open_beans(admin)
+    (anns, bos) = (sprouted(ann, beans), sprouted(bo, beans))
+    record(bo, bos, :sprouted, february(19))
+    hand_in(bo, bos, "Thin")
+    hand_in(bo, bos, "Water")
+    accept(admin, bos, "Water")
+    hand_in(admin, sprouted(admin, beans), "Water")
+    move_clock(1 * day)
+    hand_in(ann, anns, "Thin")
+    move_clock(1 * day)
+    hand_in(bo, bos, "Thin", "One more thing.")
+
+    desk = admin.open_tab("/reports")
+    expect desk.texts(css(".task hgroup a")) == ["bo: Beans", "ann: Beans"]
+    expect badges(desk) == ["Came on time", "Came 3 days late"]
+    expect desk.texts(css("nav .badge")) == ["2"]
+  })
+}
+
+test "nobody accepts their own report, and no learner accepts anyone's" with test_tabs {
+  play(() => {
+    (admin, ann) = (signed_in("admin"), joined("ann"))
+    beans = open_beans(admin)
+    (admins, anns) = (sprouted(admin, beans), sprouted(ann, beans))
+    hand_in(admin, admins, "Thin")
+    hand_in(ann, anns, "Thin")
+    expect accept(ann, anns, "Thin") fails e and e.kind is :forbidden
+    expect accept(admin, admins, "Thin") fails e
+      and e.message == "Another mentor has to review your own report."
+    expect not admin.open_tab("/sowings/{admins}").is_visible("Accept Thin by Admin")
+    accept(invited("mo", :mentor).0, admins, "Thin")
+  })
+}
+
+test "a mentor doesn't accept a report, or lock a date, that they haven't seen" with test_tabs {
+  play(() => {
+    (admin, ann) = (signed_in("admin"), joined("ann"))
+    id = sprouted(ann, open_beans(admin))
+    hand_in(ann, id, "Thin")
+    desk = admin.open_tab("/reports")
+    desk.set_network(:late_request(2s))
+    desk.click("Accept Thin by ann")
+    if each(true, false) {
+      record(ann, id, :sprouted, february(25))
+    } else {
+      hand_in(ann, id, "Thin", "They died.")
+    }
+
+    expect becomes_true(10s, () => desk.has_text(css("body"), "has changed since you saw it"))
+    expect admin.send(Server.reviews.queue()).reports.size == 1
+  })
+}
+
+test "when two mentors accept as the learner moves the date, just one of them succeeds" {
+  play(() => {
+    (admin, (mo, _), ann) = (signed_in("admin"), invited("mo", :mentor), joined("ann"))
+    id = sprouted(ann, open_beans(admin))
+    hand_in(ann, id, "Thin")
+    seen = as_seen(admin, id, "Thin")
+    moving = calls.Edit.of(some(february(17)), some(february(25)))
+    simulate(only: [], () => {
+      racers = [
+        admin.new_call(Server.reviews.decide(seen, :accept, "")),
+        mo.new_call(Server.reviews.decide(seen, :accept, "Good.")),
+        ann.new_call(Server.sowings.set_date(id, :sprouted, moving)),
+      ]
+      replies = tasks.map_index(racers.size, i => racers[i].send())
+      expect replies.count(reply => reply.status() < 300) == 1
+      after = ann.send(Server.sowings.one(id)).milestones[1]
+      expect after.date == february(if after.is_locked { 17 } else { 25 })
+    })
+  })
+}
