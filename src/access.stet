@@ -79,13 +79,15 @@ pub fn growing_sowings(db: State, mentor: Staff) -> List<SowingRow> {
   db.sowings.all_by(it => it.growing).to_list().filter_map(((id, stored)) => open(user, id, stored))
 }
 
-// Oldest first.
-pub fn own_sowings(db: State, user: User) -> List<SowingRow> {
+// Those of a learner's sowings that the user may see, oldest first.
+pub fn sowings_of(db: State, user: User, learner_id: Str) -> List<SowingRow> {
   db.sowings
-    .all_with_key(it => it.learner, user.id)
+    .all_with_key(it => it.learner, learner_id)
     .to_list()
     .filter_map(((id, stored)) => open(user, id, stored))
 }
+
+pub fn own_sowings(db: State, user: User) -> List<SowingRow> { sowings_of(db, user, user.id) }
 
 pub fn growing_id(db: State, user: User, crop_id: Str) -> Text? {
   (id, _) = try db.sowings.find(it => it.growing, (user.id, crop_id))

@@ -1,14 +1,16 @@
 import server/access_test { Customer }
-import server/scenarios { anonymous }
+import server/scenarios { TestClient, anonymous }
 import server/two_worlds
 import ../share/reporting { Note }
 import ./account { joined, signed_in }
 import ./crops { open_beans }
+import ./endings { completed }
 import ./garden { set_zone }
 import ./main { play }
 import ./people { invited }
 import ./reports { hand_in }
-import ./sowings { sprouted }
+import ./reviews { as_seen }
+import ./sowings { february, record, sprouted }
 
 // This fails if a user can see or change what's another's, or use what's only for staff. It finds
 // each export by itself, and what the app is meant to share is listed here.
@@ -30,6 +32,7 @@ test "only staff can tell what a member's email address is" with scenarios {
   set_time_limit(5m)
   two_worlds.run(play, worlds => {
     (admin, (bo, _)) = (signed_in("admin"), invited("bo"))
+    start_again_once(bo, open_beans(admin))
     _ = worlds.secretly_either(
       owner: admin,
       outsiders: [bo, anonymous()],
@@ -37,6 +40,25 @@ test "only staff can tell what a member's email address is" with scenarios {
       () => admin.post_call(Server.people.invite("Ann", "amy@example.com", :learner)),
     )
   })
+}
+
+test "a learner can't tell anything about another's plot" with scenarios {
+  set_time_limit(5m)
+  two_worlds.run(play, worlds => {
+    (ann, bo, beans) = (joined("ann"), joined("bo"), open_beans(signed_in("admin")))
+    start_again_once(bo, beans)
+    _ = worlds.secretly(owner: ann, outsiders: [bo, anonymous()], () => {
+      id = sprouted(ann, beans)
+      hand_in(ann, id, "Thin")
+      ann.post_call(Server.endings.start_again(id, "Slugs."))
+    })
+  })
+}
+
+// This gives an outsider sowings of their own to make each call on.
+fn start_again_once(learner: TestClient, crop_id: Str) {
+  _ = learner.send(Server.endings.start_again(sprouted(learner, crop_id), ""))
+  hand_in(learner, sprouted(learner, crop_id), "Thin")
 }
 
 // List what a lower role may use after `except`, so that a route that's added later is refused too.
@@ -53,8 +75,13 @@ fn set_up_users(name: Str) -> Customer {
   ((clerk, _), (leaver, leaver_id)) =
     (invited("clerk-{name}", :mentor), invited("left-{name}", :mentor))
   set_zone(admin, "Europe/London")
-  sowing_id = sprouted(user, open_beans(admin))
+  beans = open_beans(admin)
+  user.send(Server.endings.finish(completed(user, admin, beans), note_from(name)))
+  sowing_id = sprouted(user, beans)
+  hand_in(user, sowing_id, "Water")
+  admin.send(Server.reviews.decide(as_seen(admin, sowing_id, "Water"), :send_back, note_from(name)))
   hand_in(user, sowing_id, "Thin", note_from(name))
+  record(user, sowing_id, :sown, february(10))
   Customer {
     people: [user],
     staff: [copy admin, copy clerk],  // They may see every user's data.

@@ -61,3 +61,7 @@ pub fn all(sowing: Sowing, course: Map<Text, Task>, today: Date) -> List<Assignm
     .map((id, task) => assignment(sowing, id, task, today))
     .sorted_by(it => it.task.place_in_course())
 }
+
+pub fn are_complete(assignments: [Assignment]) -> Bool {
+  not assignments.is_empty() and assignments.all(it => it.status is :accepted)
+}

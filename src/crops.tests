@@ -27,6 +27,10 @@ pub fn task_named(mentor: TestClient, crop_id: Str, title: Str) -> CropTask {
   copy (crop.tasks.first_where(it => it.task.title == title) else panic("no such task"))
 }
 
+pub fn remove_task(mentor: TestClient, crop_id: Str, title: Str) {
+  mentor.send(Server.tasks.remove(crop_id, Seen.of(task_named(mentor, crop_id, title))))
+}
+
 test "a mentor writes a crop, which learners see once it's open" with test_tabs {
   play(() => {
     (tab, ann) = (signed_in("admin").open_tab("/crops"), joined("ann").open_tab("/crops"))

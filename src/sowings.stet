@@ -5,6 +5,7 @@ import server/backend { Now, Tx, User }
 import server/private_rows { Private }
 import ../share/course { CropKind }
 import ../share/milestones { Dates, Milestone }
+import ../share/reporting { Outcome }
 import ./access
 import ./access { SowingRow }
 import ./account
@@ -13,6 +14,8 @@ import ./garden
 import ./sowing { Sowing }
 import ./state { State }
 import ./threads { Thread }
+
+pub data ShownEnding { outcome: Outcome, note: Text, ended_on: Date }
 
 pub data Summary {
   key id: Text,
@@ -24,6 +27,7 @@ pub data Summary {
   started_on: Date,
   dates: Dates,
   assignments: List<Assignment>,
+  ending: ShownEnding?,
 }
 
 pub fn summary(db: State, row: SowingRow, today: Date) -> Summary {
@@ -38,6 +42,11 @@ pub fn summary(db: State, row: SowingRow, today: Date) -> Summary {
     started_on: row.sowing.started_on,
     dates: row.sowing.dates,
     assignments: assignments.all(row.sowing, crop.tasks, today),
+    ending: row.sowing.ending.map(it => ShownEnding {
+      outcome: it.outcome,
+      note: it.note,
+      ended_on: it.ended_on,
+    }),
   }
 }
 
@@ -59,27 +68,40 @@ fn shown_milestone(sowing: Sowing, milestone: Milestone) -> ShownMilestone {
   }
 }
 
+pub data Attempt { key id: Text, number: Int, outcome: Outcome? }
+
+fn attempts_beside(db: State, user: User, row: SowingRow) -> List<Attempt> {
+  access.sowings_of(db, user, row.learner_id)
+    .filter(it => it.sowing.crop_id == row.sowing.crop_id)
+    .map(it => Attempt { id: it.id, number: it.sowing.attempt, outcome: it.sowing.ending?.outcome })
+}
+
 pub data ShownSowing {
   summary: Summary,
   today: Date,
   is_own: Bool,
   may_edit: Bool,
   may_review: Bool,
+  may_finish: Bool,
   milestones: List<ShownMilestone>,
   threads: List<Thread>,
+  attempts: List<Attempt>,
 }
 
 export query one(user: User, db: State, now: Now, id: Text) -> ShownSowing {
   (row, today) = (access.sowing(db, user, id), garden.today(db, now))
-  is_own = access.is_own(user, row)
+  (shown, is_own) = (summary(db, row, today), access.is_own(user, row))
+  may_edit = is_own and not row.sowing.has_ended()
   ShownSowing {
-    summary: summary(db, row, today),
+    summary: shown,
     today,
     is_own,
-    may_edit: is_own and not row.sowing.has_ended(),
+    may_edit,
     may_review: access.may_review(user, row),
+    may_finish: may_edit and assignments.are_complete(shown.assignments),
     milestones: Milestone.all.map(milestone => shown_milestone(row.sowing, milestone)),
     threads: row.sowing.work.map((task_id, work) => threads.thread(db, row, task_id, work)),
+    attempts: attempts_beside(db, user, row),
   }
 }
 

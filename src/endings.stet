@@ -1,0 +1,42 @@
+// The three ways in which a learner ends a sowing. Each leaves it on record.
+import calls
+import server/backend { Now, Tx, User }
+import ../share/reporting { Note, Outcome }
+import ./access
+import ./access { SowingRow }
+import ./assignments
+import ./garden
+import ./sowing { Ending }
+import ./sowings
+import ./state { State }
+
+fn end(edit db: State, take row: SowingRow, outcome: Outcome, note: Note, now: Moment) {
+  row.sowing.check_growing()
+  tasks = access.crop_of(db, row).tasks
+  row.sowing.ending = Ending { outcome, note, ended_on: garden.today(db, now), tasks }
+  row.save(edit db)
+}
+
+// Returns the new sowing's id. This works on a closed crop too, since the learner is already on it.
+export mutation start_again(user: User, edit db: State, edit tx: Tx, id: Text, note: Note) -> Text {
+  row = access.own_sowing(db, user, id)
+  if row.sowing.dates.sown is none {
+    fail calls.invalid("Nothing has been sown yet, so nothing has failed.")
+  }
+
+  end(edit db, row, :failed, note, tx.now)
+  sowings.add_blank(user, edit db, edit tx, row.sowing.crop_id)
+}
+
+export mutation stop(user: User, edit db: State, now: Now, id: Text, note: Note) {
+  end(edit db, access.own_sowing(db, user, id), :stopped, note, now)
+}
+
+export mutation finish(user: User, edit db: State, now: Now, id: Text, note: Note) {
+  row = access.own_sowing(db, user, id)
+  if not assignments.are_complete(sowings.summary(db, row, garden.today(db, now)).assignments) {
+    fail calls.invalid("A crop is finished once all of its tasks have been accepted.")
+  }
+
+  end(edit db, row, :finished, note, now)
+}
