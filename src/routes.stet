@@ -7,6 +7,7 @@ import ./crops
 import ./endings
 import ./garden
 import ./people
+import ./plot
 import ./reports
 import ./reset
 import ./reviews
@@ -28,6 +29,7 @@ pub fn add(edit router: backend.Router) {
   endings.add_routes(edit router)
   garden.add_routes(edit router)
   people.add_routes(edit router)
+  plot.add_routes(edit router)
   reports.add_routes(edit router)
   reset.add_routes(edit router)
   reviews.add_routes(edit router)

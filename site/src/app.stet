@@ -8,6 +8,7 @@ import ./crop_screen
 import ./crops_screen
 import ./garden_screen
 import ./people_screen
+import ./plot_screen
 import ./reports_screen
 import ./reset_screens
 import ./sign_in { SignInForm }
@@ -16,7 +17,7 @@ import ./sowing_screen
 const config = site.Config {}
 
 view Home() at "/" in Shell {
-  task go_to_first_screen { router.replace("/crops") }
+  task go_to_first_screen { router.replace("/plot") }
 }
 
 // This takes a screen's place if there's no such address, or if a query that the screen awaits is

@@ -39,6 +39,7 @@ pub view Shell(children: view()) in Layout {
       <a class="brand" href="/"><Icon name={icons.sprout}/>{@settings.name}</a>
       <nav aria-label="Main">
         if @me.is_mentor { <MentorLinks/> }
+        <NavLink section="plot" icon={icons.shovel}>"My plot"</NavLink>
         <NavLink section="crops" icon={icons.book_open}>"Crops"</NavLink>
       </nav>
       <AccountMenu me={@me}/>
