@@ -90,6 +90,7 @@ fn set_up_users(name: Str) -> Customer {
       "/_calls/garden/update",
       "/_calls/garden/zones",
       "/_calls/reviews/*",
+      "/_calls/roster/*",
       "/_calls/tasks/*",
       "/_calls/crops/add",
       "/_calls/crops/update",

@@ -11,6 +11,7 @@ import ./plot
 import ./reports
 import ./reset
 import ./reviews
+import ./roster
 import ./sowings
 import ./state { database }
 import ./tasks
@@ -33,6 +34,7 @@ pub fn add(edit router: backend.Router) {
   reports.add_routes(edit router)
   reset.add_routes(edit router)
   reviews.add_routes(edit router)
+  roster.add_routes(edit router)
   sowings.add_routes(edit router)
   tasks.add_routes(edit router)
   backend.add_sign_out(edit router, database)

@@ -2,11 +2,13 @@
 import calls { CallError }
 import router
 import site
+import ../../src/account
 import ./layout { Layout, Shell }
 import ./account_screen
 import ./crop_screen
 import ./crops_screen
 import ./garden_screen
+import ./learners_screen
 import ./people_screen
 import ./plot_screen
 import ./reports_screen
@@ -17,7 +19,11 @@ import ./sowing_screen
 const config = site.Config {}
 
 view Home() at "/" in Shell {
-  task go_to_first_screen { router.replace("/plot") }
+  live me = await Server.account.me()
+
+  task go_to_first_screen {
+    router.replace(if @me.is_mentor { "/learners" } else { "/plot" })
+  }
 }
 
 // This takes a screen's place if there's no such address, or if a query that the screen awaits is

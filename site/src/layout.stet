@@ -51,6 +51,7 @@ pub view Shell(children: view()) in Layout {
 view MentorLinks() {
   live waiting = Server.reviews.waiting_count()
 
+  <NavLink section="learners" icon={icons.users}>"Learners"</NavLink>
   <NavLink section="reports" icon={icons.inbox}>
     "Reports"
     if @waiting is some(count) and count > 0 { <span class="badge primary">"{count}"</span> }

@@ -1,0 +1,1 @@
+.learner { display: inline-flex; align-items: center; gap: 0.6rem }

@@ -1,0 +1,82 @@
+// The mentors' tables of sowings. Each row opens its sowing.
+import avatar { Avatar }
+import extra/data_table { DataTable, column }
+import ../../src/roster { Ended, Growing }
+import ./wording
+
+pub view GrowingTable(rows: List<Growing>) {
+  live columns = [
+    column("learner", "Learner"),
+    column("crop", "Crop", filter: true),
+    column("stage", "Stage"),
+    column("accepted", "Accepted"),
+    column("days_behind", "Behind by"),
+    column("late_tasks", "Late tasks", sortable: false, cell_class: "wrap"),
+  ]
+  live table = data_table.table(rows, row => row.id, @columns, default_sort: "-days_behind,learner")
+
+  <DataTable table={@table} label="Growing" empty="Nobody is growing anything yet.">
+    view cell(row, field) {
+      match field {
+        "learner" => <Learner id={row.id} name={row.learner}/>
+        "crop" => <CropName name={row.crop} attempt={row.attempt}/>
+        "stage" => <Stage row={row}/>
+        "accepted" => "{row.accepted} of {row.task_count}"
+        "days_behind" => <Standing days_behind={row.days_behind}/>
+        else => "{row.late_tasks}"
+      }
+    }
+  </DataTable>
+}
+
+pub view EndedTable(rows: List<Ended>) {
+  live columns = [
+    column("learner", "Learner"),
+    column("crop", "Crop", filter: true),
+    column("outcome", "Outcome"),
+    column("ended_on", "Ended"),
+    column("note", "In their words", sortable: false, cell_class: "wrap"),
+  ]
+  live table = data_table.table(rows, row => row.id, @columns, default_sort: "-ended_on")
+
+  <DataTable table={@table} label="Ended" empty="No sowing has ended yet.">
+    view cell(row, field) {
+      match field {
+        "learner" => <Learner id={row.id} name={row.learner}/>
+        "crop" => <CropName name={row.crop} attempt={row.attempt}/>
+        "outcome" => <span class="badge" class.success={row.outcome is :finished}>
+          {row.outcome.label}
+        </span>
+        else => "{@table.cell_text(row, field)}"
+      }
+    }
+  </DataTable>
+}
+
+view Learner(id: Str, name: Str) {
+  <span class="learner">
+    <Avatar name={name}/><a class="row-link" href="/sowings/{id}">{name}</a>
+  </span>
+}
+
+view CropName(name: Str, attempt: Int) {
+  {name}
+  if attempt > 1 { <span class="muted">" · attempt {attempt}"</span> }
+}
+
+view Stage(row: Growing) {
+  match (row.stage, row.days_at_stage) {
+    (some(stage), 0) => "{stage.label} today"
+    (some(stage), days) => "{stage.label} {wording.days(days)} ago"
+    (none, 0) => "Not sown yet"
+    (none, days) => "Not sown after {wording.days(days)}"
+  }
+}
+
+view Standing(days_behind: Int) {
+  if days_behind > 0 {
+    <span class="badge danger">{wording.days(days_behind)}</span>
+  } else {
+    <span class="badge success">"On track"</span>
+  }
+}

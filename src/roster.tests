@@ -1,0 +1,83 @@
+import test_tabs { css }
+import server/scenarios { day, move_clock }
+import ./account { joined, signed_in }
+import ./crops { open_beans }
+import ./endings { completed }
+import ./garden { set_zone }
+import ./main { play }
+import ./people { invited }
+import ./plot { open_radishes }
+import ./reports { hand_in }
+import ./reviews { accept }
+import ./sowings { february, record, sprouted }
+
+with scenarios
+
+test "a mentor sees who is behind, furthest first, and with what" with test_tabs {
+  play(() => {
+    (admin, ann, bo, cy) = (signed_in("admin"), joined("ann"), joined("bo"), joined("cy"))
+    (beans, radishes) = (open_beans(admin), open_radishes(admin))
+    anns = sprouted(ann, beans)
+    for title in ["Water", "Thin"] { hand_in(ann, anns, title) }
+    accept(admin, anns, "Water")
+    _ = sprouted(bo, beans)
+    record(bo, bo.send(Server.sowings.start(radishes)), :sown, february(23))
+    _ = cy.send(Server.endings.start_again(sprouted(cy, beans), "Slugs."))
+    move_clock(2 * day)
+
+    tab = admin.open_tab("/")
+    expect tab.texts(css(".stats dd")) == ["3", "1", "0"]
+    expect tab.texts(css("tbody .row-link")) == ["bo", "bo", "ann", "cy"]
+    expect cells(tab, 2) == ["Beans", "Radishes", "Beans", "Beans · attempt 2"]
+    expect cells(tab, 3) == [
+      "Sprouted 14 days ago",
+      "Sown 8 days ago",
+      "Sprouted 14 days ago",
+      "Not sown after 2 days",
+    ]
+    expect cells(tab, 4) == ["0 of 3", "0 of 1", "1 of 3", "0 of 3"]
+    expect cells(tab, 5) == ["19 days", "3 days", "On track", "On track"]
+    expect cells(tab, 6) == ["Water, Thin", "Weed", "", ""]
+    tab.click("cy")
+    expect tab.texts(css("h1")) == ["cy: Beans"]
+  })
+}
+
+fn cells(tab: test_tabs.BrowserTab, column: Int) -> List<Text> {
+  tab.texts(css("tbody tr > :nth-child({column})"))
+}
+
+test "a mentor sees what has ended and who hasn't begun, but not those who have left"
+    with test_tabs {
+  play(() => {
+    (admin, ann, _, (leaver, leaver_id)) =
+      (signed_in("admin"), joined("ann"), joined("bo"), invited("cy"))
+    beans = open_beans(admin)
+    ann.send(Server.endings.finish(completed(ann, admin, beans), "Two kilos."))
+    _ = sprouted(leaver, beans)
+    admin.send(Server.people.set_disabled(leaver_id, true))
+
+    tab = admin.open_tab("/learners")
+    expect tab.texts(css(".stats dd")) == ["0", "0", "1"]
+      and tab.is_visible("Nobody is growing anything yet.")
+    tab.click("Ended (1)")
+    expect cells(tab, 3) == ["Finished"] and cells(tab, 5) == ["Two kilos."]
+    tab.click("Not started (1)")
+    expect tab.texts(css(".list li > div")) == ["bo"]
+  })
+}
+
+test "a learner falls behind at the garden's midnight, and not before" {
+  play(() => {
+    (admin, ann) = (signed_in("admin"), joined("ann"))
+    set_zone(admin, "America/Los_Angeles")
+    record(ann, ann.send(Server.sowings.start(open_radishes(admin))), :sown, february(24))
+
+    // It's just after 01:00 on March 1 there, which is the last day for weeding.
+    move_clock(22h)
+    expect admin.send(Server.roster.overview()).learners_behind == 0
+    move_clock(1h)
+    expect admin.send(Server.roster.overview()).learners_behind == 1
+    expect ann.send(Server.roster.overview()) fails e and e.kind is :forbidden
+  })
+}
