@@ -51,3 +51,10 @@ dialog > h2 { margin-block-end: 1rem }
   .stage:has(+ .stage)::before { display: none }
   .stage-tasks { grid-column: 1 / -1 }
 }
+
+/* A list in which each row is a link, with a line or two under it. */
+.linked-list { --emblem-size: 2.25rem }
+.linked-list > li > div { flex: 1 1 7rem; min-width: 0; overflow-wrap: anywhere }
+.linked-list a { color: inherit; font-weight: 600; text-decoration: none }
+.linked-list a:hover { text-decoration: underline }
+.linked-list small { display: -webkit-box; -webkit-box-orient: vertical; -webkit-line-clamp: 2; overflow: hidden }

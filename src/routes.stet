@@ -3,6 +3,7 @@ import server/backend
 import server/http
 import ./account
 import ./account_mail
+import ./calendar
 import ./crops
 import ./endings
 import ./garden
@@ -26,6 +27,7 @@ pub fn config() -> http.Config {
 // A file's add_routes serves its queries and mutations.
 pub fn add(edit router: backend.Router) {
   account.add_routes(edit router)
+  calendar.add_routes(edit router)
   crops.add_routes(edit router)
   endings.add_routes(edit router)
   garden.add_routes(edit router)

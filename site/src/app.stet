@@ -5,6 +5,7 @@ import site
 import ../../src/account
 import ./layout { Layout, Shell }
 import ./account_screen
+import ./calendar_screen
 import ./crop_screen
 import ./crops_screen
 import ./garden_screen

@@ -5,6 +5,7 @@ import router
 import widgets/dialog
 import widgets/menus
 import widgets/toasts
+import widgets/tooltips
 import ../../src/account
 import ../../src/garden
 import ../../src/reviews
@@ -19,6 +20,7 @@ pub view Layout(children: view()) {
   <div class.signed-out={Server.session_ended}>children()</div>
   <dialog.ConfirmDialog/>
   <toasts.ToastList/>
+  <tooltips.Tooltips/>
 
   // The last title wins, and the screen's may be private.
   if Server.session_ended { <title>"Sign in again"</title> }
@@ -40,6 +42,7 @@ pub view Shell(children: view()) in Layout {
       <nav aria-label="Main">
         if @me.is_mentor { <MentorLinks/> }
         <NavLink section="plot" icon={icons.shovel}>"My plot"</NavLink>
+        <NavLink section="calendar" icon={icons.calendar_days}>"Calendar"</NavLink>
         <NavLink section="crops" icon={icons.book_open}>"Crops"</NavLink>
       </nav>
       <AccountMenu me={@me}/>

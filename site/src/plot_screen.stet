@@ -69,7 +69,7 @@ view ToDo(growing: [Summary], today: Date) {
     if @owed.is_empty() {
       <p class="empty">"Nothing is due. Keep an eye on your plants."</p>
     }
-    <ul class="list">
+    <ul class="list linked-list">
       for it in @owed key (it.sowing.id, it.assignment.task_id) {
         <li>
           <Emblem kind={it.sowing.kind}/>
@@ -82,7 +82,7 @@ view ToDo(growing: [Summary], today: Date) {
               if it.assignment.progress is :sent_back { " · sent back" }
             </small>
           </div>
-          <StatusBadge assignment={it.assignment} today={today}/>
+          <StatusBadge status={it.assignment.status} due={it.assignment.due} today={today}/>
         </li>
       }
     </ul>
@@ -92,7 +92,7 @@ view ToDo(growing: [Summary], today: Date) {
 view Replies(replies: [Reply]) {
   <section class="replies">
     <h2>"From your mentors"</h2>
-    <ul class="list">
+    <ul class="list linked-list">
       for reply in replies key (reply.sowing_id, reply.task_id) {
         <li>
           <div>
@@ -112,7 +112,7 @@ view Replies(replies: [Reply]) {
 view Record(ended: [Summary], today: Date) {
   <section class="record">
     <h2>"On record"</h2>
-    <ul class="list">
+    <ul class="list linked-list">
       for sowing in ended {
         ending = sowing.ending else continue
         <li>

@@ -1,22 +1,23 @@
 // One task in a sowing.
 import time { Date }
+import ../../share/deadlines { Status }
 import ../../src/assignments { Assignment }
 import ../../src/sowings { ShownSowing }
 import ./messages { Messages, ReportForm }
 import ./review_form { ReviewForm }
 import ./wording
 
-pub view StatusBadge(assignment: Assignment, today: Date) {
-  live is_near = assignment.due is some(due) and time.days_between(today, due) <= 2
+pub view StatusBadge(status: Status, due: Date?, today: Date) {
+  live is_near = due is some(last_day) and time.days_between(today, last_day) <= 2
 
   <span
     class="badge"
-    class.danger={assignment.status is :late}
-    class.warning={assignment.status is :to_do and @is_near}
-    class.hue-1={assignment.status is :in_review}
-    class.success={assignment.status is :accepted}
+    class.danger={status is :late}
+    class.warning={status is :to_do and @is_near}
+    class.hue-1={status is :in_review}
+    class.success={status is :accepted}
   >
-    {wording.status(assignment, today)}
+    {wording.standing(status, due, today)}
   </span>
 }
 
@@ -33,7 +34,7 @@ pub view TaskCard(sowing: ShownSowing, assignment: Assignment) {
           if assignment.due is some(due) { " · by {wording.day(due, sowing.today)}" }
         </p>
       </hgroup>
-      <StatusBadge assignment={assignment} today={sowing.today}/>
+      <StatusBadge status={assignment.status} due={assignment.due} today={sowing.today}/>
     </div>
     if not @task.instructions.is_blank() { <p class="prose">{@task.instructions}</p> }
     if @thread is some(thread) {

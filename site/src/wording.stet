@@ -1,7 +1,7 @@
 // How dates and deadlines are put into words.
 import locale
 import time { Date }
-import ../../src/assignments { Assignment }
+import ../../share/deadlines { Status }
 
 // Gives "Mon, Mar 8", or "Mar 8, 2026" in another year.
 pub fn day(date: Date, today: Date) -> Text {
@@ -21,8 +21,8 @@ pub fn from_today(date: Date, today: Date) -> Text {
   }
 }
 
-pub fn status(assignment: Assignment, today: Date) -> Text {
-  match (assignment.status, assignment.due) {
+pub fn standing(status: Status, deadline: Date?, today: Date) -> Text {
+  match (status, deadline) {
     (:late, some(due)) => "{days(time.days_between(due, today))} late"
     (:to_do, some(due)) => "Due {from_today(due, today)}"
     (:in_review, _) => "Handed in"

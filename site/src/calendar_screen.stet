@@ -1,0 +1,93 @@
+// A month of deadlines and milestones, as a grid and as a list.
+import icons { Icon }
+import locale
+import time { Date, YearMonth }
+import ../../src/calendar { Entry, Undated }
+import ./layout { Shell }
+import ./month_grid { Legend, MonthGrid, address_of }
+import ./task_card { StatusBadge }
+import ./wording
+
+view CalendarScreen(month: YearMonth? = none) at "/calendar" in Shell {
+  live mine = await Server.calendar.mine()
+  live shown = month else @mine.today.year_month()
+  live in_month = @mine.entries.filter(it => it.date.year_month() == @shown)
+  live late_before =
+    @mine.entries.filter(it => it.event is :deadline(_, :late) and it.date < @shown.first_day())
+
+  <title>"Calendar"</title>
+  <header>
+    <h1>{locale.date(@shown.first_day(), :month_and_year)}</h1>
+    <MonthLinks month={@shown}/>
+  </header>
+  <MonthGrid month={@shown} entries={@mine.entries} today={@mine.today}/>
+  <Legend/>
+  <div class="columns">
+    <section class="wide agenda">
+      <h2>"In {locale.date(@shown.first_day(), :month)}"</h2>
+      if @in_month.is_empty() { <p class="empty">"Nothing falls in this month."</p> }
+      <Agenda entries={@in_month} today={@mine.today}/>
+      if not @late_before.is_empty() {
+        <h2>"Still owed from before"</h2>
+        <Agenda entries={@late_before} today={@mine.today}/>
+      }
+    </section>
+    if not @mine.undated.is_empty() { <UndatedTasks tasks={@mine.undated}/> }
+  </div>
+}
+
+view MonthLinks(month: YearMonth) {
+  <nav class="row" aria-label="Months">
+    if month.plus_months(-1) is some(previous) {
+      <a class="button icon" aria-label="Previous month" href="/calendar?month={previous}">
+        <Icon name={icons.chevron_left}/>
+      </a>
+    }
+    <a class="button" href="/calendar">"Today"</a>
+    if month.plus_months(1) is some(next) {
+      <a class="button icon" aria-label="Next month" href="/calendar?month={next}">
+        <Icon name={icons.chevron_right}/>
+      </a>
+    }
+  </nav>
+}
+
+view Agenda(entries: [Entry], today: Date) {
+  <ul class="list linked-list">
+    for i, entry in entries key i {
+      is_first_of_day = i == 0 or entries[i - 1].date != entry.date
+      <li>
+        if is_first_of_day {
+          <span class="when" id="day-{entry.date}">{wording.day(entry.date, today)}</span>
+        } else {
+          <span class="when"></span>
+        }
+        <div>
+          <a href={address_of(entry)}>{entry.title}</a>
+          if entry.event is :deadline(_, _) {
+            <small>
+              if entry.learner is some(name) { "{name}: " }
+              {entry.crop}
+            </small>
+          }
+        </div>
+        match entry.event {
+          :deadline(_, status) => <StatusBadge status={status} due={entry.date} today={today}/>
+          :milestone(_) => <Icon name={icons.sprout} class="success"/>
+        }
+      </li>
+    }
+  </ul>
+}
+
+view UndatedTasks(tasks: [Undated]) {
+  <section class="undated">
+    <h2>"Waiting for your plants"</h2>
+    <p class="muted">"These get a date when you record their milestone."</p>
+    <ul class="list">
+      for i, it in tasks key i {
+        <li><div>{it.title}<small>"{it.crop} · {it.timing}"</small></div></li>
+      }
+    </ul>
+  </section>
+}
