@@ -91,6 +91,7 @@ fn set_up_users(name: Str) -> Customer {
       "/_calls/garden/zones",
       "/_calls/reviews/*",
       "/_calls/roster/*",
+      "/_calls/examples/*",
       "/_calls/tasks/*",
       "/_calls/crops/add",
       "/_calls/crops/update",

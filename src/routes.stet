@@ -6,6 +6,7 @@ import ./account_mail
 import ./calendar
 import ./crops
 import ./endings
+import ./examples
 import ./garden
 import ./people
 import ./plot
@@ -30,6 +31,7 @@ pub fn add(edit router: backend.Router) {
   calendar.add_routes(edit router)
   crops.add_routes(edit router)
   endings.add_routes(edit router)
+  examples.add_routes(edit router)
   garden.add_routes(edit router)
   people.add_routes(edit router)
   plot.add_routes(edit router)

@@ -2,6 +2,7 @@
 import icons { Icon }
 import ../../src/account
 import ../../src/crops { ShownCrop }
+import ../../src/examples
 import ./crop_forms { NewCropDialog }
 import ./drawings { Emblem }
 import ./layout { Shell }
@@ -23,7 +24,14 @@ view CropsScreen() at "/crops" in Shell {
       </button>
     }
   </header>
-  if @all_crops.is_empty() { <p class="empty">"There are no crops yet."</p> }
+  if @all_crops.is_empty() and @me.is_mentor {
+    <div class="empty">
+      <p>"Write your first crop, or begin with some that you can edit."</p>
+      <button on.click={await Server.examples.add()}>"Add three example crops"</button>
+    </div>
+  } else if @all_crops.is_empty() {
+    <p class="empty">"Your mentors haven't opened any crops yet."</p>
+  }
   <ul class="cards">
     for crop in @all_crops { <CropCard crop={crop}/> }
   </ul>
