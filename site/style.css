@@ -3,10 +3,13 @@
 @palette { color: #3f7334; gray: warm }
 
 :root {
-  --radius: 12px;
+  --radius: 10px;
+  --font-size: 15px;
   --font-heading: "Iowan Old Style", "Palatino Linotype", Palatino, Georgia, "Liberation Serif", serif;
 }
 
+main section { border-top-color: var(--border) }
+nav .count { padding-inline: 0.45em; border-radius: 1em; background: var(--primary); color: var(--primary-foreground); font-weight: 700 }
 .bare-list { padding: 0; list-style: none }
 .reading-width { max-width: 50rem }
 .short-form { max-width: 30rem }
@@ -23,9 +26,9 @@ fieldset[name=code] { display: contents }
 .covers-card::after { content: ""; position: absolute; inset: 0 }
 .card:has(.covers-card) { position: relative }
 .card:has(.covers-card:hover) { border-color: var(--primary) }
-.prose { white-space: pre-line; overflow-wrap: anywhere; max-width: 65ch }
+.prose { white-space: pre-line; overflow-wrap: anywhere; max-width: 80ch }
 .page-title { display: flex; flex: 1 1 16rem; align-items: center; gap: 1rem; min-width: 0; overflow-wrap: anywhere }
-.page-title h1, .stage h2, .card h2 { margin: 0 }
+.page-title h1, .stage-head h2, .crop-card h2 { margin: 0 }
 .page-title p { margin: 0 }
 h2 { font-family: var(--font-heading); font-size: 1.3rem }
 dialog > h2 { margin-block-end: 1rem }
@@ -41,6 +44,8 @@ dialog > h2 { margin-block-end: 1rem }
 .stage-head { display: flex; flex-wrap: wrap; align-items: center; justify-content: space-between; gap: 0.5rem 1rem }
 .stage-tasks { grid-column: 2; display: grid; gap: 0.75rem; margin: 0; padding: 0; list-style: none }
 .task { display: grid; gap: 0.75rem; padding: 1rem 1.25rem }
+.task > p { margin: 0 }
+.task h3 { font-size: 1.05rem }
 .task-head { display: flex; align-items: start; gap: 0.25rem }
 .task-head > :first-child:not(hgroup) { margin-inline-end: 0.5rem }
 .lock-notice { flex: 1 1 14rem; font-size: 0.9em }
@@ -50,6 +55,7 @@ dialog > h2 { margin-block-end: 1rem }
   .stage { --plant-size: 3.5rem; column-gap: 0.75rem }
   .stage:has(+ .stage)::before { display: none }
   .stage-tasks { grid-column: 1 / -1 }
+  .stats { grid-template-columns: repeat(3, 1fr); column-gap: 0.75rem }
 }
 
 /* A list in which each row is a link, with a line or two under it. */
@@ -57,4 +63,4 @@ dialog > h2 { margin-block-end: 1rem }
 .linked-list > li > div { flex: 1 1 7rem; min-width: 0; overflow-wrap: anywhere }
 .linked-list a { color: inherit; font-weight: 600; text-decoration: none }
 .linked-list a:hover { text-decoration: underline }
-.linked-list small { display: -webkit-box; -webkit-box-orient: vertical; -webkit-line-clamp: 2; overflow: hidden }
+.linked-list small { white-space: normal; display: -webkit-box; -webkit-box-orient: vertical; -webkit-line-clamp: 3; overflow: hidden }

@@ -37,7 +37,7 @@ test "a restart carries nothing over, and the old attempt stays on record" with 
     expect tab.is_visible("Attempt 2 · 0 of 3 accepted") and tab.count(css(".messages")) == 0
     expect badges(tab) == ["No deadline yet", "No deadline yet", "No deadline yet"]
 
-    tab.click("I've sown it")
+    tab.click("Record sowing")
     tab.click("Save")
     expect badges(tab) == ["Due in 2 days", "No deadline yet", "No deadline yet"]
     expect tab.texts(css(".attempts a")) == ["Attempt 1: Failed", "Attempt 2: Growing"]

@@ -20,7 +20,8 @@ test "the day changes at the garden's midnight" {
 test "an admin names the garden and picks its time zone" with scenarios, test_tabs {
   play(() => {
     admin = signed_in("admin")
-    tab = admin.open_tab("/garden")
+    tab = admin.open_tab("/")
+    tab.click("set the garden's time zone")
     tab.type("Garden's name", "Mill Lane")
     tab.type("Time zone", "new york")
     tab.click(role(:option, "America/New York"))

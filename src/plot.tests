@@ -46,7 +46,7 @@ test "the plot lists what's owed across crops, soonest first, and nobody else's"
     expect tab.texts(css(".record a")) == ["Beans, attempt 1"]
     expect tab.texts(css(".record .badge")) == ["Failed Mon, Mar 1"]
 
-    tab.click("Beans: It has flowered")
+    tab.click("Record flowering of Beans")
     tab.click("Save")
     expect tab.texts(css(".to-do .badge")) == ["4 days late", "2 days late", "Due in 14 days"]
   })

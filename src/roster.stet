@@ -1,6 +1,7 @@
 // The mentors' view of everyone: who is behind, who has stopped, and who hasn't begun.
 import fields
 import time { Date }
+import unicode
 import server/backend { Now, Staff }
 import server/members { Member }
 import ../share/milestones { Milestone }
@@ -57,7 +58,8 @@ pub fn current_members() -> List<Member> {
 export query overview(mentor: Staff, now: Now) -> Roster {
   db = database.state()
   var roster = Roster { today: garden.today(db, now) }
-  for member in current_members() { roster.add(db, mentor, member) }
+  by_name = current_members().sorted_by(it => unicode.lower(account.name_of(db, it.id)))
+  for member in by_name { roster.add(db, mentor, member) }
   roster
 }
 

@@ -34,9 +34,9 @@ test "a task gets its deadline when its milestone is recorded, however long that
     tab = joined("ann").open_tab("/crops/{open_beans(signed_in("admin"))}")
     tab.click("Start growing")
     expect badges(tab) == ["No deadline yet", "No deadline yet", "No deadline yet"]
-    expect not tab.is_visible("It has sprouted") and tab.count(css(".plant.unreached")) == 3
+    expect not tab.is_visible("Record sprouting") and tab.count(css(".plant.unreached")) == 3
 
-    tab.click("I've sown it")
+    tab.click("Record sowing")
     expect tab.value(css("input[type=date]")) == "2027-03-01"
     tab.click("Save")
     expect badges(tab) == ["Due in 2 days", "No deadline yet", "No deadline yet"]
@@ -44,7 +44,7 @@ test "a task gets its deadline when its milestone is recorded, however long that
     move_clock(12 * day)
     tab.reload()
     expect badges(tab) == ["10 days late", "No deadline yet", "No deadline yet"]
-    tab.click("It has sprouted")
+    tab.click("Record sprouting")
     tab.type(css("input[type=date]"), "2027-03-11")
     tab.click("Save")
     expect badges(tab) == ["10 days late", "Due in 8 days", "No deadline yet"]
@@ -80,7 +80,7 @@ test "a mentor sees a learner's dates but can't set them, and another learner ca
     id = sprouted(ann, open_beans(admin))
     tab = admin.open_tab("/sowings/{id}")
     expect tab.texts(css("h1")) == ["ann: Beans"]
-    expect not tab.is_visible("It has flowered") and not tab.is_visible("Change the day of sowing")
+    expect not tab.is_visible("Record flowering") and not tab.is_visible("Change the day of sowing")
 
     flowering = Server.sowings.set_date(id, :flowered, Edit.of(none, some(march(1))))
     expect admin.send(flowering) fails e

@@ -57,7 +57,7 @@ view MentorLinks() {
   <NavLink section="learners" icon={icons.users}>"Learners"</NavLink>
   <NavLink section="reports" icon={icons.inbox}>
     "Reports"
-    if @waiting is some(count) and count > 0 { <span class="badge primary">"{count}"</span> }
+    if @waiting is some(count) and count > 0 { <span class="badge count">"{count}"</span> }
   </NavLink>
 }
 

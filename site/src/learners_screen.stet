@@ -1,7 +1,10 @@
 // A mentor's first screen: how everyone is getting on.
 import avatar { Avatar }
+import icons { Icon }
 import locale
 import widgets/tabs
+import ../../src/account
+import ../../src/garden
 import ../../src/roster { Roster }
 import ./layout { Shell }
 import ./roster_tables { EndedTable, GrowingTable }
@@ -20,9 +23,22 @@ table size_of(roster: Roster, group: Group) -> Int {
 
 view LearnersScreen(edit show: Group = :growing) at "/learners" in Shell {
   live overview = await Server.roster.overview()
+  live me = await Server.account.me()
+  live settings = await Server.garden.settings()
 
   <title>"Learners"</title>
-  <hgroup><h1>"Learners"</h1><p>{locale.date(@overview.today, :full)}</p></hgroup>
+  <header>
+    <hgroup><h1>"Learners"</h1><p>{locale.date(@overview.today, :full)}</p></hgroup>
+    <a class="button" href="/people"><Icon name={icons.user_plus}/>"Invite someone"</a>
+  </header>
+  if @me.is_admin and @settings.zone is none {
+    <p class="alert warning">
+      <span>
+        "Deadlines end at midnight UTC until you "
+        <a href="/garden">"set the garden's time zone"</a> "."
+      </span>
+    </p>
+  }
   <dl class="stats">
     <div><dt>"People growing"</dt><dd>"{@overview.learners_growing}"</dd></div>
     <div>

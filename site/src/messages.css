@@ -1,6 +1,7 @@
 .messages { display: grid; gap: 0.5rem; margin: 0; padding: 0; list-style: none }
 .messages > li { display: flex; gap: 0.75rem; padding: 0.75rem; border-radius: var(--radius); background: var(--muted) }
-.messages > .review { background: var(--selected) }
+.messages > .accepted { background: var(--success-soft) }
+.messages > .sent-back { background: var(--warning-soft) }
 .messages > li > div { display: grid; gap: 0.25rem; min-width: 0; align-content: center }
 .messages p { margin: 0 }
 .byline { font-size: 0.9em }

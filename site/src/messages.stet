@@ -18,7 +18,10 @@ table verb(kind: MessageKind) -> Str {
 pub view Messages(thread: Thread, today: Date) {
   <ol class="messages">
     for i, message in thread.messages key i {
-      <li class.review={message.kind is not :report}>
+      <li
+        class.accepted={message.kind is :review(:accept)}
+        class.sent-back={message.kind is :review(:send_back)}
+      >
         <Avatar name={message.author}/>
         <div>
           <p class="muted byline">

@@ -10,12 +10,6 @@ import ../../src/sowings { ShownMilestone, ShownSowing }
 import ./layout { Field }
 import ./wording
 
-pub table call_to_record(milestone: Milestone) -> Str {
-  :sown     => "I've sown it"
-  :sprouted => "It has sprouted"
-  :flowered => "It has flowered"
-}
-
 table what_to_look_for(milestone: Milestone) -> Str {
   :sown     => "The day that the seeds went into the soil."
   :sprouted => "The day that you first saw a shoot above the soil."
@@ -43,7 +37,7 @@ pub view MilestoneHead(sowing: ShownSowing, shown: ShownMilestone) {
         "Change date"
       </button>
     } else if sowing.may_edit and sowing.summary.dates.awaited() == @milestone {
-      <button class="primary" on.click={@is_editing = true}>{call_to_record(@milestone)}</button>
+      <button class="primary" on.click={@is_editing = true}>"Record {@milestone.noun}"</button>
     }
     if @is_editing {
       <DateDialog
@@ -80,7 +74,7 @@ pub view DateDialog(id: Str, milestone: Milestone, date: Date?, today: Date, on.
   }
 
   <dialog.Dialog aria-label="Day of {milestone.noun}" on.close={on.close()}>
-    <h2>"When was it?"</h2>
+    <h2>"Record {milestone.noun}"</h2>
     <form
       edits={edit @draft}
       key={(id, milestone)}

@@ -27,14 +27,16 @@ view PlotScreen() at "/plot" in Shell {
   if @growing.is_empty() {
     <BareSoil/>
   } else {
-    <div class="columns">
+    <div class="columns" style.--column-width="20rem">
       <ToDo growing={@growing} today={@mine.today}/>
       if not @mine.replies.is_empty() { <Replies replies={@mine.replies}/> }
     </div>
-    <h2>"Growing now"</h2>
-    <ul class="cards">
-      for sowing in @growing { <SowingCard sowing={sowing} today={@mine.today}/> }
-    </ul>
+    <section>
+      <h2>"Growing now"</h2>
+      <ul class="cards">
+        for sowing in @growing { <SowingCard sowing={sowing} today={@mine.today}/> }
+      </ul>
+    </section>
   }
   if not @ended.is_empty() { <Record ended={@ended} today={@mine.today}/> }
 }
@@ -64,7 +66,7 @@ fn owed_tasks(growing: [Summary]) -> List<OwedTask> {
 view ToDo(growing: [Summary], today: Date) {
   live owed = owed_tasks(growing)
 
-  <section class="wide to-do">
+  <section class="to-do">
     <h2>"To do"</h2>
     if @owed.is_empty() {
       <p class="empty">"Nothing is due. Keep an eye on your plants."</p>

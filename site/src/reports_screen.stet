@@ -37,7 +37,7 @@ view ReportCard(report: WaitingReport, today: Date) {
 
   <li class="card task">
     <div class="task-head">
-      <Emblem kind={report.kind}/>
+      <span class="wide-only"><Emblem kind={report.kind}/></span>
       <hgroup>
         <h3>{@task.title}</h3>
         <p>

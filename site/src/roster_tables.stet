@@ -13,7 +13,7 @@ pub view GrowingTable(rows: List<Growing>) {
     column("days_behind", "Behind by"),
     column("late_tasks", "Late tasks", sortable: false, cell_class: "wrap"),
   ]
-  live table = data_table.table(rows, row => row.id, @columns, default_sort: "-days_behind,learner")
+  live table = data_table.table(rows, row => row.id, @columns, default_sort: "-days_behind")
 
   <DataTable table={@table} label="Growing" empty="Nobody is growing anything yet.">
     view cell(row, field) {

@@ -4,7 +4,7 @@ import time { Date }
 import ../../share/milestones { Milestone }
 import ../../src/sowings { Summary }
 import ./drawings { Plant }
-import ./milestone_head { DateDialog, call_to_record }
+import ./milestone_head { DateDialog }
 
 pub view SowingCard(sowing: Summary, today: Date) {
   live accepted = sowing.assignments.count(it => it.status is :accepted)
@@ -33,8 +33,8 @@ pub view SowingCard(sowing: Summary, today: Date) {
         <progress value={@accepted} max={max(1, sowing.assignments.size)}></progress>
       </label>
       if sowing.dates.awaited() is some(next) {
-        <button aria-label="{sowing.crop}: {call_to_record(next)}" on.click={@recording = next}>
-          {call_to_record(next)}
+        <button aria-label="Record {next.noun} of {sowing.crop}" on.click={@recording = next}>
+          "Record {next.noun}"
         </button>
       }
     </div>
