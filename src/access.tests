@@ -8,7 +8,7 @@ import ./endings { completed }
 import ./garden { set_zone }
 import ./main { play }
 import ./people { invited }
-import ./reports { hand_in }
+import ./reports { hand_in, photo, task_id }
 import ./reviews { as_seen }
 import ./sowings { february, record, sprouted }
 
@@ -80,7 +80,9 @@ fn set_up_users(name: Str) -> Customer {
   sowing_id = sprouted(user, beans)
   hand_in(user, sowing_id, "Water")
   admin.send(Server.reviews.decide(as_seen(admin, sowing_id, "Water"), :send_back, note_from(name)))
-  hand_in(user, sowing_id, "Thin", note_from(name))
+  thinning = task_id(user, sowing_id, "Thin")
+  user.send(Server.reports.send(sowing_id, thinning, note_from(name), photo()))
+  expect user.get("/photos/{sowing_id}/{thinning}/0").status() == 200
   record(user, sowing_id, :sown, february(10))
   Customer {
     people: [user],

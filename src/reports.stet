@@ -1,20 +1,65 @@
-// A learner's reports on their tasks.
+// A learner's reports on their tasks, and the photos that go with them.
 import calls
-import server/backend { Now, User }
+import server/backend { After, Request, Tx, User }
+import server/backend_uploads { SavedFile }
+import server/http
 import ../share/reporting { Note }
 import ./access
 import ./assignments
 import ./garden
 import ./sowing { Message }
-import ./state { State }
+import ./state { database, State }
 
-export mutation send(user: User, edit db: State, now: Now, id: Text, task_id: Text, note: Note) {
-  var row = access.own_sowing(db, user, id)
-  if note.is_blank() { fail calls.invalid("Say what you did.", field: "note") }
+// A file has to be stored before the transaction, which is NewReport's `save`.
+export mutation send(
+  _: User,
+  id: Text,
+  task_id: Text,
+  note: Note,
+  photo: calls.Upload<10_000_000>?,
+) -> After<NewReport, ()> {
+  After(NewReport { id, task_id, note, photo })
+}
 
-  tasks = assignments.tasks_for(row.sowing, access.crop_of(db, row).tasks)
-  task = tasks.get(task_id) else fail calls.invalid("That task has been removed from the course.")
-  message = Message { kind: :report, author_id: user.id, note, sent_on: garden.today(db, now) }
-  row.sowing.report(task_id, task, message)
-  row.save(edit db)
+data NewReport { id: Text, task_id: Text, note: Note, photo: calls.Upload<10_000_000>? }
+
+NewReport is backend_uploads.Change {
+  fn save(self, user: User, edit db: State, edit tx: Tx, photo: SavedFile?) {
+    var row = access.own_sowing(db, user, @id)
+    if @note.is_blank() { fail calls.invalid("Say what you did.", field: "note") }
+    if photo is some(file) and not file.is_picture() {
+      fail calls.invalid("Choose a photo that's a JPEG, PNG, WebP or GIF.", field: "photo")
+    }
+
+    tasks = assignments.tasks_for(row.sowing, access.crop_of(db, row).tasks)
+    task =
+      tasks.get(@task_id) else fail calls.invalid("That task has been removed from the course.")
+    sent_on = garden.today(db, tx.now)
+    row.sowing.report(@task_id, task, Message {
+      kind: :report,
+      author_id: user.id,
+      note: @note,
+      sent_on,
+      photo,
+    })
+
+    row.save(edit db)
+  }
+}
+
+// `position` is the message's place in its thread, which never changes.
+pub fn send_photo(
+  caller: http.SignedIn<Text>,
+  edit out: http.Stream,
+  request: Request,
+  id: Str,
+  task_id: Str,
+  position: Int,
+) {
+  folder = database.upload_folder()
+  backend_uploads.send(request, caller, database.state(), folder, edit out, (db, user) => {
+    row = access.sowing(db, user, id)
+    work = row.sowing.work.get(task_id) else fail calls.not_found()
+    work.messages.get(position)?.photo else fail calls.not_found()
+  })
 }

@@ -1,10 +1,12 @@
+import codec
 import test_tabs { css }
-import server/scenarios { TestClient, wait }
+import server/scenarios { TestClient, anonymous, kill, start, wait }
 import ./account { joined, signed_in }
 import ./crops { open_beans, task_named }
 import ./main { play }
 import ./sowings { badges, sprouted }
 import ./tasks
+import ./endings
 
 with scenarios
 
@@ -14,7 +16,14 @@ pub fn task_id(client: TestClient, id: Str, title: Str) -> Text {
 }
 
 pub fn hand_in(learner: TestClient, id: Str, title: Str, note: Note = "Done.") {
-  learner.send(Server.reports.send(id, task_id(learner, id, title), note))
+  learner.send(Server.reports.send(id, task_id(learner, id, title), note, none))
+}
+
+// A picture of one pixel.
+pub fn photo() -> calls.Upload<10_000_000> {
+  png = "iVBORw0KGgoAAAANSUhEUgAAAAEAAAABCAYAAAAfFcSJAAAADUlEQVR42mNk+M9QDwADhgGAWjR9awAAAABJRU5ErkJggg=="
+  bytes = codec.from_base64(png) else panic("that's base64")
+  calls.Upload { client_file_name: "row.png", client_content_type: "image/png", bytes }
 }
 
 test "a learner hands a task in, which stops it being late, and adds to the report" with test_tabs {
@@ -48,7 +57,7 @@ test "nobody reports before the milestone, for someone else, or on a task that's
 
     thin = task_named(admin, beans, "Thin")
     admin.send(Server.tasks.remove(beans, calls.Seen.of(thin)))
-    expect ann.send(Server.reports.send(id, thin.id, "Done.")) fails e
+    expect ann.send(Server.reports.send(id, thin.id, "Done.", none)) fails e
       and e.message == "That task has been removed from the course."
   })
 }
@@ -63,5 +72,40 @@ test "a report is saved once, whatever the network does" with test_tabs {
     tab.click("Hand in")
     wait(45s)
     expect tab.texts(css(".messages .prose")) == ["Kept six."]
+  })
+}
+
+test "a photo is seen only by its learner and the mentors, and stays on record" with test_tabs {
+  play(() => {
+    (admin, ann, bo) = (signed_in("admin"), joined("ann"), joined("bo"))
+    id = sprouted(ann, open_beans(admin))
+    hand_in(ann, id, "Thin")
+    tab = ann.open_tab("/sowings/{id}")
+    tab.add_file("row.png", "image/png", photo().bytes)
+    tab.click("Add to my report: Thin")
+    tab.type(css("textarea"), "Here they are.")
+    tab.type(css("input[type=file]"), "row.png")
+    tab.click("Hand in")
+    address = tab.attribute(css(".messages img"), "src") else panic("the photo isn't shown")
+    tab.click("Enlarge ann's photo")
+    expect tab.attribute(css("dialog img"), "src") == address
+    tab.close()
+
+    _ = ann.send(Server.endings.start_again(id, ""))
+    kill()
+    start([])
+    expect ann.get(address).bytes() == photo().bytes and admin.get(address).status() == 200
+    expect bo.get(address).status() == 404 and anonymous().get(address).status() == 401
+  })
+}
+
+test "a file that isn't a picture is refused, whatever it's called" {
+  play(() => {
+    ann = joined("ann")
+    id = sprouted(ann, open_beans(signed_in("admin")))
+    script = calls.Upload { ..photo(), bytes: concat(["<script>alert(1)</script>"]) }
+    expect ann.send(Server.reports.send(id, task_id(ann, id, "Thin"), "Look.", script)) fails e
+      and e.message.contains("Choose a photo")
+    expect ann.send(Server.sowings.one(id)).threads.is_empty()
   })
 }

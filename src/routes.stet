@@ -1,6 +1,7 @@
 // The server's routes.
 import server/backend
 import server/http
+import server/verbs { Verbs }
 import ./account
 import ./account_mail
 import ./calendar
@@ -41,6 +42,7 @@ pub fn add(edit router: backend.Router) {
   roster.add_routes(edit router)
   sowings.add_routes(edit router)
   tasks.add_routes(edit router)
+  router.stream("GET /photos/:id/:task_id/:position", reports.send_photo)
   backend.add_sign_out(edit router, database)
   router.background(() => account_mail.send_codes(database))
   router.background(() => account_mail.send_links(database))

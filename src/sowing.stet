@@ -2,12 +2,19 @@
 // asking, which is for access.stet to decide.
 import calls
 import time { Date }
+import server/backend_uploads { SavedFile }
 import ../share/course { Task }
 import ../share/deadlines { Progress }
 import ../share/milestones { Dates, Milestone }
 import ../share/reporting { MessageKind, Note, Outcome, Verdict }
 
-pub data Message { kind: MessageKind, author_id: Text, note: Note, sent_on: Date }
+pub data Message {
+  kind: MessageKind,
+  author_id: Text,
+  note: Note,
+  sent_on: Date,
+  photo: SavedFile? = none,
+}
 
 // What has been said about one task. It keeps the task as it was when it was first reported on, so
 // a later edit to the course can't move its deadline or change which date it locks.

@@ -6,7 +6,13 @@ import ./account
 import ./sowing { Work }
 import ./state { State }
 
-pub data ShownMessage { kind: MessageKind, author: Text, note: Text, sent_on: Date }
+pub data ShownMessage {
+  kind: MessageKind,
+  author: Text,
+  note: Text,
+  sent_on: Date,
+  has_photo: Bool,
+}
 
 // A report as a mentor saw it when they decided on it. Each step adds a message, so the count tells
 // if anything has been said since. The date is the one that accepting would lock.
@@ -25,6 +31,7 @@ pub fn thread(db: State, row: SowingRow, task_id: Str, work: Work) -> Thread {
     author: account.name_of(db, message.author_id),
     note: message.note,
     sent_on: message.sent_on,
+    has_photo: message.photo is not none,
   })
 
   Thread { submission: submission(row, task_id, work), messages }

@@ -6,3 +6,7 @@
 .messages p { margin: 0 }
 .byline { font-size: 0.9em }
 .byline strong { color: var(--foreground) }
+.thumbnail { justify-self: start; cursor: zoom-in }
+.thumbnail img { display: block; max-width: 100%; height: 10rem; border-radius: calc(var(--radius) / 2); object-fit: cover }
+.enlarged { width: min(56rem, 94vw); max-width: none }
+.enlarged img { width: 100%; max-height: 72dvh; object-fit: contain }

@@ -1,11 +1,13 @@
 // The conversation about a task, and the form in which a learner adds to it.
 import avatar { Avatar }
 import time { Date }
+import extra/zoomable { Zoomable }
+import widgets/dialog
 import widgets/toasts
 import ../../share/reporting { MessageKind }
 import ../../src/assignments { Assignment }
 import ../../src/reports
-import ../../src/threads { Thread }
+import ../../src/threads { Submission, Thread }
 import ./layout { FormButtons, TextBox }
 import ./wording
 
@@ -29,10 +31,32 @@ pub view Messages(thread: Thread, today: Date) {
             " {verb(message.kind)} · {wording.day(message.sent_on, today)}"
           </p>
           if not message.note.is_blank() { <p class="prose">{message.note}</p> }
+          if message.has_photo {
+            <Photo about={thread.submission} position={i} author={message.author}/>
+          }
         </div>
       </li>
     }
   </ol>
+}
+
+view Photo(about: Submission, position: Int, author: Str) {
+  live address: Url = "/photos/{about.sowing_id}/{about.task_id}/{position}"
+  var is_enlarged = false
+
+  <button
+    class="plain thumbnail"
+    aria-label="Enlarge {author}'s photo"
+    on.click={@is_enlarged = true}
+  >
+    <img src={@address} alt="{author}'s photo" loading="lazy"/>
+  </button>
+  if @is_enlarged {
+    <dialog.Dialog class="enlarged" aria-label="{author}'s photo" on.close={@is_enlarged = false}>
+      <Zoomable label="{author}'s photo"><img src={@address} alt="{author}'s photo"/></Zoomable>
+      <footer><button on.click={@is_enlarged = false}>"Close"</button></footer>
+    </dialog.Dialog>
+  }
 }
 
 pub view ReportForm(sowing_id: Str, assignment: Assignment) {
@@ -55,6 +79,13 @@ pub view ReportForm(sowing_id: Str, assignment: Assignment) {
       }
     >
       <TextBox label="What did you do, and what did you notice?" name="note" required autofocus/>
+      <div>
+        <label>
+          "Add a photo"
+          <input type="file" name="photo" accept="image/jpeg,image/png,image/webp,image/gif"/>
+          <small>"Optional, and up to 10 MB. Only you and the mentors see it."</small>
+        </label>
+      </div>
       <FormButtons accept="Hand in" on.cancel={@is_writing = false}/>
     </form>
   } else {
