@@ -74,3 +74,16 @@ test "a mentor's calendar has what each learner still owes" with test_tabs {
     expect tab.count(css(".agenda li")) == 9
   })
 }
+
+test "the file for a calendar app has just what's still owed" with test_tabs {
+  play(() => {
+    ann = joined("ann")
+    id = sprouted(ann, open_beans(signed_in("admin")))
+    hand_in(ann, id, "Water")
+    tab = ann.open_tab("/calendar")
+    tab.click("Download my deadlines")
+    file = tab.downloads()[0].text()
+    wanted = file.lines().filter(line => line.starts_with("DTSTART") or line.starts_with("SUMMARY"))
+    expect wanted.map(line => line.trim()) == ["DTSTART;VALUE=DATE:20270227", "SUMMARY:Beans: Thin"]
+  })
+}

@@ -1,7 +1,9 @@
 // A month of deadlines and milestones, as a grid and as a list.
+import browser
 import icons { Icon }
 import locale
 import time { Date, YearMonth }
+import ../../share/ical
 import ../../src/calendar { Entry, Undated }
 import ./layout { Shell }
 import ./month_grid { Legend, MonthGrid, address_of }
@@ -21,7 +23,10 @@ view CalendarScreen(month: YearMonth? = none) at "/calendar" in Shell {
     <MonthLinks month={@shown}/>
   </header>
   <MonthGrid month={@shown} entries={@mine.entries} today={@mine.today}/>
-  <Legend/>
+  <div class="row">
+    <Legend/>
+    <DownloadButton entries={@mine.entries}/>
+  </div>
   <div class="columns">
     <section class="wide agenda">
       <h2>"In {locale.date(@shown.first_day(), :month)}"</h2>
@@ -50,6 +55,27 @@ view MonthLinks(month: YearMonth) {
       </a>
     }
   </nav>
+}
+
+view DownloadButton(entries: [Entry]) {
+  live events = entries.filter_map(entry => owed_event(entry))
+
+  if not @events.is_empty() {
+    <button
+      class="ghost small end"
+      data-tip="A file for your calendar app. Get a new one when your dates change."
+      on.click={Files.download(File([ical.write(@events, Clock.now())], "sowing-day.ics"))}
+    >
+      <Icon name={icons.download}/>
+      "Download my deadlines"
+    </button>
+  }
+}
+
+fn owed_event(entry: Entry) -> ical.Event? {
+  :deadline(task_id, status) = entry.event else return none
+  if not status.is_owed() or entry.learner is not none { return none }
+  ical.Event { id: "{entry.sowing_id}-{task_id}", date: entry.date, title: "{entry.crop}: {entry.title}" }
 }
 
 view Agenda(entries: [Entry], today: Date) {

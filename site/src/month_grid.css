@@ -32,7 +32,7 @@ time { display: grid; place-items: center; width: 1.6rem; height: 1.6rem; border
 }
 .entry.done { color: var(--muted-foreground); text-decoration: line-through }
 .more { padding-inline: 0.4rem; font-size: 0.85em }
-.legend { --gap: 0.25rem 1rem; font-size: 0.85em }
+.legend { margin: 0; --gap: 0.25rem 1rem; font-size: 0.85em }
 .legend > span::before { content: ""; display: inline-block; width: 0.6rem; height: 0.6rem; margin-inline-end: 0.4rem; border-radius: 50%; background: var(--ink) }
 
 @media (width < 40rem) {
