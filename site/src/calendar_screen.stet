@@ -75,7 +75,11 @@ view DownloadButton(entries: [Entry]) {
 fn owed_event(entry: Entry) -> ical.Event? {
   :deadline(task_id, status) = entry.event else return none
   if not status.is_owed() or entry.learner is not none { return none }
-  ical.Event { id: "{entry.sowing_id}-{task_id}", date: entry.date, title: "{entry.crop}: {entry.title}" }
+  ical.Event {
+    id: "{entry.sowing_id}-{task_id}",
+    date: entry.date,
+    title: "{entry.crop}: {entry.title}",
+  }
 }
 
 view Agenda(entries: [Entry], today: Date) {
