@@ -15,14 +15,16 @@ pub data Assignment {
 
 // The tasks that this sowing is held to. `course` is its crop's tasks as they are now.
 pub fn tasks_for(sowing: Sowing, course: Map<Text, Task>) -> Map<Text, Task> {
+  claim if sowing.ending is none {
+    every id, _ in course { result.has(id) }
+  }
+
   var tasks = if sowing.ending is some(ending) { copy ending.tasks } else { copy course }
   for id, work in sowing.work { tasks[id] = work.task }
   tasks
 }
 
-pub fn assignment(sowing: Sowing, task_id: Str, task: Task, today: Date) -> Assignment {
-  claim result.task == task and result.task_id == task_id
-
+fn assignment(sowing: Sowing, task_id: Str, task: Task, today: Date) -> Assignment {
   progress = sowing.work.get(task_id)?.progress else :unreported
   due = deadlines.deadline(task, sowing.dates)
   status = deadlines.status(due, progress, sowing.has_ended(), today)
@@ -40,7 +42,7 @@ pub fn all(sowing: Sowing, course: Map<Text, Task>, today: Date) -> List<Assignm
     }
   }
 
-  // Nobody is called late unless they could hand the task in right now, and haven't.
+  // Nobody is called late before their last day is over, or with a task that's out of their hands.
   claim every it in result {
     if it.status is :late {
       sowing.ending is none
@@ -51,15 +53,31 @@ pub fn all(sowing: Sowing, course: Map<Text, Task>, today: Date) -> List<Assignm
     }
   }
 
+  // Nobody who is behind is overlooked: no task is left out, and each that's overdue is late.
+  claim every id, _ in course {
+    sowing.ending is not none or any it in result { it.task_id == id }
+  }
+
+  claim every it in result {
+    if sowing.ending is none and it.due is some(due) and due.day_number() < today.day_number() {
+      it.status is :late
+        or (sowing.work.get(it.task_id) is some(work) and work.progress is :handed_in | :accepted)
+    }
+  }
+
   // A task only counts as finished if it was accepted in this very sowing.
   claim every it in result {
     (it.status is :accepted)
       == (sowing.work.get(it.task_id) is some(work) and work.progress is :accepted)
   }
 
-  tasks_for(sowing, course)
-    .map((id, task) => assignment(sowing, id, task, today))
-    .sorted_by(it => it.task.place_in_course())
+  tasks = tasks_for(sowing, course)
+  unsorted = tasks.map((id, task) => assignment(sowing, id, task, today))
+  prove every id, _ in tasks {
+    any it in unsorted { it.task_id == id }
+  }
+
+  unsorted.sorted_by(it => it.task.place_in_course())
 }
 
 pub fn are_complete(assignments: [Assignment]) -> Bool {

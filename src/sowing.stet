@@ -64,6 +64,18 @@ pub fn Sowing.set_date(edit self, milestone: Milestone, date: Date?, today: Date
   claim if succeeds { @dates.on(milestone) == date }
   claim if succeeds and date is some(day) { day <= today }
 
+  // Nothing but an accepted task locks a date, so a learner can put a slip right until then.
+  spec is_free = every _, work in old @work {
+    work.progress is not :accepted or work.task.milestone != milestone
+  }
+
+  spec is_likely = if date is some(day) {
+    day <= today and day.day_number() >= old @started_on.day_number() - 365
+  }
+
+  spec is_in_order = (old @dates).changed(milestone, date) is not none
+  claim succeeds == ((old @ending) is none and is_free and is_likely and is_in_order)
+
   @check_growing()
   if @is_locked(milestone) {
     fail calls.invalid(
