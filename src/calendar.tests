@@ -87,3 +87,15 @@ test "the file for a calendar app has just what's still owed" with test_tabs {
     expect wanted.map(line => line.trim()) == ["DTSTART;VALUE=DATE:20270227", "SUMMARY:Beans: Thin"]
   })
 }
+
+test "a mentor's own deadlines show once, and are all that they download" with test_tabs {
+  play(() => {
+    admin = signed_in("admin")
+    beans = open_beans(admin)
+    _ = (sprouted(admin, beans), sprouted(joined("ann"), beans))
+    tab = admin.open_tab("/calendar?month=2027-02")
+    expect on_day(tab, "2027-02-27") == ["Thin", "ann: Thin"]
+    tab.click("Download my deadlines")
+    expect tab.downloads()[0].text().lines().count(line => line.starts_with("SUMMARY")) == 2
+  })
+}

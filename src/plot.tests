@@ -72,3 +72,16 @@ test "the plot shows the mentors' replies for a week, until they're answered" wi
     expect tab.count(css(".replies")) == 0
   })
 }
+
+test "attempts are counted for each crop, and an old one's replies are put away" {
+  play(() => {
+    (admin, ann) = (signed_in("admin"), joined("ann"))
+    first = sprouted(ann, open_beans(admin))
+    hand_in(ann, first, "Water")
+    accept(admin, first, "Water")
+    _ = ann.send(Server.endings.start_again(first, ""))
+    radishes = ann.send(Server.sowings.start(open_radishes(admin)))
+    expect ann.send(Server.sowings.one(radishes)).attempts.map(it => it.number) == [1]
+    expect ann.send(Server.plot.mine()).replies.is_empty()
+  })
+}

@@ -109,3 +109,24 @@ test "a file that isn't a picture is refused, whatever it's called" {
     expect ann.send(Server.sowings.one(id)).threads.is_empty()
   })
 }
+
+test "a photo may be as large as the form says, and no larger" with test_tabs {
+  set_time_limit(2m)
+  play(() => {
+    ann = joined("ann")
+    tab = ann.open_tab("/sowings/{sprouted(ann, open_beans(signed_in("admin")))}")
+    size = each(10_000_000, 10_000_001)
+    tab.add_file(
+      "row.png",
+      "image/png",
+      photo().bytes + List.filled(size - photo().bytes.size, u8(0)),
+    )
+    tab.click("Write my report: Thin")
+    tab.type(css("textarea"), "Here they are.")
+    tab.type(css("input[type=file]"), "row.png")
+    tab.click("Hand in")
+    wait(5s)
+    expect badges(tab)[1] == if size == 10_000_000 { "Handed in" } else { "2 days late" }
+    expect size == 10_000_000 or tab.has_text(css(".task form"), "too large")
+  })
+}

@@ -91,3 +91,13 @@ test "a report that's full takes no more, until it's sent back" {
   beans.review("thin", :send_back, "mo", "More.", march(13))
   beans.report("thin", thinning, report_by("ann"))
 }
+
+test "a report that was sent back has waited only since it was handed in again" {
+  var beans = thinned_beans(:handed_in)
+  beans.review("thin", :send_back, "mo", "More.", march(13))
+  for day in [15, 16] {
+    beans.report("thin", thinning, Message { ..report_by("ann"), sent_on: march(day) })
+  }
+
+  expect beans.work.get("thin")?.handed_in_on() == march(15)
+}

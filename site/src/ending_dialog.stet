@@ -12,8 +12,8 @@ table question(outcome: Outcome) -> Str {
 }
 
 table consequence(outcome: Outcome) -> Str {
-  :failed   => "Every gardener loses a sowing now and then. This attempt stays on record. The new one has no dates, and you'll do each task afresh."
-  :stopped  => "This attempt stays on record, and its tasks leave your calendar. You can't reopen it, but you can sow the crop again while it's open."
+  :failed   => "Every gardener loses a sowing now and then. This attempt stays on record as it is, and gets no more reviews. The new one has no dates, and you'll do each task afresh."
+  :stopped  => "This attempt stays on record as it is, and gets no more reviews. You can't reopen it, but you can sow the crop again while it's open."
   :finished => "This attempt goes on your record as finished, and can't be changed afterward."
 }
 
