@@ -13,6 +13,9 @@ nav .count { padding-inline: 0.45em; border-radius: 1em; background: var(--prima
 .bare-list { padding: 0; list-style: none }
 .reading-width { max-width: 50rem }
 .short-form { max-width: 30rem }
+.short-form [role=combobox] { width: 100% }
+.empty > .row { margin-block-end: 0.75rem }
+form > p { margin-block: 0 }
 .cards { display: grid; gap: 1rem; grid-template-columns: repeat(auto-fill, minmax(min(19rem, 100%), 1fr)); list-style: none; padding: 0 }
 
 .sign-in { width: 100%; max-width: 24rem; margin-inline: auto }

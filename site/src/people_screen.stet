@@ -1,5 +1,7 @@
 // The mentors' list of accounts. For anyone else the query is refused, and they get the error page.
 import avatar { Avatar }
+import icons { Icon }
+import widgets/menus
 import ../../src/account
 import ../../src/people { Person }
 import ../../src/roles { Role }
@@ -60,33 +62,21 @@ view PersonRow(person: Person, is_admin: Bool) {
         if person.is_invited { ", invited" }
       </small>
     </div>
-    if person.may_change {
-      for role in Role.all.filter(it => is_admin and it != person.role) key role {
-        <button
-          class="ghost small"
-          aria-label="Make {person.email} {role.name}"
-          on.click={await Server.people.set_role(person.id, role)}
-        >
-          "Make {role.name}"
-        </button>
-      }
-      verb = if person.is_disabled { "Enable" } else { "Disable" }
-      <button
-        class="ghost small"
-        aria-label="{verb} {person.email}"
-        on.click={await Server.people.set_disabled(person.id, not person.is_disabled)}
-      >
-        {verb}
-      </button>
-      if person.is_invited {
-        <button
-          class="ghost small"
-          aria-label="Delete {person.email}"
-          on.click={await Server.people.withdraw(person.id)}
-        >
-          "Delete"
-        </button>
-      }
-    }
+    if person.may_change { <PersonMenu person={person} is_admin={is_admin}/> }
   </li>
+}
+
+view PersonMenu(person: Person, is_admin: Bool) {
+  <menus.Menu class="ghost icon" aria-label="Manage {person.email}">
+    view label() { <Icon name={icons.ellipsis}/> }
+    for role in Role.all.filter(it => is_admin and it != person.role) key role {
+      <menus.MenuItem on.click={await Server.people.set_role(person.id, role)}>"Make {role.name}"</menus.MenuItem>
+    }
+    <menus.MenuItem on.click={await Server.people.set_disabled(person.id, not person.is_disabled)}>
+      if person.is_disabled { "Enable" } else { "Disable" }
+    </menus.MenuItem>
+    if person.is_invited {
+      <menus.MenuItem on.click={await Server.people.withdraw(person.id)}>"Withdraw invitation"</menus.MenuItem>
+    }
+  </menus.Menu>
 }
