@@ -51,7 +51,6 @@ dialog > h2 { margin-block-end: 1rem }
 .task h3 { font-size: 1.05rem }
 .task-head { display: flex; align-items: start; gap: 0.25rem }
 .task-head > :first-child:not(hgroup) { margin-inline-end: 0.5rem }
-.lock-notice { flex: 1 1 14rem; font-size: 0.9em }
 .task-head > hgroup { flex: 1; min-width: 0; overflow-wrap: anywhere }
 
 @media (width < 40rem) {

@@ -1,6 +1,6 @@
 import tasks
 import test_tabs { css }
-import server/scenarios { TestClient, becomes_true, day, move_clock }
+import server/scenarios { TestClient, becomes_true, day, move_clock, wait }
 import ./account { joined, signed_in }
 import ./crops { open_beans }
 import ./main { play }
@@ -26,8 +26,9 @@ test "accepting a task locks the date that it depends on, and no other" with tes
     id = sprouted(ann, open_beans(admin))
     hand_in(ann, id, "Thin")
     (desk, plot) = (admin.open_tab("/reports"), ann.open_tab("/sowings/{id}"))
-    expect desk.is_visible("Accepting is final, and locks the day of sprouting at Wed, Feb 17.")
     desk.click("Accept Thin by ann")
+    expect desk.is_visible("This is final, and locks their day of sprouting at Wed, Feb 17.")
+    desk.click("Accept and lock")
     expect desk.count(css(".task")) == 0
 
     expect becomes_true(15s, () => badges(plot) == ["17 days late", "Accepted", "No deadline yet"])
@@ -56,6 +57,11 @@ test "a report that's sent back needs a reason, and is owed again" with test_tab
     expect badges(plot)[1] == "2 days late" and plot.is_visible("Report again: Thin")
     expect plot.texts(css(".byline"))[1] == "Admin sent this back · Mon, Mar 1"
     expect plot.is_visible("Change the day of sprouting")
+
+    // The last reply isn't left in the form, to be sent with the next one.
+    hand_in(ann, id, "Thin")
+    expect becomes_true(5s, () => desk.is_visible("Accept Thin by ann"))
+    expect desk.value("Your reply to Thin by ann") == ""
   })
 }
 
@@ -102,8 +108,9 @@ test "a mentor doesn't accept a report, or lock a date, that they haven't seen" 
     id = sprouted(ann, open_beans(admin))
     hand_in(ann, id, "Thin")
     desk = admin.open_tab("/reports")
-    desk.set_network(:late_request(2s))
     desk.click("Accept Thin by ann")
+    desk.set_network(:late_request(2s))
+    desk.click("Accept and lock")
     if each(true, false) {
       record(ann, id, :sprouted, february(25))
     } else {
@@ -111,6 +118,21 @@ test "a mentor doesn't accept a report, or lock a date, that they haven't seen" 
     }
 
     expect becomes_true(10s, () => desk.has_text(css("body"), "has changed since you saw it"))
+    expect admin.send(Server.reviews.queue()).reports.size == 1
+  })
+}
+
+test "a date that moves while the mentor is being asked isn't locked" with test_tabs {
+  play(() => {
+    (admin, ann) = (signed_in("admin"), joined("ann"))
+    id = sprouted(ann, open_beans(admin))
+    hand_in(ann, id, "Thin")
+    desk = admin.open_tab("/reports")
+    desk.click("Accept Thin by ann")
+    record(ann, id, :sprouted, february(25))
+    wait(5s)
+    desk.click("Accept and lock")
+    expect desk.has_text(css("body"), "has changed since")
     expect admin.send(Server.reviews.queue()).reports.size == 1
   })
 }

@@ -2,6 +2,8 @@
 import calls
 import icons { Icon }
 import time { Date }
+import widgets/dialog
+import ../../share/reporting { Note, Verdict }
 import ../../src/assignments { Assignment }
 import ../../src/reviews
 import ../../src/threads { Submission }
@@ -12,13 +14,20 @@ pub view ReviewForm(submission: Submission, assignment: Assignment, learner: Str
   live decision = calls.deciding_on(submission)
   live subject = "{assignment.task.title} by {learner}"
 
-  <form
-    key={(submission.sowing_id, submission.task_id)}
-    on.submit={
-      await Server.reviews.decide(@decision.seen, form)
-      form.reset()
+  // Accepting can't be undone, and the next report takes this one's place under the pointer.
+  fn is_sure() -> Bool {
+    date = submission.date else panic("a report only waits while its date is recorded")
+    detail = "This is final, and locks their day of {assignment.task.milestone.noun} at {wording.day(date, today)}."
+    await dialog.confirm("Accept {learner}'s report?", detail: detail, accept: "Accept and lock")
+  }
+
+  fn decide(verdict: Verdict, note: Note) {
+    if verdict is :send_back or await is_sure() {
+      await Server.reviews.decide(@decision.seen, verdict, note)
     }
-  >
+  }
+
+  <form key={(submission.sowing_id, submission.task_id)} on.submit={await decide(form)}>
     <TextBox label="Your reply" aria-label="Your reply to {@subject}" name="note"/>
     <div class="row">
       <button class="primary" name="verdict" value="accept" aria-label="Accept {@subject}">
@@ -28,11 +37,6 @@ pub view ReviewForm(submission: Submission, assignment: Assignment, learner: Str
       <button name="verdict" value="send_back" aria-label="Send back {@subject}">
         "Send back"
       </button>
-      if submission.date is some(date) {
-        <span class="muted lock-notice">
-          "Accepting is final, and locks the day of {assignment.task.milestone.noun} at {wording.day(date, today)}."
-        </span>
-      }
     </div>
   </form>
 }
