@@ -37,3 +37,21 @@ The brief is silent on these. Each has the answer that the app gives today.
 - A restart never carries anything over: a new sowing has no dates and no finished tasks.
 - An old sowing stays on record. It's never removed, and never changes once it has ended.
 - A learner has at most one sowing of a crop growing at a time.
+
+## Other rules
+- A day ends at midnight in the garden's time zone, which is UTC until an admin sets one.
+- A crop begins closed, and needs a task before it can be opened. It can have 60, each due 0 to 365 days after its milestone.
+- Closing a crop stops new sowings. Those who are growing it carry on, and may start again if it fails.
+- A crop that anyone has sown can't be deleted.
+- Editing or removing a task applies at once to every growing sowing, except where it has been reported on. There it stays as it was.
+- A sowing that has ended keeps the tasks that it had. Its waiting reports are never reviewed, and it doesn't count toward being behind.
+- A date can be up to a year before the day that the learner started that sowing in the app.
+- The dates that a milestone had before it was corrected are shown to the learner and the mentors.
+- If a date is cleared, the reports that depend on it leave the mentors' queue until it's recorded again.
+- A report needs words, and so does sending one back. A learner can add to one that's waiting, until the task has 50 messages.
+- A photo may have 10 MB, and each person may keep 1,000 of them, or 500 MB.
+- Starting again needs a recorded sowing day, and finishing needs every task to be accepted. A learner can stop at any time.
+- Someone is behind if they have a late task, by as many days as the oldest has been late.
+- Someone whose account is disabled leaves the Learners screen and the mentors' calendars. Their waiting reports can still be reviewed.
+- A mentor can grow crops too. Their calendar also has what everyone else owes, but its download has only their own.
+- A mentor's reply is on the learner's first screen for a week, or until they answer it.
