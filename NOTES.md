@@ -55,3 +55,4 @@ The brief is silent on these. Each has the answer that the app gives today.
 - Someone whose account is disabled leaves the Learners screen and the mentors' calendars. Their waiting reports can still be reviewed.
 - A mentor can grow crops too. Their calendar also has what everyone else owes, but its download has only their own.
 - A mentor's reply is on the learner's first screen for a week, or until they answer it.
+- People sign in again every 30 days.

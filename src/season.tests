@@ -93,7 +93,7 @@ fn Garden.apply(edit self, step: Step, today: Int) -> Bool {
       :report(milestone) => hand_in(@learner, @id, titles[Int(milestone)])
       :review(milestone, is_accepted) => return @review(titles[Int(milestone)], is_accepted)
       :restart => @id = @learner.send(Server.endings.start_again(@id, ""))
-      :pass(pause) => move_clock(pause * day)
+      :pass(pause) => @come_back_after(pause)
     }
   } catch refusal {
     expect refusal.kind is :invalid
@@ -101,6 +101,13 @@ fn Garden.apply(edit self, step: Step, today: Int) -> Bool {
   }
 
   true
+}
+
+// A season is longer than a session, so both sign in again.
+fn Garden.come_back_after(edit self, pause: Pause) {
+  move_clock(pause * day)
+  @learner = signed_in("ann")
+  @mentor = signed_in("admin")
 }
 
 fn Garden.review(self, title: Str, is_accepted: Bool) -> Bool {
