@@ -1,5 +1,5 @@
 // Plays a season of generated steps on the real server, and on a plain model that's written from
-// the brief. They have to agree on what's allowed, what's due and who is behind.
+// the brief and NOTES.md. They have to agree on what's allowed, what's due and who is behind.
 import time { Date }
 import server/scenarios { TestClient, day, move_clock }
 import ../share/milestones { Milestone, march }
@@ -34,6 +34,7 @@ type Model {
   today: Int = 0,
   days: List<Int?> = [none, none, none],
   reports: List<Report> = [:not_sent, :not_sent, :not_sent],
+  messages: List<Int> = [0, 0, 0],
 }
 
 // Returns whether the step is allowed.
@@ -44,12 +45,15 @@ fn Model.apply(edit self, step: Step) -> Bool {
     :report(milestone) => {
       at = Int(milestone)
       if @days[at] is none or @reports[at] is :approved { return false }
+      if @reports[at] is :waiting and @messages[at] >= 50 { return false }
       @reports[at] = :waiting
+      @messages[at] += 1
     }
     :review(milestone, is_accepted) => {
       at = Int(milestone)
       if @days[at] is none or @reports[at] is not :waiting { return false }
       @reports[at] = if is_accepted { :approved } else { :not_sent }
+      @messages[at] += 1
     }
     :restart => {
       if @days[0] is none { return false }
