@@ -1,8 +1,12 @@
 import test_tabs { css, role }
-import server/scenarios { TestClient }
-import ./account { signed_in }
+import server/scenarios { TestClient, kill, move_clock, start }
+import ../share/milestones { march }
+import ./account { joined, signed_in }
+import ./crops { open_beans }
 import ./main { play }
 import ./people { invited }
+import ./roster
+import ./sowings { february, record }
 
 pub fn set_zone(admin: TestClient, zone: Str) {
   saved = admin.send(Server.garden.settings())
@@ -36,5 +40,43 @@ test "only an admin sets the zone, and only to a real one" with scenarios {
     expect set_zone(invited("mo", :mentor).0, "Europe/Oslo") fails e and e.kind is :forbidden
     expect set_zone(signed_in("admin"), "Mars/Olympus") fails e
       and e.message == "Choose a time zone from the list."
+  })
+}
+
+// A scene begins at 09:00 UTC on March 1. That's 23:00 in Kiritimati, and 22:00 on February 28 in
+// Pago Pago.
+test "a move to a zone that's behind doesn't put a recorded date in the future" with scenarios {
+  play(() => {
+    (admin, ann) = (signed_in("admin"), joined("ann"))
+    set_zone(admin, "Pacific/Kiritimati")
+    move_clock(1h)
+    record(ann, ann.send(Server.sowings.start(open_beans(admin))), :sown, march(2))
+    set_zone(admin, "Pacific/Pago_Pago")
+    expect day_and_days_since_sowing(admin) == (march(2), 0)
+
+    // Neither a second move nor a restart loses the day.
+    set_zone(admin, "Pacific/Niue")
+    kill()
+    start([])
+    expect day_and_days_since_sowing(admin) == (march(2), 0)
+
+    // It next changes when March 2 ends in the new zone.
+    move_clock(48h)
+    expect day_and_days_since_sowing(admin) == (march(2), 0)
+    move_clock(1h)
+    expect day_and_days_since_sowing(admin) == (march(3), 1)
+  })
+}
+
+fn day_and_days_since_sowing(mentor: TestClient) -> (Date, Int) {
+  overview = mentor.send(Server.roster.overview())
+  (overview.today, overview.growing[0].days_at_stage)
+}
+
+test "a garden where nobody has started a crop takes its new zone's day at once" with scenarios {
+  play(() => {
+    admin = signed_in("admin")
+    set_zone(admin, "Pacific/Pago_Pago")
+    expect admin.send(Server.roster.overview()).today == february(28)
   })
 }

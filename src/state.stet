@@ -1,5 +1,6 @@
 // What the server saves, and the rules that it follows. Rows are held in memory, and each change is
 // synced to a log on disk before the reply is sent.
+import time { Date }
 import server/attachments
 import server/members
 import server/private_rows { Private }
@@ -16,8 +17,11 @@ pub type UserName = Text
 pub type GardenName = Text
   where not it.is_blank() and it.char_count() <= 40, "Enter a name of up to 40 characters."
 
-// The zone is a name such as Europe/Berlin. Until there's one, the garden goes by UTC.
-pub data Garden { name: GardenName = "Sowing Day", zone: Text? = none }
+pub data Garden {
+  name: GardenName = "Sowing Day",
+  zone: Text? = none,  // a name such as Europe/Berlin. Until there's one, the garden goes by UTC.
+  day_reached: Date? = none,  // what day it was when the zone last changed under anyone's sowing
+}
 
 // Learners can only start a crop while it's open, so a mentor has time to write its tasks.
 pub data Crop {

@@ -50,6 +50,7 @@ view SettingsForm(settings: Settings) {
     </div>
     <p class="muted">
       "A task turns late at midnight in this zone. With none, that's midnight UTC."
+      " Once anyone has started a crop, a change of zone never turns the day back."
     </p>
     <footer><button class="primary">"Save"</button></footer>
   </form>
