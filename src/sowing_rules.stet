@@ -1,11 +1,14 @@
 // How a saved sowing may change. `State.rules` holds every change to these. They're written apart
 // from the steps in sowing.stet, and call none of them, so that one slip can't spoil both.
-import ./sowing { Sowing }
+import ../share/milestones { Milestone }
+import ../share/reporting { MessageKind }
+import ./sowing { Correction, Message, Sowing }
 
 pub fn is_blank(sowing: Sowing) -> Bool {
   sowing.dates.sown is none
     and sowing.dates.sprouted is none
     and sowing.dates.flowered is none
+    and sowing.corrections.size == 0
     and sowing.work.size == 0
     and sowing.ending is none
 }
@@ -14,7 +17,36 @@ pub fn stays_on_record(was: Sowing, now: Sowing) -> Bool {
   if was.ending is not none { return now == was }
   now.crop_id == was.crop_id
     and now.attempt == was.attempt
+    and now.started_on == was.started_on
     and was.work.all((id, _) => now.work.has(id))
+}
+
+// The task that's kept with a report decides its deadline, and which date accepting it locks.
+pub fn keeps_reports(was: Sowing, now: Sowing) -> Bool {
+  was.work.all((id, earlier) => {
+    work = now.work.get(id) else return false
+    work.task == earlier.task and begins_with(work.messages, earlier.messages)
+  })
+}
+
+// The corrections are just the dates that were replaced or cleared: none is lost, and none made up.
+pub fn keeps_corrections(was: Sowing, now: Sowing) -> Bool {
+  begins_with(now.corrections, was.corrections)
+    and now.corrections.all(it => was.corrections.has(it) or is_replaced(was, now, it))
+    and Milestone.all.all(milestone => {
+      date = was.dates.on(milestone) else return true
+      correction = Correction { milestone, was: date }
+      not is_replaced(was, now, correction) or now.corrections.has(correction)
+    })
+}
+
+fn is_replaced(was: Sowing, now: Sowing, correction: Correction) -> Bool {
+  was.dates.on(correction.milestone) == correction.was
+    and now.dates.on(correction.milestone) != correction.was
+}
+
+fn begins_with<T: Equal>(items: [T], earlier: [T]) -> Bool {
+  items.size >= earlier.size and items[..earlier.size] == earlier
 }
 
 pub fn keeps_accepted_tasks(was: Sowing, now: Sowing) -> Bool {
@@ -28,22 +60,37 @@ pub fn keeps_locked_dates(was: Sowing, now: Sowing) -> Bool {
   })
 }
 
-// All that a learner can do to a task is hand it in, once its milestone is recorded.
-pub fn only_hands_in(was: Sowing, now: Sowing) -> Bool {
+// All that a learner can do to a task is hand it in with a report, once its milestone is recorded.
+pub fn only_hands_in(was: Sowing, now: Sowing, learner_id: Str) -> Bool {
   now.work.all((id, work) => {
-    was.work.get(id) == work
-      or (work.progress is :handed_in and now.dates.on(work.task.milestone) is not none)
+    earlier = was.work.get(id)
+    earlier == work
+      or (work.progress is :handed_in
+        and adds_one(work.messages, earlier?.messages.size else 0, :report, learner_id)
+        and now.dates.on(work.task.milestone) is not none)
   })
 }
 
-// All that a mentor can do to a task is accept it or send it back, once it has been handed in.
-pub fn only_reviews(was: Sowing, now: Sowing) -> Bool {
+// All that a mentor can do to a task is accept it or send it back, once it has been handed in, with
+// a message that says which they did.
+pub fn only_reviews(was: Sowing, now: Sowing, mentor_id: Str) -> Bool {
   now.work.all((id, work) => {
     earlier = was.work.get(id) else return false
-    earlier == work
-      or (earlier.progress is :handed_in
-        and work.progress is :accepted | :sent_back
-        and work.task == earlier.task
-        and now.dates.on(work.task.milestone) is not none)
+    if earlier == work { return true }
+    kind: MessageKind = match work.progress {
+      :accepted => :review(:accept)
+      :sent_back => :review(:send_back)
+      else => return false
+    }
+
+    earlier.progress is :handed_in
+      and adds_one(work.messages, earlier.messages.size, kind, mentor_id)
+      and now.dates.on(work.task.milestone) is not none
   })
+}
+
+fn adds_one(messages: [Message], count_before: Size, kind: MessageKind, author_id: Str) -> Bool {
+  messages.size == count_before + 1
+    and messages[count_before].kind == kind
+    and messages[count_before].author_id == author_id
 }

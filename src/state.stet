@@ -118,8 +118,8 @@ pub State is saved_state.Stored {
     proved require kept_own_dates
 
     own_part = all_edits(before.sowings, sowings, (learner_id, was, now) => {
-      if learner_id == tx.user_id { return sowing_rules.only_hands_in(was, now) }
-      is_mentor and sowing_rules.only_reviews(was, now)
+      if learner_id == tx.user_id { return sowing_rules.only_hands_in(was, now, tx.user_id) }
+      is_mentor and sowing_rules.only_reviews(was, now, tx.user_id)
     })
 
     kept_own_part =
@@ -139,6 +139,16 @@ pub State is saved_state.Stored {
     kept_locked =
       tx.keeps_rule("a date is locked by an accepted task that depends on it", stay_locked)
     proved require kept_locked
+
+    reports_stay =
+      all_edits(before.sowings, sowings, (_, was, now) => sowing_rules.keeps_reports(was, now))
+    kept_reports = tx.keeps_rule("a report keeps its task and its messages", reports_stay)
+    proved require kept_reports
+
+    corrections_stay =
+      all_edits(before.sowings, sowings, (_, was, now) => sowing_rules.keeps_corrections(was, now))
+    kept_corrections = tx.keeps_rule("a date that's replaced stays on record", corrections_stay)
+    proved require kept_corrections
   }
 
   // A reference takes two rules, since it can be broken from either end.

@@ -2,7 +2,8 @@
 // would notice if a rule were weakened or removed.
 import ../share/deadlines { Progress }
 import ../share/milestones { Dates, march }
-import ./sowing { Ending, report_by, sprouted_beans, thinned_beans }
+import ../share/reporting { Verdict }
+import ./sowing { Correction, Ending, Message, report_by, sprouted_beans, thinned_beans, thinning }
 
 // Returns the name of the rule that refuses this edit, or "" if it's allowed.
 fn broken_rule(before: State, user_id: Str, role: Role, make_edit: fn(edit State)) -> Text {
@@ -54,7 +55,27 @@ fn failed(sowing: Sowing) -> Sowing {
 }
 
 fn sprouted_later(sowing: Sowing) -> Sowing {
-  Sowing { ..sowing, dates: Dates { sown: march(1), sprouted: march(9) } }
+  Sowing {
+    ..sowing,
+    dates: Dates { sown: march(1), sprouted: march(9) },
+    corrections: [Correction { milestone: :sprouted, was: march(8) }],
+  }
+}
+
+fn review_by(author_id: Str, verdict: Verdict) -> Message {
+  Message { ..report_by(author_id), kind: :review(verdict) }
+}
+
+// Ann's beans, with these messages about the thinning.
+fn thread(progress: Progress, messages: List<Message>, task: Task = thinning) -> Sowing {
+  var beans = sprouted_beans()
+  beans.work["thin"] = sowing.Work { task, progress, messages }
+  beans
+}
+
+fn reviewed_by(mentor_id: Str, verdict: Verdict) -> Sowing {
+  progress: Progress = if verdict is :accept { :accepted } else { :sent_back }
+  thread(progress, [report_by("ann"), review_by(mentor_id, verdict)])
 }
 
 test "a new sowing is the learner's own, with nothing carried over" {
@@ -66,7 +87,11 @@ test "a new sowing is the learner's own, with nothing carried over" {
     == ""
   expect broken_rule(before, "al", :admin, db => db.sowings.put("second", Private("ann", blank)))
     == rule
-  for second in [Sowing { ..blank, work: first.work }, Sowing { ..blank, dates: first.dates }] {
+  for second in [
+    Sowing { ..blank, work: first.work },
+    Sowing { ..blank, dates: first.dates },
+    Sowing { ..blank, corrections: sprouted_later(first).corrections },
+  ] {
     expect broken_rule(
       before,
       "ann",
@@ -89,6 +114,7 @@ test "a sowing stays on record" {
   expect broken_by_edit("ann", :learner, failed(beans), beans) == rule
   expect broken_by_edit("ann", :learner, failed(beans), failed(sprouted_later(beans))) == rule
   expect broken_by_edit("ann", :learner, thinned_beans(:sent_back), beans) == rule
+  expect broken_by_edit("ann", :learner, beans, Sowing { ..beans, started_on: march(2) }) == rule
 }
 
 test "only the learner records dates or ends a sowing" {
@@ -101,12 +127,13 @@ test "only the learner records dates or ends a sowing" {
 test "the learner reports, and a mentor who isn't them reviews" {
   rule = "the learner reports, and a mentor who isn't them reviews"
   (beans, handed_in) = (sprouted_beans(), thinned_beans(:handed_in))
-  reviewed = thinned_beans(each(Progress.accepted, Progress.sent_back))
+  verdict = each(Verdict.all)
+  reviewed = reviewed_by("mo", verdict)
   expect broken_by_edit("ann", :learner, beans, handed_in) == ""
   expect broken_by_edit("mo", :mentor, handed_in, reviewed) == ""
   expect broken_by_edit("mo", :mentor, beans, each(copy handed_in, copy reviewed)) == rule
-  expect broken_by_edit("bo", :learner, handed_in, reviewed) == rule
-  expect broken_by_edit("ann", :admin, handed_in, reviewed) == rule
+  expect broken_by_edit("bo", :learner, handed_in, reviewed_by("bo", verdict)) == rule
+  expect broken_by_edit("ann", :admin, handed_in, reviewed_by("ann", verdict)) == rule
 
   dates = Dates { sown: march(1) }
   expect broken_by_edit("ann", :learner, Sowing { ..beans, dates }, Sowing { ..handed_in, dates })
@@ -115,8 +142,68 @@ test "the learner reports, and a mentor who isn't them reviews" {
     == rule
 }
 
+test "a step adds one message, which says truly who did what" {
+  rule = "the learner reports, and a mentor who isn't them reviews"
+  (report, handed_in) = (report_by("ann"), thinned_beans(:handed_in))
+  expect broken_by_edit("ann", :learner, handed_in, thread(:handed_in, [report, report])) == ""
+  for forged in [report_by("mo"), review_by("mo", :accept), review_by("ann", :accept)] {
+    expect broken_by_edit("ann", :learner, sprouted_beans(), thread(:handed_in, [forged])) == rule
+    additions: List<List<Message>> = [[forged], [forged, report], [report, forged]]
+    for added in additions {
+      expect broken_by_edit("ann", :learner, handed_in, thread(:handed_in, [report] + added))
+        == rule
+    }
+  }
+
+  for forged in [report_by("mo"), review_by("al", :accept), review_by("mo", :send_back)] {
+    expect broken_by_edit("mo", :mentor, handed_in, thread(:accepted, [report, forged])) == rule
+  }
+
+  expect broken_by_edit("ann", :learner, sprouted_beans(), thread(:handed_in, [])) == rule
+  expect broken_by_edit("mo", :mentor, handed_in, thread(:accepted, [report])) == rule
+}
+
+test "a report keeps its task and its messages" {
+  rule = "a report keeps its task and its messages"
+  (report, reply) = (report_by("ann"), review_by("mo", :send_back))
+  sent_back = thread(:sent_back, [report, reply])
+  expect broken_by_edit("ann", :learner, sent_back, thread(:handed_in, [report, reply, report]))
+    == ""
+
+  reworded = Message { ..report, note: "Done, and well." }
+  for messages in [[reworded, reply, report], [report, report, report], [reply, report, report]] {
+    expect broken_by_edit("ann", :learner, sent_back, thread(:handed_in, messages)) == rule
+  }
+
+  handed_in = thinned_beans(:handed_in)
+  expect broken_by_edit("mo", :mentor, handed_in, thread(:sent_back, [reworded, reply])) == rule
+  for task in [Task { ..thinning, days_after: 30 }, Task { ..thinning, milestone: :sown }] {
+    expect broken_by_edit("ann", :learner, handed_in, thread(:handed_in, [report, report], task))
+      == rule
+    expect broken_by_edit("mo", :mentor, handed_in, thread(:sent_back, [report, reply], task))
+      == rule
+  }
+
+  // Dropping a message breaks the rule about adding one too, which comes first.
+  expect broken_by_edit("ann", :learner, sent_back, thread(:handed_in, [report]))
+    == "the learner reports, and a mentor who isn't them reviews"
+}
+
+test "a date that's replaced stays on record" {
+  rule = "a date that's replaced stays on record"
+  (beans, corrected) = (sprouted_beans(), sprouted_later(sprouted_beans()))
+  wiped = Sowing { ..corrected, corrections: [] }
+  expect broken_by_edit("ann", :learner, each(copy beans, copy corrected), wiped) == rule
+  expect broken_by_edit("mo", :mentor, corrected, wiped) == rule
+  expect broken_by_edit("ann", :learner, beans, Sowing { ..beans, dates: Dates {} }) == rule
+
+  made_up = Correction { milestone: :sown, was: march(each(1, 2)) }
+  expect broken_by_edit("mo", :mentor, beans, Sowing { ..beans, corrections: [made_up] }) == rule
+}
+
 test "an accepted task stays as it was" {
-  expect broken_by_edit("ann", :learner, thinned_beans(:accepted), thinned_beans(:handed_in))
+  reopened = thread(:handed_in, [report_by("ann"), report_by("ann")])
+  expect broken_by_edit("ann", :learner, thinned_beans(:accepted), reopened)
     == "an accepted task stays as it was"
 }
 
