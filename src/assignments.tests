@@ -1,7 +1,7 @@
 import ../share/milestones { march }
 import ./sowing { Ending, sprouted_beans, thinned_beans, thinning }
 
-fn course_with(task: Task) -> Map<Text, Task> { Map.of([task], it => (Text("thin"), copy it)) }
+pub fn course_with(task: Task) -> Map<Text, Task> { Map.of([task], it => (Text("thin"), copy it)) }
 
 test "an edit to the course moves a deadline, unless the task has been reported on" {
   course = course_with(Task { ..thinning, milestone: :sown, days_after: 3 })

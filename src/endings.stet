@@ -1,6 +1,6 @@
 // The three ways in which a learner ends a sowing. Each leaves it on record.
 import calls
-import server/backend { Now, Tx, User }
+import server/backend { Tx, User }
 import ../share/reporting { Note, Outcome }
 import ./access
 import ./access { SowingRow }
@@ -28,15 +28,16 @@ export mutation start_again(user: User, edit db: State, edit tx: Tx, id: Text, n
   sowings.add_blank(user, edit db, edit tx, row.sowing.crop_id)
 }
 
-export mutation stop(user: User, edit db: State, now: Now, id: Text, note: Note) {
-  end(edit db, access.own_sowing(db, user, id), :stopped, note, now)
+export mutation stop(user: User, edit db: State, edit tx: Tx, id: Text, note: Note) {
+  end(edit db, access.own_sowing(db, user, id), :stopped, note, tx.now)
 }
 
-export mutation finish(user: User, edit db: State, now: Now, id: Text, note: Note) {
+export mutation finish(user: User, edit db: State, edit tx: Tx, id: Text, note: Note) {
   row = access.own_sowing(db, user, id)
-  if not assignments.are_complete(sowings.summary(db, row, garden.today(db, now)).assignments) {
+  tasks = assignments.all(row.sowing, access.crop_of(db, row).tasks, garden.today(db, tx.now))
+  if not assignments.are_complete(tasks) {
     fail calls.invalid("A crop is finished once all of its tasks have been accepted.")
   }
 
-  end(edit db, row, :finished, note, now)
+  end(edit db, row, :finished, note, tx.now)
 }

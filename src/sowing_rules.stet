@@ -1,5 +1,7 @@
 // How a saved sowing may change. `State.rules` holds every change to these. They're written apart
 // from the steps in sowing.stet, and call none of them, so that one slip can't spoil both.
+import time { Date }
+import ../share/course { Task }
 import ../share/milestones { Milestone }
 import ../share/reporting { MessageKind }
 import ./sowing { Correction, Message, Sowing }
@@ -93,4 +95,36 @@ fn adds_one(messages: [Message], count_before: Size, kind: MessageKind, author_i
   messages.size == count_before + 1
     and messages[count_before].kind == kind
     and messages[count_before].author_id == author_id
+}
+
+// A first report keeps the task that the mentor wrote, and an ending keeps all of them.
+pub fn follows_course(was: Sowing, now: Sowing, course: Map<Text, Task>) -> Bool {
+  now.work.all((id, work) => was.work.has(id) or course.get(id) == work.task)
+    and (was.ending is not none or now.ending is none or now.ending?.tasks == course)
+}
+
+// Nothing fails before it's sown, and nothing is finished until every task has been accepted.
+pub fn ends_truly(was: Sowing, now: Sowing) -> Bool {
+  (none, some(ending)) = (was.ending, now.ending) else return true
+  match ending.outcome {
+    :stopped => true
+    :failed => now.dates.sown is not none
+    :finished => ending.tasks.all((id, _) => now.work.has(id))
+      and now.work.all((_, work) => work.progress is :accepted)
+  }
+}
+
+// A milestone is never given a day that hasn't come. Messages and endings have the day that they
+// were saved, so a late report can't be made to look on time.
+pub fn is_dated_truly(was: Sowing, now: Sowing, today: Date) -> Bool {
+  dates_have_come = Milestone.all.all(milestone => {
+    date = now.dates.on(milestone) else return true
+    was.dates.on(milestone) == date or date <= today
+  })
+
+  sent_today = now.work.all((id, work) => {
+    was.work.get(id) == work or work.messages.last()?.sent_on == today
+  })
+
+  dates_have_come and sent_today and (now.ending == was.ending or now.ending?.ended_on == today)
 }

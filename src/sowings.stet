@@ -132,14 +132,14 @@ pub fn add_blank(user: User, edit db: State, edit tx: Tx, crop_id: Str) -> Text 
 export mutation set_date(
   user: User,
   edit db: State,
-  now: Now,
+  edit tx: Tx,
   id: Text,
   milestone: Milestone,
   change: Edit<Date?>,
 ) -> Date? {
   var row = access.own_sowing(db, user, id)
   date = change.over(row.sowing.dates.on(milestone))
-  row.sowing.set_date(milestone, date, garden.today(db, now))
+  row.sowing.set_date(milestone, date, garden.today(db, tx.now))
   row.save(edit db)
   date
 }

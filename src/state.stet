@@ -7,6 +7,7 @@ import server/private_rows { Private }
 import server/saved_state
 import server/store
 import ../share/course { CropDetails, Task }
+import ./garden { today }
 import ./roles { Role }
 import ./sowing { Sowing }
 import ./sowing_rules
@@ -86,7 +87,8 @@ pub State is saved_state.Stored {
     tx.guard_rule("only a mentor can set someone else's name", only_own_name or is_mentor)
 
     garden_by_admins = garden == before.garden or tx.role >= Role.admin.rank()
-    tx.guard_rule("only an admin changes the garden's settings", garden_by_admins)
+    kept_garden = tx.keeps_rule("only an admin changes the garden's settings", garden_by_admins)
+    proved require kept_garden
 
     crops_by_mentors = crops.all_changes(before.crops, (_, _, _) => is_mentor)
     kept_crops = tx.keeps_rule("only a mentor writes crops and tasks", crops_by_mentors)
@@ -149,6 +151,35 @@ pub State is saved_state.Stored {
       all_edits(before.sowings, sowings, (_, was, now) => sowing_rules.keeps_corrections(was, now))
     kept_corrections = tx.keeps_rule("a date that's replaced stays on record", corrections_stay)
     proved require kept_corrections
+
+    from_course = all_edits(before.sowings, sowings, (_, was, now) => {
+      crop = before.crops.get(was.crop_id) else return true  // The invariants refuse that.
+      sowing_rules.follows_course(was, now, crop.tasks)
+    })
+
+    kept_course = tx.keeps_rule("a sowing keeps the tasks that the mentor wrote", from_course)
+    proved require kept_course
+
+    true_outcomes =
+      all_edits(before.sowings, sowings, (_, was, now) => sowing_rules.ends_truly(was, now))
+    kept_outcomes = tx.keeps_rule("a sowing's outcome fits its record", true_outcomes)
+    proved require kept_outcomes
+
+    // With the next rule, this keeps every saved date out of the future.
+    true_days = sowings.all_changes(before.sowings, (_, old_row, new_row) => {
+      now = new_row else return true
+      was = old_row else return contents(now).started_on == today(before, tx.now)
+      sowing_rules.is_dated_truly(contents(was), contents(now), today(before, tx.now))
+    })
+
+    kept_days = tx.keeps_rule("nothing is dated in the future, or backdated", true_days)
+    proved require kept_days
+
+    day_stays = garden == before.garden
+      or sowings.size() == 0
+      or today(after, tx.now) >= today(before, tx.now)
+    kept_day = tx.keeps_rule("the garden's day doesn't go back", day_stays)
+    proved require kept_day
   }
 
   // A reference takes two rules, since it can be broken from either end.

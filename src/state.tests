@@ -2,12 +2,13 @@
 // would notice if a rule were weakened or removed.
 import ../share/deadlines { Progress }
 import ../share/milestones { Dates, march }
-import ../share/reporting { Verdict }
+import ../share/reporting { Outcome, Verdict }
+import ./assignments { course_with }
 import ./sowing { Correction, Ending, Message, report_by, sprouted_beans, thinned_beans, thinning }
 
-// Returns the name of the rule that refuses this edit, or "" if it's allowed.
+// Returns the name of the rule that refuses this edit as March 12 begins, or "" if it's allowed.
 fn broken_rule(before: State, user_id: Str, role: Role, make_edit: fn(edit State)) -> Text {
-  var after = copy before, tx = saved_state.fake_tx(user_id, Moment.epoch(), role.rank())
+  var after = copy before, tx = saved_state.fake_tx(user_id, march(12).start_of_day(), role.rank())
   make_edit(edit after)
   saved_state.run_rules(before, after, edit tx)
   if tx.broken_rule is some(rule) { "{rule.text()}" } else { "" }
@@ -38,7 +39,8 @@ test "only an admin changes the garden's settings" {
 // Ann has one sowing, whose id is "first".
 fn garden_with(sowing: Sowing) -> State {
   var db = State {}
-  db.crops.put("beans", Crop { details: CropDetails { name: "Beans", about: "" } })
+  details = CropDetails { name: "Beans", about: "" }
+  db.crops.put("beans", Crop { details, tasks: course_with(thinning) })
   db.sowings.put("first", Private("ann", sowing))
   db
 }
@@ -47,12 +49,12 @@ fn broken_by_edit(user_id: Str, role: Role, was: Sowing, now: Sowing) -> Text {
   broken_rule(garden_with(was), user_id, role, db => db.sowings.put("first", Private("ann", now)))
 }
 
-fn failed(sowing: Sowing) -> Sowing {
-  Sowing {
-    ..sowing,
-    ending: Ending { outcome: :failed, note: "", ended_on: march(20), tasks: Map() },
-  }
+fn ending_as(outcome: Outcome) -> Ending {
+  Ending { outcome, note: "", ended_on: march(12), tasks: course_with(thinning) }
 }
+
+fn ended(sowing: Sowing, ending: Ending) -> Sowing { Sowing { ..sowing, ending } }
+fn failed(sowing: Sowing) -> Sowing { ended(sowing, ending_as(:failed)) }
 
 fn sprouted_later(sowing: Sowing) -> Sowing {
   Sowing {
@@ -81,7 +83,7 @@ fn reviewed_by(mentor_id: Str, verdict: Verdict) -> Sowing {
 test "a new sowing is the learner's own, with nothing carried over" {
   rule = "a new sowing is the learner's own, with nothing carried over"
   (first, blank) =
-    (thinned_beans(:accepted), Sowing { crop_id: "beans", attempt: 2, started_on: march(20) })
+    (thinned_beans(:accepted), Sowing { crop_id: "beans", attempt: 2, started_on: march(12) })
   before = garden_with(failed(first))
   expect broken_rule(before, "ann", :learner, db => db.sowings.put("second", Private("ann", blank)))
     == ""
@@ -215,11 +217,71 @@ test "a date is locked by an accepted task that depends on it" {
     == "a date is locked by an accepted task that depends on it"
 }
 
+test "a sowing keeps the tasks that the mentor wrote" {
+  (rule, beans) = ("a sowing keeps the tasks that the mentor wrote", sprouted_beans())
+  task = each(Task { ..thinning, days_after: 30 }, Task { ..thinning, milestone: :sown })
+  expect broken_by_edit("ann", :learner, beans, thread(:handed_in, [report_by("ann")], task))
+    == rule
+
+  var made_up = sprouted_beans()
+  made_up.report("weed", thinning, report_by("ann"))
+  expect broken_by_edit("ann", :learner, beans, made_up) == rule
+
+  for tasks in [course_with(task), Map()] {
+    ending = Ending { ..ending_as(:stopped), tasks }
+    expect broken_by_edit("ann", :learner, beans, ended(beans, ending)) == rule
+  }
+}
+
+test "a sowing's outcome fits its record" {
+  (rule, finish) = ("a sowing's outcome fits its record", ending_as(:finished))
+  (accepted, unsown) = (thinned_beans(:accepted), Sowing { ..sprouted_beans(), dates: Dates {} })
+  expect broken_by_edit("ann", :learner, accepted, ended(accepted, finish)) == ""
+  for unfinished in [sprouted_beans(), thinned_beans(:handed_in), thinned_beans(:sent_back)] {
+    expect broken_by_edit("ann", :learner, unfinished, ended(unfinished, finish)) == rule
+  }
+
+  expect broken_by_edit("ann", :learner, unsown, ended(unsown, ending_as(:stopped))) == ""
+  expect broken_by_edit("ann", :learner, unsown, failed(unsown)) == rule
+}
+
+fn flowered_on(day: Date) -> Sowing {
+  Sowing { ..sprouted_beans(), dates: Dates { sown: march(1), sprouted: march(8), flowered: day } }
+}
+
+test "nothing is dated in the future, or backdated" {
+  (rule, beans) = ("nothing is dated in the future, or backdated", sprouted_beans())
+  expect broken_by_edit("ann", :learner, beans, flowered_on(march(12))) == ""
+  expect broken_by_edit("ann", :learner, beans, flowered_on(march(13))) == rule
+
+  day = march(each(11, 13))
+  report = Message { ..report_by("ann"), sent_on: day }
+  expect broken_by_edit("ann", :learner, beans, thread(:handed_in, [report])) == rule
+  ending = Ending { ..ending_as(:stopped), ended_on: day }
+  expect broken_by_edit("ann", :learner, beans, ended(beans, ending)) == rule
+  bos = Private("bo", Sowing { crop_id: "beans", attempt: 1, started_on: day })
+  expect broken_rule(garden_with(beans), "bo", :learner, db => db.sowings.put("second", bos))
+    == rule
+}
+
+test "the garden's day doesn't go back" {
+  (sown, behind) = (garden_with(sprouted_beans()), Garden { zone: "America/Chicago" })
+  expect broken_rule(sown, "al", :admin, db => db.garden = behind)
+    == "the garden's day doesn't go back"
+  expect broken_rule(sown, "al", :admin, db => db.garden = Garden {
+    ..behind,
+    day_reached: march(12),
+  }) == ""
+
+  expect broken_rule(sown, "al", :admin, db => db.garden.zone = "Asia/Tokyo") == ""
+  expect broken_rule(State {}, "al", :admin, db => db.garden = behind) == ""
+}
+
 test "a sowing's crop exists" {
   before = garden_with(sprouted_beans())
   expect broken_rule(before, "mo", :mentor, db => db.crops.remove("beans"))
     == "a crop that has been sown isn't deleted"
-  peas = Sowing { crop_id: "peas", attempt: 1, started_on: march(1) }
+  peas = Sowing { crop_id: "peas", attempt: 1, started_on: march(12) }
   expect broken_rule(before, "ann", :learner, db => db.sowings.put("second", Private("ann", peas)))
     == "a sowing's crop exists"
 }
