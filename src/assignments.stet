@@ -3,6 +3,7 @@
 import time { Date }
 import ../share/course { Task }
 import ../share/deadlines { Progress, Status }
+import ./brief
 import ./sowing { Sowing }
 
 pub data Assignment {
@@ -19,6 +20,8 @@ pub fn tasks_for(sowing: Sowing, course: Map<Text, Task>) -> Map<Text, Task> {
     every id, _ in course { result.has(id) }
   }
 
+  claim every id: Text { result.get(id) == brief.task_held(sowing, course, id) }
+
   var tasks = if sowing.ending is some(ending) { copy ending.tasks } else { copy course }
   for id, work in sowing.work { tasks[id] = work.task }
   tasks
@@ -32,6 +35,21 @@ fn assignment(sowing: Sowing, task_id: Str, task: Task, today: Date) -> Assignme
 }
 
 pub fn all(sowing: Sowing, course: Map<Text, Task>, today: Date) -> List<Assignment> {
+  // The list has just the tasks that the sowing is held to, once each, even after it has ended.
+  claim every it in result { brief.task_held(sowing, course, it.task_id) == it.task }
+  claim every id: Text {
+    brief.task_held(sowing, course, id) is none or any it in result { it.task_id == id }
+  }
+
+  claim every i in 0..result.size {
+    every j in 0..i { result[i].task_id != result[j].task_id }
+  }
+
+  claim every it in result {
+    it.progress == brief.progress(sowing, it.task_id)
+      and it.status == brief.status(sowing, it.task_id, it.task, today)
+  }
+
   // A task has no deadline and can't be late until its milestone is recorded. From then on, its
   // deadline is that date plus its days.
   claim every it in result {
