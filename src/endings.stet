@@ -7,13 +7,19 @@ import ./access { SowingRow }
 import ./assignments
 import ./garden
 import ./sowing { Ending }
+import ./sowing_rules
 import ./sowings
 import ./state { State }
 
 fn end(edit db: State, take row: SowingRow, outcome: Outcome, note: Note, now: Moment) {
   row.sowing.check_growing()
+  spec was = row.sowing
   tasks = access.crop_of(db, row).tasks
   row.sowing.ending = Ending { outcome, note, ended_on: garden.today(db, now), tasks }
+  prove sowing_rules.keeps_the_record(was, row.sowing)
+  prove sowing_rules.only_hands_in(was, row.sowing, row.learner_id)
+  prove sowing_rules.follows_course(was, row.sowing, tasks)
+  prove sowing_rules.is_dated_truly(was, row.sowing, db.garden.today(now))
   row.save(edit db)
 }
 
@@ -39,5 +45,14 @@ export mutation finish(user: User, edit db: State, edit tx: Tx, id: Text, note: 
     fail calls.invalid("A crop is finished once all of its tasks have been accepted.")
   }
 
+  prove every task_id, _ in access.crop_of(db, row).tasks {
+    row.sowing.ending is not none or row.sowing.work.has(task_id)
+  }
+
+  prove every task_id, _ in row.sowing.work {
+    any it in tasks { it.task_id == task_id }
+  }
+
+  prove every _, work in row.sowing.work { work.progress is :accepted }
   end(edit db, row, :finished, note, tx.now)
 }

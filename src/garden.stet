@@ -9,18 +9,7 @@ import ./state { GardenName, State }
 
 pub data Settings { name: GardenName, zone: Text? }
 
-// The day never goes back, since that would put recorded dates in the future. After a move to a
-// zone that's behind, the garden stays on the day that it had reached until that zone catches up.
-pub fn today(db: State, now: Moment) -> Date {
-  local = date_in(db.garden.zone, now)
-  if db.garden.day_reached is some(reached) and reached > local { reached } else { local }
-}
-
-fn date_in(zone_name: Text?, now: Moment) -> Date {
-  name = zone_name else return time.date(now)
-  zone = tzdata.load(name) else panic("only a known zone is saved")
-  zone.to_local(now).date
-}
+pub fn today(db: State, now: Moment) -> Date { db.garden.today(now) }
 
 fn settings_in(db: State) -> Settings { Settings { name: db.garden.name, zone: db.garden.zone } }
 

@@ -8,6 +8,7 @@ import ./access
 import ./assignments
 import ./garden
 import ./sowing { Message }
+import ./sowing_rules
 import ./state { database, State }
 
 // A file has to be stored before the transaction, which is NewReport's `save`.
@@ -35,6 +36,7 @@ NewReport is backend_uploads.Change {
     task =
       tasks.get(@task_id) else fail calls.invalid("That task has been removed from the course.")
     sent_on = garden.today(db, tx.now)
+    spec was = row.sowing
     row.sowing.report(@task_id, task, Message {
       kind: :report,
       author_id: user.id,
@@ -43,6 +45,10 @@ NewReport is backend_uploads.Change {
       photo,
     })
 
+    prove sowing_rules.only_hands_in(was, row.sowing, user.id)
+    prove sowing_rules.follows_course(was, row.sowing, access.crop_of(db, row).tasks)
+    prove sowing_rules.is_dated_truly(was, row.sowing, sent_on)
+    prove sowing_rules.ends_truly(was, row.sowing)
     row.save(edit db)
   }
 }

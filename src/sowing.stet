@@ -7,6 +7,7 @@ import ../share/course { Task }
 import ../share/deadlines { Progress }
 import ../share/milestones { Dates, Milestone }
 import ../share/reporting { MessageKind, Note, Outcome, Verdict }
+import ./sowing_rules
 
 pub data Message {
   kind: MessageKind,
@@ -123,6 +124,8 @@ const max_messages = 50
 
 // Hands a task in, adds to a report that's waiting, or answers one that was sent back.
 pub fn Sowing.report(edit self, task_id: Str, task: Task, take message: Message) {
+  claim if succeeds { sowing_rules.keeps_the_record(old self, self) }
+
   @check_growing()
   var work = copy @work.get(task_id) else Work { task, progress: :unreported }
   if work.progress is :accepted { fail calls.invalid("That task has already been accepted.") }

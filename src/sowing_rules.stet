@@ -128,3 +128,12 @@ pub fn is_dated_truly(was: Sowing, now: Sowing, today: Date) -> Bool {
 
   dates_have_come and sent_today and (now.ending == was.ending or now.ending?.ended_on == today)
 }
+
+// The rules that any step keeps, whoever takes it. A step states this to shorten their proofs.
+pub spec fn keeps_the_record(was: Sowing, now: Sowing) -> Bool {
+  stays_on_record(was, now)
+    and keeps_accepted_tasks(was, now)
+    and keeps_locked_dates(was, now)
+    and keeps_reports(was, now)
+    and keeps_corrections(was, now)
+}

@@ -1,13 +1,13 @@
 // What the server saves, and the rules that it follows. Rows are held in memory, and each change is
 // synced to a log on disk before the reply is sent.
 import time { Date }
+import tzdata
 import server/attachments
 import server/members
 import server/private_rows { Private }
 import server/saved_state
 import server/store
 import ../share/course { CropDetails, Task }
-import ./garden { today }
 import ./roles { Role }
 import ./sowing { Sowing }
 import ./sowing_rules
@@ -22,6 +22,19 @@ pub data Garden {
   name: GardenName = "Sowing Day",
   zone: Text? = none,  // a name such as Europe/Berlin. Until there's one, the garden goes by UTC.
   day_reached: Date? = none,  // what day it was when the zone last changed under anyone's sowing
+}
+
+// The day never goes back, since that would put recorded dates in the future. After a move to a
+// zone that's behind, the garden stays on the day that it had reached until that zone catches up.
+pub fn Garden.today(self, now: Moment) -> Date {
+  local = date_in(@zone, now)
+  if @day_reached is some(reached) and reached > local { reached } else { local }
+}
+
+fn date_in(zone_name: Text?, now: Moment) -> Date {
+  name = zone_name else return time.date(now)
+  zone = tzdata.load(name) else panic("only a known zone is saved")
+  zone.to_local(now).date
 }
 
 // Learners can only start a crop while it's open, so a mentor has time to write its tasks.
@@ -166,18 +179,17 @@ pub State is saved_state.Stored {
     proved require kept_outcomes
 
     // With the next rule, this keeps every saved date out of the future.
+    today = before.garden.today(tx.now)
     true_days = sowings.all_changes(before.sowings, (_, old_row, new_row) => {
       now = new_row else return true
-      was = old_row else return contents(now).started_on == today(before, tx.now)
-      sowing_rules.is_dated_truly(contents(was), contents(now), today(before, tx.now))
+      was = old_row else return contents(now).started_on == today
+      sowing_rules.is_dated_truly(contents(was), contents(now), today)
     })
 
     kept_days = tx.keeps_rule("nothing is dated in the future, or backdated", true_days)
     proved require kept_days
 
-    day_stays = garden == before.garden
-      or sowings.size() == 0
-      or today(after, tx.now) >= today(before, tx.now)
+    day_stays = garden == before.garden or sowings.size() == 0 or garden.today(tx.now) >= today
     kept_day = tx.keeps_rule("the garden's day doesn't go back", day_stays)
     proved require kept_day
   }
