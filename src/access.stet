@@ -3,6 +3,7 @@
 import calls
 import server/backend { Staff, Tx, User }
 import server/private_rows { Private }
+import ./brief
 import ./roles { Role }
 import ./sowing { Sowing }
 import ./state { Crop, State }
@@ -81,6 +82,19 @@ pub fn growing_sowings(db: State, mentor: Staff) -> List<SowingRow> {
 
 // Those of a learner's sowings that the user may see, oldest first.
 pub fn sowings_of(db: State, user: User, learner_id: Str) -> List<SowingRow> {
+  spec may_see = learner_id == user.id or user.role >= Role.mentor.rank()
+  claim every row in result {
+    may_see
+      and row.learner_id == learner_id
+      and identical(brief.sowing_of(db, learner_id, row.id), some(row.sowing))
+  }
+
+  claim every id: Text {
+    if may_see and brief.sowing_of(db, learner_id, id) is not none {
+      any row in result { row.id == id }
+    }
+  }
+
   db.sowings
     .all_with_key(it => it.learner, learner_id)
     .to_list()

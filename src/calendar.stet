@@ -33,7 +33,7 @@ export query mine(user: User, now: Now) -> Calendar {
   for row in access.own_sowings(db, user) { calendar.add_own(sowings.summary(db, row, today)) }
 
   if access.is_mentor(user) {
-    for member in roster.current_members() {
+    for member in roster.current(database.members().list().items) {
       for row in access.sowings_of(db, user, member.id) {
         if not access.is_own(user, row) { calendar.add_owed(sowings.summary(db, row, today)) }
       }

@@ -2,16 +2,18 @@
 import fields
 import time { Date }
 import unicode
-import server/backend { Now, Staff }
+import server/backend { Now, Staff, User }
 import server/members { Member }
 import ../share/milestones { Milestone }
 import ../share/reporting { Outcome }
 import ./access
+import ./access { SowingRow }
 import ./account
 import ./assignments { Assignment }
+import ./brief
 import ./garden
 import ./roles { Role }
-import ./sowings { Summary }
+import ./sowings
 import ./state { database, State }
 
 // A sowing that's stuck before a milestone is never late, so `days_at_stage` is what shows it.
@@ -51,22 +53,82 @@ pub data Roster {
 }
 
 // Someone who has left would otherwise be behind for ever.
-pub fn current_members() -> List<Member> {
-  database.members().list().items.filter(it => not it.disabled)
-}
+pub fn current(everyone: [Member]) -> List<Member> { everyone.filter(it => not it.disabled) }
 
 export query overview(mentor: Staff, now: Now) -> Roster {
   db = database.state()
-  var roster = Roster { today: garden.today(db, now) }
-  by_name = current_members().sorted_by(it => unicode.lower(account.name_of(db, it.id)))
-  for member in by_name { roster.add(db, mentor, member) }
+  roster_of(db, User.of_staff(mentor), database.members().list().items, garden.today(db, now))
+}
+
+// Whether this row is one of the learner's growing sowings, with its true days behind.
+spec fn is_row_of(db: State, learner_id: Text, row: Growing, today: Date) -> Bool {
+  brief.sowing_of(db, learner_id, row.id) is some(sowing)
+    and sowing.ending is none
+    and brief.is_behind_by(sowing, brief.course_of(db, sowing), today, row.days_behind)
+}
+
+spec fn has_rows_of(db: State, learner_id: Text, rows: [Growing]) -> Bool {
+  every id: Text {
+    if brief.is_growing(db, learner_id, id) {
+      any row in rows { row.id == id }
+    }
+  }
+}
+
+fn roster_of(db: State, user: User, everyone: [Member], today: Date) -> Roster {
+  spec is_mentor = user.role >= Role.mentor.rank()
+
+  // Nobody is said to be more or less behind than they are.
+  claim every row in result.growing {
+    any member in everyone { not member.disabled and is_row_of(db, member.id, row, today) }
+  }
+
+  // Nobody is overlooked, and someone who is behind with several crops counts once.
+  claim every member in everyone {
+    if is_mentor and not member.disabled { has_rows_of(db, member.id, result.growing) }
+  }
+
+  claim if is_mentor {
+    result.learners_behind
+      == everyone.count(it => not it.disabled and brief.is_behind(db, it.id, today))
+  }
+
+  var roster = Roster { today }
+  by_name = current(everyone).sorted_by(it => unicode.lower(account.name_of(db, it.id)))
+  for done, member in by_name {
+    invariant roster.today == today
+    invariant every row in roster.growing {
+      any it in by_name { is_row_of(db, it.id, row, today) }
+    }
+
+    invariant if is_mentor {
+      every it in by_name[..done] { has_rows_of(db, it.id, roster.growing) }
+    }
+
+    invariant if is_mentor {
+      roster.learners_behind == by_name[..done].count(it => brief.is_behind(db, it.id, today))
+    }
+
+    roster.add(db, user, member)
+  }
+
   roster
 }
 
-fn Roster.add(edit self, db: State, mentor: Staff, member: Member) {
-  rows = access.sowings_of(db, backend.User.of_staff(mentor), member.id)
-  summaries = rows.map(row => sowings.summary(db, row, @today))
-  growing = summaries.filter(it => it.ending is none).map(it => growing_row(it, @today))
+fn Roster.add(edit self, db: State, user: User, member: Member) {
+  claim @today == old @today and (old @growing).is_prefix_of(@growing)
+  claim every i in (old @growing.size)..@growing.size {
+    is_row_of(db, member.id, @growing[i], @today)
+  }
+
+  claim if user.role >= Role.mentor.rank() { has_rows_of(db, member.id, @growing) }
+  claim if user.role >= Role.mentor.rank() {
+    @learners_behind
+      == old @learners_behind + if brief.is_behind(db, member.id, @today) { 1 } else { 0 }
+  }
+
+  rows = access.sowings_of(db, user, member.id)
+  growing = rows.filter(it => not it.sowing.has_ended()).map(it => growing_row(db, it, @today))
   if not growing.is_empty() { @learners_growing += 1 }
   if growing.any(it => it.days_behind > 0) { @learners_behind += 1 }
   if rows.is_empty() and member.role == Role.learner.rank() {
@@ -74,10 +136,14 @@ fn Roster.add(edit self, db: State, mentor: Staff, member: Member) {
   }
 
   @growing.extend(growing)
-  @ended.extend(summaries.filter_map(it => ended_row(it)))
+  @ended.extend(rows.filter_map(it => ended_row(db, it, @today)))
 }
 
-fn growing_row(sowing: Summary, today: Date) -> Growing {
+fn growing_row(db: State, row: SowingRow, today: Date) -> Growing {
+  claim result.id == row.id
+  claim brief.is_behind_by(row.sowing, brief.course_of(db, row.sowing), today, result.days_behind)
+
+  sowing = sowings.summary(db, row, today)
   stage = sowing.dates.reached()
   since = if stage is some(milestone) { sowing.dates.on(milestone) } else { none }
   Growing {
@@ -99,11 +165,23 @@ fn growing_row(sowing: Summary, today: Date) -> Growing {
 
 // How long the task that's latest has been late, or 0 if none is.
 fn days_behind(tasks: [Assignment], today: Date) -> Int {
+  claim every it in tasks {
+    if it.status is :late and it.due is some(due) {
+      today.day_number() - due.day_number() <= result
+    }
+  }
+
+  claim result == 0 or any it in tasks {
+    it.status is :late and it.due is some(due) and today.day_number() - due.day_number() == result
+  }
+
   oldest = tasks.filter(it => it.status is :late).filter_map(it => it.due).min() else return 0
   time.days_between(oldest, today)
 }
 
-fn ended_row(sowing: Summary) -> Ended? {
+fn ended_row(db: State, row: SowingRow, today: Date) -> Ended? {
+  if not row.sowing.has_ended() { return none }
+  sowing = sowings.summary(db, row, today)
   sowings.ShownEnding { outcome, note, ended_on } = try sowing.ending
   Ended {
     id: sowing.id,

@@ -1,5 +1,5 @@
 import test_tabs { css }
-import server/scenarios { day, move_clock }
+import server/scenarios { TestClient, day, move_clock }
 import ./account { joined, signed_in }
 import ./crops { open_beans }
 import ./endings { completed }
@@ -80,4 +80,23 @@ test "a learner falls behind at the garden's midnight, and not before" {
     expect admin.send(Server.roster.overview()).learners_behind == 1
     expect ann.send(Server.roster.overview()) fails e and e.kind is :forbidden
   })
+}
+
+test "someone who is behind with two crops counts once, and only while either is late" {
+  play(() => {
+    (admin, ann) = (signed_in("admin"), joined("ann"))
+    (beans, radishes) = (sprouted(ann, open_beans(admin)), sprouted(ann, open_radishes(admin)))
+    expect standing(admin) == (1, [17, 14])
+    hand_in(ann, radishes, "Weed")
+    hand_in(ann, beans, "Water")
+    expect standing(admin) == (1, [2, 0])
+    ann.send(Server.endings.stop(beans, ""))
+    expect standing(admin) == (0, [0])
+  })
+}
+
+// How many people are behind, and each growing sowing's days behind.
+fn standing(mentor: TestClient) -> (Int, List<Int>) {
+  overview = mentor.send(Server.roster.overview())
+  (overview.learners_behind, overview.growing.map(it => it.days_behind))
 }

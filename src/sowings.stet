@@ -10,6 +10,7 @@ import ./access
 import ./access { SowingRow }
 import ./account
 import ./assignments { Assignment }
+import ./brief
 import ./garden
 import ./sowing { Sowing }
 import ./state { State }
@@ -31,6 +32,8 @@ pub data Summary {
 }
 
 pub fn summary(db: State, row: SowingRow, today: Date) -> Summary {
+  claim result.assignments == assignments.all(row.sowing, brief.course_of(db, row.sowing), today)
+
   crop = access.crop_of(db, row)
   Summary {
     id: row.id,
