@@ -1,13 +1,17 @@
 // Everyone's own calendar. A mentor's also has what their learners still owe.
 import time { Date }
 import server/backend { Now, User }
+import server/members { Member }
 import ../share/deadlines { Status }
 import ../share/milestones { Milestone }
 import ./access
+import ./access { SowingRow }
+import ./brief
 import ./garden
+import ./roles { Role }
 import ./roster
 import ./sowings { Summary }
-import ./state { database }
+import ./state { database, State }
 
 pub type Event = milestone(Milestone) | deadline(task_id: Text, status: Status)
 
@@ -28,55 +32,231 @@ pub data Calendar { today: Date, entries: List<Entry> = [], undated: List<Undate
 
 export query mine(user: User, now: Now) -> Calendar {
   db = database.state()
-  today = garden.today(db, now)
-  var calendar = Calendar { today }
-  for row in access.own_sowings(db, user) { calendar.add_own(sowings.summary(db, row, today)) }
+  everyone = if access.is_mentor(user) { database.members().list().items } else { [] }
+  calendar_of(db, user, everyone, garden.today(db, now))
+}
 
-  if access.is_mentor(user) {
-    for member in roster.current(database.members().list().items) {
-      for row in access.sowings_of(db, user, member.id) {
-        if not access.is_own(user, row) { calendar.add_owed(sowings.summary(db, row, today)) }
+// A plot's own learner sees more of it on their calendar than a mentor does.
+type Viewer = learner | mentor
+
+fn calendar_of(db: State, user: User, everyone: [Member], today: Date) -> Calendar {
+  spec is_mentor = user.role >= Role.mentor.rank()
+
+  // Each entry is true of the user's own plot, or for a mentor, is something that another owes.
+  claim every entry in result.entries {
+    belongs(entry, db, user.id, :learner, today)
+      or (is_mentor and any it in everyone {
+        not it.disabled and it.id != user.id and belongs(entry, db, it.id, :mentor, today)
+      })
+  }
+
+  // Nothing is left off.
+  claim has_plot(result.entries, db, user.id, :learner, today)
+  claim every it in everyone {
+    if is_mentor and not it.disabled and it.id != user.id {
+      has_plot(result.entries, db, it.id, :mentor, today)
+    }
+  }
+
+  claim every i in 1..result.entries.size { result.entries[i - 1].date <= result.entries[i].date }
+
+  var entries = plot_entries(db, user, user.id, :learner, today)
+  others = roster.current(everyone).filter(it => access.is_mentor(user) and it.id != user.id)
+  for done, member in others {
+    invariant every entry in entries {
+      belongs(entry, db, user.id, :learner, today)
+        or any it in others { belongs(entry, db, it.id, :mentor, today) }
+    }
+
+    invariant has_plot(entries, db, user.id, :learner, today)
+    invariant every it in others[..done] { has_plot(entries, db, it.id, :mentor, today) }
+
+    entries.extend(plot_entries(db, user, member.id, :mentor, today))
+  }
+
+  Calendar {
+    today,
+    entries: entries.sorted_by(entry => entry.date),
+    undated: access.own_sowings(db, user)
+      .flat_map(row => undated_in(sowings.summary(db, row, today))),
+  }
+}
+
+fn plot_entries(
+  db: State,
+  user: User,
+  learner_id: Text,
+  viewer: Viewer,
+  today: Date,
+) -> List<Entry> {
+  claim every entry in result { belongs(entry, db, learner_id, viewer, today) }
+  claim if learner_id == user.id or user.role >= Role.mentor.rank() {
+    has_plot(result, db, learner_id, viewer, today)
+  }
+
+  rows = access.sowings_of(db, user, learner_id)
+  var entries = List<Entry>()
+  for done, row in rows {
+    invariant every entry in entries { belongs(entry, db, learner_id, viewer, today) }
+    invariant every it in rows[..done] { has_sowing(entries, db, learner_id, it.id, viewer, today) }
+
+    entries.extend(sowing_entries(db, row, viewer, today))
+  }
+
+  entries
+}
+
+fn sowing_entries(db: State, row: SowingRow, viewer: Viewer, today: Date) -> List<Entry> {
+  proved require identical(brief.sowing_of(db, row.learner_id, row.id), some(row.sowing))
+  claim every entry in result { belongs(entry, db, row.learner_id, viewer, today) }
+  claim has_sowing(result, db, row.learner_id, row.id, viewer, today)
+
+  sowing = sowings.summary(db, row, today)
+  deadlines = deadlines_in(sowing, viewer)
+  prove every it in sowing.assignments {
+    if it.due is some(due) {
+      day_of(db, row.learner_id, row.id, :deadline(it.task_id, it.status), viewer, today)
+        == if is_shown(it.status, viewer) { some(due.day_number()) } else { none }
+    }
+  }
+
+  prove every entry in deadlines { belongs(entry, db, row.learner_id, viewer, today) }
+  prove every event: Event {
+    if event is :deadline(id, status)
+        and day_of(db, row.learner_id, row.id, event, viewer, today) is not none {
+      any it in sowing.assignments {
+        it.task_id == id and it.status == status and it.due is not none and is_shown(status, viewer)
       }
     }
   }
 
-  calendar.entries.sort_by(entry => entry.date)
-  calendar
+  if viewer is :learner { milestones_in(sowing) + deadlines } else { deadlines }
 }
 
-fn Calendar.add_own(edit self, sowing: Summary) {
-  for milestone in Milestone.all {
-    date = sowing.dates.on(milestone) else continue
-    title: Text = "{sowing.crop} {milestone.name}"
-    @entries.push(Entry {
-      date,
-      title,
-      event: :milestone(milestone),
-      sowing_id: sowing.id,
-      crop: sowing.crop,
-    })
+fn milestones_in(sowing: Summary) -> List<Entry> {
+  claim every entry in result {
+    entry.sowing_id == sowing.id
+      and entry.learner is none
+      and entry.event is :milestone(milestone)
+      and sowing.dates.on(milestone) == entry.date
   }
 
-  @entries.extend(deadlines_in(sowing, status => status is not :left_undone))
-  for it in sowing.assignments {
-    if it.status is :waiting {
-      @undated.push(Undated { title: it.task.title, timing: it.task.timing(), crop: sowing.crop })
+  claim every milestone: Milestone {
+    sowing.dates.on(milestone) is none or has_entry(result, sowing.id, :milestone(milestone))
+  }
+
+  Milestone.all.filter_map(milestone => Entry {
+    date: try sowing.dates.on(milestone),
+    title: "{sowing.crop} {milestone.name}",
+    event: :milestone(milestone),
+    sowing_id: sowing.id,
+    crop: sowing.crop,
+  })
+}
+
+fn is_shown(status: Status, viewer: Viewer) -> Bool {
+  if viewer is :learner { status is not :left_undone } else { status.is_owed() }
+}
+
+fn deadlines_in(sowing: Summary, viewer: Viewer) -> List<Entry> {
+  claim every entry in result {
+    entry.sowing_id == sowing.id
+      and (entry.learner is none) == (viewer is :learner)
+      and any it in sowing.assignments {
+        is_shown(it.status, viewer)
+          and it.due == entry.date
+          and entry.event == :deadline(it.task_id, it.status)
+      }
+  }
+
+  claim every it in sowing.assignments {
+    if is_shown(it.status, viewer) and it.due is not none {
+      has_entry(result, sowing.id, :deadline(it.task_id, it.status))
     }
   }
-}
 
-fn Calendar.add_owed(edit self, sowing: Summary) {
-  for entry in deadlines_in(sowing, status => status.is_owed()) {
-    @entries.push(Entry { ..entry, learner: sowing.learner })
-  }
-}
-
-fn deadlines_in(sowing: Summary, is_wanted: fn(Status) -> Bool) -> List<Entry> {
-  sowing.assignments.filter(it => is_wanted(it.status)).filter_map(it => Entry {
+  sowing.assignments.filter(it => is_shown(it.status, viewer)).filter_map(it => Entry {
     date: try it.due,
     title: it.task.title,
     event: :deadline(it.task_id, it.status),
     sowing_id: sowing.id,
     crop: sowing.crop,
+    learner: if viewer is :mentor { some(sowing.learner) } else { none },
   })
+}
+
+fn undated_in(sowing: Summary) -> List<Undated> {
+  sowing.assignments
+    .filter(it => it.status is :waiting)
+    .map(it => Undated { title: it.task.title, timing: it.task.timing(), crop: sowing.crop })
+}
+
+// ## What the claims mean
+
+// The number of the day on which this viewer's calendar has an event of this learner's sowing, or
+// none if it doesn't belong there. Learners get their milestones, and each deadline that wasn't
+// left undone. Mentors get what's still owed.
+spec fn day_of(
+  db: State,
+  learner_id: Text,
+  sowing_id: Text,
+  event: Event,
+  viewer: Viewer,
+  today: Date,
+) -> Int? {
+  opaque
+
+  claim result is none or brief.sowing_of(db, learner_id, sowing_id) is not none
+
+  sowing = try brief.sowing_of(db, learner_id, sowing_id)
+  match event {
+    :milestone(milestone) => {
+      if viewer is :mentor { return none }
+      (try sowing.dates.on(milestone)).day_number()
+    }
+    :deadline(id, status) => {
+      if status is :left_undone or (viewer is :mentor and status is not :to_do | :late) {
+        return none
+      }
+
+      task = try brief.task_held(sowing, brief.course_of(db, sowing), id)
+      if status == brief.status(sowing, id, task, today) {
+        brief.last_day(sowing, task)
+      } else {
+        none
+      }
+    }
+  }
+}
+
+spec fn belongs(entry: Entry, db: State, learner_id: Text, viewer: Viewer, today: Date) -> Bool {
+  day_of(db, learner_id, entry.sowing_id, entry.event, viewer, today) == entry.date.day_number()
+    and (entry.learner is none) == (viewer is :learner)
+}
+
+spec fn has_plot(
+  entries: [Entry],
+  db: State,
+  learner_id: Text,
+  viewer: Viewer,
+  today: Date,
+) -> Bool {
+  every id: Text { has_sowing(entries, db, learner_id, id, viewer, today) }
+}
+
+spec fn has_sowing(
+  entries: [Entry],
+  db: State,
+  learner_id: Text,
+  id: Text,
+  viewer: Viewer,
+  today: Date,
+) -> Bool {
+  every event: Event {
+    day_of(db, learner_id, id, event, viewer, today) is none or has_entry(entries, id, event)
+  }
+}
+
+spec fn has_entry(entries: [Entry], sowing_id: Text, event: Event) -> Bool {
+  any entry in entries { entry.sowing_id == sowing_id and entry.event == event }
 }
