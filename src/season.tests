@@ -1,167 +1,297 @@
-// Plays a season of generated steps on the real server, and on a plain model that's written from
-// the brief and NOTES.md. They have to agree on what's allowed, what's due and who is behind.
+// Plays a season of generated steps on the real server, and on the model in season_model.tests.
+// After each, they have to agree on what's allowed, what's on record, what's due and who is behind.
+import calls { Edit, Seen }
 import time { Date }
 import server/scenarios { TestClient, day, move_clock }
+import ../share/course { CropDetails, Task }
 import ../share/milestones { Milestone, march }
 import ./account { joined, signed_in }
-import ./crops { open_beans }
+import ./calendar { Entry }
+import ./crops { CropTask }
 import ./endings
+import ./garden { set_zone }
 import ./main { play }
-import ./reports { hand_in }
-import ./reviews { as_seen }
+import ./plot
+import ./reports
+import ./reviews
 import ./roster
-import ./sowings { record }
+import ./season_model { Attempt, Homework, Learner, Model, Move, Step, Timing }
+import ./sowings { ShownSowing, record }
+import ./tasks
 
-type Offset = Int where -12 <= it <= 1  // from today, so a few are in the future
-type Pause = Int where 1 <= it <= 6
+with scenarios
 
-type Step =
-  | set_date(Milestone, Offset)
-  | clear(Milestone)
-  | report(Milestone)
-  | review(Milestone, is_accepted: Bool)
-  | restart
-  | pass(Pause)
+fn date_of(number: Int) -> Date { march(1).plus_days(number) else panic("it's near 2027") }
+fn number_of(date: Date) -> Int { time.days_between(march(1), date) }
 
-// Beans have one task for each milestone, so both go by the same position.
-const titles: List<Text> = ["Water", "Thin", "Pick"]
-const days_allowed = [2, 10, 14]
-
-type Report = not_sent | waiting | approved
-
-// Days are counted from March 1.
-type Model {
-  today: Int = 0,
-  days: List<Int?> = [none, none, none],
-  reports: List<Report> = [:not_sent, :not_sent, :not_sent],
-  messages: List<Int> = [0, 0, 0],
+// A task's title is its number in the model.
+fn task_for(number: Int, timing: Timing) -> Task {
+  Task { title: "{number}", milestone: timing.milestone, days_after: timing.days, instructions: "" }
 }
 
-// Returns whether the step is allowed.
-fn Model.apply(edit self, step: Step) -> Bool {
-  match step {
-    :set_date(milestone, offset) => return offset <= 0 and @set(Int(milestone), @today + offset)
-    :clear(milestone) => return @set(Int(milestone), none)
-    :report(milestone) => {
-      at = Int(milestone)
-      if @days[at] is none or @reports[at] is :approved { return false }
-      if @reports[at] is :waiting and @messages[at] >= 50 { return false }
-      @reports[at] = :waiting
-      @messages[at] += 1
-    }
-    :review(milestone, is_accepted) => {
-      at = Int(milestone)
-      if @days[at] is none or @reports[at] is not :waiting { return false }
-      @reports[at] = if is_accepted { :approved } else { :not_sent }
-      @messages[at] += 1
-    }
-    :restart => {
-      if @days[0] is none { return false }
-      self = Model { today: @today }
-    }
-    :pass(pause) => @today += pause
-  }
+// ## Taking a step on the server
 
-  true
+type Garden {
+  mentor: TestClient,
+  learners: List<TestClient>,
+  crop_id: Text,
+  written: List<CropTask> = [],  // by number, as each was last written, even if it's been removed
+  latest_ids: List<Text> = [],   // by learner
 }
-
-fn Model.set(edit self, at: Int, to: Int?) -> Bool {
-  var days = copy @days
-  days[at] = to
-  for later in 1..3 {
-    number = days[later] else continue
-    if (days[later - 1] else return false) > number { return false }
-  }
-
-  if @reports[at] is :approved { return false }
-  @days = days
-  true
-}
-
-fn Model.due(self, at: Int) -> Int? { (try @days[at]) + days_allowed[at] }
-
-fn Model.days_late(self, at: Int) -> Int {
-  if @reports[at] is :not_sent and @due(at) is some(due) { max(0, @today - due) } else { 0 }
-}
-
-fn date_of(number: Int) -> Date { march(1).plus_days(number) else panic("it's in 2027") }
-
-type Garden { learner: TestClient, mentor: TestClient, id: Text }
 
 // Returns whether the server allowed the step.
 fn Garden.apply(edit self, step: Step, today: Int) -> Bool {
   {
     match step {
-      :set_date(milestone, offset) => record(@learner, @id, milestone, date_of(today + offset))
-      :clear(milestone) => record(@learner, @id, milestone, none)
-      :report(milestone) => hand_in(@learner, @id, titles[Int(milestone)])
-      :review(milestone, is_accepted) => return @review(titles[Int(milestone)], is_accepted)
-      :restart => @id = @learner.send(Server.endings.start_again(@id, ""))
+      :plot(who, move) => return @move(who, move, today)
+      :add_task(timing) => @add_task(timing)
+      :edit_task(number, timing) => {
+        edit it = @written.get(number) else return false
+        change = Edit.of(it.task, task_for(number, timing))
+        it.task = @mentor.send(Server.tasks.update(@crop_id, it.id, change))
+      }
+      :remove_task(number) => {
+        seen = Seen.of(@written.get(number) else return false)
+        @mentor.send(Server.tasks.remove(@crop_id, seen))
+      }
+      // Steps are taken just after 09:00 UTC, when it's still the day before in Pago Pago.
+      :move_zone(is_day_behind) => {
+        set_zone(@mentor, if is_day_behind { "Pacific/Pago_Pago" } else { "Europe/London" })
+      }
       :pass(pause) => @come_back_after(pause)
     }
   } catch refusal {
-    expect refusal.kind is :invalid
+    is_about_task = step is :edit_task(_, _) | :remove_task(_)
+    expect refusal.kind == if is_about_task { :not_found } else { :invalid }
     return false
   }
 
   true
 }
 
-// A season is longer than a session, so both sign in again.
-fn Garden.come_back_after(edit self, pause: Pause) {
+fn Garden.move(edit self, who: Learner, move: Move, today: Int) -> Bool {
+  learner = @learners[Int(who)]
+  edit id = @latest_ids[Int(who)]
+  match move {
+    :set_date(milestone, offset) => record(learner, id, milestone, date_of(today + offset))
+    :clear(milestone) => record(learner, id, milestone, none)
+    :report(number) => {
+      task_id = @written.get(number)?.id else "never written"
+      learner.send(Server.reports.send(id, task_id, "Done.", none))
+    }
+    :review(number, is_accepted) => {
+      shown = @mentor.send(Server.sowings.one(id)).threads.map(it => it.submission)
+      seen =
+        Seen.of(shown.first_where(it => @written.get(number)?.id == it.task_id) else return false)
+      @mentor.send(
+        Server.reviews.decide(seen, if is_accepted { :accept } else { :send_back }, "Noted.")
+      )
+    }
+    :end(:failed) => id = learner.send(Server.endings.start_again(id, ""))
+    :end(:stopped) => learner.send(Server.endings.stop(id, ""))
+    :end(:finished) => learner.send(Server.endings.finish(id, ""))
+    :start => id = learner.send(Server.sowings.start(@crop_id))
+  }
+
+  true
+}
+
+fn Garden.add_task(edit self, timing: Timing) {
+  task = task_for(@written.size, timing)
+  @mentor.send(Server.tasks.add(@crop_id, task))
+  @written.push(crops.task_named(@mentor, @crop_id, task.title))
+}
+
+// A season is longer than a session, so everyone signs in again.
+fn Garden.come_back_after(edit self, pause: Int) {
   move_clock(pause * day)
-  @learner = signed_in("ann")
   @mentor = signed_in("admin")
+  @learners = Learner.all.map(who => signed_in(who.name))
 }
 
-fn Garden.review(self, title: Str, is_accepted: Bool) -> Bool {
-  shown = @mentor.send(Server.sowings.one(@id))
-  if shown.summary.assignments.any(it => it.task.title == title and it.progress is :unreported) {
-    return false
-  }
-
-  seen = as_seen(@mentor, @id, title)
-  @mentor.send(
-    Server.reviews.decide(seen, if is_accepted { :accept } else { :send_back }, "Noted.")
-  )
-  true
-}
+// ## Comparing what it shows
 
 fn Garden.compare_with(self, model: Model) {
-  shown = @learner.send(Server.sowings.one(@id))
-  for at, it in shown.summary.assignments {
-    expect it.due == model.due(at).map(number => date_of(number))
-    expect (it.status is :late) == (model.days_late(at) > 0)
-    expect shown.milestones[at].is_locked == (model.reports[at] is :approved)
+  for who in Learner.all {
+    (learner, attempts) = (@learners[Int(who)], model.attempts[Int(who)])
+    ids = learner.send(Server.plot.mine()).sowings.map(it => it.id)
+    expect ids.size == attempts.size
+    for at, id in ids {
+      shown = learner.send(Server.sowings.one(id))
+      expect shown.summary.attempt == at + 1 and number_of(shown.today) == model.today
+      @compare_sowing(shown, attempts[at], model)
+    }
+
+    expect lines_of(learner.send(Server.calendar.mine()).entries) == own_lines(attempts, model)
   }
 
-  growing = @mentor.send(Server.roster.overview()).growing
-  expect growing.size == 1
-    and growing[0].days_behind == [0, 1, 2].map(at => model.days_late(at)).max()
+  @compare_mentors_screens(model)
 }
 
-// Random steps seldom get far by themselves, so each run may begin partway through the season.
-const opening: List<Step> = [
-  :set_date(:sown, -12),
-  :report(:sown),
-  :set_date(:sprouted, -8),
-  :report(:sprouted),
-  :set_date(:flowered, -2),
-  :review(:sprouted, true),
+fn Garden.compare_sowing(self, shown: ShownSowing, attempt: Attempt, model: Model) {
+  expect shown.summary.ending?.outcome == attempt.outcome
+  homework = shown.summary.assignments.map(it => Homework {
+    number: it.task.title.to_int() else panic("a title is a number"),
+    due: it.due.map(number_of),
+    status: it.status,
+  })
+
+  expect homework.sorted_by(it => it.number) == model.homework(attempt)
+  for at, it in shown.milestones {
+    expect it.date.map(number_of) == attempt.days[at]
+    expect it.is_locked == attempt.is_locked(it.milestone)
+    earlier =
+      attempt.earlier_days.filter(was => was.0 == it.milestone and attempt.days[at] != was.1)
+    expect it.earlier_dates.map(number_of) == earlier.map(was => was.1)
+  }
+
+  expect shown.threads.map(it => (it.submission.task_id, it.messages.map(said => said.author)))
+    == attempt.reports.map((number, report) => (@written[number].id, report.authors))
+}
+
+fn Garden.compare_mentors_screens(self, model: Model) {
+  var growing = List<(Text, Int, Int)>(), owed = List<Text>(), waiting = List<Text>()
+  for who in Learner.all {
+    for attempt in model.attempts[Int(who)].filter(it => it.outcome is none) {
+      homework = model.homework(attempt)
+      accepted = homework.count(it => it.status is :accepted)
+      growing.push((who.name, model.days_behind(attempt), accepted))
+      for it in homework {
+        if it.status is :to_do | :late { owed.push("{who.name}: {line_for(it)}") }
+        if it.status is :in_review { waiting.push("{who.name}: {it.number}") }
+      }
+    }
+  }
+
+  overview = @mentor.send(Server.roster.overview())
+  expect overview.growing.map(it => (it.learner, it.days_behind, it.accepted)) == growing
+  expect overview.growing.all(it => it.days_at_stage >= 0)
+  expect overview.learners_growing == growing.size
+  expect overview.learners_behind == growing.count(it => it.1 > 0)
+  expect overview.ended.map(it => it.outcome)
+    == model.attempts.flat_map(attempts => attempts.filter_map(it => it.outcome))
+
+  expect lines_of(@mentor.send(Server.calendar.mine()).entries) == owed.sorted()
+  queue = @mentor.send(Server.reviews.queue()).reports
+  expect queue.map(it => Text("{it.learner}: {it.assignment.task.title}")).sorted()
+    == waiting.sorted()
+}
+
+// A calendar is compared as sorted lines of text.
+fn lines_of(entries: [Entry]) -> List<Text> {
+  lines = entries.map(entry => {
+    whose = entry.learner.map(name => Text("{name}: ")) else ""
+    status = if entry.event is :deadline(_, it) { it.name } else { "recorded" }
+    Text("{whose}{entry.title} on day {number_of(entry.date)}, {status}")
+  })
+
+  lines.sorted()
+}
+
+fn line_for(it: Homework) -> Text {
+  "{it.number} on day {it.due else panic("it has a deadline")}, {it.status.name}"
+}
+
+fn own_lines(attempts: [Attempt], model: Model) -> List<Text> {
+  var lines = List<Text>()
+  for attempt in attempts {
+    for milestone in Milestone.all {
+      number = attempt.days[Int(milestone)] else continue
+      lines.push("Beans {milestone.name} on day {number}, recorded")
+    }
+
+    for it in model.homework(attempt) {
+      if it.due is not none and it.status is not :left_undone { lines.push(line_for(it)) }
+    }
+  }
+
+  lines.sorted()
+}
+
+// ## Seasons
+
+// Two of them depend on the day of sowing.
+const first_tasks: List<Timing> = [
+  Timing { milestone: :sown, days: 2 },
+  Timing { milestone: :sprouted, days: 10 },
+  Timing { milestone: :flowered, days: 14 },
+  Timing { milestone: :sown, days: 9 },
 ]
 
-type HeadStart = Int where 0 <= it <= 6
+// Ann and Bo each begin with a blank sowing. Returns the steps that were refused.
+fn play_season(steps: [Step]) -> List<Step> {
+  mentor = signed_in("admin")
+  crop_id = mentor.send(Server.crops.add(CropDetails { name: "Beans", about: "" }))
+  var garden = Garden { mentor, learners: Learner.all.map(who => joined(who.name)), crop_id }
+  var model = Model {}, refused = List<Step>()
+  for timing in first_tasks {
+    garden.add_task(timing)
+    expect model.apply(:add_task(timing))
+  }
 
-test "the server agrees with a plain model of the brief" (head_start: HeadStart, steps: List<Step>)
-    with scenarios {
+  mentor.send(Server.crops.set_open(crop_id, true))
+  garden.latest_ids = garden.learners.map(it => it.send(Server.sowings.start(crop_id)))
+  for step in steps {
+    is_allowed = garden.apply(step, model.today)
+    expect is_allowed == model.apply(step)
+    if not is_allowed { refused.push(step) }
+    garden.compare_with(model)
+  }
+
+  refused
+}
+
+// Random steps seldom get far by themselves, so each run may begin partway through this season.
+const opening: List<Step> = [
+  :plot(:ann, :set_date(:sown, -12)),
+  :plot(:bo, :set_date(:sown, -5)),
+  :plot(:ann, :report(0)),
+  :plot(:ann, :set_date(:sprouted, -8)),
+  :plot(:ann, :report(1)),
+  :plot(:ann, :set_date(:flowered, -2)),
+  :plot(:ann, :review(1, true)),
+  :plot(:bo, :report(3)),
+  :edit_task(0, Timing { milestone: :sprouted, days: 1 }),
+  :plot(:bo, :review(3, false)),
+  :remove_task(3),
+  :plot(:ann, :report(2)),
+  :plot(:ann, :review(0, true)),
+  :plot(:ann, :review(2, true)),
+  :plot(:bo, :end(:failed)),
+  :plot(:ann, :end(:finished)),
+]
+
+type HeadStart = Int where 0 <= it <= 16
+
+test "the server agrees with a plain model of the brief" (
+  head_start: HeadStart,
+  steps: List<Step>,
+) {
   set_time_limit(5m)
+  play(() => { _ = play_season(opening[..head_start] + steps) })
+}
+
+test "a season goes on through a new course, a stop and a new zone, with no fair step refused" {
+  rest: List<Step> = [
+    :add_task(Timing { milestone: :sown, days: 0 }),
+    :edit_task(2, Timing { milestone: :sown, days: 3 }),
+    :plot(:bo, :set_date(:sown, 0)),
+    :move_zone(true),
+    :pass(2),
+    :plot(:bo, :set_date(:sown, -4)),
+    :plot(:bo, :end(:stopped)),
+    :remove_task(4),
+    :plot(:ann, :start),
+    :plot(:bo, :start),
+  ]
+
+  play(() => { expect play_season(opening + rest).is_empty() })
+}
+
+test "a waiting report is full at 50 messages" {
+  set_time_limit(2m)
+  reporting = Step.plot(:ann, :report(0))
   play(() => {
-    (mentor, learner) = (signed_in("admin"), joined("ann"))
-    id = learner.send(Server.sowings.start(open_beans(mentor)))
-    var garden = Garden { learner, mentor, id }, model = Model {}
-    for step in opening[..head_start] + steps {
-      expect garden.apply(step, model.today) == model.apply(step)
-      garden.compare_with(model)
-    }
+    expect play_season(opening[..1] + List.filled(51, reporting)) == [reporting]
   })
 }

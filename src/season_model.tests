@@ -1,0 +1,173 @@
+// A slow, plain model of a season with one crop, written from the brief and NOTES.md. It shares only
+// the names of cases with the server. Days are counted from March 1.
+import ../share/deadlines { Status }
+import ../share/milestones { Milestone }
+import ../share/reporting { Outcome }
+
+pub type Learner = ann | bo
+pub type Offset = Int where -12 <= it <= 1  // from today, so a few are in the future
+pub type Pause = Int where 1 <= it <= 6
+pub type Days = Int where 0 <= it <= 14
+
+// Tasks are numbered as they're written. A step picks from the first few, so that steps overlap.
+pub type Pick = Int where 0 <= it <= 4
+
+pub data Timing { milestone: Milestone, days: Days }
+
+// What can happen to a learner's latest sowing.
+pub type Move =
+  | set_date(Milestone, Offset)
+  | clear(Milestone)
+  | report(Pick)
+  | review(Pick, is_accepted: Bool)
+  | end(Outcome)  // One that has failed is started again.
+  | start
+
+pub type Step =
+  | plot(Learner, Move)
+  | add_task(Timing)
+  | edit_task(Pick, Timing)
+  | remove_task(Pick)
+  | move_zone(is_day_behind: Bool)
+  | pass(Pause)
+
+pub type Stage = waiting | sent_back | approved
+pub data Report { timing: Timing, stage: Stage, authors: List<Text> }
+
+pub data Attempt {
+  days: List<Int?> = [none, none, none],  // by milestone
+  earlier_days: List<(Milestone, Int)> = [],
+  reports: Map<Int, Report> = Map(),
+  outcome: Outcome? = none,
+  course_at_end: Map<Int, Timing> = Map(),
+}
+
+pub data Model {
+  utc_day: Int = 0,
+  is_day_behind: Bool = false,
+  today: Int = 0,
+  tasks_written: Int = 0,
+  course: Map<Int, Timing> = Map(),
+  attempts: List<List<Attempt>> = [[Attempt {}], [Attempt {}]],  // by learner, oldest first
+}
+
+// Returns whether the step is allowed.
+pub fn Model.apply(edit self, step: Step) -> Bool {
+  match step {
+    :plot(who, move) => return @move(who, move)
+    :add_task(timing) => {
+      if @course.size >= 60 { return false }
+      @course[@tasks_written] = timing
+      @tasks_written += 1
+    }
+    :edit_task(number, timing) => {
+      if not @course.has(number) { return false }
+      @course[number] = timing
+    }
+    :remove_task(number) => return @course.swap_remove(number) is not none
+    :move_zone(is_day_behind) => @is_day_behind = is_day_behind
+    :pass(pause) => @utc_day += pause
+  }
+
+  @today = max(@today, @utc_day - if @is_day_behind { 1 } else { 0 })
+  true
+}
+
+fn Model.move(edit self, who: Learner, move: Move) -> Bool {
+  latest = @attempts[Int(who)].size - 1
+  var attempt = copy @attempts[Int(who)][latest]
+  is_allowed = match move {
+    :start => {
+      if attempt.outcome is not none { @attempts[Int(who)].push(Attempt {}) }
+      true
+    }
+    _ if attempt.outcome is not none => false
+    :set_date(milestone, offset) => offset <= 0 and attempt.set(milestone, @today + offset)
+    :clear(milestone) => attempt.set(milestone, none)
+    :report(number) => attempt.report(number, @course, who.name)
+    :review(number, is_accepted) => attempt.review(number, is_accepted)
+    :end(outcome) => attempt.end(outcome, @course)
+  }
+
+  if not is_allowed { return false }
+  @attempts[Int(who)][latest] = attempt
+  if move is :end(:failed) { @attempts[Int(who)].push(Attempt {}) }
+  true
+}
+
+fn Attempt.set(edit self, milestone: Milestone, to: Int?) -> Bool {
+  if @days[Int(milestone)] is some(day) and to != day and not @earlier_days.has((milestone, day)) {
+    @earlier_days.push((milestone, day))
+  }
+
+  @days[Int(milestone)] = to
+  for later in 1..3 {
+    day = @days[later] else continue
+    if (@days[later - 1] else return false) > day { return false }
+  }
+
+  not @is_locked(milestone)
+}
+
+pub fn Attempt.is_locked(self, milestone: Milestone) -> Bool {
+  @reports.any((_, it) => it.stage is :approved and it.timing.milestone == milestone)
+}
+
+fn Attempt.report(edit self, number: Int, course: Map<Int, Timing>, author: Str) -> Bool {
+  timing = @timing(number, course) else return false
+  if @days[Int(timing.milestone)] is none { return false }
+  edit report = @reports.get_or_insert(number, Report { timing, stage: :waiting, authors: [] })
+  if report.stage is :approved { return false }
+  if report.stage is :waiting and report.authors.size >= 50 { return false }
+  report.stage = :waiting
+  report.authors.push(author)
+  true
+}
+
+fn Attempt.review(edit self, number: Int, is_accepted: Bool) -> Bool {
+  edit report = @reports.get(number) else return false
+  if report.stage is not :waiting or @days[Int(report.timing.milestone)] is none { return false }
+  report.stage = if is_accepted { :approved } else { :sent_back }
+  report.authors.push("Admin")
+  true
+}
+
+fn Attempt.end(edit self, outcome: Outcome, course: Map<Int, Timing>) -> Bool {
+  numbers = course.keys() + @reports.keys()
+  is_done = numbers.size > 0 and numbers.all(number => @reports.get(number)?.stage == Stage.approved)
+  if outcome is :finished and not is_done { return false }
+  if outcome is :failed and @days[0] is none { return false }
+  @outcome = outcome
+  @course_at_end = course
+  true
+}
+
+fn Attempt.timing(self, number: Int, course: Map<Int, Timing>) -> Timing? {
+  if @reports.get(number) is some(report) { return report.timing }
+  if @outcome is none { course.get(number) } else { @course_at_end.get(number) }
+}
+
+pub data Homework { number: Int, due: Int?, status: Status }
+
+// An attempt's tasks, in the order that they were written.
+pub fn Model.homework(self, attempt: Attempt) -> List<Homework> {
+  var found = List<Homework>()
+  for number in 0..@tasks_written {
+    timing = attempt.timing(number, @course) else continue
+    due = attempt.days[Int(timing.milestone)].map(day => day + timing.days)
+    stage = attempt.reports.get(number)?.stage
+    var status = Status.waiting
+    if due is some(day) { status = if day < @today { :late } else { :to_do } }
+    if due is not none and stage == Stage.waiting { status = :in_review }
+    if attempt.outcome is not none { status = :left_undone }
+    if stage == Stage.approved { status = :accepted }
+    found.push(Homework { number, due, status })
+  }
+
+  found
+}
+
+pub fn Model.days_behind(self, attempt: Attempt) -> Int {
+  late = @homework(attempt).filter(it => it.status is :late)
+  late.filter_map(it => @today - (try it.due)).max() else 0
+}
