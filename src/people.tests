@@ -1,17 +1,25 @@
+import tasks
 import test_tabs { open_tab }
 import server/scenarios { TestClient, anonymous, checkpoint }
-import ./account { mailed_code, signed_in }
+import ./account { joined, mailed_code, signed_in }
 import ./main { play }
 import ./people
 import ./reset
 import ./roles { Role }
+import ./roster
 
 // Returns someone whom the admin has invited, and their account's id.
 pub fn invited(name: Str, role: Role = :learner) -> (TestClient, Text) {
-  (admin, since) = (signed_in("admin"), checkpoint())
-  admin.send(Server.people.invite(name, "{name}@example.com", role))
-  anonymous().send(Server.reset.set_password(mailed_code(name, since), "a-password"))
-  (signed_in(name), id_of(admin, name))
+  (id, code) = send_invitation(signed_in("admin"), name, role)
+  anonymous().send(Server.reset.set_password(code, "a-password"))
+  (signed_in(name), id)
+}
+
+// Returns the new account's id, and the code that was mailed to it.
+pub fn send_invitation(staff: TestClient, name: Str, role: Role = :learner) -> (Text, Text) {
+  since = checkpoint()
+  staff.send(Server.people.invite(name, "{name}@example.com", role))
+  (id_of(staff, name), mailed_code(name, since))
 }
 
 fn id_of(staff: TestClient, name: Str) -> Text {
@@ -39,6 +47,62 @@ test "an admin invites someone as a mentor, demotes them, and disables them"
     office.click("Manage ann@example.com")
     office.click("Disable")
     expect ann.send(Server.people.list()) fails e and e.kind is :signed_out
+  })
+}
+
+test "a mentor withdraws an invitation, which ends its link and frees its address"
+    with scenarios, test_tabs {
+  play(() => {
+    (mo, _) = invited("mo", :mentor)
+    (_, code) = send_invitation(mo, "ann")
+    expect mo.send(Server.roster.overview()).not_started == ["ann"]
+    office = mo.open_tab("/people")
+    office.click("Manage ann@example.com")
+    office.click("Withdraw invitation")
+    expect not office.is_visible("Manage ann@example.com")
+    expect mo.send(Server.people.list()).map(it => it.name) == ["Admin", "mo"]
+    expect mo.send(Server.roster.overview()).not_started.is_empty()
+
+    expect anonymous().send(Server.reset.set_password(code, "a-password")) fails e
+      and e.kind is :invalid
+    expect joined("ann").send(Server.account.me()).name == "ann"
+  })
+}
+
+test "an invitation that was accepted while the list was open isn't withdrawn" with scenarios {
+  play(() => {
+    admin = signed_in("admin")
+    (id, code) = send_invitation(admin, "ann")
+    anonymous().send(Server.reset.set_password(code, "a-password"))
+    expect admin.send(Server.people.withdraw(id)) fails e and e.code == "in_use"
+    expect signed_in("ann").send(Server.account.me()).name == "ann"
+  })
+}
+
+test "neither a learner nor a mentor withdraws a mentor's invitation" with scenarios {
+  play(() => {
+    (id, code) = send_invitation(signed_in("admin"), "ann", :mentor)
+    (other, _) = invited("bo", each(Role.learner, Role.mentor))
+    expect other.send(Server.people.withdraw(id)) fails e and e.kind is :forbidden
+    anonymous().send(Server.reset.set_password(code, "a-password"))
+    expect signed_in("ann").send(Server.account.me()).is_mentor
+  })
+}
+
+test "when an invitation is accepted as it's withdrawn, just one of those happens" with scenarios {
+  play(() => {
+    admin = signed_in("admin")
+    (id, code) = send_invitation(admin, "ann")
+    simulate(only: [], () => {
+      racers = [
+        admin.new_call(Server.people.withdraw(id)),
+        anonymous().new_call(Server.reset.set_password(code, "a-password")),
+      ]
+      worked = tasks.map_index(racers.size, i => racers[i].send().status() < 300)
+      expect worked[0] != worked[1]
+      names = admin.send(Server.people.list()).map(it => it.name)
+      expect names.size == (if worked[0] { 1 } else { 2 }) and names.has("ann") == worked[1]
+    })
   })
 }
 
