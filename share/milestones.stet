@@ -37,6 +37,13 @@ pub fn Dates.on(self, milestone: Milestone) -> Date? {
   }
 }
 
+// The rules about dates rely on `on` as much as the code does, so it has a claim of its own.
+pub proof fn each_milestone_has_its_own_date(dates: Dates) {
+  claim dates.on(:sown) == dates.sown
+    and dates.on(:sprouted) == dates.sprouted
+    and dates.on(:flowered) == dates.flowered
+}
+
 // Returns none if the dates would be out of order.
 pub fn Dates.changed(self, milestone: Milestone, date: Date?) -> Dates? {
   claim if result is some(dates) {

@@ -18,10 +18,15 @@ const no_such_crop = "That crop isn't part of the course any more."
 fn may_see_crop(user: User, saved: Crop) -> Bool { saved.is_open or is_mentor(user) }
 
 pub fn crops(db: State, user: User) -> List<(Text, Crop)> {
+  claim every it in result { it.1.is_open or user.role >= Role.mentor.rank() }
+
   db.crops.all().to_list().filter(((_, saved)) => may_see_crop(user, saved))
 }
 
 pub fn crop(db: State, user: User, id: Str) -> Crop {
+  claim succeeds
+    == (db.crops.row(id) is some(it) and (it.is_open or user.role >= Role.mentor.rank()))
+
   if db.crops.get(id) is some(saved) and may_see_crop(user, saved) { return saved }
   fail calls.not_found(no_such_crop)
 }

@@ -3,10 +3,13 @@ import calls { Seen }
 import time { Date }
 import server/backend { Now, Staff, Tx, User }
 import ../share/course { CropKind }
+import ../share/deadlines { Progress }
 import ../share/reporting { Note, Verdict }
 import ./access
 import ./assignments { Assignment }
+import ./brief
 import ./garden
+import ./sowing_rules
 import ./sowings
 import ./state { State }
 import ./threads { Submission, Thread }
@@ -58,6 +61,28 @@ export mutation decide(
   verdict: Verdict,
   note: Note,
 ) {
+  // Messages are only ever added, so a report with as many as the mentor saw is the one they saw.
+  claim if succeeds {
+    db.sowings.row(seen.value.sowing_id) is some(stored)
+      and brief.sowing_of(old db, stored.owner, seen.value.sowing_id) is some(was)
+      and was.work.get(seen.value.task_id) is some(report)
+      and report.messages.size == seen.value.message_count
+      and was.dates.on(report.task.milestone) == seen.value.date
+  }
+
+  // It's that report that gets their verdict, and no other.
+  claim if succeeds {
+    db.sowings.differs_only_at(old db.sowings, seen.value.sowing_id)
+      and db.sowings.row(seen.value.sowing_id) is some(stored)
+      and brief.sowing_of(old db, stored.owner, seen.value.sowing_id) is some(was)
+      and brief.sowing_of(db, stored.owner, seen.value.sowing_id) is some(now)
+      and brief.progress(now, seen.value.task_id)
+        == (if verdict is :accept { Progress.accepted } else { Progress.sent_back })
+      and every id: Text {
+        id == seen.value.task_id or now.work.get(id) == was.work.get(id)
+      }
+  }
+
   task_id = seen.value.task_id
   var row = access.sowing_to_review(db, mentor, tx, seen.value.sowing_id)
   work = row.sowing.work.get(task_id) else fail calls.not_found()
@@ -70,6 +95,11 @@ export mutation decide(
     fail calls.invalid("Say what's still needed, so that they can put it right.", field: "note")
   }
 
-  row.sowing.review(task_id, verdict, tx.user_id, note, garden.today(db, tx.now))
+  today = garden.today(db, tx.now)
+  spec earlier = row.sowing
+  row.sowing.review(task_id, verdict, tx.user_id, note, today)
+  prove sowing_rules.keeps_the_record(earlier, row.sowing)
+  prove sowing_rules.only_reviews(earlier, row.sowing, tx.user_id)
+  prove sowing_rules.is_dated_truly(earlier, row.sowing, today)
   row.save(edit db)
 }

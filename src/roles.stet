@@ -11,6 +11,9 @@ pub table Role.rank(self) -> Int {
   :admin   => 5
 }
 
+// Every rule about who may do what compares ranks.
+claim Role.learner.rank() == 0 and Role.learner.rank() < Role.mentor.rank() < Role.admin.rank()
+
 pub fn with_rank(rank: Int) -> Role {
   Role.all.filter(role => role.rank() <= rank).max_by(role => role.rank()) else :learner
 }

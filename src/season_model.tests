@@ -1,5 +1,5 @@
-// A slow, plain model of a season with one crop, written from the brief and NOTES.md. It shares only
-// the names of cases with the server. Days are counted from March 1.
+// A slow, plain model of a season with one crop, written from the brief and NOTES.md. It shares
+// only the names of cases with the server. Days are counted from March 1.
 import ../share/deadlines { Status }
 import ../share/milestones { Milestone }
 import ../share/reporting { Outcome }
@@ -134,7 +134,8 @@ fn Attempt.review(edit self, number: Int, is_accepted: Bool) -> Bool {
 
 fn Attempt.end(edit self, outcome: Outcome, course: Map<Int, Timing>) -> Bool {
   numbers = course.keys() + @reports.keys()
-  is_done = numbers.size > 0 and numbers.all(number => @reports.get(number)?.stage == Stage.approved)
+  is_done =
+    numbers.size > 0 and numbers.all(number => @reports.get(number)?.stage == Stage.approved)
   if outcome is :finished and not is_done { return false }
   if outcome is :failed and @days[0] is none { return false }
   @outcome = outcome
@@ -157,7 +158,10 @@ pub fn Model.homework(self, attempt: Attempt) -> List<Homework> {
     due = attempt.days[Int(timing.milestone)].map(day => day + timing.days)
     stage = attempt.reports.get(number)?.stage
     var status = Status.waiting
-    if due is some(day) { status = if day < @today { :late } else { :to_do } }
+    if due is some(day) {
+      status = if day < @today { :late } else { :to_do }
+    }
+
     if due is not none and stage == Stage.waiting { status = :in_review }
     if attempt.outcome is not none { status = :left_undone }
     if stage == Stage.approved { status = :accepted }
