@@ -1,17 +1,20 @@
+import calls
 import server/access_test { Customer }
 import server/request_search
 import server/scenarios { TestClient, anonymous }
 import server/two_worlds
 import ../share/reporting { Note }
 import ./account { joined, signed_in }
-import ./crops { open_beans }
+import ./crops { open_beans, remove_task, task_named }
 import ./endings { completed }
 import ./garden { set_zone }
 import ./main { play }
-import ./people { invited }
+import ./people { invited, send_invitation }
 import ./reports { hand_in, photo, task_id }
 import ./reviews { as_seen }
+import ./sowing
 import ./sowings { february, record, sprouted }
+import ./tasks
 
 // This fails if a user can see or change what's another's, or use what's only for staff. It finds
 // each export by itself, and what the app is meant to share is listed here.
@@ -31,7 +34,7 @@ test "each route keeps users apart" with scenarios {
 // rule, or panics, where it should have been refused in words.
 test "no request breaks a rule" (seed: request_search.Seed) with scenarios {
   set_time_limit(5m)
-  request_search.run(play, seed, set_up_users)
+  request_search.run(play, seed, set_up_search)
 }
 
 // The first test lets a `:shared` route send anything. This one plays a scene twice, changing only
@@ -85,6 +88,7 @@ fn set_up_users(name: Str) -> Customer {
   set_zone(admin, "Europe/London")
   beans = open_beans(admin)
   user.send(Server.endings.finish(completed(user, admin, beans), note_from(name)))
+  user.send(Server.endings.stop(user.send(Server.sowings.start(beans)), note_from(name)))
   sowing_id = sprouted(user, beans)
   hand_in(user, sowing_id, "Water")
   admin.send(Server.reviews.decide(as_seen(admin, sowing_id, "Water"), :send_back, note_from(name)))
@@ -115,6 +119,22 @@ fn set_up_users(name: Str) -> Customer {
     ],
     leavers: [(leaver, admin.new_call(Server.people.set_disabled(leaver_id, true)))],
   }
+}
+
+// A search only gets a route to save once it has seen a request for it that works.
+fn set_up_search(name: Str) -> Customer {
+  (customer, admin) = (set_up_users(name), signed_in("admin"))
+  spare = open_beans(admin)
+  thin = task_named(admin, spare, "Thin")
+  _ = admin.send(Server.tasks.update(spare, thin.id, calls.Edit.of(thin.task, sowing.thinning)))
+  remove_task(admin, spare, "Pick")
+  admin.send(Server.crops.delete(calls.Seen.of(admin.send(Server.crops.one(spare)))))
+
+  (guest_id, _) = send_invitation(admin, "guest-{name}")
+  admin.send(Server.people.set_role(guest_id, :mentor))
+  admin.send(Server.people.withdraw(guest_id))
+  _ = send_invitation(admin, "visitor-{name}")
+  customer
 }
 
 // The test knows a leak by the name in it.
