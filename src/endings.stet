@@ -31,7 +31,7 @@ export mutation start_again(user: User, edit db: State, edit tx: Tx, id: Text, n
   }
 
   end(edit db, row, :failed, note, tx.now)
-  sowings.add_blank(user, edit db, edit tx, row.sowing.crop_id)
+  sowings.add_blank(user, edit db, edit tx, row.sowing.crop_id, row.sowing.attempt + 1)
 }
 
 export mutation stop(user: User, edit db: State, edit tx: Tx, id: Text, note: Note) {

@@ -121,12 +121,12 @@ export mutation start(user: User, edit db: State, edit tx: Tx, crop_id: Text) ->
     fail calls.invalid("This crop is closed, so nobody new can start it.")
   }
 
-  add_blank(user, edit db, edit tx, crop_id)
+  earlier = access.own_sowings(db, user).count(row => row.sowing.crop_id == crop_id)
+  add_blank(user, edit db, edit tx, crop_id, earlier + 1)
 }
 
-pub fn add_blank(user: User, edit db: State, edit tx: Tx, crop_id: Str) -> Text {
-  earlier = access.own_sowings(db, user).count(row => row.sowing.crop_id == crop_id)
-  blank = Sowing { crop_id, attempt: earlier + 1, started_on: garden.today(db, tx.now) }
+pub fn add_blank(user: User, edit db: State, edit tx: Tx, crop_id: Str, attempt: Int) -> Text {
+  blank = Sowing { crop_id, attempt, started_on: garden.today(db, tx.now) }
   id = tx.new_id()
   db.sowings.insert(id, Private(user.id, blank))
   id
