@@ -18,7 +18,7 @@ const no_such_crop = "That crop isn't part of the course any more."
 fn may_see_crop(user: User, saved: Crop) -> Bool { saved.is_open or is_mentor(user) }
 
 pub fn crops(db: State, user: User) -> List<(Text, Crop)> {
-  claim every it in result { it.1.is_open or user.role >= Role.mentor.rank() }
+  claim result == db.crops.entries().filter(it => it.1.is_open or user.role >= Role.mentor.rank())
 
   db.crops.all().to_list().filter(((_, saved)) => may_see_crop(user, saved))
 }

@@ -124,6 +124,10 @@ const max_messages = 50
 
 // Hands a task in, adds to a report that's waiting, or answers one that was sent back.
 pub fn Sowing.report(edit self, task_id: Str, task: Task, take message: Message) {
+  claim if succeeds {
+    @work.get(task_id) is some(saved) and saved.messages.last() == old message
+  }
+
   claim if succeeds { sowing_rules.keeps_the_record(old self, self) }
 
   @check_growing()
