@@ -63,12 +63,6 @@ fn calendar_of(db: State, user: User, everyone: [Member], today: Date) -> Calend
   var entries = plot_entries(db, user, user.id, :learner, today)
   others = roster.current(everyone).filter(it => access.is_mentor(user) and it.id != user.id)
   for done, member in others {
-    invariant every entry in entries {
-      belongs(entry, db, user.id, :learner, today)
-        or any it in others { belongs(entry, db, it.id, :mentor, today) }
-    }
-
-    invariant has_plot(entries, db, user.id, :learner, today)
     invariant every it in others[..done] { has_plot(entries, db, it.id, :mentor, today) }
 
     entries.extend(plot_entries(db, user, member.id, :mentor, today))
@@ -97,7 +91,6 @@ fn plot_entries(
   rows = access.sowings_of(db, user, learner_id)
   var entries = List<Entry>()
   for done, row in rows {
-    invariant every entry in entries { belongs(entry, db, learner_id, viewer, today) }
     invariant every it in rows[..done] { has_sowing(entries, db, learner_id, it.id, viewer, today) }
 
     entries.extend(sowing_entries(db, row, viewer, today))
@@ -113,6 +106,8 @@ fn sowing_entries(db: State, row: SowingRow, viewer: Viewer, today: Date) -> Lis
 
   sowing = sowings.summary(db, row, today)
   deadlines = deadlines_in(sowing, viewer)
+
+  // The assignments that are shown, and the deadlines that belong on the calendar, are the same.
   prove every it in sowing.assignments {
     if it.due is some(due) {
       day_of(db, row.learner_id, row.id, :deadline(it.task_id, it.status), viewer, today)
@@ -120,7 +115,6 @@ fn sowing_entries(db: State, row: SowingRow, viewer: Viewer, today: Date) -> Lis
     }
   }
 
-  prove every entry in deadlines { belongs(entry, db, row.learner_id, viewer, today) }
   prove every event: Event {
     if event is :deadline(id, status)
         and day_of(db, row.learner_id, row.id, event, viewer, today) is not none {

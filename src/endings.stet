@@ -16,6 +16,8 @@ fn end(edit db: State, take row: SowingRow, outcome: Outcome, note: Note, now: M
   spec was = row.sowing
   tasks = access.crop_of(db, row).tasks
   row.sowing.ending = Ending { outcome, note, ended_on: garden.today(db, now), tasks }
+
+  // These steps shorten the proofs of `State.rules`.
   prove sowing_rules.keeps_the_record(was, row.sowing)
   prove sowing_rules.only_hands_in(was, row.sowing, row.learner_id)
   prove sowing_rules.follows_course(was, row.sowing, tasks)
@@ -45,6 +47,7 @@ export mutation finish(user: User, edit db: State, edit tx: Tx, id: Text, note: 
     fail calls.invalid("A crop is finished once all of its tasks have been accepted.")
   }
 
+  // The list leaves no task out, so each of the course's has a report, and each report is accepted.
   prove every task_id, _ in access.crop_of(db, row).tasks {
     row.sowing.ending is not none or row.sowing.work.has(task_id)
   }

@@ -45,6 +45,7 @@ NewReport is backend_uploads.Change {
       photo,
     })
 
+    // These steps shorten the proofs of `State.rules`.
     prove sowing_rules.only_hands_in(was, row.sowing, user.id)
     prove sowing_rules.follows_course(was, row.sowing, access.crop_of(db, row).tasks)
     prove sowing_rules.is_dated_truly(was, row.sowing, sent_on)

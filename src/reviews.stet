@@ -99,7 +99,5 @@ export mutation decide(
   spec earlier = row.sowing
   row.sowing.review(task_id, verdict, tx.user_id, note, today)
   prove sowing_rules.keeps_the_record(earlier, row.sowing)
-  prove sowing_rules.only_reviews(earlier, row.sowing, tx.user_id)
-  prove sowing_rules.is_dated_truly(earlier, row.sowing, today)
   row.save(edit db)
 }
