@@ -7,6 +7,7 @@ The brief is silent on these. Each has the answer that the app gives today.
 - **Can a mentor undo an acceptance?** No, so a locked date stays locked. The page says which date will lock before they accept.
 - **Does a task that's sent back get more time?** No. It keeps its deadline, so it's late again if that has passed.
 - **What about a task that's written after its deadline has passed for someone?** They're late with it at once, since a deadline follows only from the plot.
+- **What if the garden moves to a time zone where it's still yesterday?** No date may be in the future, so the garden waits on the day that it had reached. That day can last up to 26 hours longer.
 
 ## Rules that must always hold
 
@@ -25,12 +26,15 @@ The brief is silent on these. Each has the answer that the app gives today.
 - Only the learner records, corrects or clears their dates. Not even an admin can.
 - A date locks once a mentor accepts a task that depends on it.
 - A crop is sown before it sprouts, and sprouts before it flowers, though two may fall on one day.
-- No date is in the future.
+- No date is in the future, even after a change of time zone.
+- A date that's corrected or cleared stays on record.
 
 ### Reports
 - Only the learner reports on their tasks, and only once the milestone is recorded.
 - Only a mentor accepts a report or sends it back, and never their own.
 - A mentor never accepts a report, or locks a date, that has changed since they saw it.
+- A report keeps the task as it was when it was first reported on.
+- Each message says truly who sent it, on which day and what they did. None is ever changed or removed.
 - An accepted task stays accepted, just as it was.
 
 ### Starting again

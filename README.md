@@ -17,35 +17,45 @@ The server also starts with no settings, but then nobody can write a crop. Runni
 
 ## What's proved
 
-For every mutation, including any that's added later (src/state.stet and src/sowing_rules.stet):
+### Of every change that's saved
+These hold for every mutation, including any that's added later (src/state.stet and src/sowing_rules.stet). None may skip the proofs.
 - Only the learner changes a sowing's dates, or ends it.
 - A date can't change once a task that depends on it has been accepted, and that task stays as it was.
-- A new sowing has no dates, reports or finished tasks.
+- A new sowing has no dates, corrections, reports or finished tasks.
 - A sowing is never removed, and never changes once it has ended.
 - Only the learner hands a task in. Only a mentor who isn't that learner accepts it or sends it back, and only while it's handed in. Both need its milestone to be recorded.
-- Only a mentor writes crops and tasks.
+- Each of those steps adds one message, which says who took it and what they did. No earlier message is dropped or changed.
+- A first report keeps the task as the mentor had written it, and that never changes. An ending keeps the crop's tasks as they stood.
+- Each date that's replaced or cleared stays on record, and no correction is made up.
+- A sowing is only finished once every task is accepted, and only fails once it's sown.
+- No milestone is given a day after the garden's today. Starts, messages and endings are dated today. Once anyone has started a crop, no change of settings turns that day back.
+- Only a mentor writes crops and tasks, and only an admin changes the garden's settings.
 
-For the function that works out a sowing's tasks (src/assignments.stet):
-- A task has no deadline, and isn't late, until its milestone is recorded. Its deadline is then that date plus its days.
-- It's late just when that day is over, the sowing is still growing, and it's neither handed in nor accepted.
-- It counts as accepted only if it was accepted in this sowing.
-- None of the crop's tasks is left out of a growing sowing.
+These are about changes, so they say nothing of what an earlier release saved. A server that refused everything would keep them too, so it's tested that fair steps are accepted. They take today's date from the server's clock, and a clock that's set back can still leave a date in the future.
 
-And for two more:
-- `Sowing.set_date` never records a day after the one that it's told is today.
-- `access.open` opens a sowing for just its learner and the mentors. The compiler checks that no export has another way to look inside one.
+### Of what the server works out
+The claims' own wording of the rules is in src/brief.stet.
+- **A sowing's tasks** (`assignments.all`). The list has each task once: as it was reported on, or else as it stood when the sowing ended, or else as the mentor has it now. A task has no deadline, and isn't late, until its milestone is recorded. Its deadline is then that date plus its days. It's late just when that day is over, the sowing is still growing, and it's neither handed in nor accepted. It counts as accepted only if it was accepted in this sowing.
+- **Who is behind** (`roster.roster_of`). A mentor is given the growing sowings of everyone who isn't disabled, and no others. Each is behind by as many days as its oldest late task has been late. The count of people behind is the number who have a late task.
+- **Calendars** (`calendar.calendar_of`). Everyone's has their own milestones and deadlines, apart from those left undone when a sowing ended. A mentor's also has what's owed by everyone else who isn't disabled. There's nothing else on it, the entries are in order, and each has the right day and status.
+- **Reviews** (`reviews.decide`). A verdict is only saved if the report has as many messages, and the same date, as the mentor's page says that it showed. It changes that report and no other.
+- **Dates** (`Sowing.set_date`). A date is accepted just when the sowing is growing, the date isn't locked, and it's in order, not in the future and not over a year before the start.
+- **Who sees what** (src/access.stet). `open` opens a sowing for just its learner and the mentors, and the compiler checks that no export has another way to look inside one. `crops` and `crop` give a learner just the open crops.
 
-The proofs take Stet's store and accounts on trust.
+Each of these stops at its function. That it's passed the right person, list of members and day, and that the page draws its answer, are only tested. All the proofs take Stet's store and accounts on trust.
 
 ## What's checked on every save
-Dates are in order, a learner has one growing sowing of a crop, a crop that has been sown isn't deleted, and only an admin changes the garden's settings.
+Dates are in order, a learner has one growing sowing of a crop, a sowing's crop exists and isn't deleted, and only a mentor sets someone else's name.
 
 ## What's only tested
-- Everything on the page, and the lists, counts and calendars that are made from a sowing's tasks.
-- Which day it is in the garden, and which wording of an edited task a sowing keeps.
-- That a valid step is accepted. src/season.tests plays generated seasons against a plain model of the brief.
-- That a mentor doesn't accept a report, or lock a date, that has changed since they saw it.
-- That no reply tells one learner about another's plot, and that photos are as private as their sowing.
+- Everything on the page, including the file for a calendar app.
+- The review queue, the learner's first screen and the numbering of attempts.
+- On the Learners screen and the calendars: names and titles, that nothing is listed twice, the other counts and columns, and the lists of ended sowings, of people who haven't begun and of tasks with no date yet.
+- Which day it is in a time zone.
+- That a fair step is accepted. src/season.tests plays generated seasons against a plain model of the brief. Two learners grow one crop, and stop, finish or start again, while a mentor edits its tasks and changes the zone.
+- That each rule for a saved change refuses a bad one (src/state.tests).
+- That no reply tells one learner about another's plot, even by a count or a refusal, and that photos are as private as their sowing.
+- Joining, inviting, withdrawing an invitation, roles and disabling.
 - Races, lost replies, crashes and restarts.
 
 Photos are kept as they're sent, so a mentor could read where one was taken. The app sends no reminders.
