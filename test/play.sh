@@ -3,6 +3,7 @@
 # It fails on a 500, or if the page is blank, or logs or throws an error.
 # It's skipped if Chromium doesn't start. To have it fail instead, as in CI, remove --skip-without-chromium.
 cd "$(dirname "$0")/.." || exit
-REAL_CHROMIUM=${CHROME_PATH:-$(command -v chromium)}
-[ -n "$REAL_CHROMIUM" ] && export REAL_CHROMIUM CHROME_PATH="$PWD/test/support/chromium"
+# This sets CHROME, since the runner prefers a Chromium on the PATH to one in CHROME_PATH.
+REAL_CHROMIUM=${CHROME:-$(command -v chromium)}
+[ -n "$REAL_CHROMIUM" ] && export REAL_CHROMIUM CHROME="$PWD/test/support/chromium"
 exec node "$STET_ROOT/web/browser/screenshots.mjs" --skip-without-chromium "$PROGRAM" tmp/frames.png
