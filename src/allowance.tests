@@ -6,6 +6,7 @@ import ./account { joined, signed_in }
 import ./crops
 import ./endings
 import ./main { play }
+import ./reports
 import ./roster
 import ./sowings
 import ./tasks
@@ -41,4 +42,48 @@ fn start_and_stop(learner: TestClient, crop_id: Str, times: Int) {
   for _ in 0..times {
     learner.send(Server.endings.stop(learner.send(Server.sowings.start(crop_id)), ""))
   }
+}
+
+type Bulk = empty_sowings | reports | ending_notes | tasks_in_endings | tasks_in_reports
+
+// Goes through one sowing that's mostly of this bulk, and counts the bytes of text that are saved.
+fn sow(learner: TestClient, crop: crops.ShownCrop, bulk: Bulk, edit saved: Int) {
+  id = learner.send(Server.sowings.start(crop.id))
+  if bulk is :reports | :tasks_in_reports {
+    sowings.record(learner, id, :sown, sowings.february(10))
+    note: Note = if bulk is :reports { longest_text() } else { "Done." }
+    for it in crop.tasks {
+      learner.send(Server.reports.send(id, it.id, note, none))
+      saved += note.size + it.task.instructions.size
+    }
+  }
+
+  last_words: Note = if bulk is :ending_notes { longest_text() } else { "" }
+  learner.send(Server.endings.stop(id, last_words))
+  saved += last_words.size + crop.tasks.sum(it => it.task.instructions.size)
+}
+
+test "whatever a learner fills their record with, it stops by 10 MB or 1,000 sowings" {
+  set_time_limit(5m)
+  bulk = each(Bulk.all)
+  play(() => {
+    (admin, ann) = (signed_in("admin"), joined("ann"))
+    has_long_tasks = bulk is :tasks_in_endings | :tasks_in_reports
+    beans = open_crop(admin, 10, if has_long_tasks { longest_text() } else { "" })
+    crop = ann.send(Server.crops.one(beans))
+    var saved = 0, count = 0
+    loop {
+      sow(ann, crop, bulk, edit saved) catch refusal {
+        expect refusal.message.contains("record is full")
+        break
+      }
+
+      count += 1
+      expect saved <= 10_000_000 and count <= 1_000
+    }
+
+    expect saved > 9_000_000 or count > 500
+    expect admin.send(Server.roster.overview()).ended.size == count
+    start_and_stop(joined("bo"), beans, 1)
+  })
 }
