@@ -55,6 +55,7 @@ The brief is silent on these. Each has the answer that the app gives today.
 - If a date is cleared, the reports that depend on it leave the mentors' queue until it's recorded again.
 - A report needs words, and so does sending one back. A learner can add to one that's waiting, until the task has 50 messages.
 - A photo may have 10 MB, and each person may keep 1,000 of them, or 500 MB.
+- One person's sowings may take 10 MB, apart from photos. That counts their text, the tasks that they keep, and 10 KB for each sowing. A step that would go over is refused, though a mentor can still review them.
 - Starting again needs a recorded sowing day, and finishing needs every task to be accepted. A learner can stop at any time.
 - Someone is behind if they have a late task, by as many days as the oldest has been late.
 - Someone whose account is disabled leaves the Learners screen and the mentors' calendars. Their waiting reports can still be reviewed.

@@ -1,4 +1,5 @@
 // Anyone may join, and nothing in a sowing is ever removed, so no account may keep adding to them.
+import test_tabs
 import server/scenarios { TestClient }
 import ../share/course { CropDetails, Task }
 import ../share/reporting { Note }
@@ -28,13 +29,21 @@ fn open_crop(mentor: TestClient, task_count: Int, instructions: Note) -> Text {
   id
 }
 
-test "a learner can't start and stop a crop until the mentors' screens run out of memory" {
+test "a learner can't start and stop a crop until the mentors' screens run out of memory"
+    with test_tabs {
   set_time_limit(2m)
   play(() => {
     (admin, ann) = (signed_in("admin"), joined("ann"))
     beans = open_crop(admin, 60, longest_text())
     expect start_and_stop(ann, beans, 30) fails e and e.message.contains("record is full")
     expect admin.send(Server.roster.overview()).ended.size == 20
+
+    tab = ann.open_tab("/sowings/{ann.send(Server.sowings.start(beans))}")
+    for label in ["More about this sowing", "Stop growing this crop", "Stop growing it"] {
+      tab.click(label)
+    }
+
+    expect tab.is_visible("Your plot's record is full, so that can't be added to it.")
   })
 }
 
@@ -82,7 +91,8 @@ test "whatever a learner fills their record with, it stops by 10 MB or 1,000 sow
       expect saved <= 10_000_000 and count <= 1_000
     }
 
-    expect saved > 9_000_000 or count > 500
+    // It doesn't stop early. Each of these sowings is charged under 14,000 bytes beyond its text.
+    expect saved + count * 14_000 > 9_900_000
     expect admin.send(Server.roster.overview()).ended.size == count
     start_and_stop(joined("bo"), beans, 1)
   })

@@ -119,7 +119,7 @@ fn why_out_of_order(dates: Dates, milestone: Milestone, date: Date?) -> Text {
 
 // ## Reports
 
-// Only adding to a report that's waiting is limited, so a task that's owed can always be handed in.
+// This only limits adding to a report that's waiting, so it never stops a task from being handed in.
 const max_messages = 50
 
 // Hands a task in, adds to a report that's waiting, or answers one that was sent back.

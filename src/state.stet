@@ -8,6 +8,7 @@ import server/private_rows { Private }
 import server/saved_state
 import server/store
 import ../share/course { CropDetails, Task }
+import ./allowance
 import ./roles { Role }
 import ./sowing { Sowing }
 import ./sowing_rules
@@ -45,7 +46,7 @@ pub data Crop {
 }
 
 pub data SowingIndexes {
-  learner: store.Index<Text>,
+  learner: store.Index<Text>,  // which also adds up the room that their sowings take
   crop: store.Index<Text>,
   growing: store.Index<(Text, Text)>,  // by learner and crop, so nobody has two of one crop growing
 }
@@ -53,7 +54,7 @@ pub data SowingIndexes {
 pub SowingIndexes is store.Indexes<Text, Private<Sowing>> {
   fn add_keys(edit self, _id: Text, stored: Private<Sowing>) {
     sowing = stored.read_for_index(@crop)
-    @learner.add(stored.owner)
+    @learner.add_amount(stored.owner, allowance.bytes_in(sowing))
     @crop.add(sowing.crop_id)
     if not sowing.has_ended() { @growing.add_unique((stored.owner, sowing.crop_id)) }
   }
@@ -98,6 +99,14 @@ pub State is saved_state.Stored {
 
     only_own_name = names.all_changes(before.names, (member_id, _, _) => member_id == tx.user_id)
     tx.guard_rule("only a mentor can set someone else's name", only_own_name or is_mentor)
+
+    // A mentor can still answer someone whose record is full.
+    room_taken = sowings.sum_by(it => it.learner, tx.user_id)
+    tx.guard_rule(
+      "nobody takes more room than they're allowed",
+      room_taken <= max(allowance.max_bytes, before.sowings.sum_by(it => it.learner, tx.user_id)),
+      message: "Your plot's record is full, so that can't be added to it.",
+    )
 
     garden_by_admins = garden == before.garden or tx.role >= Role.admin.rank()
     kept_garden = tx.keeps_rule("only an admin changes the garden's settings", garden_by_admins)

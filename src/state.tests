@@ -285,3 +285,35 @@ test "a sowing's crop exists" {
   expect broken_rule(before, "ann", :learner, db => db.sowings.put("second", Private("ann", peas)))
     == "a sowing's crop exists"
 }
+
+// Ann's earlier sowings each have 20 tasks, with as many characters as a task and a report may
+// have.
+fn garden_after(earlier_sowings: Int) -> State {
+  text = reporting.Note.of("x".repeat(2_000)) else panic("that's short enough")
+  (task, report) =
+    (Task { ..thinning, instructions: text }, Message { ..report_by("ann"), note: text })
+  var past = sprouted_beans(), ending = ending_as(:stopped)
+  for number in 0..20 {
+    past.report("{number}", task, report)
+    ending.tasks["{number}"] = task
+  }
+
+  var db = garden_with(thinned_beans(:handed_in))
+  for number in 0..earlier_sowings {
+    db.sowings.put("{number}", Private("ann", ended(past, ending)))
+  }
+
+  db
+}
+
+test "a keen learner has room for years of crops, and a full record stops only their additions" {
+  (keen, full) = (garden_after(70), garden_after(80))
+  added_to = Private("ann", thread(:handed_in, [report_by("ann"), report_by("ann")]))
+  expect broken_rule(keen, "ann", :learner, db => db.sowings.put("first", added_to)) == ""
+  expect broken_rule(full, "ann", :learner, db => db.sowings.put("first", added_to))
+    == "Your plot's record is full, so that can't be added to it."
+
+  reviewed = Private("ann", reviewed_by("mo", :accept))
+  expect broken_rule(full, "mo", :mentor, db => db.sowings.put("first", reviewed)) == ""
+  expect broken_rule(full, "ann", :learner, db => db.names.put("ann", "Ann")) == ""
+}
