@@ -22,6 +22,17 @@ pub fn open_beans(mentor: TestClient) -> Text {
   id
 }
 
+// A crop of any size, whose tasks are all alike.
+pub fn open_crop(mentor: TestClient, task_count: Int, instructions: course.Advice) -> Text {
+  id = mentor.send(Server.crops.add(CropDetails { name: "Beans", about: "" }))
+  for _ in 0..task_count {
+    mentor.send(Server.tasks.add(id, Task { title: "Weed", instructions }))
+  }
+
+  mentor.send(Server.crops.set_open(id, true))
+  id
+}
+
 pub fn task_named(mentor: TestClient, crop_id: Str, title: Str) -> CropTask {
   crop = mentor.send(Server.crops.one(crop_id))
   copy (crop.tasks.first_where(it => it.task.title == title) else panic("no such task"))

@@ -1,8 +1,9 @@
 import tasks
 import test_tabs { css }
 import server/scenarios { TestClient, becomes_true, day, move_clock, wait }
+import ../share/milestones { march }
 import ./account { joined, signed_in }
-import ./crops { open_beans }
+import ./crops { open_beans, open_crop }
 import ./main { play }
 import ./people { invited }
 import ./reports { hand_in, task_id }
@@ -155,5 +156,29 @@ test "when two mentors accept as the learner moves the date, just one of them su
       after = ann.send(Server.sowings.one(id)).milestones[1]
       expect after.date == february(if after.is_locked { 17 } else { 25 })
     })
+  })
+}
+
+test "a flood of reports is shown 50 at a time, and all of it is counted" with test_tabs {
+  set_time_limit(2m)
+  play(() => {
+    (admin, ann, bo) = (signed_in("admin"), joined("ann"), joined("bo"))
+    beans = open_crop(admin, 30, "")
+    for learner in each([copy ann, copy bo], [copy bo, copy ann]) {
+      id = sprouted(learner, beans)
+      for it in admin.send(Server.crops.one(beans)).tasks {
+        learner.send(Server.reports.send(id, it.id, "Done.", none))
+      }
+
+      move_clock(1 * day)
+    }
+
+    shown = admin.send(Server.reviews.queue()).reports
+    expect shown.map(it => it.waiting_since)
+      == List.filled(30, march(1)) + List.filled(20, march(2))
+    admin.send(Server.reviews.decide(Seen.of(shown[0].thread.submission), :accept, ""))
+    desk = admin.open_tab("/reports")
+    expect desk.count(css(".task")) == 50 and desk.texts(css("nav .badge")) == ["59"]
+    expect desk.is_visible("9 more will appear as you answer these.")
   })
 }
