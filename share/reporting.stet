@@ -10,3 +10,6 @@ pub table Outcome | label: Str {
   stopped         | "Stopped"
   finished        | "Finished"
 }
+
+// How many waiting reports a mentor is shown at a time.
+pub const max_reports_shown = 50

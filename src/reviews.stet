@@ -4,7 +4,7 @@ import time { Date }
 import server/backend { Now, Staff, Tx, User }
 import ../share/course { CropKind }
 import ../share/deadlines { Progress }
-import ../share/reporting { Note, Verdict }
+import ../share/reporting { Note, Verdict, max_reports_shown }
 import ./access
 import ./assignments { Assignment }
 import ./brief
@@ -23,7 +23,8 @@ pub data WaitingReport {
   waiting_since: Date,
 }
 
-pub data Queue { today: Date, reports: List<WaitingReport> }
+// Each report comes with its whole thread, so all of them might not fit in a request's memory.
+pub data Queue { today: Date, reports: List<WaitingReport> } where reports.size <= max_reports_shown
 
 // Whoever has waited longest comes first.
 export query queue(mentor: Staff, db: State, now: Now) -> Queue {

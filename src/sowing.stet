@@ -119,7 +119,8 @@ fn why_out_of_order(dates: Dates, milestone: Milestone, date: Date?) -> Text {
 
 // ## Reports
 
-// This only limits adding to a report that's waiting, so it never stops a task from being handed in.
+// This only limits adding to a report that's waiting, so it never stops a task from being handed
+// in.
 const max_messages = 50
 
 // Hands a task in, adds to a report that's waiting, or answers one that was sent back.
