@@ -54,6 +54,7 @@ The brief is silent on these. Each has the answer that the app gives today.
 - The dates that a milestone had before it was corrected are shown to the learner and the mentors.
 - If a date is cleared, the reports that depend on it leave the mentors' queue until it's recorded again.
 - A report needs words, and so does sending one back. A learner can add to one that's waiting, until the task has 50 messages.
+- The Reports screen shows the 50 reports that have waited longest, and counts the rest.
 - A photo may have 10 MB, and each person may keep 1,000 of them, or 500 MB.
 - One person's sowings may take 10 MB, apart from photos. That counts their text, the tasks that they keep, and 10 KB for each sowing. A step that would go over is refused, though a mentor can still review them.
 - Starting again needs a recorded sowing day, and finishing needs every task to be accepted. A learner can stop at any time.

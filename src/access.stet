@@ -79,10 +79,10 @@ pub fn sowing_to_review(db: State, mentor: Staff, tx: Tx, id: Str) -> SowingRow 
   row
 }
 
-// Everyone's sowings that haven't ended.
-pub fn growing_sowings(db: State, mentor: Staff) -> List<SowingRow> {
-  user = User.of_staff(mentor)
-  db.sowings.all_by(it => it.growing).to_list().filter_map(((id, stored)) => open(user, id, stored))
+// Everyone's sowings that haven't ended. Open them one at a time, since together they might not fit
+// in a request's memory.
+pub fn growing_ids(db: State, _mentor: Staff) -> List<Text> {
+  db.sowings.all_by(it => it.growing).keys()
 }
 
 // Those of a learner's sowings that the user may see, oldest first.

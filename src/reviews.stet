@@ -24,34 +24,57 @@ pub data WaitingReport {
 }
 
 // Each report comes with its whole thread, so all of them might not fit in a request's memory.
-pub data Queue { today: Date, reports: List<WaitingReport> } where reports.size <= max_reports_shown
+pub data Queue { today: Date, reports: List<WaitingReport>, more_waiting: Int }
+  where reports.size <= max_reports_shown
 
 // Whoever has waited longest comes first.
 export query queue(mentor: Staff, db: State, now: Now) -> Queue {
   (user, today) = (User.of_staff(mentor), garden.today(db, now))
-  var reports = List<WaitingReport>()
-  for row in access.growing_sowings(db, mentor) {
-    if not access.may_review(user, row) { continue }
-    summary = sowings.summary(db, row, today)
-    for assignment in summary.assignments {
-      if assignment.status is not :in_review { continue }
-      work = row.sowing.work.get(assignment.task_id) else panic("it was handed in")
-      reports.push(WaitingReport {
-        learner: summary.learner,
-        crop: summary.crop,
-        kind: summary.kind,
-        assignment,
-        thread: threads.thread(db, row, assignment.task_id, work),
-        waiting_since: work.handed_in_on() else panic("it was handed in"),
-      })
-    }
+  places = places_in_queue(db, mentor, today).sorted_by(place => place.since)
+  shown = places[..min(places.size, max_reports_shown)]
+  Queue {
+    today,
+    reports: shown.map(place => report_at(db, user, place, today)),
+    more_waiting: places.size - shown.size,
   }
-
-  Queue { today, reports: reports.sorted_by(report => report.waiting_since) }
 }
 
 export query waiting_count(mentor: Staff, db: State, now: Now) -> Int {
-  queue(mentor, db, now).reports.size
+  places_in_queue(db, mentor, garden.today(db, now)).size
+}
+
+data Place { sowing_id: Text, task_id: Text, since: Date }
+
+fn places_in_queue(db: State, mentor: Staff, today: Date) -> List<Place> {
+  user = User.of_staff(mentor)
+  var places = List<Place>()
+  for sowing_id in access.growing_ids(db, mentor) {
+    row = access.sowing(db, user, sowing_id)
+    if not access.may_review(user, row) { continue }
+    for it in assignments.all(row.sowing, access.crop_of(db, row).tasks, today) {
+      if it.status is not :in_review { continue }
+      since = row.sowing.work.get(it.task_id)?.handed_in_on() else panic("it was handed in")
+      places.push(Place { sowing_id, task_id: it.task_id, since })
+    }
+  }
+
+  places
+}
+
+fn report_at(db: State, user: User, place: Place, today: Date) -> WaitingReport {
+  row = access.sowing(db, user, place.sowing_id)
+  summary = sowings.summary(db, row, today)
+  work = row.sowing.work.get(place.task_id) else panic("it was handed in")
+  assignment = summary.assignments.first_where(it => it.task_id == place.task_id)
+    else panic("a sowing is held to each task that it has a report on")
+  WaitingReport {
+    learner: summary.learner,
+    crop: summary.crop,
+    kind: summary.kind,
+    assignment,
+    thread: threads.thread(db, row, place.task_id, work),
+    waiting_since: place.since,
+  }
 }
 
 export mutation decide(

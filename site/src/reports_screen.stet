@@ -24,6 +24,9 @@ view ReportsScreen() at "/reports" in Shell {
       <ReportCard report={report} today={@queue.today}/>
     }
   </ul>
+  if @queue.more_waiting > 0 {
+    <p class="muted">"{@queue.more_waiting} more will appear as you answer these."</p>
+  }
 }
 
 view ReportCard(report: WaitingReport, today: Date) {
