@@ -80,3 +80,16 @@ test "a garden where nobody has started a crop takes its new zone's day at once"
     expect admin.send(Server.roster.overview()).today == february(28)
   })
 }
+
+test "a change of zone while the server's clock is fast doesn't outlast the clock's repair"
+    with scenarios {
+  play(() => {
+    (admin, ann) = (signed_in("admin"), joined("ann"))
+    record(ann, ann.send(Server.sowings.start(open_beans(admin))), :sown, march(1))
+    move_clock(20 * scenarios.day)
+    set_zone(admin, "Europe/London")
+    move_clock(-20 * scenarios.day)
+    expect day_and_days_since_sowing(admin) == (march(1), 0)
+    expect admin.send(Server.roster.overview()).learners_behind == 0
+  })
+}
