@@ -28,6 +28,10 @@ pub data Garden {
 // The day never goes back, since that would put recorded dates in the future. After a move to a
 // zone that's behind, the garden stays on the day that it had reached until that zone catches up.
 pub fn Garden.today(self, now: Moment) -> Date {
+  // The rules about dates all rely on this: whatever is saved, the day has begun somewhere on
+  // Earth.
+  claim date_in(@zone, now) <= result <= time.date(now + 14h)
+
   local = date_in(@zone, now)
   if @day_reached is some(reached) and reached > local { reached } else { local }
 }
