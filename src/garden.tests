@@ -21,6 +21,14 @@ test "the day changes at the garden's midnight" {
   expect "{today(db, moment)}" == "2027-03-02"
 }
 
+test "no zone is over 14 hours ahead of UTC" {
+  moment =
+    time.parse(each("2027-01-15T09:59:59Z", "2027-07-15T09:59:59Z")) else panic("that's a time")
+  for name in tzdata.names() {
+    expect state.Garden { zone: Text(name) }.today(moment) <= time.date(moment)
+  }
+}
+
 test "an admin names the garden and picks its time zone" with scenarios, test_tabs {
   play(() => {
     admin = signed_in("admin")

@@ -32,8 +32,11 @@ pub fn Garden.today(self, now: Moment) -> Date {
   // Earth.
   claim date_in(@zone, now) <= result <= time.date(now + 14h)
 
-  local = date_in(@zone, now)
-  if @day_reached is some(reached) and reached > local { reached } else { local }
+  (local, latest) = (date_in(@zone, now), time.date(now + 14h))
+  if local > latest { panic("no zone is over 14 hours ahead of UTC") }
+
+  // A day that hasn't begun anywhere came from a clock that was fast, and has been put right.
+  if @day_reached is some(reached) and local < reached <= latest { reached } else { local }
 }
 
 fn date_in(zone_name: Text?, now: Moment) -> Date {
