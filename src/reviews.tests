@@ -182,3 +182,15 @@ test "a flood of reports is shown 50 at a time, and all of it is counted" with t
     expect desk.is_visible("9 more will appear as you answer these.")
   })
 }
+
+test "a late report that a moved date has made look on time is shown with the move" with test_tabs {
+  play(() => {
+    (admin, ann) = (signed_in("admin"), joined("ann"))
+    id = sprouted(ann, open_beans(admin))
+    hand_in(ann, id, "Thin")
+    record(ann, id, :sprouted, february(25))
+    desk = admin.open_tab("/reports")
+    expect badges(desk) == ["Came on time"]
+    expect desk.is_visible("The day of sprouting was changed from Feb 17 to Feb 25.")
+  })
+}
