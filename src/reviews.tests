@@ -194,3 +194,26 @@ test "a late report that a moved date has made look on time is shown with the mo
     expect desk.is_visible("The day of sprouting was changed from Feb 17 to Feb 25.")
   })
 }
+
+type DayInFebruary = Int where 14 <= it <= 20
+
+test "wherever a mentor can lock a date, they see each other day that it has been" (
+  moves: List<DayInFebruary?>,
+  last: DayInFebruary,
+) with test_tabs {
+  set_time_limit(2m)
+  play(() => {
+    (admin, ann) = (signed_in("admin"), joined("ann"))
+    id = sprouted(ann, open_beans(admin))
+    hand_in(ann, id, "Thin")
+    for number in moves { record(ann, id, :sprouted, number.map(it => february(it))) }
+    record(ann, id, :sprouted, february(last))
+    for desk in [admin.open_tab("/reports"), admin.open_tab("/sowings/{id}")] {
+      shown = desk.texts(css(".task form")).join("")
+      for number in 14..=20 {
+        if number == last { continue }
+        expect shown.contains("Feb {number}") == (number == 17 or moves.any(it => it == number))
+      }
+    }
+  })
+}
