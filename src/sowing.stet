@@ -60,6 +60,13 @@ pub fn Sowing.is_locked(self, milestone: Milestone) -> Bool {
   @work.any((_, work) => work.progress is :accepted and work.task.milestone == milestone)
 }
 
+// Each other day that a milestone has had.
+pub fn Sowing.earlier_dates(self, milestone: Milestone) -> List<Date> {
+  @corrections
+    .filter(it => it.milestone == milestone and @dates.on(milestone) != it.was)
+    .map(it => it.was)
+}
+
 // Records a milestone, corrects it, or clears it if the date is none.
 pub fn Sowing.set_date(edit self, milestone: Milestone, date: Date?, today: Date) {
   claim if succeeds { @dates.on(milestone) == date }

@@ -115,7 +115,7 @@ pub fn ends_truly(was: Sowing, now: Sowing) -> Bool {
 }
 
 // A milestone is never given a day that hasn't come. Messages and endings have the day that they
-// were saved, so a late report can't be made to look on time.
+// were saved, so a late report can't be backdated.
 pub fn is_dated_truly(was: Sowing, now: Sowing, today: Date) -> Bool {
   dates_have_come = Milestone.all.all(milestone => {
     date = now.dates.on(milestone) else return true

@@ -61,12 +61,10 @@ pub data ShownMilestone {
 }
 
 fn shown_milestone(sowing: Sowing, milestone: Milestone) -> ShownMilestone {
-  date = sowing.dates.on(milestone)
-  corrections = sowing.corrections.filter(it => it.milestone == milestone and date != it.was)
   ShownMilestone {
     milestone,
-    date,
-    earlier_dates: corrections.map(it => it.was),
+    date: sowing.dates.on(milestone),
+    earlier_dates: sowing.earlier_dates(milestone),
     is_locked: sowing.is_locked(milestone),
   }
 }

@@ -15,14 +15,16 @@ pub data ShownMessage {
 }
 
 // A report as a mentor saw it when they decided on it. Each step adds a message, so the count tells
-// if anything has been said since. The date is the one that accepting would lock.
-pub data Submission { sowing_id: Text, task_id: Text, message_count: Int, date: Date? }
+// if anything has been said since. The date is the one that accepting would lock, and its
+// earlier ones show whether the deadline was moved.
+pub data Submission { sowing_id: Text, task_id: Text, message_count: Int, date: Date?, earlier_dates: List<Date> = [] }
 
 pub data Thread { submission: Submission, messages: List<ShownMessage> }
 
 pub fn submission(row: SowingRow, task_id: Str, work: Work) -> Submission {
   date = row.sowing.dates.on(work.task.milestone)
-  Submission { sowing_id: row.id, task_id, message_count: work.messages.size, date }
+  earlier_dates = row.sowing.earlier_dates(work.task.milestone)
+  Submission { sowing_id: row.id, task_id, message_count: work.messages.size, date, earlier_dates }
 }
 
 pub fn thread(db: State, row: SowingRow, task_id: Str, work: Work) -> Thread {

@@ -2,7 +2,6 @@
 import calls { Edit }
 import editing { Draft }
 import icons { Icon }
-import locale
 import time { Date }
 import widgets/dialog
 import ../../share/milestones { Milestone }
@@ -52,14 +51,12 @@ pub view MilestoneHead(sowing: ShownSowing, shown: ShownMilestone) {
 }
 
 view DateLine(shown: ShownMilestone, today: Date) {
-  live earlier = shown.earlier_dates.map(date => locale.date(date, :month_and_day))
-
   <p>
     match shown.date {
       some(date) => "{wording.day(date, today)} · {wording.from_today(date, today)}"
       none => "Not recorded"
     }
-    if not @earlier.is_empty() { " · changed from {locale.list(@earlier)}" }
+    if not shown.earlier_dates.is_empty() { " · changed from {wording.short_days(shown.earlier_dates)}" }
   </p>
 }
 
