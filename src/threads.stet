@@ -17,7 +17,13 @@ pub data ShownMessage {
 // A report as a mentor saw it when they decided on it. Each step adds a message, so the count tells
 // if anything has been said since. The date is the one that accepting would lock, and its
 // earlier ones show whether the deadline was moved.
-pub data Submission { sowing_id: Text, task_id: Text, message_count: Int, date: Date?, earlier_dates: List<Date> = [] }
+pub data Submission {
+  sowing_id: Text,
+  task_id: Text,
+  message_count: Int,
+  date: Date?,
+  earlier_dates: List<Date> = [],
+}
 
 pub data Thread { submission: Submission, messages: List<ShownMessage> }
 

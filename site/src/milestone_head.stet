@@ -56,7 +56,9 @@ view DateLine(shown: ShownMilestone, today: Date) {
       some(date) => "{wording.day(date, today)} · {wording.from_today(date, today)}"
       none => "Not recorded"
     }
-    if not shown.earlier_dates.is_empty() { " · changed from {wording.short_days(shown.earlier_dates)}" }
+    if not shown.earlier_dates.is_empty() {
+      " · changed from {wording.short_days(shown.earlier_dates)}"
+    }
   </p>
 }
 

@@ -29,7 +29,8 @@ pub view ReviewForm(submission: Submission, assignment: Assignment, learner: Str
 
   <form key={(submission.sowing_id, submission.task_id)} on.submit={await decide(form)}>
     if submission.date is some(date) and not submission.earlier_dates.is_empty() {
-      (earlier, current) = (wording.short_days(submission.earlier_dates), wording.short_days([date]))
+      (earlier, current) =
+        (wording.short_days(submission.earlier_dates), wording.short_days([date]))
       <p class="alert warning">
         "The day of {assignment.task.milestone.noun} was changed from {earlier} to {current}."
       </p>

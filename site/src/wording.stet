@@ -10,7 +10,9 @@ pub fn day(date: Date, today: Date) -> Text {
 }
 
 // Gives "Mar 8 and Mar 9".
-pub fn short_days(dates: [Date]) -> Text { locale.list(dates.map(date => locale.date(date, :month_and_day))) }
+pub fn short_days(dates: [Date]) -> Text {
+  locale.list(dates.map(date => locale.date(date, :month_and_day)))
+}
 
 pub fn days(count: Int) -> Text { count.with_noun("day", "days") }
 
