@@ -52,11 +52,25 @@ pub fn Dates.changed(self, milestone: Milestone, date: Date?) -> Dates? {
     }
   }
 
+  // It refuses just when a milestone would be recorded without the one before it, or earlier.
+  spec first = if milestone is :sown { date } else { @sown }
+  spec second = if milestone is :sprouted { date } else { @sprouted }
+  spec third = if milestone is :flowered { date } else { @flowered }
+  claim (result is none) == (is_out_of_order(first, second) or is_out_of_order(second, third))
+
   sown = if milestone is :sown { date } else { @sown }
   sprouted = if milestone is :sprouted { date } else { @sprouted }
   flowered = if milestone is :flowered { date } else { @flowered }
   if not follows(sprouted, sown) or not follows(flowered, sprouted) { return none }
   Dates { sown, sprouted, flowered }
+}
+
+spec fn is_out_of_order(earlier: Date?, later: Date?) -> Bool {
+  match (earlier, later) {
+    (_, none) => false
+    (none, some(_)) => true
+    (some(start), some(end)) => end < start
+  }
 }
 
 // The furthest milestone that has been recorded.

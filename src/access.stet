@@ -26,6 +26,7 @@ pub fn crops(db: State, user: User) -> List<(Text, Crop)> {
 pub fn crop(db: State, user: User, id: Str) -> Crop {
   claim succeeds
     == (db.crops.row(id) is some(it) and (it.is_open or user.role >= Role.mentor.rank()))
+  claim if succeeds { db.crops.row(id) == result }
 
   if db.crops.get(id) is some(saved) and may_see_crop(user, saved) { return saved }
   fail calls.not_found(no_such_crop)
