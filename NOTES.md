@@ -44,7 +44,7 @@ The brief is silent on these. Each has the answer that the app gives today.
 
 ## Other rules
 - A day ends at midnight in the garden's time zone, which is UTC until an admin sets one.
-- Once anyone has started a crop, no change of zone turns the garden's day back. After a move to a zone that's behind, it stays on the day that it had reached, until that day ends in the new zone. A day that hasn't begun anywhere on Earth is never held, since only a wrong clock can have reached it.
+- Once anyone has started a crop, no change of zone turns the garden's day back. After a move to a zone that's behind, it stays on the day that it had reached, until that day ends in the new zone. If the server's clock is then set back to before the move, the garden follows the clock.
 - A crop begins closed, and needs a task before it can be opened. It can have 60, each due 0 to 365 days after its milestone.
 - Closing a crop stops new sowings. Those who are growing it carry on, and may start again if it fails.
 - A crop that anyone has sown can't be deleted.

@@ -52,17 +52,19 @@ pub fn Dates.changed(self, milestone: Milestone, date: Date?) -> Dates? {
     }
   }
 
-  // It refuses just when a milestone would be recorded without the one before it, or earlier.
-  spec first = if milestone is :sown { date } else { @sown }
-  spec second = if milestone is :sprouted { date } else { @sprouted }
-  spec third = if milestone is :flowered { date } else { @flowered }
-  claim (result is none) == (is_out_of_order(first, second) or is_out_of_order(second, third))
-
   sown = if milestone is :sown { date } else { @sown }
   sprouted = if milestone is :sprouted { date } else { @sprouted }
   flowered = if milestone is :flowered { date } else { @flowered }
   if not follows(sprouted, sown) or not follows(flowered, sprouted) { return none }
   Dates { sown, sprouted, flowered }
+}
+
+// `Sowing.set_date` claims to accept whatever `changed` does, so this says what that is.
+pub proof fn only_dates_out_of_order_are_refused(dates: Dates, date: Date?) {
+  claim (dates.changed(:sown, date) is none) == is_out_of_order(date, dates.sprouted)
+  claim (dates.changed(:sprouted, date) is none)
+    == (is_out_of_order(dates.sown, date) or is_out_of_order(date, dates.flowered))
+  claim (dates.changed(:flowered, date) is none) == is_out_of_order(dates.sprouted, date)
 }
 
 spec fn is_out_of_order(earlier: Date?, later: Date?) -> Bool {

@@ -34,7 +34,11 @@ export mutation update(
     fail calls.invalid("Choose a time zone from the list.")
   }
 
-  if zone != db.garden.zone and db.sowings.size() > 0 { db.garden.day_reached = today(db, tx.now) }
+  if zone != db.garden.zone and db.sowings.size() > 0 {
+    db.garden.day_reached = today(db, tx.now)
+    db.garden.held_from = tx.now - 1m  // A query's time can be a little older than its data.
+  }
+
   db.garden = state.Garden { ..db.garden, name, zone }
   settings_in(db)
 }

@@ -21,14 +21,6 @@ test "the day changes at the garden's midnight" {
   expect "{today(db, moment)}" == "2027-03-02"
 }
 
-test "no zone is over 14 hours ahead of UTC" {
-  moment =
-    time.parse(each("2027-01-15T09:59:59Z", "2027-07-15T09:59:59Z")) else panic("that's a time")
-  for name in tzdata.names() {
-    expect state.Garden { zone: Text(name) }.today(moment) <= time.date(moment)
-  }
-}
-
 test "an admin names the garden and picks its time zone" with scenarios, test_tabs {
   play(() => {
     admin = signed_in("admin")
@@ -99,5 +91,41 @@ test "a change of zone while the server's clock is fast doesn't outlast the cloc
     move_clock(-20 * scenarios.day)
     expect day_and_days_since_sowing(admin) == (march(1), 0)
     expect admin.send(Server.roster.overview()).learners_behind == 0
+  })
+}
+
+table Place | zone: Str            | hours_ahead: Int {
+  west      | "Pacific/Pago_Pago"  | -11
+  middle    | "Europe/London"      | 0
+  east      | "Pacific/Kiritimati" | 14
+}
+
+// From the start of March 1 in UTC.
+type Hour = Int where 9 <= it <= 200
+type Upset = set_clock(Hour) | move_to(Place)
+
+test "whatever the clock and the zone have been, the garden's day has begun somewhere on Earth" (
+  upsets: List<Upset>,
+) with scenarios {
+  set_time_limit(2m)
+  play(() => {
+    admin = signed_in("admin")
+    _ = admin.send(Server.sowings.start(open_beans(admin)))
+    var hour = 9, place = Place.middle
+    for upset in upsets {
+      match upset {
+        :set_clock(to) => {
+          move_clock((to - hour) * 1h)
+          hour = to
+        }
+        :move_to(to) => {
+          set_zone(admin, to.zone)
+          place = to
+        }
+      }
+
+      days = time.days_between(march(1), admin.send(Server.roster.overview()).today)
+      expect (hour + place.hours_ahead).floor_div(24) <= days <= (hour + 14) / 24
+    }
   })
 }

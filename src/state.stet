@@ -23,20 +23,19 @@ pub data Garden {
   name: GardenName = "Sowing Day",
   zone: Text? = none,  // a name such as Europe/Berlin. Until there's one, the garden goes by UTC.
   day_reached: Date? = none,  // what day it was when the zone last changed under anyone's sowing
+  held_from: Moment = Moment.epoch(),  // when that was, by the server's clock
 }
 
-// The day never goes back, since that would put recorded dates in the future. After a move to a
+// No zone turns the day back, since that would put recorded dates in the future. After a move to a
 // zone that's behind, the garden stays on the day that it had reached until that zone catches up.
+// A hold that hasn't begun was made by a clock that was fast, and has since been put right.
 pub fn Garden.today(self, now: Moment) -> Date {
-  // The rules about dates all rely on this: whatever is saved, the day has begun somewhere on
-  // Earth.
-  claim date_in(@zone, now) <= result <= time.date(now + 14h)
-
-  (local, latest) = (date_in(@zone, now), time.date(now + 14h))
-  if local > latest { panic("no zone is over 14 hours ahead of UTC") }
-
-  // A day that hasn't begun anywhere came from a clock that was fast, and has been put right.
-  if @day_reached is some(reached) and local < reached <= latest { reached } else { local }
+  local = date_in(@zone, now)
+  if @day_reached is some(reached) and reached > local and now >= @held_from {
+    reached
+  } else {
+    local
+  }
 }
 
 fn date_in(zone_name: Text?, now: Moment) -> Date {
@@ -106,14 +105,6 @@ pub State is saved_state.Stored {
 
     only_own_name = names.all_changes(before.names, (member_id, _, _) => member_id == tx.user_id)
     tx.guard_rule("only a mentor can set someone else's name", only_own_name or is_mentor)
-
-    // A mentor can still answer someone whose record is full.
-    room_taken = sowings.sum_by(it => it.learner, tx.user_id)
-    tx.guard_rule(
-      "nobody takes more room than they're allowed",
-      room_taken <= max(allowance.max_bytes, before.sowings.sum_by(it => it.learner, tx.user_id)),
-      message: "Your plot's record is full, so that can't be added to it.",
-    )
 
     garden_by_admins = garden == before.garden or tx.role >= Role.admin.rank()
     kept_garden = tx.keeps_rule("only an admin changes the garden's settings", garden_by_admins)
@@ -208,6 +199,14 @@ pub State is saved_state.Stored {
     day_stays = garden == before.garden or sowings.size() == 0 or garden.today(tx.now) >= today
     kept_day = tx.keeps_rule("the garden's day doesn't go back", day_stays)
     proved require kept_day
+
+    // A mentor can still answer someone whose record is full.
+    room_taken = sowings.sum_by(it => it.learner, tx.user_id)
+    tx.guard_rule(
+      "nobody takes more room than they're allowed",
+      room_taken <= max(allowance.max_bytes, before.sowings.sum_by(it => it.learner, tx.user_id)),
+      message: "Your plot's record is full, so that can't be added to it.",
+    )
   }
 
   // A reference takes two rules, since it can be broken from either end.
