@@ -129,3 +129,11 @@ test "whatever the clock and the zone have been, the garden's day has begun some
     }
   })
 }
+
+test "the longest search for a zone is answered at once" with scenarios {
+  play(() => {
+    admin = signed_in("admin")
+    expect admin.send(Server.garden.zones("é".repeat(900_000))).is_empty()
+    expect admin.send(Server.garden.zones("SÃO_p")) == ["America/Sao_Paulo"]
+  })
+}
