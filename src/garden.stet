@@ -16,8 +16,9 @@ fn settings_in(db: State) -> Settings { Settings { name: db.garden.name, zone: d
 export query settings(_: User, db: State) -> Settings { settings_in(db) }
 
 export query zones(_: Staff, search: Text) -> List<Text> {
-  var found = tzdata.names()
-    .filter(name => text_search.contains(name.replace("_", " "), search.replace("_", " ")))
+  wanted = text_search.fold(search.replace("_", " "))
+  var found =
+    tzdata.names().filter(name => text_search.fold(name.replace("_", " ")).contains(wanted))
   found.truncate(30)
   found
 }
