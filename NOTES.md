@@ -8,6 +8,13 @@ The brief is silent on these. Each has the answer that the app gives today.
 - **Does a task that's sent back get more time?** No. It keeps its deadline, so it's late again if that has passed.
 - **What about a task that's written after its deadline has passed for someone?** They're late with it at once, since a deadline follows only from the plot.
 - **What if the garden moves to a time zone where it's still yesterday?** No date may be in the future, so the garden waits on the day that it had reached. That day can last up to 26 hours longer.
+- **Should a photo lose its location?** It doesn't. It's kept as it was sent, so a mentor can read where it was taken, which may be a learner's home. The alternative is to remove that before saving it.
+- **Should a learner be able to stop being behind by moving or clearing a date?** They can until it locks, even to a day after their report. Mentors see the earlier dates on the sowing and when they review, but the Learners screen just says "On track". It could mark such sowings.
+- **Should accepting a task lock the earlier milestones too?** It locks only its own, so the day of sowing can still move after a task that follows sprouting is accepted.
+- **What if the server's clock was fast?** Once it's put right the garden follows it, and anything dated meanwhile stays in the future. A learner can correct such a date unless it has locked. Never going back would instead leave everyone late.
+- **May an open crop lose its last task?** It may, and stays open. Whoever starts it can't finish until it has one. The alternative is to refuse that, or to close the crop.
+- **Should anyone be able to join?** They can. Each account's room is limited, but not the number of accounts or of requests, so a stranger with many addresses could fill the server. Invitations alone would stop that.
+- **What should happen when someone's record is full?** Nothing frees room, so they need a new account or a higher limit. It holds about 70 crops of 20 tasks, with 2,000 plain letters in each task and each report.
 
 ## Rules that must always hold
 
@@ -26,7 +33,7 @@ The brief is silent on these. Each has the answer that the app gives today.
 - Only the learner records, corrects or clears their dates. Not even an admin can.
 - A date locks once a mentor accepts a task that depends on it.
 - A crop is sown before it sprouts, and sprouts before it flowers, though two may fall on one day.
-- No date is in the future, even after a change of time zone.
+- No date is recorded in the future, and no change of time zone puts one there.
 - A date that's corrected or cleared stays on record.
 
 ### Reports
@@ -51,7 +58,7 @@ The brief is silent on these. Each has the answer that the app gives today.
 - Editing or removing a task applies at once to every growing sowing, except where it has been reported on. There it stays as it was.
 - A sowing that has ended keeps the tasks that it had. Its waiting reports are never reviewed, and it doesn't count toward being behind.
 - A date can be up to a year before the day that the learner started that sowing in the app.
-- The dates that a milestone had before it was corrected are shown to the learner and the mentors.
+- The dates that a milestone had before it was corrected are shown on its sowing, and in the form where a mentor would lock it.
 - If a date is cleared, the reports that depend on it leave the mentors' queue until it's recorded again.
 - A report needs words, and so does sending one back. A learner can add to one that's waiting, until the task has 50 messages.
 - The Reports screen shows the 50 reports that have waited longest, and counts the rest.

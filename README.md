@@ -31,7 +31,7 @@ These hold for every mutation, including any that's added later (src/state.stet 
 - No milestone is given a day after the garden's today. Starts, messages and endings are dated today. Once anyone has started a crop, no change of settings turns that day back.
 - Only a mentor writes crops and tasks, and only an admin changes the garden's settings.
 
-These are about changes, so they say nothing of what an earlier release saved. A server that refused everything would keep them too, so it's tested that fair steps are accepted. They take today's date from the server's clock, and a clock that's set back can still leave a date in the future.
+These are about changes, so they say nothing of what an earlier release saved. A server that refused everything would keep them too, so it's tested that fair steps are accepted. They take the garden's today on trust. Working it out is only tested, and a clock that's set back can still leave a date in the future.
 
 ### Of what the server works out
 The claims' own wording of the rules is in src/brief.stet.
@@ -45,13 +45,13 @@ The claims' own wording of the rules is in src/brief.stet.
 Each of these stops at its function. That it's passed the right person, list of members and day, and that the page draws its answer, are only tested. All the proofs take Stet's store and accounts on trust.
 
 ## What's checked on every save
-Dates are in order, a learner has one growing sowing of a crop, a sowing's crop exists and isn't deleted, and only a mentor sets someone else's name.
+Dates are in order, a learner has one growing sowing of a crop, a sowing's crop exists and isn't deleted, only a mentor sets someone else's name, and nobody's own steps take their sowings over 10 MB (src/allowance.stet).
 
 ## What's only tested
 - Everything on the page, including the file for a calendar app.
 - The review queue, the learner's first screen and the numbering of attempts.
 - On the Learners screen and the calendars: names and titles, that nothing is listed twice, the other counts and columns, and the lists of ended sowings, of people who haven't begun and of tasks with no date yet.
-- Which day it is in a time zone.
+- Which day it is in a time zone, and that the garden's day has begun somewhere on Earth, whatever the clock and the zone have been.
 - That a fair step is accepted. src/season.tests plays generated seasons against a plain model of the brief. Two learners grow one crop, and stop, finish or start again, while a mentor edits its tasks and changes the zone.
 - That each rule for a saved change refuses a bad one (src/state.tests).
 - That no reply tells one learner about another's plot, even by a count or a refusal, and that photos are as private as their sowing.
