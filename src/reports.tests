@@ -4,6 +4,7 @@ import server/scenarios { TestClient, anonymous, kill, start, wait }
 import ./account { joined, signed_in }
 import ./crops { open_beans, task_named }
 import ./main { play }
+import ./photo_samples { Format, bare_exif, camera_exif, exif_segment, file, picture, xmp }
 import ./sowings { badges, sprouted }
 import ./tasks
 import ./endings
@@ -128,5 +129,56 @@ test "a photo may be as large as the form says, and no larger" with test_tabs {
     wait(5s)
     expect badges(tab)[1] == if size == 10_000_000 { "Handed in" } else { "2 days late" }
     expect size == 10_000_000 or tab.has_text(css(".task form"), "too large")
+  })
+}
+
+// Reports on the thinning with this file, and returns the address of its photo.
+fn send_file(learner: TestClient, id: Str, bytes: [u8]) -> Text {
+  thinning = task_id(learner, id, "Thin")
+  learner.send(Server.reports.send(id, thinning, "Look.", calls.Upload { ..photo(), bytes }))
+  "/photos/{id}/{thinning}/{learner.send(Server.sowings.one(id)).threads[0].messages.size - 1}"
+}
+
+test "a JPEG loses its positions and what follows it, but is still turned the same way" {
+  play(() => {
+    (admin, ann) = (signed_in("admin"), joined("ann"))
+    first = file(:jpeg, [exif_segment(camera_exif(6)), xmp(:jpeg)] + picture(:jpeg))
+    second = file(:jpeg, [exif_segment(camera_exif(1))] + picture(:jpeg))
+    address = send_file(ann, sprouted(ann, open_beans(admin)), first + second)
+    for viewer in [ann, admin] {
+      expect not viewer.get(address).bytes().contains(photo_samples.position)
+      expect viewer.get(address).bytes()
+        == file(:jpeg, [exif_segment(bare_exif(6))] + picture(:jpeg))
+    }
+  })
+}
+
+test "a PNG, a WebP and a GIF each come back as the same picture, with no position" {
+  format = each(Format.png, Format.webp, Format.gif)
+  play(() => {
+    (admin, ann) = (signed_in("admin"), joined("ann"))
+    sent = file(format, picture(format) + [xmp(format)])
+    address = send_file(ann, sprouted(ann, open_beans(admin)), sent)
+    expect admin.get(address).bytes() == file(format, picture(format))
+  })
+}
+
+test "a JPEG that's cut off in its Exif is refused at the photo field, and the words stay"
+    with test_tabs {
+  play(() => {
+    ann = joined("ann")
+    id = sprouted(ann, open_beans(signed_in("admin")))
+    cut_off = file(:jpeg, [exif_segment(camera_exif(6))] + picture(:jpeg))[..60].list()
+    expect send_file(ann, id, cut_off) fails e and e.field == "photo"
+
+    tab = ann.open_tab("/sowings/{id}")
+    tab.add_file("row.jpg", "image/jpeg", cut_off)
+    tab.click("Write my report: Thin")
+    tab.type(css("textarea"), "Kept six.")
+    tab.type(css("input[type=file]"), "row.jpg")
+    tab.click("Hand in")
+    expect tab.has_text(css(".task form div:has(input[type=file])"), "That photo is damaged")
+    expect tab.value(css("textarea")) == "Kept six."
+    expect ann.send(Server.sowings.one(id)).threads.is_empty()
   })
 }
