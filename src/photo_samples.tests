@@ -108,3 +108,76 @@ pub fn xmp(format: Format) -> Part {
     :gif => concat([hex("21ff0b"), "XMP DataXMP", text, [1], List.filled_by(256, i => u8(255 - i)), [0]])
   }
 }
+
+// ## Parts to add
+
+pub fn exif_part(format: Format, exif: [u8]) -> Part {
+  match format {
+    :jpeg => exif_segment(exif)
+    :png => png_chunk("eXIf", exif)
+    :webp => webp_chunk("EXIF", exif)
+    :gif => panic("a GIF has no Exif")
+  }
+}
+
+// Parts that decide a picture's colors, or how it plays.
+fn needed_parts(format: Format) -> List<Part> {
+  match format {
+    :jpeg => [
+      segment(0xe2, concat(["ICC_PROFILE\0", [1, 1], "a profile"])),
+      segment(0xee, concat(["Adobe", hex("0064 0000 0000 01")])),
+      segment(0xdd, hex("0010")),
+    ]
+    :png => [
+      png_chunk("iCCP", "ICC\0\0a profile"),
+      png_chunk("sRGB", [0]),
+      png_chunk("gAMA", hex("0000b18f")),
+      png_chunk("cHRM", List.filled(32, u8(1))),
+      png_chunk("cICP", hex("0c0d0001")),
+      png_chunk("PLTE", hex("3f7334 d03020")),
+      png_chunk("tRNS", hex("ff80")),
+      png_chunk("acTL", hex("00000001 00000000")),
+    ]
+    :webp => [webp_chunk("ICCP", "a profile"), webp_chunk("ALPH", hex("00 ffffffffffffff00"))]
+    :gif => [
+      gif_extension(0xff, [concat(["ICCRGBG1012"]), concat(["a "]), concat(["profile"])]),
+      gif_extension(0xff, [concat(["NETSCAPE2.0"]), hex("01 0000")]),
+      gif_extension(0xf9, [hex("01 0a00 01")]),
+    ]
+  }
+}
+
+// The picture, with all of those. A PNG has to begin with its header.
+pub fn full_picture(format: Format) -> List<Part> {
+  (parts, header) = (picture(format), if format is :png { 1 } else { 0 })
+  parts[..header] + needed_parts(format) + parts[header..]
+}
+
+// Parts that hold a position. `letter` makes up the names of some that no standard has.
+pub fn telling_parts(format: Format, letter: u8) -> List<Part> {
+  (lower, upper) = (Char('a' + letter % 26), Char('A' + letter % 26))
+  text = concat([position])
+  others: List<Part> = match format {
+    :jpeg => [
+      segment(0xfe, text),
+      segment(0xe0 + letter % 30, text),
+      segment(0xe0, concat(["JFXX\0", [0x10], file(:jpeg, [xmp(:jpeg)] + picture(:jpeg))])),
+      segment(0xe2, concat(["MPF\0", text])),
+      segment(0xed, concat(["Photoshop 3.0\08BIM", text])),
+    ]
+    :png => [
+      png_chunk("tEXt", concat(["Comment\0", text])),
+      png_chunk("zTXt", concat(["Raw profile type exif\0\0", text])),
+      png_chunk("{lower}{upper}Px", text),
+    ]
+    :webp => [webp_chunk("C2PA", text), webp_chunk("{upper}{lower}XY", text + [letter])]
+    :gif => [
+      gif_extension(0xfe, [text, text]),
+      gif_extension(0x01, [List.filled(12, u8(0)), text]),
+      gif_extension(0xff, [concat(["CAMERA{upper}{lower}1.0"]), text]),
+      gif_extension(2 + letter % 200, [text]),
+    ]
+  }
+
+  others + [xmp(format)]
+}

@@ -4,7 +4,9 @@ import server/scenarios { TestClient, anonymous, kill, start, wait }
 import ./account { joined, signed_in }
 import ./crops { open_beans, task_named }
 import ./main { play }
-import ./photo_samples { Format, bare_exif, camera_exif, exif_segment, file, picture, xmp }
+import ./photo_samples {
+  Format, bare_exif, camera_exif, exif_part, exif_segment, file, picture, xmp,
+}
 import ./sowings { badges, sprouted }
 import ./tasks
 import ./endings
@@ -180,5 +182,36 @@ test "a JPEG that's cut off in its Exif is refused at the photo field, and the w
     expect tab.has_text(css(".task form div:has(input[type=file])"), "That photo is damaged")
     expect tab.value(css("textarea")) == "Kept six."
     expect ann.send(Server.sowings.one(id)).threads.is_empty()
+  })
+}
+
+type Orientation = u8 where 1 <= it <= 8
+data Addition { place: u8, kind: u8, letter: u8 }
+
+test "whatever is added to a photo, just its picture, colors and orientation come back" (
+  orientation: Orientation?,
+  additions: List<Addition>,
+  trailer: List<u8>,
+) {
+  set_time_limit(2m)
+  play(() => {
+    ann = joined("ann")
+    id = sprouted(ann, open_beans(signed_in("admin")))
+    for format in Format.all {
+      var sent = photo_samples.full_picture(format)
+      var kept = copy sent
+      if orientation is some(turn) and format is not :gif {
+        sent.insert(1, exif_part(format, camera_exif(turn)))
+        kept.insert(1, exif_part(format, bare_exif(turn)))
+      }
+
+      for it in additions {
+        choices = photo_samples.telling_parts(format, it.letter)
+        sent.insert(it.place % (sent.size + 1), choices[it.kind % choices.size])
+      }
+
+      address = send_file(ann, id, file(format, sent) + trailer)
+      expect ann.get(address).bytes() == file(format, kept)
+    }
   })
 }
