@@ -8,7 +8,6 @@ The brief is silent on these. Each has the answer that the app gives today.
 - **Does a task that's sent back get more time?** No. It keeps its deadline, so it's late again if that has passed.
 - **What about a task that's written after its deadline has passed for someone?** They're late with it at once, since a deadline follows only from the plot.
 - **What if the garden moves to a time zone where it's still yesterday?** No date may be in the future, so the garden waits on the day that it had reached. That day can last up to 26 hours longer.
-- **Should a photo lose its location?** It doesn't. It's kept as it was sent, so a mentor can read where it was taken, which may be a learner's home. The alternative is to remove that before saving it.
 - **Should a learner be able to stop being behind by moving or clearing a date?** They can until it locks, even to a day after their report. Mentors see the earlier dates on the sowing and when they review, but the Learners screen just says "On track". It could mark such sowings.
 - **Should accepting a task lock the earlier milestones too?** It locks only its own, so the day of sowing can still move after a task that follows sprouting is accepted.
 - **What if the server's clock was fast?** Once it's put right the garden follows it, and anything dated meanwhile stays in the future. A learner can correct such a date unless it has locked. Never going back would instead leave everyone late.
@@ -44,6 +43,9 @@ The brief is silent on these. Each has the answer that the app gives today.
 - Each message says truly who sent it, on which day and what they did. None is ever changed or removed.
 - An accepted task stays accepted, just as it was.
 
+### Photos
+- No newly sent photo is kept or given out with a location in its data.
+
 ### Starting again
 - A restart never carries anything over: a new sowing has no dates and no finished tasks.
 - An old sowing stays on record. It's never removed, and never changes once it has ended.
@@ -62,6 +64,8 @@ The brief is silent on these. Each has the answer that the app gives today.
 - If a date is cleared, the reports that depend on it leave the mentors' queue until it's recorded again.
 - A report needs words, and so does sending one back. A learner can add to one that's waiting, until the task has 50 messages.
 - The Reports screen shows the 50 reports that have waited longest, and counts the rest.
+- A JPEG, PNG, WebP or GIF keeps only its picture, its colors and which way up it goes. The picture is unchanged, and an animation still plays. A color profile is kept whole. The file's name is dropped too, since that can tell a place.
+- A photo that's cut off, or too damaged to tell its picture from the rest, is refused with its report. The message is at the photo field, and the words stay in the form. If only its Exif can't be read, it loses that, and so isn't turned.
 - A photo may have 10 MB, and each person may keep 1,000 of them, or 500 MB.
 - One person's sowings may take 10 MB, apart from photos. That counts their text, the tasks that they keep, and 10 KB for each sowing. A step that would go over is refused, though a mentor can still review them.
 - Starting again needs a recorded sowing day, and finishing needs every task to be accepted. A learner can stop at any time.

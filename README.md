@@ -7,6 +7,8 @@ A beginners' course for a community garden, in which each deadline follows from 
 
 NOTES.md has the rules in full, and the questions that the brief left open.
 
+The server removes a photo's location, and its other details, before saving it. **Photos that an earlier release saved stay as they are,** so a mentor may still be able to read where those were taken.
+
 ## Starting it
 
     ADMIN_EMAIL=you@example.com ADMIN_PASSWORD=a-long-password stet run --watch
@@ -55,10 +57,11 @@ Dates are in order, a learner has one growing sowing of a crop, a sowing's crop 
 - That a fair step is accepted. src/season.tests plays generated seasons against a plain model of the brief. Two learners grow one crop, and stop, finish or start again, while a mentor edits its tasks and changes the zone.
 - That each rule for a saved change refuses a bad one (src/state.tests).
 - That no reply tells one learner about another's plot, even by a count or a refusal, and that photos are as private as their sowing.
+- That a photo keeps just its picture, colors and orientation (src/photos/). Its pixels and its color profile aren't decoded, so words that someone has put inside those stay.
 - Joining, inviting, withdrawing an invitation, roles and disabling.
 - Races, lost replies, crashes and restarts.
 
-Photos are kept as they're sent, so a mentor could read where one was taken. The app sends no reminders.
+The app sends no reminders.
 
 ## Finding your way
 - share/ has what both sides use: milestones, tasks and how a deadline is worked out.

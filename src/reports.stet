@@ -7,6 +7,7 @@ import ../share/reporting { Note }
 import ./access
 import ./assignments
 import ./garden
+import ./photos/photo { Photo, clean }
 import ./sowing { Message }
 import ./sowing_rules
 import ./state { database, State }
@@ -17,21 +18,17 @@ export mutation send(
   id: Text,
   task_id: Text,
   note: Note,
-  photo: calls.Upload<10_000_000>?,
+  photo: Photo?,
 ) -> After<NewReport, ()> {
-  After(NewReport { id, task_id, note, photo })
+  After(NewReport { id, task_id, note, photo: photo.map(clean) })
 }
 
-data NewReport { id: Text, task_id: Text, note: Note, photo: calls.Upload<10_000_000>? }
+data NewReport { id: Text, task_id: Text, note: Note, photo: Photo? }
 
 NewReport is backend_uploads.Change {
   fn save(self, user: User, edit db: State, edit tx: Tx, photo: SavedFile?) {
     var row = access.own_sowing(db, user, @id)
     if @note.is_blank() { fail calls.invalid("Say what you did.", field: "note") }
-    if photo is some(file) and not file.is_picture() {
-      fail calls.invalid("Choose a photo that's a JPEG, PNG, WebP or GIF.", field: "photo")
-    }
-
     tasks = assignments.tasks_for(row.sowing, access.crop_of(db, row).tasks)
     task =
       tasks.get(@task_id) else fail calls.invalid("That task has been removed from the course.")

@@ -185,6 +185,19 @@ test "a JPEG that's cut off in its Exif is refused at the photo field, and the w
   })
 }
 
+test "a photo's name isn't kept, since that can tell its place too" {
+  play(() => {
+    ann = joined("ann")
+    id = sprouted(ann, open_beans(signed_in("admin")))
+    thinning = task_id(ann, id, "Thin")
+    named = calls.Upload { ..photo(), client_file_name: "12-Elm-Street.png" }
+    ann.send(Server.reports.send(id, thinning, "Look.", named))
+    reply = ann.get("/photos/{id}/{thinning}/0")
+    expect reply.header("content-type") == "image/png"
+    expect reply.contains("photo.png") and not reply.contains("Elm")
+  })
+}
+
 type Orientation = u8 where 1 <= it <= 8
 data Addition { place: u8, kind: u8, letter: u8 }
 
