@@ -10,6 +10,9 @@ import ./webp
 pub type Photo = calls.Upload<10_000_000>
 
 pub fn clean(sent: Photo) -> Photo {
+  // Those two only panic at a chunk of 4 GB, which is far more than can be sent.
+  claim never panics except [png.put, webp.put]
+
   format = format_of(sent.bytes)
     else fail calls.invalid("Choose a photo that's a JPEG, PNG, WebP or GIF.", field: "photo")
   bytes = clean_as(format, sent.bytes) catch _ {

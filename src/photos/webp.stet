@@ -8,23 +8,23 @@ pub fn is_webp(file: [u8]) -> Bool {
 }
 
 // The header's first byte says which kinds of chunk the file has.
-const flags_at = 12
 const profile_alpha_and_animation = 0x32
 const exif_flag = 0x08
 
 pub fn clean(file: [u8]) -> List<u8> {
   var outer = cursor.new(file)
   var input = cursor.new(next_chunk(edit outer).1)
-  var chunks = input.bytes(4).list()
-  var has_header = false, has_exif = false, has_pixels = false
+  _ = input.bytes(4)
+  var flags: u8? = none, canvas = List<u8>(), chunks = List<u8>()
+  var has_exif = false, has_pixels = false
   while not input.is_at_end() {
     (name, body) = next_chunk(edit input)
     match name {
-      "VP8X" if chunks.size == 4 and body.size == 10 => {
-        has_header = true
-        put(edit chunks, name, [body[0] & profile_alpha_and_animation, 0, 0, 0] + body[4..])
+      "VP8X" => {
+        if flags is not none or not chunks.is_empty() or body.size != 10 { fail Damaged {} }
+        flags = body[0] & profile_alpha_and_animation
+        canvas = body[4..].list()
       }
-      "VP8X" => fail Damaged {}
       "ICCP" => put(edit chunks, name, body)
       "ANIM" => put(edit chunks, name, body.slice(0, 6) else fail Damaged {})
       "ANMF" => {
@@ -35,18 +35,19 @@ pub fn clean(file: [u8]) -> List<u8> {
         has_pixels = name != "ALPH"
         put(edit chunks, name, body)
       }
-      "EXIF" if has_header and not has_exif => {
+      "EXIF" if flags is some(others) and not has_exif => {
         has_exif = true
         put(edit chunks, name, exif.only_orientation(body) else continue)
-        chunks[flags_at] |= exif_flag
+        flags = others | exif_flag
       }
       else => {}
     }
   }
 
   if not has_pixels { fail Damaged {} }
-  var cleaned = List<u8>()
-  put(edit cleaned, "RIFF", chunks)
+  var start = concat(["WEBP"]), cleaned = List<u8>()
+  if flags is some(kept) { put(edit start, "VP8X", [kept, 0, 0, 0] + canvas) }
+  put(edit cleaned, "RIFF", start + chunks)
   cleaned
 }
 
