@@ -3,6 +3,7 @@ import server/scenarios { TestClient, day, move_clock }
 import ./account { joined, signed_in }
 import ./crops { open_beans }
 import ./endings { completed }
+import ./examples
 import ./garden { set_zone }
 import ./main { play }
 import ./people { invited }
@@ -99,4 +100,46 @@ test "someone who is behind with two crops counts once, and only while either is
 fn standing(mentor: TestClient) -> (Int, List<Int>) {
   overview = mentor.send(Server.roster.overview())
   (overview.learners_behind, overview.growing.map(it => it.days_behind))
+}
+
+// ## Dates that have moved
+
+// What the only row says about being behind, and how many people are counted as behind.
+fn verdict(mentor: TestClient) -> (List<Text>, Text) {
+  tab = mentor.open_tab("/learners")
+  shown =
+    (tab.texts(css("tbody tr > :nth-child(5) :is(.badge, small)")), tab.texts(css(".stats dd"))[1])
+  tab.close()
+  shown
+}
+
+test "a date that's moved later or cleared is marked, until it's put back or locked"
+    with test_tabs {
+  set_time_limit(2m)
+  play(() => {
+    (admin, bo) = (signed_in("admin"), joined("bo"))
+    admin.send(Server.examples.add())
+    beans = admin.send(Server.crops.list())[0].id
+    admin.send(Server.crops.set_open(beans, true))
+    id = bo.send(Server.sowings.start(beans))
+    record(bo, id, :sown, february(1))
+    hand_in(bo, id, "Water in and label the row")
+    accept(admin, id, "Water in and label the row")
+
+    record(bo, id, :sprouted, february(10))
+    expect verdict(admin) == (["16 days"], "1")
+    record(bo, id, :sprouted, february(28))
+    expect verdict(admin) == (["Date changed", "Sprouting moved from Feb 10 to Feb 28"], "0")
+    expect admin.open_tab("/learners").count(css("tbody .success")) == 0
+    record(bo, id, :sprouted, none)
+    expect verdict(admin) == (["Date changed", "Sprouting cleared, was Feb 10"], "0")
+
+    record(bo, id, :sprouted, february(9))
+    expect verdict(admin) == (["17 days"], "1")
+    record(bo, id, :sprouted, february(12))
+    expect verdict(admin) == (["14 days", "Sprouting moved from Feb 9 to Feb 12"], "1")
+    hand_in(bo, id, "Check for slugs")
+    accept(admin, id, "Check for slugs")
+    expect verdict(admin) == (["7 days"], "1")
+  })
 }
