@@ -4,6 +4,7 @@ import time { Date }
 import server/private_rows
 import ../share/course { Task }
 import ../share/deadlines { Progress, Status }
+import ../share/milestones { Milestone }
 import ./sowing { Sowing }
 import ./state { State }
 
@@ -67,6 +68,23 @@ pub spec fn is_behind(db: State, learner_id: Text, today: Date) -> Bool {
 
 pub spec fn is_growing(db: State, learner_id: Text, id: Text) -> Bool {
   sowing_of(db, learner_id, id) is some(sowing) and sowing.ending is none
+}
+
+// ## Dates that have moved
+
+// Whether the milestone is unlocked, has a task that follows it, and is cleared or later than it was.
+pub spec fn is_put_off(sowing: Sowing, course: Map<Text, Task>, milestone: Milestone) -> Bool {
+  (every _, work in sowing.work { work.progress is not :accepted or work.task.milestone != milestone })
+    and (any id: Text { task_held(sowing, course, id)?.milestone == milestone })
+    and any it in sowing.corrections {
+      it.milestone == milestone and if sowing.dates.on(milestone) is some(day) { it.was < day }
+    }
+}
+
+// Whether this is the earliest of the days that the milestone had before it was corrected.
+pub spec fn was_earliest(sowing: Sowing, milestone: Milestone, day: Date) -> Bool {
+  (any it in sowing.corrections { it.milestone == milestone and it.was == day })
+    and every it in sowing.corrections { it.milestone != milestone or day <= it.was }
 }
 
 // ## What's saved

@@ -4,6 +4,7 @@ import time { Date }
 import unicode
 import server/backend { Now, Staff, User }
 import server/members { Member }
+import ../share/course { Task }
 import ../share/milestones { Milestone }
 import ../share/reporting { Outcome }
 import ./access
@@ -13,8 +14,12 @@ import ./assignments { Assignment }
 import ./brief
 import ./garden
 import ./roles { Role }
+import ./sowing { Sowing }
 import ./sowings
 import ./state { database, State }
+
+// A milestone that's later than it once was, or has been cleared, which can hide being behind.
+pub data MovedDate { key milestone: Milestone, earliest: Date, current: Date? }
 
 // A sowing that's stuck before a milestone is never late, so `days_at_stage` is what shows it.
 pub data Growing {
@@ -28,6 +33,7 @@ pub data Growing {
   task_count: Int,
   days_behind: Int,
   late_tasks: Text,
+  moved_dates: List<MovedDate> = [],
 }
 
 pub data Ended {
@@ -60,11 +66,23 @@ export query overview(mentor: Staff, now: Now) -> Roster {
   roster_of(db, User.of_staff(mentor), database.members().list().items, garden.today(db, now))
 }
 
-// Whether this row is one of the learner's growing sowings, with its true days behind.
+// Whether this row is one of the learner's growing sowings, with its true days behind and marks.
 spec fn is_row_of(db: State, learner_id: Text, row: Growing, today: Date) -> Bool {
   brief.sowing_of(db, learner_id, row.id) is some(sowing)
     and sowing.ending is none
     and brief.is_behind_by(sowing, brief.course_of(db, sowing), today, row.days_behind)
+    and are_marks_of(sowing, brief.course_of(db, sowing), row.moved_dates)
+}
+
+// Each date that has been put off is marked, and no other, and each mark has the true days.
+spec fn are_marks_of(sowing: Sowing, course: Map<Text, Task>, marks: [MovedDate]) -> Bool {
+  (every milestone: Milestone {
+    brief.is_put_off(sowing, course, milestone) == any it in marks { it.milestone == milestone }
+  })
+    and every it in marks {
+      brief.was_earliest(sowing, it.milestone, it.earliest)
+        and it.current == sowing.dates.on(it.milestone)
+    }
 }
 
 spec fn has_rows_of(db: State, learner_id: Text, rows: [Growing]) -> Bool {
@@ -78,7 +96,7 @@ spec fn has_rows_of(db: State, learner_id: Text, rows: [Growing]) -> Bool {
 fn roster_of(db: State, user: User, everyone: [Member], today: Date) -> Roster {
   spec is_mentor = user.role >= Role.mentor.rank()
 
-  // Nobody is said to be more or less behind than they are.
+  // Nobody is said to be more or less behind than they are, and no moved date is hidden.
   claim every row in result.growing {
     any member in everyone { not member.disabled and is_row_of(db, member.id, row, today) }
   }
@@ -142,6 +160,7 @@ fn Roster.add(edit self, db: State, user: User, member: Member) {
 fn growing_row(db: State, row: SowingRow, today: Date) -> Growing {
   claim result.id == row.id
   claim brief.is_behind_by(row.sowing, brief.course_of(db, row.sowing), today, result.days_behind)
+  claim are_marks_of(row.sowing, brief.course_of(db, row.sowing), result.moved_dates)
 
   sowing = sowings.summary(db, row, today)
   stage = sowing.dates.reached()

@@ -151,11 +151,13 @@ fn Garden.compare_sowing(self, shown: ShownSowing, attempt: Attempt, model: Mode
 
 fn Garden.compare_mentors_screens(self, model: Model) {
   var growing = List<(Text, Int, Int)>(), owed = List<Text>(), waiting = List<Text>()
+  var marks = List<List<(Milestone, Int, Int?)>>()
   for who in Learner.all {
     for attempt in model.attempts[Int(who)].filter(it => it.outcome is none) {
       homework = model.homework(attempt)
       accepted = homework.count(it => it.status is :accepted)
       growing.push((who.name, model.days_behind(attempt), accepted))
+      marks.push(model.marks(attempt))
       for it in homework {
         if it.status is :to_do | :late { owed.push("{who.name}: {line_for(it)}") }
         if it.status is :in_review { waiting.push("{who.name}: {it.number}") }
@@ -165,6 +167,10 @@ fn Garden.compare_mentors_screens(self, model: Model) {
 
   overview = @mentor.send(Server.roster.overview())
   expect overview.growing.map(it => (it.learner, it.days_behind, it.accepted)) == growing
+  expect overview.growing.map(row => {
+    row.moved_dates.map(it => (it.milestone, number_of(it.earliest), it.current.map(number_of)))
+  }) == marks
+
   expect overview.growing.all(it => it.days_at_stage >= 0)
   expect overview.learners_growing == growing.size
   expect overview.learners_behind == growing.count(it => it.1 > 0)
@@ -286,6 +292,21 @@ test "a season goes on through a new course, a stop and a new zone, with no fair
   ]
 
   play(() => { expect play_season(opening + rest).is_empty() })
+}
+
+test "a moved date is marked while a task follows it, even one that only a report keeps" {
+  rest: List<Step> = [
+    :plot(:ann, :set_date(:flowered, -1)),
+    :plot(:ann, :set_date(:sown, -10)),
+    :remove_task(2),
+    :remove_task(0),
+    :remove_task(3),
+    :edit_task(1, Timing { milestone: :flowered, days: 0 }),
+    :plot(:ann, :clear(:flowered)),
+    :plot(:ann, :end(:failed)),
+  ]
+
+  play(() => { expect play_season(opening[..6] + rest).is_empty() })
 }
 
 test "a waiting report is full at 50 messages" {

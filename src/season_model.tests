@@ -175,3 +175,17 @@ pub fn Model.days_behind(self, attempt: Attempt) -> Int {
   late = @homework(attempt).filter(it => it.status is :late)
   late.filter_map(it => @today - (try it.due)).max() else 0
 }
+
+// Each milestone that the Learners screen marks, with its earliest day and its day now.
+pub fn Model.marks(self, attempt: Attempt) -> List<(Milestone, Int, Int?)> {
+  var found = List<(Milestone, Int, Int?)>()
+  for milestone in Milestone.all {
+    is_followed = @homework(attempt).any(it => attempt.timing(it.number, @course)?.milestone == milestone)
+    if not is_followed or attempt.is_locked(milestone) { continue }
+    now = attempt.days[Int(milestone)]
+    had = attempt.earlier_days.filter(it => it.0 == milestone).map(it => it.1).sorted()
+    if had.any(day => day < (now else day + 1)) { found.push((milestone, had[0], now)) }
+  }
+
+  found
+}
