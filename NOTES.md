@@ -8,7 +8,6 @@ The brief is silent on these. Each has the answer that the app gives today.
 - **Does a task that's sent back get more time?** No. It keeps its deadline, so it's late again if that has passed.
 - **What about a task that's written after its deadline has passed for someone?** They're late with it at once, since a deadline follows only from the plot.
 - **What if the garden moves to a time zone where it's still yesterday?** No date may be in the future, so the garden waits on the day that it had reached. That day can last up to 26 hours longer.
-- **Should a learner be able to stop being behind by moving or clearing a date?** They can until it locks, even to a day after their report. Mentors see the earlier dates on the sowing and when they review, but the Learners screen just says "On track". It could mark such sowings.
 - **Should accepting a task lock the earlier milestones too?** It locks only its own, so the day of sowing can still move after a task that follows sprouting is accepted.
 - **What if the server's clock was fast?** Once it's put right the garden follows it, and anything dated meanwhile stays in the future. A learner can correct such a date unless it has locked. Never going back would instead leave everyone late.
 - **May an open crop lose its last task?** It may, and stays open. Whoever starts it can't finish until it has one. The alternative is to refuse that, or to close the crop.
@@ -34,6 +33,7 @@ The brief is silent on these. Each has the answer that the app gives today.
 - A crop is sown before it sprouts, and sprouts before it flowers, though two may fall on one day.
 - No date is recorded in the future, and no change of time zone puts one there.
 - A date that's corrected or cleared stays on record.
+- No growing sowing says "On track" while a date that its tasks follow is unlocked, and is cleared or later than before.
 
 ### Reports
 - Only the learner reports on their tasks, and only once the milestone is recorded.
@@ -70,6 +70,8 @@ The brief is silent on these. Each has the answer that the app gives today.
 - One person's sowings may take 10 MB, apart from photos. That counts their text, the tasks that they keep, and 10 KB for each sowing. A step that would go over is refused, though a mentor can still review them.
 - Starting again needs a recorded sowing day, and finishing needs every task to be accepted. A learner can stop at any time.
 - Someone is behind if they have a late task, by as many days as the oldest has been late.
+- The Learners screen marks a growing sowing for each milestone that's unlocked, that one of its tasks follows, and that's cleared or later than it once was. The mark gives the earliest day that it has had, with the year if that's over 300 days ago.
+- A marked sowing says "Date changed" if it has no late task, and otherwise its days behind. A mark changes no deadline, and isn't counted as being behind. A learner may move a date until it locks, even to a day after their report.
 - Someone whose account is disabled leaves the Learners screen and the mentors' calendars. Their waiting reports can still be reviewed.
 - A mentor can grow crops too. Their calendar also has what everyone else owes, but its download has only their own.
 - A mentor's reply is on the learner's first screen for a week, or until they answer it.

@@ -3,7 +3,7 @@
 A beginners' course for a community garden, in which each deadline follows from the learner's own plot. It's a web page and its server, written in Stet.
 
 - **Learners** choose a crop, record when it's sown, sprouts and flowers, and report on each task, with a photo if they like. They get a to-do list and a calendar. If a sowing fails they start again, and the old attempt stays on record.
-- **Mentors** write each crop's tasks, accept reports or send them back, and see who is behind.
+- **Mentors** write each crop's tasks, accept reports or send them back, and see who is behind or has put a date off.
 
 NOTES.md has the rules in full, and the questions that the brief left open.
 
@@ -38,7 +38,7 @@ These are about changes, so they say nothing of what an earlier release saved. A
 ### Of what the server works out
 The claims' own wording of the rules is in src/brief.stet.
 - **A sowing's tasks** (`assignments.all`). The list has each task once: as it was reported on, or else as it stood when the sowing ended, or else as the mentor has it now. A task has no deadline, and isn't late, until its milestone is recorded. Its deadline is then that date plus its days. It's late just when that day is over, the sowing is still growing, and it's neither handed in nor accepted. It counts as accepted only if it was accepted in this sowing.
-- **Who is behind** (`roster.roster_of`). A mentor is given the growing sowings of everyone who isn't disabled, and no others. Each is behind by as many days as its oldest late task has been late. The count of people behind is the number who have a late task.
+- **Who is behind** (`roster.roster_of`). A mentor is given the growing sowings of everyone who isn't disabled, and no others. Each is behind by as many days as its oldest late task has been late. The count of people behind is the number who have a late task. Each is marked for just those milestones that are unlocked, followed by one of its tasks, and cleared or later than before, with the earliest day that each has had.
 - **Calendars** (`calendar.calendar_of`). Everyone's has their own milestones and deadlines, apart from those left undone when a sowing ended. A mentor's also has what's owed by everyone else who isn't disabled. There's nothing else on it, the entries are in order, and each has the right day and status.
 - **Reviews** (`reviews.decide`). A verdict is only saved if the report has as many messages, and the same date, as the mentor's page says that it showed. It changes that report and no other.
 - **Dates** (`Sowing.set_date`). A date is accepted just when the sowing is growing, the date isn't locked, and it's in order, not in the future and not over a year before the start.

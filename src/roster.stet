@@ -33,7 +33,7 @@ pub data Growing {
   task_count: Int,
   days_behind: Int,
   late_tasks: Text,
-  moved_dates: List<MovedDate> = [],
+  moved_dates: List<MovedDate>,
 }
 
 pub data Ended {
@@ -179,7 +179,30 @@ fn growing_row(db: State, row: SowingRow, today: Date) -> Growing {
       .filter(it => it.status is :late)
       .map(it => it.task.title)
       .join(", "),
+    moved_dates: moved_dates(row.sowing, access.crop_of(db, row).tasks),
   }
+}
+
+fn moved_dates(sowing: Sowing, course: Map<Text, Task>) -> List<MovedDate> {
+  claim are_marks_of(sowing, course, result)
+
+  Milestone.all.filter_map(it => moved_date(sowing, course, it))
+}
+
+fn moved_date(sowing: Sowing, course: Map<Text, Task>, milestone: Milestone) -> MovedDate? {
+  claim (result is not none) == brief.is_put_off(sowing, course, milestone)
+  claim if result is some(it) {
+    it.milestone == milestone
+      and brief.was_earliest(sowing, milestone, it.earliest)
+      and it.current == sowing.dates.on(milestone)
+  }
+
+  earliest = try sowing.earlier_dates(milestone).min()
+  current = sowing.dates.on(milestone)
+  if current is some(day) and day < earliest { return none }
+  is_followed = assignments.tasks_for(sowing, course).any((_, task) => task.milestone == milestone)
+  if not is_followed or sowing.is_locked(milestone) { return none }
+  MovedDate { milestone, earliest, current }
 }
 
 // How long the task that's latest has been late, or 0 if none is.

@@ -143,3 +143,34 @@ test "a date that's moved later or cleared is marked, until it's put back or loc
     expect verdict(admin) == (["7 days"], "1")
   })
 }
+
+test "each moved date has its own mark, with its year if that was mistyped" with test_tabs {
+  play(() => {
+    (admin, ann) = (signed_in("admin"), joined("ann"))
+    id = sprouted(ann, open_beans(admin))
+    record(ann, id, :sown, Date.of(2026, 3, 5))
+    record(ann, id, :sprouted, none)
+    record(ann, id, :sown, Date.of(2027, 3, 1))
+    expect verdict(admin).0
+      == ["Date changed", "Sowing moved from Mar 5, 2026 to Mar 1", "Sprouting cleared, was Feb 17"]
+
+    _ = ann.send(Server.endings.start_again(id, ""))
+    expect verdict(admin).0 == ["On track"]
+  })
+}
+
+// Whichever of these the beans were sown on, nothing is late on March 1.
+type RecentDay = Int where 27 <= it <= 28
+
+test "a sowing is on track just when its date is no later than any that it has had" (
+  moves: List<RecentDay?>,
+) with test_tabs {
+  set_time_limit(2m)
+  play(() => {
+    (admin, ann) = (signed_in("admin"), joined("ann"))
+    id = ann.send(Server.sowings.start(open_beans(admin)))
+    for number in moves { record(ann, id, :sown, number.map(it => february(it))) }
+    is_put_off = moves.filter_map(it => it).any(had => had < (moves[moves.size - 1] else 99))
+    expect verdict(admin).0[0] == if is_put_off { "Date changed" } else { "On track" }
+  })
+}

@@ -61,7 +61,7 @@ view LearnersScreen(edit show: Group = :growing) at "/learners" in Shell {
   </tabs.Tabs>
   <tabs.Panel id="groups">
     match @show {
-      :growing => <GrowingTable rows={@overview.growing}/>
+      :growing => <GrowingTable rows={@overview.growing} today={@overview.today}/>
       :ended => <EndedTable rows={@overview.ended}/>
       :not_started => <NotStarted names={@overview.not_started}/>
     }

@@ -1,10 +1,11 @@
 // The mentors' tables of sowings. Each row opens its sowing.
 import avatar { Avatar }
+import time { Date }
 import extra/data_table { DataTable, column }
 import ../../src/roster { Ended, Growing }
 import ./wording
 
-pub view GrowingTable(rows: List<Growing>) {
+pub view GrowingTable(rows: List<Growing>, today: Date) {
   live columns = [
     column("learner", "Learner"),
     column("crop", "Crop", filter: true),
@@ -22,7 +23,7 @@ pub view GrowingTable(rows: List<Growing>) {
         "crop" => <CropName name={row.crop} attempt={row.attempt}/>
         "stage" => <Stage row={row}/>
         "accepted" => "{row.accepted} of {row.task_count}"
-        "days_behind" => <Standing days_behind={row.days_behind}/>
+        "days_behind" => <Standing row={row} today={today}/>
         else => "{row.late_tasks}"
       }
     }
@@ -73,10 +74,17 @@ view Stage(row: Growing) {
   }
 }
 
-view Standing(days_behind: Int) {
-  if days_behind > 0 {
-    <span class="badge danger">{wording.days(days_behind)}</span>
-  } else {
-    <span class="badge success">"On track"</span>
-  }
+view Standing(row: Growing, today: Date) {
+  <div class="standing">
+    if row.days_behind > 0 {
+      <span class="badge danger">{wording.days(row.days_behind)}</span>
+    } else if row.moved_dates.is_empty() {
+      <span class="badge success">"On track"</span>
+    } else {
+      <span class="badge warning">"Date changed"</span>
+    }
+    for it in row.moved_dates {
+      <small>{wording.date_change(it.milestone, it.earliest, it.current, today)}</small>
+    }
+  </div>
 }

@@ -2,6 +2,7 @@
 import locale
 import time { Date }
 import ../../share/deadlines { Status }
+import ../../share/milestones { Milestone }
 
 // Gives "Mon, Mar 8", or "Mar 8, 2026" in another year.
 pub fn day(date: Date, today: Date) -> Text {
@@ -12,6 +13,18 @@ pub fn day(date: Date, today: Date) -> Text {
 // Gives "Mar 8 and Mar 9".
 pub fn short_days(dates: [Date]) -> Text {
   locale.list(dates.map(date => locale.date(date, :month_and_day)))
+}
+
+// Gives "Sprouting moved from Feb 10 to Feb 28", or "Sprouting cleared, was Feb 10".
+pub fn date_change(milestone: Milestone, was: Date, current: Date?, today: Date) -> Text {
+  subject = "{milestone.noun[..1].upper_ascii()}{milestone.noun[1..]}"
+  date = current else return "{subject} cleared, was {past_day(was, today)}"
+  "{subject} moved from {past_day(was, today)} to {past_day(date, today)}"
+}
+
+// A day about a year ago would pass for a recent one, so it's given its year.
+fn past_day(date: Date, today: Date) -> Text {
+  if time.days_between(date, today) > 300 { locale.date(date) } else { short_days([date]) }
 }
 
 pub fn days(count: Int) -> Text { count.with_noun("day", "days") }
