@@ -1,5 +1,5 @@
 // Anyone may join, and nothing in a sowing is ever removed, so no account may keep adding to them.
-import test_tabs
+import test_tabs { css }
 import server/scenarios { TestClient }
 import ../share/reporting { Note }
 import ./account { joined, signed_in }
@@ -17,21 +17,27 @@ fn longest_text() -> Note {
   Note.of("🌱".repeat(2_000)) else panic("that's short enough")
 }
 
-test "a learner can't start and stop a crop until the mentors' screens run out of memory"
+test "a learner can stop the crop that fills their record, but can't then start another"
     with test_tabs {
   set_time_limit(2m)
   play(() => {
-    (admin, ann) = (signed_in("admin"), joined("ann"))
+    (admin, cy) = (signed_in("admin"), joined("cy"))
     beans = open_crop(admin, 60, longest_text())
-    expect start_and_stop(ann, beans, 30) fails e and e.message.contains("record is full")
-    expect admin.send(Server.roster.overview()).ended.size == 20
+    start_and_stop(cy, beans, 20)
+    id = cy.send(Server.sowings.start(beans))
+    tab = cy.open_tab("/sowings/{id}")
+    tab.click("More about this sowing")
+    tab.click("Stop growing this crop")
+    tab.type("Why are you stopping?", "Moving away")
+    tab.click("Stop growing it")
+    expect cy.send(Server.sowings.one(id)).summary.ending?.note == "Moving away"
+    overview = admin.send(Server.roster.overview())
+    expect overview.growing.is_empty() and overview.ended.size == 21
 
-    tab = ann.open_tab("/sowings/{ann.send(Server.sowings.start(beans))}")
-    for label in ["More about this sowing", "Stop growing this crop", "Stop growing it"] {
-      tab.click(label)
-    }
-
-    expect tab.is_visible("Your plot's record is full, so that can't be added to it.")
+    tab.visit("/crops/{beans}")
+    tab.click("Start growing")
+    expect tab.has_text(css("body"), "Your plot's record is full, so that can't be added to it.")
+    expect cy.send(Server.sowings.growing(beans)) is none
   })
 }
 
