@@ -3,7 +3,7 @@ import test_tabs { css }
 import server/scenarios { TestClient }
 import ../share/reporting { Note }
 import ./account { joined, signed_in }
-import ./crops { open_crop }
+import ./crops { open_beans, open_crop }
 import ./endings
 import ./main { play }
 import ./reports
@@ -49,24 +49,22 @@ fn start_and_stop(learner: TestClient, crop_id: Str, times: Int) {
 
 type Bulk = empty_sowings | reports | ending_notes | tasks_in_endings | tasks_in_reports
 
-// Goes through one sowing that's mostly of this bulk, and counts the bytes of text that are saved.
+// Adds to a new sowing that's mostly of this bulk, and counts the bytes of text that are saved.
 fn sow(learner: TestClient, crop: crops.ShownCrop, bulk: Bulk, edit saved: Int) {
   id = learner.send(Server.sowings.start(crop.id))
+  expect saved <= 10_000_000
   if bulk is :reports | :tasks_in_reports {
     sowings.record(learner, id, :sown, sowings.february(10))
     note: Note = if bulk is :reports { longest_text() } else { "Done." }
     for it in crop.tasks {
       learner.send(Server.reports.send(id, it.id, note, none))
       saved += note.size + it.task.instructions.size
+      expect saved <= 10_000_000
     }
   }
-
-  last_words: Note = if bulk is :ending_notes { longest_text() } else { "" }
-  learner.send(Server.endings.stop(id, last_words))
-  saved += last_words.size + crop.tasks.sum(it => it.task.instructions.size)
 }
 
-test "whatever a learner fills their record with, it stops by 10 MB or 1,000 sowings" {
+test "whatever fills a record, it's full by 10 MB or 1,000 sowings, and any crop can still end" {
   set_time_limit(5m)
   bulk = each(Bulk.all)
   play(() => {
@@ -74,20 +72,33 @@ test "whatever a learner fills their record with, it stops by 10 MB or 1,000 sow
     has_long_tasks = bulk is :tasks_in_endings | :tasks_in_reports
     beans = open_crop(admin, 10, if has_long_tasks { longest_text() } else { "" })
     crop = ann.send(Server.crops.one(beans))
-    var saved = 0, count = 0
-    loop {
+    ripe = endings.completed(ann, admin, open_beans(admin))
+    unwanted = sowings.sprouted(ann, open_beans(admin))
+    var saved = 0, count = 0, is_full = false
+    while not is_full {
       sow(ann, crop, bulk, edit saved) catch refusal {
         expect refusal.message.contains("record is full")
-        break
+        is_full = true
       }
 
+      id = ann.send(Server.sowings.growing(beans)) else break
+      last_words: Note = if bulk is :ending_notes { longest_text() } else { "" }
+      ann.send(Server.endings.stop(id, last_words))
+      saved += last_words.size + crop.tasks.sum(it => it.task.instructions.size)
       count += 1
-      expect saved <= 10_000_000 and count <= 1_000
+      expect count <= 1_000
     }
 
     // It doesn't stop early. Each of these sowings is charged under 14,000 bytes beyond its text.
     expect saved + count * 14_000 > 9_900_000
-    expect admin.send(Server.roster.overview()).ended.size == count
+
+    expect ann.send(Server.endings.start_again(unwanted, longest_text())) fails e
+      and e.message.contains("record is full")
+    ann.send(Server.endings.finish(ripe, longest_text()))
+    ann.send(Server.endings.stop(unwanted, longest_text()))
+    expect ann.send(Server.sowings.start(beans)) fails e and e.message.contains("record is full")
+    overview = admin.send(Server.roster.overview())
+    expect overview.growing.is_empty() and overview.ended.size == count + 2
     start_and_stop(joined("bo"), beans, 1)
   })
 }

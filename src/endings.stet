@@ -5,6 +5,7 @@ import ../share/reporting { Note, Outcome }
 import ./access
 import ./access { SowingRow }
 import ./assignments
+import ./brief
 import ./garden
 import ./sowing { Ending }
 import ./sowing_rules
@@ -37,6 +38,9 @@ export mutation start_again(user: User, edit db: State, edit tx: Tx, id: Text, n
 }
 
 export mutation stop(user: User, edit db: State, edit tx: Tx, id: Text, note: Note) {
+  // Nothing here keeps a learner from stopping. That no rule then refuses it is only tested.
+  claim succeeds == brief.is_growing(old db, user.id, id)
+
   end(edit db, access.own_sowing(db, user, id), :stopped, note, tx.now)
 }
 
