@@ -50,6 +50,7 @@ The brief is silent on these. Each has the answer that the app gives today.
 - A restart never carries anything over: a new sowing has no dates and no finished tasks.
 - An old sowing stays on record. It's never removed, and never changes once it has ended.
 - A learner has at most one sowing of a crop growing at a time.
+- A learner can always stop a crop that they're growing.
 
 ## Other rules
 - A day ends at midnight in the garden's time zone, which is UTC until an admin sets one.
@@ -67,8 +68,8 @@ The brief is silent on these. Each has the answer that the app gives today.
 - A JPEG, PNG, WebP or GIF keeps only its picture, its colors and which way up it goes. The picture is unchanged, and an animation still plays. A color profile is kept whole. The file's name is dropped too, since that can tell a place.
 - A photo that's cut off, or too damaged to tell its picture from the rest, is refused with its report. The message is at the photo field, and the words stay in the form. If only its Exif can't be read, it loses that, and so isn't turned.
 - A photo may have 10 MB, and each person may keep 1,000 of them, or 500 MB.
-- One person's sowings may take 10 MB, apart from photos. That counts their text, the tasks that they keep, and 10 KB for each sowing. A step that would go over is refused, though a mentor can still review them.
-- Starting again needs a recorded sowing day, and finishing needs every task to be accepted. A learner can stop at any time.
+- One person's sowings may take 10 MB, apart from photos. That counts their text, the tasks that they keep, and 10 KB for each sowing. Stopping or finishing, with its note, is never refused for lack of room, so each crop that's still growing can take a record further over. Any other step that would go over is refused, including starting again, though a mentor can still review them.
+- Starting again needs a recorded sowing day, and finishing needs every task to be accepted.
 - Someone is behind if they have a late task, by as many days as the oldest has been late.
 - The Learners screen marks a growing sowing for each milestone that's unlocked, that one of its tasks follows, and that's cleared or later than it once was. The mark gives the earliest day that it has had, with the year if that's over 300 days ago.
 - A marked sowing says "Date changed" if it has no late task, and otherwise its days behind. A mark changes no deadline, and isn't counted as being behind. A learner may move a date until it locks, even to a day after their report.

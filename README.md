@@ -42,12 +42,13 @@ The claims' own wording of the rules is in src/brief.stet.
 - **Calendars** (`calendar.calendar_of`). Everyone's has their own milestones and deadlines, apart from those left undone when a sowing ended. A mentor's also has what's owed by everyone else who isn't disabled. There's nothing else on it, the entries are in order, and each has the right day and status.
 - **Reviews** (`reviews.decide`). A verdict is only saved if the report has as many messages, and the same date, as the mentor's page says that it showed. It changes that report and no other.
 - **Dates** (`Sowing.set_date`). A date is accepted just when the sowing is growing, the date isn't locked, and it's in order, not in the future and not over a year before the start.
+- **Stopping** (`endings.stop`). The step itself is accepted just when the sowing is the learner's own and is growing. That a full record doesn't then refuse it is only tested.
 - **Who sees what** (src/access.stet). `open` opens a sowing for just its learner and the mentors, and the compiler checks that no export has another way to look inside one. `crops` and `crop` give a learner just the open crops.
 
 Each of these stops at its function. That it's passed the right person, list of members and day, and that the page draws its answer, are only tested. All the proofs take Stet's store and accounts on trust.
 
 ## What's checked on every save
-Dates are in order, a learner has one growing sowing of a crop, a sowing's crop exists and isn't deleted, only a mentor sets someone else's name, and nobody's own steps take their sowings over 10 MB (src/allowance.stet).
+Dates are in order, a learner has one growing sowing of a crop, a sowing's crop exists and isn't deleted, only a mentor sets someone else's name, and nobody's own steps take their sowings over 10 MB, apart from stopping or finishing one (src/allowance.stet).
 
 ## What's only tested
 - Everything on the page, including the file for a calendar app.

@@ -7,6 +7,15 @@ import ./sowing { Ending, Message, Sowing, Work }
 // Photos are on disk, and have a quota of their own.
 pub const max_bytes = 10_000_000
 
+// Stopping or finishing needs no room, so that nobody is left with a crop that they can't be rid
+// of. A sowing only ends once, and starting one does need room, so a record still has a limit.
+pub fn needs_no_room(was: Sowing, now: Sowing) -> Bool {
+  (none, some(ending)) = (was.ending, now.ending) else return false
+  ending.outcome is :stopped | :finished
+    and now.work == was.work
+    and now.corrections == was.corrections
+}
+
 // These are charged on top of any text, so that empty things run out too.
 const bytes_per_sowing = 10_000
 const bytes_per_part = 100

@@ -202,9 +202,15 @@ pub State is saved_state.Stored {
 
     // A mentor can still answer someone whose record is full.
     room_taken = sowings.sum_by(it => it.learner, tx.user_id)
+    room_before = before.sowings.sum_by(it => it.learner, tx.user_id)
+    only_ends = sowings.all_changes(before.sowings, (_, old_row, new_row) => {
+      (some(was), some(now)) = (old_row, new_row) else return false
+      allowance.needs_no_room(contents(was), contents(now))
+    })
+
     tx.guard_rule(
       "nobody takes more room than they're allowed",
-      room_taken <= max(allowance.max_bytes, before.sowings.sum_by(it => it.learner, tx.user_id)),
+      only_ends or room_taken <= max(allowance.max_bytes, room_before),
       message: "Your plot's record is full, so that can't be added to it.",
     )
   }

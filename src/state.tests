@@ -317,3 +317,22 @@ test "a keen learner has room for years of crops, and a full record stops only t
   expect broken_rule(full, "mo", :mentor, db => db.sowings.put("first", reviewed)) == ""
   expect broken_rule(full, "ann", :learner, db => db.names.put("ann", "Ann")) == ""
 }
+
+test "a full record takes a stop, but not a failure, and nothing else along with a stop" {
+  (full, refusal) = (garden_after(80), "Your plot's record is full, so that can't be added to it.")
+  (beans, stop) = (thinned_beans(:handed_in), ending_as(:stopped))
+  stopped = Private("ann", ended(beans, stop))
+  expect broken_rule(full, "ann", :learner, db => db.sowings.put("first", stopped)) == ""
+
+  added_to = thread(:handed_in, [report_by("ann"), report_by("ann")])
+  for now in [failed(beans), ended(added_to, stop), ended(sprouted_later(beans), stop)] {
+    expect broken_rule(full, "ann", :learner, db => db.sowings.put("first", Private("ann", now)))
+      == refusal
+  }
+
+  blank = Private("ann", Sowing { crop_id: "beans", attempt: 2, started_on: march(12) })
+  expect broken_rule(full, "ann", :learner, db => {
+    db.sowings.put("first", stopped)
+    db.sowings.put("second", blank)
+  }) == refusal
+}
