@@ -217,3 +217,43 @@ test "wherever a mentor can lock a date, they see each other day that it has bee
     }
   })
 }
+
+test "a disabled person's reports leave the queue and its counts, until they're enabled"
+    with test_tabs {
+  set_time_limit(2m)
+  play(() => {
+    (admin, (dee, dee_id), eve) = (signed_in("admin"), invited("dee"), joined("eve"))
+    beans = open_crop(admin, 60, "")
+    (dees, eves) = (sprouted(dee, beans), sprouted(eve, beans))
+    for it in admin.send(Server.crops.one(beans)).tasks {
+      dee.send(Server.reports.send(dees, it.id, "Junk.", none))
+    }
+
+    move_clock(1 * day)
+    hand_in(eve, eves, "Weed")
+    (desk, at_first) = (admin.open_tab("/reports"), admin.send(Server.reviews.queue()))
+    expect desk.texts(css(".task hgroup a")) == List.filled(50, Text("dee: Beans"))
+    expect desk.is_visible("11 more will appear as you answer these.")
+
+    admin.send(Server.people.set_disabled(dee_id, true))
+    expect becomes_true(15s, () => desk.texts(css(".task hgroup a")) == ["eve: Beans"])
+    expect desk.texts(css("nav .badge")) == ["1"] and not desk.has_text(css("main"), "more will")
+
+    admin.send(Server.people.set_disabled(dee_id, false))
+    expect admin.send(Server.reviews.queue()) == at_first
+    expect becomes_true(15s, () => desk.texts(css("nav .badge")) == ["61"])
+  })
+}
+
+test "a disabled person's report can still be reviewed on their sowing" with test_tabs {
+  play(() => {
+    (admin, (dee, dee_id)) = (signed_in("admin"), invited("dee"))
+    id = sprouted(dee, open_beans(admin))
+    hand_in(dee, id, "Thin")
+    admin.send(Server.people.set_disabled(dee_id, true))
+    desk = admin.open_tab("/sowings/{id}")
+    desk.click("Accept Thin by dee")
+    desk.click("Accept and lock")
+    expect badges(desk)[1] == "Accepted"
+  })
+}
