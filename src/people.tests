@@ -22,7 +22,7 @@ pub fn send_invitation(staff: TestClient, name: Str, role: Role = :learner) -> (
   (id_of(staff, name), mailed_code(name, since))
 }
 
-fn id_of(staff: TestClient, name: Str) -> Text {
+pub fn id_of(staff: TestClient, name: Str) -> Text {
   everyone = staff.send(Server.people.list())
   copy (everyone.first_where(it => it.email == "{name}@example.com") else panic("not listed")).id
 }

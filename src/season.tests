@@ -11,6 +11,7 @@ import ./crops { CropTask }
 import ./endings
 import ./garden { set_zone }
 import ./main { play }
+import ./people
 import ./plot
 import ./reports
 import ./reviews
@@ -40,10 +41,10 @@ type Garden {
 }
 
 // Returns whether the server allowed the step.
-fn Garden.apply(edit self, step: Step, today: Int) -> Bool {
+fn Garden.apply(edit self, step: Step, model: Model) -> Bool {
   {
     match step {
-      :plot(who, move) => return @move(who, move, today)
+      :plot(who, move) => return @move(who, move, model.today)
       :add_task(timing) => @add_task(timing)
       :edit_task(number, timing) => {
         edit it = @written.get(number) else return false
@@ -54,19 +55,27 @@ fn Garden.apply(edit self, step: Step, today: Int) -> Bool {
         seen = Seen.of(@written.get(number) else return false)
         @mentor.send(Server.tasks.remove(@crop_id, seen))
       }
+      :set_disabled(who, is_disabled) => @set_disabled(who, is_disabled)
       // Steps are taken just after 09:00 UTC, when it's still the day before in Pago Pago.
       :move_zone(is_day_behind) => {
         set_zone(@mentor, if is_day_behind { "Pacific/Pago_Pago" } else { "Europe/London" })
       }
-      :pass(pause) => @come_back_after(pause)
+      :pass(pause) => @come_back_after(pause, model)
     }
   } catch refusal {
-    is_about_task = step is :edit_task(_, _) | :remove_task(_)
-    expect refusal.kind == if is_about_task { :not_found } else { :invalid }
+    expect refusal.kind == kind_of_refusal(step, model)
     return false
   }
 
   true
+}
+
+fn kind_of_refusal(step: Step, model: Model) -> calls.CallErrorKind {
+  match step {
+    :plot(who, move) if model.is_shut_out(who, move) => :signed_out
+    :edit_task(_, _) | :remove_task(_) => :not_found
+    else => :invalid
+  }
 }
 
 fn Garden.move(edit self, who: Learner, move: Move, today: Int) -> Bool {
@@ -102,11 +111,18 @@ fn Garden.add_task(edit self, timing: Timing) {
   @written.push(crops.task_named(@mentor, @crop_id, task.title))
 }
 
+fn Garden.set_disabled(edit self, who: Learner, is_disabled: Bool) {
+  @mentor.send(Server.people.set_disabled(people.id_of(@mentor, who.name), is_disabled))
+  if not is_disabled { @learners[Int(who)] = signed_in(who.name) }
+}
+
 // A season is longer than a session, so everyone signs in again.
-fn Garden.come_back_after(edit self, pause: Int) {
+fn Garden.come_back_after(edit self, pause: Int, model: Model) {
   move_clock(pause * day)
   @mentor = signed_in("admin")
-  @learners = Learner.all.map(who => signed_in(who.name))
+  for who in Learner.all {
+    if not model.disabled[Int(who)] { @learners[Int(who)] = signed_in(who.name) }
+  }
 }
 
 // ## Comparing what it shows
@@ -114,6 +130,12 @@ fn Garden.come_back_after(edit self, pause: Int) {
 fn Garden.compare_with(self, model: Model) {
   for who in Learner.all {
     (learner, attempts) = (@learners[Int(who)], model.attempts[Int(who)])
+    if model.disabled[Int(who)] {
+      shown = @mentor.send(Server.sowings.one(@latest_ids[Int(who)]))
+      @compare_sowing(shown, attempts[attempts.size - 1], model)
+      continue
+    }
+
     ids = learner.send(Server.plot.mine()).sowings.map(it => it.id)
     expect ids.size == attempts.size
     for at, id in ids {
@@ -152,7 +174,8 @@ fn Garden.compare_sowing(self, shown: ShownSowing, attempt: Attempt, model: Mode
 fn Garden.compare_mentors_screens(self, model: Model) {
   var growing = List<(Text, Int, Int)>(), owed = List<Text>(), waiting = List<Text>()
   var marks = List<List<(Milestone, Int, Int?)>>()
-  for who in Learner.all {
+  current = Learner.all.filter(who => not model.disabled[Int(who)])
+  for who in current {
     for attempt in model.attempts[Int(who)].filter(it => it.outcome is none) {
       homework = model.homework(attempt)
       accepted = homework.count(it => it.status is :accepted)
@@ -175,12 +198,13 @@ fn Garden.compare_mentors_screens(self, model: Model) {
   expect overview.learners_growing == growing.size
   expect overview.learners_behind == growing.count(it => it.1 > 0)
   expect overview.ended.map(it => it.outcome)
-    == model.attempts.flat_map(attempts => attempts.filter_map(it => it.outcome))
+    == current.flat_map(who => model.attempts[Int(who)].filter_map(it => it.outcome))
 
   expect lines_of(@mentor.send(Server.calendar.mine()).entries) == owed.sorted()
   queue = @mentor.send(Server.reviews.queue()).reports
   expect queue.map(it => Text("{it.learner}: {it.assignment.task.title}")).sorted()
     == waiting.sorted()
+  expect @mentor.send(Server.reviews.waiting_count()) == waiting.size
 }
 
 // A calendar is compared as sorted lines of text.
@@ -238,7 +262,7 @@ fn play_season(steps: [Step]) -> List<Step> {
   mentor.send(Server.crops.set_open(crop_id, true))
   garden.latest_ids = garden.learners.map(it => it.send(Server.sowings.start(crop_id)))
   for step in steps {
-    is_allowed = garden.apply(step, model.today)
+    is_allowed = garden.apply(step, model)
     expect is_allowed == model.apply(step)
     if not is_allowed { refused.push(step) }
     garden.compare_with(model)
@@ -307,6 +331,18 @@ test "a moved date is marked while a task follows it, even one that only a repor
   ]
 
   play(() => { expect play_season(opening[..6] + rest).is_empty() })
+}
+
+test "someone who is disabled leaves all of the mentors' screens, and comes back as they were" {
+  rest: List<Step> = [
+    :set_disabled(:ann, true),
+    :plot(:ann, :report(2)),
+    :plot(:ann, :review(0, true)),
+    :pass(2),
+    :set_disabled(:ann, false),
+  ]
+
+  play(() => { expect play_season(opening[..6] + rest) == [rest[1]] })
 }
 
 test "a waiting report is full at 50 messages" {

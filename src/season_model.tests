@@ -28,6 +28,7 @@ pub type Step =
   | add_task(Timing)
   | edit_task(Pick, Timing)
   | remove_task(Pick)
+  | set_disabled(Learner, Bool)
   | move_zone(is_day_behind: Bool)
   | pass(Pause)
 
@@ -46,6 +47,7 @@ pub data Model {
   utc_day: Int = 0,
   is_day_behind: Bool = false,
   today: Int = 0,
+  disabled: List<Bool> = [false, false],  // by learner
   tasks_written: Int = 0,
   course: Map<Int, Timing> = Map(),
   attempts: List<List<Attempt>> = [[Attempt {}], [Attempt {}]],  // by learner, oldest first
@@ -54,7 +56,7 @@ pub data Model {
 // Returns whether the step is allowed.
 pub fn Model.apply(edit self, step: Step) -> Bool {
   match step {
-    :plot(who, move) => return @move(who, move)
+    :plot(who, move) => return not @is_shut_out(who, move) and @move(who, move)
     :add_task(timing) => {
       if @course.size >= 60 { return false }
       @course[@tasks_written] = timing
@@ -65,12 +67,18 @@ pub fn Model.apply(edit self, step: Step) -> Bool {
       @course[number] = timing
     }
     :remove_task(number) => return @course.swap_remove(number) is not none
+    :set_disabled(who, is_disabled) => @disabled[Int(who)] = is_disabled
     :move_zone(is_day_behind) => @is_day_behind = is_day_behind
     :pass(pause) => @utc_day += pause
   }
 
   @today = max(@today, @utc_day - if @is_day_behind { 1 } else { 0 })
   true
+}
+
+// Someone who is disabled can do nothing, but can still be reviewed.
+pub fn Model.is_shut_out(self, who: Learner, move: Move) -> Bool {
+  @disabled[Int(who)] and move is not :review(_, _)
 }
 
 fn Model.move(edit self, who: Learner, move: Move) -> Bool {
