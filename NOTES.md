@@ -73,7 +73,7 @@ The brief is silent on these. Each has the answer that the app gives today.
 - Someone is behind if they have a late task, by as many days as the oldest has been late.
 - The Learners screen marks a growing sowing for each milestone that's unlocked, that one of its tasks follows, and that's cleared or later than it once was. The mark gives the earliest day that it has had, with the year if that's over 300 days ago.
 - A marked sowing says "Date changed" if it has no late task, and otherwise its days behind. A mark changes no deadline, and isn't counted as being behind. A learner may move a date until it locks, even to a day after their report.
-- Someone whose account is disabled leaves the Learners screen and the mentors' calendars. Their waiting reports can still be reviewed.
+- Someone whose account is disabled leaves the Learners screen and the mentors' calendars, and their reports leave the Reports screen and every count of waiting reports. Those can still be reviewed on their sowing, and return to their old places if the person is enabled.
 - A mentor can grow crops too. Their calendar also has what everyone else owes, but its download has only their own.
 - A mentor's reply is on the learner's first screen for a week, or until they answer it.
 - People sign in again every 30 days.

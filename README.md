@@ -52,7 +52,7 @@ Dates are in order, a learner has one growing sowing of a crop, a sowing's crop 
 
 ## What's only tested
 - Everything on the page, including the file for a calendar app.
-- The review queue, the learner's first screen and the numbering of attempts.
+- The review queue, including that it leaves out those who are disabled, the learner's first screen and the numbering of attempts.
 - On the Learners screen and the calendars: names and titles, that nothing is listed twice, the other counts and columns, and the lists of ended sowings, of people who haven't begun and of tasks with no date yet.
 - Which day it is in a time zone, and that the garden's day has begun somewhere on Earth, whatever the clock and the zone have been.
 - That a fair step is accepted. src/season.tests plays generated seasons against a plain model of the brief. Two learners grow one crop, and stop, finish or start again, while a mentor edits its tasks and changes the zone.

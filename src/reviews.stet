@@ -2,6 +2,7 @@
 import calls { Seen }
 import time { Date }
 import server/backend { Now, Staff, Tx, User }
+import server/members { Members }
 import ../share/course { CropKind }
 import ../share/deadlines { Progress }
 import ../share/reporting { Note, Verdict, max_reports_shown }
@@ -11,7 +12,7 @@ import ./brief
 import ./garden
 import ./sowing_rules
 import ./sowings
-import ./state { State }
+import ./state { database, State }
 import ./threads { Submission, Thread }
 
 pub data WaitingReport {
@@ -28,9 +29,10 @@ pub data Queue { today: Date, reports: List<WaitingReport>, more_waiting: Int }
   where reports.size <= max_reports_shown
 
 // Whoever has waited longest comes first.
-export query queue(mentor: Staff, db: State, now: Now) -> Queue {
+export query queue(mentor: Staff, now: Now) -> Queue {
+  db = database.state()
   (user, today) = (User.of_staff(mentor), garden.today(db, now))
-  places = places_in_queue(db, mentor, today).sorted_by(place => place.since)
+  places = places_in_queue(db, mentor, database.members(), today).sorted_by(place => place.since)
   shown = places[..min(places.size, max_reports_shown)]
   Queue {
     today,
@@ -39,18 +41,21 @@ export query queue(mentor: Staff, db: State, now: Now) -> Queue {
   }
 }
 
-export query waiting_count(mentor: Staff, db: State, now: Now) -> Int {
-  places_in_queue(db, mentor, garden.today(db, now)).size
+export query waiting_count(mentor: Staff, now: Now) -> Int {
+  db = database.state()
+  places_in_queue(db, mentor, database.members(), garden.today(db, now)).size
 }
 
 data Place { sowing_id: Text, task_id: Text, since: Date }
 
-fn places_in_queue(db: State, mentor: Staff, today: Date) -> List<Place> {
+// A disabled person's reports would otherwise keep everyone else's off the screen.
+fn places_in_queue(db: State, mentor: Staff, everyone: Members, today: Date) -> List<Place> {
   user = User.of_staff(mentor)
   var places = List<Place>()
   for sowing_id in access.growing_ids(db, mentor) {
     row = access.sowing(db, user, sowing_id)
     if not access.may_review(user, row) { continue }
+    if everyone.get(row.learner_id)?.disabled == true { continue }
     for it in assignments.all(row.sowing, access.crop_of(db, row).tasks, today) {
       if it.status is not :in_review { continue }
       since = row.sowing.work.get(it.task_id)?.handed_in_on() else panic("it was handed in")
