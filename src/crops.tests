@@ -133,3 +133,24 @@ test "a learner can't write a crop, or open a closed one by its address" {
     expect ann.send(Server.crops.one(mentor.send(adding))) fails e and e.kind is :not_found
   })
 }
+
+test "an open crop keeps its last task until it's closed" with test_tabs {
+  play(() => {
+    mentor = signed_in("admin")
+    tab = mentor.open_tab("/crops/{open_crop(mentor, 1, "")}")
+    for label in ["Remove Weed", "Remove"] { tab.click(label) }
+    expect tab.texts(css(".task h3")) == ["Weed"]
+    expect tab.has_text(css("body"), "An open crop needs a task. Close the crop first.")
+
+    for label in ["Close to new learners", "Remove Weed", "Remove", "Open to learners"] {
+      tab.click(label)
+    }
+
+    expect tab.count(css(".task")) == 0
+    expect tab.has_text(css("body"), "Write at least one task before you open this crop.")
+    tab.click("Add a task after sowing")
+    tab.type("What to do", "Water")
+    for label in ["Add task", "Open to learners"] { tab.click(label) }
+    expect tab.is_visible("Close to new learners")
+  })
+}
