@@ -73,7 +73,7 @@ fn Garden.apply(edit self, step: Step, model: Model) -> Bool {
 fn kind_of_refusal(step: Step, model: Model) -> calls.CallErrorKind {
   match step {
     :plot(who, move) if model.is_shut_out(who, move) => :signed_out
-    :edit_task(_, _) | :remove_task(_) => :not_found
+    :edit_task(number, _) | :remove_task(number) if not model.course.has(number) => :not_found
     else => :invalid
   }
 }
@@ -343,6 +343,11 @@ test "someone who is disabled leaves all of the mentors' screens, and comes back
   ]
 
   play(() => { expect play_season(opening[..6] + rest) == [rest[1]] })
+}
+
+test "a season's course can be cut down to one task, and no further" {
+  steps: List<Step> = [:remove_task(0), :remove_task(1), :remove_task(2), :remove_task(3)]
+  play(() => { expect play_season(steps) == [steps[3]] })
 }
 
 test "a waiting report is full at 50 messages" {

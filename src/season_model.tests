@@ -66,7 +66,8 @@ pub fn Model.apply(edit self, step: Step) -> Bool {
       if not @course.has(number) { return false }
       @course[number] = timing
     }
-    :remove_task(number) => return @course.swap_remove(number) is not none
+    // The crop is open all season, so it keeps its last task.
+    :remove_task(number) => return @course.size > 1 and @course.swap_remove(number) is not none
     :set_disabled(who, is_disabled) => @disabled[Int(who)] = is_disabled
     :move_zone(is_day_behind) => @is_day_behind = is_day_behind
     :pass(pause) => @utc_day += pause

@@ -114,6 +114,14 @@ pub State is saved_state.Stored {
     kept_crops = tx.keeps_rule("only a mentor writes crops and tasks", crops_by_mentors)
     proved require kept_crops
 
+    // This isn't an invariant, since an earlier release may have saved such a crop.
+    have_tasks = crops.all_changes(before.crops, (_, old_crop, new_crop) => {
+      not is_open_and_empty(new_crop) or is_open_and_empty(old_crop)
+    })
+
+    kept_tasks = tx.keeps_rule("no crop is left open with no task", have_tasks)
+    proved require kept_tasks
+
     start_blank = sowings.all_changes(before.sowings, (_, old_row, new_row) => {
       (none, some(added)) = (old_row, new_row) else return true
       added.owner == tx.user_id and sowing_rules.is_blank(contents(added))
@@ -231,6 +239,10 @@ pub State is saved_state.Stored {
     )
     checks.guard_rule("a crop that has been sown isn't deleted", none_sown)
   }
+}
+
+fn is_open_and_empty(row: Crop?) -> Bool {
+  row is some(crop) and crop.is_open and crop.tasks.size == 0
 }
 
 // The rules look inside everyone's sowings. The claim in main.stet keeps exports from calling this.

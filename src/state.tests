@@ -28,6 +28,23 @@ test "only a mentor writes crops and tasks" {
     == "only a mentor writes crops and tasks"
 }
 
+test "no crop is left open with no task, but one that already was can be edited" {
+  rule = "no crop is left open with no task"
+  closed = Crop { details: CropDetails { name: "Beans", about: "" } }
+  empty = Crop { ..closed, is_open: true }
+  for was in [none, some(copy closed), some(Crop { ..empty, tasks: course_with(thinning) })] {
+    var before = State {}
+    if was is some(crop) { before.crops.put("beans", crop) }
+    expect broken_rule(before, "mo", :mentor, db => db.crops.put("beans", empty)) == rule
+    expect broken_rule(before, "mo", :mentor, db => db.crops.put("beans", closed)) == ""
+  }
+
+  var earlier = State {}
+  earlier.crops.put("beans", empty)
+  renamed = Crop { ..empty, details: CropDetails { name: "Peas", about: "" } }
+  expect broken_rule(earlier, "mo", :mentor, db => db.crops.put("beans", renamed)) == ""
+}
+
 test "only an admin changes the garden's settings" {
   expect broken_rule(State {}, "al", :admin, db => db.garden.name = "Mill Lane") == ""
   expect broken_rule(State {}, "mo", :mentor, db => db.garden.name = "Mill Lane")
