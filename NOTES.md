@@ -10,7 +10,6 @@ The brief is silent on these. Each has the answer that the app gives today.
 - **What if the garden moves to a time zone where it's still yesterday?** No date may be in the future, so the garden waits on the day that it had reached. That day can last up to 26 hours longer.
 - **Should accepting a task lock the earlier milestones too?** It locks only its own, so the day of sowing can still move after a task that follows sprouting is accepted.
 - **What if the server's clock was fast?** Once it's put right the garden follows it, and anything dated meanwhile stays in the future. A learner can correct such a date unless it has locked. Never going back would instead leave everyone late.
-- **May an open crop lose its last task?** It may, and stays open. Whoever starts it can't finish until it has one. The alternative is to refuse that, or to close the crop.
 - **Should anyone be able to join?** They can. Each account's room is limited, but not the number of accounts or of requests, so a stranger with many addresses could fill the server. Invitations alone would stop that.
 - **What should happen when someone's record is full?** Nothing frees room, so they need a new account or a higher limit. It holds about 70 crops of 20 tasks, with 2,000 plain letters in each task and each report.
 
@@ -56,6 +55,7 @@ The brief is silent on these. Each has the answer that the app gives today.
 - A day ends at midnight in the garden's time zone, which is UTC until an admin sets one.
 - Once anyone has started a crop, no change of zone turns the garden's day back. After a move to a zone that's behind, it stays on the day that it had reached, until that day ends in the new zone. If the server's clock is then set back to before the move, the garden follows the clock.
 - A crop begins closed, and needs a task before it can be opened. It can have 60, each due 0 to 365 days after its milestone.
+- An open crop's last task can't be removed, and the mentor is told to close the crop first. A closed crop may lose it. One that an earlier release left open with no task stays open.
 - Closing a crop stops new sowings. Those who are growing it carry on, and may start again if it fails.
 - A crop that anyone has sown can't be deleted.
 - Editing or removing a task applies at once to every growing sowing, except where it has been reported on. There it stays as it was.

@@ -31,6 +31,7 @@ These hold for every mutation, including any that's added later (src/state.stet 
 - Each date that's replaced or cleared stays on record, and no correction is made up.
 - A sowing is only finished once every task is accepted, and only fails once it's sown.
 - No milestone is given a day after the garden's today. Starts, messages and endings are dated today. Once anyone has started a crop, no change of settings turns that day back.
+- No crop is opened without a task, or loses its last one while it's open.
 - Only a mentor writes crops and tasks, and only an admin changes the garden's settings.
 
 These are about changes, so they say nothing of what an earlier release saved. A server that refused everything would keep them too, so it's tested that fair steps are accepted. They take the garden's today on trust. Working it out is only tested, and a clock that's set back can still leave a date in the future.

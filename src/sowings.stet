@@ -13,6 +13,7 @@ import ./assignments { Assignment }
 import ./brief
 import ./garden
 import ./sowing { Sowing }
+import ./sowing_rules
 import ./state { State }
 import ./threads { Thread }
 
@@ -140,7 +141,11 @@ export mutation set_date(
 ) -> Date? {
   var row = access.own_sowing(db, user, id)
   date = change.over(row.sowing.dates.on(milestone))
+  spec was = row.sowing
   row.sowing.set_date(milestone, date, garden.today(db, tx.now))
+
+  // This step shortens a proof of `State.rules`.
+  prove sowing_rules.is_dated_truly(was, row.sowing, db.garden.today(tx.now))
   row.save(edit db)
   date
 }

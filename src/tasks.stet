@@ -41,5 +41,9 @@ export mutation remove(mentor: Staff, edit db: State, crop_id: Text, seen: Seen<
   var crop = access.crop_to_edit(db, mentor, crop_id)
   seen.check_unchanged(CropTask { id, task: task_in(crop, id) })
   crop.tasks.retain((other_id, _) => other_id != id)
+  if crop.is_open and crop.tasks.is_empty() {
+    fail calls.invalid("An open crop needs a task. Close the crop first.")
+  }
+
   db.crops.put(crop_id, crop)
 }
