@@ -1,18 +1,5 @@
 # Notes
 
-## Open questions
-The brief is silent on these. Each has the answer that the app gives today.
-
-- **Is there one mentor, or several?** Mentors work as a team. Any of them may edit any crop and review anyone's report but their own.
-- **Can a mentor undo an acceptance?** No, so a locked date stays locked. The page says which date will lock before they accept.
-- **Does a task that's sent back get more time?** No. It keeps its deadline, so it's late again if that has passed.
-- **What about a task that's written after its deadline has passed for someone?** They're late with it at once, since a deadline follows only from the plot.
-- **What if the garden moves to a time zone where it's still yesterday?** No date may be in the future, so the garden waits on the day that it had reached. That day can last up to 26 hours longer.
-- **Should accepting a task lock the earlier milestones too?** It locks only its own, so the day of sowing can still move after a task that follows sprouting is accepted.
-- **What if the server's clock was fast?** Once it's put right the garden follows it, and anything dated meanwhile stays in the future. A learner can correct such a date unless it has locked. Never going back would instead leave everyone late.
-- **Should anyone be able to join?** They can. Each account's room is limited, but not the number of accounts or of requests, so a stranger with many addresses could fill the server. Invitations alone would stop that.
-- **What should happen when someone's record is full?** Nothing frees room, so they need a new account or a higher limit. It holds about 70 crops of 20 tasks, with 2,000 plain letters in each task and each report.
-
 ## Rules that must always hold
 
 ### Who may see and do what
@@ -52,16 +39,23 @@ The brief is silent on these. Each has the answer that the app gives today.
 - A learner can always stop a crop that they're growing.
 
 ## Other rules
+- Each account's room is limited, but not the number of accounts or of requests.
+- Mentors work as a team. Any of them may edit any crop, and review anyone's report but their own.
 - A day ends at midnight in the garden's time zone, which is UTC until an admin sets one.
-- Once anyone has started a crop, no change of zone turns the garden's day back. After a move to a zone that's behind, it stays on the day that it had reached, until that day ends in the new zone. If the server's clock is then set back to before the move, the garden follows the clock.
+- Once anyone has started a crop, no change of zone turns the garden's day back. After a move to a zone that's behind, it stays on the day that it had reached, until that day ends in the new zone, which can be up to 26 hours later. If the server's clock is then set back to before the move, the garden follows the clock.
+- Once a clock that was fast is put right, the garden follows it, and anything dated meanwhile stays in the future. A learner can correct such a date unless it has locked.
 - A crop begins closed, and needs a task before it can be opened. It can have 60, each due 0 to 365 days after its milestone.
 - An open crop's last task can't be removed, and the mentor is told to close the crop first. A closed crop may lose it. One that an earlier release left open with no task stays open.
 - Closing a crop stops new sowings. Those who are growing it carry on, and may start again if it fails.
 - A crop that anyone has sown can't be deleted.
 - Editing or removing a task applies at once to every growing sowing, except where it has been reported on. There it stays as it was.
+- A task that's written after its deadline has passed for someone makes them late at once.
 - A sowing that has ended keeps the tasks that it had. Its waiting reports are never reviewed, and it doesn't count toward being behind.
 - A date can be up to a year before the day that the learner started that sowing in the app.
 - The dates that a milestone had before it was corrected are shown on its sowing, and in the form where a mentor would lock it.
+- An acceptance can't be undone, so a locked date stays locked. The page says which date will lock before the mentor accepts.
+- Accepting a task locks only its own milestone, so the day of sowing can still move after a task that follows sprouting is accepted.
+- A task that's sent back keeps its deadline, so it's late again if that has passed.
 - If a date is cleared, the reports that depend on it leave the mentors' queue until it's recorded again.
 - A report needs words, and so does sending one back. A learner can add to one that's waiting, until the task has 50 messages.
 - The Reports screen shows the 50 reports that have waited longest, and counts the rest.
@@ -69,6 +63,7 @@ The brief is silent on these. Each has the answer that the app gives today.
 - A photo that's cut off, or too damaged to tell its picture from the rest, is refused with its report. The message is at the photo field, and the words stay in the form. If only its Exif can't be read, it loses that, and so isn't turned.
 - A photo may have 10 MB, and each person may keep 1,000 of them, or 500 MB.
 - One person's sowings may take 10 MB, apart from photos. That counts their text, the tasks that they keep, and 10 KB for each sowing. Stopping or finishing, with its note, is never refused for lack of room, so each crop that's still growing can take a record further over. Any other step that would go over is refused, including starting again, though a mentor can still review them.
+- Nothing frees room in a full record, so its owner needs a new account or a higher limit. It holds about 70 crops of 20 tasks, with 2,000 plain letters in each task and each report.
 - Starting again needs a recorded sowing day, and finishing needs every task to be accepted.
 - Someone is behind if they have a late task, by as many days as the oldest has been late.
 - The Learners screen marks a growing sowing for each milestone that's unlocked, that one of its tasks follows, and that's cleared or later than it once was. The mark gives the earliest day that it has had, with the year if that's over 300 days ago.

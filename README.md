@@ -5,7 +5,7 @@ A beginners' course for a community garden, in which each deadline follows from 
 - **Learners** choose a crop, record when it's sown, sprouts and flowers, and report on each task, with a photo if they like. They get a to-do list and a calendar. If a sowing fails they start again, and the old attempt stays on record.
 - **Mentors** write each crop's tasks, accept reports or send them back, and see who is behind or has put a date off.
 
-NOTES.md has the rules in full, and the questions that the brief left open.
+NOTES.md has the rules in full.
 
 The server removes a photo's location, and its other details, before saving it. **Photos that an earlier release saved stay as they are,** so a mentor may still be able to read where those were taken.
 
@@ -44,6 +44,7 @@ The claims' own wording of the rules is in src/brief.stet.
 - **Reviews** (`reviews.decide`). A verdict is only saved if the report has as many messages, and the same date, as the mentor's page says that it showed. It changes that report and no other.
 - **Dates** (`Sowing.set_date`). A date is accepted just when the sowing is growing, the date isn't locked, and it's in order, not in the future and not over a year before the start.
 - **Stopping** (`endings.stop`). The step itself is accepted just when the sowing is the learner's own and is growing. That a full record doesn't then refuse it is only tested.
+- **Photos** (`photo.clean`). No file of a size that can be sent makes the cleaner panic, and the Exif that it writes has nothing but an orientation. What else it keeps and drops is only tested.
 - **Who sees what** (src/access.stet). `open` opens a sowing for just its learner and the mentors, and the compiler checks that no export has another way to look inside one. `crops` and `crop` give a learner just the open crops.
 
 Each of these stops at its function. That it's passed the right person, list of members and day, and that the page draws its answer, are only tested. All the proofs take Stet's store and accounts on trust.
