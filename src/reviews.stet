@@ -127,6 +127,12 @@ export mutation decide(
   today = garden.today(db, tx.now)
   spec earlier = row.sowing
   row.sowing.review(task_id, verdict, tx.user_id, note, today)
+
+  // These steps shorten the proofs of `State.rules`.
   prove sowing_rules.keeps_the_record(earlier, row.sowing)
+  prove sowing_rules.only_reviews(earlier, row.sowing, tx.user_id)
+  prove sowing_rules.follows_course(earlier, row.sowing, brief.course_of(db, earlier))
+  prove sowing_rules.is_dated_truly(earlier, row.sowing, today)
+  prove sowing_rules.ends_truly(earlier, row.sowing)
   row.save(edit db)
 }

@@ -114,14 +114,6 @@ pub State is saved_state.Stored {
     kept_crops = tx.keeps_rule("only a mentor writes crops and tasks", crops_by_mentors)
     proved require kept_crops
 
-    // This isn't an invariant, since an earlier release may have saved such a crop.
-    have_tasks = crops.all_changes(before.crops, (_, old_crop, new_crop) => {
-      not is_open_and_empty(new_crop) or is_open_and_empty(old_crop)
-    })
-
-    kept_tasks = tx.keeps_rule("no crop is left open with no task", have_tasks)
-    proved require kept_tasks
-
     start_blank = sowings.all_changes(before.sowings, (_, old_row, new_row) => {
       (none, some(added)) = (old_row, new_row) else return true
       added.owner == tx.user_id and sowing_rules.is_blank(contents(added))
@@ -207,6 +199,14 @@ pub State is saved_state.Stored {
     day_stays = garden == before.garden or sowings.size() == 0 or garden.today(tx.now) >= today
     kept_day = tx.keeps_rule("the garden's day doesn't go back", day_stays)
     proved require kept_day
+
+    // This isn't an invariant, since an earlier release may have saved such a crop.
+    have_tasks = crops.all_changes(before.crops, (_, old_crop, new_crop) => {
+      not is_open_and_empty(new_crop) or is_open_and_empty(old_crop)
+    })
+
+    kept_tasks = tx.keeps_rule("no crop is left open with no task", have_tasks)
+    proved require kept_tasks
 
     // A mentor can still answer someone whose record is full.
     room_taken = sowings.sum_by(it => it.learner, tx.user_id)
