@@ -44,7 +44,7 @@ The claims' own wording of the rules is in src/brief.stet.
 - **Reviews** (`reviews.decide`). A verdict is only saved if the report has as many messages, and the same date, as the mentor's page says that it showed. It changes that report and no other.
 - **Dates** (`Sowing.set_date`). A date is accepted just when the sowing is growing, the date isn't locked, and it's in order, not in the future and not over a year before the start.
 - **Stopping** (`endings.stop`). The step itself is accepted just when the sowing is the learner's own and is growing. That a full record doesn't then refuse it is only tested.
-- **Photos** (`photo.clean`). No file of a size that can be sent makes the cleaner panic, and the Exif that it writes has nothing but an orientation. What else it keeps and drops is only tested.
+- **Photos** (`photo.clean`). No file makes the cleaner panic, leaving aside the two functions that write a chunk's size, which would overflow at 4 GB. `exif.only_orientation` passes on nothing but a number from 1 to 8. That a photo loses its location is only tested.
 - **Who sees what** (src/access.stet). `open` opens a sowing for just its learner and the mentors, and the compiler checks that no export has another way to look inside one. `crops` and `crop` give a learner just the open crops.
 
 Each of these stops at its function. That it's passed the right person, list of members and day, and that the page draws its answer, are only tested. All the proofs take Stet's store and accounts on trust.
@@ -68,7 +68,7 @@ The app sends no reminders.
 
 ## Finding your way
 - share/ has what both sides use: milestones, tasks and how a deadline is worked out.
-- src/ is the server. Begin with sowing.stet, state.stet and access.stet. Each file's tests are beside it.
+- src/ is the server. Begin with sowing.stet, state.stet and access.stet. Each file's tests are beside it, and src/photos/ cleans photos.
 - site/ is the page, which starts in site/src/app.stet.
 
 The page uses Stet's look, icons, data_table, zoomable, dialog, toasts, tabs, menus, tooltips and combobox. It leaves these parts:
