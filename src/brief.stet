@@ -72,9 +72,12 @@ pub spec fn is_growing(db: State, learner_id: Text, id: Text) -> Bool {
 
 // ## Dates that have moved
 
-// Whether the milestone is unlocked, has a task that follows it, and is cleared or later than it was.
+// Whether the milestone is unlocked, has a task that follows it, and is cleared or later than it
+// was.
 pub spec fn is_put_off(sowing: Sowing, course: Map<Text, Task>, milestone: Milestone) -> Bool {
-  (every _, work in sowing.work { work.progress is not :accepted or work.task.milestone != milestone })
+  (every _, work in sowing.work {
+    work.progress is not :accepted or work.task.milestone != milestone
+  })
     and (any id: Text { task_held(sowing, course, id)?.milestone == milestone })
     and any it in sowing.corrections {
       it.milestone == milestone and if sowing.dates.on(milestone) is some(day) { it.was < day }

@@ -105,7 +105,8 @@ pub fn xmp(format: Format) -> Part {
     :png => png_chunk("iTXt", concat(["XML:com.adobe.xmp\0\0\0\0\0", text]))
     :webp => webp_chunk("XMP ", text)
     // It isn't cut into blocks, but ends with a countdown that leads any reader to its end.
-    :gif => concat([hex("21ff0b"), "XMP DataXMP", text, [1], List.filled_by(256, i => u8(255 - i)), [0]])
+    :gif =>
+      concat([hex("21ff0b"), "XMP DataXMP", text, [1], List.filled_by(256, i => u8(255 - i)), [0]])
   }
 }
 

@@ -189,7 +189,8 @@ pub fn Model.days_behind(self, attempt: Attempt) -> Int {
 pub fn Model.marks(self, attempt: Attempt) -> List<(Milestone, Int, Int?)> {
   var found = List<(Milestone, Int, Int?)>()
   for milestone in Milestone.all {
-    is_followed = @homework(attempt).any(it => attempt.timing(it.number, @course)?.milestone == milestone)
+    is_followed =
+      @homework(attempt).any(it => attempt.timing(it.number, @course)?.milestone == milestone)
     if not is_followed or attempt.is_locked(milestone) { continue }
     now = attempt.days[Int(milestone)]
     had = attempt.earlier_days.filter(it => it.0 == milestone).map(it => it.1).sorted()
