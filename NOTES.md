@@ -1,5 +1,8 @@
 # Notes
 
+## Open question
+- Should **clearing** a date be marked when no task follows it, but a range is counted from it? The ticket only names a date that's later. But a stalled learner who cleared theirs would go back to "On track", and moving a date mustn't hide a stall. So for now it's marked.
+
 ## Rules that must always hold
 
 ### Who may see and do what
@@ -21,6 +24,12 @@
 - A date that's corrected or cleared stays on record.
 - No growing sowing says "On track" while a date that its tasks follow is unlocked, and is cleared or later than before.
 
+### Forecasts and stalls
+- A forecast is never a deadline. No range or "Not yet" changes a date, a deadline or who is late.
+- No stalled sowing says "On track", whatever its learner answers.
+- Moving a date doesn't hide a stall: the sowing stays stalled, or the date is marked.
+- Only the learner says "Not yet".
+
 ### Reports
 - Only the learner reports on their tasks, and only once the milestone is recorded.
 - Only a mentor accepts a report or sends it back, and never their own.
@@ -33,7 +42,7 @@
 - No newly sent photo is kept or given out with a location in its data.
 
 ### Starting again
-- A restart never carries anything over: a new sowing has no dates and no finished tasks.
+- A restart never carries anything over: a new sowing has no dates, no looks and no finished tasks.
 - An old sowing stays on record. It's never removed, and never changes once it has ended.
 - A learner has at most one sowing of a crop growing at a time.
 - A learner can always stop a crop that they're growing.
@@ -62,13 +71,29 @@
 - A JPEG, PNG, WebP or GIF keeps only its picture, its colors and which way up it goes. The picture is unchanged, and an animation still plays. A color profile is kept whole. The file's name is dropped too, since that can tell a place.
 - A photo that's cut off, or too damaged to tell its picture from the rest, is refused with its report. The message is at the photo field, and the words stay in the form. If only its Exif can't be read, it loses that, and so isn't turned.
 - A photo may have 10 MB, and each person may keep 1,000 of them, or 500 MB.
-- One person's sowings may take 10 MB, apart from photos. That counts their text, the tasks that they keep, and 10 KB for each sowing. Stopping or finishing, with its note, is never refused for lack of room, so each crop that's still growing can take a record further over. Any other step that would go over is refused, including starting again, though a mentor can still review them.
+- One person's sowings may take 10 MB, apart from photos. That counts their text, the tasks that they keep, and 10 KB for each sowing. Stopping or finishing, with its note, is never refused for lack of room, so each crop that's still growing can take a record further over. "Not yet" takes no room. Any other step that would go over is refused, including starting again, though a mentor can still review them.
 - Nothing frees room in a full record, so its owner needs a new account or a higher limit. It holds about 70 crops of 20 tasks, with 2,000 plain letters in each task and each report.
 - Starting again needs a recorded sowing day, and finishing needs every task to be accepted.
 - Someone is behind if they have a late task, by as many days as the oldest has been late.
-- The Learners screen marks a growing sowing for each milestone that's unlocked, that one of its tasks follows, and that's cleared or later than it once was. The mark gives the earliest day that it has had, with the year if that's over 300 days ago.
-- A marked sowing says "Date changed" if it has no late task, and otherwise its days behind. A mark changes no deadline, and isn't counted as being behind. A learner may move a date until it locks, even to a day after their report.
+- The Learners screen marks a growing sowing for each milestone that's unlocked, and cleared or later than it once was, if one of its tasks follows it. It also does if the sowing awaits a milestone, and an unrecorded one has a range that's counted from this one. The mark gives the earliest day that it has had.
+- A row says its days behind if it has a late task, or else "Stalled", or else "Date changed" if it's marked, or else "On track". It keeps its marks whichever it says. A mark changes no deadline, and isn't counted as being behind. A learner may move a date until it locks, even to a day after their report.
 - Someone whose account is disabled leaves the Learners screen and the mentors' calendars, and their reports leave the Reports screen and every count of waiting reports. Those can still be reviewed on their sowing, and return to their old places if the person is enabled.
 - A mentor can grow crops too. Their calendar also has what everyone else owes, but its download has only their own.
 - A mentor's reply is on the learner's first screen for a week, or until they answer it.
 - People sign in again every 30 days.
+
+### Usual times, forecasts and stalls
+- A crop has two ranges, which a mentor edits with its name: the days from sowing to sprouting, and from sprouting to flowering. Each is blank, or two whole numbers from 1 to 365, the first no greater than the second. An edit applies at once.
+- A crop from an earlier release has blank ranges, even if it was one of the examples.
+- A growing sowing awaits its first unrecorded milestone, provided that one of its tasks has no deadline. Otherwise it has no forecast or question, and can't stall.
+- An unrecorded milestone is expected within its range, counted from the previous milestone's day. If that's only expected too, first is added to first and last to last. A task with no deadline is likely due within its milestone's forecast, plus its days.
+- There's no forecast without a sowing day, or one that would be counted across a blank range. Once sprouting is recorded, flowering needs only its own range.
+- Forecasts are on the sowing, and on its learner's calendar on their first days, after that day's deadlines. They're not in the download, the to-do list or anyone else's calendar. One that's a single day reads "Expected Mar 10".
+- A sowing is stalled from the day after its awaited milestone's last expected day. For the day of sowing, that's 14 days after starting, on any crop. A stalled sowing has no forecasts.
+- My plot asks about the awaited milestone from its first expected day, or about the day of sowing once it's stalled. Once stalled, the question says when the milestone was expected by, and offers starting again if the crop is sown.
+- "Not yet" saves today as the latest look for the awaited milestone, even if nothing is being asked, and is refused for any other. It hides that question today and for two more days, and doesn't limit which day can be recorded later. A look is kept if its milestone is recorded and then cleared.
+- A stalled row, and its sowing, say when the milestone was expected by, and the latest look for it or "No word".
+- "People stalled" counts those with a stalled sowing, apart from the disabled. Stalling isn't being behind, and someone may be both.
+- By default, rows go by days behind, most first. Among those not behind, the longest stalled come first, then "Date changed", then the rest. Ties go by name.
+- On a phone of 390 by 800, once the zone is set, the first row shows without scrolling.
+- A mark, a forecast or a stall gives the year for a day that's over 300 days away.
