@@ -15,7 +15,28 @@ pub table CropKind | label: Str {
   flowers          | "Flowers"
 }
 
-pub data CropDetails { name: CropName, kind: CropKind = :pods, about: Advice }
+pub type UsualDays = Int where 1 <= it <= 365, "Choose from 1 to 365 days."
+
+pub data DayRange { first: UsualDays, last: UsualDays }
+  where first <= last, "The first number can't be greater than the second."
+
+// How long a crop usually takes. Each range is counted from the milestone before.
+pub data UsualTimes { to_sprout: DayRange? = none, to_flower: DayRange? = none }
+
+pub fn UsualTimes.until(self, milestone: Milestone) -> DayRange? {
+  match milestone {
+    :sown => none
+    :sprouted => @to_sprout
+    :flowered => @to_flower
+  }
+}
+
+pub data CropDetails {
+  name: CropName,
+  kind: CropKind = :pods,
+  about: Advice,
+  usual_times: UsualTimes = UsualTimes {},
+}
 
 pub type TaskTitle = Text
   where not it.is_blank() and it.char_count() <= 80, "Say what to do, in up to 80 characters."

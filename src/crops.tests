@@ -1,5 +1,6 @@
-import test_tabs { css }
+import test_tabs { BrowserTab, css }
 import server/scenarios { TestClient }
+import ../share/course { DayRange, UsualTimes }
 import ./account { joined, signed_in }
 import ./main { play }
 import ./people { invited }
@@ -152,5 +153,75 @@ test "an open crop keeps its last task until it's closed" with test_tabs {
     tab.type("What to do", "Water")
     for label in ["Add task", "Open to learners"] { tab.click(label) }
     expect tab.is_visible("Close to new learners")
+  })
+}
+
+// ## Usual times
+
+pub fn set_usual_times(mentor: TestClient, id: Str, to_sprout: DayRange?, to_flower: DayRange?) {
+  seen = mentor.send(Server.crops.one(id)).details
+  usual_times = UsualTimes { to_sprout, to_flower }
+  _ = mentor.send(Server.crops.update(id, Edit.of(seen, CropDetails { ..seen, usual_times })))
+}
+
+fn save_sprouting_range(tab: BrowserTab, first: Str, last: Str) {
+  if not tab.is_visible("Save") {
+    for label in ["More about this crop", "Edit crop"] { tab.click(label) }
+  }
+
+  tab.type("From, in days from sowing to sprouting", first)
+  tab.type("To, in days from sowing to sprouting", last)
+  tab.click("Save")
+}
+
+test "a mentor gives a crop a usual time, which learners see, and blanks it" with test_tabs {
+  play(() => {
+    mentor = signed_in("admin")
+    beans = open_beans(mentor)
+    tab = mentor.open_tab("/crops/{beans}")
+    expect tab.count(css(".usual")) == 0
+    save_sprouting_range(tab, "1", "365")
+    expect joined("ann").open_tab("/crops/{beans}").texts(css(".usual"))
+      == ["Usually 1 to 365 days from sowing to sprouting"]
+
+    for (first, last, reason) in [
+      ("15", "14", "The first number can't be greater than the second."),
+      ("0", "5", "Choose from 1 to 365 days."),
+      ("7", "366", "Choose from 1 to 365 days."),
+      ("7", "", "This is required."),
+      ("", "7", "This is required."),
+      ("7.5", "9", "whole number"),
+    ] {
+      save_sprouting_range(tab, first, last)
+      expect tab.texts(css("dialog"))[0].contains(reason)
+      expect mentor.send(Server.crops.one(beans)).details.usual_times.to_sprout?.last == 365
+    }
+
+    save_sprouting_range(tab, "9", "9")
+    expect tab.texts(css(".usual")) == ["Usually 9 days from sowing to sprouting"]
+    save_sprouting_range(tab, "", "")
+    expect mentor.send(Server.crops.one(beans)).details.usual_times == UsualTimes {}
+    expect tab.count(css(".usual")) == 0
+  })
+}
+
+test "the server refuses a bad range, and any range from a learner" {
+  play(() => {
+    (mentor, ann) = (signed_in("admin"), joined("ann"))
+    beans = open_beans(mentor)
+    expect set_usual_times(ann, beans, DayRange { first: 7, last: 14 }, none) fails e
+      and e.kind is :forbidden
+
+    for number, (range, status) in [
+      (`{"first":15,"last":14}`, 400),
+      (`{"first":0,"last":5}`, 400),
+      (`{"first":7,"last":366}`, 400),
+      (`{"first":7}`, 400),
+      (`{"first":9,"last":9}`, 200),
+    ] {
+      body = `{"details":{"name":"Peas","about":"","usual_times":{"to_sprout":` + range + `}}}`
+      reply = mentor.with_header("idempotency-key", "{number}").post("/_calls/crops/add", body)
+      expect reply.status() == status
+    }
   })
 }

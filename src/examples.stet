@@ -1,7 +1,7 @@
 // Three ready-made crops, so that a new garden doesn't begin with an empty course.
 import calls
 import server/backend { Staff, Tx }
-import ../share/course { Advice, CropDetails, DaysAfter, Task, TaskTitle }
+import ../share/course { Advice, CropDetails, DayRange, DaysAfter, Task, TaskTitle, UsualTimes }
 import ../share/milestones { Milestone }
 import ./state { Crop, State }
 
@@ -26,8 +26,13 @@ fn after(
 
 fn beans() -> (CropDetails, List<Task>) {
   about: Advice = "A forgiving first crop. Sow 3 cm deep once the frosts are over, and expect shoots in one to two weeks."
+  usual_times = UsualTimes {
+    to_sprout: DayRange { first: 7, last: 14 },
+    to_flower: DayRange { first: 35, last: 50 },
+  }
+
   (
-    CropDetails { name: "Bush beans", kind: :pods, about },
+    CropDetails { name: "Bush beans", kind: :pods, about, usual_times },
     [
       after(
         :sown,
@@ -65,8 +70,13 @@ fn beans() -> (CropDetails, List<Task>) {
 
 fn sunflowers() -> (CropDetails, List<Task>) {
   about: Advice = "Quick, tall and loved by bees. Sow 2 cm deep in the sunniest part of your plot."
+  usual_times = UsualTimes {
+    to_sprout: DayRange { first: 7, last: 14 },
+    to_flower: DayRange { first: 60, last: 90 },
+  }
+
   (
-    CropDetails { name: "Sunflowers", kind: :flowers, about },
+    CropDetails { name: "Sunflowers", kind: :flowers, about, usual_times },
     [
       after(
         :sown,
@@ -100,8 +110,13 @@ fn sunflowers() -> (CropDetails, List<Task>) {
 fn tomatoes() -> (CropDetails, List<Task>) {
   about: Advice =
     "A longer project that starts on a windowsill. Sow in pots six weeks before the last frost."
+  usual_times = UsualTimes {
+    to_sprout: DayRange { first: 5, last: 12 },
+    to_flower: DayRange { first: 55, last: 75 },
+  }
+
   (
-    CropDetails { name: "Tomatoes", kind: :fruit, about },
+    CropDetails { name: "Tomatoes", kind: :fruit, about, usual_times },
     [
       after(:sown, 1, "Find a warm spot", "Cover the pots, and keep them at about 20 °C."),
       after(

@@ -2,7 +2,7 @@
 import editing { Draft }
 import router
 import widgets/dialog
-import ../../share/course { CropDetails, CropKind, Task }
+import ../../share/course { CropDetails, CropKind, DayRange, Task }
 import ../../share/milestones { Milestone }
 import ../../src/crops { CropTask, ShownCrop }
 import ../../src/tasks
@@ -55,6 +55,24 @@ view CropFields(edit crop: Draft<CropDetails>) {
     </select>
   </label>
   <TextBox label="About this crop" value={edit @crop.about}/>
+  <RangeFields span="sowing to sprouting" range={edit @crop.usual_times.to_sprout}/>
+  <RangeFields span="sprouting to flowering" range={edit @crop.usual_times.to_flower}/>
+  <p class="muted">"Learners' forecasts come from these. Leave a pair blank if you don't know."</p>
+}
+
+view RangeFields(span: Str, edit range: Draft<DayRange?>) {
+  // Emptying both fields is how a range is blanked.
+  fn follow_fields() {
+    @range.switch(not @range.first.text().is_blank() or not @range.last.text().is_blank())
+  }
+
+  <fieldset on.input={follow_fields()}>
+    <legend>"Usual days from {span}"</legend>
+    <div class="columns" style.--column-width="6rem">
+      <Field label="From" aria-label="From, in days from {span}" inputmode="numeric" value={edit @range.first}/>
+      <Field label="To" aria-label="To, in days from {span}" inputmode="numeric" value={edit @range.last}/>
+    </div>
+  </fieldset>
 }
 
 pub view NewTaskDialog(crop_id: Str, milestone: Milestone, on.close) {

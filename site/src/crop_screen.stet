@@ -12,6 +12,7 @@ import ../../src/tasks
 import ./crop_forms { EditCropDialog, EditTaskDialog, NewTaskDialog }
 import ./drawings { Emblem, Plant }
 import ./layout { Shell }
+import ./wording
 
 view CropScreen(id: Text) at "/crops/{id}" in Shell {
   live me = await Server.account.me()
@@ -87,7 +88,17 @@ view Stage(crop: ShownCrop, milestone: Milestone, may_edit: Bool) {
   <div class="stage">
     <Plant kind={crop.details.kind} stage={milestone}/>
     <div class="stage-head">
-      <h2>"After {milestone.noun}"</h2>
+      <hgroup>
+        <h2>"After {milestone.noun}"</h2>
+        if milestone.previous() is some(previous) {
+          span = "from {previous.noun} to {milestone.noun}"
+          if crop.details.usual_times.until(milestone) is some(range) {
+            <p class="usual">"Usually {wording.day_range(range)} {span}"</p>
+          } else if may_edit {
+            <p>"No usual time {span}. Give one under “Edit crop”."</p>
+          }
+        }
+      </hgroup>
       if may_edit {
         <button
           class="small"

@@ -1,6 +1,7 @@
 // How dates and deadlines are put into words.
 import locale
 import time { Date }
+import ../../share/course { DayRange }
 import ../../share/deadlines { Status }
 import ../../share/milestones { Milestone }
 
@@ -28,6 +29,10 @@ fn past_day(date: Date, today: Date) -> Text {
 }
 
 pub fn days(count: Int) -> Text { count.with_noun("day", "days") }
+
+pub fn day_range(range: DayRange) -> Text {
+  if range.first == range.last { days(range.last) } else { "{range.first} to {range.last} days" }
+}
 
 pub fn from_today(date: Date, today: Date) -> Text {
   match time.days_between(today, date) {
