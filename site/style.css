@@ -30,6 +30,7 @@ fieldset[name=code] { display: contents }
 .card:has(.covers-card) { position: relative }
 .card:has(.covers-card:hover) { border-color: var(--primary) }
 .prose { white-space: pre-line; overflow-wrap: anywhere; max-width: 80ch }
+.forecast { font-style: italic }
 .page-title { display: flex; flex: 1 1 16rem; align-items: center; gap: 1rem; min-width: 0; overflow-wrap: anywhere }
 .page-title h1, .stage-head h2, .crop-card h2 { margin: 0 }
 .page-title p { margin: 0 }

@@ -12,6 +12,7 @@ import ./account
 import ./assignments { Assignment }
 import ./brief
 import ./garden
+import ./outlook { Outlook }
 import ./sowing { Sowing }
 import ./sowing_rules
 import ./state { State }
@@ -29,6 +30,7 @@ pub data Summary {
   started_on: Date,
   dates: Dates,
   assignments: List<Assignment>,
+  outlook: Outlook,
   ending: ShownEnding?,
 }
 
@@ -36,6 +38,7 @@ pub fn summary(db: State, row: SowingRow, today: Date) -> Summary {
   claim result.assignments == assignments.all(row.sowing, brief.course_of(db, row.sowing), today)
 
   crop = access.crop_of(db, row)
+  tasks = assignments.all(row.sowing, crop.tasks, today)
   Summary {
     id: row.id,
     learner: account.name_of(db, row.learner_id),
@@ -45,7 +48,8 @@ pub fn summary(db: State, row: SowingRow, today: Date) -> Summary {
     attempt: row.sowing.attempt,
     started_on: row.sowing.started_on,
     dates: row.sowing.dates,
-    assignments: assignments.all(row.sowing, crop.tasks, today),
+    outlook: outlook.of(row.sowing, tasks, crop.details.usual_times, today),
+    assignments: tasks,
     ending: row.sowing.ending.map(it => ShownEnding {
       outcome: it.outcome,
       note: it.note,

@@ -23,6 +23,9 @@ pub view MilestoneHead(sowing: ShownSowing, shown: ShownMilestone) {
     <hgroup>
       <h2>{@milestone.label}</h2>
       <DateLine shown={shown} today={sowing.today}/>
+      if sowing.summary.outlook.forecasts.for_milestone(@milestone) is some(span) {
+        <p class="forecast">{wording.expected(span, sowing.today)}</p>
+      }
     </hgroup>
     if shown.is_locked {
       <span class="badge"><Icon name={icons.lock}/>"Locked by an accepted task"</span>

@@ -33,6 +33,9 @@ pub view TaskCard(sowing: ShownSowing, assignment: Assignment) {
           {@task.timing()}
           if assignment.due is some(due) { " · by {wording.day(due, sowing.today)}" }
         </p>
+        if sowing.summary.outlook.forecasts.for_task(@task) is some(span) {
+          <p class="forecast">{wording.likely_due(span, sowing.today)}</p>
+        }
       </hgroup>
       <StatusBadge status={assignment.status} due={assignment.due} today={sowing.today}/>
     </div>

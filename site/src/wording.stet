@@ -3,6 +3,7 @@ import locale
 import time { Date }
 import ../../share/course { DayRange }
 import ../../share/deadlines { Status }
+import ../../share/forecasts { Span }
 import ../../share/milestones { Milestone }
 
 // Gives "Mon, Mar 8", or "Mar 8, 2026" in another year.
@@ -19,13 +20,21 @@ pub fn short_days(dates: [Date]) -> Text {
 // Gives "Sprouting moved from Feb 10 to Feb 28", or "Sprouting cleared, was Feb 10".
 pub fn date_change(milestone: Milestone, was: Date, current: Date?, today: Date) -> Text {
   subject = "{milestone.noun[..1].upper_ascii()}{milestone.noun[1..]}"
-  date = current else return "{subject} cleared, was {past_day(was, today)}"
-  "{subject} moved from {past_day(was, today)} to {past_day(date, today)}"
+  date = current else return "{subject} cleared, was {short_day(was, today)}"
+  "{subject} moved from {short_day(was, today)} to {short_day(date, today)}"
 }
 
-// A day about a year ago would pass for a recent one, so it's given its year.
-fn past_day(date: Date, today: Date) -> Text {
-  if time.days_between(date, today) > 300 { locale.date(date) } else { short_days([date]) }
+pub fn expected(span: Span, today: Date) -> Text { "Expected {days_of(span, today)}" }
+pub fn likely_due(span: Span, today: Date) -> Text { "Likely due {days_of(span, today)}" }
+
+fn days_of(span: Span, today: Date) -> Text {
+  if span.first == span.last { return short_day(span.first, today) }
+  "{short_day(span.first, today)} to {short_day(span.last, today)}"
+}
+
+// A day that's about a year away would pass for a near one, so it's given its year.
+fn short_day(date: Date, today: Date) -> Text {
+  if time.days_between(date, today).abs() > 300 { locale.date(date) } else { short_days([date]) }
 }
 
 pub fn days(count: Int) -> Text { count.with_noun("day", "days") }

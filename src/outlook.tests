@@ -1,0 +1,116 @@
+import test_tabs { css }
+import server/scenarios { TestClient, day, move_clock }
+import ../share/course { CropDetails, DayRange, Task }
+import ../share/milestones { march }
+import ./account { joined, signed_in }
+import ./crops { set_usual_times }
+import ./endings
+import ./examples { open_bush_beans }
+import ./main { play }
+import ./reports { hand_in }
+import ./reviews { accept }
+import ./sowings { february, record }
+import ./tasks
+
+with scenarios
+
+pub fn sown_on(learner: TestClient, crop_id: Str, date: Date?) -> Text {
+  id = learner.send(Server.sowings.start(crop_id))
+  record(learner, id, :sown, date)
+  id
+}
+
+// Bush beans with their first task accepted, so that nothing is due.
+pub fn watered(learner: TestClient, mentor: TestClient, beans: Str, sown: Date) -> Text {
+  id = sown_on(learner, beans, sown)
+  hand_in(learner, id, "Water in and label the row")
+  accept(mentor, id, "Water in and label the row")
+  id
+}
+
+// Its only task follows sprouting.
+pub fn open_cress(mentor: TestClient) -> Text {
+  id = mentor.send(Server.crops.add(CropDetails { name: "Cress", kind: :leaves, about: "" }))
+  set_usual_times(mentor, id, DayRange { first: 2, last: 4 }, DayRange { first: 20, last: 30 })
+  cutting = Task { title: "Cut", milestone: :sprouted, days_after: 5, instructions: "" }
+  mentor.send(Server.tasks.add(id, cutting))
+  mentor.send(Server.crops.set_open(id, true))
+  id
+}
+
+// Cress that sprouted in January, with its task handed in.
+pub fn cut_cress(learner: TestClient, cress: Str) -> Text {
+  id = sown_on(learner, cress, Date.of(2027, 1, 1))
+  record(learner, id, :sprouted, Date.of(2027, 1, 4))
+  hand_in(learner, id, "Cut")
+  id
+}
+
+pub fn texts_at(client: TestClient, address: Str, selector: Str) -> List<Text> {
+  tab = client.open_tab(address)
+  found = tab.texts(css(selector))
+  tab.close()
+  found
+}
+
+pub fn forecasts_on(client: TestClient, id: Str) -> List<Text> {
+  texts_at(client, "/sowings/{id}", ".forecast")
+}
+
+test "a sowing says when its milestones and tasks are likely, and none of that is due"
+    with test_tabs {
+  play(() => {
+    (admin, ann) = (signed_in("admin"), joined("ann"))
+    id = watered(ann, admin, open_bush_beans(admin), february(26))
+    expect forecasts_on(ann, id) == [
+      "Expected Mar 5 to Mar 12",
+      "Likely due Mar 8 to Mar 15",
+      "Likely due Mar 15 to Mar 22",
+      "Expected Apr 9 to May 1",
+      "Likely due Apr 13 to May 5",
+      "Likely due Apr 27 to May 19",
+    ]
+
+    expect forecasts_on(admin, id) == forecasts_on(ann, id)
+    expect texts_at(ann, "/plot", ".to-do li").is_empty()
+    expect hand_in(ann, id, "Check for slugs") fails e
+      and e.message == "Record the day of sprouting before you report on this task."
+  })
+}
+
+test "forecasts go when a sowing stalls, and come back from the day that's then recorded"
+    with test_tabs {
+  play(() => {
+    (admin, ann) = (signed_in("admin"), joined("ann"))
+    id = watered(ann, admin, open_bush_beans(admin), february(26))
+    move_clock(11 * day)
+    expect forecasts_on(ann, id).size == 6
+    move_clock(1 * day)
+    expect forecasts_on(ann, id).is_empty()
+    record(ann, id, :sprouted, march(10))
+    expect forecasts_on(ann, id)
+      == ["Expected Apr 14 to Apr 29", "Likely due Apr 18 to May 3", "Likely due May 2 to May 17"]
+  })
+}
+
+test "a sowing has no forecast before it's sown, once it has ended, or if no task is waiting" {
+  play(() => {
+    (admin, ann) = (signed_in("admin"), joined("ann"))
+    cress = open_cress(admin)
+    first = sown_on(ann, cress, march(1))
+    second = ann.send(Server.endings.start_again(first, ""))
+    for id in [first, second, cut_cress(joined("eve"), cress)] {
+      expect admin.send(Server.sowings.one(id)).summary.outlook == Outlook {}
+    }
+  })
+}
+
+test "a forecast names a single day once, and the year of one that's far off" with test_tabs {
+  play(() => {
+    (admin, ann) = (signed_in("admin"), joined("ann"))
+    cress = open_cress(admin)
+    set_usual_times(admin, cress, DayRange { first: 9, last: 9 }, DayRange { first: 1, last: 365 })
+    expect forecasts_on(ann, sown_on(ann, cress, march(1)))
+      == ["Expected Mar 10", "Likely due Mar 15", "Expected Mar 11 to Mar 9, 2028"]
+  })
+}
