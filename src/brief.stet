@@ -2,7 +2,7 @@
 // It calls none of the code that it judges, so that one slip can't spoil both.
 import time { Date }
 import server/private_rows
-import ../share/course { Task }
+import ../share/course { Task, UsualTimes }
 import ../share/deadlines { Progress, Status }
 import ../share/milestones { Milestone }
 import ./sowing { Sowing }
@@ -70,6 +70,58 @@ pub spec fn is_growing(db: State, learner_id: Text, id: Text) -> Bool {
   sowing_of(db, learner_id, id) is some(sowing) and sowing.ending is none
 }
 
+// ## Forecasts and stalls
+
+// The first unrecorded milestone of a growing sowing that has a task with no deadline.
+pub spec fn awaited(sowing: Sowing, course: Map<Text, Task>) -> Milestone? {
+  is_waiting = any id: Text {
+    task_held(sowing, course, id) is some(task) and last_day(sowing, task) is none
+  }
+
+  if sowing.ending is not none or not is_waiting { return none }
+  match (sowing.dates.sown, sowing.dates.sprouted) {
+    (none, _) => Milestone.sown
+    (_, none) => Milestone.sprouted
+    _ => Milestone.flowered
+  }
+}
+
+// The numbers of the first and last days on which an unrecorded milestone is expected.
+pub spec fn expected_days(sowing: Sowing, usual: UsualTimes, milestone: Milestone) -> (Int, Int)? {
+  sown = (try sowing.dates.sown).day_number()
+  match (milestone, sowing.dates.sprouted, sowing.dates.flowered) {
+    (:sprouted, none, _) => {
+      range = try usual.to_sprout
+      (sown + range.first, sown + range.last)
+    }
+    (:flowered, none, _) => {
+      (one, two) = (try usual.to_sprout, try usual.to_flower)
+      (sown + one.first + two.first, sown + one.last + two.last)
+    }
+    (:flowered, some(sprouted), none) => {
+      range = try usual.to_flower
+      (sprouted.day_number() + range.first, sprouted.day_number() + range.last)
+    }
+    _ => none
+  }
+}
+
+// The number of the awaited milestone's last expected day, once that's over.
+pub spec fn stalled_after(sowing: Sowing, course: Map<Text, Task>, usual: UsualTimes, today: Date) -> Int? {
+  last = match try awaited(sowing, course) {
+    :sown => sowing.started_on.day_number() + 14
+    milestone => (try expected_days(sowing, usual, milestone)).1
+  }
+
+  if today.day_number() > last { last } else { none }
+}
+
+// A milestone's expected days are only shown while the sowing is waiting, and hasn't stalled.
+pub spec fn forecast(sowing: Sowing, course: Map<Text, Task>, usual: UsualTimes, milestone: Milestone, today: Date) -> (Int, Int)? {
+  if awaited(sowing, course) is none or stalled_after(sowing, course, usual, today) is not none { return none }
+  expected_days(sowing, usual, milestone)
+}
+
 // ## Dates that have moved
 
 // Whether the milestone is unlocked, has a task that follows it, and is cleared or later than it
@@ -99,4 +151,8 @@ pub spec fn sowing_of(db: State, learner_id: Text, id: Text) -> Sowing? {
 
 pub spec fn course_of(db: State, sowing: Sowing) -> Map<Text, Task> {
   if db.crops.row(sowing.crop_id) is some(crop) { crop.tasks } else { Map() }
+}
+
+pub spec fn usual_times_of(db: State, sowing: Sowing) -> UsualTimes {
+  if db.crops.row(sowing.crop_id) is some(crop) { crop.details.usual_times } else { UsualTimes {} }
 }

@@ -13,7 +13,12 @@ import ./roster
 import ./sowings { Summary }
 import ./state { database, State }
 
-pub type Event = milestone(Milestone) | deadline(task_id: Text, status: Status)
+// A forecast goes on the calendar on its first day.
+pub type Event =
+  | milestone(Milestone)
+  | deadline(task_id: Text, status: Status)
+  | expected(Milestone, last: Date)
+  | likely_due(task_id: Text, last: Date)
 
 // `learner` is none for one of the user's own.
 pub data Entry {
@@ -68,9 +73,12 @@ fn calendar_of(db: State, user: User, everyone: [Member], today: Date) -> Calend
     entries.extend(plot_entries(db, user, member.id, :mentor, today))
   }
 
+  // A day has room for just a few entries, so its forecasts mustn't push a deadline out of sight.
   Calendar {
     today,
-    entries: entries.sorted_by(entry => entry.date),
+    entries: entries.sorted_by(
+      entry => (entry.date, entry.event is :expected(_, _) | :likely_due(_, _))
+    ),
     undated: access.own_sowings(db, user)
       .flat_map(row => undated_in(sowings.summary(db, row, today))),
   }
@@ -124,7 +132,8 @@ fn sowing_entries(db: State, row: SowingRow, viewer: Viewer, today: Date) -> Lis
     }
   }
 
-  if viewer is :learner { milestones_in(sowing) + deadlines } else { deadlines }
+  if viewer is :mentor { return deadlines }
+  milestones_in(sowing) + deadlines + expected_in(sowing) + likely_due_in(sowing)
 }
 
 fn milestones_in(sowing: Summary) -> List<Entry> {
@@ -179,6 +188,32 @@ fn deadlines_in(sowing: Summary, viewer: Viewer) -> List<Entry> {
   })
 }
 
+fn expected_in(sowing: Summary) -> List<Entry> {
+  Milestone.all.filter_map(milestone => {
+    span = try sowing.outlook.forecasts.for_milestone(milestone)
+    Entry {
+      date: span.first,
+      title: "{sowing.crop} {milestone.noun}",
+      event: :expected(milestone, span.last),
+      sowing_id: sowing.id,
+      crop: sowing.crop,
+    }
+  })
+}
+
+fn likely_due_in(sowing: Summary) -> List<Entry> {
+  sowing.assignments.filter_map(it => {
+    span = try sowing.outlook.forecasts.for_task(it.task)
+    Entry {
+      date: span.first,
+      title: it.task.title,
+      event: :likely_due(it.task_id, span.last),
+      sowing_id: sowing.id,
+      crop: sowing.crop,
+    }
+  })
+}
+
 fn undated_in(sowing: Summary) -> List<Undated> {
   sowing.assignments
     .filter(it => it.status is :waiting)
@@ -188,8 +223,8 @@ fn undated_in(sowing: Summary) -> List<Undated> {
 // ## What the claims mean
 
 // The number of the day on which this viewer's calendar has an event of this learner's sowing, or
-// none if it doesn't belong there. Learners get their milestones, and each deadline that wasn't
-// left undone. Mentors get what's still owed.
+// none if it doesn't belong there. Learners get their milestones, their forecasts, and each
+// deadline that wasn't left undone. Mentors get what's still owed.
 spec fn day_of(
   db: State,
   learner_id: Text,
@@ -219,6 +254,29 @@ spec fn day_of(
       } else {
         none
       }
+    }
+    :expected(milestone, last) => {
+      if viewer is :mentor { return none }
+      days = try brief.forecast(
+        sowing,
+        brief.course_of(db, sowing),
+        brief.usual_times_of(db, sowing),
+        milestone,
+        today,
+      )
+      if days.1 == last.day_number() { days.0 } else { none }
+    }
+    :likely_due(id, last) => {
+      if viewer is :mentor { return none }
+      task = try brief.task_held(sowing, brief.course_of(db, sowing), id)
+      days = try brief.forecast(
+        sowing,
+        brief.course_of(db, sowing),
+        brief.usual_times_of(db, sowing),
+        task.milestone,
+        today,
+      )
+      if days.1 + task.days_after == last.day_number() { days.0 + task.days_after } else { none }
     }
   }
 }

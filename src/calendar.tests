@@ -1,10 +1,12 @@
 import test_tabs { BrowserTab, css }
-import server/scenarios
+import server/scenarios { day, move_clock }
 import ../share/milestones { march }
 import ./account { joined, signed_in }
 import ./crops { open_beans }
 import ./endings
+import ./examples { open_bush_beans }
 import ./main { play }
+import ./outlook { open_cress, sown_on, watered }
 import ./reports { hand_in }
 import ./sowings { february, record, sprouted }
 
@@ -97,5 +99,57 @@ test "a mentor's own deadlines show once, and are all that they download" with t
     expect on_day(tab, "2027-02-27") == ["Thin", "ann: Thin"]
     tab.click("Download my deadlines")
     expect tab.downloads()[0].text().lines().count(line => line.starts_with("SUMMARY")) == 2
+  })
+}
+
+// ## Forecasts
+
+// The day and the words of each forecast that's listed for these months.
+fn forecasts_in(tab: BrowserTab, months: [Str]) -> List<Text> {
+  var found = List<Text>()
+  for month in months {
+    tab.visit("/calendar?month={month}")
+    found.append(tab.texts(css(".agenda li:has(.forecast)")))
+  }
+
+  found
+}
+
+test "a learner's calendar has each forecast on its first day, until the sowing stalls"
+    with test_tabs {
+  play(() => {
+    (admin, ann) = (signed_in("admin"), joined("ann"))
+    _ = watered(ann, admin, open_bush_beans(admin), february(26))
+    tab = ann.open_tab("/calendar")
+    expect on_day(tab, "2027-03-05") == ["Expected: Bush beans sprouting"]
+    expect on_day(tab, "2027-03-08") == ["Likely: Check for slugs"]
+    expect tab.count(css(".entry")) == 3 and tab.count(css(".entry.forecast")) == 3
+    expect forecasts_in(tab, ["2027-03", "2027-04", "2027-05"]) == [
+      "Fri, Mar 5 Bush beans sprouting Expected Mar 5 to Mar 12",
+      "Mon, Mar 8 Check for slugs Bush beans Likely due Mar 8 to Mar 15",
+      "Mon, Mar 15 Thin the seedlings Bush beans Likely due Mar 15 to Mar 22",
+      "Fri, Apr 9 Bush beans flowering Expected Apr 9 to May 1",
+      "Tue, Apr 13 Water deeply and mulch Bush beans Likely due Apr 13 to May 5",
+      "Tue, Apr 27 Pick the first pods Bush beans Likely due Apr 27 to May 19",
+    ]
+
+    expect not tab.is_visible("Download my deadlines")
+    expect admin.send(Server.calendar.mine()).entries.is_empty()
+    move_clock(12 * day)
+    expect forecasts_in(tab, ["2027-03", "2027-04"]).is_empty()
+  })
+}
+
+test "forecasts come after a day's deadlines, and stay out of the download" with test_tabs {
+  play(() => {
+    (admin, ann) = (signed_in("admin"), joined("ann"))
+    beans = open_beans(admin)
+    _ = (sown_on(admin, open_cress(admin), march(1)), sown_on(admin, beans, march(1)))
+    _ = sown_on(ann, beans, march(1))
+    tab = admin.open_tab("/calendar")
+    expect on_day(tab, "2027-03-03") == ["Water", "ann: Water", "Expected: Cress sprouting"]
+    tab.click("Download my deadlines")
+    titles = tab.downloads()[0].text().lines().filter(line => line.starts_with("SUMMARY"))
+    expect titles.map(line => line.trim()) == ["SUMMARY:Beans: Water"]
   })
 }

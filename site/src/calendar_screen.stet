@@ -1,8 +1,9 @@
-// A month of deadlines and milestones, as a grid and as a list.
+// A month of deadlines, milestones and forecasts, as a grid and as a list.
 import browser
 import icons { Icon }
 import locale
 import time { Date, YearMonth }
+import ../../share/forecasts { Span }
 import ../../share/ical
 import ../../src/calendar { Entry, Undated }
 import ./layout { Shell }
@@ -94,7 +95,7 @@ view Agenda(entries: [Entry], today: Date) {
         }
         <div>
           <a href={address_of(entry)}>{entry.title}</a>
-          if entry.event is :deadline(_, _) {
+          if entry.event is :deadline(_, _) | :likely_due(_, _) {
             <small>
               if entry.learner is some(name) { "{name}: " }
               {entry.crop}
@@ -104,6 +105,8 @@ view Agenda(entries: [Entry], today: Date) {
         match entry.event {
           :deadline(_, status) => <StatusBadge status={status} due={entry.date} today={today}/>
           :milestone(_) => <Icon name={icons.sprout} class="success"/>
+          :expected(_, last) => <span class="forecast">{wording.expected(Span { first: entry.date, last }, today)}</span>
+          :likely_due(_, last) => <span class="forecast">{wording.likely_due(Span { first: entry.date, last }, today)}</span>
         }
       </li>
     }
@@ -113,7 +116,7 @@ view Agenda(entries: [Entry], today: Date) {
 view UndatedTasks(tasks: [Undated]) {
   <section class="undated">
     <h2>"Waiting for your plants"</h2>
-    <p class="muted">"These get a date when you record their milestone."</p>
+    <p class="muted">"These get a deadline when you record their milestone."</p>
     <ul class="list">
       for i, it in tasks key i {
         <li><div>{it.title}<small>"{it.crop} · {it.timing}"</small></div></li>

@@ -16,8 +16,8 @@ expect days_shown(YearMonth { year: 2027, month: 5 }).size == 42
 
 pub fn address_of(entry: Entry) -> Href {
   match entry.event {
-    :milestone(_) => "/sowings/{entry.sowing_id}"
-    :deadline(task_id, _) => "/sowings/{entry.sowing_id}#task-{task_id}"
+    :milestone(_) | :expected(_, _) => "/sowings/{entry.sowing_id}"
+    :deadline(task_id, _) | :likely_due(task_id, _) => "/sowings/{entry.sowing_id}#task-{task_id}"
   }
 }
 
@@ -52,13 +52,19 @@ view Day(date: Date, entries: List<Entry>, is_today: Bool, is_outside: Bool) {
 }
 
 view Chip(entry: Entry) {
-  live words = if entry.learner is some(name) { "{name}: {entry.title}" } else { copy entry.title }
+  live words: Text = match (entry.event, entry.learner) {
+    (:expected(_, _), _) => "Expected: {entry.title}"
+    (:likely_due(_, _), _) => "Likely: {entry.title}"
+    (_, some(name)) => "{name}: {entry.title}"
+    _ => copy entry.title
+  }
 
   <a
     class="entry"
     class.milestone={entry.event is :milestone(_)}
     class.late={entry.event is :deadline(_, :late)}
     class.done={entry.event is :deadline(_, :in_review | :accepted)}
+    class.forecast={entry.event is :expected(_, _) | :likely_due(_, _)}
     href={address_of(entry)}
     data-tip={@words}
   >
@@ -72,5 +78,6 @@ pub view Legend() {
     <span>"To do"</span>
     <span class="late">"Late"</span>
     <span class="done">"Handed in or accepted"</span>
+    <span class="forecast">"Forecast, not a deadline"</span>
   </p>
 }
