@@ -1,4 +1,4 @@
-// The mentors' view of everyone: who is behind, who has stopped, and who hasn't begun.
+// The mentors' view of everyone: who is behind or stalled, who has stopped, and who hasn't begun.
 import fields
 import time { Date }
 import unicode
@@ -13,6 +13,7 @@ import ./account
 import ./assignments { Assignment }
 import ./brief
 import ./garden
+import ./outlook { Stall }
 import ./roles { Role }
 import ./sowing { Sowing }
 import ./sowings
@@ -21,7 +22,7 @@ import ./state { database, State }
 // A milestone that's later than it once was, or has been cleared, which can hide being behind.
 pub data MovedDate { key milestone: Milestone, earliest: Date, current: Date? }
 
-// A sowing that's stuck before a milestone is never late, so `days_at_stage` is what shows it.
+// A sowing that's stuck before a milestone is never late, so `stall` and `days_at_stage` show that.
 pub data Growing {
   id: Text,
   learner: Text,
@@ -33,6 +34,7 @@ pub data Growing {
   task_count: Int,
   days_behind: Int,
   late_tasks: Text,
+  stall: Stall?,
   moved_dates: List<MovedDate>,
 }
 
@@ -56,6 +58,7 @@ pub data Roster {
   not_started: List<Text> = [],
   learners_growing: Int = 0,
   learners_behind: Int = 0,
+  learners_stalled: Int = 0,
 }
 
 // Someone who has left would otherwise be behind for ever.
@@ -149,6 +152,7 @@ fn Roster.add(edit self, db: State, user: User, member: Member) {
   growing = rows.filter(it => not it.sowing.has_ended()).map(it => growing_row(db, it, @today))
   if not growing.is_empty() { @learners_growing += 1 }
   if growing.any(it => it.days_behind > 0) { @learners_behind += 1 }
+  if growing.any(it => it.stall is not none) { @learners_stalled += 1 }
   if rows.is_empty() and member.role == Role.learner.rank() {
     @not_started.push(account.name_of(db, member.id))
   }
@@ -179,6 +183,7 @@ fn growing_row(db: State, row: SowingRow, today: Date) -> Growing {
       .filter(it => it.status is :late)
       .map(it => it.task.title)
       .join(", "),
+    stall: sowing.outlook.stall,
     moved_dates: moved_dates(row.sowing, access.crop_of(db, row).tasks),
   }
 }

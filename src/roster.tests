@@ -1,12 +1,15 @@
 import test_tabs { css }
 import server/scenarios { TestClient, day, move_clock }
+import ../share/course { DayRange }
+import ../share/milestones { march }
 import ./account { joined, signed_in }
-import ./crops { open_beans }
+import ./crops { open_beans, set_usual_times }
 import ./endings { completed }
-import ./examples
+import ./examples { open_bush_beans }
 import ./garden { set_zone }
 import ./main { play }
-import ./people { invited }
+import ./outlook { cut_cress, forecasts_on, open_cress, sown_on, texts_at, watered }
+import ./people { id_of, invited }
 import ./plot { open_radishes }
 import ./reports { hand_in }
 import ./reviews { accept }
@@ -27,7 +30,7 @@ test "a mentor sees who is behind, furthest first, and with what" with test_tabs
     move_clock(2 * day)
 
     tab = admin.open_tab("/")
-    expect tab.texts(css(".stats dd")) == ["3", "1", "0"]
+    expect tab.texts(css(".stats dd")) == ["3", "1", "0", "0"]
     expect tab.texts(css("tbody .row-link")) == ["bo", "bo", "ann", "cy"]
     expect cells(tab, 2) == ["Beans", "Radishes", "Beans", "Beans · attempt 2"]
     expect cells(tab, 3) == [
@@ -59,7 +62,7 @@ test "a mentor sees what has ended and who hasn't begun, but not those who have 
     admin.send(Server.people.set_disabled(leaver_id, true))
 
     tab = admin.open_tab("/learners")
-    expect tab.texts(css(".stats dd")) == ["0", "0", "1"]
+    expect tab.texts(css(".stats dd")) == ["0", "0", "0", "1"]
       and tab.is_visible("Nobody is growing anything yet.")
     tab.click("Ended (1)")
     expect cells(tab, 3) == ["Finished"] and cells(tab, 5) == ["Two kilos."]
@@ -132,7 +135,8 @@ test "a date that's moved later or cleared is marked, until it's put back or loc
     expect verdict(admin) == (["Date changed", "Sprouting moved from Feb 10 to Feb 28"], "0")
     expect admin.open_tab("/learners").count(css("tbody .success")) == 0
     record(bo, id, :sprouted, none)
-    expect verdict(admin) == (["Date changed", "Sprouting cleared, was Feb 10"], "0")
+    expect verdict(admin)
+      == (["Stalled", "Sprouting expected by Feb 15", "Sprouting cleared, was Feb 10"], "0")
 
     record(bo, id, :sprouted, february(9))
     expect verdict(admin) == (["17 days"], "1")
@@ -172,5 +176,102 @@ test "a sowing is on track just when its date is no later than any that it has h
     for number in moves { record(ann, id, :sown, number.map(it => february(it))) }
     is_put_off = moves.filter_map(it => it).any(had => had < (moves[moves.size - 1] else 99))
     expect verdict(admin).0[0] == if is_put_off { "Date changed" } else { "On track" }
+  })
+}
+
+// ## Stalls
+
+// What the rows say about being behind or stalled, and how many people are counted as each.
+pub fn standings(mentor: TestClient) -> (List<Text>, List<Text>) {
+  tab = mentor.open_tab("/learners")
+  (rows, counts) = (tab.texts(css(".standing > *")), tab.texts(css(".stats dd")))
+  tab.close()
+  (rows, [counts[1], counts[2]])
+}
+
+test "a sowing stalls the day after its last expected day, until the milestone is recorded"
+    with test_tabs {
+  play(() => {
+    (admin, ann) = (signed_in("admin"), joined("ann"))
+    id = watered(ann, admin, open_bush_beans(admin), february(26))
+    move_clock(11 * day)
+    expect standings(admin) == (["On track"], ["0", "0"])
+    move_clock(1 * day)
+    expect standings(admin) == (["Stalled", "Sprouting expected by Mar 12"], ["0", "1"])
+    expect texts_at(admin, "/learners", "tbody .success").is_empty()
+    for viewer in [ann, admin] {
+      expect texts_at(viewer, "/sowings/{id}", ".stall :is(strong, p)")
+        == ["Stalled", "Sprouting expected by Mar 12"]
+    }
+
+    move_clock(1 * day)
+    record(ann, id, :sprouted, march(10))
+    expect standings(admin) == (["1 day"], ["1", "0"])
+    move_clock(46 * day)
+    expect standings(signed_in("admin")) == (["47 days"], ["1", "0"])
+    move_clock(1 * day)
+    expect standings(signed_in("admin"))
+      == (["48 days", "Flowering expected by Apr 29"], ["1", "1"])
+  })
+}
+
+test "someone who is behind can be stalled too, and has 14 days to sow once they start again"
+    with test_tabs {
+  play(() => {
+    (admin, bo) = (signed_in("admin"), joined("bo"))
+    first = sown_on(bo, open_bush_beans(admin), february(1))
+    expect standings(admin) == (["27 days", "Sprouting expected by Feb 15"], ["1", "1"])
+    _ = bo.send(Server.endings.start_again(first, ""))
+    move_clock(14 * day)
+    expect standings(admin) == (["On track"], ["0", "0"])
+    move_clock(1 * day)
+    expect standings(admin) == (["Stalled", "Sowing expected by Mar 15"], ["0", "1"])
+  })
+}
+
+test "a new range applies at once, and a blank one never stalls" with test_tabs {
+  play(() => {
+    (admin, cy) = (signed_in("admin"), joined("cy"))
+    (beans, to_flower) = (open_bush_beans(admin), DayRange { first: 35, last: 50 })
+    id = watered(cy, admin, beans, february(10))
+    expect standings(admin).0 == ["Stalled", "Sprouting expected by Feb 24"]
+    set_usual_times(admin, beans, DayRange { first: 7, last: 19 }, to_flower)
+    expect standings(admin).0 == ["On track"]
+    expect forecasts_on(cy, id)[0] == "Expected Feb 17 to Mar 1"
+    set_usual_times(admin, beans, none, to_flower)
+    move_clock(20 * day)
+    expect standings(admin) == (["On track"], ["0", "0"]) and forecasts_on(cy, id).is_empty()
+  })
+}
+
+test "someone who is stalled with two crops counts once" {
+  play(() => {
+    (admin, ann) = (signed_in("admin"), joined("ann"))
+    for crop in [open_beans(admin), open_cress(admin)] { _ = ann.send(Server.sowings.start(crop)) }
+    move_clock(15 * day)
+    overview = admin.send(Server.roster.overview())
+    expect overview.growing.count(it => it.stall is not none) == 2
+      and overview.learners_stalled == 1
+  })
+}
+
+test "rows go by days behind, then by how long they've stalled, and then by moved dates"
+    with test_tabs {
+  play(() => {
+    admin = signed_in("admin")
+    (beans, cress) = (open_bush_beans(admin), open_cress(admin))
+    _ = (cut_cress(joined("al"), cress), watered(joined("cy"), admin, beans, february(10)))
+    _ = (
+      watered(joined("fay"), admin, beans, february(5)),
+      sown_on(joined("gus"), beans, february(25)),
+    )
+    dee = joined("dee")
+    record(dee, sown_on(dee, beans, february(27)), :sown, february(28))
+    _ = (sown_on(joined("hal"), beans, february(1)), cut_cress(joined("eve"), cress))
+    expect texts_at(admin, "/learners", "tbody .row-link")
+      == ["hal", "gus", "fay", "cy", "dee", "al", "eve"]
+    expect standings(admin).1 == ["2", "3"]
+    admin.send(Server.people.set_disabled(id_of(admin, "cy"), true))
+    expect standings(admin).1 == ["2", "2"]
   })
 }

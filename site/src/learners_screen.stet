@@ -46,6 +46,10 @@ view LearnersScreen(edit show: Group = :growing) at "/learners" in Shell {
       <dd class.danger={@overview.learners_behind > 0}>"{@overview.learners_behind}"</dd>
     </div>
     <div>
+      <dt>"People stalled"</dt>
+      <dd class.warning={@overview.learners_stalled > 0}>"{@overview.learners_stalled}"</dd>
+    </div>
+    <div>
       <dt>"Crops finished"</dt>
       <dd>"{@overview.ended.count(it => it.outcome is :finished)}"</dd>
     </div>

@@ -14,7 +14,10 @@ pub view GrowingTable(rows: List<Growing>, today: Date) {
     column("days_behind", "Behind by"),
     column("late_tasks", "Late tasks", sortable: false, cell_class: "wrap"),
   ]
-  live table = data_table.table(rows, row => row.id, @columns, default_sort: "-days_behind")
+
+  // The table leaves rows that tie in the order that it's given them.
+  live ranked = rows.sorted_by(row => rank(row))
+  live table = data_table.table(@ranked, row => row.id, @columns, default_sort: "-days_behind")
 
   <DataTable table={@table} label="Growing" empty="Nobody is growing anything yet.">
     view cell(row, field) {
@@ -28,6 +31,13 @@ pub view GrowingTable(rows: List<Growing>, today: Date) {
       }
     }
   </DataTable>
+}
+
+// Those who are furthest behind come first, then the longest stalled, and then any moved date.
+fn rank(row: Growing) -> (Int, Int) {
+  if row.days_behind > 0 { return (0, -row.days_behind) }
+  if row.stall is some(stall) { return (1, stall.expected_by.day_number()) }
+  if row.moved_dates.is_empty() { (3, 0) } else { (2, 0) }
 }
 
 pub view EndedTable(rows: List<Ended>) {
@@ -78,11 +88,14 @@ view Standing(row: Growing, today: Date) {
   <div class="standing">
     if row.days_behind > 0 {
       <span class="badge danger">{wording.days(row.days_behind)}</span>
+    } else if row.stall is not none {
+      <span class="badge warning">"Stalled"</span>
     } else if row.moved_dates.is_empty() {
       <span class="badge success">"On track"</span>
     } else {
       <span class="badge warning">"Date changed"</span>
     }
+    if row.stall is some(stall) { <small>{wording.expected_by(stall, today)}</small> }
     for it in row.moved_dates {
       <small>{wording.date_change(it.milestone, it.earliest, it.current, today)}</small>
     }

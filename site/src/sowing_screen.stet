@@ -3,6 +3,7 @@ import icons { Icon }
 import time { Date }
 import widgets/menus
 import ../../share/reporting { Outcome }
+import ../../src/outlook { Stall }
 import ../../src/sowings { ShownEnding, ShownMilestone, ShownSowing }
 import ./drawings { Emblem, Plant }
 import ./ending_dialog { EndingDialog }
@@ -34,6 +35,7 @@ view SowingScreen(id: Text) at "/sowings/{id}" in Shell {
   </header>
   if @sowing.attempts.size > 1 { <Attempts sowing={@sowing}/> }
   if @summary.ending is some(ending) { <EndingNotice ending={ending} today={@sowing.today}/> }
+  if @summary.outlook.stall is some(stall) { <StallNotice stall={stall} today={@sowing.today}/> }
   for shown in @sowing.milestones { <Stage sowing={@sowing} shown={shown}/> }
 }
 
@@ -74,6 +76,15 @@ view EndingNotice(ending: ShownEnding, today: Date) {
     <div>
       <strong>"{ending.outcome.label} on {wording.day(ending.ended_on, today)}"</strong>
       if not ending.note.is_blank() { <p class="prose">{ending.note}</p> }
+    </div>
+  </div>
+}
+
+view StallNotice(stall: Stall, today: Date) {
+  <div class="alert warning stall">
+    <div>
+      <strong>"Stalled"</strong>
+      <p>{wording.expected_by(stall, today)}</p>
     </div>
   </div>
 }

@@ -5,6 +5,7 @@ import ../../share/course { DayRange }
 import ../../share/deadlines { Status }
 import ../../share/forecasts { Span }
 import ../../share/milestones { Milestone }
+import ../../src/outlook { Stall }
 
 // Gives "Mon, Mar 8", or "Mar 8, 2026" in another year.
 pub fn day(date: Date, today: Date) -> Text {
@@ -19,9 +20,18 @@ pub fn short_days(dates: [Date]) -> Text {
 
 // Gives "Sprouting moved from Feb 10 to Feb 28", or "Sprouting cleared, was Feb 10".
 pub fn date_change(milestone: Milestone, was: Date, current: Date?, today: Date) -> Text {
-  subject = "{milestone.noun[..1].upper_ascii()}{milestone.noun[1..]}"
+  subject = as_subject(milestone)
   date = current else return "{subject} cleared, was {short_day(was, today)}"
   "{subject} moved from {short_day(was, today)} to {short_day(date, today)}"
+}
+
+// Gives "Sprouting expected by Mar 12".
+pub fn expected_by(stall: Stall, today: Date) -> Text {
+  "{as_subject(stall.milestone)} expected by {short_day(stall.expected_by, today)}"
+}
+
+fn as_subject(milestone: Milestone) -> Text {
+  "{milestone.noun[..1].upper_ascii()}{milestone.noun[1..]}"
 }
 
 pub fn expected(span: Span, today: Date) -> Text { "Expected {days_of(span, today)}" }
