@@ -9,6 +9,7 @@ import ./crops { open_beans, remove_task, task_named }
 import ./endings { completed }
 import ./garden { set_zone }
 import ./main { play }
+import ./outlook { sown_on }
 import ./people { invited, send_invitation }
 import ./reports { hand_in, photo, task_id }
 import ./reviews { as_seen }
@@ -69,7 +70,9 @@ test "a learner can't tell anything about another's plot" with scenarios {
 // This gives an outsider sowings of their own to make each call on.
 fn start_again_once(learner: TestClient, crop_id: Str) {
   _ = learner.send(Server.endings.start_again(sprouted(learner, crop_id), ""))
-  hand_in(learner, sprouted(learner, crop_id), "Thin")
+  id = sprouted(learner, crop_id)
+  hand_in(learner, id, "Thin")
+  learner.send(Server.sowings.not_yet(id, :flowered))
 }
 
 // List what a lower role may use after `except`, so that a route that's added later is refused too.
@@ -89,13 +92,16 @@ fn set_up_users(name: Str) -> Customer {
   beans = open_beans(admin)
   user.send(Server.endings.finish(completed(user, admin, beans), note_from(name)))
   user.send(Server.endings.stop(user.send(Server.sowings.start(beans)), note_from(name)))
-  sowing_id = sprouted(user, beans)
+  sowing_id = sown_on(user, beans, february(10))
+  user.send(Server.sowings.not_yet(sowing_id, :sprouted))
+  record(user, sowing_id, :sprouted, february(17))
   hand_in(user, sowing_id, "Water")
   admin.send(Server.reviews.decide(as_seen(admin, sowing_id, "Water"), :send_back, note_from(name)))
   thinning = task_id(user, sowing_id, "Thin")
   user.send(Server.reports.send(sowing_id, thinning, note_from(name), photo()))
   expect user.get("/photos/{sowing_id}/{thinning}/0").status() == 200
   record(user, sowing_id, :sown, february(10))
+  user.send(Server.sowings.not_yet(sowing_id, :flowered))
   Customer {
     people: [user],
     staff: [copy admin, copy clerk],  // They may see every user's data.

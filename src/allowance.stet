@@ -16,13 +16,15 @@ pub fn needs_no_room(was: Sowing, now: Sowing) -> Bool {
     and now.corrections == was.corrections
 }
 
-// These are charged on top of any text, so that empty things run out too.
+// These are charged on top of any text, so that empty things run out too. A sowing's charge covers
+// its dates and its looks, of which there are at most three, so "Not yet" never needs room.
 const bytes_per_sowing = 10_000
 const bytes_per_part = 100
 
 // Each record is taken apart in full, so that a new field won't compile until it's counted.
 pub fn bytes_in(sowing: Sowing) -> Size {
-  Sowing { crop_id: _, attempt: _, started_on: _, dates: _, corrections, work, ending } = sowing
+  Sowing { crop_id: _, attempt: _, started_on: _, dates: _, corrections, looks: _, work, ending } =
+    sowing
   bytes_per_sowing
     + corrections.size * bytes_per_part
     + work.map((_, it) => bytes_in_work(it)).sum()

@@ -95,6 +95,7 @@ test "whatever fills a record, it's full by 10 MB or 1,000 sowings, and any crop
     expect ann.send(Server.endings.start_again(unwanted, longest_text())) fails e
       and e.message.contains("record is full")
     ann.send(Server.endings.finish(ripe, longest_text()))
+    ann.send(Server.sowings.not_yet(unwanted, :flowered))
     ann.send(Server.endings.stop(unwanted, longest_text()))
     expect ann.send(Server.sowings.start(beans)) fails e and e.message.contains("record is full")
     overview = admin.send(Server.roster.overview())

@@ -6,7 +6,7 @@ import ../share/milestones { Milestone }
 import ./assignments { Assignment }
 import ./sowing { Sowing }
 
-pub data Stall { milestone: Milestone, expected_by: Date }
+pub data Stall { milestone: Milestone, expected_by: Date, looked_on: Date? }
 
 pub data Outlook { forecasts: Forecasts = Forecasts {}, stall: Stall? = none }
 
@@ -22,7 +22,12 @@ pub fn of(sowing: Sowing, tasks: [Assignment], usual: UsualTimes, today: Date) -
   milestone = awaited(sowing, tasks) else return Outlook {}
   ahead = forecasts.of(sowing.dates, usual)
   expected_by = last_expected_day(sowing, milestone, ahead) else return Outlook {}
-  if today > expected_by { return Outlook { stall: Stall { milestone, expected_by } } }
+  if today > expected_by {
+    return Outlook {
+      stall: Stall { milestone, expected_by, looked_on: sowing.looks.get(milestone) },
+    }
+  }
+
   Outlook { forecasts: ahead }
 }
 

@@ -9,8 +9,8 @@ import ./examples { open_bush_beans }
 import ./main { play }
 import ./reports { hand_in }
 import ./reviews { accept }
-import ./sowings { february, record }
 import ./tasks
+import ./sowings { february, record }
 
 with scenarios
 
@@ -112,5 +112,23 @@ test "a forecast names a single day once, and the year of one that's far off" wi
     set_usual_times(admin, cress, DayRange { first: 9, last: 9 }, DayRange { first: 1, last: 365 })
     expect forecasts_on(ann, sown_on(ann, cress, march(1)))
       == ["Expected Mar 10", "Likely due Mar 15", "Expected Mar 11 to Mar 9, 2028"]
+  })
+}
+
+// ## Not yet
+
+test "only the learner says not yet, and only about the milestone that's awaited" {
+  play(() => {
+    (admin, cy, eve) = (signed_in("admin"), joined("cy"), joined("eve"))
+    id = watered(cy, admin, open_bush_beans(admin), february(10))
+    expect admin.send(Server.sowings.not_yet(id, :sprouted)) fails e and e.kind is :forbidden
+    expect eve.send(Server.sowings.not_yet(id, :sprouted)) fails e and e.kind is :not_found
+    for milestone in [Milestone.sown, Milestone.flowered] {
+      expect cy.send(Server.sowings.not_yet(id, milestone)) fails e
+        and e.message == "This crop isn't waiting for its day of {milestone.noun}."
+    }
+
+    cut = cut_cress(eve, open_cress(admin))
+    expect eve.send(Server.sowings.not_yet(cut, :flowered)) fails e and e.kind is :invalid
   })
 }

@@ -136,7 +136,10 @@ test "a date that's moved later or cleared is marked, until it's put back or loc
     expect admin.open_tab("/learners").count(css("tbody .success")) == 0
     record(bo, id, :sprouted, none)
     expect verdict(admin)
-      == (["Stalled", "Sprouting expected by Feb 15", "Sprouting cleared, was Feb 10"], "0")
+      == (
+        ["Stalled", "Sprouting expected by Feb 15", "No word", "Sprouting cleared, was Feb 10"],
+        "0",
+      )
 
     record(bo, id, :sprouted, february(9))
     expect verdict(admin) == (["17 days"], "1")
@@ -197,11 +200,14 @@ test "a sowing stalls the day after its last expected day, until the milestone i
     move_clock(11 * day)
     expect standings(admin) == (["On track"], ["0", "0"])
     move_clock(1 * day)
-    expect standings(admin) == (["Stalled", "Sprouting expected by Mar 12"], ["0", "1"])
+    expect standings(admin) == (["Stalled", "Sprouting expected by Mar 12", "No word"], ["0", "1"])
     expect texts_at(admin, "/learners", "tbody .success").is_empty()
+    ann.send(Server.sowings.not_yet(id, :sprouted))
+    expect standings(admin)
+      == (["Stalled", "Sprouting expected by Mar 12", "Looked Mar 13"], ["0", "1"])
     for viewer in [ann, admin] {
       expect texts_at(viewer, "/sowings/{id}", ".stall :is(strong, p)")
-        == ["Stalled", "Sprouting expected by Mar 12"]
+        == ["Stalled", "Sprouting expected by Mar 12", "Looked Mar 13"]
     }
 
     move_clock(1 * day)
@@ -211,7 +217,7 @@ test "a sowing stalls the day after its last expected day, until the milestone i
     expect standings(signed_in("admin")) == (["47 days"], ["1", "0"])
     move_clock(1 * day)
     expect standings(signed_in("admin"))
-      == (["48 days", "Flowering expected by Apr 29"], ["1", "1"])
+      == (["48 days", "Flowering expected by Apr 29", "No word"], ["1", "1"])
   })
 }
 
@@ -220,12 +226,18 @@ test "someone who is behind can be stalled too, and has 14 days to sow once they
   play(() => {
     (admin, bo) = (signed_in("admin"), joined("bo"))
     first = sown_on(bo, open_bush_beans(admin), february(1))
-    expect standings(admin) == (["27 days", "Sprouting expected by Feb 15"], ["1", "1"])
-    _ = bo.send(Server.endings.start_again(first, ""))
+    expect standings(admin) == (["27 days", "Sprouting expected by Feb 15", "No word"], ["1", "1"])
+    bo.send(Server.sowings.not_yet(first, :sprouted))
+    second = bo.send(Server.endings.start_again(first, ""))
+    expect forecasts_on(bo, first).is_empty() and forecasts_on(bo, second).is_empty()
+    expect bo.send(Server.sowings.not_yet(first, :sprouted)) fails e
+      and e.message.contains("has ended")
     move_clock(14 * day)
     expect standings(admin) == (["On track"], ["0", "0"])
     move_clock(1 * day)
-    expect standings(admin) == (["Stalled", "Sowing expected by Mar 15"], ["0", "1"])
+    expect standings(admin) == (["Stalled", "Sowing expected by Mar 15", "No word"], ["0", "1"])
+    record(bo, second, :sown, march(1))
+    expect standings(admin).0 == ["14 days", "Sprouting expected by Mar 15", "No word"]
   })
 }
 
@@ -234,7 +246,7 @@ test "a new range applies at once, and a blank one never stalls" with test_tabs 
     (admin, cy) = (signed_in("admin"), joined("cy"))
     (beans, to_flower) = (open_bush_beans(admin), DayRange { first: 35, last: 50 })
     id = watered(cy, admin, beans, february(10))
-    expect standings(admin).0 == ["Stalled", "Sprouting expected by Feb 24"]
+    expect standings(admin).0 == ["Stalled", "Sprouting expected by Feb 24", "No word"]
     set_usual_times(admin, beans, DayRange { first: 7, last: 19 }, to_flower)
     expect standings(admin).0 == ["On track"]
     expect forecasts_on(cy, id)[0] == "Expected Feb 17 to Mar 1"

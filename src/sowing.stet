@@ -39,6 +39,7 @@ pub data Sowing {
   started_on: Date,
   dates: Dates = Dates {},
   corrections: List<Correction> = [],
+  looks: Map<Milestone, Date> = Map(),  // when the learner last said "Not yet" about each
   work: Map<Text, Work> = Map(),  // by task id
   ending: Ending? = none,
 }

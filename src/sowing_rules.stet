@@ -11,6 +11,7 @@ pub fn is_blank(sowing: Sowing) -> Bool {
     and sowing.dates.sprouted is none
     and sowing.dates.flowered is none
     and sowing.corrections.size == 0
+    and sowing.looks.size == 0
     and sowing.work.size == 0
     and sowing.ending is none
 }
@@ -127,6 +128,14 @@ pub fn is_dated_truly(was: Sowing, now: Sowing, today: Date) -> Bool {
   })
 
   dates_have_come and sent_today and (now.ending == was.ending or now.ending?.ended_on == today)
+}
+
+// "Not yet" saves today as a look, and changes nothing that a deadline follows from.
+pub fn only_looks(was: Sowing, now: Sowing, today: Date) -> Bool {
+  now.dates == was.dates
+    and now.work == was.work
+    and now.ending == was.ending
+    and Milestone.all.all(it => now.looks.get(it) == was.looks.get(it) or now.looks.get(it) == today)
 }
 
 // The rules that any step keeps, whoever takes it. A step states this to shorten their proofs.

@@ -1,4 +1,4 @@
-// Starting a sowing, reading one, and recording its dates.
+// Starting a sowing, reading one, and recording its dates, or that one hasn't come yet.
 import calls { Edit }
 import time { Date }
 import server/backend { Now, Tx, User }
@@ -152,4 +152,17 @@ export mutation set_date(
   prove sowing_rules.is_dated_truly(was, row.sowing, db.garden.today(tx.now))
   row.save(edit db)
   date
+}
+
+export mutation not_yet(user: User, edit db: State, edit tx: Tx, id: Text, milestone: Milestone) {
+  var row = access.own_sowing(db, user, id)
+  row.sowing.check_growing()
+  today = garden.today(db, tx.now)
+  tasks = assignments.all(row.sowing, access.crop_of(db, row).tasks, today)
+  if outlook.awaited(row.sowing, tasks) != milestone {
+    fail calls.invalid("This crop isn't waiting for its day of {milestone.noun}.")
+  }
+
+  row.sowing.looks[milestone] = today
+  row.save(edit db)
 }

@@ -1,9 +1,12 @@
+import tasks
 import test_tabs { BrowserTab, css }
 import server/scenarios { TestClient, day, move_clock }
 import ../share/milestones { march }
 import ./account { joined, signed_in }
 import ./crops { open_beans }
+import ./examples { open_bush_beans }
 import ./main { play }
+import ./outlook { watered }
 
 with scenarios
 
@@ -118,5 +121,28 @@ test "a crop that's closed takes nobody new, but goes on for those who have sown
     expect admin.send(
       Server.crops.delete(calls.Seen.of(admin.send(Server.crops.one(beans))))
     ) fails e and e.message.contains("stays on record")
+  })
+}
+
+test "a look and a date that are sent together are taken one at a time" {
+  play(() => {
+    (admin, cy) = (signed_in("admin"), joined("cy"))
+    id = watered(cy, admin, open_bush_beans(admin), february(10))
+    sprouting = Server.sowings.set_date(id, :sprouted, Edit.of(none, some(february(20))))
+    simulate(only: [], () => {
+      replies = tasks.map_index(2, at => {
+        if at == 0 {
+          cy.post_call(sprouting)
+        } else {
+          cy.post_call(Server.sowings.not_yet(id, :sprouted))
+        }
+      })
+
+      expect replies[0].status() == 200
+      expect cy.send(Server.sowings.one(id)).summary.dates.sprouted == february(20)
+      record(cy, id, :sprouted, none)
+      stall = cy.send(Server.sowings.one(id)).summary.outlook.stall else panic("it's stalled again")
+      expect stall.looked_on == if replies[1].status() == 200 { some(march(1)) } else { none }
+    })
   })
 }

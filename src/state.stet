@@ -208,6 +208,14 @@ pub State is saved_state.Stored {
     kept_tasks = tx.keeps_rule("no crop is left open with no task", have_tasks)
     proved require kept_tasks
 
+    own_looks = all_edits(before.sowings, sowings, (learner_id, was, now) => {
+      now.looks == was.looks
+        or (learner_id == tx.user_id and sowing_rules.only_looks(was, now, today))
+    })
+
+    kept_looks = tx.keeps_rule("only the learner says not yet, which moves no deadline", own_looks)
+    proved require kept_looks
+
     // A mentor can still answer someone whose record is full.
     room_taken = sowings.sum_by(it => it.learner, tx.user_id)
     room_before = before.sowings.sum_by(it => it.learner, tx.user_id)

@@ -1,7 +1,7 @@
 // These tests break each rule in `State.rules` on purpose. The mutations never do, so nothing else
 // would notice if a rule were weakened or removed.
 import ../share/deadlines { Progress }
-import ../share/milestones { Dates, march }
+import ../share/milestones { Dates, Milestone, march }
 import ../share/reporting { Outcome, Verdict }
 import ./assignments { course_with }
 import ./sowing { Correction, Ending, Message, report_by, sprouted_beans, thinned_beans, thinning }
@@ -109,6 +109,7 @@ test "a new sowing is the learner's own, with nothing carried over" {
   for second in [
     Sowing { ..blank, work: first.work },
     Sowing { ..blank, dates: first.dates },
+    looked_on(blank, march(12)),
     Sowing { ..blank, corrections: sprouted_later(first).corrections },
   ] {
     expect broken_rule(
@@ -281,6 +282,31 @@ test "nothing is dated in the future, or backdated" {
     == rule
 }
 
+fn looked_on(take sowing: Sowing, day: Date) -> Sowing {
+  sowing.looks[Milestone.flowered] = day
+  sowing
+}
+
+test "only the learner says not yet, which moves no deadline" {
+  (rule, beans) = ("only the learner says not yet, which moves no deadline", sprouted_beans())
+  (earlier, looked) = (looked_on(beans, march(10)), looked_on(beans, march(12)))
+  for was in [copy beans, copy earlier] {
+    expect broken_by_edit("ann", :learner, was, looked) == ""
+    expect broken_by_edit("mo", :mentor, was, looked) == rule
+  }
+
+  for now in [
+    copy beans,
+    looked_on(beans, march(11)),
+    looked_on(beans, march(13)),
+    sprouted_later(looked),
+    failed(looked),
+    looked_on(thinned_beans(:handed_in), march(12)),
+  ] {
+    expect broken_by_edit("ann", :learner, earlier, now) == rule
+  }
+}
+
 test "the garden's day doesn't go back" {
   (sown, behind) = (garden_with(sprouted_beans()), Garden { zone: "America/Chicago" })
   expect broken_rule(sown, "al", :admin, db => db.garden = behind)
@@ -333,6 +359,9 @@ test "a keen learner has room for years of crops, and a full record stops only t
   reviewed = Private("ann", reviewed_by("mo", :accept))
   expect broken_rule(full, "mo", :mentor, db => db.sowings.put("first", reviewed)) == ""
   expect broken_rule(full, "ann", :learner, db => db.names.put("ann", "Ann")) == ""
+
+  looked = Private("ann", looked_on(thinned_beans(:handed_in), march(12)))
+  expect broken_rule(full, "ann", :learner, db => db.sowings.put("first", looked)) == ""
 }
 
 test "a full record takes a stop, but not a failure, and nothing else along with a stop" {

@@ -95,7 +95,10 @@ view Standing(row: Growing, today: Date) {
     } else {
       <span class="badge warning">"Date changed"</span>
     }
-    if row.stall is some(stall) { <small>{wording.expected_by(stall, today)}</small> }
+    if row.stall is some(stall) {
+      <small>{wording.expected_by(stall, today)}</small>
+      <small>{wording.last_look(stall, today)}</small>
+    }
     for it in row.moved_dates {
       <small>{wording.date_change(it.milestone, it.earliest, it.current, today)}</small>
     }

@@ -85,6 +85,7 @@ view StallNotice(stall: Stall, today: Date) {
     <div>
       <strong>"Stalled"</strong>
       <p>{wording.expected_by(stall, today)}</p>
+      <p>{wording.last_look(stall, today)}</p>
     </div>
   </div>
 }

@@ -30,6 +30,10 @@ pub fn expected_by(stall: Stall, today: Date) -> Text {
   "{as_subject(stall.milestone)} expected by {short_day(stall.expected_by, today)}"
 }
 
+pub fn last_look(stall: Stall, today: Date) -> Text {
+  if stall.looked_on is some(date) { "Looked {short_day(date, today)}" } else { "No word" }
+}
+
 fn as_subject(milestone: Milestone) -> Text {
   "{milestone.noun[..1].upper_ascii()}{milestone.noun[1..]}"
 }
