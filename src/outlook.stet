@@ -1,4 +1,5 @@
-// What a growing sowing is waiting for: when that's expected, and whether it has stalled.
+// What a growing sowing is waiting for: when that's expected, whether to ask about it, and whether
+// it has stalled.
 import time { Date }
 import ../share/course { UsualTimes }
 import ../share/forecasts { Forecasts }
@@ -8,9 +9,14 @@ import ./sowing { Sowing }
 
 pub data Stall { milestone: Milestone, expected_by: Date, looked_on: Date? }
 
-pub data Outlook { forecasts: Forecasts = Forecasts {}, stall: Stall? = none }
+pub data Outlook {
+  forecasts: Forecasts = Forecasts {},
+  stall: Stall? = none,
+  question: Milestone? = none,
+}
 
 const days_to_sow = 14
+const quiet_days_after_look = 2
 
 // Once every task has its deadline, nothing depends on the milestones that are left.
 pub fn awaited(sowing: Sowing, tasks: [Assignment]) -> Milestone? {
@@ -22,13 +28,19 @@ pub fn of(sowing: Sowing, tasks: [Assignment], usual: UsualTimes, today: Date) -
   milestone = awaited(sowing, tasks) else return Outlook {}
   ahead = forecasts.of(sowing.dates, usual)
   expected_by = last_expected_day(sowing, milestone, ahead) else return Outlook {}
+  looked_on = sowing.looks.get(milestone)
+  question = if is_recent(looked_on, today) { none } else { some(milestone) }
   if today > expected_by {
-    return Outlook {
-      stall: Stall { milestone, expected_by, looked_on: sowing.looks.get(milestone) },
-    }
+    return Outlook { stall: Stall { milestone, expected_by, looked_on }, question }
   }
 
-  Outlook { forecasts: ahead }
+  has_begun = ahead.for_milestone(milestone) is some(span) and today >= span.first
+  Outlook { forecasts: ahead, question: if has_begun { question } else { none } }
+}
+
+// A look can be in the future if a clock that was fast has been put right, and then hides nothing.
+fn is_recent(look: Date?, today: Date) -> Bool {
+  look is some(day) and 0 <= time.days_between(day, today) <= quiet_days_after_look
 }
 
 fn last_expected_day(sowing: Sowing, milestone: Milestone, ahead: Forecasts) -> Date? {

@@ -132,3 +132,10 @@ test "only the learner says not yet, and only about the milestone that's awaited
     expect eve.send(Server.sowings.not_yet(cut, :flowered)) fails e and e.kind is :invalid
   })
 }
+
+test "a look that a fast clock left in the future doesn't hide the question" {
+  var unsown = Sowing { crop_id: "beans", attempt: 1, started_on: march(1) }
+  unsown.looks[Milestone.sown] = march(25)
+  waiting = assignments.all(unsown, assignments.course_with(sowing.thinning), march(20))
+  expect of(unsown, waiting, UsualTimes {}, march(20)).question == Milestone.sown
+}

@@ -1,11 +1,14 @@
 import test_tabs { css }
 import server/scenarios { TestClient, day, move_clock }
-import ../share/course { CropDetails, Task }
+import ../share/course { CropDetails, DayRange, Task }
 import ./account { joined, signed_in }
-import ./crops { open_beans }
+import ./crops { open_beans, set_usual_times }
+import ./examples { open_bush_beans }
 import ./main { play }
+import ./outlook { cut_cress, open_cress, sown_on, texts_at, watered }
 import ./reports { hand_in }
 import ./reviews { accept, as_seen }
+import ./roster { standings }
 import ./sowings { february, record, sprouted }
 import ./tasks
 import ./endings
@@ -83,5 +86,109 @@ test "attempts are counted for each crop, and an old one's replies are put away"
     radishes = ann.send(Server.sowings.start(open_radishes(admin)))
     expect ann.send(Server.sowings.one(radishes)).attempts.map(it => it.number) == [1]
     expect ann.send(Server.plot.mine()).replies.is_empty()
+  })
+}
+
+// ## The question
+
+fn asked(learner: TestClient) -> List<Text> {
+  texts_at(learner, "/plot", ".question :is(h2, p, button)")
+}
+
+fn answer_not_yet(learner: TestClient) {
+  tab = learner.open_tab("/plot")
+  tab.click("Not yet: Bush beans")
+  expect tab.count(css(".question")) == 0
+  tab.close()
+}
+
+const has_it_sprouted: List<Text> = ["Has it sprouted?", "Bush beans", "Record the day", "Not yet"]
+
+test "a learner is asked from the first expected day, and again three days after each not yet"
+    with test_tabs {
+  set_time_limit(2m)
+  play(() => {
+    (admin, ann) = (signed_in("admin"), joined("ann"))
+    _ = watered(ann, admin, open_bush_beans(admin), february(26))
+    expect asked(ann).is_empty()
+    move_clock(3 * day)
+    expect asked(ann).is_empty()
+    move_clock(1 * day)
+    expect asked(ann) == has_it_sprouted
+    answer_not_yet(ann)
+    move_clock(2 * day)
+    expect asked(ann).is_empty()
+    move_clock(1 * day)
+    expect asked(ann) == has_it_sprouted
+
+    move_clock(5 * day)
+    expect standings(admin).0 == ["Stalled", "Sprouting expected by Mar 12", "Looked Mar 5"]
+    expect asked(ann) == [
+      "Has it sprouted?",
+      "Bush beans · Sprouting expected by Mar 12",
+      "Record the day",
+      "Not yet",
+      "Start again",
+    ]
+
+    answer_not_yet(ann)
+    expect standings(admin).0 == ["Stalled", "Sprouting expected by Mar 12", "Looked Mar 13"]
+  })
+}
+
+test "a learner answers with a day, even one before their last look, and is then asked the next"
+    with test_tabs {
+  play(() => {
+    (admin, cy) = (signed_in("admin"), joined("cy"))
+    _ = watered(
+      cy,
+      admin,
+      open_bush_beans(admin),
+      time.Date.of(2027, 1, 1) else panic("that's a day"),
+    )
+    answer_not_yet(cy)
+    move_clock(3 * day)
+    tab = cy.open_tab("/plot")
+    tab.click("Record the day: Bush beans")
+    tab.type(css("input[type=date]"), "2027-01-20")
+    tab.click("Save")
+    expect tab.texts(css(".track small")) == ["Jan 1", "Jan 20", "not yet"]
+    expect tab.texts(css(".question h2")) == ["Has it flowered?"]
+      and tab.count(css("dialog[open]")) == 0
+  })
+}
+
+test "a stalled learner starts again from the question, and is asked to sow after 14 days"
+    with test_tabs {
+  play(() => {
+    bo = joined("bo")
+    _ = sown_on(bo, open_bush_beans(signed_in("admin")), february(1))
+    tab = bo.open_tab("/plot")
+    for label in ["Start again: Bush beans", "Start a new attempt"] { tab.click(label) }
+    expect tab.is_visible("Attempt 2 · 0 of 5 accepted")
+    tab.close()
+    move_clock(14 * day)
+    expect asked(bo).is_empty()
+    move_clock(1 * day)
+    expect asked(bo) == [
+      "Have you sown it?",
+      "Bush beans · Sowing expected by Mar 15",
+      "Record the day",
+      "Not yet",
+    ]
+    answer_not_yet(bo)
+  })
+}
+
+test "nobody is asked about a milestone that has no range, or that no task waits for"
+    with test_tabs {
+  play(() => {
+    (admin, cy, eve) = (signed_in("admin"), joined("cy"), joined("eve"))
+    (beans, to_flower) = (open_bush_beans(admin), DayRange { first: 35, last: 50 })
+    _ = (watered(cy, admin, beans, february(10)), cut_cress(eve, open_cress(admin)))
+    set_usual_times(admin, beans, DayRange { first: 7, last: 19 }, to_flower)
+    expect asked(cy) == has_it_sprouted
+    set_usual_times(admin, beans, none, to_flower)
+    expect asked(cy).is_empty() and asked(eve).is_empty()
   })
 }

@@ -8,6 +8,7 @@ import ../../src/plot { Reply }
 import ../../src/sowings { Summary }
 import ./drawings { Emblem, Plant }
 import ./layout { Shell }
+import ./question { Question }
 import ./sowing_card { SowingCard }
 import ./task_card { StatusBadge }
 import ./wording
@@ -27,6 +28,7 @@ view PlotScreen() at "/plot" in Shell {
   if @growing.is_empty() {
     <BareSoil/>
   } else {
+    <Questions growing={@growing} today={@mine.today}/>
     <div class="columns" style.--column-width="20rem">
       <ToDo growing={@growing} today={@mine.today}/>
       if not @mine.replies.is_empty() { <Replies replies={@mine.replies}/> }
@@ -50,6 +52,17 @@ view BareSoil() {
     <p>"Choose a crop and record the day that you sow it. Your deadlines follow from there."</p>
     <a class="button primary" href="/crops">"Choose a crop"</a>
   </div>
+}
+
+view Questions(growing: [Summary], today: Date) {
+  if growing.any(it => it.outlook.question is not none) {
+    <ul class="stack bare-list" aria-label="Questions about your plants">
+      for sowing in growing {
+        milestone = sowing.outlook.question else continue
+        <Question key={milestone} sowing={sowing} milestone={milestone} today={today}/>
+      }
+    </ul>
+  }
 }
 
 data OwedTask { sowing: Summary, assignment: Assignment }
