@@ -124,13 +124,19 @@ pub spec fn forecast(sowing: Sowing, course: Map<Text, Task>, usual: UsualTimes,
 
 // ## Dates that have moved
 
-// Whether the milestone is unlocked, has a task that follows it, and is cleared or later than it
-// was.
-pub spec fn is_put_off(sowing: Sowing, course: Map<Text, Task>, milestone: Milestone) -> Bool {
+// Whether the milestone is unlocked, has a task or a waiting range that follows it, and is cleared
+// or later than it was.
+pub spec fn is_put_off(sowing: Sowing, course: Map<Text, Task>, usual: UsualTimes, milestone: Milestone) -> Bool {
+  has_range = match milestone {
+    :sown => sowing.dates.sprouted is none and usual.to_sprout is not none
+    :sprouted => sowing.dates.flowered is none and usual.to_flower is not none
+    :flowered => false
+  }
+
   (every _, work in sowing.work {
     work.progress is not :accepted or work.task.milestone != milestone
   })
-    and (any id: Text { task_held(sowing, course, id)?.milestone == milestone })
+    and ((any id: Text { task_held(sowing, course, id)?.milestone == milestone }) or (has_range and awaited(sowing, course) is not none))
     and any it in sowing.corrections {
       it.milestone == milestone and if sowing.dates.on(milestone) is some(day) { it.was < day }
     }

@@ -4,7 +4,7 @@ import time { Date }
 import unicode
 import server/backend { Now, Staff, User }
 import server/members { Member }
-import ../share/course { Task }
+import ../share/course { Task, UsualTimes }
 import ../share/milestones { Milestone }
 import ../share/reporting { Outcome }
 import ./access
@@ -17,9 +17,10 @@ import ./outlook { Stall }
 import ./roles { Role }
 import ./sowing { Sowing }
 import ./sowings
-import ./state { database, State }
+import ./state { Crop, database, State }
 
-// A milestone that's later than it once was, or has been cleared, which can hide being behind.
+// A milestone that's later than it once was, or has been cleared, which can hide being behind or
+// stalled.
 pub data MovedDate { key milestone: Milestone, earliest: Date, current: Date? }
 
 // A sowing that's stuck before a milestone is never late, so `stall` and `days_at_stage` show that.
@@ -74,13 +75,24 @@ spec fn is_row_of(db: State, learner_id: Text, row: Growing, today: Date) -> Boo
   brief.sowing_of(db, learner_id, row.id) is some(sowing)
     and sowing.ending is none
     and brief.is_behind_by(sowing, brief.course_of(db, sowing), today, row.days_behind)
-    and are_marks_of(sowing, brief.course_of(db, sowing), row.moved_dates)
+    and are_marks_of(
+      sowing,
+      brief.course_of(db, sowing),
+      brief.usual_times_of(db, sowing),
+      row.moved_dates,
+    )
 }
 
 // Each date that has been put off is marked, and no other, and each mark has the true days.
-spec fn are_marks_of(sowing: Sowing, course: Map<Text, Task>, marks: [MovedDate]) -> Bool {
+spec fn are_marks_of(
+  sowing: Sowing,
+  course: Map<Text, Task>,
+  usual: UsualTimes,
+  marks: [MovedDate],
+) -> Bool {
   (every milestone: Milestone {
-    brief.is_put_off(sowing, course, milestone) == any it in marks { it.milestone == milestone }
+    brief.is_put_off(sowing, course, usual, milestone)
+      == any it in marks { it.milestone == milestone }
   })
     and every it in marks {
       brief.was_earliest(sowing, it.milestone, it.earliest)
@@ -164,7 +176,12 @@ fn Roster.add(edit self, db: State, user: User, member: Member) {
 fn growing_row(db: State, row: SowingRow, today: Date) -> Growing {
   claim result.id == row.id
   claim brief.is_behind_by(row.sowing, brief.course_of(db, row.sowing), today, result.days_behind)
-  claim are_marks_of(row.sowing, brief.course_of(db, row.sowing), result.moved_dates)
+  claim are_marks_of(
+    row.sowing,
+    brief.course_of(db, row.sowing),
+    brief.usual_times_of(db, row.sowing),
+    result.moved_dates,
+  )
 
   sowing = sowings.summary(db, row, today)
   stage = sowing.dates.reached()
@@ -184,18 +201,25 @@ fn growing_row(db: State, row: SowingRow, today: Date) -> Growing {
       .map(it => it.task.title)
       .join(", "),
     stall: sowing.outlook.stall,
-    moved_dates: moved_dates(row.sowing, access.crop_of(db, row).tasks),
+    moved_dates: moved_dates(
+      row.sowing,
+      access.crop_of(db, row),
+      outlook.awaited(row.sowing, sowing.assignments),
+    ),
   }
 }
 
-fn moved_dates(sowing: Sowing, course: Map<Text, Task>) -> List<MovedDate> {
-  claim are_marks_of(sowing, course, result)
+fn moved_dates(sowing: Sowing, crop: Crop, awaited: Milestone?) -> List<MovedDate> {
+  proved require awaited == brief.awaited(sowing, crop.tasks)
+  claim are_marks_of(sowing, crop.tasks, crop.details.usual_times, result)
 
-  Milestone.all.filter_map(it => moved_date(sowing, course, it))
+  Milestone.all.filter_map(it => moved_date(sowing, crop, awaited, it))
 }
 
-fn moved_date(sowing: Sowing, course: Map<Text, Task>, milestone: Milestone) -> MovedDate? {
-  claim (result is not none) == brief.is_put_off(sowing, course, milestone)
+fn moved_date(sowing: Sowing, crop: Crop, awaited: Milestone?, milestone: Milestone) -> MovedDate? {
+  proved require awaited == brief.awaited(sowing, crop.tasks)
+  claim (result is not none)
+    == brief.is_put_off(sowing, crop.tasks, crop.details.usual_times, milestone)
   claim if result is some(it) {
     it.milestone == milestone
       and brief.was_earliest(sowing, milestone, it.earliest)
@@ -205,8 +229,15 @@ fn moved_date(sowing: Sowing, course: Map<Text, Task>, milestone: Milestone) -> 
   earliest = try sowing.earlier_dates(milestone).min()
   current = sowing.dates.on(milestone)
   if current is some(day) and day < earliest { return none }
-  is_followed = assignments.tasks_for(sowing, course).any((_, task) => task.milestone == milestone)
-  if not is_followed or sowing.is_locked(milestone) { return none }
+  is_followed =
+    assignments.tasks_for(sowing, crop.tasks).any((_, task) => task.milestone == milestone)
+
+  // Clearing a date would hide a stall just as moving it would, so `next` needn't be awaited yet.
+  starts_a_range = awaited is not none
+    and milestone.next() is some(next)
+    and sowing.dates.on(next) is none
+    and crop.details.usual_times.until(next) is not none
+  if not (is_followed or starts_a_range) or sowing.is_locked(milestone) { return none }
   MovedDate { milestone, earliest, current }
 }
 

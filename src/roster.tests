@@ -278,12 +278,37 @@ test "rows go by days behind, then by how long they've stalled, and then by move
       sown_on(joined("gus"), beans, february(25)),
     )
     dee = joined("dee")
-    record(dee, sown_on(dee, beans, february(27)), :sown, february(28))
+    record(dee, sown_on(dee, cress, february(1)), :sown, february(28))
     _ = (sown_on(joined("hal"), beans, february(1)), cut_cress(joined("eve"), cress))
     expect texts_at(admin, "/learners", "tbody .row-link")
       == ["hal", "gus", "fay", "cy", "dee", "al", "eve"]
     expect standings(admin).1 == ["2", "3"]
     admin.send(Server.people.set_disabled(id_of(admin, "cy"), true))
     expect standings(admin).1 == ["2", "2"]
+  })
+}
+
+test "moving or clearing a date doesn't hide a stall, even if no task follows that date"
+    with test_tabs {
+  play(() => {
+    (admin, dee) = (signed_in("admin"), joined("dee"))
+    cress = open_cress(admin)
+    id = sown_on(dee, cress, february(1))
+    expect standings(admin).0 == ["Stalled", "Sprouting expected by Feb 5", "No word"]
+    record(dee, id, :sown, february(28))
+    expect forecasts_on(dee, id)[0] == "Expected Mar 2 to Mar 4"
+    expect standings(admin) == (["Date changed", "Sowing moved from Feb 1 to Feb 28"], ["0", "0"])
+    record(dee, id, :sown, none)
+    expect standings(admin).0 == ["Date changed", "Sowing cleared, was Feb 1"]
+    record(dee, id, :sown, february(20))
+    expect standings(admin).0
+      == ["Stalled", "Sprouting expected by Feb 24", "No word", "Sowing moved from Feb 1 to Feb 20"]
+
+    // The mark goes once nothing is counted from that date.
+    record(dee, id, :sprouted, march(1))
+    expect standings(admin).0 == ["On track"]
+    record(dee, id, :sprouted, none)
+    set_usual_times(admin, cress, none, none)
+    expect standings(admin).0 == ["Date changed", "Sprouting cleared, was Mar 1"]
   })
 }
