@@ -58,7 +58,6 @@ dialog > h2 { margin-block-end: 1rem }
   .stage { --plant-size: 3.5rem; column-gap: 0.75rem }
   .stage:has(+ .stage)::before { display: none }
   .stage-tasks { grid-column: 1 / -1 }
-  .stats { grid-template-columns: repeat(3, 1fr); column-gap: 0.75rem }
 }
 
 /* A list in which each row is a link, with a line or two under it. */
@@ -67,3 +66,9 @@ dialog > h2 { margin-block-end: 1rem }
 .linked-list a { color: inherit; font-weight: 600; text-decoration: none }
 .linked-list a:hover { text-decoration: underline }
 .linked-list small { white-space: normal; display: -webkit-box; -webkit-box-orient: vertical; -webkit-line-clamp: 3; overflow: hidden }
+
+/* The search and the filter share a line on a phone, which leaves more room for rows. */
+@media (width < 40rem) {
+  .roster-tools > * { flex: 0 1 auto }
+  .roster-tools > :has(input[type=search]), .roster-tools > input { flex: 1 1 8rem; width: auto }
+}

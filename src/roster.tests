@@ -312,3 +312,41 @@ test "moving or clearing a date doesn't hide a stall, even if no task follows th
     expect standings(admin).0 == ["Date changed", "Sprouting cleared, was Mar 1"]
   })
 }
+
+// ## On a phone
+
+// The bar of links covers the bottom of the screen. This needs a layout, so it runs in Chromium.
+fn shows_first_row(phone: test_tabs.BrowserTab) -> Bool {
+  row = phone.bounding_box(css("tbody tr:first-child"))
+  row.y + row.height <= phone.bounding_box(css("nav[aria-label=Main]")).y
+    and not phone.overflows_horizontally(css("html"))
+}
+
+test "a phone shows all of the first row without scrolling, even if it has a lot to say"
+    with test_tabs {
+  set_time_limit(3m)
+  play(() => {
+    (admin, bo, dee) = (signed_in("admin"), joined("bo"), joined("dee"))
+    (beans, cress) = (open_bush_beans(admin), open_cress(admin))
+    set_zone(admin, "Europe/London")
+    id = sown_on(bo, beans, february(1))
+    _ = (
+      watered(joined("cy"), admin, beans, february(10)),
+      watered(joined("fay"), admin, beans, february(5)),
+    )
+    record(dee, sown_on(dee, cress, february(1)), :sown, february(28))
+    _ = cut_cress(joined("eve"), cress)
+
+    phone = admin.open_tab("/learners")
+    phone.resize(390, 800)
+    expect phone.texts(css("tbody .row-link")) == ["bo", "fay", "cy", "dee", "eve"]
+    expect phone.texts(css(".stats dd")) == ["5", "1", "3", "0"]
+    expect shows_first_row(phone)
+
+    for number in [1, 2] { record(bo, id, :sown, Date.of(2027, 1, number)) }
+    for number in [3, 4] { record(bo, id, :sprouted, Date.of(2027, 1, number)) }
+    phone.reload()
+    expect phone.count(css("tbody tr:first-child .standing > small")) == 4
+    expect shows_first_row(phone)
+  })
+}

@@ -19,18 +19,22 @@ pub view GrowingTable(rows: List<Growing>, today: Date) {
   live ranked = rows.sorted_by(row => rank(row))
   live table = data_table.table(@ranked, row => row.id, @columns, default_sort: "-days_behind")
 
-  <DataTable table={@table} label="Growing" empty="Nobody is growing anything yet.">
-    view cell(row, field) {
-      match field {
-        "learner" => <Learner id={row.id} name={row.learner}/>
-        "crop" => <CropName name={row.crop} attempt={row.attempt}/>
-        "stage" => <Stage row={row}/>
-        "accepted" => "{row.accepted} of {row.task_count}"
-        "days_behind" => <Standing row={row} today={today}/>
-        else => "{row.late_tasks}"
+  <div class="roster">
+    <data_table.Toolbar table={@table} class="roster-tools"/>
+    <data_table.Table table={@table} label="Growing" empty="Nobody is growing anything yet.">
+      view cell(row, field) {
+        match field {
+          "learner" => <Learner id={row.id} name={row.learner}/>
+          "crop" => <CropName name={row.crop} attempt={row.attempt}/>
+          "stage" => <Stage row={row}/>
+          "accepted" => "{row.accepted} of {row.task_count}"
+          "days_behind" => <Standing row={row} today={today}/>
+          else => "{row.late_tasks}"
+        }
       }
-    }
-  </DataTable>
+    </data_table.Table>
+    <data_table.Footer table={@table}/>
+  </div>
 }
 
 // Those who are furthest behind come first, then the longest stalled, and then any moved date.
