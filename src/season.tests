@@ -1,22 +1,24 @@
 // Plays a season of generated steps on the real server, and on the model in season_model.tests.
-// After each, they have to agree on what's allowed, what's on record, what's due and who is behind.
+// After each, they have to agree on what's allowed, what's on record, what's due or expected, and
+// who is behind or stalled.
 import calls { Edit, Seen }
 import time { Date }
 import server/scenarios { TestClient, day, move_clock }
-import ../share/course { CropDetails, Task }
+import ../share/course { CropDetails, DayRange, Task }
 import ../share/milestones { Milestone, march }
 import ./account { joined, signed_in }
 import ./calendar { Entry }
-import ./crops { CropTask }
+import ./crops { CropTask, set_usual_times }
 import ./endings
 import ./garden { set_zone }
 import ./main { play }
+import ./outlook { Stall }
 import ./people
 import ./plot
 import ./reports
 import ./reviews
 import ./roster
-import ./season_model { Attempt, Homework, Learner, Model, Move, Step, Timing }
+import ./season_model { Attempt, Homework, Learner, Model, Move, Range, Step, Timing }
 import ./sowings { ShownSowing, record }
 import ./tasks
 
@@ -28,6 +30,10 @@ fn number_of(date: Date) -> Int { time.days_between(march(1), date) }
 // A task's title is its number in the model.
 fn task_for(number: Int, timing: Timing) -> Task {
   Task { title: "{number}", milestone: timing.milestone, days_after: timing.days, instructions: "" }
+}
+
+fn range_for(range: Range) -> DayRange {
+  DayRange { first: range.fewest, last: range.fewest + range.extra }
 }
 
 // ## Taking a step on the server
@@ -54,6 +60,9 @@ fn Garden.apply(edit self, step: Step, model: Model) -> Bool {
       :remove_task(number) => {
         seen = Seen.of(@written.get(number) else return false)
         @mentor.send(Server.tasks.remove(@crop_id, seen))
+      }
+      :set_ranges(to_sprout, to_flower) => {
+        set_usual_times(@mentor, @crop_id, to_sprout.map(range_for), to_flower.map(range_for))
       }
       :set_disabled(who, is_disabled) => @set_disabled(who, is_disabled)
       // Steps are taken just after 09:00 UTC, when it's still the day before in Pago Pago.
@@ -84,6 +93,7 @@ fn Garden.move(edit self, who: Learner, move: Move, today: Int) -> Bool {
   match move {
     :set_date(milestone, offset) => record(learner, id, milestone, date_of(today + offset))
     :clear(milestone) => record(learner, id, milestone, none)
+    :not_yet(milestone) => learner.send(Server.sowings.not_yet(id, milestone))
     :report(number) => {
       task_id = @written.get(number)?.id else "never written"
       learner.send(Server.reports.send(id, task_id, "Done.", none))
@@ -159,7 +169,13 @@ fn Garden.compare_sowing(self, shown: ShownSowing, attempt: Attempt, model: Mode
   })
 
   expect homework.sorted_by(it => it.number) == model.homework(attempt)
+  outlook = shown.summary.outlook
+  expect outlook.stall.map(numbers_of) == model.stall(attempt)
+  expect outlook.question == model.question(attempt)
   for at, it in shown.milestones {
+    expect outlook.forecasts.for_milestone(it.milestone)
+        .map(span => (number_of(span.first), number_of(span.last)))
+      == model.forecast(attempt, it.milestone)
     expect it.date.map(number_of) == attempt.days[at]
     expect it.is_locked == attempt.is_locked(it.milestone)
     earlier =
@@ -171,9 +187,13 @@ fn Garden.compare_sowing(self, shown: ShownSowing, attempt: Attempt, model: Mode
     == attempt.reports.map((number, report) => (@written[number].id, report.authors))
 }
 
+fn numbers_of(stall: Stall) -> (Milestone, Int, Int?) {
+  (stall.milestone, number_of(stall.expected_by), stall.looked_on.map(number_of))
+}
+
 fn Garden.compare_mentors_screens(self, model: Model) {
   var growing = List<(Text, Int, Int)>(), owed = List<Text>(), waiting = List<Text>()
-  var marks = List<List<(Milestone, Int, Int?)>>()
+  var marks = List<List<(Milestone, Int, Int?)>>(), stalls = List<(Milestone, Int, Int?)?>()
   current = Learner.all.filter(who => not model.disabled[Int(who)])
   for who in current {
     for attempt in model.attempts[Int(who)].filter(it => it.outcome is none) {
@@ -181,6 +201,7 @@ fn Garden.compare_mentors_screens(self, model: Model) {
       accepted = homework.count(it => it.status is :accepted)
       growing.push((who.name, model.days_behind(attempt), accepted))
       marks.push(model.marks(attempt))
+      stalls.push(model.stall(attempt))
       for it in homework {
         if it.status is :to_do | :late { owed.push("{who.name}: {line_for(it)}") }
         if it.status is :in_review { waiting.push("{who.name}: {it.number}") }
@@ -194,6 +215,8 @@ fn Garden.compare_mentors_screens(self, model: Model) {
     row.moved_dates.map(it => (it.milestone, number_of(it.earliest), it.current.map(number_of)))
   }) == marks
 
+  expect overview.growing.map(row => row.stall.map(numbers_of)) == stalls
+  expect overview.learners_stalled == stalls.count(it => it is not none)
   expect overview.growing.all(it => it.days_at_stage >= 0)
   expect overview.learners_growing == growing.size
   expect overview.learners_behind == growing.count(it => it.1 > 0)
@@ -211,7 +234,13 @@ fn Garden.compare_mentors_screens(self, model: Model) {
 fn lines_of(entries: [Entry]) -> List<Text> {
   lines = entries.map(entry => {
     whose = entry.learner.map(name => Text("{name}: ")) else ""
-    status = if entry.event is :deadline(_, it) { it.name } else { "recorded" }
+    status: Text = match entry.event {
+      :milestone(_) => "recorded"
+      :deadline(_, it) => it.name
+      :expected(_, last) => "expected until {number_of(last)}"
+      :likely_due(_, last) => "likely until {number_of(last)}"
+    }
+
     Text("{whose}{entry.title} on day {number_of(entry.date)}, {status}")
   })
 
@@ -226,12 +255,19 @@ fn own_lines(attempts: [Attempt], model: Model) -> List<Text> {
   var lines = List<Text>()
   for attempt in attempts {
     for milestone in Milestone.all {
+      if model.forecast(attempt, milestone) is some((first, last)) {
+        lines.push("Beans {milestone.noun} on day {first}, expected until {last}")
+      }
+
       number = attempt.days[Int(milestone)] else continue
       lines.push("Beans {milestone.name} on day {number}, recorded")
     }
 
     for it in model.homework(attempt) {
       if it.due is not none and it.status is not :left_undone { lines.push(line_for(it)) }
+      if model.likely_due(attempt, it) is some((first, last)) {
+        lines.push("{it.number} on day {first}, likely until {last}")
+      }
     }
   }
 
@@ -294,11 +330,15 @@ const opening: List<Step> = [
 type HeadStart = Int where 0 <= it <= 16
 
 test "the server agrees with a plain model of the brief" (
+  to_sprout: Range?,
+  to_flower: Range?,
   head_start: HeadStart,
   steps: List<Step>,
 ) {
   set_time_limit(5m)
-  play(() => { _ = play_season(opening[..head_start] + steps) })
+  play(() => {
+    _ = play_season([Step.set_ranges(to_sprout, to_flower)] + opening[..head_start] + steps)
+  })
 }
 
 test "a season goes on through a new course, a stop and a new zone, with no fair step refused" {
@@ -331,6 +371,32 @@ test "a moved date is marked while a task follows it, even one that only a repor
   ]
 
   play(() => { expect play_season(opening[..6] + rest).is_empty() })
+}
+
+test "a season of waiting has forecasts, questions and stalls, and no fair look is refused" {
+  ranges = Step.set_ranges(Range { fewest: 2, extra: 3 }, Range { fewest: 4, extra: 1 })
+  waiting: List<Step> = [
+    :plot(:bo, :not_yet(:sown)),
+    :plot(:ann, :set_date(:sown, -1)),
+    :pass(1),
+    :plot(:ann, :not_yet(:sprouted)),
+    :pass(2),
+    :pass(1),
+    :pass(1),
+    :remove_task(0),
+    :remove_task(3),
+    :plot(:ann, :set_date(:sown, -3)),
+    :plot(:ann, :set_date(:sprouted, 0)),
+    :pass(6),
+    :plot(:ann, :not_yet(:flowered)),
+    :remove_task(2),
+    :plot(:ann, :clear(:sprouted)),
+    :plot(:ann, :end(:failed)),
+    :pass(3),
+    :pass(1),
+  ]
+
+  play(() => { expect play_season([ranges] + waiting).is_empty() })
 }
 
 test "someone who is disabled leaves all of the mentors' screens, and comes back as they were" {

@@ -12,12 +12,16 @@ pub type Days = Int where 0 <= it <= 14
 // Tasks are numbered as they're written. A step picks from the first few, so that steps overlap.
 pub type Pick = Int where 0 <= it <= 4
 
+pub type Wait = Int where 1 <= it <= 6
+pub data Range { fewest: Wait, extra: Pick }
+
 pub data Timing { milestone: Milestone, days: Days }
 
 // What can happen to a learner's latest sowing.
 pub type Move =
   | set_date(Milestone, Offset)
   | clear(Milestone)
+  | not_yet(Milestone)
   | report(Pick)
   | review(Pick, is_accepted: Bool)
   | end(Outcome)  // One that has failed is started again.
@@ -28,6 +32,7 @@ pub type Step =
   | add_task(Timing)
   | edit_task(Pick, Timing)
   | remove_task(Pick)
+  | set_ranges(to_sprout: Range?, to_flower: Range?)
   | set_disabled(Learner, Bool)
   | move_zone(is_day_behind: Bool)
   | pass(Pause)
@@ -36,7 +41,9 @@ pub type Stage = waiting | sent_back | approved
 pub data Report { timing: Timing, stage: Stage, authors: List<Text> }
 
 pub data Attempt {
+  started: Int = 0,
   days: List<Int?> = [none, none, none],  // by milestone
+  looks: List<Int?> = [none, none, none],
   earlier_days: List<(Milestone, Int)> = [],
   reports: Map<Int, Report> = Map(),
   outcome: Outcome? = none,
@@ -50,6 +57,7 @@ pub data Model {
   disabled: List<Bool> = [false, false],  // by learner
   tasks_written: Int = 0,
   course: Map<Int, Timing> = Map(),
+  ranges: List<Range?> = [none, none, none],  // by the milestone that each leads to
   attempts: List<List<Attempt>> = [[Attempt {}], [Attempt {}]],  // by learner, oldest first
 }
 
@@ -68,6 +76,7 @@ pub fn Model.apply(edit self, step: Step) -> Bool {
     }
     // The crop is open all season, so it keeps its last task.
     :remove_task(number) => return @course.size > 1 and @course.swap_remove(number) is not none
+    :set_ranges(to_sprout, to_flower) => @ranges = [none, to_sprout, to_flower]
     :set_disabled(who, is_disabled) => @disabled[Int(who)] = is_disabled
     :move_zone(is_day_behind) => @is_day_behind = is_day_behind
     :pass(pause) => @utc_day += pause
@@ -87,12 +96,16 @@ fn Model.move(edit self, who: Learner, move: Move) -> Bool {
   var attempt = copy @attempts[Int(who)][latest]
   is_allowed = match move {
     :start => {
-      if attempt.outcome is not none { @attempts[Int(who)].push(Attempt {}) }
+      if attempt.outcome is not none { @attempts[Int(who)].push(Attempt { started: @today }) }
       true
     }
     _ if attempt.outcome is not none => false
     :set_date(milestone, offset) => offset <= 0 and attempt.set(milestone, @today + offset)
     :clear(milestone) => attempt.set(milestone, none)
+    :not_yet(milestone) => {
+      attempt.looks[Int(milestone)] = @today
+      @awaited(attempt) == milestone
+    }
     :report(number) => attempt.report(number, @course, who.name)
     :review(number, is_accepted) => attempt.review(number, is_accepted)
     :end(outcome) => attempt.end(outcome, @course)
@@ -100,7 +113,7 @@ fn Model.move(edit self, who: Learner, move: Move) -> Bool {
 
   if not is_allowed { return false }
   @attempts[Int(who)][latest] = attempt
-  if move is :end(:failed) { @attempts[Int(who)].push(Attempt {}) }
+  if move is :end(:failed) { @attempts[Int(who)].push(Attempt { started: @today }) }
   true
 }
 
@@ -191,11 +204,64 @@ pub fn Model.marks(self, attempt: Attempt) -> List<(Milestone, Int, Int?)> {
   for milestone in Milestone.all {
     is_followed =
       @homework(attempt).any(it => attempt.timing(it.number, @course)?.milestone == milestone)
-    if not is_followed or attempt.is_locked(milestone) { continue }
+    next = Int(milestone) + 1
+    starts_a_range = @awaited(attempt) is not none and next < 3 and attempt.days[next] is none and @ranges[next] is not none
+    if not (is_followed or starts_a_range) or attempt.is_locked(milestone) { continue }
     now = attempt.days[Int(milestone)]
     had = attempt.earlier_days.filter(it => it.0 == milestone).map(it => it.1).sorted()
     if had.any(day => day < (now else day + 1)) { found.push((milestone, had[0], now)) }
   }
 
   found
+}
+
+// ## Forecasts and stalls
+
+fn Model.awaited(self, attempt: Attempt) -> Milestone? {
+  if attempt.outcome is not none or not @homework(attempt).any(it => it.due is none) { return none }
+  Milestone.all[attempt.days.count(it => it is not none)]
+}
+
+// Adds up the ranges since the last milestone that was recorded.
+fn Model.expected(self, attempt: Attempt, milestone: Milestone) -> (Int, Int)? {
+  recorded = attempt.days.count(it => it is not none)
+  if recorded == 0 or Int(milestone) < recorded { return none }
+  var first = try attempt.days[recorded - 1], last = first
+  for at in recorded..=Int(milestone) {
+    range = try @ranges[at]
+    first += range.fewest
+    last += range.fewest + range.extra
+  }
+
+  (first, last)
+}
+
+// The milestone that's overdue, the day that it was expected by, and its latest look.
+pub fn Model.stall(self, attempt: Attempt) -> (Milestone, Int, Int?)? {
+  milestone = try @awaited(attempt)
+  last = if milestone is :sown { attempt.started + 14 } else { (try @expected(attempt, milestone)).1 }
+  if @today <= last { return none }
+  (milestone, last, attempt.looks[Int(milestone)])
+}
+
+pub fn Model.forecast(self, attempt: Attempt, milestone: Milestone) -> (Int, Int)? {
+  if @awaited(attempt) is none or @stall(attempt) is not none { return none }
+  @expected(attempt, milestone)
+}
+
+pub fn Model.likely_due(self, attempt: Attempt, task: Homework) -> (Int, Int)? {
+  if task.due is not none { return none }
+  timing = try attempt.timing(task.number, @course)
+  (first, last) = try @forecast(attempt, timing.milestone)
+  (first + timing.days, last + timing.days)
+}
+
+pub fn Model.question(self, attempt: Attempt) -> Milestone? {
+  milestone = try @awaited(attempt)
+  for ago in 0..=2 {
+    if attempt.looks[Int(milestone)] == @today - ago { return none }
+  }
+
+  if @stall(attempt) is none and @today < (try @expected(attempt, milestone)).0 { return none }
+  milestone
 }
