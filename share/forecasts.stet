@@ -38,5 +38,11 @@ pub fn Forecasts.for_milestone(self, milestone: Milestone) -> Span? {
 }
 
 pub fn Forecasts.for_task(self, task: Task) -> Span? {
+  claim (result is none) == (@for_milestone(task.milestone) is none)
+  claim if result is some(likely) and @for_milestone(task.milestone) is some(start) {
+    likely.first.day_number() == start.first.day_number() + task.days_after
+      and likely.last.day_number() == start.last.day_number() + task.days_after
+  }
+
   (try @for_milestone(task.milestone)).later_by(task.days_after, task.days_after)
 }

@@ -107,7 +107,12 @@ pub spec fn expected_days(sowing: Sowing, usual: UsualTimes, milestone: Mileston
 }
 
 // The number of the awaited milestone's last expected day, once that's over.
-pub spec fn stalled_after(sowing: Sowing, course: Map<Text, Task>, usual: UsualTimes, today: Date) -> Int? {
+pub spec fn stalled_after(
+  sowing: Sowing,
+  course: Map<Text, Task>,
+  usual: UsualTimes,
+  today: Date,
+) -> Int? {
   last = match try awaited(sowing, course) {
     :sown => sowing.started_on.day_number() + 14
     milestone => (try expected_days(sowing, usual, milestone)).1
@@ -117,16 +122,54 @@ pub spec fn stalled_after(sowing: Sowing, course: Map<Text, Task>, usual: UsualT
 }
 
 // A milestone's expected days are only shown while the sowing is waiting, and hasn't stalled.
-pub spec fn forecast(sowing: Sowing, course: Map<Text, Task>, usual: UsualTimes, milestone: Milestone, today: Date) -> (Int, Int)? {
-  if awaited(sowing, course) is none or stalled_after(sowing, course, usual, today) is not none { return none }
+pub spec fn forecast(
+  sowing: Sowing,
+  course: Map<Text, Task>,
+  usual: UsualTimes,
+  milestone: Milestone,
+  today: Date,
+) -> (Int, Int)? {
+  if awaited(sowing, course) is none or stalled_after(sowing, course, usual, today) is not none {
+    return none
+  }
+
   expected_days(sowing, usual, milestone)
+}
+
+// It's asked about from its first expected day, or once it stalls, except on the day of a look and
+// the two after.
+pub spec fn question(
+  sowing: Sowing,
+  course: Map<Text, Task>,
+  usual: UsualTimes,
+  today: Date,
+) -> Milestone? {
+  milestone = try awaited(sowing, course)
+  is_hidden = sowing.looks.get(milestone) is some(look)
+    and look.day_number() <= today.day_number() <= look.day_number() + 2
+  has_begun = expected_days(sowing, usual, milestone) is some(days) and days.0 <= today.day_number()
+  has_stalled = stalled_after(sowing, course, usual, today) is not none
+  if (has_begun or has_stalled) and not is_hidden { milestone } else { none }
+}
+
+pub spec fn is_stalled(db: State, learner_id: Text, today: Date) -> Bool {
+  any id: Text {
+    sowing_of(db, learner_id, id) is some(sowing)
+      and stalled_after(sowing, course_of(db, sowing), usual_times_of(db, sowing), today)
+        is not none
+  }
 }
 
 // ## Dates that have moved
 
 // Whether the milestone is unlocked, has a task or a waiting range that follows it, and is cleared
 // or later than it was.
-pub spec fn is_put_off(sowing: Sowing, course: Map<Text, Task>, usual: UsualTimes, milestone: Milestone) -> Bool {
+pub spec fn is_put_off(
+  sowing: Sowing,
+  course: Map<Text, Task>,
+  usual: UsualTimes,
+  milestone: Milestone,
+) -> Bool {
   has_range = match milestone {
     :sown => sowing.dates.sprouted is none and usual.to_sprout is not none
     :sprouted => sowing.dates.flowered is none and usual.to_flower is not none
@@ -136,7 +179,8 @@ pub spec fn is_put_off(sowing: Sowing, course: Map<Text, Task>, usual: UsualTime
   (every _, work in sowing.work {
     work.progress is not :accepted or work.task.milestone != milestone
   })
-    and ((any id: Text { task_held(sowing, course, id)?.milestone == milestone }) or (has_range and awaited(sowing, course) is not none))
+    and ((any id: Text { task_held(sowing, course, id)?.milestone == milestone })
+      or (has_range and awaited(sowing, course) is not none))
     and any it in sowing.corrections {
       it.milestone == milestone and if sowing.dates.on(milestone) is some(day) { it.was < day }
     }

@@ -3,11 +3,14 @@ import time { Date }
 import server/backend { Now, User }
 import server/members { Member }
 import ../share/deadlines { Status }
+import ../share/forecasts { Span }
 import ../share/milestones { Milestone }
 import ./access
 import ./access { SowingRow }
+import ./assignments
 import ./brief
 import ./garden
+import ./outlook
 import ./roles { Role }
 import ./roster
 import ./sowings { Summary }
@@ -133,7 +136,15 @@ fn sowing_entries(db: State, row: SowingRow, viewer: Viewer, today: Date) -> Lis
   }
 
   if viewer is :mentor { return deadlines }
-  milestones_in(sowing) + deadlines + expected_in(sowing) + likely_due_in(sowing)
+  dated = milestones_in(sowing) + deadlines
+  prove every event: Event {
+    if event is :milestone(_) | :deadline(_, _)
+        and day_of(db, row.learner_id, row.id, event, viewer, today) is not none {
+      has_entry(dated, row.id, event)
+    }
+  }
+
+  dated + forecasts_in(db, row, sowing, today)
 }
 
 fn milestones_in(sowing: Summary) -> List<Entry> {
@@ -188,7 +199,67 @@ fn deadlines_in(sowing: Summary, viewer: Viewer) -> List<Entry> {
   })
 }
 
+fn forecasts_in(db: State, row: SowingRow, sowing: Summary, today: Date) -> List<Entry> {
+  proved require identical(brief.sowing_of(db, row.learner_id, row.id), some(row.sowing))
+  proved require sowing.id == row.id
+  proved require outlook.are_forecasts_of(
+    row.sowing,
+    brief.course_of(db, row.sowing),
+    brief.usual_times_of(db, row.sowing),
+    today,
+    sowing.outlook.forecasts,
+  )
+  proved require every it in sowing.assignments {
+    brief.task_held(row.sowing, brief.course_of(db, row.sowing), it.task_id) == it.task
+  }
+
+  proved require every id: Text {
+    brief.task_held(row.sowing, brief.course_of(db, row.sowing), id) is none
+      or any it in sowing.assignments { it.task_id == id }
+  }
+
+  claim every entry in result { belongs(entry, db, row.learner_id, :learner, today) }
+  claim every event: Event {
+    if event is :expected(_, _) | :likely_due(_, _)
+        and day_of(db, row.learner_id, row.id, event, :learner, today) is not none {
+      has_entry(result, row.id, event)
+    }
+  }
+
+  // Each forecast that belongs on the calendar is one of the sowing's.
+  prove every event: Event {
+    if event is :expected(milestone, last)
+        and day_of(db, row.learner_id, row.id, event, :learner, today) is not none {
+      sowing.outlook.forecasts.for_milestone(milestone)?.last == last
+    }
+  }
+
+  prove every event: Event {
+    if event is :likely_due(id, last)
+        and day_of(db, row.learner_id, row.id, event, :learner, today) is not none {
+      any it in sowing.assignments {
+        it.task_id == id and sowing.outlook.forecasts.for_task(it.task)?.last == last
+      }
+    }
+  }
+
+  expected_in(sowing) + likely_due_in(sowing)
+}
+
 fn expected_in(sowing: Summary) -> List<Entry> {
+  claim every entry in result {
+    entry.sowing_id == sowing.id
+      and entry.learner is none
+      and entry.event is :expected(milestone, last)
+      and sowing.outlook.forecasts.for_milestone(milestone) == Span { first: entry.date, last }
+  }
+
+  claim every milestone: Milestone {
+    if sowing.outlook.forecasts.for_milestone(milestone) is some(span) {
+      has_entry(result, sowing.id, :expected(milestone, span.last))
+    }
+  }
+
   Milestone.all.filter_map(milestone => {
     span = try sowing.outlook.forecasts.for_milestone(milestone)
     Entry {
@@ -202,6 +273,20 @@ fn expected_in(sowing: Summary) -> List<Entry> {
 }
 
 fn likely_due_in(sowing: Summary) -> List<Entry> {
+  claim every entry in result {
+    entry.sowing_id == sowing.id and entry.learner is none and any it in sowing.assignments {
+      sowing.outlook.forecasts.for_task(it.task) is some(span)
+        and span.first == entry.date
+        and entry.event == :likely_due(it.task_id, span.last)
+    }
+  }
+
+  claim every it in sowing.assignments {
+    if sowing.outlook.forecasts.for_task(it.task) is some(span) {
+      has_entry(result, sowing.id, :likely_due(it.task_id, span.last))
+    }
+  }
+
   sowing.assignments.filter_map(it => {
     span = try sowing.outlook.forecasts.for_task(it.task)
     Entry {

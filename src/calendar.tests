@@ -105,7 +105,7 @@ test "a mentor's own deadlines show once, and are all that they download" with t
 // ## Forecasts
 
 // The day and the words of each forecast that's listed for these months.
-fn forecasts_in(tab: BrowserTab, months: [Str]) -> List<Text> {
+fn listed_forecasts(tab: BrowserTab, months: [Str]) -> List<Text> {
   var found = List<Text>()
   for month in months {
     tab.visit("/calendar?month={month}")
@@ -124,7 +124,7 @@ test "a learner's calendar has each forecast on its first day, until the sowing 
     expect on_day(tab, "2027-03-05") == ["Expected: Bush beans sprouting"]
     expect on_day(tab, "2027-03-08") == ["Likely: Check for slugs"]
     expect tab.count(css(".entry")) == 3 and tab.count(css(".entry.forecast")) == 3
-    expect forecasts_in(tab, ["2027-03", "2027-04", "2027-05"]) == [
+    expect listed_forecasts(tab, ["2027-03", "2027-04", "2027-05"]) == [
       "Fri, Mar 5 Bush beans sprouting Expected Mar 5 to Mar 12",
       "Mon, Mar 8 Check for slugs Bush beans Likely due Mar 8 to Mar 15",
       "Mon, Mar 15 Thin the seedlings Bush beans Likely due Mar 15 to Mar 22",
@@ -136,7 +136,7 @@ test "a learner's calendar has each forecast on its first day, until the sowing 
     expect not tab.is_visible("Download my deadlines")
     expect admin.send(Server.calendar.mine()).entries.is_empty()
     move_clock(12 * day)
-    expect forecasts_in(tab, ["2027-03", "2027-04"]).is_empty()
+    expect listed_forecasts(tab, ["2027-03", "2027-04"]).is_empty()
   })
 }
 

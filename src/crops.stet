@@ -42,6 +42,12 @@ export mutation update(
   id: Text,
   change: Edit<CropDetails>,
 ) -> CropDetails {
+  // Deadlines follow from just the sowings and the tasks, so no range can change one.
+  claim identical(db.sowings, old db.sowings)
+  claim every other: Text {
+    db.crops.row(other)?.tasks == (old db).crops.row(other)?.tasks
+  }
+
   crop = access.crop_to_edit(db, mentor, id)
   details = change.over(crop.details)
   db.crops.put(id, Crop { ..crop, details })

@@ -10,6 +10,7 @@ import ./access
 import ./assignments { Assignment }
 import ./brief
 import ./garden
+import ./sowing { Sowing }
 import ./sowing_rules
 import ./sowings
 import ./state { database, State }
@@ -112,6 +113,21 @@ export mutation decide(
       }
   }
 
+  // The proofs of `State.rules` go by these claims, since the body is too long for them to read.
+  claim if fails { identical(db, old db) }
+  claim identical(db, State { ..old db, sowings: db.sowings }) and identical(tx, old tx)
+  claim if succeeds {
+    db.sowings.row(seen.value.sowing_id) is some(stored)
+      and stored.owner != tx.user_id
+      and (old db).sowings.row(seen.value.sowing_id)?.owner == stored.owner
+      and brief.sowing_of(old db, stored.owner, seen.value.sowing_id) is some(was)
+      and brief.sowing_of(db, stored.owner, seen.value.sowing_id) is some(now)
+      and identical(now, Sowing { ..was, work: now.work })
+      and sowing_rules.keeps_the_record(was, now)
+      and sowing_rules.only_reviews(was, now, tx.user_id)
+      and sowing_rules.is_dated_truly(was, now, db.garden.today(tx.now))
+  }
+
   task_id = seen.value.task_id
   var row = access.sowing_to_review(db, mentor, tx, seen.value.sowing_id)
   work = row.sowing.work.get(task_id) else fail calls.not_found()
@@ -128,11 +144,9 @@ export mutation decide(
   spec earlier = row.sowing
   row.sowing.review(task_id, verdict, tx.user_id, note, today)
 
-  // These steps shorten the proofs of `State.rules`.
+  // These steps shorten the proof of the last claim.
   prove sowing_rules.keeps_the_record(earlier, row.sowing)
   prove sowing_rules.only_reviews(earlier, row.sowing, tx.user_id)
-  prove sowing_rules.follows_course(earlier, row.sowing, brief.course_of(db, earlier))
   prove sowing_rules.is_dated_truly(earlier, row.sowing, today)
-  prove sowing_rules.ends_truly(earlier, row.sowing)
   row.save(edit db)
 }

@@ -16,6 +16,7 @@ import ./garden
 import ./outlook { Stall }
 import ./roles { Role }
 import ./sowing { Sowing }
+import ./sowing_rules
 import ./sowings
 import ./state { Crop, database, State }
 
@@ -70,11 +71,19 @@ export query overview(mentor: Staff, now: Now) -> Roster {
   roster_of(db, User.of_staff(mentor), database.members().list().items, garden.today(db, now))
 }
 
-// Whether this row is one of the learner's growing sowings, with its true days behind and marks.
+// Whether this row is one of the learner's growing sowings, with its true days behind, stall and
+// marks.
 spec fn is_row_of(db: State, learner_id: Text, row: Growing, today: Date) -> Bool {
   brief.sowing_of(db, learner_id, row.id) is some(sowing)
     and sowing.ending is none
     and brief.is_behind_by(sowing, brief.course_of(db, sowing), today, row.days_behind)
+    and outlook.is_stall_of(
+      sowing,
+      brief.course_of(db, sowing),
+      brief.usual_times_of(db, sowing),
+      today,
+      row.stall,
+    )
     and are_marks_of(
       sowing,
       brief.course_of(db, sowing),
@@ -111,12 +120,12 @@ spec fn has_rows_of(db: State, learner_id: Text, rows: [Growing]) -> Bool {
 fn roster_of(db: State, user: User, everyone: [Member], today: Date) -> Roster {
   spec is_mentor = user.role >= Role.mentor.rank()
 
-  // Nobody is said to be more or less behind than they are, and no moved date is hidden.
+  // Nobody is said to be more or less behind than they are, and no stall or moved date is hidden.
   claim every row in result.growing {
     any member in everyone { not member.disabled and is_row_of(db, member.id, row, today) }
   }
 
-  // Nobody is overlooked, and someone who is behind with several crops counts once.
+  // Nobody is overlooked, and someone who is behind or stalled with several crops counts once.
   claim every member in everyone {
     if is_mentor and not member.disabled { has_rows_of(db, member.id, result.growing) }
   }
@@ -124,6 +133,11 @@ fn roster_of(db: State, user: User, everyone: [Member], today: Date) -> Roster {
   claim if is_mentor {
     result.learners_behind
       == everyone.count(it => not it.disabled and brief.is_behind(db, it.id, today))
+  }
+
+  claim if is_mentor {
+    result.learners_stalled
+      == everyone.count(it => not it.disabled and brief.is_stalled(db, it.id, today))
   }
 
   var roster = Roster { today }
@@ -140,6 +154,10 @@ fn roster_of(db: State, user: User, everyone: [Member], today: Date) -> Roster {
 
     invariant if is_mentor {
       roster.learners_behind == by_name[..done].count(it => brief.is_behind(db, it.id, today))
+    }
+
+    invariant if is_mentor {
+      roster.learners_stalled == by_name[..done].count(it => brief.is_stalled(db, it.id, today))
     }
 
     roster.add(db, user, member)
@@ -160,6 +178,11 @@ fn Roster.add(edit self, db: State, user: User, member: Member) {
       == old @learners_behind + if brief.is_behind(db, member.id, @today) { 1 } else { 0 }
   }
 
+  claim if user.role >= Role.mentor.rank() {
+    @learners_stalled
+      == old @learners_stalled + if brief.is_stalled(db, member.id, @today) { 1 } else { 0 }
+  }
+
   rows = access.sowings_of(db, user, member.id)
   growing = rows.filter(it => not it.sowing.has_ended()).map(it => growing_row(db, it, @today))
   if not growing.is_empty() { @learners_growing += 1 }
@@ -176,6 +199,13 @@ fn Roster.add(edit self, db: State, user: User, member: Member) {
 fn growing_row(db: State, row: SowingRow, today: Date) -> Growing {
   claim result.id == row.id
   claim brief.is_behind_by(row.sowing, brief.course_of(db, row.sowing), today, result.days_behind)
+  claim outlook.is_stall_of(
+    row.sowing,
+    brief.course_of(db, row.sowing),
+    brief.usual_times_of(db, row.sowing),
+    today,
+    result.stall,
+  )
   claim are_marks_of(
     row.sowing,
     brief.course_of(db, row.sowing),
@@ -239,6 +269,26 @@ fn moved_date(sowing: Sowing, crop: Crop, awaited: Milestone?, milestone: Milest
     and crop.details.usual_times.until(next) is not none
   if not (is_followed or starts_a_range) or sowing.is_locked(milestone) { return none }
   MovedDate { milestone, earliest, current }
+}
+
+// Nothing but the awaited milestone itself gets a stalled sowing out of its mentor's sight. If the
+// learner moves or clears a date instead, it's still stalled, or that date is marked.
+pub proof fn moving_a_date_hides_no_stall(
+  was: Sowing,
+  now: Sowing,
+  course: Map<Text, Task>,
+  usual: UsualTimes,
+  milestone: Milestone,
+  date: Date?,
+  today: Date,
+) {
+  require brief.stalled_after(was, course, usual, today) is not none
+  require not was.is_locked(milestone) and was.dates.on(milestone) is not none
+  require was.dates.changed(milestone, date) == now.dates
+  require sowing_rules.keeps_corrections(was, now)
+  require now.work == was.work and now.ending is none
+  claim brief.stalled_after(now, course, usual, today) is not none
+    or brief.is_put_off(now, course, usual, milestone)
 }
 
 // How long the task that's latest has been late, or 0 if none is.

@@ -205,7 +205,10 @@ pub fn Model.marks(self, attempt: Attempt) -> List<(Milestone, Int, Int?)> {
     is_followed =
       @homework(attempt).any(it => attempt.timing(it.number, @course)?.milestone == milestone)
     next = Int(milestone) + 1
-    starts_a_range = @awaited(attempt) is not none and next < 3 and attempt.days[next] is none and @ranges[next] is not none
+    starts_a_range = @awaited(attempt) is not none
+      and next < 3
+      and attempt.days[next] is none
+      and @ranges[next] is not none
     if not (is_followed or starts_a_range) or attempt.is_locked(milestone) { continue }
     now = attempt.days[Int(milestone)]
     had = attempt.earlier_days.filter(it => it.0 == milestone).map(it => it.1).sorted()
@@ -239,7 +242,12 @@ fn Model.expected(self, attempt: Attempt, milestone: Milestone) -> (Int, Int)? {
 // The milestone that's overdue, the day that it was expected by, and its latest look.
 pub fn Model.stall(self, attempt: Attempt) -> (Milestone, Int, Int?)? {
   milestone = try @awaited(attempt)
-  last = if milestone is :sown { attempt.started + 14 } else { (try @expected(attempt, milestone)).1 }
+  last = if milestone is :sown {
+    attempt.started + 14
+  } else {
+    (try @expected(attempt, milestone)).1
+  }
+
   if @today <= last { return none }
   (milestone, last, attempt.looks[Int(milestone)])
 }

@@ -40,7 +40,7 @@ pub data Sowing {
   dates: Dates = Dates {},
   corrections: List<Correction> = [],
   looks: Map<Milestone, Date> = Map(),  // when the learner last said "Not yet" about each
-  work: Map<Text, Work> = Map(),  // by task id
+  work: Map<Text, Work> = Map(),        // by task id
   ending: Ending? = none,
 }
 

@@ -115,8 +115,8 @@ pub fn ends_truly(was: Sowing, now: Sowing) -> Bool {
   }
 }
 
-// A milestone is never given a day that hasn't come. Messages and endings have the day that they
-// were saved, so a late report can't be backdated.
+// A milestone is never given a day that hasn't come. Messages, looks and endings have the day that
+// they were saved, so a late report can't be backdated.
 pub fn is_dated_truly(was: Sowing, now: Sowing, today: Date) -> Bool {
   dates_have_come = Milestone.all.all(milestone => {
     date = now.dates.on(milestone) else return true
@@ -127,15 +127,11 @@ pub fn is_dated_truly(was: Sowing, now: Sowing, today: Date) -> Bool {
     was.work.get(id) == work or work.messages.last()?.sent_on == today
   })
 
-  dates_have_come and sent_today and (now.ending == was.ending or now.ending?.ended_on == today)
-}
-
-// "Not yet" saves today as a look, and changes nothing that a deadline follows from.
-pub fn only_looks(was: Sowing, now: Sowing, today: Date) -> Bool {
-  now.dates == was.dates
-    and now.work == was.work
-    and now.ending == was.ending
-    and Milestone.all.all(it => now.looks.get(it) == was.looks.get(it) or now.looks.get(it) == today)
+  looked_today = now.looks.all((milestone, day) => was.looks.get(milestone) == day or day == today)
+  dates_have_come
+    and sent_today
+    and looked_today
+    and (now.ending == was.ending or now.ending?.ended_on == today)
 }
 
 // The rules that any step keeps, whoever takes it. A step states this to shorten their proofs.

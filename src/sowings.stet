@@ -35,7 +35,19 @@ pub data Summary {
 }
 
 pub fn summary(db: State, row: SowingRow, today: Date) -> Summary {
-  claim result.assignments == assignments.all(row.sowing, brief.course_of(db, row.sowing), today)
+  spec course = brief.course_of(db, row.sowing)
+  spec usual = brief.usual_times_of(db, row.sowing)
+  claim result.id == row.id and result.dates == row.sowing.dates
+  claim result.assignments == assignments.all(row.sowing, course, today)
+  claim outlook.are_forecasts_of(row.sowing, course, usual, today, result.outlook.forecasts)
+  claim outlook.is_stall_of(row.sowing, course, usual, today, result.outlook.stall)
+  claim result.outlook.question == brief.question(row.sowing, course, usual, today)
+
+  // A forecast is never a deadline: no task that has one is due, and none can be late.
+  claim every it in result.assignments {
+    result.outlook.forecasts.for_milestone(it.task.milestone) is none
+      or (it.due is none and it.status is not :to_do | :late)
+  }
 
   crop = access.crop_of(db, row)
   tasks = assignments.all(row.sowing, crop.tasks, today)
@@ -156,13 +168,12 @@ export mutation set_date(
 
 export mutation not_yet(user: User, edit db: State, edit tx: Tx, id: Text, milestone: Milestone) {
   var row = access.own_sowing(db, user, id)
-  row.sowing.check_growing()
-  today = garden.today(db, tx.now)
-  tasks = assignments.all(row.sowing, access.crop_of(db, row).tasks, today)
-  if outlook.awaited(row.sowing, tasks) != milestone {
-    fail calls.invalid("This crop isn't waiting for its day of {milestone.noun}.")
-  }
+  (course, today) = (access.crop_of(db, row).tasks, garden.today(db, tx.now))
+  spec was = row.sowing
+  outlook.add_look(edit row.sowing, course, milestone, today)
 
-  row.sowing.looks[milestone] = today
+  // These steps shorten the proofs of `State.rules`.
+  prove sowing_rules.keeps_the_record(was, row.sowing)
+  prove sowing_rules.is_dated_truly(was, row.sowing, today)
   row.save(edit db)
 }

@@ -133,10 +133,12 @@ pub State is saved_state.Stored {
     proved require kept_record
 
     own_dates = all_edits(before.sowings, sowings, (learner_id, was, now) => {
-      learner_id == tx.user_id or (now.dates == was.dates and now.ending == was.ending)
+      learner_id == tx.user_id
+        or (now.dates == was.dates and now.looks == was.looks and now.ending == was.ending)
     })
 
-    kept_own_dates = tx.keeps_rule("only the learner records dates or ends a sowing", own_dates)
+    kept_own_dates =
+      tx.keeps_rule("only the learner records dates, says not yet or ends a sowing", own_dates)
     proved require kept_own_dates
 
     own_part = all_edits(before.sowings, sowings, (learner_id, was, now) => {
@@ -207,14 +209,6 @@ pub State is saved_state.Stored {
 
     kept_tasks = tx.keeps_rule("no crop is left open with no task", have_tasks)
     proved require kept_tasks
-
-    own_looks = all_edits(before.sowings, sowings, (learner_id, was, now) => {
-      now.looks == was.looks
-        or (learner_id == tx.user_id and sowing_rules.only_looks(was, now, today))
-    })
-
-    kept_looks = tx.keeps_rule("only the learner says not yet, which moves no deadline", own_looks)
-    proved require kept_looks
 
     // A mentor can still answer someone whose record is full.
     room_taken = sowings.sum_by(it => it.learner, tx.user_id)

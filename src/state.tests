@@ -137,11 +137,15 @@ test "a sowing stays on record" {
   expect broken_by_edit("ann", :learner, beans, Sowing { ..beans, started_on: march(2) }) == rule
 }
 
-test "only the learner records dates or ends a sowing" {
+test "only the learner records dates, says not yet or ends a sowing" {
   beans = sprouted_beans()
   expect broken_by_edit("ann", :learner, beans, sprouted_later(beans)) == ""
-  expect broken_by_edit("bo", each(Role.all), beans, each(sprouted_later(beans), failed(beans)))
-    == "only the learner records dates or ends a sowing"
+  expect broken_by_edit(
+    "bo",
+    each(Role.all),
+    beans,
+    each(sprouted_later(beans), looked_on(beans, march(12)), failed(beans)),
+  ) == "only the learner records dates, says not yet or ends a sowing"
 }
 
 test "the learner reports, and a mentor who isn't them reviews" {
@@ -287,24 +291,13 @@ fn looked_on(take sowing: Sowing, day: Date) -> Sowing {
   sowing
 }
 
-test "only the learner says not yet, which moves no deadline" {
-  (rule, beans) = ("only the learner says not yet, which moves no deadline", sprouted_beans())
-  (earlier, looked) = (looked_on(beans, march(10)), looked_on(beans, march(12)))
-  for was in [copy beans, copy earlier] {
-    expect broken_by_edit("ann", :learner, was, looked) == ""
-    expect broken_by_edit("mo", :mentor, was, looked) == rule
-  }
-
-  for now in [
-    copy beans,
-    looked_on(beans, march(11)),
-    looked_on(beans, march(13)),
-    sprouted_later(looked),
-    failed(looked),
-    looked_on(thinned_beans(:handed_in), march(12)),
-  ] {
-    expect broken_by_edit("ann", :learner, earlier, now) == rule
-  }
+test "a look is dated today" {
+  earlier = looked_on(sprouted_beans(), march(10))
+  was = each(sprouted_beans(), copy earlier)
+  expect broken_by_edit("ann", :learner, was, looked_on(was, march(12))) == ""
+  expect broken_by_edit("ann", :learner, was, looked_on(was, march(each(11, 13))))
+    == "nothing is dated in the future, or backdated"
+  expect broken_by_edit("ann", :learner, earlier, sprouted_later(earlier)) == ""
 }
 
 test "the garden's day doesn't go back" {

@@ -105,8 +105,12 @@ view Agenda(entries: [Entry], today: Date) {
         match entry.event {
           :deadline(_, status) => <StatusBadge status={status} due={entry.date} today={today}/>
           :milestone(_) => <Icon name={icons.sprout} class="success"/>
-          :expected(_, last) => <span class="forecast">{wording.expected(Span { first: entry.date, last }, today)}</span>
-          :likely_due(_, last) => <span class="forecast">{wording.likely_due(Span { first: entry.date, last }, today)}</span>
+          :expected(_, last) => <span class="forecast">
+            {wording.expected(Span { first: entry.date, last }, today)}
+          </span>
+          :likely_due(_, last) => <span class="forecast">
+            {wording.likely_due(Span { first: entry.date, last }, today)}
+          </span>
         }
       </li>
     }

@@ -69,8 +69,18 @@ view RangeFields(span: Str, edit range: Draft<DayRange?>) {
   <fieldset on.input={follow_fields()}>
     <legend>"Usual days from {span}"</legend>
     <div class="columns" style.--column-width="6rem">
-      <Field label="From" aria-label="From, in days from {span}" inputmode="numeric" value={edit @range.first}/>
-      <Field label="To" aria-label="To, in days from {span}" inputmode="numeric" value={edit @range.last}/>
+      <Field
+        label="From"
+        aria-label="From, in days from {span}"
+        inputmode="numeric"
+        value={edit @range.first}
+      />
+      <Field
+        label="To"
+        aria-label="To, in days from {span}"
+        inputmode="numeric"
+        value={edit @range.last}
+      />
     </div>
   </fieldset>
 }

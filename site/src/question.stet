@@ -30,15 +30,26 @@ pub view Question(sowing: Summary, milestone: Milestone, today: Date) {
       <button aria-label="Record the day: {sowing.crop}" on.click={@is_recording = true}>
         "Record the day"
       </button>
-      <button aria-label="Not yet: {sowing.crop}" on.click={await Server.sowings.not_yet(sowing.id, milestone)}>
+      <button
+        aria-label="Not yet: {sowing.crop}"
+        on.click={await Server.sowings.not_yet(sowing.id, milestone)}
+      >
         "Not yet"
       </button>
       if sowing.outlook.stall is not none and sowing.dates.sown is not none {
-        <button aria-label="Start again: {sowing.crop}" on.click={@is_restarting = true}>"Start again"</button>
+        <button aria-label="Start again: {sowing.crop}" on.click={@is_restarting = true}>
+          "Start again"
+        </button>
       }
     </div>
     if @is_recording {
-      <DateDialog id={sowing.id} milestone={milestone} date={sowing.dates.on(milestone)} today={today} on.close={@is_recording = false}/>
+      <DateDialog
+        id={sowing.id}
+        milestone={milestone}
+        date={sowing.dates.on(milestone)}
+        today={today}
+        on.close={@is_recording = false}
+      />
     }
     if @is_restarting {
       <EndingDialog id={sowing.id} outcome={:failed} on.close={@is_restarting = false}/>
