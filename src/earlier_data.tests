@@ -1,0 +1,47 @@
+// earlier_data/ is a store that the release before usual times saved, in a scene on February 9. Ann
+// had sown the example beans on December 31, and had her first task accepted. Bo had just started.
+import test_tabs
+import time
+import server/scenarios
+import ../share/course { DayRange, UsualTimes }
+import ./account { signed_in }
+import ./crops { set_usual_times }
+import ./main { play_with }
+import ./plot
+import ./roster { standings }
+import ./sowings
+
+const saved = embed "earlier_data/"
+
+test "data from before usual times opens with blank ranges, and its dates as they were"
+    with scenarios, test_tabs {
+  paths = saved.map(((name, _)) => Text("data/{name}"))
+
+  // The zeros at the end of the log are left out of the repository.
+  contents = saved.map(((name, kept)) => {
+    concat([kept, List.filled(if name == "state.1" { 73_728 - kept.size } else { 0 }, u8(0))])
+  })
+
+  var files = List<(Str, [u8])>()
+  for at, path in paths { files.push((path, contents[at])) }
+  play_with(files, () => {
+    admin = signed_in("admin")
+    course = admin.send(Server.crops.list())
+    expect course.size == 3 and course.all(it => it.details.usual_times == UsualTimes {})
+    anns = signed_in("ann").send(Server.plot.mine()).sowings[0]
+    expect anns.dates.sown == time.Date.of(2026, 12, 31) and anns.dates.sprouted is none
+    expect anns.assignments.map(it => it.due) == [time.Date.of(2027, 1, 1), none, none, none, none]
+    expect standings(admin)
+      == (["Stalled", "Sowing expected by Feb 23", "No word", "On track"], ["0", "1"])
+
+    set_usual_times(admin, course[0].id, DayRange { first: 7, last: 14 }, none)
+    expect standings(admin).0 == [
+      "Stalled",
+      "Sprouting expected by Jan 14",
+      "No word",
+      "Stalled",
+      "Sowing expected by Feb 23",
+      "No word",
+    ]
+  })
+}

@@ -1,0 +1,2 @@
+
+149924440 17055 22 2 5538
