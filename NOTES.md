@@ -94,6 +94,6 @@
 - "Not yet" saves today as the latest look for the awaited milestone, even if nothing is being asked, and is refused for any other. It hides that question today and for two more days, and doesn't limit which day can be recorded later. A look is kept if its milestone is recorded and then cleared.
 - A stalled row, and its sowing, say when the milestone was expected by, and the latest look for it or "No word".
 - "People stalled" counts those with a stalled sowing, apart from the disabled. Stalling isn't being behind, and someone may be both.
-- By default, rows go by days behind, most first. Among those not behind, the longest stalled come first, then "Date changed", then the rest. Ties go by name.
-- On a phone of 390 by 800, once the zone is set, the first row shows without scrolling.
+- By default, rows go by days behind, most first. Among those not behind, the longest stalled come first, then "Date changed", then the rest. Ties go by name. Rows that tie in a column that's chosen instead keep this order.
+- On a phone of 390 by 800, once the zone is set, the first row shows without scrolling, unless its list of late tasks is very long.
 - A mark, a forecast or a stall gives the year for a day that's over 300 days away.
