@@ -9,7 +9,6 @@ import ./crops { set_usual_times }
 import ./main { play_with }
 import ./plot
 import ./roster { standings }
-import ./sowings
 
 const saved = embed "earlier_data/"
 

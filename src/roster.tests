@@ -340,6 +340,8 @@ test "a phone shows all of the first row without scrolling, even if it has a lot
     phone = admin.open_tab("/learners")
     phone.resize(390, 800)
     expect phone.texts(css("tbody .row-link")) == ["bo", "fay", "cy", "dee", "eve"]
+    expect phone.texts(css(".standing > .badge"))
+      == ["27 days", "Stalled", "Stalled", "Date changed", "On track"]
     expect phone.texts(css(".stats dd")) == ["5", "1", "3", "0"]
     expect shows_first_row(phone)
 
