@@ -77,11 +77,13 @@ fn calendar_of(db: State, user: User, everyone: [Member], today: Date) -> Calend
   }
 
   // A day has room for just a few entries, so its forecasts mustn't push a deadline out of sight.
+  sorted =
+    entries.sorted_by(entry => (entry.date, entry.event is :expected(_, _) | :likely_due(_, _)))
+
+  prove every it in others { has_plot(sorted, db, it.id, :mentor, today) }
   Calendar {
     today,
-    entries: entries.sorted_by(
-      entry => (entry.date, entry.event is :expected(_, _) | :likely_due(_, _))
-    ),
+    entries: sorted,
     undated: access.own_sowings(db, user)
       .flat_map(row => undated_in(sowings.summary(db, row, today))),
   }
