@@ -1,20 +1,22 @@
 # Notes
 
 ## Open question
-- Should **clearing** a date be marked when no task follows it, but a range is counted from it? The ticket only names a date that's later. But a stalled learner who cleared theirs would go back to "On track", and moving a date mustn't hide a stall. So for now it's marked.
+- Should a mentor be able to give more time on a task whose **milestone isn't recorded yet**? The ticket names any task that isn't accepted. But the day has to be later than the usual deadline, and such a task has none, and mustn't get one. So for now it's refused.
 
 ## Rules that must always hold
 
 ### Who may see and do what
 - A **visitor** sees only the forms for signing in and joining. Anyone may join, as a learner.
 - A **learner** sees the open crops and their own sowings. They start a sowing, record its dates, report on its tasks and end it. They never see another learner's sowing.
-- A **mentor** also writes crops and tasks, sees every sowing and who is behind, and accepts reports or sends them back. They may invite learners and disable them.
+- A **mentor** also writes crops and tasks, sees every sowing and who is behind, accepts reports or sends them back, and gives more time. They may invite learners and disable them.
 - An **admin** is a mentor who also gives out roles, and sets the garden's name and time zone.
 
 ### Deadlines
 - A task has no deadline, and can't be late, until its milestone is recorded.
-- Its deadline is then the milestone's date plus the task's days. It's late from the day after that.
+- Its usual deadline is then the milestone's date plus the task's days. If it has been given more time, the later of the two days is its deadline. It's late from the day after that.
 - Nobody is late with a task that's waiting for a mentor, that's accepted, or that belongs to a sowing that has ended.
+- Only a mentor gives or takes back more time, and never on their own sowing.
+- More time changes just that task's deadline in that sowing, and never makes it earlier than the usual one.
 
 ### Dates
 - Only the learner records, corrects or clears their dates. Not even an admin can.
@@ -42,7 +44,7 @@
 - No newly sent photo is kept or given out with a location in its data.
 
 ### Starting again
-- A restart never carries anything over: a new sowing has no dates, no looks and no finished tasks.
+- A restart never carries anything over: a new sowing has no dates, no looks, no extra time and no finished tasks.
 - An old sowing stays on record. It's never removed, and never changes once it has ended.
 - A learner has at most one sowing of a crop growing at a time.
 - A learner can always stop a crop that they're growing.
@@ -71,7 +73,7 @@
 - A JPEG, PNG, WebP or GIF keeps only its picture, its colors and which way up it goes. The picture is unchanged, and an animation still plays. A color profile is kept whole. The file's name is dropped too, since that can tell a place.
 - A photo that's cut off, or too damaged to tell its picture from the rest, is refused with its report. The message is at the photo field, and the words stay in the form. If only its Exif can't be read, it loses that, and so isn't turned.
 - A photo may have 10 MB, and each person may keep 1,000 of them, or 500 MB.
-- One person's sowings may take 10 MB, apart from photos. That counts their text, the tasks that they keep, and 10 KB for each sowing. Stopping or finishing, with its note, is never refused for lack of room, so each crop that's still growing can take a record further over. "Not yet" takes no room. Any other step that would go over is refused, including starting again, though a mentor can still review them.
+- One person's sowings may take 10 MB, apart from photos. That counts their text, the tasks that they keep, and 10 KB for each sowing. Stopping or finishing, with its note, is never refused for lack of room, so each crop that's still growing can take a record further over. "Not yet" and more time take no room. Any other step that would go over is refused, including starting again, though a mentor can still review them.
 - Nothing frees room in a full record, so its owner needs a new account or a higher limit. It holds about 70 crops of 20 tasks, with 2,000 plain letters in each task and each report.
 - Starting again needs a recorded sowing day, and finishing needs every task to be accepted.
 - Someone is behind if they have a late task, by as many days as the oldest has been late.
@@ -82,13 +84,21 @@
 - A mentor's reply is on the learner's first screen for a week, or until they answer it.
 - People sign in again every 30 days.
 
+### More time
+- A mentor gives it on the sowing, while that's growing, for a task that has a deadline and isn't accepted. The day is from today to 60 days ahead, and later than the usual deadline. For a task that has been reported on, that's counted from the task as it was then.
+- Any mentor but the learner can replace the day, even with an earlier one, and is then named as having given it. They can take it back until the task is accepted or the sowing ends. If another mentor has changed the day since they saw it, nothing is saved, and they're told.
+- It counts for "Came on time" even if it's given after the report came.
+- It stays when the task is handed in, sent back, edited or accepted, and when the sowing ends. The task says "More time until Mar 8" and who gave it, on the sowing and on the Reports screen.
+- If the usual deadline moves past the day, the task says that too. If the milestone is cleared, the task has no deadline, and the day counts again once it's recorded.
+- It changes no forecast, stall or mark.
+
 ### Usual times, forecasts and stalls
 - A crop has two ranges, which a mentor edits with its name: the days from sowing to sprouting, and from sprouting to flowering. Each is blank, or two whole numbers from 1 to 365, the first no greater than the second. An edit applies at once.
 - A crop from an earlier release has blank ranges, even if it was one of the examples.
 - A growing sowing awaits its first unrecorded milestone, provided that one of its tasks has no deadline. Otherwise it has no forecast or question, and can't stall.
 - An unrecorded milestone is expected within its range, counted from the previous milestone's day. If that's only expected too, first is added to first and last to last. A task with no deadline is likely due within its milestone's forecast, plus its days.
 - There's no forecast without a sowing day, or one that would be counted across a blank range. Once sprouting is recorded, flowering needs only its own range.
-- Forecasts are on the sowing, and on its learner's calendar on their first days, after that day's deadlines. They're not in the download, the to-do list or anyone else's calendar. One that's a single day reads "Expected Mar 10".
+- Forecasts are on the sowing, and on its learner's calendar on their first days, after that day's deadlines. They're not in the download, the to-do list or anyone else's calendar. One that's a single day reads "Expected Mar 10". In the month grid, an expected milestone takes as many lines as its words need, except on a phone, where it's a dot.
 - A sowing is stalled from the day after its awaited milestone's last expected day. For the day of sowing, that's 14 days after starting, on any crop. A stalled sowing has no forecasts.
 - My plot asks about the awaited milestone from its first expected day, or about the day of sowing once it's stalled. Once stalled, the question says when the milestone was expected by, and offers starting again if the crop is sown.
 - "Not yet" saves today as the latest look for the awaited milestone, even if nothing is being asked, and is refused for any other. It hides that question today and for two more days, and doesn't limit which day can be recorded later. A look is kept if its milestone is recorded and then cleared.
@@ -96,4 +106,4 @@
 - "People stalled" counts those with a stalled sowing, apart from the disabled. Stalling isn't being behind, and someone may be both.
 - By default, rows go by days behind, most first. Among those not behind, the longest stalled come first, then "Date changed", then the rest. Ties go by name. Rows that tie in a column that's chosen instead keep this order.
 - On a phone of 390 by 800, once the zone is set, the first row shows without scrolling, unless its list of late tasks is very long.
-- A mark, a forecast or a stall gives the year for a day that's over 300 days away.
+- A mark, a forecast, a stall or more time gives the year for a day that's over 300 days away.
