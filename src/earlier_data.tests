@@ -1,5 +1,4 @@
-// earlier_data/ is a store that the release before usual times saved, in a scene on February 9. Ann
-// had sown the example beans on December 31, and had her first task accepted. Bo had just started.
+// Each folder in earlier_data/ is a store that an earlier release saved in a scene.
 import test_tabs
 import time
 import server/scenarios
@@ -9,11 +8,11 @@ import ./crops { set_usual_times }
 import ./main { play_with }
 import ./plot
 import ./roster { standings }
+import ./sowings { february }
 
-const saved = embed "earlier_data/"
+with scenarios, test_tabs
 
-test "data from before usual times opens with blank ranges, and its dates as they were"
-    with scenarios, test_tabs {
+fn play_on(saved: [(Str, [u8])], scene: fn()) {
   paths = saved.map(((name, _)) => Text("data/{name}"))
 
   // The zeros at the end of the log are left out of the repository.
@@ -23,7 +22,15 @@ test "data from before usual times opens with blank ranges, and its dates as the
 
   var files = List<(Str, [u8])>()
   for at, path in paths { files.push((path, contents[at])) }
-  play_with(files, () => {
+  play_with(files, scene)
+}
+
+// On February 9, Ann had sown the example beans on December 31, and had her first task accepted. Bo
+// had just started.
+const before_usual_times = embed "earlier_data/before_usual_times/"
+
+test "data from before usual times opens with blank ranges, and its dates as they were" {
+  play_on(before_usual_times, () => {
     admin = signed_in("admin")
     course = admin.send(Server.crops.list())
     expect course.size == 3 and course.all(it => it.details.usual_times == UsualTimes {})
@@ -42,5 +49,18 @@ test "data from before usual times opens with blank ranges, and its dates as the
       "Sowing expected by Feb 23",
       "No word",
     ]
+  })
+}
+
+// On March 1, Ann's beans from February 1 had failed. Her second were sown on the 8th and sprouted
+// on the 17th, and Water had been sent back. Eve's were sown on the 26th, with Water accepted.
+const before_more_time = embed "earlier_data/before_more_time/"
+
+test "data from before more time opens with every deadline as it was" {
+  play_on(before_more_time, () => {
+    sowings = ["ann", "eve"].flat_map(name => signed_in(name).send(Server.plot.mine()).sowings)
+    expect sowings.map(sowing => sowing.assignments.filter_map(it => it.due))
+      == [[february(2)], [february(9), february(20), february(27)], [february(27)]]
+    expect standings(signed_in("admin")) == (["20 days", "On track"], ["1", "0"])
   })
 }

@@ -1,0 +1,2 @@
+
+768199140 21874 28 2 5733
