@@ -1,5 +1,7 @@
+import calls { Edit }
 import test_tabs { BrowserTab, css }
 import server/scenarios { day, move_clock }
+import ../share/course { CropDetails, CropName }
 import ../share/milestones { march }
 import ./account { joined, signed_in }
 import ./crops { open_beans }
@@ -151,5 +153,27 @@ test "forecasts come after a day's deadlines, and stay out of the download" with
     tab.click("Download my deadlines")
     titles = tab.downloads()[0].text().lines().filter(line => line.starts_with("SUMMARY"))
     expect titles.map(line => line.trim()) == ["SUMMARY:Beans: Water"]
+  })
+}
+
+// This needs a layout, so it runs in Chromium.
+test "the month grid shows which milestone is expected, however long the crop's name"
+    with test_tabs {
+  set_time_limit(3m)
+  play(() => {
+    (admin, eve) = (signed_in("admin"), joined("eve"))
+    beans = open_bush_beans(admin)
+    _ = sown_on(eve, beans, february(26))
+    (tab, chip) = (eve.open_tab("/calendar"), css(`time[datetime="2027-03-05"] ~ a`))
+    tab.resize(1280, 800)
+    expect tab.texts(chip) == ["Expected: Bush beans sprouting"]
+    expect not tab.overflows_horizontally(chip)
+
+    seen = admin.send(Server.crops.one(beans)).details
+    name = CropName.of("W".repeat(60)) else panic("that's short enough")
+    _ = admin.send(Server.crops.update(beans, Edit.of(seen, CropDetails { ..seen, name })))
+    tab.reload()
+    expect tab.texts(chip) == ["Expected: {name} sprouting"]
+    expect not tab.overflows_horizontally(chip)
   })
 }

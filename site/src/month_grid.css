@@ -32,6 +32,8 @@ time { display: grid; place-items: center; width: 1.6rem; height: 1.6rem; border
 }
 .entry.done { color: var(--muted-foreground); text-decoration: line-through }
 .entry.forecast { border: 1px dashed var(--muted-foreground); background: none; color: var(--muted-foreground) }
+/* The milestone is its last word, so it mustn't be cut short. */
+.entry.expected { white-space: normal; overflow-wrap: anywhere }
 .more { padding-inline: 0.4rem; font-size: 0.85em }
 .legend { margin: 0; --gap: 0.25rem 1rem; font-size: 0.85em }
 .legend > span::before { content: ""; display: inline-block; width: 0.6rem; height: 0.6rem; margin-inline-end: 0.4rem; border-radius: 50%; background: var(--ink) }

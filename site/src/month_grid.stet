@@ -65,6 +65,7 @@ view Chip(entry: Entry) {
     class.late={entry.event is :deadline(_, :late)}
     class.done={entry.event is :deadline(_, :in_review | :accepted)}
     class.forecast={entry.event is :expected(_, _) | :likely_due(_, _)}
+    class.expected={entry.event is :expected(_, _)}
     href={address_of(entry)}
     data-tip={@words}
   >
