@@ -14,8 +14,7 @@ pub type Status =
   | accepted
   | left_undone  // The sowing ended first.
 
-// The last day on which the task is on time.
-pub fn deadline(task: Task, dates: Dates) -> Date? {
+pub fn usual_deadline(task: Task, dates: Dates) -> Date? {
   claim (result is none) == (dates.on(task.milestone) is none)
   claim if result is some(due) and dates.on(task.milestone) is some(start) {
     due.day_number() == start.day_number() + task.days_after
@@ -23,6 +22,15 @@ pub fn deadline(task: Task, dates: Dates) -> Date? {
 
   start = try dates.on(task.milestone)
   start.plus_days(task.days_after) else panic("a date in the future is never recorded")
+}
+
+// How far ahead a mentor may put a deadline when they give more time.
+pub const max_days_ahead = 60
+
+// The last day on which the task is on time, for a learner who may have been given more time.
+pub fn deadline(task: Task, dates: Dates, given_until: Date?) -> Date? {
+  usual = try usual_deadline(task, dates)
+  if given_until is some(day) and day > usual { day } else { usual }
 }
 
 pub fn status(due: Date?, progress: Progress, has_ended: Bool, today: Date) -> Status {

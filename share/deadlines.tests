@@ -3,8 +3,8 @@ import ./milestones { march }
 const thinning = Task { title: "Thin", milestone: :sprouted, days_after: 10, instructions: "" }
 
 test "a deadline is counted from the task's own milestone" {
-  expect deadline(thinning, Dates { sown: march(1) }) is none
-  expect deadline(thinning, Dates { sown: march(1), sprouted: march(8) }) == march(18)
+  expect usual_deadline(thinning, Dates { sown: march(1) }) is none
+  expect usual_deadline(thinning, Dates { sown: march(1), sprouted: march(8) }) == march(18)
 }
 
 test "a deadline runs over the end of a month, a leap day and a year" {
@@ -12,7 +12,7 @@ test "a deadline runs over the end of a month, a leap day and a year" {
     ("2027-02-25", "2027-03-07"), ("2028-02-25", "2028-03-06"), ("2027-12-31", "2028-01-10"),
   ] {
     day = Date.parse(start)
-    expect deadline(thinning, Dates { sown: day, sprouted: day }) == Date.parse(due)
+    expect usual_deadline(thinning, Dates { sown: day, sprouted: day }) == Date.parse(due)
   }
 }
 

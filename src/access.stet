@@ -80,6 +80,15 @@ pub fn sowing_to_review(db: State, mentor: Staff, tx: Tx, id: Str) -> SowingRow 
   row
 }
 
+pub fn sowing_to_extend(db: State, mentor: Staff, tx: Tx, id: Str) -> SowingRow {
+  row = sowing(db, User.of_staff(mentor), id)
+  if row.learner_id == tx.user_id {
+    fail calls.forbidden("Only another mentor can change how much time you have.")
+  }
+
+  row
+}
+
 // Everyone's sowings that haven't ended. Open them one at a time, since together they might not fit
 // in a request's memory.
 pub fn growing_ids(db: State, _mentor: Staff) -> List<Text> {

@@ -3,10 +3,12 @@ import server/access_test { Customer }
 import server/request_search
 import server/scenarios { TestClient, anonymous }
 import server/two_worlds
+import ../share/milestones { march }
 import ../share/reporting { Note }
 import ./account { joined, signed_in }
 import ./crops { open_beans, remove_task, task_named }
 import ./endings { completed }
+import ./extensions { give }
 import ./garden { set_zone }
 import ./main { play }
 import ./outlook { sown_on }
@@ -97,6 +99,7 @@ fn set_up_users(name: Str) -> Customer {
   record(user, sowing_id, :sprouted, february(17))
   hand_in(user, sowing_id, "Water")
   admin.send(Server.reviews.decide(as_seen(admin, sowing_id, "Water"), :send_back, note_from(name)))
+  give(admin, sowing_id, "Water", march(8))
   thinning = task_id(user, sowing_id, "Thin")
   user.send(Server.reports.send(sowing_id, thinning, note_from(name), photo()))
   expect user.get("/photos/{sowing_id}/{thinning}/0").status() == 200
@@ -110,6 +113,7 @@ fn set_up_users(name: Str) -> Customer {
       "/_calls/garden/update",
       "/_calls/garden/zones",
       "/_calls/reviews/*",
+      "/_calls/extensions/*",
       "/_calls/roster/*",
       "/_calls/examples/*",
       "/_calls/tasks/*",

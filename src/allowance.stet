@@ -17,14 +17,25 @@ pub fn needs_no_room(was: Sowing, now: Sowing) -> Bool {
 }
 
 // These are charged on top of any text, so that empty things run out too. A sowing's charge covers
-// its dates and its looks, of which there are at most three, so "Not yet" never needs room.
+// its dates and its looks, of which there are at most three, so "Not yet" never needs room. It also
+// covers more time, which only a mentor can add, once for each task.
 const bytes_per_sowing = 10_000
 const bytes_per_part = 100
 
 // Each record is taken apart in full, so that a new field won't compile until it's counted.
 pub fn bytes_in(sowing: Sowing) -> Size {
-  Sowing { crop_id: _, attempt: _, started_on: _, dates: _, corrections, looks: _, work, ending } =
-    sowing
+  Sowing {
+    crop_id: _,
+    attempt: _,
+    started_on: _,
+    dates: _,
+    corrections,
+    looks: _,
+    work,
+    extensions: _,
+    ending,
+  } = sowing
+
   bytes_per_sowing
     + corrections.size * bytes_per_part
     + work.map((_, it) => bytes_in_work(it)).sum()

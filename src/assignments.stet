@@ -29,7 +29,7 @@ pub fn tasks_for(sowing: Sowing, course: Map<Text, Task>) -> Map<Text, Task> {
 
 fn assignment(sowing: Sowing, task_id: Str, task: Task, today: Date) -> Assignment {
   progress = sowing.work.get(task_id)?.progress else :unreported
-  due = deadlines.deadline(task, sowing.dates)
+  due = deadlines.deadline(task, sowing.dates, sowing.extensions.get(task_id)?.until)
   status = deadlines.status(due, progress, sowing.has_ended(), today)
   Assignment { task_id, task, due, progress, status }
 }
@@ -51,10 +51,12 @@ pub fn all(sowing: Sowing, course: Map<Text, Task>, today: Date) -> List<Assignm
   }
 
   // A task has no deadline and can't be late until its milestone is recorded. From then on, its
-  // deadline is that date plus its days.
+  // deadline is that date plus its days, or the day that it was given until if that's later.
   claim every it in result {
     if sowing.dates.on(it.task.milestone) is some(start) {
-      it.due is some(due) and due.day_number() == start.day_number() + it.task.days_after
+      usual = start.day_number() + it.task.days_after
+      given = sowing.extensions.get(it.task_id)?.until.day_number() else usual
+      it.due is some(due) and due.day_number() == max(usual, given)
     } else {
       it.due is none and it.status is not :late
     }

@@ -15,8 +15,8 @@ pub spec fn task_held(sowing: Sowing, course: Map<Text, Task>, id: Text) -> Task
   if sowing.ending is some(ending) { ending.tasks.get(id) } else { course.get(id) }
 }
 
-// The number of the last day on which the task is on time.
-pub spec fn last_day(sowing: Sowing, task: Task) -> Int? {
+// The number of the milestone's day, plus the task's days.
+pub spec fn usual_last_day(sowing: Sowing, task: Task) -> Int? {
   start = match task.milestone {
     :sown => sowing.dates.sown
     :sprouted => sowing.dates.sprouted
@@ -26,12 +26,19 @@ pub spec fn last_day(sowing: Sowing, task: Task) -> Int? {
   (try start).day_number() + task.days_after
 }
 
+// The number of the last day on which the task is on time.
+pub spec fn last_day(sowing: Sowing, id: Text, task: Task) -> Int? {
+  usual = try usual_last_day(sowing, task)
+  given = sowing.extensions.get(id) else return usual
+  max(usual, given.until.day_number())
+}
+
 pub spec fn progress(sowing: Sowing, id: Text) -> Progress {
   if sowing.work.get(id) is some(work) { work.progress } else { :unreported }
 }
 
 pub spec fn status(sowing: Sowing, id: Text, task: Task, today: Date) -> Status {
-  match (progress(sowing, id), sowing.ending, last_day(sowing, task)) {
+  match (progress(sowing, id), sowing.ending, last_day(sowing, id, task)) {
     (:accepted, _, _) => :accepted
     (_, some(_), _) => :left_undone
     (_, _, none) => :waiting
@@ -45,7 +52,7 @@ pub spec fn status(sowing: Sowing, id: Text, task: Task, today: Date) -> Status 
 // This is 0 for a task that isn't late.
 pub spec fn days_late(sowing: Sowing, course: Map<Text, Task>, id: Text, today: Date) -> Int {
   task = task_held(sowing, course, id) else return 0
-  due = last_day(sowing, task) else return 0
+  due = last_day(sowing, id, task) else return 0
   if status(sowing, id, task, today) is :late { today.day_number() - due } else { 0 }
 }
 
@@ -75,7 +82,7 @@ pub spec fn is_growing(db: State, learner_id: Text, id: Text) -> Bool {
 // The first unrecorded milestone of a growing sowing that has a task with no deadline.
 pub spec fn awaited(sowing: Sowing, course: Map<Text, Task>) -> Milestone? {
   is_waiting = any id: Text {
-    task_held(sowing, course, id) is some(task) and last_day(sowing, task) is none
+    task_held(sowing, course, id) is some(task) and usual_last_day(sowing, task) is none
   }
 
   if sowing.ending is not none or not is_waiting { return none }

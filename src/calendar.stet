@@ -337,7 +337,7 @@ spec fn day_of(
 
       task = try brief.task_held(sowing, brief.course_of(db, sowing), id)
       if status == brief.status(sowing, id, task, today) {
-        brief.last_day(sowing, task)
+        brief.last_day(sowing, id, task)
       } else {
         none
       }

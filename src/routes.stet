@@ -8,6 +8,7 @@ import ./calendar
 import ./crops
 import ./endings
 import ./examples
+import ./extensions
 import ./garden
 import ./people
 import ./plot
@@ -33,6 +34,7 @@ pub fn add(edit router: backend.Router) {
   crops.add_routes(edit router)
   endings.add_routes(edit router)
   examples.add_routes(edit router)
+  extensions.add_routes(edit router)
   garden.add_routes(edit router)
   people.add_routes(edit router)
   plot.add_routes(edit router)

@@ -30,6 +30,9 @@ pub fn Work.handed_in_on(self) -> Date? {
 // A date that a milestone once had. Mentors see these, since moving a date moves its deadlines.
 pub data Correction { milestone: Milestone, was: Date }
 
+// More time on one task. `given_by` is the mentor's id.
+pub data Extension { until: Date, given_by: Text }
+
 // `tasks` is the course as it stood, so that later edits don't rewrite the record.
 pub data Ending { outcome: Outcome, note: Note, ended_on: Date, tasks: Map<Text, Task> }
 
@@ -39,8 +42,9 @@ pub data Sowing {
   started_on: Date,
   dates: Dates = Dates {},
   corrections: List<Correction> = [],
-  looks: Map<Milestone, Date> = Map(),  // when the learner last said "Not yet" about each
-  work: Map<Text, Work> = Map(),        // by task id
+  looks: Map<Milestone, Date> = Map(),       // when the learner last said "Not yet" about each
+  work: Map<Text, Work> = Map(),             // by task id
+  extensions: Map<Text, Extension> = Map(),  // by task id
   ending: Ending? = none,
 }
 
