@@ -80,6 +80,10 @@ pub fn sowing_to_review(db: State, mentor: Staff, tx: Tx, id: Str) -> SowingRow 
   row
 }
 
+pub fn may_extend(user: User, row: SowingRow) -> Bool {
+  is_mentor(user) and not is_own(user, row) and not row.sowing.has_ended()
+}
+
 pub fn sowing_to_extend(db: State, mentor: Staff, tx: Tx, id: Str) -> SowingRow {
   row = sowing(db, User.of_staff(mentor), id)
   if row.learner_id == tx.user_id {

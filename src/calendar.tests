@@ -14,7 +14,7 @@ import ./sowings { february, record, sprouted }
 
 with scenarios
 
-fn on_day(tab: BrowserTab, date: Str) -> List<Text> {
+pub fn on_day(tab: BrowserTab, date: Str) -> List<Text> {
   tab.texts(css(`time[datetime="` + date + `"] ~ a`))
 }
 

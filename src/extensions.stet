@@ -5,10 +5,19 @@ import server/backend { Staff, Tx }
 import ../share/course { Task }
 import ../share/deadlines { max_days_ahead }
 import ./access
+import ./account
 import ./assignments
 import ./garden
 import ./sowing { Extension, Sowing }
 import ./state { State }
+
+// `given_by` is the mentor's name.
+pub data ShownExtension { task_id: Text, until: Date, given_by: Text }
+
+pub fn shown(db: State, sowing: Sowing, task_id: Str) -> ShownExtension? {
+  saved = try sowing.extensions.get(task_id)
+  ShownExtension { task_id, until: saved.until, given_by: account.name_of(db, saved.given_by) }
+}
 
 // Gives more time, replaces its day, or takes it back if the day is none.
 export mutation set(

@@ -1,15 +1,17 @@
+import test_tabs { BrowserTab, css }
 import server/scenarios { TestClient, day, move_clock }
 import ../share/milestones { march }
 import ./account { joined, signed_in }
+import ./calendar { on_day }
 import ./crops { remove_task, task_named }
 import ./endings
 import ./examples { open_bush_beans }
 import ./main { play }
-import ./outlook { sown_on }
+import ./outlook { sown_on, texts_at }
 import ./people { invited }
 import ./reports { hand_in, task_id }
-import ./reviews { accept }
-import ./roster
+import ./reviews { accept, as_seen }
+import ./roster { standings }
 import ./sowings { february, record }
 import ./tasks
 
@@ -167,5 +169,158 @@ test "a reported task's usual deadline is the one that it had then, even once it
     expect due(dee, id, thin) == march(9)
     expect mo.send(Server.extensions.set(id, checking, Edit.of(none, some(march(9))))) fails e
       and e.message == "That task has been removed from the course."
+  })
+}
+
+// ## On the page
+
+fn choose(desk: BrowserTab, button: Str, date: Str) {
+  desk.click(button)
+  desk.type("New deadline", date)
+  desk.click("Save")
+}
+
+fn more_time_on(client: TestClient, id: Str) -> List<Text> {
+  texts_at(client, "/sowings/{id}", ".more-time")
+}
+
+fn how_they_came(mentor: TestClient) -> List<Text> {
+  texts_at(mentor, "/reports", ".task-head > .badge")
+}
+
+test "more time counts wherever a deadline does, and only for that learner" with test_tabs {
+  set_time_limit(2m)
+  play(() => {
+    ((mo, beans), ann) = (mo_with_beans(), joined("ann"))
+    (id, bos) = (joined_late(ann, beans), joined_late(joined("bo"), beans))
+    expect standings(mo) == (["20 days", "20 days"], ["2", "0"])
+    desk = mo.open_tab("/sowings/{id}")
+    choose(desk, "Give more time: {water}", "2027-03-08")
+    expect days_behind(mo) == [9, 20] and more_time_on(mo, bos).is_empty()
+    for viewer in [ann, mo] {
+      expect more_time_on(viewer, id) == ["More time until Mar 8 · given by mo"]
+    }
+
+    for title in [slugs, thin] { choose(desk, "Give more time: {title}", "2027-03-08") }
+    expect desk.is_visible("1 day after sowing · by Mon, Mar 8")
+    expect standings(mo) == (["20 days", "On track"], ["1", "0"])
+    expect texts_at(ann, "/plot", ".to-do .badge") == List.filled(3, Text("Due in 7 days"))
+
+    (anns, mos) = (ann.open_tab("/calendar"), mo.open_tab("/calendar"))
+    expect on_day(anns, "2027-03-08") == [water, slugs, thin]
+    expect on_day(mos, "2027-03-08") == ["ann: {water}", "ann: {slugs}", "ann: {thin}"]
+    anns.click("Download my deadlines")
+    starts = anns.downloads()[0].text().lines().filter(line => line.starts_with("DTSTART"))
+    expect starts.size == 3 and starts.all(line => line.trim() == "DTSTART;VALUE=DATE:20270308")
+    for tab in [anns, mos] { tab.click("Previous month") }
+    expect anns.texts(css(".entry")) == ["Bush beans sown", "Bush beans sprouted"]
+    expect mos.texts(css(".entry")) == ["bo: {water}", "bo: {slugs}", "bo: {thin}"]
+  })
+}
+
+test "a learner is on time through the day that they were given, and late from the next"
+    with test_tabs {
+  play(() => {
+    ((mo, beans), ann) = (mo_with_beans(), joined("ann"))
+    id = joined_late(ann, beans)
+    for title in [water, slugs, thin] { give(mo, id, title, march(8)) }
+    move_clock(7 * day)
+    expect standings(mo).0 == ["On track"]
+    hand_in(ann, id, water)
+    move_clock(1 * day)
+    expect standings(mo).0 == ["1 day"]
+    expect texts_at(mo, "/learners", "tbody tr > :nth-child(6)") == ["{slugs}, {thin}"]
+    move_clock(1 * day)
+    hand_in(ann, id, thin)
+    expect how_they_came(mo) == ["Came on time", "Came 2 days late"]
+  })
+}
+
+test "more time that's given on a waiting report stays when it's sent back" with test_tabs {
+  play(() => {
+    ((mo, beans), cy) = (mo_with_beans(), joined("cy"))
+    id = sown_on(cy, beans, february(20))
+    hand_in(cy, id, water)
+    expect how_they_came(mo) == ["Came 8 days late"]
+    desk = mo.open_tab("/sowings/{id}")
+    choose(desk, "Give more time: {water}", "2027-03-04")
+    desk.close()
+    expect how_they_came(mo) == ["Came on time"]
+    expect texts_at(mo, "/reports", ".more-time") == ["More time until Mar 4 · given by mo"]
+
+    mo.send(Server.reviews.decide(as_seen(mo, id, water), :send_back, "There's no label."))
+    for behind in [0, 0, 0, 0, 1] {
+      expect days_behind(mo) == [behind]
+      move_clock(1 * day)
+    }
+  })
+}
+
+test "a mentor is told why a day is refused, and another replaces it and takes it back"
+    with test_tabs {
+  play(() => {
+    ((mo, beans), bo) = (mo_with_beans(), joined("bo"))
+    id = joined_late(bo, beans)
+    desk = mo.open_tab("/sowings/{id}")
+    choose(desk, "Give more time: {water}", "2027-02-28")
+    expect desk.is_visible("The usual deadline for “{water}” is Tue, Feb 9.")
+    expect desk.is_visible("That day has passed. Choose today or a later one.")
+    desk.type("New deadline", "2027-03-01")
+    desk.click("Save")
+    expect desk.texts(css(".more-time")) == ["More time until Mar 1 · given by mo"]
+
+    other = signed_in("admin").open_tab("/sowings/{id}")
+    choose(other, "Pick another day: {water}", "2027-03-02")
+    expect more_time_on(bo, id) == ["More time until Mar 2 · given by Admin"]
+    other.click("Take the time back: {water}")
+    expect more_time_on(bo, id).is_empty() and days_behind(mo) == [20]
+
+    // The last day isn't left in the form.
+    other.click("Give more time: {water}")
+    expect other.value("New deadline") == ""
+  })
+}
+
+test "the buttons are only offered where they'd work" with test_tabs {
+  play(() => {
+    ((mo, beans), dee) = (mo_with_beans(), joined("dee"))
+    (id, buttons) = (sprouted_lately(dee, beans), ".task > .row > button")
+    hand_in(dee, id, water)
+    accept(mo, id, water)
+    give(mo, id, thin, march(9))
+    expect texts_at(mo, "/sowings/{id}", buttons)
+      == ["Give more time", "Pick another day", "Take the time back"]
+    expect texts_at(dee, "/sowings/{id}", buttons).is_empty()
+    expect texts_at(mo, "/sowings/{joined_late(mo, beans)}", buttons).is_empty()
+    record(dee, id, :sprouted, none)
+    expect texts_at(mo, "/sowings/{id}", buttons) == ["Take the time back"]
+    dee.send(Server.endings.stop(id, ""))
+    expect texts_at(mo, "/sowings/{id}", buttons).is_empty()
+    expect more_time_on(mo, id) == ["More time until Mar 9 · given by mo"]
+  })
+}
+
+test "a task says when its usual deadline has passed the day that was given" with test_tabs {
+  play(() => {
+    ((mo, beans), dee) = (mo_with_beans(), joined("dee"))
+    id = sprouted_lately(dee, beans)
+    give(mo, id, thin, march(9))
+    record(dee, id, :sprouted, february(27))
+    expect more_time_on(dee, id) == ["More time until Mar 9 · given by mo"]
+    record(dee, id, :sprouted, february(28))
+    expect more_time_on(dee, id)
+      == ["More time until Mar 9 · given by mo · the usual deadline is now later"]
+  })
+}
+
+test "more time hides no stall and no moved date" with test_tabs {
+  play(() => {
+    ((mo, beans), fay) = (mo_with_beans(), joined("fay"))
+    id = sown_on(fay, beans, february(1))
+    expect standings(mo) == (["27 days", "Sprouting expected by Feb 15", "No word"], ["1", "1"])
+    give(mo, id, water, march(8))
+    expect standings(mo) == (["Stalled", "Sprouting expected by Feb 15", "No word"], ["0", "1"])
+    record(fay, id, :sown, february(20))
+    expect standings(mo).0 == ["Date changed", "Sowing moved from Feb 1 to Feb 20"]
   })
 }

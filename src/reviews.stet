@@ -9,6 +9,7 @@ import ../share/reporting { Note, Verdict, max_reports_shown }
 import ./access
 import ./assignments { Assignment }
 import ./brief
+import ./extensions { ShownExtension }
 import ./garden
 import ./sowing { Sowing }
 import ./sowing_rules
@@ -21,6 +22,7 @@ pub data WaitingReport {
   crop: Text,
   kind: CropKind,
   assignment: Assignment,
+  extension: ShownExtension?,
   thread: Thread,
   waiting_since: Date,
 }
@@ -78,6 +80,7 @@ fn report_at(db: State, user: User, place: Place, today: Date) -> WaitingReport 
     crop: summary.crop,
     kind: summary.kind,
     assignment,
+    extension: extensions.shown(db, row.sowing, place.task_id),
     thread: threads.thread(db, row, place.task_id, work),
     waiting_since: place.since,
   }

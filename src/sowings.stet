@@ -11,6 +11,7 @@ import ./access { SowingRow }
 import ./account
 import ./assignments { Assignment }
 import ./brief
+import ./extensions { ShownExtension }
 import ./garden
 import ./outlook { Outlook }
 import ./sowing { Sowing }
@@ -100,9 +101,11 @@ pub data ShownSowing {
   is_own: Bool,
   may_edit: Bool,
   may_review: Bool,
+  may_extend: Bool,
   may_finish: Bool,
   milestones: List<ShownMilestone>,
   threads: List<Thread>,
+  extensions: List<ShownExtension>,
   attempts: List<Attempt>,
 }
 
@@ -116,9 +119,11 @@ export query one(user: User, db: State, now: Now, id: Text) -> ShownSowing {
     is_own,
     may_edit,
     may_review: access.may_review(user, row),
+    may_extend: access.may_extend(user, row),
     may_finish: may_edit and assignments.are_complete(shown.assignments),
     milestones: Milestone.all.map(milestone => shown_milestone(row.sowing, milestone)),
     threads: row.sowing.work.map((task_id, work) => threads.thread(db, row, task_id, work)),
+    extensions: shown.assignments.filter_map(it => extensions.shown(db, row.sowing, it.task_id)),
     attempts: attempts_beside(db, user, row),
   }
 }

@@ -4,6 +4,7 @@ import ../../src/reviews { WaitingReport }
 import ./drawings { Emblem }
 import ./layout { Shell }
 import ./messages { Messages }
+import ./more_time { MoreTime }
 import ./review_form { ReviewForm }
 import ./wording
 
@@ -54,6 +55,9 @@ view ReportCard(report: WaitingReport, today: Date) {
         <span class="badge success">"Came on time"</span>
       }
     </div>
+    if report.extension is some(extension) {
+      <MoreTime extension={extension} due={report.assignment.due} today={today}/>
+    }
     if not @task.instructions.is_blank() { <p class="prose muted">{@task.instructions}</p> }
     <Messages thread={report.thread} today={today}/>
     <ReviewForm

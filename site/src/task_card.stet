@@ -4,6 +4,7 @@ import ../../share/deadlines { Status }
 import ../../src/assignments { Assignment }
 import ../../src/sowings { ShownSowing }
 import ./messages { Messages, ReportForm }
+import ./more_time { MoreTime, MoreTimeButtons }
 import ./review_form { ReviewForm }
 import ./wording
 
@@ -24,6 +25,7 @@ pub view StatusBadge(status: Status, due: Date?, today: Date) {
 pub view TaskCard(sowing: ShownSowing, assignment: Assignment) {
   live task = assignment.task
   live thread = sowing.threads.first_where(it => it.submission.task_id == assignment.task_id)
+  live extension = sowing.extensions.first_where(it => it.task_id == assignment.task_id)
 
   <li id="task-{assignment.task_id}" class="card task is-{assignment.status.name}">
     <div class="task-head">
@@ -39,6 +41,9 @@ pub view TaskCard(sowing: ShownSowing, assignment: Assignment) {
       </hgroup>
       <StatusBadge status={assignment.status} due={assignment.due} today={sowing.today}/>
     </div>
+    if @extension is some(extension) {
+      <MoreTime extension={extension} due={assignment.due} today={sowing.today}/>
+    }
     if not @task.instructions.is_blank() { <p class="prose">{@task.instructions}</p> }
     if @thread is some(thread) {
       <Messages thread={thread} today={sowing.today}/>
@@ -50,6 +55,9 @@ pub view TaskCard(sowing: ShownSowing, assignment: Assignment) {
           today={sowing.today}
         />
       }
+    }
+    if sowing.may_extend and assignment.status is not :accepted {
+      <MoreTimeButtons sowing={sowing} assignment={assignment} until={@extension?.until}/>
     }
     if sowing.may_edit and assignment.status is :to_do | :late | :in_review {
       <ReportForm sowing_id={sowing.summary.id} assignment={assignment}/>

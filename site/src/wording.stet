@@ -34,6 +34,8 @@ pub fn last_look(stall: Stall, today: Date) -> Text {
   if stall.looked_on is some(date) { "Looked {short_day(date, today)}" } else { "No word" }
 }
 
+pub fn more_time(until: Date, today: Date) -> Text { "More time until {short_day(until, today)}" }
+
 fn as_subject(milestone: Milestone) -> Text {
   "{milestone.noun[..1].upper_ascii()}{milestone.noun[1..]}"
 }
