@@ -1,3 +1,4 @@
+import tasks as concurrently
 import test_tabs { BrowserTab, css }
 import server/scenarios { TestClient, day, move_clock }
 import ../share/milestones { march }
@@ -169,6 +170,24 @@ test "a reported task's usual deadline is the one that it had then, even once it
     expect due(dee, id, thin) == march(9)
     expect mo.send(Server.extensions.set(id, checking, Edit.of(none, some(march(9))))) fails e
       and e.message == "That task has been removed from the course."
+  })
+}
+
+test "when two mentors change the day as a third takes it back, just one of them succeeds" {
+  play(() => {
+    ((mo, beans), (jo, _), ann) = (mo_with_beans(), invited("jo", :mentor), joined("ann"))
+    (id, mentors) = (joined_late(ann, beans), [copy mo, jo, signed_in("admin")])
+    give(mo, id, water, march(8))
+    (watering, days) = (task_id(ann, id, water), [some(march(9)), some(march(10)), none])
+    simulate(only: [], () => {
+      replies = concurrently.map_index(mentors.size, i => {
+        mentors[i].post_call(Server.extensions.set(id, watering, Edit.of(some(march(8)), days[i])))
+      })
+
+      expect replies.count(reply => reply.status() < 300) == 1
+      winner = replies.find_where(reply => reply.status() < 300) else panic("one succeeded")
+      expect due(ann, id, water) == (days[winner] else february(9))
+    })
   })
 }
 

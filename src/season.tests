@@ -10,6 +10,7 @@ import ./account { joined, signed_in }
 import ./calendar { Entry }
 import ./crops { CropTask, set_usual_times }
 import ./endings
+import ./extensions
 import ./garden { set_zone }
 import ./main { play }
 import ./outlook { Stall }
@@ -106,6 +107,8 @@ fn Garden.move(edit self, who: Learner, move: Move, today: Int) -> Bool {
         Server.reviews.decide(seen, if is_accepted { :accept } else { :send_back }, "Noted.")
       )
     }
+    :give_time(number, ahead) => @set_time(id, number, date_of(today + ahead.days()))
+    :take_time_back(number) => @set_time(id, number, none)
     :end(:failed) => id = learner.send(Server.endings.start_again(id, ""))
     :end(:stopped) => learner.send(Server.endings.stop(id, ""))
     :end(:finished) => learner.send(Server.endings.finish(id, ""))
@@ -113,6 +116,12 @@ fn Garden.move(edit self, who: Learner, move: Move, today: Int) -> Bool {
   }
 
   true
+}
+
+fn Garden.set_time(self, id: Str, number: Int, until: Date?) {
+  task_id = @written.get(number)?.id else "never written"
+  seen = @mentor.send(Server.sowings.one(id)).extensions.first_where(it => it.task_id == task_id)
+  _ = @mentor.send(Server.extensions.set(id, task_id, Edit.of(seen?.until, until)))
 }
 
 fn Garden.add_task(edit self, timing: Timing) {
@@ -169,6 +178,11 @@ fn Garden.compare_sowing(self, shown: ShownSowing, attempt: Attempt, model: Mode
   })
 
   expect homework.sorted_by(it => it.number) == model.homework(attempt)
+  for it in model.homework(attempt) {
+    extension = shown.extensions.first_where(given => given.task_id == @written[it.number].id)
+    expect extension.map(given => number_of(given.until)) == attempt.given_until.get(it.number)
+  }
+
   outlook = shown.summary.outlook
   expect outlook.stall.map(numbers_of) == model.stall(attempt)
   expect outlook.question == model.question(attempt)
@@ -341,6 +355,20 @@ test "the server agrees with a plain model of the brief" (
   })
 }
 
+test "the server agrees with the model once both learners have been given more time" (
+  steps: List<Step>,
+) {
+  set_time_limit(5m)
+  gifts: List<Step> = [
+    :plot(:ann, :give_time(0, :near(1))),
+    :plot(:ann, :give_time(1, :near(4))),
+    :plot(:bo, :give_time(0, :near(0))),
+    :plot(:bo, :give_time(3, :near(6))),
+  ]
+
+  play(() => { _ = play_season(opening[..4] + gifts + steps) })
+}
+
 test "a season goes on through a new course, a stop and a new zone, with no fair step refused" {
   rest: List<Step> = [
     :add_task(Timing { milestone: :sown, days: 0 }),
@@ -397,6 +425,32 @@ test "a season of waiting has forecasts, questions and stalls, and no fair look 
   ]
 
   play(() => { expect play_season([ranges] + waiting).is_empty() })
+}
+
+test "more time lasts through reports, edits and moved dates, and no fair gift of it is refused" {
+  steps: List<Step> = [
+    :plot(:ann, :set_date(:sown, -12)),
+    :plot(:ann, :give_time(0, :near(0))),
+    :plot(:ann, :give_time(3, :far(60))),
+    :plot(:ann, :report(0)),
+    :plot(:ann, :give_time(0, :near(2))),
+    :plot(:ann, :review(0, false)),
+    :pass(2),
+    :pass(1),
+    :edit_task(3, Timing { milestone: :sprouted, days: 1 }),
+    :plot(:ann, :set_date(:sprouted, -3)),
+    :plot(:ann, :give_time(3, :near(0))),
+    :plot(:ann, :set_date(:sprouted, 0)),
+    :plot(:ann, :clear(:sprouted)),
+    :set_disabled(:ann, true),
+    :plot(:ann, :take_time_back(3)),
+    :plot(:ann, :give_time(0, :near(5))),
+    :set_disabled(:ann, false),
+    :plot(:ann, :end(:failed)),
+    :plot(:ann, :set_date(:sown, -12)),
+  ]
+
+  play(() => { expect play_season(steps).is_empty() })
 }
 
 test "someone who is disabled leaves all of the mentors' screens, and comes back as they were" {

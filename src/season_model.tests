@@ -12,6 +12,18 @@ pub type Days = Int where 0 <= it <= 14
 // Tasks are numbered as they're written. A step picks from the first few, so that steps overlap.
 pub type Pick = Int where 0 <= it <= 4
 
+// Most days that a mentor picks are near today, and the rest are around the limit of 60.
+pub type Near = Int where -1 <= it <= 14
+pub type Far = Int where 59 <= it <= 61
+pub type Ahead = near(Near) | far(Far)
+
+pub fn Ahead.days(self) -> Int {
+  match self {
+    :near(days) => days
+    :far(days) => days
+  }
+}
+
 pub type Wait = Int where 1 <= it <= 6
 pub data Range { fewest: Wait, extra: Pick }
 
@@ -24,6 +36,8 @@ pub type Move =
   | not_yet(Milestone)
   | report(Pick)
   | review(Pick, is_accepted: Bool)
+  | give_time(Pick, Ahead)
+  | take_time_back(Pick)
   | end(Outcome)  // One that has failed is started again.
   | start
 
@@ -46,6 +60,7 @@ pub data Attempt {
   looks: List<Int?> = [none, none, none],
   earlier_days: List<(Milestone, Int)> = [],
   reports: Map<Int, Report> = Map(),
+  given_until: Map<Int, Int> = Map(),  // by task
   outcome: Outcome? = none,
   course_at_end: Map<Int, Timing> = Map(),
 }
@@ -86,9 +101,9 @@ pub fn Model.apply(edit self, step: Step) -> Bool {
   true
 }
 
-// Someone who is disabled can do nothing, but can still be reviewed.
+// Someone who is disabled can do nothing, but can still be reviewed or given more time.
 pub fn Model.is_shut_out(self, who: Learner, move: Move) -> Bool {
-  @disabled[Int(who)] and move is not :review(_, _)
+  @disabled[Int(who)] and move is not :review(_, _) | :give_time(_, _) | :take_time_back(_)
 }
 
 fn Model.move(edit self, who: Learner, move: Move) -> Bool {
@@ -108,6 +123,12 @@ fn Model.move(edit self, who: Learner, move: Move) -> Bool {
     }
     :report(number) => attempt.report(number, @course, who.name)
     :review(number, is_accepted) => attempt.review(number, is_accepted)
+    :give_time(number, ahead) =>
+      0 <= ahead.days() <= 60 and attempt.give_time(number, @course, @today + ahead.days())
+    :take_time_back(number) => {
+      attempt.given_until.retain((other, _) => other != number)
+      attempt.unaccepted(number, @course) is not none
+    }
     :end(outcome) => attempt.end(outcome, @course)
   }
 
@@ -154,6 +175,17 @@ fn Attempt.review(edit self, number: Int, is_accepted: Bool) -> Bool {
   true
 }
 
+fn Attempt.unaccepted(self, number: Int, course: Map<Int, Timing>) -> Timing? {
+  if @reports.get(number)?.stage == Stage.approved { none } else { @timing(number, course) }
+}
+
+fn Attempt.give_time(edit self, number: Int, course: Map<Int, Timing>, until: Int) -> Bool {
+  timing = @unaccepted(number, course) else return false
+  start = @days[Int(timing.milestone)] else return false
+  @given_until[number] = until
+  until > start + timing.days
+}
+
 fn Attempt.end(edit self, outcome: Outcome, course: Map<Int, Timing>) -> Bool {
   numbers = course.keys() + @reports.keys()
   is_done =
@@ -177,7 +209,8 @@ pub fn Model.homework(self, attempt: Attempt) -> List<Homework> {
   var found = List<Homework>()
   for number in 0..@tasks_written {
     timing = attempt.timing(number, @course) else continue
-    due = attempt.days[Int(timing.milestone)].map(day => day + timing.days)
+    usual = attempt.days[Int(timing.milestone)].map(day => day + timing.days)
+    due = usual.map(day => max(day, attempt.given_until.get(number) else day))
     stage = attempt.reports.get(number)?.stage
     var status = Status.waiting
     if due is some(day) {
