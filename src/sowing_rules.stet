@@ -13,6 +13,7 @@ pub fn is_blank(sowing: Sowing) -> Bool {
     and sowing.corrections.size == 0
     and sowing.looks.size == 0
     and sowing.work.size == 0
+    and sowing.extensions.size == 0
     and sowing.ending is none
 }
 
@@ -96,6 +97,14 @@ fn adds_one(messages: [Message], count_before: Size, kind: MessageKind, author_i
   messages.size == count_before + 1
     and messages[count_before].kind == kind
     and messages[count_before].author_id == author_id
+}
+
+// More time bears the name of the mentor who gave it, and an accepted task keeps what it had.
+pub fn extends_truly(was: Sowing, now: Sowing, mentor_id: Str) -> Bool {
+  now.extensions.all((id, it) => was.extensions.get(id) == it or it.given_by == mentor_id)
+    and was.work.all((id, work) => {
+      work.progress is not :accepted or now.extensions.get(id) == was.extensions.get(id)
+    })
 }
 
 // A first report keeps the task that the mentor wrote, and an ending keeps all of them.

@@ -210,6 +210,17 @@ pub State is saved_state.Stored {
     kept_tasks = tx.keeps_rule("no crop is left open with no task", have_tasks)
     proved require kept_tasks
 
+    time_from_mentors = all_edits(before.sowings, sowings, (learner_id, was, now) => {
+      now.extensions == was.extensions
+        or (is_mentor
+          and learner_id != tx.user_id
+          and sowing_rules.extends_truly(was, now, tx.user_id))
+    })
+
+    kept_time =
+      tx.keeps_rule("more time is from another mentor, and not once accepted", time_from_mentors)
+    proved require kept_time
+
     // A mentor can still answer someone whose record is full.
     room_taken = sowings.sum_by(it => it.learner, tx.user_id)
     room_before = before.sowings.sum_by(it => it.learner, tx.user_id)

@@ -4,7 +4,9 @@ import ../share/deadlines { Progress }
 import ../share/milestones { Dates, Milestone, march }
 import ../share/reporting { Outcome, Verdict }
 import ./assignments { course_with }
-import ./sowing { Correction, Ending, Message, report_by, sprouted_beans, thinned_beans, thinning }
+import ./sowing {
+  Correction, Ending, Extension, Message, report_by, sprouted_beans, thinned_beans, thinning,
+}
 
 // Returns the name of the rule that refuses this edit as March 12 begins, or "" if it's allowed.
 fn broken_rule(before: State, user_id: Str, role: Role, make_edit: fn(edit State)) -> Text {
@@ -110,6 +112,7 @@ test "a new sowing is the learner's own, with nothing carried over" {
     Sowing { ..blank, work: first.work },
     Sowing { ..blank, dates: first.dates },
     looked_on(blank, march(12)),
+    extended(blank, "mo"),
     Sowing { ..blank, corrections: sprouted_later(first).corrections },
   ] {
     expect broken_rule(
@@ -300,6 +303,34 @@ test "a look is dated today" {
   expect broken_by_edit("ann", :learner, earlier, sprouted_later(earlier)) == ""
 }
 
+fn extended(take sowing: Sowing, mentor_id: Str, until: Date = march(25)) -> Sowing {
+  sowing.extensions["thin"] = Extension { until, given_by: mentor_id }
+  sowing
+}
+
+test "more time is from another mentor, and not once accepted" {
+  (rule, beans) = ("more time is from another mentor, and not once accepted", sprouted_beans())
+  given = extended(beans, "jo")
+  for (user_id, role, broken) in [
+    ("mo", Role.mentor, ""),
+    ("ann", Role.learner, rule),
+    ("ann", Role.admin, rule),
+    ("bo", :learner, "the learner reports, and a mentor who isn't them reviews"),
+  ] {
+    expect broken_by_edit(user_id, role, beans, extended(beans, user_id)) == broken
+    expect broken_by_edit(user_id, role, given, extended(beans, user_id, march(26))) == broken
+    expect broken_by_edit(user_id, role, given, beans) == broken
+  }
+
+  expect broken_by_edit("mo", :mentor, beans, given) == rule
+  expect broken_by_edit("mo", :mentor, given, extended(beans, "jo", march(26))) == rule
+  accepted = thinned_beans(:accepted)
+  expect broken_by_edit("mo", :mentor, accepted, extended(accepted, "mo")) == rule
+  expect broken_by_edit("mo", :mentor, extended(accepted, "mo"), accepted) == rule
+  expect broken_by_edit("mo", :mentor, failed(beans), failed(extended(beans, "mo")))
+    == "a sowing stays on record"
+}
+
 test "the garden's day doesn't go back" {
   (sown, behind) = (garden_with(sprouted_beans()), Garden { zone: "America/Chicago" })
   expect broken_rule(sown, "al", :admin, db => db.garden = behind)
@@ -352,6 +383,9 @@ test "a keen learner has room for years of crops, and a full record stops only t
   reviewed = Private("ann", reviewed_by("mo", :accept))
   expect broken_rule(full, "mo", :mentor, db => db.sowings.put("first", reviewed)) == ""
   expect broken_rule(full, "ann", :learner, db => db.names.put("ann", "Ann")) == ""
+
+  given = Private("ann", extended(thinned_beans(:handed_in), "mo"))
+  expect broken_rule(full, "mo", :mentor, db => db.sowings.put("first", given)) == ""
 
   looked = Private("ann", looked_on(thinned_beans(:handed_in), march(12)))
   expect broken_rule(full, "ann", :learner, db => db.sowings.put("first", looked)) == ""
