@@ -29,6 +29,12 @@ pub const max_days_ahead = 60
 
 // The last day on which the task is on time, for a learner who may have been given more time.
 pub fn deadline(task: Task, dates: Dates, given_until: Date?) -> Date? {
+  // More time never gives a task a deadline, or brings one forward.
+  claim (result is none) == (dates.on(task.milestone) is none)
+  claim if result is some(due) and dates.on(task.milestone) is some(start) {
+    due.day_number() >= start.day_number() + task.days_after
+  }
+
   usual = try usual_deadline(task, dates)
   if given_until is some(day) and day > usual { day } else { usual }
 }

@@ -114,10 +114,16 @@ pub fn sowings_of(db: State, user: User, learner_id: Str) -> List<SowingRow> {
     }
   }
 
-  db.sowings
-    .all_with_key(it => it.learner, learner_id)
-    .to_list()
-    .filter_map(((id, stored)) => open(user, id, stored))
+  saved = db.sowings.all_with_key(it => it.learner, learner_id).to_list()
+
+  // This step shortens the proof of the last claim.
+  prove every id: Text {
+    if db.sowings.row(id) is some(stored) and stored.owner == learner_id {
+      any it in saved { it.0 == id and identical(it.1, stored) }
+    }
+  }
+
+  saved.filter_map(((id, stored)) => open(user, id, stored))
 }
 
 pub fn own_sowings(db: State, user: User) -> List<SowingRow> { sowings_of(db, user, user.id) }

@@ -6,6 +6,7 @@ import ../share/course { Task, UsualTimes }
 import ../share/deadlines { Progress, Status }
 import ../share/milestones { Milestone }
 import ./sowing { Sowing }
+import ./sowing_rules
 import ./state { State }
 
 // A sowing is held to a task as it was reported on, or as it stood when the sowing ended, or else
@@ -44,6 +45,30 @@ pub spec fn status(sowing: Sowing, id: Text, task: Task, today: Date) -> Status 
     (_, _, none) => :waiting
     (:handed_in, _, _) => :in_review
     (_, _, some(due)) => if today.day_number() > due { :late } else { :to_do }
+  }
+}
+
+// ## More time
+
+// Whether a mentor may give the task until this day, or take its extra time back if that's none.
+pub spec fn may_extend(
+  sowing: Sowing,
+  course: Map<Text, Task>,
+  id: Text,
+  until: Date?,
+  today: Date,
+) -> Bool {
+  task = task_held(sowing, course, id) else return false
+  if sowing.ending is not none or progress(sowing, id) is :accepted { return false }
+  day = until else return true
+  usual = usual_last_day(sowing, task) else return false
+  today.day_number() <= day.day_number() <= today.day_number() + 60 and day.day_number() > usual
+}
+
+// Whether the two differ in nothing but this task's extra time.
+pub spec fn only_extends(was: Sowing, now: Sowing, id: Text) -> Bool {
+  identical(now, Sowing { ..was, extensions: now.extensions }) and every other: Text {
+    other == id or now.extensions.get(other) == was.extensions.get(other)
   }
 }
 
@@ -212,4 +237,27 @@ pub spec fn course_of(db: State, sowing: Sowing) -> Map<Text, Task> {
 
 pub spec fn usual_times_of(db: State, sowing: Sowing) -> UsualTimes {
   if db.crops.row(sowing.crop_id) is some(crop) { crop.details.usual_times } else { UsualTimes {} }
+}
+
+// All that `State.rules` needs to know of a learner's step on one of their sowings. A mutation
+// claims this if its body is too long for the rules' proofs to read.
+pub spec fn is_own_step(
+  before: State,
+  after: State,
+  learner_id: Text,
+  id: Text,
+  at: Moment,
+) -> Bool {
+  identical(after, State { ..before, sowings: after.sowings })
+    and after.sowings.differs_only_at(before.sowings, id)
+    and before.sowings.row(id)?.owner == learner_id
+    and after.sowings.row(id)?.owner == learner_id
+    and sowing_of(before, learner_id, id) is some(was)
+    and sowing_of(after, learner_id, id) is some(now)
+    and now.extensions == was.extensions
+    and sowing_rules.keeps_the_record(was, now)
+    and sowing_rules.only_hands_in(was, now, learner_id)
+    and sowing_rules.follows_course(was, now, course_of(before, was))
+    and sowing_rules.ends_truly(was, now)
+    and sowing_rules.is_dated_truly(was, now, before.garden.today(at))
 }

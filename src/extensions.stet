@@ -2,13 +2,16 @@
 import calls { Edit }
 import time { Date }
 import server/backend { Staff, Tx }
-import ../share/course { Task }
+import ../share/course { Task, UsualTimes }
 import ../share/deadlines { max_days_ahead }
+import ../share/milestones { Milestone }
 import ./access
 import ./account
 import ./assignments
+import ./brief
 import ./garden
 import ./sowing { Extension, Sowing }
+import ./sowing_rules
 import ./state { State }
 
 // `given_by` is the mentor's name.
@@ -28,11 +31,37 @@ export mutation set(
   task_id: Text,
   change: Edit<Date?>,
 ) -> Date? {
+  // No other sowing or crop changes, and in this sowing, nothing but this task's extra time. The
+  // proofs of `State.rules` go by these claims too.
+  claim if fails { identical(db, old db) }
+  claim identical(db, State { ..old db, sowings: db.sowings }) and identical(tx, old tx)
+  claim if succeeds {
+    db.sowings.differs_only_at(old db.sowings, id)
+      and db.sowings.row(id) is some(stored)
+      and stored.owner != tx.user_id
+      and (old db).sowings.row(id)?.owner == stored.owner
+      and brief.sowing_of(old db, stored.owner, id) is some(was)
+      and brief.sowing_of(db, stored.owner, id) is some(now)
+      and brief.may_extend(was, brief.course_of(db, was), task_id, result, db.garden.today(tx.now))
+      and now.extensions.get(task_id)?.until == result
+      and brief.only_extends(was, now, task_id)
+      and sowing_rules.keeps_the_record(was, now)
+      and sowing_rules.extends_truly(was, now, tx.user_id)
+  }
+
   var row = access.sowing_to_extend(db, mentor, tx, id)
   until = change.over(row.sowing.extensions.get(task_id)?.until)
   (course, today) = (access.crop_of(db, row).tasks, garden.today(db, tx.now))
+  spec earlier = row.sowing
   extend(edit row.sowing, course, task_id, until, tx.user_id, today)
+
+  // These steps shorten the proof of the last claim.
+  prove row.sowing.extensions.get(task_id)?.until == until
+  prove brief.only_extends(earlier, row.sowing, task_id)
+  prove sowing_rules.extends_truly(earlier, row.sowing, tx.user_id)
+  prove identical(brief.sowing_of(db, row.learner_id, id), some(earlier))
   row.save(edit db)
+  prove identical(brief.sowing_of(db, row.learner_id, id), some(row.sowing))
   until
 }
 
@@ -44,6 +73,14 @@ fn extend(
   mentor_id: Str,
   today: Date,
 ) {
+  claim succeeds == brief.may_extend(old sowing, course, task_id, until, today)
+  claim brief.only_extends(old sowing, sowing, task_id)
+  claim if succeeds {
+    sowing.extensions.get(task_id)?.until == until
+      and sowing_rules.keeps_the_record(old sowing, sowing)
+      and sowing_rules.extends_truly(old sowing, sowing, mentor_id)
+  }
+
   sowing.check_growing()
   tasks = assignments.tasks_for(sowing, course)
   task = tasks.get(task_id) else fail calls.invalid("That task has been removed from the course.")
@@ -73,5 +110,34 @@ fn check_day(day: Date, usual: Date, today: Date) {
 
   if day <= usual {
     fail calls.invalid("Choose a day that's later than the usual deadline.")
+  }
+}
+
+// More time on one task moves no other's deadline, and no forecast, stall, question or mark.
+pub proof fn more_time_moves_nothing_else(
+  was: Sowing,
+  now: Sowing,
+  task_id: Text,
+  course: Map<Text, Task>,
+  usual: UsualTimes,
+  today: Date,
+) {
+  require brief.only_extends(was, now, task_id)
+  claim every id: Text {
+    brief.task_held(now, course, id) == brief.task_held(was, course, id)
+      and if id != task_id and brief.task_held(was, course, id) is some(task) {
+        brief.last_day(now, id, task) == brief.last_day(was, id, task)
+          and brief.status(now, id, task, today) == brief.status(was, id, task, today)
+      }
+  }
+
+  claim brief.stalled_after(now, course, usual, today)
+    == brief.stalled_after(was, course, usual, today)
+  claim brief.question(now, course, usual, today) == brief.question(was, course, usual, today)
+  claim every milestone: Milestone {
+    brief.forecast(now, course, usual, milestone, today)
+        == brief.forecast(was, course, usual, milestone, today)
+      and brief.is_put_off(now, course, usual, milestone)
+        == brief.is_put_off(was, course, usual, milestone)
   }
 }

@@ -6,6 +6,7 @@ import server/http
 import ../share/reporting { Note }
 import ./access
 import ./assignments
+import ./brief
 import ./garden
 import ./photos/photo { Photo, clean }
 import ./sowing { Message }
@@ -27,6 +28,14 @@ data NewReport { id: Text, task_id: Text, note: Note, photo: Photo? }
 
 NewReport is backend_uploads.Change {
   fn save(self, user: User, edit db: State, edit tx: Tx, photo: SavedFile?) {
+    // The proofs of `State.rules` go by these claims, since the body is too long for them to read.
+    claim identical(tx, old tx)
+    claim if fails {
+      identical(db, old db)
+    } else {
+      brief.is_own_step(old db, db, user.id, @id, tx.now)
+    }
+
     var row = access.own_sowing(db, user, @id)
     if @note.is_blank() { fail calls.invalid("Say what you did.", field: "note") }
     tasks = assignments.tasks_for(row.sowing, access.crop_of(db, row).tasks)
@@ -42,12 +51,15 @@ NewReport is backend_uploads.Change {
       photo,
     })
 
-    // These steps shorten the proofs of `State.rules`.
+    // These steps shorten the proof of the last claim.
+    prove row.sowing.extensions == was.extensions
     prove sowing_rules.only_hands_in(was, row.sowing, user.id)
     prove sowing_rules.follows_course(was, row.sowing, access.crop_of(db, row).tasks)
     prove sowing_rules.is_dated_truly(was, row.sowing, sent_on)
     prove sowing_rules.ends_truly(was, row.sowing)
+    prove identical(brief.sowing_of(db, user.id, @id), some(was))
     row.save(edit db)
+    prove identical(brief.sowing_of(db, user.id, @id), some(row.sowing))
   }
 }
 

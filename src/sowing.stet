@@ -142,6 +142,7 @@ pub fn Sowing.report(edit self, task_id: Str, task: Task, take message: Message)
   }
 
   claim if succeeds { sowing_rules.keeps_the_record(old self, self) }
+  claim identical(@extensions, old @extensions)
 
   @check_growing()
   var work = copy @work.get(task_id) else Work { task, progress: :unreported }

@@ -172,13 +172,28 @@ export mutation set_date(
 }
 
 export mutation not_yet(user: User, edit db: State, edit tx: Tx, id: Text, milestone: Milestone) {
+  // The proofs of `State.rules` go by these claims, since the body is too long for them to read.
+  claim identical(tx, old tx)
+  claim if fails {
+    identical(db, old db)
+  } else {
+    brief.is_own_step(old db, db, user.id, id, tx.now)
+  }
+
   var row = access.own_sowing(db, user, id)
   (course, today) = (access.crop_of(db, row).tasks, garden.today(db, tx.now))
   spec was = row.sowing
   outlook.add_look(edit row.sowing, course, milestone, today)
 
-  // These steps shorten the proofs of `State.rules`.
+  // These steps shorten the proof of the last claim.
   prove sowing_rules.keeps_the_record(was, row.sowing)
   prove sowing_rules.is_dated_truly(was, row.sowing, today)
+  prove row.sowing.extensions == was.extensions
+  prove sowing_rules.only_hands_in(was, row.sowing, user.id)
+  prove sowing_rules.follows_course(was, row.sowing, course)
+  prove sowing_rules.ends_truly(was, row.sowing)
+  prove identical(brief.sowing_of(db, user.id, id), some(was))
+  prove identical(brief.course_of(db, was), course)
   row.save(edit db)
+  prove identical(brief.sowing_of(db, user.id, id), some(row.sowing))
 }
