@@ -3,7 +3,7 @@
 A beginners' course for a community garden, in which each deadline follows from the learner's own plot. It's a web page and its server, written in Stet.
 
 - **Learners** choose a crop, record when it's sown, sprouts and flowers, and report on each task, with a photo if they like. They get a to-do list, a calendar and forecasts of what's coming, and are asked when a milestone is expected. If a sowing fails they start again, and the old attempt stays on record.
-- **Mentors** write each crop's tasks and usual times, accept reports or send them back, and see who is behind, has stalled or has put a date off.
+- **Mentors** write each crop's tasks and usual times, accept reports or send them back, give a learner more time on a task, and see who is behind, has stalled or has put a date off.
 
 NOTES.md has the rules in full.
 
@@ -17,7 +17,7 @@ The server removes a photo's location, and its other details, before saving it. 
 
 Open http://127.0.0.1:8081 and sign in as that admin. Set the garden's time zone, and under Crops add the three examples or write your own, and open them. Anyone can then join as a learner, with a code that's mailed to them, which `stet run` prints. Make someone a mentor under People, in the account menu. Admins can demote or disable each other.
 
-The server also starts with no settings, but then nobody can write a crop. Running and testing need Node 22.15 or later, and the test of a phone's layout needs Chromium. The full check is `stet prove --thorough`, and then `stet test --thorough --scripts`.
+The server also starts with no settings, but then nobody can write a crop. Running and testing need Node 22.15 or later, and the tests of layout need Chromium. The full check is `stet prove --thorough`, and then `stet test --thorough --scripts`.
 
 ## What's proved
 
@@ -25,10 +25,11 @@ The server also starts with no settings, but then nobody can write a crop. Runni
 These hold for every mutation, including any that's added later (src/state.stet and src/sowing_rules.stet). None may skip the proofs.
 - Only the learner changes a sowing's dates, says "Not yet" about it, or ends it.
 - A date can't change once a task that depends on it has been accepted, and that task stays as it was.
-- A new sowing has no dates, corrections, looks, reports or finished tasks.
+- A new sowing has no dates, corrections, looks, extra time, reports or finished tasks.
 - A sowing is never removed, and never changes once it has ended.
 - Only the learner hands a task in. Only a mentor who isn't that learner accepts it or sends it back, and only while it's handed in. Both need its milestone to be recorded.
 - Each of those steps adds one message, which says who took it and what they did. No earlier message is dropped or changed.
+- Only a mentor who isn't the learner gives more time, changes it or takes it back, and never once the task is accepted. It names the mentor who last gave it.
 - A first report keeps the task as the mentor had written it, and that never changes. An ending keeps the crop's tasks as they stood.
 - Each date that's replaced or cleared stays on record, and no correction is made up.
 - A sowing is only finished once every task is accepted, and only fails once it's sown.
@@ -40,7 +41,8 @@ These are about changes, so they say nothing of what an earlier release saved. A
 
 ### Of what the server works out
 The claims' own wording of the rules is in src/brief.stet.
-- **A sowing's tasks** (`assignments.all`). The list has each task once: as it was reported on, or else as it stood when the sowing ended, or else as the mentor has it now. A task has no deadline, and isn't late, until its milestone is recorded. Its deadline is then that date plus its days. It's late just when that day is over, the sowing is still growing, and it's neither handed in nor accepted. It counts as accepted only if it was accepted in this sowing.
+- **A sowing's tasks** (`assignments.all`). The list has each task once: as it was reported on, or else as it stood when the sowing ended, or else as the mentor has it now. A task has no deadline, and isn't late, until its milestone is recorded. Its deadline is then that date plus its days, or the day that a mentor gave if that's later, so more time never brings it forward. It's late just when that day is over, the sowing is still growing, and it's neither handed in nor accepted. It counts as accepted only if it was accepted in this sowing.
+- **More time** (`extensions.set`). It's only changed while the sowing is growing, on one of its tasks that isn't accepted. A day is only saved if it's from today to 60 days ahead, and later than the task's usual deadline. Nothing else is changed, in that sowing or any other, and no other task's deadline or status moves, nor any forecast, stall, question or mark. The step itself (`extend`) refuses nothing else. That a mentor's fair request gets that far, and that a stale one doesn't, are only tested.
 - **Forecasts, stalls and questions** (`sowings.summary`). A sowing is given just the forecasts, the stall and the question that NOTES.md describes, with the right days and the latest look. No look bears on whether it has stalled. A task that has a forecast has no deadline, and is neither due nor late.
 - **No range or look moves a deadline.** Editing a crop (`crops.update`) changes no sowing and no task. "Not yet" (`outlook.add_look`) is accepted just for the awaited milestone, and changes nothing but that milestone's look. That a full record doesn't then refuse it is only tested.
 - **Who is behind or stalled** (`roster.roster_of`). A mentor is given the growing sowings of everyone who isn't disabled, and no others. Each is behind by as many days as its oldest late task has been late. The count of people behind is the number who have a late task. A row has a stall just when its sowing is stalled, and the count of people stalled is the number who have one. Each is marked for just those milestones that are unlocked, cleared or later than before, and followed by one of its tasks or by a range that it's still waiting on, with the earliest day that each has had. Moving or clearing a recorded date of a stalled sowing leaves it stalled, or marks that date.
@@ -57,12 +59,12 @@ Each of these stops at its function. That it's passed the right person, list of 
 Dates and ranges are in order, a range is within 1 to 365 days, a learner has one growing sowing of a crop, a sowing's crop exists and isn't deleted, only a mentor sets someone else's name, and nobody's own steps take their sowings over 10 MB, apart from stopping or finishing one (src/allowance.stet).
 
 ## What's only tested
-- Everything on the page. That includes the file for a calendar app, that a stalled row doesn't say "On track", the order of the rows, and that the first one fits a phone. A row with a very long list of late tasks can still be taller than the screen.
-- That data from the release before usual times opens as it was (src/earlier_data.tests).
+- Everything on the page. That includes the file for a calendar app, "Came on time", what a task says about its extra time, that the month grid doesn't cut off an expected milestone, that a stalled row doesn't say "On track", the order of the rows, and that the first one fits a phone. A row with a very long list of late tasks can still be taller than the screen.
+- That data from the releases before usual times and before more time opens as it was (src/earlier_data.tests).
 - The review queue, including that it leaves out those who are disabled, the learner's first screen and the numbering of attempts.
 - On the Learners screen and the calendars: names and titles, that nothing is listed twice, the other counts and columns, and the lists of ended sowings, of people who haven't begun and of tasks with no date yet.
 - Which day it is in a time zone, and that the garden's day has begun somewhere on Earth, whatever the clock and the zone have been.
-- That a fair step is accepted. src/season.tests plays generated seasons against a plain model of the brief. Two learners grow one crop, say "Not yet", and stop, finish or start again, while a mentor edits its tasks and ranges and changes the zone.
+- That a fair step is accepted. src/season.tests plays generated seasons against a plain model of the brief. Two learners grow one crop, say "Not yet", and stop, finish or start again, while a mentor edits its tasks and ranges, gives more time, takes it back and changes the zone.
 - That each rule for a saved change refuses a bad one (src/state.tests).
 - That no reply tells one learner about another's plot, even by a count or a refusal, and that photos are as private as their sowing.
 - That a photo keeps just its picture, colors and orientation (src/photos/). Its pixels and its color profile aren't decoded, so words that someone has put inside those stay.
