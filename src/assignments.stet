@@ -28,6 +28,8 @@ pub fn tasks_for(sowing: Sowing, course: Map<Text, Task>) -> Map<Text, Task> {
 }
 
 fn assignment(sowing: Sowing, task_id: Str, task: Task, today: Date) -> Assignment {
+  claim result.due?.day_number() == brief.last_day(sowing, task_id, task)
+
   progress = sowing.work.get(task_id)?.progress else :unreported
   due = deadlines.deadline(task, sowing.dates, sowing.extensions.get(task_id)?.until)
   status = deadlines.status(due, progress, sowing.has_ended(), today)
