@@ -20,9 +20,10 @@ Open http://127.0.0.1:8081 and sign in as that admin. Set the garden's time zone
 The server also starts with no settings, but then nobody can write a crop. Running and testing need Node 22.15 or later, and the tests of layout need Chromium. The full check is `stet prove --thorough`, and then `stet test --thorough --scripts`.
 
 ## What's proved
+A *sowing* is one learner's attempt at one crop, and a *look* is the day on which they last answered "Not yet" about a milestone.
 
 ### Of every change that's saved
-These hold for every mutation, including any that's added later (src/state.stet and src/sowing_rules.stet). None may skip the proofs.
+These hold for every way of saving a change, including any that's added later (src/state.stet and src/sowing_rules.stet). None may skip the proofs.
 - Only the learner changes a sowing's dates, says "Not yet" about it, or ends it.
 - A date can't change once a task that depends on it has been accepted, and that task stays as it was.
 - A new sowing has no dates, corrections, looks, extra time, reports or finished tasks.
@@ -33,7 +34,7 @@ These hold for every mutation, including any that's added later (src/state.stet 
 - A first report keeps the task as the mentor had written it, and that never changes. An ending keeps the crop's tasks as they stood.
 - Each date that's replaced or cleared stays on record, and no correction is made up.
 - A sowing is only finished once every task is accepted, and only fails once it's sown.
-- No milestone is given a day after the garden's today. Starts, messages, looks and endings are dated today. Once anyone has started a crop, no change of settings turns that day back.
+- No milestone is given a day after the garden's today. Starts, messages, looks and endings are dated today. Once anyone has started a crop, no change of settings turns that day back. That's proved for the moment of the change, and only tested for the hours after.
 - No crop is opened without a task, or loses its last one while it's open.
 - Only a mentor writes crops, their usual times and their tasks, and only an admin changes the garden's settings.
 
@@ -42,18 +43,23 @@ These are about changes, so they say nothing of what an earlier release saved. A
 ### Of what the server works out
 The claims' own wording of the rules is in src/brief.stet.
 - **A sowing's tasks** (`assignments.all`). The list has each task once: as it was reported on, or else as it stood when the sowing ended, or else as the mentor has it now. A task has no deadline, and isn't late, until its milestone is recorded. Its deadline is then that date plus its days, or the day that a mentor gave if that's later, so more time never brings it forward. It's late just when that day is over, the sowing is still growing, and it's neither handed in nor accepted. It counts as accepted only if it was accepted in this sowing.
-- **More time** (`extensions.set`). It's only changed while the sowing is growing, on one of its tasks that isn't accepted. A day is only saved if it's from today to 60 days ahead, and later than the task's usual deadline. Nothing else is changed, in that sowing or any other, and no other task's deadline or status moves, nor any forecast, stall, question or mark. The step itself (`extend`) refuses nothing else. That a mentor's fair request gets that far, and that a stale one doesn't, are only tested.
+- **More time** (`extensions.set`). It's only changed while the sowing is growing, on one of its tasks that isn't accepted. A day is only saved if it's from today to 60 days ahead, and later than the task's usual deadline. Nothing else is changed, in that sowing or any other, and no other task's deadline or status moves, nor any forecast, stall, question or mark.
 - **Forecasts, stalls and questions** (`sowings.summary`). A sowing is given just the forecasts, the stall and the question that NOTES.md describes, with the right days and the latest look. No look bears on whether it has stalled. A task that has a forecast has no deadline, and is neither due nor late.
-- **No range or look moves a deadline.** Editing a crop (`crops.update`) changes no sowing and no task. "Not yet" (`outlook.add_look`) is accepted just for the awaited milestone, and changes nothing but that milestone's look. That a full record doesn't then refuse it is only tested.
-- **Who is behind or stalled** (`roster.roster_of`). A mentor is given the growing sowings of everyone who isn't disabled, and no others. Each is behind by as many days as its oldest late task has been late. The count of people behind is the number who have a late task. A row has a stall just when its sowing is stalled, and the count of people stalled is the number who have one. Each is marked for just those milestones that are unlocked, cleared or later than before, and followed by one of its tasks or by a range that it's still waiting on, with the earliest day that each has had. Moving or clearing a recorded date of a stalled sowing leaves it stalled, or marks that date.
-- **Calendars** (`calendar.calendar_of`). Everyone's has their own milestones, forecasts and deadlines, apart from those left undone when a sowing ended. A mentor's also has what's owed by everyone else who isn't disabled. There's nothing else on it, the entries are in order, and each has the right day and status.
-- **Reviews** (`reviews.decide`). A verdict is only saved if the report has as many messages, and the same date, as the mentor's page says that it showed. It changes that report and no other.
-- **Dates** (`Sowing.set_date`). A date is accepted just when the sowing is growing, the date isn't locked, and it's in order, not in the future and not over a year before the start.
-- **Stopping** (`endings.stop`). The step itself is accepted just when the sowing is the learner's own and is growing. That a full record doesn't then refuse it is only tested.
-- **Photos** (`photo.clean`). No file makes the cleaner panic, leaving aside the two functions that write a chunk's size, which would overflow at 4 GB. `exif.only_orientation` passes on nothing but a number from 1 to 8. That a photo loses its location is only tested.
-- **Who sees what** (src/access.stet). `open` opens a sowing for just its learner and the mentors, and the compiler checks that no export has another way to look inside one. `crops` and `crop` give a learner just the open crops.
+- **Usual times and "Not yet" move no deadline.** Editing a crop's name or usual times (`crops.update`) changes no sowing and no task. "Not yet" (`outlook.add_look`) is allowed just for the milestone that the sowing is waiting for, and changes nothing but that milestone's look.
+- **Who is behind or stalled** (`roster.roster_of`). A mentor is given the growing sowings of everyone who isn't disabled, and no others. Each is behind by as many days as its oldest late task has been late, and is given as stalled just when it is. The counts of people behind and people stalled are right, and count each person once.
+- **Dates that were put off** (`roster.roster_of`). A date is marked just when it's unlocked, it's cleared or later than it once was, and something is counted from it: a task, or the usual time to a milestone that the sowing is still waiting for. The mark gives the earliest day that it has had. Moving or clearing a date of a stalled sowing leaves it stalled, or marks that date.
+- **Calendars** (`calendar.calendar_of`). Everyone's has their own milestones, forecasts and deadlines, apart from tasks left undone when a sowing ended. A mentor's also has what's owed by everyone else who isn't disabled. There's nothing else on it, the entries are in order of their days, and each has the right day and status.
+- **Reviews** (`reviews.decide`). A report isn't accepted or sent back if it has gained a message, or its milestone has a different date, since the mentor saw it. The mentor's answer goes to that report and no other.
+- **Dates** (`Sowing.set_date`). A date is allowed just when the sowing is growing, the date isn't locked, and it's in order, not in the future and not over a year before the start.
+- **Stopping** (`endings.stop`). It's allowed just when the sowing is the learner's own and is growing. That the sowing then ends is only tested.
+- **Photos** (`photo.clean`). That a photo loses its location is only tested. It's proved that no file crashes the cleaner, apart from two functions that could only overflow at 4 GB, and that copying which way up a photo goes copies only a number from 1 to 8.
+- **Who sees what** (src/access.stet). A request can only open a saved sowing for its learner or a mentor. That doesn't cover who is growing which crop, so it's only tested that this stays private. The list of crops and a crop's page give a learner just the open ones.
 
-Each of these stops at its function. That it's passed the right person, list of members and day, and that the page draws its answer, are only tested. All the proofs take Stet's store and accounts on trust.
+Each proof stops at the function or file that it names, so these are only tested:
+- That it's given the right person, list of members and day, that what's saved is what the person entered, and that the page shows the answer.
+- That a step that's allowed is then saved. A date or more time is still refused if it has changed since the person saw it. A full record can refuse a corrected date, though never stopping or "Not yet".
+
+All the proofs take Stet's store and accounts on trust.
 
 ## What's checked on every save
 Dates and ranges are in order, a range is within 1 to 365 days, a learner has one growing sowing of a crop, a sowing's crop exists and isn't deleted, only a mentor sets someone else's name, and nobody's own steps take their sowings over 10 MB, apart from stopping or finishing one (src/allowance.stet).
