@@ -1,12 +1,15 @@
 // Each folder in earlier_data/ is a store that an earlier release saved in a scene.
 import test_tabs
 import time
-import server/scenarios
+import server/scenarios { anonymous }
 import ../share/course { DayRange, UsualTimes }
 import ./account { signed_in }
 import ./crops { set_usual_times }
 import ./main { play_with }
+import ./people
 import ./plot
+import ./reset
+import ./reviews
 import ./roster { standings }
 import ./sowings { february }
 
@@ -62,5 +65,27 @@ test "data from before more time opens with every deadline as it was" {
     expect sowings.map(sowing => sowing.assignments.filter_map(it => it.due))
       == [[february(2)], [february(9), february(20), february(27)], [february(27)]]
     expect standings(signed_in("admin")) == (["20 days", "On track"], ["1", "0"])
+  })
+}
+
+// Ann, Bo, Cy and Dee joined in that order, and sowed Bush beans on February 28. Dee handed in
+// Water that day, and on March 1 Cy did at 07:00 and Bo at 08:00. Admin and Pat are admins. Admin
+// invited Tam as a mentor, and Pat invited Quin as an admin and Lee as a learner.
+const before_senders_and_places = embed "earlier_data/before_senders_and_places/"
+const tams_code = "5d82faf7639d77cc82287e2562613fbn"
+const quins_code = "4d4b0494e96d007f195cb58149ec648n"
+const lees_code = "94e05c430f3e38406b8ee4a3360d040n"
+
+test "data from before senders and places opens with its queue and its invitations as they were" {
+  play_on(before_senders_and_places, () => {
+    admin = signed_in("admin")
+    expect admin.send(Server.reviews.queue()).reports.map(it => it.learner) == ["dee", "bo", "cy"]
+    expect standings(admin) == (List.filled(4, Text("On track")), ["0", "0"])
+    for code in [tams_code, quins_code, lees_code] {
+      anonymous().send(Server.reset.set_password(code, "a-password"))
+    }
+
+    staff = admin.send(Server.people.list()).filter(it => it.role is not :learner)
+    expect staff.map(it => it.name).sorted() == ["Admin", "pat", "quin", "tam"]
   })
 }

@@ -1,0 +1,2 @@
+
+2662880121 32936 52 2 5808
