@@ -1,14 +1,13 @@
 // Each folder in earlier_data/ is a store that an earlier release saved in a scene.
 import test_tabs
 import time
-import server/scenarios { anonymous }
+import server/scenarios
 import ../share/course { DayRange, UsualTimes }
 import ./account { signed_in }
 import ./crops { set_usual_times }
 import ./main { play_with }
-import ./people
+import ./people { accepts, id_of, removals, remove, send_invitation }
 import ./plot
-import ./reset
 import ./reviews
 import ./roster { standings }
 import ./sowings { february }
@@ -81,11 +80,41 @@ test "data from before senders and places opens with its queue and its invitatio
     admin = signed_in("admin")
     expect admin.send(Server.reviews.queue()).reports.map(it => it.learner) == ["dee", "bo", "cy"]
     expect standings(admin) == (List.filled(4, Text("On track")), ["0", "0"])
-    for code in [tams_code, quins_code, lees_code] {
-      anonymous().send(Server.reset.set_password(code, "a-password"))
-    }
-
+    for code in [tams_code, quins_code, lees_code] { expect accepts(code) }
     staff = admin.send(Server.people.list()).filter(it => it.role is not :learner)
     expect staff.map(it => it.name).sorted() == ["Admin", "pat", "quin", "tam"]
+  })
+}
+
+test "an earlier invitation to be a mentor or an admin is withdrawn when any admin is removed" {
+  removal = each(removals)
+  play_on(before_senders_and_places, () => {
+    admin = signed_in("admin")
+    remove(admin, id_of(admin, "pat"), removal)
+    expect [tams_code, quins_code, lees_code].map(code => accepts(code)) == [false, false, true]
+  })
+}
+
+test "an earlier invitation only has a known sender once it's sent again" {
+  play_on(before_senders_and_places, () => {
+    admin = signed_in("admin")
+    (_, new_code) = send_invitation(admin, "tam", :mentor)
+    admin.send(Server.people.set_role(id_of(admin, "lee"), :mentor))
+    remove(admin, id_of(admin, "pat"), :disable)
+    expect accepts(new_code) and not accepts(lees_code)
+  })
+}
+
+test "an earlier invitation outlasts any change that removes no admin" {
+  play_on(before_senders_and_places, () => {
+    admin = signed_in("admin")
+    admin.send(Server.people.set_role(id_of(admin, "pat"), :admin))
+    admin.send(Server.people.set_disabled(id_of(admin, "pat"), false))
+    admin.send(Server.people.set_role(id_of(admin, "ann"), :mentor))
+    for name in ["ann", "quin"] {
+      for removal in removals { remove(admin, id_of(admin, name), removal) }
+    }
+
+    expect accepts(tams_code)
   })
 }

@@ -1,5 +1,5 @@
 import tasks
-import test_tabs { open_tab }
+import test_tabs { css, open_tab }
 import server/scenarios { TestClient, anonymous, checkpoint }
 import ./account { joined, mailed_code, signed_in }
 import ./main { play }
@@ -123,5 +123,59 @@ test "an admin can disable another, even the first, but not themselves" with sce
     ann.send(Server.people.set_disabled(id_of(ann, "admin"), true))
     expect first.send(Server.people.list()) fails e and e.kind is :signed_out
     expect ann.send(Server.people.set_disabled(ann_id, true)) fails e and e.kind is :forbidden
+  })
+}
+
+// ## When an admin is removed
+
+pub type Removal = disable | demote(Role)
+
+pub const removals: List<Removal> = [:disable, :demote(:mentor), :demote(:learner)]
+
+pub fn remove(admin: TestClient, id: Str, removal: Removal) {
+  match removal {
+    :disable => admin.send(Server.people.set_disabled(id, true))
+    :demote(role) => admin.send(Server.people.set_role(id, role))
+  }
+}
+
+// Tries an invitation's link, and returns whether it worked.
+pub fn accepts(code: Str) -> Bool {
+  anonymous().send(Server.reset.set_password(code, "a-password")) catch refusal {
+    expect refusal.kind is :invalid
+    return false
+  }
+
+  true
+}
+
+test "removing an admin withdraws their invitations to be a mentor or an admin, for good"
+    with scenarios, test_tabs {
+  removal = each(removals)
+  play(() => {
+    (mo, (pat, pat_id)) = (signed_in("admin"), invited("pat", :admin))
+    (_, quins) = send_invitation(pat, "quin", :admin)
+    (_, tams) = send_invitation(pat, "tam", :mentor)
+    (_, lees) = send_invitation(pat, "lee")
+    expect accepts(send_invitation(pat, "val", :mentor).1)
+    (_, sams) = send_invitation(mo, "sam", :mentor)
+    (uma_id, umas) = send_invitation(mo, "uma")
+    pat.send(Server.people.set_role(uma_id, :admin))
+
+    remove(mo, pat_id, removal)
+    expect mo.open_tab("/people").texts(css(".list small"))[2..] == [
+      "lee@example.com · learner, invited",
+      "val@example.com · mentor",
+      "sam@example.com · mentor, invited",
+    ]
+    for code in [quins, tams, umas] { expect not accepts(code) }
+    mo.send(Server.people.set_disabled(pat_id, false))
+    mo.send(Server.people.set_role(pat_id, :admin))
+    for code in [quins, tams, umas] { expect not accepts(code) }
+
+    expect accepts(lees) and accepts(sams)
+    expect signed_in("val").send(Server.account.me()).is_mentor
+    expect accepts(send_invitation(mo, "quin", :admin).1)
+    expect signed_in("quin").send(Server.account.me()).is_admin
   })
 }
