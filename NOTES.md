@@ -1,7 +1,8 @@
 # Notes
 
-## Open question
-- Should a mentor be able to give more time on a task whose **milestone isn't recorded yet**? The ticket names any task that isn't accepted. But the day has to be later than the usual deadline, and such a task has none, and mustn't get one. So for now it's refused.
+## Open questions
+- Pat sends an invitation, and Mo then sets its role. Should **removing Pat** withdraw it? The ticket says "they who last sent it or set its role", which is taken to mean whoever did either most recently. So for now only removing Mo does.
+- Should an invitation from an earlier release be withdrawn if an admin was **removed before the upgrade**? It may be theirs, but nothing says who sent it, and the ticket has it work until an admin is removed after the upgrade. So for now it works, and README.md says to look through People.
 
 ## Rules that must always hold
 
@@ -10,6 +11,7 @@
 - A **learner** sees the open crops and their own sowings. They start a sowing, record its dates, report on its tasks and end it. They never see another learner's sowing.
 - A **mentor** also writes crops and tasks, sees every sowing and who is behind, accepts reports or sends them back, and gives more time. They may invite learners and disable them.
 - An **admin** is a mentor who also gives out roles, and sets the garden's name and time zone.
+- Nobody becomes a mentor or an admin by accepting an invitation on the word of an admin who has since been disabled or demoted.
 
 ### Deadlines
 - A task has no deadline, and can't be late, until its milestone is recorded.
@@ -84,8 +86,13 @@
 - A mentor's reply is on the learner's first screen for a week, or until they answer it.
 - People sign in again every 30 days.
 
+### Invitations
+- An invitation is on the word of whoever last sent it or set its role. Disabling or demoting an admin withdraws each unused one on their word to be a mentor or an admin, even if it has expired or is disabled. Restoring the admin doesn't bring it back, but the address can be invited afresh.
+- One that an earlier release sent has no known sender until it's sent again, even if its role is set meanwhile. If it's to be a mentor or an admin, disabling or demoting any admin withdraws it.
+- Someone who is only invited to be an admin isn't one yet, so disabling or demoting them withdraws nothing.
+
 ### More time
-- A mentor gives it on the sowing, while that's growing, for a task that has a deadline and isn't accepted. The day is from today to 60 days ahead, and later than the usual deadline. For a task that has been reported on, that's counted from the task as it was then.
+- A mentor gives it on the sowing, while that's growing, for a task that has a deadline and isn't accepted. The day is from today to 60 days ahead, and later than the usual deadline. For a task that has been reported on, that's counted from the task as it was then. It's refused while the task's milestone isn't recorded.
 - Any mentor but the learner can replace the day, even with an earlier one, and is then named as having given it. They can take it back until the task is accepted or the sowing ends. If another mentor has changed the day since they saw it, nothing is saved, and they're told.
 - It counts for "Came on time" even if it's given after the report came.
 - It stays when the task is handed in, sent back, edited or accepted, and when the sowing ends. The task says "More time until Mar 8" and who gave it, on the sowing and on the Reports screen.

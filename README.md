@@ -9,6 +9,8 @@ NOTES.md has the rules in full.
 
 The server removes a photo's location, and its other details, before saving it. **Photos that an earlier release saved stay as they are,** so a mentor may still be able to read where those were taken.
 
+Disabling or demoting an admin withdraws their unused invitations to be a mentor or an admin. **An earlier release didn't note who sent an invitation,** so each such one that it sent is withdrawn when any admin is next removed. If you removed an admin before upgrading, look through People for invitations that they left.
+
 **Crops that an earlier release saved have no usual times.** Give them theirs under "Edit crop", or their sowings get no forecasts, and can only stall before they're sown. Back up before you upgrade, since an earlier release can't read what this one saves.
 
 ## Starting it
@@ -64,6 +66,8 @@ All the proofs take Stet's store and accounts on trust.
 ## What's checked on every save
 Dates and ranges are in order, a range is within 1 to 365 days, a learner has one growing sowing of a crop, a sowing's crop exists and isn't deleted, only a mentor sets someone else's name, and nobody's own steps take their sowings over 10 MB, apart from stopping or finishing one (src/allowance.stet).
 
+An invitation is noted as on the word of whoever changed it. No admin's change is saved if it would leave an unused invitation to be a mentor or an admin on the word of someone who is disabled or no longer an admin. That leaves out invitations whose sender isn't known.
+
 ## What's only tested
 - Everything on the page. That includes the file for a calendar app, "Came on time", what a task says about its extra time, that the month grid doesn't cut off an expected milestone, that a stalled row doesn't say "On track", the order of the rows, and that the first one fits a phone. A row with a very long list of late tasks can still be taller than the screen.
 - That data from the releases before usual times and before more time opens as it was (src/earlier_data.tests).
@@ -74,7 +78,7 @@ Dates and ranges are in order, a range is within 1 to 365 days, a learner has on
 - That each rule for a saved change refuses a bad one (src/state.tests).
 - That no reply tells one learner about another's plot, even by a count or a refusal, and that photos are as private as their sowing.
 - That a photo keeps just its picture, colors and orientation (src/photos/). Its pixels and its color profile aren't decoded, so words that someone has put inside those stay.
-- Joining, inviting, withdrawing an invitation, roles and disabling.
+- Joining, inviting, withdrawing an invitation, roles and disabling. src/invitations.tests plays generated invitations and removals of admins against a plain model.
 - Races, lost replies, crashes and restarts.
 
 The app sends no reminders.

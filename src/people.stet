@@ -65,30 +65,54 @@ Invitation is backend.Change {
     member = password_reset.invite(edit tx, @email, members.as_staff(staff), database)
     members.set_role(edit tx, member.id, @role.rank(), members.as_staff(staff), database)
     db.names.put(member.id, @name)
+    db.sponsors.put(member.id, tx.user_id)
   }
 }
 
 // Removes someone who hasn't accepted, which ends their link and frees their address.
 export mutation withdraw(staff: Staff, edit db: State, edit tx: Tx, id: Text) {
-  members.withdraw_invitation(edit tx, id, members.as_staff(staff), database)
-  db.names.remove(id)
+  remove_invited(staff, edit db, edit tx, id)
 }
 
-export mutation set_role(staff: Staff, edit _db: State, edit tx: Tx, id: Text, role: Role) {
+fn remove_invited(staff: Staff, edit db: State, edit tx: Tx, id: Str) {
+  members.withdraw_invitation(edit tx, id, members.as_staff(staff), database)
+  db.names.remove(id)
+  db.sponsors.remove(id)
+}
+
+// Someone who is only invited to be an admin isn't one yet.
+fn is_admin(tx: Tx, id: Str) -> Bool {
+  tx.members.get(id) is some(it) and it.role >= Role.admin.rank() and not it.invited
+}
+
+// An invitation whose sender isn't known may be this admin's too.
+fn withdraw_staff_invited_by(staff: Staff, edit db: State, edit tx: Tx, admin_id: Str) {
+  for member in tx.members.list().items {
+    if not member.invited or member.role < Role.mentor.rank() { continue }
+    if db.sponsors.get(member.id) is some(sponsor_id) and sponsor_id != admin_id { continue }
+    remove_invited(staff, edit db, edit tx, member.id)
+  }
+}
+
+export mutation set_role(staff: Staff, edit db: State, edit tx: Tx, id: Text, role: Role) {
   roles.check_at_least(staff.role, :admin)
+  is_demotion = is_admin(tx, id) and role is not :admin
   members.set_role(edit tx, id, role.rank(), members.as_staff(staff), database)
+  if db.sponsors.has(id) { db.sponsors.put(id, tx.user_id) }  // An unknown sender stays unknown.
+  if is_demotion { withdraw_staff_invited_by(staff, edit db, edit tx, id) }
 }
 
 // For someone who has left. They're signed out and can't sign in, and their rows stay.
 export mutation set_disabled(
   staff: Staff,
-  edit _db: State,
+  edit db: State,
   edit tx: Tx,
   id: Text,
   is_disabled: Bool,
 ) {
   if is_disabled {
     members.disable(edit tx, id, members.as_staff(staff), database)
+    if is_admin(tx, id) { withdraw_staff_invited_by(staff, edit db, edit tx, id) }
   } else {
     members.enable(edit tx, id, members.as_staff(staff), database)
   }

@@ -1,6 +1,6 @@
 import tasks
 import test_tabs { css, open_tab }
-import server/scenarios { TestClient, anonymous, checkpoint }
+import server/scenarios { TestClient, anonymous, checkpoint, day, move_clock }
 import ./account { joined, mailed_code, signed_in }
 import ./main { play }
 import ./people
@@ -177,5 +177,42 @@ test "removing an admin withdraws their invitations to be a mentor or an admin, 
     expect signed_in("val").send(Server.account.me()).is_mentor
     expect accepts(send_invitation(mo, "quin", :admin).1)
     expect signed_in("quin").send(Server.account.me()).is_admin
+  })
+}
+
+test "an invitation that's disabled or has expired is withdrawn too, so it can't be revived"
+    with scenarios {
+  play(() => {
+    (mo, (pat, pat_id)) = (signed_in("admin"), invited("pat", :admin))
+    (quin_id, _) = send_invitation(pat, "quin", :admin)
+    if each(true, false) { remove(mo, quin_id, :disable) } else { move_clock(8 * day) }
+    remove(mo, pat_id, :disable)
+    expect mo.send(Server.people.list()).map(it => it.name) == ["Admin", "pat"]
+  })
+}
+
+test "an admin who invites and promotes as they're removed leaves no invitation behind"
+    with scenarios {
+  removal = each(removals)
+  play(() => {
+    (mo, (pat, pat_id)) = (signed_in("admin"), invited("pat", :admin))
+    (uma_id, _) = send_invitation(mo, "uma")
+    (_, tams) = send_invitation(pat, "tam", :mentor)
+    simulate(only: [], () => {
+      worked = tasks.map_index(4, at => match at {
+        0 => pat.post_call(Server.people.invite("quin", "quin@example.com", :admin)).status() == 200
+        1 => pat.post_call(Server.people.set_role(uma_id, :admin)).status() == 200
+        2 => accepts(tams)
+        else => {
+          remove(mo, pat_id, removal)
+          true
+        }
+      })
+
+      left = mo.send(Server.people.list())[2..].map(it => (it.name, it.role, it.is_invited))
+      expect left.has(("uma", :learner, true)) == not worked[1]
+      expect left.has(("tam", :mentor, false)) == worked[2]
+      expect left.size == [not worked[1], worked[2]].count(it => it)
+    })
   })
 }

@@ -75,6 +75,9 @@ pub type State {
   pub names: store.Table<Text, UserName> = store.Table(),
   pub crops: store.Table<Text, Crop> = store.Table(),  // by id
   pub sowings: Sowings = store.Table(),
+  // By the invited person's id, the id of whoever last sent their invitation or set their role.
+  // An invitation that an earlier release sent has no row.
+  pub sponsors: store.Table<Text, Text> = store.Table(),
 }
 
 pub State is store.Tables
@@ -100,7 +103,7 @@ pub State is saved_state.Stored {
   // This runs after every change, and nothing is saved if a rule is broken. Each `proved require`
   // has the prover show that no mutation can break its rule.
   fn rules(before: State, after: State, edit tx: saved_state.Tx) {
-    State { garden, names, crops, sowings } = after
+    State { garden, names, crops, sowings, sponsors } = after
     is_mentor = tx.role >= Role.mentor.rank()
 
     only_own_name = names.all_changes(before.names, (member_id, _, _) => member_id == tx.user_id)
@@ -221,6 +224,14 @@ pub State is saved_state.Stored {
       tx.keeps_rule("more time is from another mentor, and not once accepted", time_from_mentors)
     proved require kept_time
 
+    own_word = sponsors.all_new_values(before.sponsors, id => id, id => id == tx.user_id)
+    tx.guard_rule("an invitation is on the word of whoever changed it", own_word)
+
+    // Only an admin can give a role or remove an admin, so nobody else waits for this walk.
+    are_backed = tx.role < Role.admin.rank()
+      or sponsors.all().to_list().all(((id, sponsor_id)) => is_backed(tx.members, id, sponsor_id))
+    tx.guard_rule("an invitation to be a mentor or an admin has an admin behind it", are_backed)
+
     // A mentor can still answer someone whose record is full.
     room_taken = sowings.sum_by(it => it.learner, tx.user_id)
     room_before = before.sowings.sum_by(it => it.learner, tx.user_id)
@@ -252,6 +263,12 @@ pub State is saved_state.Stored {
     )
     checks.guard_rule("a crop that has been sown isn't deleted", none_sown)
   }
+}
+
+fn is_backed(everyone: members.Members, id: Str, sponsor_id: Str) -> Bool {
+  member = everyone.get(id) else return true
+  if not member.invited or member.role < Role.mentor.rank() { return true }
+  everyone.get(sponsor_id) is some(it) and it.role >= Role.admin.rank() and not it.disabled
 }
 
 fn is_open_and_empty(row: Crop?) -> Bool {

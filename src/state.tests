@@ -53,6 +53,34 @@ test "only an admin changes the garden's settings" {
     == "only an admin changes the garden's settings"
 }
 
+// ## Invitations
+
+test "an invitation is on the word of whoever changed it" {
+  expect broken_rule(State {}, "mo", :mentor, db => db.sponsors.put("lee", "mo")) == ""
+  expect broken_rule(State {}, "mo", :mentor, db => db.sponsors.put("lee", "al"))
+    == "an invitation is on the word of whoever changed it"
+}
+
+fn add_member(edit tx: saved_state.Tx, name: Str, role: Role) -> Text {
+  id = members.add_account(edit tx, "{name}@example.com", members.no_password(), database).id
+  members.set_role(edit tx, id, role.rank(), members.allowed_by_app(), database)
+  copy id
+}
+
+test "an invitation to be a mentor or an admin has an admin behind it" {
+  (offered, sponsors_role, is_disabled) = (each(Role.all), each(Role.all), each(false, true))
+  var tx = saved_state.fake_tx("al", march(12).start_of_day(), Role.admin.rank()), db = State {}
+  pat_id = add_member(edit tx, "pat", sponsors_role)
+  if is_disabled {
+    members.disable(edit tx, pat_id, members.allowed_by_app(), database)
+  }
+
+  db.sponsors.put(add_member(edit tx, "quin", offered), pat_id)
+  saved_state.run_rules(db, db, edit tx)
+  expect (tx.broken_rule is none)
+    == (offered is :learner or (sponsors_role is :admin and not is_disabled))
+}
+
 // ## Sowings
 
 // Ann has one sowing, whose id is "first".
