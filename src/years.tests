@@ -1,7 +1,7 @@
 // A milestone's day that's about a year away would pass for a near one, if it had no year.
 import test_tabs
 import time { Date }
-import server/scenarios
+import server/scenarios { day, move_clock }
 import ../share/milestones { march }
 import ./account { joined, signed_in }
 import ./examples { open_bush_beans }
@@ -44,4 +44,69 @@ test "an earlier day has its year from 301 days away, and not at 300" {
     expect texts_at(cy, "/sowings/{cys}", ".stage-head p")[0]
       == "Thu, Feb 25 · 4 days ago · changed from Feb 17"
   })
+}
+
+// ## Any day, on every screen
+
+type DaysLater = Int where 0 <= it <= 364
+type DaysAgo = Int where 0 <= it <= 365
+
+fn bare(date: Date) -> Text {
+  months = ["Jan", "Feb", "Mar", "Apr", "May", "Jun", "Jul", "Aug", "Sep", "Oct", "Nov", "Dec"]
+  "{months[date.month - 1]} {date.day}"
+}
+
+fn short(date: Date, today: Date) -> Text {
+  if time.days_between(date, today) > 300 { "{bare(date)}, {date.year}" } else { bare(date) }
+}
+
+// Where a day has its weekday, it has always had its year instead if that isn't this one.
+fn long(date: Date, today: Date) -> Text {
+  if date.year != today.year or time.days_between(date, today) > 300 {
+    return "{bare(date)}, {date.year}"
+  }
+
+  "{["Mon", "Tue", "Wed", "Thu", "Fri", "Sat", "Sun"][date.weekday() - 1]}, {bare(date)}"
+}
+
+fn days_from(date: Date, days: Int) -> Date { date.plus_days(days) else panic("it's near 2027") }
+
+// Ann moves her day of sowing, and each screen that shows either day is read back.
+fn check_screens(later: DaysLater, first_ago: DaysAgo, then_ago: DaysAgo) {
+  move_clock(later * day)
+  today = days_from(march(1), later)
+  (was, sown) = (days_from(today, -first_ago), days_from(today, -then_ago))
+  (mo, ann) = (signed_in("admin"), joined("ann"))
+  id = sown_on(ann, open_bush_beans(mo), was)
+  record(ann, id, :sown, sown)
+  hand_in(ann, id, water)
+
+  expect texts_at(ann, "/plot", ".track small")[0] == short(sown, today)
+  expect texts_at(ann, "/calendar?month={sown.year_month()}", "#day-{sown}") == [long(sown, today)]
+  line = texts_at(ann, "/sowings/{id}", ".stage-head p")[0]
+  expect line.starts_with("{long(sown, today)} · ")
+  expect line.ends_with("changed from {short(was, today)}") == (was != sown)
+
+  change = "from {short(was, today)} to {short(sown, today)}"
+  expect texts_at(mo, "/learners", ".standing small").has("Sowing moved {change}") == (was < sown)
+  for desk in [mo.open_tab("/reports"), mo.open_tab("/sowings/{id}")] {
+    expect desk.is_visible("The day of sowing was changed {change}.") == (was != sown)
+    desk.click("Accept {water} by ann")
+    expect desk.is_visible("This is final, and locks their day of sowing at {long(sown, today)}.")
+  }
+}
+
+test "wherever a milestone's day is shown, it has its year if it's over 300 days away" (
+  later: DaysLater,
+  first_ago: DaysAgo,
+  then_ago: DaysAgo,
+) {
+  set_time_limit(2m)
+  play(() => check_screens(later, first_ago, then_ago))
+}
+
+test "in December, that goes for a day in January of the same year" {
+  set_time_limit(2m)
+  (first_ago, then_ago): (DaysAgo, DaysAgo) = each((301, 300), (300, 301))
+  play(() => check_screens(290, first_ago, then_ago))
 }
