@@ -83,13 +83,18 @@ fn owed_event(entry: Entry) -> ical.Event? {
   }
 }
 
+fn day_label(date: Date, entries: [Entry], today: Date) -> Text {
+  has_milestone = entries.any(it => it.date == date and it.event is :milestone(_))
+  if has_milestone { wording.milestone_day(date, today) } else { wording.day(date, today) }
+}
+
 view Agenda(entries: [Entry], today: Date) {
   <ul class="list linked-list">
     for i, entry in entries key i {
       is_first_of_day = i == 0 or entries[i - 1].date != entry.date
       <li>
         if is_first_of_day {
-          <span class="when" id="day-{entry.date}">{wording.day(entry.date, today)}</span>
+          <span class="when" id="day-{entry.date}">{day_label(entry.date, entries, today)}</span>
         } else {
           <span class="when"></span>
         }

@@ -56,11 +56,11 @@ pub view MilestoneHead(sowing: ShownSowing, shown: ShownMilestone) {
 view DateLine(shown: ShownMilestone, today: Date) {
   <p>
     match shown.date {
-      some(date) => "{wording.day(date, today)} · {wording.from_today(date, today)}"
+      some(date) => "{wording.milestone_day(date, today)} · {wording.from_today(date, today)}"
       none => "Not recorded"
     }
     if not shown.earlier_dates.is_empty() {
-      " · changed from {wording.short_days(shown.earlier_dates)}"
+      " · changed from {wording.short_days(shown.earlier_dates, today)}"
     }
   </p>
 }

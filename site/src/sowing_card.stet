@@ -1,10 +1,10 @@
 // How far a growing sowing has got, with a button to record its next milestone.
-import locale
 import time { Date }
 import ../../share/milestones { Milestone }
 import ../../src/sowings { Summary }
 import ./drawings { Plant }
 import ./milestone_head { DateDialog }
+import ./wording
 
 pub view SowingCard(sowing: Summary, today: Date) {
   live accepted = sowing.assignments.count(it => it.status is :accepted)
@@ -22,7 +22,7 @@ pub view SowingCard(sowing: Summary, today: Date) {
           <Plant kind={sowing.kind} stage={milestone} is_reached={date is not none}/>
           {milestone.label}
           <small class="muted">
-            {date.map(day => locale.date(day, :month_and_day)) else "not yet"}
+            {date.map(day => wording.short_day(day, today)) else "not yet"}
           </small>
         </li>
       }

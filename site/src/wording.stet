@@ -13,10 +13,23 @@ pub fn day(date: Date, today: Date) -> Text {
   "{locale.date(date, :short_weekday)}, {locale.date(date, :month_and_day)}"
 }
 
-// Gives "Mar 8 and Mar 9".
-pub fn short_days(dates: [Date]) -> Text {
-  locale.list(dates.map(date => locale.date(date, :month_and_day)))
+// The same, but a day that's far away has its year even if that's this one.
+pub fn milestone_day(date: Date, today: Date) -> Text {
+  if is_far(date, today) { locale.date(date) } else { day(date, today) }
 }
+
+// Gives "Mar 8", or "Mar 8, 2026" if that's far away.
+pub fn short_day(date: Date, today: Date) -> Text {
+  if is_far(date, today) { locale.date(date) } else { locale.date(date, :month_and_day) }
+}
+
+// Gives "Mar 8 and Mar 9".
+pub fn short_days(dates: [Date], today: Date) -> Text {
+  locale.list(dates.map(date => short_day(date, today)))
+}
+
+// A day that's about a year away would pass for a near one.
+fn is_far(date: Date, today: Date) -> Bool { time.days_between(date, today).abs() > 300 }
 
 // Gives "Sprouting moved from Feb 10 to Feb 28", or "Sprouting cleared, was Feb 10".
 pub fn date_change(milestone: Milestone, was: Date, current: Date?, today: Date) -> Text {
@@ -46,11 +59,6 @@ pub fn likely_due(span: Span, today: Date) -> Text { "Likely due {days_of(span, 
 fn days_of(span: Span, today: Date) -> Text {
   if span.first == span.last { return short_day(span.first, today) }
   "{short_day(span.first, today)} to {short_day(span.last, today)}"
-}
-
-// A day that's about a year away would pass for a near one, so it's given its year.
-fn short_day(date: Date, today: Date) -> Text {
-  if time.days_between(date, today).abs() > 300 { locale.date(date) } else { short_days([date]) }
 }
 
 pub fn days(count: Int) -> Text { count.with_noun("day", "days") }
