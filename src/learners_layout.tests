@@ -1,14 +1,18 @@
 // These need a layout, so they run in Chromium.
 import calls { Edit }
 import test_tabs { BrowserTab, css }
+import time
 import server/scenarios { TestClient }
-import ../share/course { CropDetails, CropName }
+import ../share/course { CropDetails, CropName, Task }
 import ./account { UserName, joined, signed_in }
 import ./crops
+import ./endings
 import ./examples { open_bush_beans }
+import ./garden
 import ./main { play }
 import ./outlook { sown_on }
-import ./sowings { february }
+import ./sowings { february, record }
+import ./tasks
 
 with scenarios, test_tabs
 
@@ -46,6 +50,68 @@ test "long names leave the days behind and the late tasks in view" {
       expect tab.texts(css(".standing > .badge")) == ["20 days", "8 days"]
       expect tab.texts(css("tbody tr > :nth-child(6)"))
         == List.filled(2, Text("Water in and label the row"))
+    }
+  })
+}
+
+// ## Any names
+
+// Lines can break between words, nowhere, or between any two characters.
+const letterings: List<Text> = ["Wwwwwwwww ", "W", "🌱"]
+
+fn filled(lettering: Str, length: Size) -> Text {
+  "{lettering.repeat((length - 1) / lettering.char_count())}".pad_end(length, fill: 'W')
+}
+
+// These take in both sides of each width at which the page changes its layout.
+const widths = [320, 390, 480, 639, 640, 641, 700, 767, 768, 769, 800, 900, 1023, 1024, 1280, 1920]
+
+type Long = learner | crop | task | note | mentor | garden
+
+test "whichever texts are as long as they may be, all of Learners is in view at every width" {
+  set_time_limit(5m)
+  lettering = each(letterings)
+  long: List<Long> = each([Long.learner], [Long.crop], [Long.task, Long.note], Long.all)
+  play(() => {
+    (mo, ann, bo, cy) = (signed_in("admin"), joined("ann"), joined("bo"), joined("cy"))
+    beans = open_bush_beans(mo)
+    if long.has(:learner) {
+      for person in [ann, cy] { rename(person, filled(lettering, 100)) }
+    }
+
+    if long.has(:mentor) { rename(mo, filled(lettering, 100)) }
+    if long.has(:crop) { rename_crop(mo, beans, filled(lettering, 60)) }
+    if long.has(:task) {
+      mo.send(Server.tasks.add(beans, Task { title: filled(lettering, 80), instructions: "" }))
+    }
+
+    if long.has(:garden) {
+      seen = mo.send(Server.garden.settings())
+      named = garden.Settings { ..seen, name: filled(lettering, 40) }
+      _ = mo.send(Server.garden.update(Edit.of(seen, named)))
+    }
+
+    note: Text = if long.has(:note) { filled(lettering, 2_000) } else { "Rotted." }
+    second = ann.send(Server.endings.start_again(sown_on(ann, beans, february(1)), note))
+    record(ann, second, :sown, time.Date.of(2026, 3, 5))
+    record(ann, second, :sown, february(8))
+    record(bo, sown_on(bo, beans, february(20)), :sown, february(28))
+
+    tab = mo.open_tab("/learners")
+    for (group, column_count) in [("Growing (2)", 6), ("Ended (1)", 5)] {
+      tab.click(group)
+      for width in widths {
+        expect_all_in_view(tab, width)
+        cells = tab.bounding_boxes(css("tbody tr:first-child > *"))
+        expect cells.size == column_count
+        expect cells.all(it => it.width >= 64.0)  // A column that's a letter wide can't be read.
+      }
+    }
+
+    tab.click("Not started (1)")
+    for width in widths {
+      tab.resize(width, 800)
+      expect not tab.overflows_horizontally(css("html, .list, .list *"))
     }
   })
 }
