@@ -10,6 +10,7 @@
 
 main section { border-top-color: var(--border) }
 nav .count { padding-inline: 0.45em; border-radius: 1em; background: var(--primary); color: var(--primary-foreground); font-weight: 700 }
+[popover] label { overflow-wrap: anywhere }
 .bare-list { padding: 0; list-style: none }
 .reading-width { max-width: 50rem }
 .short-form { max-width: 30rem }
@@ -36,6 +37,16 @@ fieldset[name=code] { display: contents }
 .page-title p { margin: 0 }
 h2 { font-family: var(--font-heading); font-size: 1.3rem }
 dialog > h2 { margin-block-end: 1rem }
+
+/* A long name in the top bar gives way, so that it doesn't make the page scroll sideways. */
+.brand > span { display: -webkit-box; -webkit-box-orient: vertical; -webkit-line-clamp: 2; min-width: 3.25rem; overflow: hidden; overflow-wrap: anywhere }
+.account { min-width: 4rem }
+.account > button { max-width: 100% }
+.own-name { max-width: 12rem; overflow: hidden; text-overflow: ellipsis }
+
+@media (width < 53rem) {
+  .own-name { display: none }
+}
 
 /* A milestone and its tasks. A stem runs down from each picture to the next. */
 .stage { position: relative; display: grid; grid-template-columns: auto minmax(0, 1fr); gap: 0.5rem 1.25rem; align-items: center }
@@ -66,6 +77,9 @@ dialog > h2 { margin-block-end: 1rem }
 .linked-list a { color: inherit; font-weight: 600; text-decoration: none }
 .linked-list a:hover { text-decoration: underline }
 .linked-list small { white-space: normal; display: -webkit-box; -webkit-box-orient: vertical; -webkit-line-clamp: 3; overflow: hidden }
+
+/* What people write may be long, and have no spaces. It wraps, so that every column stays in view. */
+.roster-table .wrap { min-width: 6.5rem; overflow-wrap: anywhere }
 
 /* The search and the filter share a line on a phone, which leaves more room for rows. */
 @media (width < 40rem) {

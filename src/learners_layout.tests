@@ -11,6 +11,7 @@ import ./examples { open_bush_beans }
 import ./garden
 import ./main { play }
 import ./outlook { sown_on }
+import ./reports { hand_in }
 import ./sowings { february, record }
 import ./tasks
 
@@ -63,8 +64,21 @@ fn filled(lettering: Str, length: Size) -> Text {
   "{lettering.repeat((length - 1) / lettering.char_count())}".pad_end(length, fill: 'W')
 }
 
-// These take in both sides of each width at which the page changes its layout.
-const widths = [320, 390, 480, 639, 640, 641, 700, 767, 768, 769, 800, 900, 1023, 1024, 1280, 1920]
+// The page changes its layout at 640 and just after 768.
+const widths: List<Int> = [320, 390, 639, 640, 768, 769, 900, 1024, 1280, 1920]
+
+// The columns have the least room at the first width at which the rows are no longer cards.
+fn narrowest_table(tab: BrowserTab) -> Int {
+  var cards = 320, columns = 1280
+  while columns - cards > 1 {
+    width = (cards + columns) / 2
+    tab.resize(width, 800)
+    cells = tab.bounding_boxes(css("tbody tr:first-child > *"))
+    if cells[1].y == cells[2].y { columns = width } else { cards = width }
+  }
+
+  columns
+}
 
 type Long = learner | crop | task | note | mentor | garden
 
@@ -95,12 +109,14 @@ test "whichever texts are as long as they may be, all of Learners is in view at 
     second = ann.send(Server.endings.start_again(sown_on(ann, beans, february(1)), note))
     record(ann, second, :sown, time.Date.of(2026, 3, 5))
     record(ann, second, :sown, february(8))
-    record(bo, sown_on(bo, beans, february(20)), :sown, february(28))
+    bos = sown_on(bo, beans, february(20))
+    record(bo, bos, :sown, february(28))
+    hand_in(bo, bos, "Water in and label the row")  // The count of reports widens the top bar.
 
     tab = mo.open_tab("/learners")
     for (group, column_count) in [("Growing (2)", 6), ("Ended (1)", 5)] {
       tab.click(group)
-      for width in widths {
+      for width in widths + [narrowest_table(tab)] {
         expect_all_in_view(tab, width)
         cells = tab.bounding_boxes(css("tbody tr:first-child > *"))
         expect cells.size == column_count

@@ -38,7 +38,7 @@ pub view Shell(children: view()) in Layout {
 
   <div class="shell">
     <header>
-      <a class="brand" href="/"><Icon name={icons.sprout}/>{@settings.name}</a>
+      <a class="brand" href="/"><Icon name={icons.sprout}/><span>{@settings.name}</span></a>
       <nav aria-label="Main">
         if @me.is_mentor { <MentorLinks/> }
         <NavLink section="plot" icon={icons.shovel}>"My plot"</NavLink>
@@ -70,11 +70,11 @@ view NavLink(section: Str, icon: icons.Drawing, children: view()) {
 }
 
 view AccountMenu(me: account.Me) {
-  <div class="row">
+  <div class="row account">
     <menus.Menu class="ghost" aria-label="Account menu">
       view label() {
         <Avatar name={me.name}/>
-        <span class="wide-only">{me.name}</span>
+        <span class="wide-only own-name">{me.name}</span>
       }
       <menus.MenuLink href="/account">"Your account"</menus.MenuLink>
       if me.is_mentor { <menus.MenuLink href="/people">"People"</menus.MenuLink> }

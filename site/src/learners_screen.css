@@ -1,3 +1,5 @@
+.list > li > div { min-width: 0; overflow-wrap: anywhere }
+
 /* On a phone, all of this is kept short so that the first row shows without scrolling. */
 @media (width < 40rem) {
   header { flex-flow: row nowrap; align-items: center }

@@ -7,9 +7,9 @@ import ./wording
 
 pub view GrowingTable(rows: List<Growing>, today: Date) {
   live columns = [
-    column("learner", "Learner"),
-    column("crop", "Crop", filter: true),
-    column("stage", "Stage"),
+    column("learner", "Learner", cell_class: "wrap"),
+    column("crop", "Crop", filter: true, cell_class: "wrap"),
+    column("stage", "Stage", cell_class: "wrap"),
     column("accepted", "Accepted"),
     column("days_behind", "Behind by"),
     column("late_tasks", "Late tasks", sortable: false, cell_class: "wrap"),
@@ -21,7 +21,7 @@ pub view GrowingTable(rows: List<Growing>, today: Date) {
 
   <div class="roster">
     <data_table.Toolbar table={@table} class="roster-tools"/>
-    <data_table.Table table={@table} label="Growing" empty="Nobody is growing anything yet.">
+    <data_table.Table table={@table} label="Growing" class="in-pane roster-table" empty="Nobody is growing anything yet.">
       view cell(row, field) {
         match field {
           "learner" => <Learner id={row.id} name={row.learner}/>
@@ -46,15 +46,15 @@ fn rank(row: Growing) -> (Int, Int) {
 
 pub view EndedTable(rows: List<Ended>) {
   live columns = [
-    column("learner", "Learner"),
-    column("crop", "Crop", filter: true),
+    column("learner", "Learner", cell_class: "wrap"),
+    column("crop", "Crop", filter: true, cell_class: "wrap"),
     column("outcome", "Outcome"),
     column("ended_on", "Ended"),
     column("note", "In their words", sortable: false, cell_class: "wrap"),
   ]
   live table = data_table.table(rows, row => row.id, @columns, default_sort: "-ended_on")
 
-  <DataTable table={@table} label="Ended" empty="No sowing has ended yet.">
+  <DataTable table={@table} label="Ended" class="in-pane roster-table" empty="No sowing has ended yet.">
     view cell(row, field) {
       match field {
         "learner" => <Learner id={row.id} name={row.learner}/>
