@@ -50,3 +50,94 @@ test "a search finds the words that the rows show" {
     expect found(tab, "rotted", ".badge") == ["Failed"]
   })
 }
+
+// ## Any search
+
+// Each row's link, with all that the row says, read from the page.
+fn rows_shown(tab: BrowserTab) -> List<(Text, Text)> {
+  var rows = List<(Text, Text)>()
+  for number in 1..=tab.count(css("tbody .row-link")) {
+    row = "tbody tr:nth-child({number})"
+    parts = ":is(.row-link, .standing > *), {row} > :not(:has(.row-link, .standing))"
+    link = tab.attribute(css("{row} .row-link"), "href") else panic("it's a link")
+    rows.push((link, tab.texts(css("{row} {parts}")).join(" ").lower_ascii()))
+  }
+
+  rows
+}
+
+// The rows are made from some of these, but not all of them show each.
+const other_words: List<Text> = ["0", "1", "attempt", "mar", "2027", "02-22", "true", "stalled"]
+
+fn words_in(rows: [(Text, Text)]) -> List<Text> {
+  var words = Set.of(other_words)
+  for (_, says) in rows {
+    for word in says.split(' ') { words.add(word) }
+  }
+
+  var listed = List<Text>()
+  for word in words { listed.push(word) }
+  listed
+}
+
+// A row that gives a stall's "expected by" counts as saying "Stalled".
+fn expect_just_matches(tab: BrowserTab, rows: [(Text, Text)], words: [Text]) {
+  matches = rows.filter(((_, says)) => {
+    all_said = if says.contains("expected by") { "{says} stalled" } else { copy says }
+    words.all(word => all_said.contains(word.lower_ascii()))
+  })
+
+  _ = found(tab, words.join(" "))
+  expect (words, rows_shown(tab)) == (words, matches)
+}
+
+fn open_class(group: Str) -> BrowserTab {
+  mo = signed_in("admin")
+  (eve, second) = set_up_class(mo)
+  if group == "ended" { eve.send(Server.endings.stop(second, "No time.")) }
+  mo.open_tab("/learners?show={group}")
+}
+
+test "each word finds just the rows that show it" {
+  set_time_limit(3m)
+  group = each("growing", "ended")
+  play(() => {
+    tab = open_class(group)
+    rows = rows_shown(tab)
+    expect rows.size == if group == "growing" { 6 } else { 2 }
+    for word in words_in(rows) { expect_just_matches(tab, rows, [word]) }
+  })
+}
+
+type Letters = Int where 0 <= it <= 3
+data Typed { pick: u8, dropped: Letters, is_capital: Bool }
+
+test "any words or parts of words find just the rows that show them all" (
+  searches: List<(Typed, Typed)>,
+  is_ended: Bool,
+) {
+  set_time_limit(3m)
+  play(() => {
+    tab = open_class(if is_ended { "ended" } else { "growing" })
+    rows = rows_shown(tab)
+    words = words_in(rows)
+    for (first, second) in searches {
+      expect_just_matches(tab, rows, [first, second].map(it => {
+        part = words[Int(it.pick) % words.size].chars.list()
+        typed = part[min(it.dropped, part.size)..].map(letter => Text("{letter}")).join("")
+        if it.is_capital { typed.upper_ascii() } else { typed }
+      }))
+    }
+  })
+}
+
+test "a column that's hidden isn't searched" {
+  play(() => {
+    tab = open_class("growing")
+    tab.click("Columns")
+    for label in ["Behind by", "Late tasks"] { tab.click(test_tabs.role(:checkbox, label)) }
+    tab.press("escape")
+    for search in ["track", "slugs"] { expect found(tab, search).is_empty() }
+    expect found(tab, "sprouted") == ["bo"]
+  })
+}
