@@ -113,6 +113,7 @@
 - A stalled row, and its sowing, say when the milestone was expected by, and the latest look for it or "No word".
 - "People stalled" counts those with a stalled sowing, apart from the disabled. Stalling isn't being behind, and someone may be both.
 - By default, rows go by days behind, most first. Among those not behind, the longest stalled come first, then "Date changed", then the rest. Ties go by name. Rows that tie in a column that's chosen instead keep this order.
+- Under Growing and Ended, a search finds just the rows that show each word typed, or a word that contains it, whatever its capitals and accents. A stalled sowing counts as showing "Stalled" even if its row says its days behind. A column that the mentor has hidden isn't searched, and nor are the headings or the initials beside a name.
 - From 320 wide, and with any names, every column of Learners is in view without scrolling sideways, and its names are given in full. Below about 850, its rows are cards. The top bar may shorten the garden's name, and shorten or leave out one's own.
 - On a phone of 390 by 800, once the zone is set, the first row shows without scrolling, unless its list of late tasks is very long.
 - A mark, a forecast, a stall or more time gives the year for a day that's over 300 days away.

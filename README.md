@@ -69,7 +69,7 @@ Dates and ranges are in order, a range is within 1 to 365 days, a learner has on
 An invitation is noted as on the word of whoever changed it. No admin's change is saved if it would leave an unused invitation to be a mentor or an admin on the word of someone who is disabled or no longer an admin. That leaves out invitations whose sender isn't known.
 
 ## What's only tested
-- Everything on the page. That includes the file for a calendar app, "Came on time", what a task says about its extra time, which days have their year, that the month grid doesn't cut off an expected milestone, that a stalled row doesn't say "On track", the order of the rows, that long names leave every column in view, and that the first row fits a phone. A row with a very long list of late tasks can still be taller than the screen.
+- Everything on the page. That includes the file for a calendar app, "Came on time", what a task says about its extra time, which days have their year, that the month grid doesn't cut off an expected milestone, that a stalled row doesn't say "On track", the order of the rows, what a search finds, that long names leave every column in view, and that the first row fits a phone. A row with a very long list of late tasks can still be taller than the screen.
 - That data from the releases before usual times and before more time opens as it was (src/earlier_data.tests).
 - The review queue, including that it leaves out those who are disabled, the learner's first screen and the numbering of attempts.
 - On the Learners screen and the calendars: names and titles, that nothing is listed twice, the other counts and columns, and the lists of ended sowings, of people who haven't begun and of tasks with no date yet.

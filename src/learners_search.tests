@@ -66,8 +66,8 @@ fn rows_shown(tab: BrowserTab) -> List<(Text, Text)> {
   rows
 }
 
-// The rows are made from some of these, but not all of them show each.
-const other_words: List<Text> = ["0", "1", "attempt", "mar", "2027", "02-22", "true", "stalled"]
+// These might match what's behind a row, or two cells that were run together.
+const other_words: List<Text> = ["0", "1", "attempt", "mar", "2027", "02-22", "stalled", "evebush"]
 
 fn words_in(rows: [(Text, Text)]) -> List<Text> {
   var words = Set.of(other_words)
@@ -139,5 +139,20 @@ test "a column that's hidden isn't searched" {
     tab.press("escape")
     for search in ["track", "slugs"] { expect found(tab, search).is_empty() }
     expect found(tab, "sprouted") == ["bo"]
+
+    tab.click("Columns")
+    tab.click(test_tabs.role(:checkbox, "Behind by"))
+    tab.press("escape")
+    expect found(tab, "track") == ["cy", "eve"]
+  })
+}
+
+test "the columns still sort by what's behind their words, and the crop filter by the crop alone" {
+  play(() => {
+    tab = open_class("growing")
+    tab.click("Behind by")
+    expect tab.texts(css(".standing > .badge"))[3..] == ["On track", "8 days", "20 days"]
+    tab.click(css(".roster-tools button", text: "Crop"))
+    expect tab.texts(css(".roster-tools [popover] label")).size == 1
   })
 }
