@@ -8,7 +8,8 @@ import ./crops { set_usual_times }
 import ./main { play_with }
 import ./people { accepts, id_of, removals, remove, send_invitation }
 import ./plot
-import ./reviews
+import ./queue { learners_waiting }
+import ./reports { hand_in }
 import ./roster { standings }
 import ./sowings { february }
 
@@ -78,7 +79,7 @@ const lees_code = "94e05c430f3e38406b8ee4a3360d040n"
 test "data from before senders and places opens with its queue and its invitations as they were" {
   play_on(before_senders_and_places, () => {
     admin = signed_in("admin")
-    expect admin.send(Server.reviews.queue()).reports.map(it => it.learner) == ["dee", "bo", "cy"]
+    expect learners_waiting(admin) == ["dee", "bo", "cy"]
     expect standings(admin) == (List.filled(4, Text("On track")), ["0", "0"])
     for code in [tams_code, quins_code, lees_code] { expect accepts(code) }
     staff = admin.send(Server.people.list()).filter(it => it.role is not :learner)
@@ -116,5 +117,16 @@ test "an earlier invitation outlasts any change that removes no admin" {
     }
 
     expect accepts(tams_code)
+  })
+}
+
+test "earlier reports come first within their day, in the order that they had, even if added to" {
+  play_on(before_senders_and_places, () => {
+    for name in ["ann", "cy", "bo", "dee"] {
+      learner = signed_in(name)
+      hand_in(learner, learner.send(Server.plot.mine()).sowings[0].id, "Water in and label the row")
+    }
+
+    expect learners_waiting(signed_in("admin")) == ["dee", "bo", "cy", "ann"]
   })
 }

@@ -1,0 +1,77 @@
+// The order of the Reports screen.
+import test_tabs { css }
+import server/scenarios { TestClient, kill, move_clock, start }
+import ../share/course { CropDetails, Task }
+import ./account { joined, signed_in }
+import ./crops
+import ./examples { open_bush_beans }
+import ./main { play }
+import ./outlook { sown_on, texts_at }
+import ./people { id_of }
+import ./reports { hand_in }
+import ./reviews { as_seen }
+import ./sowings { february, record }
+import ./tasks
+
+with scenarios
+
+const water = "Water in and label the row"
+
+pub fn learners_waiting(mentor: TestClient) -> List<Text> {
+  mentor.send(Server.reviews.queue()).reports.map(it => it.learner)
+}
+
+test "a report keeps its place within the day, until it's sent back" with test_tabs {
+  play(() => {
+    (mo, ann, bo) = (signed_in("admin"), joined("ann"), joined("bo"))
+    beans = open_bush_beans(mo)
+    (anns, bos) = (sown_on(ann, beans, february(28)), sown_on(bo, beans, february(28)))
+    hand_in(bo, bos, water)
+    move_clock(1h)
+    hand_in(ann, anns, water)
+    expect texts_at(mo, "/reports", ".task hgroup a") == ["bo: Bush beans", "ann: Bush beans"]
+
+    move_clock(1h)
+    hand_in(bo, bos, water, "One more thing.")
+    expect learners_waiting(mo) == ["bo", "ann"]
+    for date in [none, some(february(28))] { record(bo, bos, :sown, date) }
+    expect learners_waiting(mo) == ["bo", "ann"]
+    for is_disabled in [true, false] {
+      mo.send(Server.people.set_disabled(id_of(mo, "bo"), is_disabled))
+    }
+
+    expect learners_waiting(mo) == ["bo", "ann"]
+    kill()
+    start([])
+    expect learners_waiting(mo) == ["bo", "ann"]
+
+    mo.send(Server.reviews.decide(as_seen(mo, bos, water), :send_back, "Add the date."))
+    move_clock(1h)
+    hand_in(signed_in("bo"), bos, water)
+    expect texts_at(mo, "/reports", ".task hgroup a") == ["ann: Bush beans", "bo: Bush beans"]
+  })
+}
+
+test "50 reports in the evening don't keep the morning's off the screen" with test_tabs {
+  set_time_limit(2m)
+  play(() => {
+    (mo, ann, bo) = (signed_in("admin"), joined("ann"), joined("bo"))
+    bos = sown_on(bo, open_bush_beans(mo), february(28))
+    peas = mo.send(Server.crops.add(CropDetails { name: "Peas", about: "" }))
+    var titles = List<Text>()
+    for number in 0..50 {
+      mo.send(Server.tasks.add(peas, Task { title: "Task {number}", instructions: "" }))
+      titles.push("Task {number * 7 % 50}")  // She sends them out of the course's order.
+    }
+
+    mo.send(Server.crops.set_open(peas, true))
+    anns = sown_on(ann, peas, february(28))
+    hand_in(bo, bos, water)
+    move_clock(10h)
+    for title in titles { hand_in(ann, anns, title) }
+
+    desk = mo.open_tab("/reports")
+    expect desk.texts(css(".task h3")) == [Text(water)] + titles[..49]
+    expect desk.is_visible("1 more will appear as you answer these.")
+  })
+}
