@@ -3,7 +3,7 @@ import test_tabs { css }
 import server/scenarios { TestClient, kill, move_clock, start }
 import ../share/course { CropDetails, Task }
 import ./account { joined, signed_in }
-import ./crops
+import ./crops { open_crop }
 import ./examples { open_bush_beans }
 import ./main { play }
 import ./outlook { sown_on, texts_at }
@@ -73,5 +73,42 @@ test "50 reports in the evening don't keep the morning's off the screen" with te
     desk = mo.open_tab("/reports")
     expect desk.texts(css(".task h3")) == [Text(water)] + titles[..49]
     expect desk.is_visible("1 more will appear as you answer these.")
+  })
+}
+
+// A clock may stand still, or be set back, so neither a time nor a day tells who came first.
+type Between = nothing | restart | minutes(Minutes) | days(Days)
+type Minutes = Int where -90 <= it <= 90
+type Days = Int where -2 <= it <= 2
+data Turn { between: Between, is_ann: Bool }
+
+test "reports are in the order that they came, whatever the clock and the server do meanwhile" (
+  turns: [Turn; 6],
+) {
+  set_time_limit(2m)
+  play(() => {
+    (mo, ann, bo) = (signed_in("admin"), joined("ann"), joined("bo"))
+    beans = open_crop(mo, 6, "")
+    (anns, bos) = (sown_on(ann, beans, february(1)), sown_on(bo, beans, february(1)))
+    course = mo.send(Server.crops.one(beans)).tasks.reversed()
+    var sent = List<(Text, Text)>()
+    for at, turn in turns {
+      match turn.between {
+        :nothing => {}
+        :restart => {
+          kill()
+          start([])
+        }
+        :minutes(count) => move_clock(count * 1m)
+        :days(count) => move_clock(count * 24h)
+      }
+
+      (learner, id) = if turn.is_ann { (copy ann, copy anns) } else { (copy bo, copy bos) }
+      learner.send(Server.reports.send(id, course[at].id, "Done.", none))
+      sent.push((id, course[at].id))
+    }
+
+    shown = mo.send(Server.reviews.queue()).reports.map(it => it.thread.submission)
+    expect shown.map(it => (it.sowing_id, it.task_id)) == sent
   })
 }

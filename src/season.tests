@@ -206,7 +206,7 @@ fn numbers_of(stall: Stall) -> (Milestone, Int, Int?) {
 }
 
 fn Garden.compare_mentors_screens(self, model: Model) {
-  var growing = List<(Text, Int, Int)>(), owed = List<Text>(), waiting = List<Text>()
+  var growing = List<(Text, Int, Int)>(), owed = List<Text>(), waiting = List<(Learner, Int)>()
   var marks = List<List<(Milestone, Int, Int?)>>(), stalls = List<(Milestone, Int, Int?)?>()
   current = Learner.all.filter(who => not model.disabled[Int(who)])
   for who in current {
@@ -218,7 +218,7 @@ fn Garden.compare_mentors_screens(self, model: Model) {
       stalls.push(model.stall(attempt))
       for it in homework {
         if it.status is :to_do | :late { owed.push("{who.name}: {line_for(it)}") }
-        if it.status is :in_review { waiting.push("{who.name}: {it.number}") }
+        if it.status is :in_review { waiting.push((who, it.number)) }
       }
     }
   }
@@ -239,8 +239,10 @@ fn Garden.compare_mentors_screens(self, model: Model) {
 
   expect lines_of(@mentor.send(Server.calendar.mine()).entries) == owed.sorted()
   queue = @mentor.send(Server.reviews.queue()).reports
-  expect queue.map(it => Text("{it.learner}: {it.assignment.task.title}")).sorted()
-    == waiting.sorted()
+  expect queue.map(it => Text("{it.learner}: {it.assignment.task.title}"))
+    == model.handed_in
+      .filter(it => waiting.has(it))
+      .map(((who, number)) => Text("{who.name}: {number}"))
   expect @mentor.send(Server.reviews.waiting_count()) == waiting.size
 }
 
@@ -367,6 +369,20 @@ test "the server agrees with the model once both learners have been given more t
   ]
 
   play(() => { _ = play_season(opening[..4] + gifts + steps) })
+}
+
+test "the server agrees with the model once both learners have reports waiting" (
+  steps: List<Step>,
+) {
+  set_time_limit(5m)
+  line: List<Step> = [
+    :plot(:bo, :report(3)),
+    :plot(:ann, :report(1)),
+    :plot(:bo, :report(0)),
+    :plot(:ann, :review(0, false)),
+  ]
+
+  play(() => { _ = play_season(opening[..4] + line + steps) })
 }
 
 test "a season goes on through a new course, a stop and a new zone, with no fair step refused" {

@@ -74,6 +74,7 @@ pub data Model {
   course: Map<Int, Timing> = Map(),
   ranges: List<Range?> = [none, none, none],  // by the milestone that each leads to
   attempts: List<List<Attempt>> = [[Attempt {}], [Attempt {}]],  // by learner, oldest first
+  handed_in: List<(Learner, Int)> = [],  // each task, in the order that it last began to wait
 }
 
 // Returns whether the step is allowed.
@@ -133,6 +134,11 @@ fn Model.move(edit self, who: Learner, move: Move) -> Bool {
   }
 
   if not is_allowed { return false }
+  if move is :report(number) and @attempts[Int(who)][latest].reports.get(number)?.stage != Stage.waiting {
+    @handed_in.retain(it => it != (who, number))
+    @handed_in.push((who, number))
+  }
+
   @attempts[Int(who)][latest] = attempt
   if move is :end(:failed) { @attempts[Int(who)].push(Attempt { started: @today }) }
   true
