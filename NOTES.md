@@ -41,6 +41,7 @@
 - A report keeps the task as it was when it was first reported on.
 - Each message says truly who sent it, on which day and what they did. None is ever changed or removed.
 - An accepted task stays accepted, just as it was.
+- On Reports, no report comes ahead of one that has waited longer.
 
 ### Photos
 - No newly sent photo is kept or given out with a location in its data.
@@ -70,9 +71,11 @@
 - An acceptance can't be undone, so a locked date stays locked. The page says which date will lock before the mentor accepts.
 - Accepting a task locks only its own milestone, so the day of sowing can still move after a task that follows sprouting is accepted.
 - A task that's sent back keeps its deadline, so it's late again if that has passed.
-- If a date is cleared, the reports that depend on it leave the mentors' queue until it's recorded again.
+- If a date is cleared, the reports that depend on it leave the mentors' queue until it's recorded again, and then return to their old places.
 - A report needs words, and so does sending one back. A learner can add to one that's waiting, until the task has 50 messages.
 - The Reports screen shows the 50 reports that have waited longest, and counts the rest.
+- A report has waited since its first unanswered message came, within a day too, and even if the server's clock has been set back. Adding to it keeps its place, and answering one that was sent back takes a new place.
+- A report from an earlier release has only its day. Those come before all later reports, by day, and within a day by who joined first, the crop and the task's place in the course.
 - A JPEG, PNG, WebP or GIF keeps only its picture, its colors and which way up it goes. The picture is unchanged, and an animation still plays. A color profile is kept whole. The file's name is dropped too, since that can tell a place.
 - A photo that's cut off, or too damaged to tell its picture from the rest, is refused with its report. The message is at the photo field, and the words stay in the form. If only its Exif can't be read, it loses that, and so isn't turned.
 - A photo may have 10 MB, and each person may keep 1,000 of them, or 500 MB.

@@ -29,7 +29,7 @@ data NewReport { id: Text, task_id: Text, note: Note, photo: Photo? }
 NewReport is backend_uploads.Change {
   fn save(self, user: User, edit db: State, edit tx: Tx, photo: SavedFile?) {
     // The proofs of `State.rules` go by these claims, since the body is too long for them to read.
-    claim identical(tx, old tx)
+    claim tx.user_id == old tx.user_id and tx.role == old tx.role and tx.now == old tx.now
     claim if fails {
       identical(db, old db)
     } else {
@@ -49,6 +49,7 @@ NewReport is backend_uploads.Change {
       note: @note,
       sent_on,
       photo,
+      arrival: tx.new_id(),
     })
 
     // These steps shorten the proof of the last claim.

@@ -31,11 +31,13 @@ pub data WaitingReport {
 pub data Queue { today: Date, reports: List<WaitingReport>, more_waiting: Int }
   where reports.size <= max_reports_shown
 
-// Whoever has waited longest comes first.
+// Whoever has waited longest comes first. Reports with no arrival came before all the others, and
+// have only their day to go by.
 export query queue(mentor: Staff, now: Now) -> Queue {
   db = database.state()
   (user, today) = (User.of_staff(mentor), garden.today(db, now))
-  places = places_in_queue(db, mentor, database.members(), today).sorted_by(place => place.since)
+  places = places_in_queue(db, mentor, database.members(), today)
+    .sorted_by(place => (place.arrival[..], place.since))
   shown = places[..min(places.size, max_reports_shown)]
   Queue {
     today,
@@ -49,7 +51,7 @@ export query waiting_count(mentor: Staff, now: Now) -> Int {
   places_in_queue(db, mentor, database.members(), garden.today(db, now)).size
 }
 
-data Place { sowing_id: Text, task_id: Text, since: Date }
+data Place { sowing_id: Text, task_id: Text, since: Date, arrival: Text }
 
 // A disabled person's reports would otherwise keep everyone else's off the screen.
 fn places_in_queue(db: State, mentor: Staff, everyone: Members, today: Date) -> List<Place> {
@@ -61,8 +63,13 @@ fn places_in_queue(db: State, mentor: Staff, everyone: Members, today: Date) -> 
     if everyone.get(row.learner_id)?.disabled == true { continue }
     for it in assignments.all(row.sowing, access.crop_of(db, row).tasks, today) {
       if it.status is not :in_review { continue }
-      since = row.sowing.work.get(it.task_id)?.handed_in_on() else panic("it was handed in")
-      places.push(Place { sowing_id, task_id: it.task_id, since })
+      first = row.sowing.work.get(it.task_id)?.first_unanswered() else panic("it was handed in")
+      places.push(Place {
+        sowing_id,
+        task_id: it.task_id,
+        since: first.sent_on,
+        arrival: first.arrival,
+      })
     }
   }
 

@@ -134,7 +134,8 @@ fn Model.move(edit self, who: Learner, move: Move) -> Bool {
   }
 
   if not is_allowed { return false }
-  if move is :report(number) and @attempts[Int(who)][latest].reports.get(number)?.stage != Stage.waiting {
+  if move is :report(number)
+      and @attempts[Int(who)][latest].reports.get(number)?.stage != Stage.waiting {
     @handed_in.retain(it => it != (who, number))
     @handed_in.push((who, number))
   }

@@ -15,16 +15,19 @@ pub data Message {
   note: Note,
   sent_on: Date,
   photo: SavedFile? = none,
+  // A report's sorts after every earlier report's, whatever the clock does. It's blank for a
+  // mentor's reply, and for a report that an earlier release saved.
+  arrival: Text = "",
 }
 
 // What has been said about one task. It keeps the task as it was when it was first reported on, so
 // a later edit to the course can't move its deadline or change which date it locks.
 pub data Work { task: Task, progress: Progress, messages: List<Message> = [] }
 
-// The day of the first report that no mentor has answered, if there is one.
-pub fn Work.handed_in_on(self) -> Date? {
+// The first report that no mentor has answered, if there is one.
+pub fn Work.first_unanswered(self) -> read Message? {
   answered = @messages.find_last_where(it => it.kind is not :report) else -1
-  @messages.get(answered + 1)?.sent_on
+  @messages.get(answered + 1)
 }
 
 // A date that a milestone once had. Mentors see these, since moving a date moves its deadlines.

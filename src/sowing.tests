@@ -99,5 +99,5 @@ test "a report that was sent back has waited only since it was handed in again" 
     beans.report("thin", thinning, Message { ..report_by("ann"), sent_on: march(day) })
   }
 
-  expect beans.work.get("thin")?.handed_in_on() == march(15)
+  expect beans.work.get("thin")?.first_unanswered()?.sent_on == march(15)
 }
