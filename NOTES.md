@@ -67,7 +67,7 @@
 - A sowing that has ended keeps the tasks that it had. Its waiting reports are never reviewed, and it doesn't count toward being behind.
 - A date can be up to a year before the day that the learner started that sowing in the app.
 - The dates that a milestone had before it was corrected are shown on its sowing, and in the form where a mentor would lock it.
-- Wherever a milestone's day or an earlier day of it is shown, it has its year if it's over 300 days from today. A day that would be shown with its weekday has its year instead, then or in any other year.
+- Wherever a milestone's day or an earlier day of it is shown, it has its year if it's over 300 days from today. Where it would have its weekday, as in "Mon, Mar 1", the year takes the weekday's place, as it also does for a day in another year.
 - An acceptance can't be undone, so a locked date stays locked. The page says which date will lock before the mentor accepts.
 - Accepting a task locks only its own milestone, so the day of sowing can still move after a task that follows sprouting is accepted.
 - A task that's sent back keeps its deadline, so it's late again if that has passed.

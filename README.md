@@ -70,7 +70,7 @@ An invitation is noted as on the word of whoever changed it. No admin's change i
 
 ## What's only tested
 - Everything on the page. That includes the file for a calendar app, "Came on time", what a task says about its extra time, which days have their year, that the month grid doesn't cut off an expected milestone, that a stalled row doesn't say "On track", the order of the rows, what a search finds, that long names leave every column in view, and that the first row fits a phone. A row with a very long list of late tasks can still be taller than the screen.
-- That data from the releases before usual times, before more time and before reports had an order within a day opens as it was (src/earlier_data.tests).
+- That data from three earlier releases opens as it was, with its deadlines, waiting reports and unused invitations (src/earlier_data.tests).
 - The review queue, including its order and that it leaves out those who are disabled, the learner's first screen and the numbering of attempts.
 - On the Learners screen and the calendars: names and titles, that nothing is listed twice, the other counts and columns, and the lists of ended sowings, of people who haven't begun and of tasks with no date yet.
 - Which day it is in a time zone, and that the garden's day has begun somewhere on Earth, whatever the clock and the zone have been.
