@@ -1,3 +1,5 @@
+pub fn february(day: Int) -> Date { Date.of(2027, 2, day) else panic("February has no such day") }
+
 pub fn march(day: Int) -> Date { Date.of(2027, 3, day) else panic("March has no such day") }
 
 test "dates stay in order, though two may fall on one day" {

@@ -3,20 +3,21 @@ import server/access_test { Customer }
 import server/request_search
 import server/scenarios { TestClient, anonymous }
 import server/two_worlds
-import ../share/milestones { march }
+import ../share/milestones { february, march }
 import ../share/reporting { Note }
 import ./account { joined, signed_in }
-import ./crops { open_beans, remove_task, task_named }
-import ./endings { completed }
-import ./extensions { give }
-import ./garden { set_zone }
+import ./crops
+import ./endings
 import ./main { play }
-import ./outlook { sown_on }
 import ./people { invited, send_invitation }
-import ./reports { hand_in, photo, task_id }
-import ./reviews { as_seen }
+import ./reports
+import ./reviews
+import ./scenes {
+  as_seen, completed, give, hand_in, open_beans, photo, record, remove_task, set_zone, sown_on,
+  sprouted, task_id, task_named,
+}
 import ./sowing
-import ./sowings { february, record, sprouted }
+import ./sowings
 import ./tasks
 
 // This fails if a user can see or change what's another's, or use what's only for staff. It finds

@@ -1,13 +1,15 @@
 // Anyone may join, and nothing in a sowing is ever removed, so no account may keep adding to them.
 import test_tabs { css }
 import server/scenarios { TestClient }
+import ../share/milestones { february }
 import ../share/reporting { Note }
 import ./account { joined, signed_in }
-import ./crops { open_beans, open_crop }
+import ./crops
 import ./endings
 import ./main { play }
 import ./reports
 import ./roster
+import ./scenes { completed, open_beans, open_crop, record, sprouted }
 import ./sowings
 
 with scenarios
@@ -54,7 +56,7 @@ fn sow(learner: TestClient, crop: crops.ShownCrop, bulk: Bulk, edit saved: Int) 
   id = learner.send(Server.sowings.start(crop.id))
   expect saved <= 10_000_000
   if bulk is :reports | :tasks_in_reports {
-    sowings.record(learner, id, :sown, sowings.february(10))
+    record(learner, id, :sown, february(10))
     note: Note = if bulk is :reports { longest_text() } else { "Done." }
     for it in crop.tasks {
       learner.send(Server.reports.send(id, it.id, note, none))
@@ -72,8 +74,8 @@ test "whatever fills a record, it's full by 10 MB or 1,000 sowings, and any crop
     has_long_tasks = bulk is :tasks_in_endings | :tasks_in_reports
     beans = open_crop(admin, 10, if has_long_tasks { longest_text() } else { "" })
     crop = ann.send(Server.crops.one(beans))
-    ripe = endings.completed(ann, admin, open_beans(admin))
-    unwanted = sowings.sprouted(ann, open_beans(admin))
+    ripe = completed(ann, admin, open_beans(admin))
+    unwanted = sprouted(ann, open_beans(admin))
     var saved = 0, count = 0, is_full = false
     while not is_full {
       sow(ann, crop, bulk, edit saved) catch refusal {

@@ -2,21 +2,16 @@ import calls { Edit }
 import test_tabs { BrowserTab, css }
 import server/scenarios { day, move_clock }
 import ../share/course { CropDetails, CropName }
-import ../share/milestones { march }
+import ../share/milestones { february, march }
 import ./account { joined, signed_in }
-import ./crops { open_beans }
+import ./crops
 import ./endings
-import ./examples { open_bush_beans }
 import ./main { play }
-import ./outlook { open_cress, sown_on, watered }
-import ./reports { hand_in }
-import ./sowings { february, record, sprouted }
+import ./scenes {
+  hand_in, on_day, open_beans, open_bush_beans, open_cress, record, sown_on, sprouted, watered,
+}
 
 with scenarios
-
-pub fn on_day(tab: BrowserTab, date: Str) -> List<Text> {
-  tab.texts(css(`time[datetime="` + date + `"] ~ a`))
-}
 
 test "a calendar follows its owner's plot, and nobody else's" with test_tabs {
   play(() => {

@@ -4,44 +4,10 @@ import ../share/course { DayRange, UsualTimes }
 import ./account { joined, signed_in }
 import ./main { play }
 import ./people { invited }
+import ./scenes { open_beans, open_crop, set_usual_times, task_named }
 import ./tasks
 
 with scenarios
-
-// The crop that most scenes use. Its tasks are written out of order on purpose.
-pub fn open_beans(mentor: TestClient) -> Text {
-  id = mentor.send(Server.crops.add(CropDetails { name: "Beans", about: "" }))
-  for task in [
-    Task { title: "Thin", milestone: :sprouted, days_after: 10, instructions: "Leave 10 cm." },
-    Task { title: "Pick", milestone: :flowered, days_after: 14, instructions: "" },
-    Task { title: "Water", milestone: :sown, days_after: 2, instructions: "" },
-  ] {
-    mentor.send(Server.tasks.add(id, task))
-  }
-
-  mentor.send(Server.crops.set_open(id, true))
-  id
-}
-
-// A crop of any size, whose tasks are all alike.
-pub fn open_crop(mentor: TestClient, task_count: Int, instructions: course.Advice) -> Text {
-  id = mentor.send(Server.crops.add(CropDetails { name: "Beans", about: "" }))
-  for _ in 0..task_count {
-    mentor.send(Server.tasks.add(id, Task { title: "Weed", instructions }))
-  }
-
-  mentor.send(Server.crops.set_open(id, true))
-  id
-}
-
-pub fn task_named(mentor: TestClient, crop_id: Str, title: Str) -> CropTask {
-  crop = mentor.send(Server.crops.one(crop_id))
-  copy (crop.tasks.first_where(it => it.task.title == title) else panic("no such task"))
-}
-
-pub fn remove_task(mentor: TestClient, crop_id: Str, title: Str) {
-  mentor.send(Server.tasks.remove(crop_id, Seen.of(task_named(mentor, crop_id, title))))
-}
 
 test "a mentor writes a crop, which learners see once it's open" with test_tabs {
   play(() => {
@@ -157,12 +123,6 @@ test "an open crop keeps its last task until it's closed" with test_tabs {
 }
 
 // ## Usual times
-
-pub fn set_usual_times(mentor: TestClient, id: Str, to_sprout: DayRange?, to_flower: DayRange?) {
-  seen = mentor.send(Server.crops.one(id)).details
-  usual_times = UsualTimes { to_sprout, to_flower }
-  _ = mentor.send(Server.crops.update(id, Edit.of(seen, CropDetails { ..seen, usual_times })))
-}
 
 fn save_sprouting_range(tab: BrowserTab, first: Str, last: Str) {
   if not tab.is_visible("Save") {

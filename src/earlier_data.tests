@@ -3,15 +3,13 @@ import test_tabs
 import time
 import server/scenarios
 import ../share/course { DayRange, UsualTimes }
+import ../share/milestones { february }
 import ./account { signed_in }
-import ./crops { set_usual_times }
+import ./crops
 import ./main { play_with }
 import ./people { accepts, id_of, removals, remove, send_invitation }
 import ./plot
-import ./queue { learners_waiting }
-import ./reports { hand_in }
-import ./roster { standings }
-import ./sowings { february }
+import ./scenes { hand_in, learners_waiting, set_usual_times, standings }
 
 with scenarios, test_tabs
 

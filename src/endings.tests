@@ -1,28 +1,15 @@
 import tasks
 import test_tabs { css }
 import server/scenarios { TestClient, kill, start }
-import ../share/milestones { march }
+import ../share/milestones { february, march }
 import ./account { joined, signed_in }
-import ./crops { open_beans, remove_task }
+import ./crops
 import ./main { play }
-import ./reports { hand_in }
-import ./reviews { accept }
-import ./sowings { badges, february, record, sprouted }
+import ./reviews
+import ./scenes { accept, badges, completed, hand_in, open_beans, record, remove_task, sprouted }
+import ./sowings
 
 with scenarios
-
-// Returns a sowing of beans in which every task has been accepted.
-pub fn completed(learner: TestClient, mentor: TestClient, beans: Str) -> Text {
-  id = sprouted(learner, beans)
-  record(learner, id, :flowered, march(1))
-  for title in ["Water", "Thin", "Pick"] {
-    hand_in(learner, id, title)
-    expect learner.send(Server.endings.finish(id, "")) fails e and e.kind is :invalid
-    accept(mentor, id, title)
-  }
-
-  id
-}
 
 test "a restart carries nothing over, and the old attempt stays on record" with test_tabs {
   play(() => {

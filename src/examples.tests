@@ -2,15 +2,6 @@ import test_tabs { css }
 import server/scenarios { TestClient }
 import ./account { joined, signed_in }
 import ./main { play }
-import ./crops
-
-// The course has to be empty.
-pub fn open_bush_beans(mentor: TestClient) -> Text {
-  mentor.send(Server.examples.add())
-  id = copy mentor.send(Server.crops.list())[0].id
-  mentor.send(Server.crops.set_open(id, true))
-  id
-}
 
 test "a mentor can begin an empty course with the examples, once" with scenarios, test_tabs {
   play(() => {

@@ -1,19 +1,18 @@
 import tasks as concurrently
 import test_tabs { BrowserTab, css }
 import server/scenarios { TestClient, day, move_clock }
-import ../share/milestones { march }
+import ../share/milestones { february, march }
 import ./account { joined, signed_in }
-import ./calendar { on_day }
-import ./crops { remove_task, task_named }
 import ./endings
-import ./examples { open_bush_beans }
 import ./main { play }
-import ./outlook { sown_on, texts_at }
 import ./people { invited }
-import ./reports { hand_in, task_id }
-import ./reviews { accept, as_seen }
-import ./roster { standings }
-import ./sowings { february, record }
+import ./reviews
+import ./roster
+import ./scenes {
+  accept, as_seen, give, hand_in, on_day, open_bush_beans, record, remove_task, sown_on, standings,
+  task_id, task_named, texts_at,
+}
+import ./sowings
 import ./tasks
 
 with scenarios
@@ -40,11 +39,6 @@ fn sprouted_lately(learner: TestClient, beans: Str) -> Text {
   id = sown_on(learner, beans, february(18))
   record(learner, id, :sprouted, february(25))
   id
-}
-
-// `was` is the day that the mentor has seen, if there's one to replace.
-pub fn give(mentor: TestClient, id: Str, title: Str, until: Date?, was: Date? = none) {
-  _ = mentor.send(Server.extensions.set(id, task_id(mentor, id, title), Edit.of(was, until)))
 }
 
 fn due(client: TestClient, id: Str, title: Str) -> Date? {

@@ -1,17 +1,12 @@
 import test_tabs { css, role }
 import server/scenarios { TestClient, kill, move_clock, start }
-import ../share/milestones { march }
+import ../share/milestones { february, march }
 import ./account { joined, signed_in }
-import ./crops { open_beans }
 import ./main { play }
 import ./people { invited }
 import ./roster
-import ./sowings { february, record }
-
-pub fn set_zone(admin: TestClient, zone: Str) {
-  saved = admin.send(Server.garden.settings())
-  _ = admin.send(Server.garden.update(Edit.of(saved, Settings { ..saved, zone: Text(zone) })))
-}
+import ./scenes { open_beans, record, set_zone }
+import ./sowings
 
 test "the day changes at the garden's midnight" {
   moment = time.parse("2027-03-01T11:30:00Z") else panic("that's a time")

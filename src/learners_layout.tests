@@ -4,15 +4,13 @@ import test_tabs { BrowserTab, css }
 import time
 import server/scenarios { TestClient }
 import ../share/course { CropDetails, CropName, Task }
+import ../share/milestones { february }
 import ./account { UserName, joined, signed_in }
 import ./crops
 import ./endings
-import ./examples { open_bush_beans }
 import ./garden
 import ./main { play }
-import ./outlook { sown_on }
-import ./reports { hand_in }
-import ./sowings { february, record }
+import ./scenes { hand_in, open_bush_beans, record, sown_on }
 import ./tasks
 
 with scenarios, test_tabs

@@ -1,14 +1,12 @@
 // The search above each table on Learners.
 import test_tabs { BrowserTab, css }
 import server/scenarios { TestClient }
-import ../share/milestones { march }
+import ../share/milestones { february, march }
 import ./account { joined, signed_in }
 import ./endings
-import ./examples { open_bush_beans }
-import ./extensions { give }
 import ./main { play }
-import ./outlook { sown_on }
-import ./sowings { february, record }
+import ./scenes { give, open_bush_beans, record, sown_on }
+import ./sowings
 
 with scenarios, test_tabs
 

@@ -1,61 +1,17 @@
 import test_tabs { css }
 import server/scenarios { TestClient, day, move_clock }
 import ../share/course { CropDetails, DayRange, Task }
-import ../share/milestones { march }
+import ../share/milestones { february, march }
 import ./account { joined, signed_in }
-import ./crops { set_usual_times }
 import ./endings
-import ./examples { open_bush_beans }
 import ./main { play }
-import ./reports { hand_in }
-import ./reviews { accept }
-import ./tasks
-import ./sowings { february, record }
+import ./scenes {
+  cut_cress, forecasts_on, hand_in, open_bush_beans, open_cress, record, set_usual_times, sown_on,
+  texts_at, watered,
+}
+import ./sowings
 
 with scenarios
-
-pub fn sown_on(learner: TestClient, crop_id: Str, date: Date?) -> Text {
-  id = learner.send(Server.sowings.start(crop_id))
-  record(learner, id, :sown, date)
-  id
-}
-
-// Bush beans with their first task accepted, so that nothing is due.
-pub fn watered(learner: TestClient, mentor: TestClient, beans: Str, sown: Date) -> Text {
-  id = sown_on(learner, beans, sown)
-  hand_in(learner, id, "Water in and label the row")
-  accept(mentor, id, "Water in and label the row")
-  id
-}
-
-// Its only task follows sprouting.
-pub fn open_cress(mentor: TestClient) -> Text {
-  id = mentor.send(Server.crops.add(CropDetails { name: "Cress", kind: :leaves, about: "" }))
-  set_usual_times(mentor, id, DayRange { first: 2, last: 4 }, DayRange { first: 20, last: 30 })
-  cutting = Task { title: "Cut", milestone: :sprouted, days_after: 5, instructions: "" }
-  mentor.send(Server.tasks.add(id, cutting))
-  mentor.send(Server.crops.set_open(id, true))
-  id
-}
-
-// Cress that sprouted in January, with its task handed in.
-pub fn cut_cress(learner: TestClient, cress: Str) -> Text {
-  id = sown_on(learner, cress, Date.of(2027, 1, 1))
-  record(learner, id, :sprouted, Date.of(2027, 1, 4))
-  hand_in(learner, id, "Cut")
-  id
-}
-
-pub fn texts_at(client: TestClient, address: Str, selector: Str) -> List<Text> {
-  tab = client.open_tab(address)
-  found = tab.texts(css(selector))
-  tab.close()
-  found
-}
-
-pub fn forecasts_on(client: TestClient, id: Str) -> List<Text> {
-  texts_at(client, "/sowings/{id}", ".forecast")
-}
 
 test "a sowing says when its milestones and tasks are likely, and none of that is due"
     with test_tabs {

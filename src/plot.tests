@@ -1,27 +1,18 @@
 import test_tabs { css }
 import server/scenarios { TestClient, day, move_clock }
 import ../share/course { CropDetails, DayRange, Task }
+import ../share/milestones { february }
 import ./account { joined, signed_in }
-import ./crops { open_beans, set_usual_times }
-import ./examples { open_bush_beans }
 import ./main { play }
-import ./outlook { cut_cress, open_cress, sown_on, texts_at, watered }
-import ./reports { hand_in }
-import ./reviews { accept, as_seen }
-import ./roster { standings }
-import ./sowings { february, record, sprouted }
-import ./tasks
+import ./reviews
+import ./scenes {
+  accept, as_seen, cut_cress, hand_in, open_beans, open_bush_beans, open_cress, open_radishes,
+  record, set_usual_times, sown_on, sprouted, standings, texts_at, watered,
+}
+import ./sowings
 import ./endings
 
 with scenarios
-
-// A second crop, with one task that's due five days after sowing.
-pub fn open_radishes(mentor: TestClient) -> Text {
-  id = mentor.send(Server.crops.add(CropDetails { name: "Radishes", kind: :roots, about: "" }))
-  mentor.send(Server.tasks.add(id, Task { title: "Weed", days_after: 5, instructions: "" }))
-  mentor.send(Server.crops.set_open(id, true))
-  id
-}
 
 test "a new learner lands on an empty plot, and is led to the crops" with test_tabs {
   play(() => {

@@ -2,24 +2,21 @@
 import test_tabs { css }
 import server/scenarios { TestClient, kill, move_clock, start }
 import ../share/course { CropDetails, Task }
+import ../share/milestones { february }
 import ./account { joined, signed_in }
-import ./crops { open_crop }
-import ./examples { open_bush_beans }
+import ./crops
 import ./main { play }
-import ./outlook { sown_on, texts_at }
 import ./people { id_of }
-import ./reports { hand_in }
-import ./reviews { as_seen }
-import ./sowings { february, record }
+import ./reports
+import ./reviews
+import ./scenes {
+  as_seen, hand_in, learners_waiting, open_bush_beans, open_crop, record, sown_on, texts_at,
+}
 import ./tasks
 
 with scenarios
 
 const water = "Water in and label the row"
-
-pub fn learners_waiting(mentor: TestClient) -> List<Text> {
-  mentor.send(Server.reviews.queue()).reports.map(it => it.learner)
-}
 
 test "a report keeps its place within the day, until it's sent back" with test_tabs {
   play(() => {

@@ -1,33 +1,16 @@
-import codec
 import test_tabs { css }
 import server/scenarios { TestClient, anonymous, kill, start, wait }
 import ./account { joined, signed_in }
-import ./crops { open_beans, task_named }
 import ./main { play }
 import ./photo_samples {
   Format, bare_exif, camera_exif, exif_part, exif_segment, file, picture, xmp,
 }
-import ./sowings { badges, sprouted }
+import ./scenes { badges, hand_in, open_beans, photo, sprouted, task_id, task_named }
+import ./sowings
 import ./tasks
 import ./endings
 
 with scenarios
-
-pub fn task_id(client: TestClient, id: Str, title: Str) -> Text {
-  all = client.send(Server.sowings.one(id)).summary.assignments
-  copy (all.first_where(it => it.task.title == title) else panic("no such task")).task_id
-}
-
-pub fn hand_in(learner: TestClient, id: Str, title: Str, note: Note = "Done.") {
-  learner.send(Server.reports.send(id, task_id(learner, id, title), note, none))
-}
-
-// A picture of one pixel.
-pub fn photo() -> calls.Upload<10_000_000> {
-  png = "iVBORw0KGgoAAAANSUhEUgAAAAEAAAABCAYAAAAfFcSJAAAADUlEQVR42mNk+M9QDwADhgGAWjR9awAAAABJRU5ErkJggg=="
-  bytes = codec.from_base64(png) else panic("that's base64")
-  calls.Upload { client_file_name: "row.png", client_content_type: "image/png", bytes }
-}
 
 test "a learner hands a task in, which stops it being late, and adds to the report" with test_tabs {
   play(() => {

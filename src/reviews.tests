@@ -1,25 +1,16 @@
 import tasks
 import test_tabs { css }
 import server/scenarios { TestClient, becomes_true, day, move_clock, wait }
-import ../share/milestones { march }
+import ../share/milestones { february, march }
 import ./account { joined, signed_in }
-import ./crops { open_beans, open_crop }
+import ./crops
 import ./main { play }
 import ./people { invited }
-import ./reports { hand_in, task_id }
-import ./sowings { badges, february, record, sprouted }
+import ./reports
+import ./scenes { accept, as_seen, badges, hand_in, open_beans, open_crop, record, sprouted }
+import ./sowings
 
 with scenarios
-
-pub fn as_seen(client: TestClient, id: Str, title: Str) -> Seen<Submission> {
-  wanted = task_id(client, id, title)
-  all = client.send(Server.sowings.one(id)).threads.map(it => it.submission)
-  Seen.of(all.first_where(it => it.task_id == wanted) else panic("it hasn't been reported on"))
-}
-
-pub fn accept(mentor: TestClient, id: Str, title: Str) {
-  mentor.send(Server.reviews.decide(as_seen(mentor, id, title), :accept, ""))
-}
 
 test "accepting a task locks the date that it depends on, and no other" with test_tabs {
   play(() => {

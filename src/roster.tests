@@ -1,19 +1,18 @@
 import test_tabs { css }
 import server/scenarios { TestClient, day, move_clock }
 import ../share/course { DayRange }
-import ../share/milestones { march }
+import ../share/milestones { february, march }
 import ./account { joined, signed_in }
-import ./crops { open_beans, set_usual_times }
-import ./endings { completed }
-import ./examples { open_bush_beans }
-import ./garden { set_zone }
+import ./crops
+import ./endings
+import ./examples
 import ./main { play }
-import ./outlook { cut_cress, forecasts_on, open_cress, sown_on, texts_at, watered }
 import ./people { id_of, invited }
-import ./plot { open_radishes }
-import ./reports { hand_in }
-import ./reviews { accept }
-import ./sowings { february, record, sprouted }
+import ./scenes {
+  accept, completed, cut_cress, forecasts_on, hand_in, open_beans, open_bush_beans, open_cress,
+  open_radishes, record, set_usual_times, set_zone, sown_on, sprouted, standings, texts_at, watered,
+}
+import ./sowings
 
 with scenarios
 
@@ -183,14 +182,6 @@ test "a sowing is on track just when its date is no later than any that it has h
 }
 
 // ## Stalls
-
-// What the rows say about being behind or stalled, and how many people are counted as each.
-pub fn standings(mentor: TestClient) -> (List<Text>, List<Text>) {
-  tab = mentor.open_tab("/learners")
-  (rows, counts) = (tab.texts(css(".standing > *")), tab.texts(css(".stats dd")))
-  tab.close()
-  (rows, [counts[1], counts[2]])
-}
 
 test "a sowing stalls the day after its last expected day, until the milestone is recorded"
     with test_tabs {

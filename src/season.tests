@@ -8,10 +8,9 @@ import ../share/course { CropDetails, DayRange, Task }
 import ../share/milestones { Milestone, march }
 import ./account { joined, signed_in }
 import ./calendar { Entry }
-import ./crops { CropTask, set_usual_times }
+import ./crops { CropTask }
 import ./endings
 import ./extensions
-import ./garden { set_zone }
 import ./main { play }
 import ./outlook { Stall }
 import ./people
@@ -19,8 +18,9 @@ import ./plot
 import ./reports
 import ./reviews
 import ./roster
+import ./scenes { record, set_usual_times, set_zone, task_named }
 import ./season_model { Attempt, Homework, Learner, Model, Move, Range, Step, Timing }
-import ./sowings { ShownSowing, record }
+import ./sowings { ShownSowing }
 import ./tasks
 
 with scenarios
@@ -127,7 +127,7 @@ fn Garden.set_time(self, id: Str, number: Int, until: Date?) {
 fn Garden.add_task(edit self, timing: Timing) {
   task = task_for(@written.size, timing)
   @mentor.send(Server.tasks.add(@crop_id, task))
-  @written.push(crops.task_named(@mentor, @crop_id, task.title))
+  @written.push(task_named(@mentor, @crop_id, task.title))
 }
 
 fn Garden.set_disabled(edit self, who: Learner, is_disabled: Bool) {

@@ -1,35 +1,13 @@
 import tasks
 import test_tabs { BrowserTab, css }
 import server/scenarios { TestClient, day, move_clock }
-import ../share/milestones { march }
+import ../share/milestones { february, march }
 import ./account { joined, signed_in }
-import ./crops { open_beans }
-import ./examples { open_bush_beans }
+import ./crops
 import ./main { play }
-import ./outlook { watered }
+import ./scenes { badges, open_beans, open_bush_beans, record, sprouted, watered }
 
 with scenarios
-
-// Scenes begin on Monday, March 1, 2027.
-pub fn record(learner: TestClient, id: Str, milestone: Milestone, date: Date?) {
-  seen = learner.send(Server.sowings.one(id)).summary.dates.on(milestone)
-  _ = learner.send(Server.sowings.set_date(id, milestone, Edit.of(seen, date)))
-}
-
-pub fn february(number: Int) -> Date {
-  Date.of(2027, 2, number) else panic("February has no such day")
-}
-
-// Starts a crop that was sown on February 10 and sprouted on the 17th. For beans, that makes Water
-// due on the 12th and Thin on the 27th.
-pub fn sprouted(learner: TestClient, crop_id: Str) -> Text {
-  id = learner.send(Server.sowings.start(crop_id))
-  record(learner, id, :sown, february(10))
-  record(learner, id, :sprouted, february(17))
-  id
-}
-
-pub fn badges(tab: BrowserTab) -> List<Text> { tab.texts(css(".task-head > .badge")) }
 
 test "a task gets its deadline when its milestone is recorded, however long that takes"
     with test_tabs {

@@ -1,8 +1,9 @@
 import tasks as concurrent
 import server/scenarios
 import ./account { signed_in }
-import ./crops { open_crop }
+import ./crops
 import ./main { play }
+import ./scenes { open_crop }
 import ./tasks
 
 test "when the last two tasks are removed as a crop is opened, just one of the three is refused"

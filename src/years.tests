@@ -2,13 +2,10 @@
 import test_tabs
 import time { Date }
 import server/scenarios { day, move_clock }
-import ../share/milestones { march }
+import ../share/milestones { february, march }
 import ./account { joined, signed_in }
-import ./examples { open_bush_beans }
 import ./main { play }
-import ./outlook { sown_on, texts_at }
-import ./reports { hand_in }
-import ./sowings { february, record }
+import ./scenes { hand_in, open_bush_beans, record, sown_on, texts_at }
 
 with scenarios, test_tabs
 
