@@ -9,7 +9,7 @@ import ./endings
 import ./main { play }
 import ./reports
 import ./roster
-import ./scenes { completed, open_beans, open_crop, record, sprouted }
+import ./scenes { completed, open_beans, open_weedy_beans, record, sprouted }
 import ./sowings
 
 with scenarios
@@ -24,7 +24,7 @@ test "a learner can stop the crop that fills their record, but can't then start 
   set_time_limit(2m)
   play(() => {
     (admin, cy) = (signed_in("admin"), joined("cy"))
-    beans = open_crop(admin, 60, longest_text())
+    beans = open_weedy_beans(admin, 60, instructions: longest_text())
     start_and_stop(cy, beans, 20)
     id = cy.send(Server.sowings.start(beans))
     tab = cy.open_tab("/sowings/{id}")
@@ -72,7 +72,8 @@ test "whatever fills a record, it's full by 10 MB or 1,000 sowings, and any crop
   play(() => {
     (admin, ann) = (signed_in("admin"), joined("ann"))
     has_long_tasks = bulk is :tasks_in_endings | :tasks_in_reports
-    beans = open_crop(admin, 10, if has_long_tasks { longest_text() } else { "" })
+    beans =
+      open_weedy_beans(admin, 10, instructions: if has_long_tasks { longest_text() } else { "" })
     crop = ann.send(Server.crops.one(beans))
     ripe = completed(ann, admin, open_beans(admin))
     unwanted = sprouted(ann, open_beans(admin))

@@ -4,7 +4,7 @@ import ../share/course { DayRange, UsualTimes }
 import ./account { joined, signed_in }
 import ./main { play }
 import ./people { invited }
-import ./scenes { open_beans, open_crop, set_usual_times, task_named }
+import ./scenes { open_beans, open_weedy_beans, set_usual_times, task_named }
 import ./tasks
 
 with scenarios
@@ -104,7 +104,7 @@ test "a learner can't write a crop, or open a closed one by its address" {
 test "an open crop keeps its last task until it's closed" with test_tabs {
   play(() => {
     mentor = signed_in("admin")
-    tab = mentor.open_tab("/crops/{open_crop(mentor, 1, "")}")
+    tab = mentor.open_tab("/crops/{open_weedy_beans(mentor, 1)}")
     for label in ["Remove Weed", "Remove"] { tab.click(label) }
     expect tab.texts(css(".task h3")) == ["Weed"]
     expect tab.has_text(css("body"), "An open crop needs a task. Close the crop first.")

@@ -9,7 +9,7 @@ import ./crops
 import ./main { play_with }
 import ./people { accepts, id_of, removals, remove, send_invitation }
 import ./plot
-import ./scenes { hand_in, learners_waiting, set_usual_times, standings }
+import ./scenes { hand_in, learners_waiting, set_usual_times, standings, water }
 
 with scenarios, test_tabs
 
@@ -122,7 +122,7 @@ test "earlier reports come first within their day, in the order that they had, e
   play_on(before_senders_and_places, () => {
     for name in ["ann", "cy", "bo", "dee"] {
       learner = signed_in(name)
-      hand_in(learner, learner.send(Server.plot.mine()).sowings[0].id, "Water in and label the row")
+      hand_in(learner, learner.send(Server.plot.mine()).sowings[0].id, water)
     }
 
     expect learners_waiting(signed_in("admin")) == ["dee", "bo", "cy", "ann"]

@@ -9,17 +9,13 @@ import ./people { invited }
 import ./reviews
 import ./roster
 import ./scenes {
-  accept, as_seen, give, hand_in, on_day, open_bush_beans, record, remove_task, sown_on, standings,
-  task_id, task_named, texts_at,
+  accept, as_seen, give, hand_in, on_day, open_bush_beans, record, remove_task, slugs, sown_on,
+  sprouted_on, standings, task_id, task_named, texts_at, thin, water,
 }
 import ./sowings
 import ./tasks
 
 with scenarios
-
-const water = "Water in and label the row"
-const slugs = "Check for slugs"
-const thin = "Thin the seedlings"
 
 fn mo_with_beans() -> (TestClient, Text) {
   (mo, _) = invited("mo", :mentor)
@@ -29,16 +25,12 @@ fn mo_with_beans() -> (TestClient, Text) {
 
 // Water, Slugs and Thin were due on February 9, 20 and 27.
 fn joined_late(learner: TestClient, beans: Str) -> Text {
-  id = sown_on(learner, beans, february(8))
-  record(learner, id, :sprouted, february(17))
-  id
+  sprouted_on(learner, beans, february(8), february(17))
 }
 
 // Thin is due on March 7.
 fn sprouted_lately(learner: TestClient, beans: Str) -> Text {
-  id = sown_on(learner, beans, february(18))
-  record(learner, id, :sprouted, february(25))
-  id
+  sprouted_on(learner, beans, february(18), february(25))
 }
 
 fn due(client: TestClient, id: Str, title: Str) -> Date? {

@@ -10,7 +10,7 @@ import ./crops
 import ./endings
 import ./garden
 import ./main { play }
-import ./scenes { hand_in, open_bush_beans, record, sown_on }
+import ./scenes { hand_in, open_bush_beans, record, sown_on, water }
 import ./tasks
 
 with scenarios, test_tabs
@@ -47,8 +47,7 @@ test "long names leave the days behind and the late tasks in view" {
     for width in [1024, 320, 768, 1280] {
       expect_all_in_view(tab, width)
       expect tab.texts(css(".standing > .badge")) == ["20 days", "8 days"]
-      expect tab.texts(css("tbody tr > :nth-child(6)"))
-        == List.filled(2, Text("Water in and label the row"))
+      expect tab.texts(css("tbody tr > :nth-child(6)")) == List.filled(2, Text(water))
     }
   })
 }
@@ -109,7 +108,7 @@ test "whichever texts are as long as they may be, all of Learners is in view at 
     record(ann, second, :sown, february(8))
     bos = sown_on(bo, beans, february(20))
     record(bo, bos, :sown, february(28))
-    hand_in(bo, bos, "Water in and label the row")  // The count of reports widens the top bar.
+    hand_in(bo, bos, water)  // The count of reports widens the top bar.
 
     tab = mo.open_tab("/learners")
     for (group, column_count) in [("Growing (2)", 6), ("Ended (1)", 5)] {

@@ -5,7 +5,7 @@ import ../share/milestones { february, march }
 import ./account { joined, signed_in }
 import ./endings
 import ./main { play }
-import ./scenes { give, open_bush_beans, record, sown_on }
+import ./scenes { give, open_bush_beans, record, sown_on, sprouted_on, water }
 import ./sowings
 
 with scenarios, test_tabs
@@ -16,8 +16,8 @@ fn set_up_class(mo: TestClient) -> (TestClient, Text) {
   beans = open_bush_beans(mo)
   (bo, dee, eve) = (joined("bo"), joined("dee"), joined("eve"))
   _ = sown_on(joined("ann"), beans, february(8))
-  record(bo, sown_on(bo, beans, february(20)), :sprouted, february(25))
-  give(mo, sown_on(joined("fay"), beans, february(1)), "Water in and label the row", march(8))
+  _ = sprouted_on(bo, beans, february(20), february(25))
+  give(mo, sown_on(joined("fay"), beans, february(1)), water, march(8))
   record(dee, sown_on(dee, beans, february(20)), :sown, february(28))
   _ = joined("cy").send(Server.sowings.start(beans))
   second = eve.send(Server.endings.start_again(sown_on(eve, beans, february(20)), "Rotted."))

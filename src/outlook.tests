@@ -6,8 +6,8 @@ import ./account { joined, signed_in }
 import ./endings
 import ./main { play }
 import ./scenes {
-  cut_cress, forecasts_on, hand_in, open_bush_beans, open_cress, record, set_usual_times, sown_on,
-  texts_at, watered,
+  cut_cress, forecasts_on, hand_in, open_bush_beans, open_cress, record, set_usual_times, slugs,
+  sown_on, texts_at, watered,
 }
 import ./sowings
 
@@ -29,7 +29,7 @@ test "a sowing says when its milestones and tasks are likely, and none of that i
 
     expect forecasts_on(admin, id) == forecasts_on(ann, id)
     expect texts_at(ann, "/plot", ".to-do li").is_empty()
-    expect hand_in(ann, id, "Check for slugs") fails e
+    expect hand_in(ann, id, slugs) fails e
       and e.message == "Record the day of sprouting before you report on this task."
   })
 }

@@ -10,13 +10,11 @@ import ./people { id_of }
 import ./reports
 import ./reviews
 import ./scenes {
-  as_seen, hand_in, learners_waiting, open_bush_beans, open_crop, record, sown_on, texts_at,
+  as_seen, hand_in, learners_waiting, open_bush_beans, open_crop, open_weedy_beans, record, sown_on,
+  texts_at, water,
 }
-import ./tasks
 
 with scenarios
-
-const water = "Water in and label the row"
 
 test "a report keeps its place within the day, until it's sent back" with test_tabs {
   play(() => {
@@ -54,14 +52,9 @@ test "50 reports in the evening don't keep the morning's off the screen" with te
   play(() => {
     (mo, ann, bo) = (signed_in("admin"), joined("ann"), joined("bo"))
     bos = sown_on(bo, open_bush_beans(mo), february(28))
-    peas = mo.send(Server.crops.add(CropDetails { name: "Peas", about: "" }))
-    var titles = List<Text>()
-    for number in 0..50 {
-      mo.send(Server.tasks.add(peas, Task { title: "Task {number}", instructions: "" }))
-      titles.push("Task {number * 7 % 50}")  // She sends them out of the course's order.
-    }
-
-    mo.send(Server.crops.set_open(peas, true))
+    course = List.filled_by(50, number => Task { title: "Task {number}", instructions: "" })
+    peas = open_crop(mo, CropDetails { name: "Peas", about: "" }, course)
+    titles = List.filled_by(50, number => Text("Task {number * 7 % 50}"))  // out of that order
     anns = sown_on(ann, peas, february(28))
     hand_in(bo, bos, water)
     move_clock(10h)
@@ -85,7 +78,7 @@ test "reports are in the order that they came, whatever the clock and the server
   set_time_limit(2m)
   play(() => {
     (mo, ann, bo) = (signed_in("admin"), joined("ann"), joined("bo"))
-    beans = open_crop(mo, 6, "")
+    beans = open_weedy_beans(mo, 6)
     (anns, bos) = (sown_on(ann, beans, february(1)), sown_on(bo, beans, february(1)))
     course = mo.send(Server.crops.one(beans)).tasks.reversed()
     var sent = List<(Text, Text)>()

@@ -7,7 +7,7 @@ import ./crops
 import ./main { play }
 import ./people { invited }
 import ./reports
-import ./scenes { accept, as_seen, badges, hand_in, open_beans, open_crop, record, sprouted }
+import ./scenes { accept, as_seen, badges, hand_in, open_beans, open_weedy_beans, record, sprouted }
 import ./sowings
 
 with scenarios
@@ -154,7 +154,7 @@ test "a flood of reports is shown 50 at a time, and all of it is counted" with t
   set_time_limit(2m)
   play(() => {
     (admin, ann, bo) = (signed_in("admin"), joined("ann"), joined("bo"))
-    beans = open_crop(admin, 30, "")
+    beans = open_weedy_beans(admin, 30)
     for learner in each([copy ann, copy bo], [copy bo, copy ann]) {
       id = sprouted(learner, beans)
       for it in admin.send(Server.crops.one(beans)).tasks {
@@ -214,7 +214,7 @@ test "a disabled person's reports leave the queue and its counts, until they're 
   set_time_limit(2m)
   play(() => {
     (admin, (dee, dee_id), eve) = (signed_in("admin"), invited("dee"), joined("eve"))
-    beans = open_crop(admin, 60, "")
+    beans = open_weedy_beans(admin, 60)
     (dees, eves) = (sprouted(dee, beans), sprouted(eve, beans))
     for it in admin.send(Server.crops.one(beans)).tasks {
       dee.send(Server.reports.send(dees, it.id, "Junk.", none))

@@ -3,14 +3,13 @@ import server/scenarios { TestClient, day, move_clock }
 import ../share/course { DayRange }
 import ../share/milestones { february, march }
 import ./account { joined, signed_in }
-import ./crops
 import ./endings
-import ./examples
 import ./main { play }
 import ./people { id_of, invited }
 import ./scenes {
   accept, completed, cut_cress, forecasts_on, hand_in, open_beans, open_bush_beans, open_cress,
-  open_radishes, record, set_usual_times, set_zone, sown_on, sprouted, standings, texts_at, watered,
+  open_radishes, record, set_usual_times, set_zone, slugs, sown_on, sprouted, standings, texts_at,
+  watered,
 }
 import ./sowings
 
@@ -120,14 +119,7 @@ test "a date that's moved later or cleared is marked, until it's put back or loc
   set_time_limit(2m)
   play(() => {
     (admin, bo) = (signed_in("admin"), joined("bo"))
-    admin.send(Server.examples.add())
-    beans = admin.send(Server.crops.list())[0].id
-    admin.send(Server.crops.set_open(beans, true))
-    id = bo.send(Server.sowings.start(beans))
-    record(bo, id, :sown, february(1))
-    hand_in(bo, id, "Water in and label the row")
-    accept(admin, id, "Water in and label the row")
-
+    id = watered(bo, admin, open_bush_beans(admin), february(1))
     record(bo, id, :sprouted, february(10))
     expect verdict(admin) == (["16 days"], "1")
     record(bo, id, :sprouted, february(28))
@@ -144,8 +136,8 @@ test "a date that's moved later or cleared is marked, until it's put back or loc
     expect verdict(admin) == (["17 days"], "1")
     record(bo, id, :sprouted, february(12))
     expect verdict(admin) == (["14 days", "Sprouting moved from Feb 9 to Feb 12"], "1")
-    hand_in(bo, id, "Check for slugs")
-    accept(admin, id, "Check for slugs")
+    hand_in(bo, id, slugs)
+    accept(admin, id, slugs)
     expect verdict(admin) == (["7 days"], "1")
   })
 }

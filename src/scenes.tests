@@ -7,7 +7,7 @@ import codec
 import test_tabs { BrowserTab, css }
 import time { Date }
 import server/scenarios { TestClient }
-import ../share/course { CropDetails, DayRange, Task, UsualTimes }
+import ../share/course { Advice, CropDetails, DayRange, Task, UsualTimes }
 import ../share/milestones { Milestone, february, march }
 import ../share/reporting { Note }
 import ./crops { CropTask }
@@ -28,7 +28,7 @@ pub fn set_zone(admin: TestClient, zone: Str) {
   _ = admin.send(Server.garden.update(Edit.of(saved, Settings { ..saved, zone: Text(zone) })))
 }
 
-// The course has to be empty.
+// The example crop. The course has to be empty.
 pub fn open_bush_beans(mentor: TestClient) -> Text {
   mentor.send(Server.examples.add())
   id = copy mentor.send(Server.crops.list())[0].id
@@ -36,47 +36,45 @@ pub fn open_bush_beans(mentor: TestClient) -> Text {
   id
 }
 
-// The crop that most scenes use. Its tasks are written out of order on purpose.
-pub fn open_beans(mentor: TestClient) -> Text {
-  id = mentor.send(Server.crops.add(CropDetails { name: "Beans", about: "" }))
-  for task in [
-    Task { title: "Thin", milestone: :sprouted, days_after: 10, instructions: "Leave 10 cm." },
-    Task { title: "Pick", milestone: :flowered, days_after: 14, instructions: "" },
-    Task { title: "Water", milestone: :sown, days_after: 2, instructions: "" },
-  ] {
-    mentor.send(Server.tasks.add(id, task))
-  }
+// Its first tasks, which are due 1 day after sowing, and 3 and 10 days after sprouting.
+pub const water = "Water in and label the row"
+pub const slugs = "Check for slugs"
+pub const thin = "Thin the seedlings"
 
+// Writes a crop and its tasks, opens it, and returns its id.
+pub fn open_crop(mentor: TestClient, details: CropDetails, course: [Task]) -> Text {
+  id = mentor.send(Server.crops.add(details))
+  for task in course { mentor.send(Server.tasks.add(id, task)) }
   mentor.send(Server.crops.set_open(id, true))
   id
 }
 
-// A second crop, with one task that's due five days after sowing.
+// A plainer crop, with no usual times. Its tasks are written out of order on purpose.
+pub fn open_beans(mentor: TestClient) -> Text {
+  open_crop(mentor, CropDetails { name: "Beans", about: "" }, [
+    Task { title: "Thin", milestone: :sprouted, days_after: 10, instructions: "Leave 10 cm." },
+    Task { title: "Pick", milestone: :flowered, days_after: 14, instructions: "" },
+    Task { title: "Water", milestone: :sown, days_after: 2, instructions: "" },
+  ])
+}
+
+// A crop of any size, whose tasks are all alike.
+pub fn open_weedy_beans(mentor: TestClient, task_count: Size, instructions: Advice = "") -> Text {
+  weeding = Task { title: "Weed", instructions }
+  open_crop(mentor, CropDetails { name: "Beans", about: "" }, List.filled(task_count, weeding))
+}
+
+// Its only task follows sowing.
 pub fn open_radishes(mentor: TestClient) -> Text {
-  id = mentor.send(Server.crops.add(CropDetails { name: "Radishes", kind: :roots, about: "" }))
-  mentor.send(Server.tasks.add(id, Task { title: "Weed", days_after: 5, instructions: "" }))
-  mentor.send(Server.crops.set_open(id, true))
-  id
+  weeding = Task { title: "Weed", days_after: 5, instructions: "" }
+  open_crop(mentor, CropDetails { name: "Radishes", kind: :roots, about: "" }, [weeding])
 }
 
 // Its only task follows sprouting.
 pub fn open_cress(mentor: TestClient) -> Text {
-  id = mentor.send(Server.crops.add(CropDetails { name: "Cress", kind: :leaves, about: "" }))
-  set_usual_times(mentor, id, DayRange { first: 2, last: 4 }, DayRange { first: 20, last: 30 })
   cutting = Task { title: "Cut", milestone: :sprouted, days_after: 5, instructions: "" }
-  mentor.send(Server.tasks.add(id, cutting))
-  mentor.send(Server.crops.set_open(id, true))
-  id
-}
-
-// A crop of any size, whose tasks are all alike.
-pub fn open_crop(mentor: TestClient, task_count: Int, instructions: course.Advice) -> Text {
-  id = mentor.send(Server.crops.add(CropDetails { name: "Beans", about: "" }))
-  for _ in 0..task_count {
-    mentor.send(Server.tasks.add(id, Task { title: "Weed", instructions }))
-  }
-
-  mentor.send(Server.crops.set_open(id, true))
+  id = open_crop(mentor, CropDetails { name: "Cress", kind: :leaves, about: "" }, [cutting])
+  set_usual_times(mentor, id, DayRange { first: 2, last: 4 }, DayRange { first: 20, last: 30 })
   id
 }
 
@@ -143,32 +141,33 @@ pub fn sown_on(learner: TestClient, crop_id: Str, date: Date?) -> Text {
   id
 }
 
-// Starts a crop that was sown on February 10 and sprouted on the 17th. For beans, that makes Water
-// due on the 12th and Thin on the 27th.
-pub fn sprouted(learner: TestClient, crop_id: Str) -> Text {
-  id = learner.send(Server.sowings.start(crop_id))
-  record(learner, id, :sown, february(10))
-  record(learner, id, :sprouted, february(17))
+pub fn sprouted_on(learner: TestClient, crop_id: Str, sown: Date?, date: Date?) -> Text {
+  id = sown_on(learner, crop_id, sown)
+  record(learner, id, :sprouted, date)
   id
+}
+
+// For the plain beans, Water was then due on February 12, and Thin on the 27th.
+pub fn sprouted(learner: TestClient, crop_id: Str) -> Text {
+  sprouted_on(learner, crop_id, february(10), february(17))
 }
 
 // Bush beans with their first task accepted, so that nothing is due.
 pub fn watered(learner: TestClient, mentor: TestClient, beans: Str, sown: Date) -> Text {
   id = sown_on(learner, beans, sown)
-  hand_in(learner, id, "Water in and label the row")
-  accept(mentor, id, "Water in and label the row")
+  hand_in(learner, id, water)
+  accept(mentor, id, water)
   id
 }
 
 // Cress that sprouted in January, with its task handed in.
 pub fn cut_cress(learner: TestClient, cress: Str) -> Text {
-  id = sown_on(learner, cress, Date.of(2027, 1, 1))
-  record(learner, id, :sprouted, Date.of(2027, 1, 4))
+  id = sprouted_on(learner, cress, Date.of(2027, 1, 1), Date.of(2027, 1, 4))
   hand_in(learner, id, "Cut")
   id
 }
 
-// Returns a sowing of beans in which every task has been accepted.
+// Plain beans with every task accepted.
 pub fn completed(learner: TestClient, mentor: TestClient, beans: Str) -> Text {
   id = sprouted(learner, beans)
   record(learner, id, :flowered, march(1))

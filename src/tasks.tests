@@ -3,14 +3,14 @@ import server/scenarios
 import ./account { signed_in }
 import ./crops
 import ./main { play }
-import ./scenes { open_crop }
+import ./scenes { open_weedy_beans }
 import ./tasks
 
 test "when the last two tasks are removed as a crop is opened, just one of the three is refused"
     with scenarios {
   play(() => {
     admin = signed_in("admin")
-    id = open_crop(admin, 2, "")
+    id = open_weedy_beans(admin, 2)
     admin.send(Server.crops.set_open(id, false))
     both = admin.send(Server.crops.one(id)).tasks
     simulate(only: [], () => {

@@ -5,11 +5,9 @@ import server/scenarios { day, move_clock }
 import ../share/milestones { february, march }
 import ./account { joined, signed_in }
 import ./main { play }
-import ./scenes { hand_in, open_bush_beans, record, sown_on, texts_at }
+import ./scenes { hand_in, open_bush_beans, record, sown_on, texts_at, water }
 
 with scenarios, test_tabs
-
-const water = "Water in and label the row"
 
 test "a day of sowing from last year has its year on the card, the sowing and the mentor's form" {
   play(() => {
