@@ -9,7 +9,7 @@ import ./crops
 import ./main { play_with }
 import ./people { accepts, id_of, removals, remove, send_invitation }
 import ./plot
-import ./scenes { hand_in, learners_waiting, set_usual_times, standings, water }
+import ./scenes { hand_in, learners_waiting, set_usual_times, standings_on_page, water }
 
 with scenarios, test_tabs
 
@@ -38,11 +38,11 @@ test "data from before usual times opens with blank ranges, and its dates as the
     anns = signed_in("ann").send(Server.plot.mine()).sowings[0]
     expect anns.dates.sown == time.Date.of(2026, 12, 31) and anns.dates.sprouted is none
     expect anns.assignments.map(it => it.due) == [time.Date.of(2027, 1, 1), none, none, none, none]
-    expect standings(admin)
+    expect standings_on_page(admin)
       == (["Stalled", "Sowing expected by Feb 23", "No word", "On track"], ["0", "1"])
 
     set_usual_times(admin, course[0].id, DayRange { first: 7, last: 14 }, none)
-    expect standings(admin).0 == [
+    expect standings_on_page(admin).0 == [
       "Stalled",
       "Sprouting expected by Jan 14",
       "No word",
@@ -62,7 +62,7 @@ test "data from before more time opens with every deadline as it was" {
     sowings = ["ann", "eve"].flat_map(name => signed_in(name).send(Server.plot.mine()).sowings)
     expect sowings.map(sowing => sowing.assignments.filter_map(it => it.due))
       == [[february(2)], [february(9), february(20), february(27)], [february(27)]]
-    expect standings(signed_in("admin")) == (["20 days", "On track"], ["1", "0"])
+    expect standings_on_page(signed_in("admin")) == (["20 days", "On track"], ["1", "0"])
   })
 }
 
@@ -78,7 +78,7 @@ test "data from before senders and places opens with its queue and its invitatio
   play_on(before_senders_and_places, () => {
     admin = signed_in("admin")
     expect learners_waiting(admin) == ["dee", "bo", "cy"]
-    expect standings(admin) == (List.filled(4, Text("On track")), ["0", "0"])
+    expect standings_on_page(admin) == (List.filled(4, Text("On track")), ["0", "0"])
     for code in [tams_code, quins_code, lees_code] { expect accepts(code) }
     staff = admin.send(Server.people.list()).filter(it => it.role is not :learner)
     expect staff.map(it => it.name).sorted() == ["Admin", "pat", "quin", "tam"]

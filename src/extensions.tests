@@ -9,8 +9,9 @@ import ./people { invited }
 import ./reviews
 import ./roster
 import ./scenes {
-  accept, as_seen, give, hand_in, on_day, open_bush_beans, record, remove_task, slugs, sown_on,
-  sprouted_on, standings, task_id, task_named, texts_at, thin, water,
+  accept, as_seen, days_behind_on_server, give, hand_in, on_day, open_bush_beans, record,
+  remove_task, slugs, sown_on, sprouted_on, standings_on_page, task_id, task_named, texts_at, thin,
+  water,
 }
 import ./sowings
 import ./tasks
@@ -36,10 +37,6 @@ fn sprouted_lately(learner: TestClient, beans: Str) -> Text {
 fn due(client: TestClient, id: Str, title: Str) -> Date? {
   all = client.send(Server.sowings.one(id)).summary.assignments
   all.first_where(it => it.task.title == title)?.due
-}
-
-fn days_behind(mentor: TestClient) -> List<Int> {
-  mentor.send(Server.roster.overview()).growing.map(it => it.days_behind)
 }
 
 fn edit_task(mentor: TestClient, beans: Str, title: Str, change: fn(Task) -> Task) {
@@ -85,9 +82,9 @@ test "the day is from today to 60 days ahead, and later than the usual deadline"
     expect give(mo, bos, water, february(28)) fails e
       and e.message == "That day has passed. Choose today or a later one."
     give(mo, bos, water, march(1))
-    expect days_behind(mo)[0] == 9
+    expect days_behind_on_server(mo)[0] == 9
     give(signed_in("admin"), bos, water, none, was: march(1))
-    expect days_behind(mo)[0] == 20
+    expect days_behind_on_server(mo)[0] == 20
   })
 }
 
@@ -198,17 +195,17 @@ test "more time counts wherever a deadline does, and only for that learner" with
   play(() => {
     ((mo, beans), ann) = (mo_with_beans(), joined("ann"))
     (id, bos) = (joined_late(ann, beans), joined_late(joined("bo"), beans))
-    expect standings(mo) == (["20 days", "20 days"], ["2", "0"])
+    expect standings_on_page(mo) == (["20 days", "20 days"], ["2", "0"])
     desk = mo.open_tab("/sowings/{id}")
     choose(desk, "Give more time: {water}", "2027-03-08")
-    expect days_behind(mo) == [9, 20] and more_time_on(mo, bos).is_empty()
+    expect days_behind_on_server(mo) == [9, 20] and more_time_on(mo, bos).is_empty()
     for viewer in [ann, mo] {
       expect more_time_on(viewer, id) == ["More time until Mar 8 · given by mo"]
     }
 
     for title in [slugs, thin] { choose(desk, "Give more time: {title}", "2027-03-08") }
     expect desk.is_visible("1 day after sowing · by Mon, Mar 8")
-    expect standings(mo) == (["20 days", "On track"], ["1", "0"])
+    expect standings_on_page(mo) == (["20 days", "On track"], ["1", "0"])
     expect texts_at(ann, "/plot", ".to-do .badge") == List.filled(3, Text("Due in 7 days"))
 
     (anns, mos) = (ann.open_tab("/calendar"), mo.open_tab("/calendar"))
@@ -230,10 +227,10 @@ test "a learner is on time through the day that they were given, and late from t
     id = joined_late(ann, beans)
     for title in [water, slugs, thin] { give(mo, id, title, march(8)) }
     move_clock(7 * day)
-    expect standings(mo).0 == ["On track"]
+    expect standings_on_page(mo).0 == ["On track"]
     hand_in(ann, id, water)
     move_clock(1 * day)
-    expect standings(mo).0 == ["1 day"]
+    expect standings_on_page(mo).0 == ["1 day"]
     expect texts_at(mo, "/learners", "tbody tr > :nth-child(6)") == ["{slugs}, {thin}"]
     move_clock(1 * day)
     hand_in(ann, id, thin)
@@ -255,7 +252,7 @@ test "more time that's given on a waiting report stays when it's sent back" with
 
     mo.send(Server.reviews.decide(as_seen(mo, id, water), :send_back, "There's no label."))
     for behind in [0, 0, 0, 0, 1] {
-      expect days_behind(mo) == [behind]
+      expect days_behind_on_server(mo) == [behind]
       move_clock(1 * day)
     }
   })
@@ -278,7 +275,7 @@ test "a mentor is told why a day is refused, and another replaces it and takes i
     choose(other, "Pick another day: {water}", "2027-03-02")
     expect more_time_on(bo, id) == ["More time until Mar 2 · given by Admin"]
     other.click("Take the time back: {water}")
-    expect more_time_on(bo, id).is_empty() and days_behind(mo) == [20]
+    expect more_time_on(bo, id).is_empty() and days_behind_on_server(mo) == [20]
 
     // The last day isn't left in the form.
     other.click("Give more time: {water}")
@@ -322,10 +319,12 @@ test "more time hides no stall and no moved date" with test_tabs {
   play(() => {
     ((mo, beans), fay) = (mo_with_beans(), joined("fay"))
     id = sown_on(fay, beans, february(1))
-    expect standings(mo) == (["27 days", "Sprouting expected by Feb 15", "No word"], ["1", "1"])
+    expect standings_on_page(mo)
+      == (["27 days", "Sprouting expected by Feb 15", "No word"], ["1", "1"])
     give(mo, id, water, march(8))
-    expect standings(mo) == (["Stalled", "Sprouting expected by Feb 15", "No word"], ["0", "1"])
+    expect standings_on_page(mo)
+      == (["Stalled", "Sprouting expected by Feb 15", "No word"], ["0", "1"])
     record(fay, id, :sown, february(20))
-    expect standings(mo).0 == ["Date changed", "Sowing moved from Feb 1 to Feb 20"]
+    expect standings_on_page(mo).0 == ["Date changed", "Sowing moved from Feb 1 to Feb 20"]
   })
 }

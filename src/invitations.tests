@@ -5,6 +5,7 @@ import ./account { signed_in }
 import ./main { play }
 import ./people { Removal, accepts, id_of, invited, remove, send_invitation }
 import ./roles { Role }
+import ./scenes { accept }
 
 with scenarios
 

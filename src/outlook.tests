@@ -5,10 +5,7 @@ import ../share/milestones { february, march }
 import ./account { joined, signed_in }
 import ./endings
 import ./main { play }
-import ./scenes {
-  cut_cress, forecasts_on, hand_in, open_bush_beans, open_cress, record, set_usual_times, slugs,
-  sown_on, texts_at, watered,
-}
+import ./scenes { cut_cress, forecasts_on, hand_in, open_bush_beans, open_cress, record, set_usual_times, slugs, sown_on, texts_at, watered }
 import ./sowings
 
 with scenarios

@@ -7,7 +7,7 @@ import ./main { play }
 import ./reviews
 import ./scenes {
   accept, as_seen, cut_cress, hand_in, open_beans, open_bush_beans, open_cress, open_radishes,
-  record, set_usual_times, sown_on, sprouted, standings, texts_at, watered,
+  record, set_usual_times, sown_on, sprouted, standings_on_page, texts_at, watered,
 }
 import ./sowings
 import ./endings
@@ -113,7 +113,7 @@ test "a learner is asked from the first expected day, and again three days after
     expect asked(ann) == has_it_sprouted
 
     move_clock(5 * day)
-    expect standings(admin).0 == ["Stalled", "Sprouting expected by Mar 12", "Looked Mar 5"]
+    expect standings_on_page(admin).0 == ["Stalled", "Sprouting expected by Mar 12", "Looked Mar 5"]
     expect asked(ann) == [
       "Has it sprouted?",
       "Bush beans · Sprouting expected by Mar 12",
@@ -123,7 +123,8 @@ test "a learner is asked from the first expected day, and again three days after
     ]
 
     answer_not_yet(ann)
-    expect standings(admin).0 == ["Stalled", "Sprouting expected by Mar 12", "Looked Mar 13"]
+    expect standings_on_page(admin).0
+      == ["Stalled", "Sprouting expected by Mar 12", "Looked Mar 13"]
   })
 }
 

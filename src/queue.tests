@@ -9,10 +9,7 @@ import ./main { play }
 import ./people { id_of }
 import ./reports
 import ./reviews
-import ./scenes {
-  as_seen, hand_in, learners_waiting, open_bush_beans, open_crop, open_weedy_beans, record, sown_on,
-  texts_at, water,
-}
+import ./scenes { as_seen, hand_in, learners_waiting, open_bush_beans, open_crop, open_weedy_beans, record, sown_on, texts_at, water }
 
 with scenarios
 

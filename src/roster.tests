@@ -7,9 +7,9 @@ import ./endings
 import ./main { play }
 import ./people { id_of, invited }
 import ./scenes {
-  accept, completed, cut_cress, forecasts_on, hand_in, open_beans, open_bush_beans, open_cress,
-  open_radishes, record, set_usual_times, set_zone, slugs, sown_on, sprouted, standings, texts_at,
-  watered,
+  accept, completed, cut_cress, days_behind_on_server, forecasts_on, hand_in, open_beans,
+  open_bush_beans, open_cress, open_radishes, record, set_usual_times, set_zone, slugs, sown_on,
+  sprouted, standings_on_page, texts_at, watered,
 }
 import ./sowings
 
@@ -69,6 +69,10 @@ test "a mentor sees what has ended and who hasn't begun, but not those who have 
   })
 }
 
+fn people_behind_on_server(mentor: TestClient) -> Int {
+  mentor.send(Server.roster.overview()).learners_behind
+}
+
 test "a learner falls behind at the garden's midnight, and not before" {
   play(() => {
     (admin, ann) = (signed_in("admin"), joined("ann"))
@@ -77,9 +81,9 @@ test "a learner falls behind at the garden's midnight, and not before" {
 
     // It's just after 01:00 on March 1 there, which is the last day for weeding.
     move_clock(22h)
-    expect admin.send(Server.roster.overview()).learners_behind == 0
+    expect people_behind_on_server(admin) == 0
     move_clock(1h)
-    expect admin.send(Server.roster.overview()).learners_behind == 1
+    expect people_behind_on_server(admin) == 1
     expect ann.send(Server.roster.overview()) fails e and e.kind is :forbidden
   })
 }
@@ -88,31 +92,16 @@ test "someone who is behind with two crops counts once, and only while either is
   play(() => {
     (admin, ann) = (signed_in("admin"), joined("ann"))
     (beans, radishes) = (sprouted(ann, open_beans(admin)), sprouted(ann, open_radishes(admin)))
-    expect standing(admin) == (1, [17, 14])
+    expect people_behind_on_server(admin) == 1 and days_behind_on_server(admin) == [17, 14]
     hand_in(ann, radishes, "Weed")
     hand_in(ann, beans, "Water")
-    expect standing(admin) == (1, [2, 0])
+    expect people_behind_on_server(admin) == 1 and days_behind_on_server(admin) == [2, 0]
     ann.send(Server.endings.stop(beans, ""))
-    expect standing(admin) == (0, [0])
+    expect people_behind_on_server(admin) == 0 and days_behind_on_server(admin) == [0]
   })
 }
 
-// How many people are behind, and each growing sowing's days behind.
-fn standing(mentor: TestClient) -> (Int, List<Int>) {
-  overview = mentor.send(Server.roster.overview())
-  (overview.learners_behind, overview.growing.map(it => it.days_behind))
-}
-
 // ## Dates that have moved
-
-// What the only row says about being behind, and how many people are counted as behind.
-fn verdict(mentor: TestClient) -> (List<Text>, Text) {
-  tab = mentor.open_tab("/learners")
-  shown =
-    (tab.texts(css("tbody tr > :nth-child(5) :is(.badge, small)")), tab.texts(css(".stats dd"))[1])
-  tab.close()
-  shown
-}
 
 test "a date that's moved later or cleared is marked, until it's put back or locked"
     with test_tabs {
@@ -121,24 +110,26 @@ test "a date that's moved later or cleared is marked, until it's put back or loc
     (admin, bo) = (signed_in("admin"), joined("bo"))
     id = watered(bo, admin, open_bush_beans(admin), february(1))
     record(bo, id, :sprouted, february(10))
-    expect verdict(admin) == (["16 days"], "1")
+    expect standings_on_page(admin) == (["16 days"], ["1", "0"])
     record(bo, id, :sprouted, february(28))
-    expect verdict(admin) == (["Date changed", "Sprouting moved from Feb 10 to Feb 28"], "0")
+    expect standings_on_page(admin)
+      == (["Date changed", "Sprouting moved from Feb 10 to Feb 28"], ["0", "0"])
     expect admin.open_tab("/learners").count(css("tbody .success")) == 0
     record(bo, id, :sprouted, none)
-    expect verdict(admin)
+    expect standings_on_page(admin)
       == (
         ["Stalled", "Sprouting expected by Feb 15", "No word", "Sprouting cleared, was Feb 10"],
-        "0",
+        ["0", "1"],
       )
 
     record(bo, id, :sprouted, february(9))
-    expect verdict(admin) == (["17 days"], "1")
+    expect standings_on_page(admin) == (["17 days"], ["1", "0"])
     record(bo, id, :sprouted, february(12))
-    expect verdict(admin) == (["14 days", "Sprouting moved from Feb 9 to Feb 12"], "1")
+    expect standings_on_page(admin)
+      == (["14 days", "Sprouting moved from Feb 9 to Feb 12"], ["1", "0"])
     hand_in(bo, id, slugs)
     accept(admin, id, slugs)
-    expect verdict(admin) == (["7 days"], "1")
+    expect standings_on_page(admin) == (["7 days"], ["1", "0"])
   })
 }
 
@@ -149,11 +140,11 @@ test "each moved date has its own mark, with its year if that was mistyped" with
     record(ann, id, :sown, Date.of(2026, 3, 5))
     record(ann, id, :sprouted, none)
     record(ann, id, :sown, Date.of(2027, 3, 1))
-    expect verdict(admin).0
+    expect standings_on_page(admin).0
       == ["Date changed", "Sowing moved from Mar 5, 2026 to Mar 1", "Sprouting cleared, was Feb 17"]
 
     _ = ann.send(Server.endings.start_again(id, ""))
-    expect verdict(admin).0 == ["On track"]
+    expect standings_on_page(admin).0 == ["On track"]
   })
 }
 
@@ -169,7 +160,7 @@ test "a sowing is on track just when its date is no later than any that it has h
     id = ann.send(Server.sowings.start(open_beans(admin)))
     for number in moves { record(ann, id, :sown, number.map(it => february(it))) }
     is_put_off = moves.filter_map(it => it).any(had => had < (moves[moves.size - 1] else 99))
-    expect verdict(admin).0[0] == if is_put_off { "Date changed" } else { "On track" }
+    expect standings_on_page(admin).0[0] == if is_put_off { "Date changed" } else { "On track" }
   })
 }
 
@@ -181,12 +172,13 @@ test "a sowing stalls the day after its last expected day, until the milestone i
     (admin, ann) = (signed_in("admin"), joined("ann"))
     id = watered(ann, admin, open_bush_beans(admin), february(26))
     move_clock(11 * day)
-    expect standings(admin) == (["On track"], ["0", "0"])
+    expect standings_on_page(admin) == (["On track"], ["0", "0"])
     move_clock(1 * day)
-    expect standings(admin) == (["Stalled", "Sprouting expected by Mar 12", "No word"], ["0", "1"])
+    expect standings_on_page(admin)
+      == (["Stalled", "Sprouting expected by Mar 12", "No word"], ["0", "1"])
     expect texts_at(admin, "/learners", "tbody .success").is_empty()
     ann.send(Server.sowings.not_yet(id, :sprouted))
-    expect standings(admin)
+    expect standings_on_page(admin)
       == (["Stalled", "Sprouting expected by Mar 12", "Looked Mar 13"], ["0", "1"])
     for viewer in [ann, admin] {
       expect texts_at(viewer, "/sowings/{id}", ".stall :is(strong, p)")
@@ -195,11 +187,11 @@ test "a sowing stalls the day after its last expected day, until the milestone i
 
     move_clock(1 * day)
     record(ann, id, :sprouted, march(10))
-    expect standings(admin) == (["1 day"], ["1", "0"])
+    expect standings_on_page(admin) == (["1 day"], ["1", "0"])
     move_clock(46 * day)
-    expect standings(signed_in("admin")) == (["47 days"], ["1", "0"])
+    expect standings_on_page(signed_in("admin")) == (["47 days"], ["1", "0"])
     move_clock(1 * day)
-    expect standings(signed_in("admin"))
+    expect standings_on_page(signed_in("admin"))
       == (["48 days", "Flowering expected by Apr 29", "No word"], ["1", "1"])
   })
 }
@@ -209,18 +201,20 @@ test "someone who is behind can be stalled too, and has 14 days to sow once they
   play(() => {
     (admin, bo) = (signed_in("admin"), joined("bo"))
     first = sown_on(bo, open_bush_beans(admin), february(1))
-    expect standings(admin) == (["27 days", "Sprouting expected by Feb 15", "No word"], ["1", "1"])
+    expect standings_on_page(admin)
+      == (["27 days", "Sprouting expected by Feb 15", "No word"], ["1", "1"])
     bo.send(Server.sowings.not_yet(first, :sprouted))
     second = bo.send(Server.endings.start_again(first, ""))
     expect forecasts_on(bo, first).is_empty() and forecasts_on(bo, second).is_empty()
     expect bo.send(Server.sowings.not_yet(first, :sprouted)) fails e
       and e.message.contains("has ended")
     move_clock(14 * day)
-    expect standings(admin) == (["On track"], ["0", "0"])
+    expect standings_on_page(admin) == (["On track"], ["0", "0"])
     move_clock(1 * day)
-    expect standings(admin) == (["Stalled", "Sowing expected by Mar 15", "No word"], ["0", "1"])
+    expect standings_on_page(admin)
+      == (["Stalled", "Sowing expected by Mar 15", "No word"], ["0", "1"])
     record(bo, second, :sown, march(1))
-    expect standings(admin).0 == ["14 days", "Sprouting expected by Mar 15", "No word"]
+    expect standings_on_page(admin).0 == ["14 days", "Sprouting expected by Mar 15", "No word"]
   })
 }
 
@@ -229,13 +223,14 @@ test "a new range applies at once, and a blank one never stalls" with test_tabs 
     (admin, cy) = (signed_in("admin"), joined("cy"))
     (beans, to_flower) = (open_bush_beans(admin), DayRange { first: 35, last: 50 })
     id = watered(cy, admin, beans, february(10))
-    expect standings(admin).0 == ["Stalled", "Sprouting expected by Feb 24", "No word"]
+    expect standings_on_page(admin).0 == ["Stalled", "Sprouting expected by Feb 24", "No word"]
     set_usual_times(admin, beans, DayRange { first: 7, last: 19 }, to_flower)
-    expect standings(admin).0 == ["On track"]
+    expect standings_on_page(admin).0 == ["On track"]
     expect forecasts_on(cy, id)[0] == "Expected Feb 17 to Mar 1"
     set_usual_times(admin, beans, none, to_flower)
     move_clock(20 * day)
-    expect standings(admin) == (["On track"], ["0", "0"]) and forecasts_on(cy, id).is_empty()
+    expect standings_on_page(admin) == (["On track"], ["0", "0"])
+      and forecasts_on(cy, id).is_empty()
   })
 }
 
@@ -265,9 +260,9 @@ test "rows go by days behind, then by how long they've stalled, and then by move
     _ = (sown_on(joined("hal"), beans, february(1)), cut_cress(joined("eve"), cress))
     expect texts_at(admin, "/learners", "tbody .row-link")
       == ["hal", "gus", "fay", "cy", "dee", "al", "eve"]
-    expect standings(admin).1 == ["2", "3"]
+    expect standings_on_page(admin).1 == ["2", "3"]
     admin.send(Server.people.set_disabled(id_of(admin, "cy"), true))
-    expect standings(admin).1 == ["2", "2"]
+    expect standings_on_page(admin).1 == ["2", "2"]
   })
 }
 
@@ -277,22 +272,23 @@ test "moving or clearing a date doesn't hide a stall, even if no task follows th
     (admin, dee) = (signed_in("admin"), joined("dee"))
     cress = open_cress(admin)
     id = sown_on(dee, cress, february(1))
-    expect standings(admin).0 == ["Stalled", "Sprouting expected by Feb 5", "No word"]
+    expect standings_on_page(admin).0 == ["Stalled", "Sprouting expected by Feb 5", "No word"]
     record(dee, id, :sown, february(28))
     expect forecasts_on(dee, id)[0] == "Expected Mar 2 to Mar 4"
-    expect standings(admin) == (["Date changed", "Sowing moved from Feb 1 to Feb 28"], ["0", "0"])
+    expect standings_on_page(admin)
+      == (["Date changed", "Sowing moved from Feb 1 to Feb 28"], ["0", "0"])
     record(dee, id, :sown, none)
-    expect standings(admin).0 == ["Date changed", "Sowing cleared, was Feb 1"]
+    expect standings_on_page(admin).0 == ["Date changed", "Sowing cleared, was Feb 1"]
     record(dee, id, :sown, february(20))
-    expect standings(admin).0
+    expect standings_on_page(admin).0
       == ["Stalled", "Sprouting expected by Feb 24", "No word", "Sowing moved from Feb 1 to Feb 20"]
 
     // The mark goes once nothing is counted from that date.
     record(dee, id, :sprouted, march(1))
-    expect standings(admin).0 == ["On track"]
+    expect standings_on_page(admin).0 == ["On track"]
     record(dee, id, :sprouted, none)
     set_usual_times(admin, cress, none, none)
-    expect standings(admin).0 == ["Date changed", "Sprouting cleared, was Mar 1"]
+    expect standings_on_page(admin).0 == ["Date changed", "Sprouting cleared, was Mar 1"]
   })
 }
 

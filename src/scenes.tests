@@ -17,6 +17,7 @@ import ./extensions
 import ./garden { Settings }
 import ./reports
 import ./reviews
+import ./roster
 import ./sowings
 import ./tasks
 import ./threads { Submission }
@@ -199,12 +200,18 @@ pub fn on_day(tab: BrowserTab, date: Str) -> List<Text> {
   tab.texts(css(`time[datetime="` + date + `"] ~ a`))
 }
 
-// What the rows say about being behind or stalled, and how many people are counted as each.
-pub fn standings(mentor: TestClient) -> (List<Text>, List<Text>) {
+// What Learners says under "Behind by", and its counts of people behind and people stalled.
+pub fn standings_on_page(mentor: TestClient) -> (List<Text>, List<Text>) {
   tab = mentor.open_tab("/learners")
-  (rows, counts) = (tab.texts(css(".standing > *")), tab.texts(css(".stats dd")))
+  rows = tab.texts(css("tbody tr > :nth-child(5) .standing > *"))
+  counts = tab.texts(css(".stats dd"))
   tab.close()
   (rows, [counts[1], counts[2]])
+}
+
+// Each growing sowing's, by its learner's name. This needs no tab.
+pub fn days_behind_on_server(mentor: TestClient) -> List<Int> {
+  mentor.send(Server.roster.overview()).growing.map(it => it.days_behind)
 }
 
 pub fn learners_waiting(mentor: TestClient) -> List<Text> {
