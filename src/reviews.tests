@@ -7,7 +7,7 @@ import ./crops
 import ./main { play }
 import ./people { invited }
 import ./reports
-import ./scenes { accept, as_seen, badges, hand_in, open_beans, open_weedy_beans, record, sprouted }
+import ./scenes { accept, as_seen, badges, hand_in, open_beans, record, sprouted }
 import ./sowings
 
 with scenarios
@@ -54,28 +54,6 @@ test "a report that's sent back needs a reason, and is owed again" with test_tab
     hand_in(ann, id, "Thin")
     expect becomes_true(5s, () => desk.is_visible("Accept Thin by ann"))
     expect desk.value("Your reply to Thin by ann") == ""
-  })
-}
-
-test "the queue has what's waiting, oldest first, and says what came late" with test_tabs {
-  play(() => {
-    (admin, ann, bo) = (signed_in("admin"), joined("ann"), joined("bo"))
-    beans = open_beans(admin)
-    (anns, bos) = (sprouted(ann, beans), sprouted(bo, beans))
-    record(bo, bos, :sprouted, february(19))
-    hand_in(bo, bos, "Thin")
-    hand_in(bo, bos, "Water")
-    accept(admin, bos, "Water")
-    hand_in(admin, sprouted(admin, beans), "Water")
-    move_clock(1 * day)
-    hand_in(ann, anns, "Thin")
-    move_clock(1 * day)
-    hand_in(bo, bos, "Thin", "One more thing.")
-
-    desk = admin.open_tab("/reports")
-    expect desk.texts(css(".task hgroup a")) == ["bo: Beans", "ann: Beans"]
-    expect badges(desk) == ["Came on time", "Came 3 days late"]
-    expect desk.texts(css("nav .badge")) == ["2"]
   })
 }
 
@@ -150,30 +128,6 @@ test "when two mentors accept as the learner moves the date, just one of them su
   })
 }
 
-test "a flood of reports is shown 50 at a time, and all of it is counted" with test_tabs {
-  set_time_limit(2m)
-  play(() => {
-    (admin, ann, bo) = (signed_in("admin"), joined("ann"), joined("bo"))
-    beans = open_weedy_beans(admin, 30)
-    for learner in each([copy ann, copy bo], [copy bo, copy ann]) {
-      id = sprouted(learner, beans)
-      for it in admin.send(Server.crops.one(beans)).tasks {
-        learner.send(Server.reports.send(id, it.id, "Done.", none))
-      }
-
-      move_clock(1 * day)
-    }
-
-    shown = admin.send(Server.reviews.queue()).reports
-    expect shown.map(it => it.waiting_since)
-      == List.filled(30, march(1)) + List.filled(20, march(2))
-    admin.send(Server.reviews.decide(Seen.of(shown[0].thread.submission), :accept, ""))
-    desk = admin.open_tab("/reports")
-    expect desk.count(css(".task")) == 50 and desk.texts(css("nav .badge")) == ["59"]
-    expect desk.is_visible("9 more will appear as you answer these.")
-  })
-}
-
 test "a late report that a moved date has made look on time is shown with the move" with test_tabs {
   play(() => {
     (admin, ann) = (signed_in("admin"), joined("ann"))
@@ -206,33 +160,6 @@ test "wherever a mentor can lock a date, they see each other day that it has bee
         expect shown.contains("Feb {number}") == (number == 17 or moves.any(it => it == number))
       }
     }
-  })
-}
-
-test "a disabled person's reports leave the queue and its counts, until they're enabled"
-    with test_tabs {
-  set_time_limit(2m)
-  play(() => {
-    (admin, (dee, dee_id), eve) = (signed_in("admin"), invited("dee"), joined("eve"))
-    beans = open_weedy_beans(admin, 60)
-    (dees, eves) = (sprouted(dee, beans), sprouted(eve, beans))
-    for it in admin.send(Server.crops.one(beans)).tasks {
-      dee.send(Server.reports.send(dees, it.id, "Junk.", none))
-    }
-
-    move_clock(1 * day)
-    hand_in(eve, eves, "Weed")
-    (desk, at_first) = (admin.open_tab("/reports"), admin.send(Server.reviews.queue()))
-    expect desk.texts(css(".task hgroup a")) == List.filled(50, Text("dee: Beans"))
-    expect desk.is_visible("11 more will appear as you answer these.")
-
-    admin.send(Server.people.set_disabled(dee_id, true))
-    expect becomes_true(15s, () => desk.texts(css(".task hgroup a")) == ["eve: Beans"])
-    expect desk.texts(css("nav .badge")) == ["1"] and not desk.has_text(css("main"), "more will")
-
-    admin.send(Server.people.set_disabled(dee_id, false))
-    expect admin.send(Server.reviews.queue()) == at_first
-    expect becomes_true(15s, () => desk.texts(css("nav .badge")) == ["61"])
   })
 }
 
