@@ -12,7 +12,10 @@ import ./main { play }
 import ./people { invited, send_invitation }
 import ./reports
 import ./reviews
-import ./scenes { as_seen, completed, give, hand_in, open_beans, photo, record, remove_task, set_zone, sown_on, sprouted, task_id, task_named }
+import ./scenes {
+  as_seen, completed, give, hand_in, open_beans, photo, record, remove_task, set_zone, sown_on,
+  sprouted, task_id, task_named,
+}
 import ./sowing
 import ./sowings
 import ./tasks

@@ -7,7 +7,9 @@ import ./account { joined, signed_in }
 import ./crops
 import ./endings
 import ./main { play }
-import ./scenes { hand_in, on_day, open_beans, open_bush_beans, open_cress, record, sown_on, sprouted, watered }
+import ./scenes {
+  hand_in, on_day, open_beans, open_bush_beans, open_cress, record, sown_on, sprouted, watered,
+}
 
 with scenarios
 

@@ -1,5 +1,5 @@
 import test_tabs { BrowserTab, css }
-import server/scenarios { TestClient }
+import server/scenarios
 import ../share/course { DayRange, UsualTimes }
 import ./account { joined, signed_in }
 import ./main { play }

@@ -1,7 +1,7 @@
 import tasks
 import test_tabs { css }
-import server/scenarios { TestClient, kill, start }
-import ../share/milestones { february, march }
+import server/scenarios { kill, start }
+import ../share/milestones { february }
 import ./account { joined, signed_in }
 import ./crops
 import ./main { play }

@@ -7,8 +7,11 @@ import ./endings
 import ./main { play }
 import ./people { invited }
 import ./reviews
-import ./roster
-import ./scenes { accept, as_seen, days_behind_on_server, give, hand_in, on_day, open_bush_beans, record, remove_task, slugs, sown_on, sprouted_on, standings_on_page, task_id, task_named, texts_at, thin, water }
+import ./scenes {
+  accept, as_seen, days_behind_on_server, give, hand_in, on_day, open_bush_beans, record,
+  remove_task, slugs, sown_on, sprouted_on, standings_on_page, task_id, task_named, texts_at, thin,
+  water,
+}
 import ./sowings
 import ./tasks
 

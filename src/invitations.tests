@@ -5,7 +5,6 @@ import ./account { signed_in }
 import ./main { play }
 import ./people { Removal, accepts, id_of, invited, remove, send_invitation }
 import ./roles { Role }
-import ./scenes { accept }
 
 with scenarios
 

@@ -1,11 +1,14 @@
-import test_tabs { css }
-import server/scenarios { TestClient, day, move_clock }
-import ../share/course { CropDetails, DayRange, Task }
+import test_tabs
+import server/scenarios { day, move_clock }
+import ../share/course { DayRange }
 import ../share/milestones { february, march }
 import ./account { joined, signed_in }
 import ./endings
 import ./main { play }
-import ./scenes { cut_cress, forecasts_on, hand_in, open_bush_beans, open_cress, record, set_usual_times, slugs, sown_on, texts_at, watered }
+import ./scenes {
+  cut_cress, forecasts_on, hand_in, open_bush_beans, open_cress, record, set_usual_times, slugs,
+  sown_on, texts_at, watered,
+}
 import ./sowings
 
 with scenarios

@@ -1,11 +1,14 @@
 import test_tabs { css }
 import server/scenarios { TestClient, day, move_clock }
-import ../share/course { CropDetails, DayRange, Task }
+import ../share/course { DayRange }
 import ../share/milestones { february }
 import ./account { joined, signed_in }
 import ./main { play }
 import ./reviews
-import ./scenes { accept, as_seen, cut_cress, hand_in, open_beans, open_bush_beans, open_cress, open_radishes, record, set_usual_times, sown_on, sprouted, standings_on_page, texts_at, watered }
+import ./scenes {
+  accept, as_seen, cut_cress, hand_in, open_beans, open_bush_beans, open_cress, open_radishes,
+  record, set_usual_times, sown_on, sprouted, standings_on_page, texts_at, watered,
+}
 import ./sowings
 import ./endings
 

@@ -1,12 +1,10 @@
 import tasks
 import test_tabs { css }
-import server/scenarios { TestClient, becomes_true, day, move_clock, wait }
-import ../share/milestones { february, march }
+import server/scenarios { becomes_true, wait }
+import ../share/milestones { february }
 import ./account { joined, signed_in }
-import ./crops
 import ./main { play }
 import ./people { invited }
-import ./reports
 import ./scenes { accept, as_seen, badges, hand_in, open_beans, record, sprouted }
 import ./sowings
 

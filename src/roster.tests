@@ -6,7 +6,11 @@ import ./account { joined, signed_in }
 import ./endings
 import ./main { play }
 import ./people { id_of, invited }
-import ./scenes { accept, completed, cut_cress, days_behind_on_server, forecasts_on, hand_in, open_beans, open_bush_beans, open_cress, open_radishes, record, set_usual_times, set_zone, slugs, sown_on, sprouted, standings_on_page, texts_at, watered }
+import ./scenes {
+  accept, completed, cut_cress, days_behind_on_server, forecasts_on, hand_in, open_beans,
+  open_bush_beans, open_cress, open_radishes, record, set_usual_times, set_zone, slugs, sown_on,
+  sprouted, standings_on_page, texts_at, watered,
+}
 import ./sowings
 
 with scenarios

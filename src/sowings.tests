@@ -1,6 +1,6 @@
 import tasks
-import test_tabs { BrowserTab, css }
-import server/scenarios { TestClient, day, move_clock }
+import test_tabs { css }
+import server/scenarios { day, move_clock }
 import ../share/milestones { february, march }
 import ./account { joined, signed_in }
 import ./crops
