@@ -8,7 +8,8 @@ import ./crops
 import ./endings
 import ./main { play }
 import ./scenes {
-  hand_in, on_day, open_beans, open_bush_beans, open_cress, record, sown_on, sprouted, watered,
+  hand_in, on_day, open_beans, open_bush_beans, open_cress, record, slugs, sown_on, sprouted,
+  sprouted_on, texts_at, thin, water, watered,
 }
 
 with scenarios
@@ -35,6 +36,18 @@ test "a calendar follows its owner's plot, and nobody else's" with test_tabs {
     tab.visit("/calendar")
     tab.reload()
     expect on_day(tab, "2027-03-15") == ["Pick"] and tab.count(css(".undated")) == 0
+  })
+}
+
+test "a month also lists what's still owed from before it, oldest first" with test_tabs {
+  play(() => {
+    ann = joined("ann")
+    id = sprouted_on(ann, open_bush_beans(signed_in("admin")), february(8), february(17))
+    owed = ".agenda h2:nth-of-type(2), .agenda h2:nth-of-type(2) + ul a"
+    expect texts_at(ann, "/calendar", owed) == ["Still owed from before", water, slugs, thin]
+    expect texts_at(ann, "/calendar?month=2027-02", ".agenda h2") == ["In February"]
+    hand_in(ann, id, water)
+    expect texts_at(ann, "/calendar", owed) == ["Still owed from before", slugs, thin]
   })
 }
 

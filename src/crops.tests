@@ -4,7 +4,9 @@ import ../share/course { DayRange, UsualTimes }
 import ./account { joined, signed_in }
 import ./main { play }
 import ./people { invited }
-import ./scenes { open_beans, open_weedy_beans, set_usual_times, task_named }
+import ./scenes {
+  open_beans, open_bush_beans, open_weedy_beans, set_usual_times, task_named, texts_at,
+}
 import ./tasks
 
 with scenarios
@@ -162,6 +164,21 @@ test "a mentor gives a crop a usual time, which learners see, and blanks it" wit
     save_sprouting_range(tab, "", "")
     expect mentor.send(Server.crops.one(beans)).details.usual_times == UsualTimes {}
     expect tab.count(css(".usual")) == 0
+  })
+}
+
+test "only a mentor is told that a usual time is blank" with test_tabs {
+  play(() => {
+    mentor = signed_in("admin")
+    beans = open_bush_beans(mentor)
+    set_usual_times(mentor, beans, none, none)
+    expect texts_at(mentor, "/crops/{beans}", ".stage-head p") == [
+      "No usual time from sowing to sprouting. Give one under “Edit crop”.",
+      "No usual time from sprouting to flowering. Give one under “Edit crop”.",
+    ]
+
+    expect texts_at(joined("ann"), "/crops/{beans}", ".stage-head > hgroup > *")
+      == ["After sowing", "After sprouting", "After flowering"]
   })
 }
 

@@ -49,6 +49,22 @@ test "a search finds the words that the rows show" {
   })
 }
 
+test "a stage says today, how many days ago or not yet, and a search tells them apart" {
+  play(() => {
+    mo = signed_in("admin")
+    beans = open_bush_beans(mo)
+    _ = (sown_on(joined("ann"), beans, march(1)), sown_on(joined("bo"), beans, february(28)))
+    _ = joined("cy").send(Server.sowings.start(beans))
+    tab = mo.open_tab("/learners")
+    expect tab.texts(css("tbody tr > :nth-child(3)"))
+      == ["Sown today", "Sown 1 day ago", "Not sown yet"]
+    expect tab.texts(css(".standing > *")) == List.filled(3, Text("On track"))
+    for (search, name) in [("today", "ann"), ("sown ago", "bo"), ("yet", "cy")] {
+      expect found(tab, search) == [name]
+    }
+  })
+}
+
 // ## Any search
 
 // Each row's link, with all that the row says, read from the page.

@@ -7,7 +7,8 @@ import ./main { play }
 import ./reviews
 import ./scenes {
   accept, as_seen, cut_cress, hand_in, open_beans, open_bush_beans, open_cress, open_radishes,
-  record, set_usual_times, sown_on, sprouted, standings_on_page, texts_at, watered,
+  record, set_usual_times, sown_on, sprouted, sprouted_on, standings_on_page, texts_at, thin,
+  watered,
 }
 import ./sowings
 import ./endings
@@ -43,6 +44,18 @@ test "the plot lists what's owed across crops, soonest first, and nobody else's"
     tab.click("Record flowering of Beans")
     tab.click("Save")
     expect tab.texts(css(".to-do .badge")) == ["4 days late", "2 days late", "Due in 14 days"]
+  })
+}
+
+test "a task has the warning color from two days before its deadline" with test_tabs {
+  play(() => {
+    (ann, bo, beans) = (joined("ann"), joined("bo"), open_bush_beans(signed_in("admin")))
+    _ = sprouted_on(ann, beans, february(14), february(21))
+    _ = sprouted_on(bo, beans, february(14), february(22))
+    expect texts_at(ann, "/plot", ".to-do li:last-child :is(a, .warning)")
+      == [thin, "Due in 2 days"]
+    expect texts_at(bo, "/plot", ".to-do li:last-child :is(a, .badge)") == [thin, "Due in 3 days"]
+    expect texts_at(bo, "/plot", ".to-do .warning").is_empty()
   })
 }
 

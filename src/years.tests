@@ -1,11 +1,11 @@
 // A milestone's day that's about a year away would pass for a near one, if it had no year.
-import test_tabs
+import test_tabs { css }
 import time { Date }
 import server/scenarios { day, move_clock }
 import ../share/milestones { february, march }
 import ./account { joined, signed_in }
 import ./main { play }
-import ./scenes { hand_in, open_bush_beans, record, sown_on, texts_at, water }
+import ./scenes { hand_in, open_bush_beans, record, sown_on, sprouted_on, texts_at, water }
 
 with scenarios, test_tabs
 
@@ -38,6 +38,23 @@ test "an earlier day has its year from 301 days away, and not at 300" {
     record(cy, cys, :sown, february(25))
     expect texts_at(cy, "/sowings/{cys}", ".stage-head p")[0]
       == "Thu, Feb 25 · 4 days ago · changed from Feb 17"
+  })
+}
+
+test "a deadline has its year in another year, and a forecast only if it's far away" {
+  play(() => {
+    move_clock(302 * day)  // to December 28
+    (ann, bo, beans) = (joined("ann"), joined("bo"), open_bush_beans(signed_in("admin")))
+    anns = ann.open_tab("/sowings/{sown_on(ann, beans, Date.of(2027, 1, 4))}")
+    expect anns.texts(css(".stage-head p"))[0] == "Jan 4, 2027 · 358 days ago"
+    expect anns.is_visible("1 day after sowing · by Tue, Jan 5")
+    anns.visit("/calendar?month=2027-01")
+    expect anns.texts(css(".when")) == ["Jan 4, 2027", "Tue, Jan 5"]
+
+    id = sprouted_on(bo, beans, Date.of(2027, 12, 20), Date.of(2027, 12, 27))
+    bos = bo.open_tab("/sowings/{id}")
+    expect bos.is_visible("10 days after sprouting · by Jan 6, 2028")
+    expect bos.texts(css(".stage-head .forecast")) == ["Expected Jan 31 to Feb 15"]
   })
 }
 
