@@ -6,6 +6,48 @@ import extra/data_table { Column, DataTable, column }
 import ../../src/roster { Ended, Growing }
 import ./wording
 
+// ## What both tables have
+
+// Whose sowing a row is, and of what. The suffix is " · attempt 2", or blank for a first attempt.
+data RowHead { id: Text, learner: Text, crop: Text, crop_suffix: Text }
+
+RowHead is fields.Fields
+
+fn row_head(id: Str, learner: Str, crop: Str, attempt: Int) -> RowHead {
+  RowHead { id, learner, crop, crop_suffix: if attempt > 1 { " · attempt {attempt}" } else { "" } }
+}
+
+// Each row needs a RowHead in a field called `head`, which gives the first two columns.
+helper sowing_table<T: fields.Fields + Owned + Copy>(
+  rows: List<T>,
+  id_of: fn(T) -> Text,
+  default_sort: Str,
+  other_columns: List<Column>,
+) {
+  live choices = data_table.column_choices()
+  live columns = searched_if_shown(@choices.arrange(head_columns() + other_columns))
+  pub live table =
+    data_table.table(rows, id_of, @columns, default_sort: default_sort, choices: @choices)
+}
+
+fn head_columns() -> List<Column> {
+  [
+    column("head.learner", "Learner", cell_class: "wrap"),
+    column("head.crop", "Crop", filter: true, cell_class: "wrap", also_shows: ["head.crop_suffix"]),
+  ]
+}
+
+view HeadCell(head: RowHead, field: Str) {
+  if field == "head.learner" {
+    <span class="learner">
+      <Avatar name={head.learner}/><a class="row-link" href="/sowings/{head.id}">{head.learner}</a>
+    </span>
+  } else {
+    {head.crop}
+    if not head.crop_suffix.is_empty() { <span class="muted">{head.crop_suffix}</span> }
+  }
+}
+
 // A column that sorts by a field, but whose cells say something else. The search reads `words`, and
 // not the field.
 fn worded_column(
@@ -22,133 +64,54 @@ fn searched_if_shown(columns: [Column]) -> List<Column> {
   columns.map(it => if it.hidden { Column { ..it, searchable: false, also_shows: [] } } else { it })
 }
 
-// A sowing, with the words that its cells say.
-data GrowingRow { sowing: Growing, attempt: Text, stage: Text, accepted: Text, standing: Text }
+// ## Growing
+
+// A sowing, with the words that its cells are searched by.
+data GrowingRow { head: RowHead, sowing: Growing, stage: Text, accepted: Text, standing: Text }
 
 GrowingRow is fields.Fields
 
 fn growing_row(sowing: Growing, today: Date) -> GrowingRow {
-  var standing = [verdict(sowing).words] + remarks(sowing, today)
-  if sowing.stall is not none { standing.push("Stalled") }  // even if it says its days behind
+  labels = standings_of(sowing).map(it => it.label())
   GrowingRow {
+    head: row_head(sowing.id, sowing.learner, sowing.crop, sowing.attempt),
     sowing,
-    attempt: attempt_words(sowing.attempt),
     stage: stage_words(sowing),
     accepted: "{sowing.accepted} of {sowing.task_count}",
-    standing: standing.join(" "),
+    standing: (labels + remarks(sowing, today)).join(" "),
   }
 }
 
 pub view GrowingTable(rows: List<Growing>, today: Date) {
-  live choices = data_table.column_choices()
-  live columns = searched_if_shown(@choices.arrange([
-    column("sowing.learner", "Learner", cell_class: "wrap"),
-    column("sowing.crop", "Crop", filter: true, cell_class: "wrap", also_shows: ["attempt"]),
+  // The table leaves rows that tie in the order that it's given them.
+  live ranked = rows.sorted_by(it => standings_of(it)[0].rank()).map(it => growing_row(it, today))
+  live growing = sowing_table(@ranked, row => row.head.id, "-sowing.days_behind", [
     worded_column("sowing.stage", "Stage", ["stage"], cell_class: "wrap"),
     worded_column("sowing.accepted", "Accepted", ["accepted"]),
     worded_column("sowing.days_behind", "Behind by", ["standing"]),
     column("sowing.late_tasks", "Late tasks", sortable: false, cell_class: "wrap"),
-  ]))
-
-  // The table leaves rows that tie in the order that it's given them.
-  live ranked = rows.sorted_by(it => rank(it)).map(it => growing_row(it, today))
-  live table = data_table.table(
-    @ranked,
-    row => row.sowing.id,
-    @columns,
-    default_sort: "-sowing.days_behind",
-    choices: @choices,
-  )
+  ])
 
   <div class="roster">
-    <data_table.Toolbar table={@table} class="roster-tools"/>
+    <data_table.Toolbar table={@growing.table} class="roster-tools"/>
     <data_table.Table
-      table={@table}
+      table={@growing.table}
       label="Growing"
       class="in-pane roster-table"
       empty="Nobody is growing anything yet."
     >
       view cell(row, field) {
         match field {
-          "sowing.learner" => <Learner id={row.sowing.id} name={row.sowing.learner}/>
-          "sowing.crop" => <CropName name={row.sowing.crop} attempt={row.attempt}/>
           "sowing.stage" => "{row.stage}"
           "sowing.accepted" => "{row.accepted}"
-          "sowing.days_behind" => <Standing sowing={row.sowing} today={today}/>
-          else => "{row.sowing.late_tasks}"
+          "sowing.days_behind" => <StandingCell sowing={row.sowing} today={today}/>
+          "sowing.late_tasks" => "{row.sowing.late_tasks}"
+          else => <HeadCell head={row.head} field={field}/>
         }
       }
     </data_table.Table>
-    <data_table.Footer table={@table}/>
+    <data_table.Footer table={@growing.table}/>
   </div>
-}
-
-// Those who are furthest behind come first, then the longest stalled, and then any moved date.
-fn rank(row: Growing) -> (Int, Int) {
-  if row.days_behind > 0 { return (0, -row.days_behind) }
-  if row.stall is some(stall) { return (1, stall.expected_by.day_number()) }
-  if row.moved_dates.is_empty() { (3, 0) } else { (2, 0) }
-}
-
-data EndedRow { sowing: Ended, attempt: Text, ended_on: Text }
-
-EndedRow is fields.Fields
-
-fn ended_row(sowing: Ended) -> EndedRow {
-  EndedRow { sowing, attempt: attempt_words(sowing.attempt), ended_on: "{sowing.ended_on}" }
-}
-
-pub view EndedTable(rows: List<Ended>) {
-  live choices = data_table.column_choices()
-  live columns = searched_if_shown(@choices.arrange([
-    column("sowing.learner", "Learner", cell_class: "wrap"),
-    column("sowing.crop", "Crop", filter: true, cell_class: "wrap", also_shows: ["attempt"]),
-    column("sowing.outcome", "Outcome"),
-    worded_column("sowing.ended_on", "Ended", ["ended_on"]),
-    column("sowing.note", "In their words", sortable: false, cell_class: "wrap"),
-  ]))
-  live worded = rows.map(it => ended_row(it))
-  live table = data_table.table(
-    @worded,
-    row => row.sowing.id,
-    @columns,
-    default_sort: "-sowing.ended_on",
-    choices: @choices,
-  )
-
-  <DataTable
-    table={@table}
-    label="Ended"
-    class="in-pane roster-table"
-    empty="No sowing has ended yet."
-  >
-    view cell(row, field) {
-      match field {
-        "sowing.learner" => <Learner id={row.sowing.id} name={row.sowing.learner}/>
-        "sowing.crop" => <CropName name={row.sowing.crop} attempt={row.attempt}/>
-        "sowing.outcome" => <span class="badge" class.success={row.sowing.outcome is :finished}>
-          {row.sowing.outcome.label}
-        </span>
-        "sowing.ended_on" => "{row.ended_on}"
-        else => "{row.sowing.note}"
-      }
-    }
-  </DataTable>
-}
-
-view Learner(id: Str, name: Str) {
-  <span class="learner">
-    <Avatar name={name}/><a class="row-link" href="/sowings/{id}">{name}</a>
-  </span>
-}
-
-fn attempt_words(attempt: Int) -> Text {
-  if attempt > 1 { " · attempt {attempt}" } else { "" }
-}
-
-view CropName(name: Str, attempt: Str) {
-  {name}
-  if not attempt.is_empty() { <span class="muted">{attempt}</span> }
 }
 
 fn stage_words(sowing: Growing) -> Text {
@@ -160,18 +123,42 @@ fn stage_words(sowing: Growing) -> Text {
   }
 }
 
-data Verdict { words: Text, tone: Literal }
+// ## A growing sowing's standing
 
-fn verdict(sowing: Growing) -> Verdict {
-  if sowing.days_behind > 0 {
-    Verdict { words: wording.days(sowing.days_behind), tone: "danger" }
-  } else if sowing.stall is not none {
-    Verdict { words: "Stalled", tone: "warning" }
-  } else if sowing.moved_dates.is_empty() {
-    Verdict { words: "On track", tone: "success" }
-  } else {
-    Verdict { words: "Date changed", tone: "warning" }
+type Standing = behind(days: Int) | stalled(expected_by: Date) | date_changed | on_track
+
+// A sowing has one standing, or two if it's both behind and stalled. The first gives its badge and
+// its place, and a search finds it by either.
+fn standings_of(sowing: Growing) -> List<Standing> {
+  var found = List<Standing>()
+  if sowing.days_behind > 0 { found.push(:behind(sowing.days_behind)) }
+  if sowing.stall is some(stall) { found.push(:stalled(stall.expected_by)) }
+  if found.is_empty() {
+    found.push(if sowing.moved_dates.is_empty() { :on_track } else { :date_changed })
   }
+
+  found
+}
+
+table Standing.label(self) -> Text {
+  :behind(days) => wording.days(days)
+  :stalled(_)   => "Stalled"
+  :date_changed => "Date changed"
+  :on_track     => "On track"
+}
+
+table Standing.tone(self) -> Literal {
+  :behind(_)                   => "danger"
+  :stalled(_) or :date_changed => "warning"
+  :on_track                    => "success"
+}
+
+// Those who are furthest behind come first, then the longest stalled, and then any moved date.
+table Standing.rank(self) -> (Int, Int) {
+  :behind(days)         => (0, -days)
+  :stalled(expected_by) => (1, expected_by.day_number())
+  :date_changed         => (2, 0)
+  :on_track             => (3, 0)
 }
 
 fn remarks(sowing: Growing, today: Date) -> List<Text> {
@@ -181,11 +168,49 @@ fn remarks(sowing: Growing, today: Date) -> List<Text> {
   [wording.expected_by(stall, today), wording.last_look(stall, today)] + marks
 }
 
-view Standing(sowing: Growing, today: Date) {
-  live badge = verdict(sowing)
+view StandingCell(sowing: Growing, today: Date) {
+  live standing = standings_of(sowing)[0]
 
   <div class="standing">
-    <span class="badge {@badge.tone}">{@badge.words}</span>
+    <span class="badge {@standing.tone()}">{@standing.label()}</span>
     for i, remark in remarks(sowing, today) key i { <small>{remark}</small> }
   </div>
+}
+
+// ## Ended
+
+data EndedRow { head: RowHead, sowing: Ended, ended_on: Text }
+
+EndedRow is fields.Fields
+
+fn ended_row(sowing: Ended) -> EndedRow {
+  head = row_head(sowing.id, sowing.learner, sowing.crop, sowing.attempt)
+  EndedRow { head, sowing, ended_on: "{sowing.ended_on}" }
+}
+
+pub view EndedTable(rows: List<Ended>) {
+  live worded = rows.map(it => ended_row(it))
+  live ended = sowing_table(@worded, row => row.head.id, "-sowing.ended_on", [
+    column("sowing.outcome", "Outcome"),
+    worded_column("sowing.ended_on", "Ended", ["ended_on"]),
+    column("sowing.note", "In their words", sortable: false, cell_class: "wrap"),
+  ])
+
+  <DataTable
+    table={@ended.table}
+    label="Ended"
+    class="in-pane roster-table"
+    empty="No sowing has ended yet."
+  >
+    view cell(row, field) {
+      match field {
+        "sowing.outcome" => <span class="badge" class.success={row.sowing.outcome is :finished}>
+          {row.sowing.outcome.label}
+        </span>
+        "sowing.ended_on" => "{row.ended_on}"
+        "sowing.note" => "{row.sowing.note}"
+        else => <HeadCell head={row.head} field={field}/>
+      }
+    }
+  </DataTable>
 }
