@@ -83,9 +83,15 @@ fn owed_event(entry: Entry) -> ical.Event? {
   }
 }
 
+// A day's entries share one label. So if any is a milestone, the label follows the rule for those,
+// which gives the year wherever the rule for deadlines does, and also when the day is far away.
 fn day_label(date: Date, entries: [Entry], today: Date) -> Text {
   has_milestone = entries.any(it => it.date == date and it.event is :milestone(_))
-  if has_milestone { wording.milestone_day(date, today) } else { wording.day(date, today) }
+  if has_milestone {
+    wording.day_with_year_if_other_or_far(date, today)
+  } else {
+    wording.day_with_year_if_other(date, today)
+  }
 }
 
 view Agenda(entries: [Entry], today: Date) {

@@ -28,7 +28,7 @@ pub view Messages(thread: Thread, today: Date) {
         <div>
           <p class="muted byline">
             <strong>{message.author}</strong>
-            " {verb(message.kind)} · {wording.day(message.sent_on, today)}"
+            " {verb(message.kind)} · {wording.day_with_year_if_other(message.sent_on, today)}"
           </p>
           if not message.note.is_blank() { <p class="prose">{message.note}</p> }
           if message.has_photo {

@@ -55,12 +55,14 @@ pub view MilestoneHead(sowing: ShownSowing, shown: ShownMilestone) {
 
 view DateLine(shown: ShownMilestone, today: Date) {
   <p>
-    match shown.date {
-      some(date) => "{wording.milestone_day(date, today)} · {wording.from_today(date, today)}"
-      none => "Not recorded"
+    if shown.date is some(date) {
+      day = wording.day_with_year_if_other_or_far(date, today)
+      "{day} · {wording.from_today(date, today)}"
+    } else {
+      "Not recorded"
     }
     if not shown.earlier_dates.is_empty() {
-      " · changed from {wording.short_days(shown.earlier_dates, today)}"
+      " · changed from {wording.days_with_year_if_far(shown.earlier_dates, today)}"
     }
   </p>
 }

@@ -75,9 +75,8 @@ view DayDialog(sowing: ShownSowing, assignment: Assignment, usual: Date, until: 
         await on.close()
       }
     >
-      <p>
-        "The usual deadline for “{assignment.task.title}” is {wording.day(usual, sowing.today)}."
-      </p>
+      usual_day = wording.day_with_year_if_other(usual, sowing.today)
+      <p>"The usual deadline for “{assignment.task.title}” is {usual_day}."</p>
       <Field label="New deadline" type="date" value={edit @draft} required autofocus/>
       <p class="muted">
         "Choose a later day, from today to {max_days_ahead} days ahead. Nobody else's deadline moves."

@@ -137,7 +137,7 @@ view Record(ended: [Summary], today: Date) {
             <small>{ending.note}</small>
           </div>
           <span class="badge" class.success={ending.outcome is :finished}>
-            "{ending.outcome.label} {wording.day(ending.ended_on, today)}"
+            "{ending.outcome.label} {wording.day_with_year_if_other(ending.ended_on, today)}"
           </span>
         </li>
       }

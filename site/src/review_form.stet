@@ -17,7 +17,8 @@ pub view ReviewForm(submission: Submission, assignment: Assignment, learner: Str
   // Accepting can't be undone, and the next report takes this one's place under the pointer.
   fn is_sure() -> Bool {
     date = submission.date else panic("a report only waits while its date is recorded")
-    detail = "This is final, and locks their day of {assignment.task.milestone.noun} at {wording.milestone_day(date, today)}."
+    day = wording.day_with_year_if_other_or_far(date, today)
+    detail = "This is final, and locks their day of {assignment.task.milestone.noun} at {day}."
     await dialog.confirm("Accept {learner}'s report?", detail: detail, accept: "Accept and lock")
   }
 
@@ -29,8 +30,10 @@ pub view ReviewForm(submission: Submission, assignment: Assignment, learner: Str
 
   <form key={(submission.sowing_id, submission.task_id)} on.submit={await decide(form)}>
     if submission.date is some(date) and not submission.earlier_dates.is_empty() {
-      (earlier, current) =
-        (wording.short_days(submission.earlier_dates, today), wording.short_day(date, today))
+      (earlier, current) = (
+        wording.days_with_year_if_far(submission.earlier_dates, today),
+        wording.day_with_year_if_far(date, today),
+      )
       <p class="alert warning">
         "The day of {assignment.task.milestone.noun} was changed from {earlier} to {current}."
       </p>

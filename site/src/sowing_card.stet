@@ -22,7 +22,7 @@ pub view SowingCard(sowing: Summary, today: Date) {
           <Plant kind={sowing.kind} stage={milestone} is_reached={date is not none}/>
           {milestone.label}
           <small class="muted">
-            {date.map(day => wording.short_day(day, today)) else "not yet"}
+            {date.map(day => wording.day_with_year_if_far(day, today)) else "not yet"}
           </small>
         </li>
       }

@@ -74,7 +74,9 @@ view Attempts(sowing: ShownSowing) {
 view EndingNotice(ending: ShownEnding, today: Date) {
   <div class="alert" class.success={ending.outcome is :finished}>
     <div>
-      <strong>"{ending.outcome.label} on {wording.day(ending.ended_on, today)}"</strong>
+      <strong>
+        "{ending.outcome.label} on {wording.day_with_year_if_other(ending.ended_on, today)}"
+      </strong>
       if not ending.note.is_blank() { <p class="prose">{ending.note}</p> }
     </div>
   </div>

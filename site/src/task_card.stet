@@ -33,7 +33,9 @@ pub view TaskCard(sowing: ShownSowing, assignment: Assignment) {
         <h3>{@task.title}</h3>
         <p>
           {@task.timing()}
-          if assignment.due is some(due) { " · by {wording.day(due, sowing.today)}" }
+          if assignment.due is some(due) {
+            " · by {wording.day_with_year_if_other(due, sowing.today)}"
+          }
         </p>
         if sowing.summary.outlook.forecasts.for_task(@task) is some(span) {
           <p class="forecast">{wording.likely_due(span, sowing.today)}</p>
