@@ -66,7 +66,7 @@ All the proofs take Stet's store and accounts on trust.
 ## What's checked on every save
 Dates and ranges are in order, a range is within 1 to 365 days, a learner has one growing sowing of a crop, a sowing's crop exists and isn't deleted, only a mentor sets someone else's name, and nobody's own steps take their sowings over 10 MB, apart from stopping or finishing one (src/allowance.stet).
 
-An invitation is noted as on the word of whoever changed it. No admin's change is saved if it would leave an unused invitation to be a mentor or an admin on the word of someone who is disabled or no longer an admin. That leaves out invitations whose sender isn't known.
+An invitation's sponsor is whoever changed it. No admin's change is saved if it would leave an unused invitation to be a mentor or an admin with a sponsor who is disabled or no longer an admin. That leaves out invitations whose sponsor isn't known.
 
 ## What's only tested
 - Everything on the page. That includes the file for a calendar app, "Came on time", what a task says about its extra time, which days have their year, that the month grid doesn't cut off an expected milestone, that a stalled row doesn't say "On track", the order of the rows, what a search finds, that long names leave every column in view, and that the first row fits a phone. A row with a very long list of late tasks can still be taller than the screen.

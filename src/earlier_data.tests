@@ -69,13 +69,13 @@ test "data from before more time opens with every deadline as it was" {
 // Ann, Bo, Cy and Dee joined in that order, and sowed Bush beans on February 28. Dee handed in
 // Water that day, and on March 1 Cy did at 07:00 and Bo at 08:00. Admin and Pat are admins. Admin
 // invited Tam as a mentor, and Pat invited Quin as an admin and Lee as a learner.
-const before_senders_and_places = embed "earlier_data/before_senders_and_places/"
+const before_sponsors_and_queue_ids = embed "earlier_data/before_sponsors_and_queue_ids/"
 const tams_code = "5d82faf7639d77cc82287e2562613fbn"
 const quins_code = "4d4b0494e96d007f195cb58149ec648n"
 const lees_code = "94e05c430f3e38406b8ee4a3360d040n"
 
-test "data from before senders and places opens with its queue and its invitations as they were" {
-  play_on(before_senders_and_places, () => {
+test "data from before sponsors and queue ids opens with its queue and its invitations as they were" {
+  play_on(before_sponsors_and_queue_ids, () => {
     admin = signed_in("admin")
     expect learners_waiting(admin) == ["dee", "bo", "cy"]
     expect standings_on_page(admin) == (List.filled(4, Text("On track")), ["0", "0"])
@@ -87,15 +87,15 @@ test "data from before senders and places opens with its queue and its invitatio
 
 test "an earlier invitation to be a mentor or an admin is withdrawn when any admin is removed" {
   removal = each(removals)
-  play_on(before_senders_and_places, () => {
+  play_on(before_sponsors_and_queue_ids, () => {
     admin = signed_in("admin")
     remove(admin, id_of(admin, "pat"), removal)
     expect [tams_code, quins_code, lees_code].map(code => accepts(code)) == [false, false, true]
   })
 }
 
-test "an earlier invitation only has a known sender once it's sent again" {
-  play_on(before_senders_and_places, () => {
+test "an earlier invitation only has a known sponsor once it's sent again" {
+  play_on(before_sponsors_and_queue_ids, () => {
     admin = signed_in("admin")
     (_, new_code) = send_invitation(admin, "tam", :mentor)
     admin.send(Server.people.set_role(id_of(admin, "lee"), :mentor))
@@ -105,7 +105,7 @@ test "an earlier invitation only has a known sender once it's sent again" {
 }
 
 test "an earlier invitation outlasts any change that removes no admin" {
-  play_on(before_senders_and_places, () => {
+  play_on(before_sponsors_and_queue_ids, () => {
     admin = signed_in("admin")
     admin.send(Server.people.set_role(id_of(admin, "pat"), :admin))
     admin.send(Server.people.set_disabled(id_of(admin, "pat"), false))
@@ -119,7 +119,7 @@ test "an earlier invitation outlasts any change that removes no admin" {
 }
 
 test "earlier reports come first within their day, in the order that they had, even if added to" {
-  play_on(before_senders_and_places, () => {
+  play_on(before_sponsors_and_queue_ids, () => {
     for name in ["ann", "cy", "bo", "dee"] {
       learner = signed_in(name)
       hand_in(learner, learner.send(Server.plot.mine()).sowings[0].id, water)

@@ -1,5 +1,5 @@
 // Three admins invite people, change their roles and remove each other, in generated orders. After
-// each step, People has to agree with a plain model of who stands behind each invitation.
+// each step, People has to agree with a plain model of who sponsors each invitation.
 import server/scenarios { TestClient }
 import ./account { signed_in }
 import ./main { play }
@@ -17,7 +17,7 @@ type Step =
   | accept(Guest)
   | remove_and_restore(Admin, Removal)
 
-data Account { role: Role, is_invited: Bool, word_of: Admin }
+data Account { role: Role, is_invited: Bool, sponsor: Admin }
 
 type Office {
   admins: List<TestClient>,
@@ -30,12 +30,12 @@ fn Office.apply(edit self, step: Step) {
     :invite(by, guest, role) => {
       if @accounts.get(guest)?.is_invited == false { return }
       @codes[guest] = send_invitation(@admins[Int(by)], guest.name, role).1
-      @accounts[guest] = Account { role, is_invited: true, word_of: by }
+      @accounts[guest] = Account { role, is_invited: true, sponsor: by }
     }
     :give_role(by, guest, role) => {
       edit it = @accounts.get(guest) else return
       @admins[Int(by)].send(Server.people.set_role(id_of(@admins[0], guest.name), role))
-      it = Account { ..it, role, word_of: by }
+      it = Account { ..it, role, sponsor: by }
     }
     :accept(guest) => {
       code = @codes.get(guest) else return
@@ -46,7 +46,7 @@ fn Office.apply(edit self, step: Step) {
     :remove_and_restore(who, removal) => {
       (other, id) = (copy @admins[(Int(who) + 1) % 3], id_of(@admins[0], who.name))
       remove(other, id, removal)
-      @accounts.retain((_, it) => not it.is_invited or it.role is :learner or it.word_of != who)
+      @accounts.retain((_, it) => not it.is_invited or it.role is :learner or it.sponsor != who)
       @compare(other)
 
       other.send(Server.people.set_disabled(id, false))
@@ -65,7 +65,7 @@ fn Office.compare(self, admin: TestClient) {
 }
 
 // Each run ends by removing an admin and trying every link, so that short ones tell something too.
-test "an invitation to be a mentor or an admin lasts just as long as the admin behind it" (
+test "an invitation to be a mentor or an admin lasts just as long as its sponsor is an admin" (
   steps: List<Step>,
   leaver: Admin,
   removal: Removal,

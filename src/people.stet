@@ -80,26 +80,35 @@ fn remove_invited(staff: Staff, edit db: State, edit tx: Tx, id: Str) {
   db.sponsors.remove(id)
 }
 
-// Someone who is only invited to be an admin isn't one yet.
-fn is_admin(tx: Tx, id: Str) -> Bool {
+// Someone who is only invited to be an admin has the role, but can't have sponsored anyone.
+fn has_joined_as_admin(tx: Tx, id: Str) -> Bool {
   tx.members.get(id) is some(it) and it.role >= Role.admin.rank() and not it.invited
 }
 
-// An invitation whose sender isn't known may be this admin's too.
-fn withdraw_staff_invited_by(staff: Staff, edit db: State, edit tx: Tx, admin_id: Str) {
+// An invitation whose sponsor isn't known may be anyone's.
+fn may_have_sponsored(db: State, admin_id: Str, invited_id: Str) -> Bool {
+  sponsor_id = db.sponsors.get(invited_id) else return true
+  sponsor_id == admin_id
+}
+
+// Withdraws each invitation to be a mentor or an admin that this admin may have sponsored.
+fn withdraw_staff_maybe_sponsored_by(staff: Staff, edit db: State, edit tx: Tx, admin_id: Str) {
   for member in tx.members.list().items {
-    if not member.invited or member.role < Role.mentor.rank() { continue }
-    if db.sponsors.get(member.id) is some(sponsor_id) and sponsor_id != admin_id { continue }
-    remove_invited(staff, edit db, edit tx, member.id)
+    is_invited_staff = member.invited and member.role >= Role.mentor.rank()
+    if is_invited_staff and may_have_sponsored(db, admin_id, member.id) {
+      remove_invited(staff, edit db, edit tx, member.id)
+    }
   }
 }
 
 export mutation set_role(staff: Staff, edit db: State, edit tx: Tx, id: Text, role: Role) {
   roles.check_at_least(staff.role, :admin)
-  is_demotion = is_admin(tx, id) and role is not :admin
+  is_demotion = has_joined_as_admin(tx, id) and role is not :admin
   members.set_role(edit tx, id, role.rank(), members.as_staff(staff), database)
-  if db.sponsors.has(id) { db.sponsors.put(id, tx.user_id) }  // An unknown sender stays unknown.
-  if is_demotion { withdraw_staff_invited_by(staff, edit db, edit tx, id) }
+  if db.sponsors.has(id) { db.sponsors.put(id, tx.user_id) }  // An unknown sponsor stays so.
+  if is_demotion {
+    withdraw_staff_maybe_sponsored_by(staff, edit db, edit tx, id)
+  }
 }
 
 // For someone who has left. They're signed out and can't sign in, and their rows stay.
@@ -112,7 +121,9 @@ export mutation set_disabled(
 ) {
   if is_disabled {
     members.disable(edit tx, id, members.as_staff(staff), database)
-    if is_admin(tx, id) { withdraw_staff_invited_by(staff, edit db, edit tx, id) }
+    if has_joined_as_admin(tx, id) {
+      withdraw_staff_maybe_sponsored_by(staff, edit db, edit tx, id)
+    }
   } else {
     members.enable(edit tx, id, members.as_staff(staff), database)
   }

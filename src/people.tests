@@ -180,14 +180,13 @@ test "removing an admin withdraws their invitations to be a mentor or an admin, 
   })
 }
 
-test "an admin who sets an invitation's role takes it over from the one who sent it"
-    with scenarios {
-  is_sender_removed = each(true, false)
+test "an admin who sets an invitation's role becomes its sponsor" with scenarios {
+  is_pat_removed = each(true, false)
   play(() => {
     (mo, (pat, pat_id)) = (signed_in("admin"), invited("pat", :admin))
     (quin_id, code) = send_invitation(pat, "quin", :admin)
     mo.send(Server.people.set_role(quin_id, :mentor))
-    if is_sender_removed {
+    if is_pat_removed {
       remove(mo, pat_id, :disable)
       expect accepts(code)
       quin = signed_in("quin").send(Server.account.me())

@@ -75,8 +75,8 @@ pub type State {
   pub names: store.Table<Text, UserName> = store.Table(),
   pub crops: store.Table<Text, Crop> = store.Table(),  // by id
   pub sowings: Sowings = store.Table(),
-  // By the invited person's id, the id of whoever last sent their invitation or set their role.
-  // An invitation that an earlier release sent has no row.
+  // An invitation's sponsor is whoever last sent it or set its role. This has their id, under the
+  // invited person's. An invitation that an earlier release sent has no row.
   pub sponsors: store.Table<Text, Text> = store.Table(),
 }
 
@@ -224,13 +224,15 @@ pub State is saved_state.Stored {
       tx.keeps_rule("more time is from another mentor, and not once accepted", time_from_mentors)
     proved require kept_time
 
-    own_word = sponsors.all_new_values(before.sponsors, id => id, id => id == tx.user_id)
-    tx.guard_rule("an invitation is on the word of whoever changed it", own_word)
+    true_sponsors = sponsors.all_new_values(before.sponsors, id => id, id => id == tx.user_id)
+    tx.guard_rule("an invitation's sponsor is whoever changed it", true_sponsors)
 
     // Only an admin can give a role or remove an admin, so nobody else waits for this walk.
-    are_backed = tx.role < Role.admin.rank()
-      or sponsors.all().to_list().all(((id, sponsor_id)) => is_backed(tx.members, id, sponsor_id))
-    tx.guard_rule("an invitation to be a mentor or an admin has an admin behind it", are_backed)
+    fit_sponsors = tx.role < Role.admin.rank()
+      or sponsors.all()
+        .to_list()
+        .all(((id, sponsor_id)) => has_fit_sponsor(tx.members, id, sponsor_id))
+    tx.guard_rule("an invitation to be a mentor or an admin has an admin as sponsor", fit_sponsors)
 
     // A mentor can still answer someone whose record is full.
     room_taken = sowings.sum_by(it => it.learner, tx.user_id)
@@ -265,7 +267,8 @@ pub State is saved_state.Stored {
   }
 }
 
-fn is_backed(everyone: members.Members, id: Str, sponsor_id: Str) -> Bool {
+// An unused invitation to be a mentor or an admin needs a sponsor who is still an enabled admin.
+fn has_fit_sponsor(everyone: members.Members, id: Str, sponsor_id: Str) -> Bool {
   member = everyone.get(id) else return true
   if not member.invited or member.role < Role.mentor.rank() { return true }
   everyone.get(sponsor_id) is some(it) and it.role >= Role.admin.rank() and not it.disabled

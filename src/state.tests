@@ -55,10 +55,10 @@ test "only an admin changes the garden's settings" {
 
 // ## Invitations
 
-test "an invitation is on the word of whoever changed it" {
+test "an invitation's sponsor is whoever changed it" {
   expect broken_rule(State {}, "mo", :mentor, db => db.sponsors.put("lee", "mo")) == ""
   expect broken_rule(State {}, "mo", :mentor, db => db.sponsors.put("lee", "al"))
-    == "an invitation is on the word of whoever changed it"
+    == "an invitation's sponsor is whoever changed it"
 }
 
 fn add_member(edit tx: saved_state.Tx, name: Str, role: Role) -> Text {
@@ -67,7 +67,7 @@ fn add_member(edit tx: saved_state.Tx, name: Str, role: Role) -> Text {
   copy id
 }
 
-test "an invitation to be a mentor or an admin has an admin behind it" {
+test "an invitation to be a mentor or an admin has an admin as sponsor" {
   (offered, sponsors_role, is_disabled) = (each(Role.all), each(Role.all), each(false, true))
   var tx = saved_state.fake_tx("al", march(12).start_of_day(), Role.admin.rank()), db = State {}
   pat_id = add_member(edit tx, "pat", sponsors_role)
