@@ -48,7 +48,7 @@ fn bytes_in_work(work: Work) -> Int {
 }
 
 fn bytes_in_message(message: Message) -> Int {
-  Message { kind: _, author_id: _, note, sent_on: _, photo, arrival: _ } = message
+  Message { kind: _, author_id: _, note, sent_on: _, photo, queue_id: _ } = message
   bytes_per_part + note.size + (photo?.name.size else 0)
 }
 

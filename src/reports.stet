@@ -49,7 +49,7 @@ NewReport is backend_uploads.Change {
       note: @note,
       sent_on,
       photo,
-      arrival: tx.new_id(),
+      queue_id: tx.new_id(),
     })
 
     // These steps shorten the proof of the last claim.

@@ -31,13 +31,11 @@ pub data WaitingReport {
 pub data Queue { today: Date, reports: List<WaitingReport>, more_waiting: Int }
   where reports.size <= max_reports_shown
 
-// Whoever has waited longest comes first. Reports with no arrival came before all the others, and
-// have only their day to go by.
+// Whoever has waited longest comes first.
 export query queue(mentor: Staff, now: Now) -> Queue {
   db = database.state()
   (user, today) = (User.of_staff(mentor), garden.today(db, now))
-  places = places_in_queue(db, mentor, database.members(), today)
-    .sorted_by(place => (place.arrival[..], place.since))
+  places = places_in_queue(db, mentor, database.members(), today).sorted_by(it => it.order())
   shown = places[..min(places.size, max_reports_shown)]
   Queue {
     today,
@@ -51,7 +49,14 @@ export query waiting_count(mentor: Staff, now: Now) -> Int {
   places_in_queue(db, mentor, database.members(), garden.today(db, now)).size
 }
 
-data Place { sowing_id: Text, task_id: Text, since: Date, arrival: Text }
+data Place { sowing_id: Text, task_id: Text, since: Date, queue_id: Text }
+
+// Reports with no id are from an earlier release. So they came before all the others, and have only
+// their day to go by.
+fn Place.order(self) -> (Bool, Str, Date) {
+  has_id = not @queue_id.is_empty()
+  (has_id, @queue_id, @since)
+}
 
 // A disabled person's reports would otherwise keep everyone else's off the screen.
 fn places_in_queue(db: State, mentor: Staff, everyone: Members, today: Date) -> List<Place> {
@@ -68,7 +73,7 @@ fn places_in_queue(db: State, mentor: Staff, everyone: Members, today: Date) -> 
         sowing_id,
         task_id: it.task_id,
         since: first.sent_on,
-        arrival: first.arrival,
+        queue_id: first.queue_id,
       })
     }
   }

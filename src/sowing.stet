@@ -3,6 +3,7 @@
 import calls
 import time { Date }
 import server/backend_uploads { SavedFile }
+import server/store
 import ../share/course { Task }
 import ../share/deadlines { Progress }
 import ../share/milestones { Dates, Milestone }
@@ -15,10 +16,12 @@ pub data Message {
   note: Note,
   sent_on: Date,
   photo: SavedFile? = none,
-  // A report's sorts after every earlier report's, whatever the clock does. It's blank for a
-  // mentor's reply, and for a report that an earlier release saved.
-  arrival: Text = "",
+  // A report's id for the queue, which sorts after every earlier report's, whatever the clock does.
+  // It's blank for a mentor's reply, and for a report that an earlier release saved.
+  queue_id: Text = "",
 }
+
+pub Message is store.Row { queue_id as "arrival" }
 
 // What has been said about one task. It keeps the task as it was when it was first reported on, so
 // a later edit to the course can't move its deadline or change which date it locks.
