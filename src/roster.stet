@@ -4,7 +4,6 @@ import time { Date }
 import unicode
 import server/backend { Now, Staff, User }
 import server/members { Member }
-import ../share/course { Task, UsualTimes }
 import ../share/milestones { Milestone }
 import ../share/reporting { Outcome }
 import ./access
@@ -13,18 +12,14 @@ import ./account
 import ./assignments { Assignment }
 import ./brief
 import ./garden
+import ./marks { MovedDate }
 import ./outlook { Stall }
 import ./roles { Role }
-import ./sowing { Sowing }
-import ./sowing_rules
 import ./sowings
-import ./state { Crop, database, State }
+import ./state { database, State }
 
-// A milestone that's later than it once was, or has been cleared, which can hide being behind or
-// stalled.
-pub data MovedDate { key milestone: Milestone, earliest: Date, current: Date? }
-
-// A sowing that's stuck before a milestone is never late, so `stall` and `days_at_stage` show that.
+// A task that's waiting for its milestone can't be late, so `days_behind` doesn't show that a
+// sowing is stuck, and `stall` and `days_at_stage` do. One can be both stalled and behind.
 pub data Growing {
   id: Text,
   learner: Text,
@@ -69,52 +64,6 @@ pub fn current(everyone: [Member]) -> List<Member> { everyone.filter(it => not i
 export query overview(mentor: Staff, now: Now) -> Roster {
   db = database.state()
   roster_of(db, User.of_staff(mentor), database.members().list().items, garden.today(db, now))
-}
-
-// Whether this row is one of the learner's growing sowings, with its true days behind, stall and
-// marks.
-spec fn is_row_of(db: State, learner_id: Text, row: Growing, today: Date) -> Bool {
-  brief.sowing_of(db, learner_id, row.id) is some(sowing)
-    and sowing.ending is none
-    and brief.is_behind_by(sowing, brief.course_of(db, sowing), today, row.days_behind)
-    and outlook.is_stall_of(
-      sowing,
-      brief.course_of(db, sowing),
-      brief.usual_times_of(db, sowing),
-      today,
-      row.stall,
-    )
-    and are_marks_of(
-      sowing,
-      brief.course_of(db, sowing),
-      brief.usual_times_of(db, sowing),
-      row.moved_dates,
-    )
-}
-
-// Each date that has been put off is marked, and no other, and each mark has the true days.
-spec fn are_marks_of(
-  sowing: Sowing,
-  course: Map<Text, Task>,
-  usual: UsualTimes,
-  marks: [MovedDate],
-) -> Bool {
-  (every milestone: Milestone {
-    brief.is_put_off(sowing, course, usual, milestone)
-      == any it in marks { it.milestone == milestone }
-  })
-    and every it in marks {
-      brief.was_earliest(sowing, it.milestone, it.earliest)
-        and it.current == sowing.dates.on(it.milestone)
-    }
-}
-
-spec fn has_rows_of(db: State, learner_id: Text, rows: [Growing]) -> Bool {
-  every id: Text {
-    if brief.is_growing(db, learner_id, id) {
-      any row in rows { row.id == id }
-    }
-  }
 }
 
 fn roster_of(db: State, user: User, everyone: [Member], today: Date) -> Roster {
@@ -206,7 +155,7 @@ fn growing_row(db: State, row: SowingRow, today: Date) -> Growing {
     today,
     result.stall,
   )
-  claim are_marks_of(
+  claim marks.are_marks_of(
     row.sowing,
     brief.course_of(db, row.sowing),
     brief.usual_times_of(db, row.sowing),
@@ -231,64 +180,12 @@ fn growing_row(db: State, row: SowingRow, today: Date) -> Growing {
       .map(it => it.task.title)
       .join(", "),
     stall: sowing.outlook.stall,
-    moved_dates: moved_dates(
+    moved_dates: marks.moved_dates(
       row.sowing,
       access.crop_of(db, row),
       outlook.awaited(row.sowing, sowing.assignments),
     ),
   }
-}
-
-fn moved_dates(sowing: Sowing, crop: Crop, awaited: Milestone?) -> List<MovedDate> {
-  proved require awaited == brief.awaited(sowing, crop.tasks)
-  claim are_marks_of(sowing, crop.tasks, crop.details.usual_times, result)
-
-  Milestone.all.filter_map(it => moved_date(sowing, crop, awaited, it))
-}
-
-fn moved_date(sowing: Sowing, crop: Crop, awaited: Milestone?, milestone: Milestone) -> MovedDate? {
-  proved require awaited == brief.awaited(sowing, crop.tasks)
-  claim (result is not none)
-    == brief.is_put_off(sowing, crop.tasks, crop.details.usual_times, milestone)
-  claim if result is some(it) {
-    it.milestone == milestone
-      and brief.was_earliest(sowing, milestone, it.earliest)
-      and it.current == sowing.dates.on(milestone)
-  }
-
-  earliest = try sowing.earlier_dates(milestone).min()
-  current = sowing.dates.on(milestone)
-  if current is some(day) and day < earliest { return none }
-  is_followed =
-    assignments.tasks_for(sowing, crop.tasks).any((_, task) => task.milestone == milestone)
-
-  // Clearing a date would hide a stall just as moving it would, so `next` needn't be awaited yet.
-  starts_a_range = awaited is not none
-    and milestone.next() is some(next)
-    and sowing.dates.on(next) is none
-    and crop.details.usual_times.until(next) is not none
-  if not (is_followed or starts_a_range) or sowing.is_locked(milestone) { return none }
-  MovedDate { milestone, earliest, current }
-}
-
-// Nothing but the awaited milestone itself gets a stalled sowing out of its mentor's sight. If the
-// learner moves or clears a date instead, it's still stalled, or that date is marked.
-pub proof fn moving_a_date_hides_no_stall(
-  was: Sowing,
-  now: Sowing,
-  course: Map<Text, Task>,
-  usual: UsualTimes,
-  milestone: Milestone,
-  date: Date?,
-  today: Date,
-) {
-  require brief.stalled_after(was, course, usual, today) is not none
-  require not was.is_locked(milestone) and was.dates.on(milestone) is not none
-  require was.dates.changed(milestone, date) == now.dates
-  require sowing_rules.keeps_corrections(was, now)
-  require now.work == was.work and now.ending is none
-  claim brief.stalled_after(now, course, usual, today) is not none
-    or brief.is_put_off(now, course, usual, milestone)
 }
 
 // How long the task that's latest has been late, or 0 if none is.
@@ -319,5 +216,36 @@ fn ended_row(db: State, row: SowingRow, today: Date) -> Ended? {
     outcome,
     note,
     ended_on,
+  }
+}
+
+// ## What the claims mean
+
+// Whether this row is one of the learner's growing sowings, with its true days behind, stall and
+// marks.
+spec fn is_row_of(db: State, learner_id: Text, row: Growing, today: Date) -> Bool {
+  brief.sowing_of(db, learner_id, row.id) is some(sowing)
+    and sowing.ending is none
+    and brief.is_behind_by(sowing, brief.course_of(db, sowing), today, row.days_behind)
+    and outlook.is_stall_of(
+      sowing,
+      brief.course_of(db, sowing),
+      brief.usual_times_of(db, sowing),
+      today,
+      row.stall,
+    )
+    and marks.are_marks_of(
+      sowing,
+      brief.course_of(db, sowing),
+      brief.usual_times_of(db, sowing),
+      row.moved_dates,
+    )
+}
+
+spec fn has_rows_of(db: State, learner_id: Text, rows: [Growing]) -> Bool {
+  every id: Text {
+    if brief.is_growing(db, learner_id, id) {
+      any row in rows { row.id == id }
+    }
   }
 }
