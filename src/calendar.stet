@@ -11,8 +11,8 @@ import ./assignments
 import ./brief
 import ./garden
 import ./outlook
+import ./people
 import ./roles { Role }
-import ./roster
 import ./sowings { Summary }
 import ./state { database, State }
 
@@ -69,7 +69,8 @@ fn calendar_of(db: State, user: User, everyone: [Member], today: Date) -> Calend
   claim every i in 1..result.entries.size { result.entries[i - 1].date <= result.entries[i].date }
 
   var entries = plot_entries(db, user, user.id, :learner, today)
-  others = roster.current(everyone).filter(it => access.is_mentor(user) and it.id != user.id)
+  others =
+    everyone.filter(people.is_current).filter(it => access.is_mentor(user) and it.id != user.id)
   for done, member in others {
     invariant every it in others[..done] { has_plot(entries, db, it.id, :mentor, today) }
 

@@ -5,7 +5,7 @@
 // Nothing here sets a password or an address, since whoever can do that can sign in as anyone, and
 // read what's private to them. People choose their own passwords, by a link that's mailed to them.
 import server/backend { After, Staff, Tx }
-import server/members
+import server/members { Member }
 import server/password_reset
 import ./account
 import ./account { UserName }
@@ -110,6 +110,10 @@ export mutation set_role(staff: Staff, edit db: State, edit tx: Tx, id: Text, ro
     withdraw_staff_maybe_sponsored_by(staff, edit db, edit tx, id)
   }
 }
+
+// Learners, Reports and the mentors' calendars list only current members. Someone who has left
+// would otherwise be behind for ever, and their reports would keep others' off the screen.
+pub fn is_current(member: Member) -> Bool { not member.disabled }
 
 // For someone who has left. They're signed out and can't sign in, and their rows stay.
 export mutation set_disabled(

@@ -11,6 +11,7 @@ import ./assignments { Assignment }
 import ./brief
 import ./extensions { ShownExtension }
 import ./garden
+import ./people
 import ./sowing { Sowing }
 import ./sowing_rules
 import ./sowings
@@ -58,14 +59,13 @@ fn Place.order(self) -> (Bool, Str, Date) {
   (has_id, @queue_id, @since)
 }
 
-// A disabled person's reports would otherwise keep everyone else's off the screen.
 fn places_in_queue(db: State, mentor: Staff, everyone: Members, today: Date) -> List<Place> {
   user = User.of_staff(mentor)
   var places = List<Place>()
   for sowing_id in access.growing_ids(db, mentor) {
     row = access.sowing(db, user, sowing_id)
     if not access.may_review(user, row) { continue }
-    if everyone.get(row.learner_id)?.disabled == true { continue }
+    if everyone.get(row.learner_id) is some(learner) and not people.is_current(learner) { continue }
     for it in assignments.all(row.sowing, access.crop_of(db, row).tasks, today) {
       if it.status is not :in_review { continue }
       first = row.sowing.work.get(it.task_id)?.first_unanswered() else panic("it was handed in")

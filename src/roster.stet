@@ -14,6 +14,7 @@ import ./brief
 import ./garden
 import ./marks { MovedDate }
 import ./outlook { Stall }
+import ./people
 import ./roles { Role }
 import ./sowings
 import ./state { database, State }
@@ -58,9 +59,6 @@ pub data Roster {
   learners_stalled: Int = 0,
 }
 
-// Someone who has left would otherwise be behind for ever.
-pub fn current(everyone: [Member]) -> List<Member> { everyone.filter(it => not it.disabled) }
-
 export query overview(mentor: Staff, now: Now) -> Roster {
   db = database.state()
   roster_of(db, User.of_staff(mentor), database.members().list().items, garden.today(db, now))
@@ -90,7 +88,8 @@ fn roster_of(db: State, user: User, everyone: [Member], today: Date) -> Roster {
   }
 
   var roster = Roster { today }
-  by_name = current(everyone).sorted_by(it => unicode.lower(account.name_of(db, it.id)))
+  by_name =
+    everyone.filter(people.is_current).sorted_by(it => unicode.lower(account.name_of(db, it.id)))
   for done, member in by_name {
     invariant roster.today == today
     invariant every row in roster.growing {
