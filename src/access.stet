@@ -71,25 +71,14 @@ pub fn own_sowing(db: State, user: User, id: Str) -> SowingRow {
 
 pub fn may_review(user: User, row: SowingRow) -> Bool { is_mentor(user) and not is_own(user, row) }
 
-pub fn sowing_to_review(db: State, mentor: Staff, tx: Tx, id: Str) -> SowingRow {
-  row = sowing(db, User.of_staff(mentor), id)
-  if row.learner_id == tx.user_id {
-    fail calls.forbidden("Another mentor has to review your own report.")
-  }
-
-  row
-}
-
 pub fn may_extend(user: User, row: SowingRow) -> Bool {
   is_mentor(user) and not is_own(user, row) and not row.sowing.has_ended()
 }
 
-pub fn sowing_to_extend(db: State, mentor: Staff, tx: Tx, id: Str) -> SowingRow {
+// For a step that no mentor may take on their own sowing. One who tries is given `refusal`.
+pub fn others_sowing(db: State, mentor: Staff, tx: Tx, id: Str, refusal: Literal) -> SowingRow {
   row = sowing(db, User.of_staff(mentor), id)
-  if row.learner_id == tx.user_id {
-    fail calls.forbidden("Only another mentor can change how much time you have.")
-  }
-
+  if row.learner_id == tx.user_id { fail calls.forbidden(refusal) }
   row
 }
 

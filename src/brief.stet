@@ -231,6 +231,11 @@ pub spec fn sowing_of(db: State, learner_id: Text, id: Text) -> Sowing? {
   (try db.sowings.row(id)).read(private_rows.read_as(learner_id))
 }
 
+// The same, whoever's it is.
+pub spec fn sowing_at(db: State, id: Text) -> Sowing? {
+  sowing_of(db, (try db.sowings.row(id)).owner, id)
+}
+
 pub spec fn course_of(db: State, sowing: Sowing) -> Map<Text, Task> {
   if db.crops.row(sowing.crop_id) is some(crop) { crop.tasks } else { Map() }
 }
@@ -259,5 +264,28 @@ pub spec fn is_own_step(
     and sowing_rules.only_hands_in(was, now, learner_id)
     and sowing_rules.follows_course(was, now, course_of(before, was))
     and sowing_rules.ends_truly(was, now)
+    and sowing_rules.is_dated_truly(was, now, before.garden.today(at))
+}
+
+// The same, for a mentor's step on someone else's sowing. It leaves all alone but that sowing's
+// reports and extra time.
+pub spec fn is_mentors_step(
+  before: State,
+  after: State,
+  mentor_id: Text,
+  id: Text,
+  at: Moment,
+) -> Bool {
+  identical(after, State { ..before, sowings: after.sowings })
+    and after.sowings.differs_only_at(before.sowings, id)
+    and before.sowings.row(id) is some(stored)
+    and stored.owner != mentor_id
+    and after.sowings.row(id)?.owner == stored.owner
+    and sowing_at(before, id) is some(was)
+    and sowing_at(after, id) is some(now)
+    and identical(now, Sowing { ..was, work: now.work, extensions: now.extensions })
+    and sowing_rules.keeps_the_record(was, now)
+    and sowing_rules.only_reviews(was, now, mentor_id)
+    and sowing_rules.extends_truly(was, now, mentor_id)
     and sowing_rules.is_dated_truly(was, now, before.garden.today(at))
 }

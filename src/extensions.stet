@@ -22,6 +22,8 @@ pub fn shown(db: State, sowing: Sowing, task_id: Str) -> ShownExtension? {
   ShownExtension { task_id, until: saved.until, given_by: account.name_of(db, saved.given_by) }
 }
 
+const own_time = "Only another mentor can change how much time you have."
+
 // Gives more time, replaces its day, or takes it back if the day is none.
 export mutation set(
   mentor: Staff,
@@ -31,31 +33,30 @@ export mutation set(
   task_id: Text,
   change: Edit<Date?>,
 ) -> Date? {
-  // No other sowing or crop changes, and in this sowing, nothing but this task's extra time. The
-  // proofs of `State.rules` go by these claims too.
-  claim if fails { identical(db, old db) }
-  claim identical(db, State { ..old db, sowings: db.sowings }) and identical(tx, old tx)
+  // The day is one that may be given, and nothing in the sowing changes but this task's extra time.
   claim if succeeds {
-    db.sowings.differs_only_at(old db.sowings, id)
-      and db.sowings.row(id) is some(stored)
-      and stored.owner != tx.user_id
-      and (old db).sowings.row(id)?.owner == stored.owner
-      and brief.sowing_of(old db, stored.owner, id) is some(was)
-      and brief.sowing_of(db, stored.owner, id) is some(now)
+    brief.sowing_at(old db, id) is some(was)
+      and brief.sowing_at(db, id) is some(now)
       and brief.may_extend(was, brief.course_of(db, was), task_id, result, db.garden.today(tx.now))
       and now.extensions.get(task_id)?.until == result
       and brief.only_extends(was, now, task_id)
-      and sowing_rules.keeps_the_record(was, now)
-      and sowing_rules.extends_truly(was, now, tx.user_id)
   }
 
-  var row = access.sowing_to_extend(db, mentor, tx, id)
+  // The proofs of `State.rules` go by these claims, since the body is too long for them to read.
+  claim identical(tx, old tx)
+  claim if fails {
+    identical(db, old db)
+  } else {
+    brief.is_mentors_step(old db, db, tx.user_id, id, tx.now)
+  }
+
+  var row = access.others_sowing(db, mentor, tx, id, own_time)
   until = change.over(row.sowing.extensions.get(task_id)?.until)
   (course, today) = (access.crop_of(db, row).tasks, garden.today(db, tx.now))
   spec earlier = row.sowing
   extend(edit row.sowing, course, task_id, until, tx.user_id, today)
 
-  // These steps shorten the proof of the last claim.
+  // These steps shorten the proofs of the claims.
   prove row.sowing.extensions.get(task_id)?.until == until
   prove brief.only_extends(earlier, row.sowing, task_id)
   prove sowing_rules.extends_truly(earlier, row.sowing, tx.user_id)

@@ -12,7 +12,6 @@ import ./brief
 import ./extensions { ShownExtension }
 import ./garden
 import ./people
-import ./sowing { Sowing }
 import ./sowing_rules
 import ./sowings
 import ./state { database, State }
@@ -98,6 +97,8 @@ fn report_at(db: State, user: User, place: Place, today: Date) -> WaitingReport 
   }
 }
 
+const own_report = "Another mentor has to review your own report."
+
 export mutation decide(
   mentor: Staff,
   edit db: State,
@@ -106,45 +107,38 @@ export mutation decide(
   verdict: Verdict,
   note: Note,
 ) {
+  spec id = seen.value.sowing_id
+
   // Messages are only ever added, so a report with as many as the mentor saw is the one they saw.
   claim if succeeds {
-    db.sowings.row(seen.value.sowing_id) is some(stored)
-      and brief.sowing_of(old db, stored.owner, seen.value.sowing_id) is some(was)
+    brief.sowing_at(old db, id) is some(was)
       and was.work.get(seen.value.task_id) is some(report)
       and report.messages.size == seen.value.message_count
       and was.dates.on(report.task.milestone) == seen.value.date
   }
 
-  // It's that report that gets their verdict, and no other.
+  // It's that report that gets their verdict, and no other, and nobody's extra time changes.
   claim if succeeds {
-    db.sowings.differs_only_at(old db.sowings, seen.value.sowing_id)
-      and db.sowings.row(seen.value.sowing_id) is some(stored)
-      and brief.sowing_of(old db, stored.owner, seen.value.sowing_id) is some(was)
-      and brief.sowing_of(db, stored.owner, seen.value.sowing_id) is some(now)
+    brief.sowing_at(old db, id) is some(was)
+      and brief.sowing_at(db, id) is some(now)
       and brief.progress(now, seen.value.task_id)
         == (if verdict is :accept { Progress.accepted } else { Progress.sent_back })
-      and every id: Text {
-        id == seen.value.task_id or now.work.get(id) == was.work.get(id)
+      and identical(now.extensions, was.extensions)
+      and every other: Text {
+        other == seen.value.task_id or now.work.get(other) == was.work.get(other)
       }
   }
 
   // The proofs of `State.rules` go by these claims, since the body is too long for them to read.
-  claim if fails { identical(db, old db) }
-  claim identical(db, State { ..old db, sowings: db.sowings }) and identical(tx, old tx)
-  claim if succeeds {
-    db.sowings.row(seen.value.sowing_id) is some(stored)
-      and stored.owner != tx.user_id
-      and (old db).sowings.row(seen.value.sowing_id)?.owner == stored.owner
-      and brief.sowing_of(old db, stored.owner, seen.value.sowing_id) is some(was)
-      and brief.sowing_of(db, stored.owner, seen.value.sowing_id) is some(now)
-      and identical(now, Sowing { ..was, work: now.work })
-      and sowing_rules.keeps_the_record(was, now)
-      and sowing_rules.only_reviews(was, now, tx.user_id)
-      and sowing_rules.is_dated_truly(was, now, db.garden.today(tx.now))
+  claim identical(tx, old tx)
+  claim if fails {
+    identical(db, old db)
+  } else {
+    brief.is_mentors_step(old db, db, tx.user_id, id, tx.now)
   }
 
   task_id = seen.value.task_id
-  var row = access.sowing_to_review(db, mentor, tx, seen.value.sowing_id)
+  var row = access.others_sowing(db, mentor, tx, seen.value.sowing_id, own_report)
   work = row.sowing.work.get(task_id) else fail calls.not_found()
   seen.check_unchanged(
     threads.submission(row, task_id, work),
