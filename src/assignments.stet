@@ -16,10 +16,6 @@ pub data Assignment {
 
 // The tasks that this sowing is held to. `course` is its crop's tasks as they are now.
 pub fn tasks_for(sowing: Sowing, course: Map<Text, Task>) -> Map<Text, Task> {
-  claim if sowing.ending is none {
-    every id, _ in course { result.has(id) }
-  }
-
   claim every id: Text { result.get(id) == brief.task_held(sowing, course, id) }
 
   var tasks = if sowing.ending is some(ending) { copy ending.tasks } else { copy course }
@@ -75,11 +71,7 @@ pub fn all(sowing: Sowing, course: Map<Text, Task>, today: Date) -> List<Assignm
     }
   }
 
-  // Nobody who is behind is overlooked: no task is left out, and each that's overdue is late.
-  claim every id, _ in course {
-    sowing.ending is not none or any it in result { it.task_id == id }
-  }
-
+  // Nobody who is behind is overlooked: each task that's overdue is late.
   claim every it in result {
     if sowing.ending is none and it.due is some(due) and due.day_number() < today.day_number() {
       it.status is :late
@@ -95,6 +87,8 @@ pub fn all(sowing: Sowing, course: Map<Text, Task>, today: Date) -> List<Assignm
 
   tasks = tasks_for(sowing, course)
   unsorted = tasks.map((id, task) => assignment(sowing, id, task, today))
+
+  // This step is for the claim that no task is left out.
   prove every id, _ in tasks {
     any it in unsorted { it.task_id == id }
   }

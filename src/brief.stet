@@ -16,6 +16,12 @@ pub spec fn task_held(sowing: Sowing, course: Map<Text, Task>, id: Text) -> Task
   if sowing.ending is some(ending) { ending.tasks.get(id) } else { course.get(id) }
 }
 
+// The claims that no task is left out all rest on `task_held`, so it has a claim of its own.
+pub proof fn a_growing_sowing_is_held_to_every_task(sowing: Sowing, course: Map<Text, Task>) {
+  require sowing.ending is none
+  claim every id, _ in course { task_held(sowing, course, id) is not none }
+}
+
 // The number of the milestone's day, plus the task's days.
 pub spec fn usual_last_day(sowing: Sowing, task: Task) -> Int? {
   start = match task.milestone {
