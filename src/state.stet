@@ -102,12 +102,15 @@ pub State is saved_state.Stored {
 
   // This runs after every change, and nothing is saved if a rule is broken. Each `proved require`
   // has the prover show that no mutation can break its rule.
+  //
+  // The order matters. For each mutation, a rule's proof reads all the rules above it, and that's
+  // near the most that the prover takes. So the rules that are only checked come last. And if a
+  // change breaks several, only the first is reported, which src/state.tests relies on.
   fn rules(before: State, after: State, edit tx: saved_state.Tx) {
     State { garden, names, crops, sowings, sponsors } = after
     is_mentor = tx.role >= Role.mentor.rank()
 
-    only_own_name = names.all_changes(before.names, (member_id, _, _) => member_id == tx.user_id)
-    tx.guard_rule("only a mentor can set someone else's name", only_own_name or is_mentor)
+    // ## Proved: the garden and its crops
 
     garden_by_admins = garden == before.garden or tx.role >= Role.admin.rank()
     kept_garden = tx.keeps_rule("only an admin changes the garden's settings", garden_by_admins)
@@ -116,6 +119,16 @@ pub State is saved_state.Stored {
     crops_by_mentors = crops.all_changes(before.crops, (_, _, _) => is_mentor)
     kept_crops = tx.keeps_rule("only a mentor writes crops and tasks", crops_by_mentors)
     proved require kept_crops
+
+    // This isn't an invariant, since an earlier release may have saved such a crop.
+    have_tasks = crops.all_changes(before.crops, (_, old_crop, new_crop) => {
+      not is_open_and_empty(new_crop) or is_open_and_empty(old_crop)
+    })
+
+    kept_tasks = tx.keeps_rule("no crop is left open with no task", have_tasks)
+    proved require kept_tasks
+
+    // ## Proved: whose a sowing is, and who may change what in it
 
     start_blank = sowings.all_changes(before.sowings, (_, old_row, new_row) => {
       (none, some(added)) = (old_row, new_row) else return true
@@ -152,6 +165,19 @@ pub State is saved_state.Stored {
     kept_own_part =
       tx.keeps_rule("the learner reports, and a mentor who isn't them reviews", own_part)
     proved require kept_own_part
+
+    time_from_mentors = all_edits(before.sowings, sowings, (learner_id, was, now) => {
+      now.extensions == was.extensions
+        or (is_mentor
+          and learner_id != tx.user_id
+          and sowing_rules.extends_truly(was, now, tx.user_id))
+    })
+
+    kept_time =
+      tx.keeps_rule("more time is from another mentor, and not once accepted", time_from_mentors)
+    proved require kept_time
+
+    // ## Proved: what a sowing keeps, whoever changes it
 
     stay_accepted = all_edits(
       before.sowings,
@@ -190,6 +216,8 @@ pub State is saved_state.Stored {
     kept_outcomes = tx.keeps_rule("a sowing's outcome fits its record", true_outcomes)
     proved require kept_outcomes
 
+    // ## Proved: days
+
     // With the next rule, this keeps every saved date out of the future.
     today = before.garden.today(tx.now)
     true_days = sowings.all_changes(before.sowings, (_, old_row, new_row) => {
@@ -205,24 +233,10 @@ pub State is saved_state.Stored {
     kept_day = tx.keeps_rule("the garden's day doesn't go back", day_stays)
     proved require kept_day
 
-    // This isn't an invariant, since an earlier release may have saved such a crop.
-    have_tasks = crops.all_changes(before.crops, (_, old_crop, new_crop) => {
-      not is_open_and_empty(new_crop) or is_open_and_empty(old_crop)
-    })
+    // ## Only checked: names, invitations and room
 
-    kept_tasks = tx.keeps_rule("no crop is left open with no task", have_tasks)
-    proved require kept_tasks
-
-    time_from_mentors = all_edits(before.sowings, sowings, (learner_id, was, now) => {
-      now.extensions == was.extensions
-        or (is_mentor
-          and learner_id != tx.user_id
-          and sowing_rules.extends_truly(was, now, tx.user_id))
-    })
-
-    kept_time =
-      tx.keeps_rule("more time is from another mentor, and not once accepted", time_from_mentors)
-    proved require kept_time
+    only_own_name = names.all_changes(before.names, (member_id, _, _) => member_id == tx.user_id)
+    tx.guard_rule("only a mentor can set someone else's name", only_own_name or is_mentor)
 
     true_sponsors = sponsors.all_new_values(before.sponsors, id => id, id => id == tx.user_id)
     tx.guard_rule("an invitation's sponsor is whoever changed it", true_sponsors)
