@@ -188,7 +188,6 @@ export mutation not_yet(user: User, edit db: State, edit tx: Tx, id: Text, miles
   // These steps shorten the proof of the last claim.
   prove sowing_rules.keeps_the_record(was, row.sowing)
   prove sowing_rules.is_dated_truly(was, row.sowing, today)
-  prove row.sowing.extensions == was.extensions
   prove sowing_rules.only_hands_in(was, row.sowing, user.id)
   prove sowing_rules.follows_course(was, row.sowing, course)
   prove sowing_rules.ends_truly(was, row.sowing)
