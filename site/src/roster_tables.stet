@@ -3,6 +3,8 @@ import avatar { Avatar }
 import fields
 import time { Date }
 import extra/data_table { Column, DataTable, column }
+import ../../share/milestones { Milestone }
+import ../../share/reporting { Outcome }
 import ../../src/roster { Ended, Growing }
 import ./wording
 
@@ -66,30 +68,46 @@ fn searched_if_shown(columns: [Column]) -> List<Column> {
 
 // ## Growing
 
-// A sowing, with the words that its cells are searched by.
-data GrowingRow { head: RowHead, sowing: Growing, stage: Text, accepted: Text, standing: Text }
+// Three columns sort by a field of the sowing's, and are searched by the words that follow it here.
+data GrowingRow {
+  head: RowHead,
+  stage: Milestone?,
+  stage_words: Text,
+  accepted: Int,
+  accepted_words: Text,
+  days_behind: Int,
+  standing_words: Text,
+  standing: Standing,
+  remarks: List<Text>,
+  late_tasks: Text,
+}
 
 GrowingRow is fields.Fields
 
 fn growing_row(sowing: Growing, today: Date) -> GrowingRow {
-  labels = standings_of(sowing).map(it => it.label())
+  (standings, remarks) = (standings_of(sowing), remarks_on(sowing, today))
   GrowingRow {
     head: row_head(sowing.id, sowing.learner, sowing.crop, sowing.attempt),
-    sowing,
-    stage: stage_words(sowing),
-    accepted: "{sowing.accepted} of {sowing.task_count}",
-    standing: (labels + remarks(sowing, today)).join(" "),
+    stage: sowing.stage,
+    stage_words: stage_words(sowing),
+    accepted: sowing.accepted,
+    accepted_words: "{sowing.accepted} of {sowing.task_count}",
+    days_behind: sowing.days_behind,
+    standing_words: (standings.map(it => it.label()) + remarks).join(" "),
+    standing: standings[0],
+    remarks,
+    late_tasks: sowing.late_tasks,
   }
 }
 
 pub view GrowingTable(rows: List<Growing>, today: Date) {
   // The table leaves rows that tie in the order that it's given them.
-  live ranked = rows.sorted_by(it => standings_of(it)[0].rank()).map(it => growing_row(it, today))
-  live growing = sowing_table(@ranked, row => row.head.id, "-sowing.days_behind", [
-    worded_column("sowing.stage", "Stage", ["stage"], cell_class: "wrap"),
-    worded_column("sowing.accepted", "Accepted", ["accepted"]),
-    worded_column("sowing.days_behind", "Behind by", ["standing"]),
-    column("sowing.late_tasks", "Late tasks", sortable: false, cell_class: "wrap"),
+  live ranked = rows.map(it => growing_row(it, today)).sorted_by(it => it.standing.rank())
+  live growing = sowing_table(@ranked, row => row.head.id, "-days_behind", [
+    worded_column("stage", "Stage", ["stage_words"], cell_class: "wrap"),
+    worded_column("accepted", "Accepted", ["accepted_words"]),
+    worded_column("days_behind", "Behind by", ["standing_words"]),
+    column("late_tasks", "Late tasks", sortable: false, cell_class: "wrap"),
   ])
 
   <div class="roster">
@@ -102,10 +120,10 @@ pub view GrowingTable(rows: List<Growing>, today: Date) {
     >
       view cell(row, field) {
         match field {
-          "sowing.stage" => "{row.stage}"
-          "sowing.accepted" => "{row.accepted}"
-          "sowing.days_behind" => <StandingCell sowing={row.sowing} today={today}/>
-          "sowing.late_tasks" => "{row.sowing.late_tasks}"
+          "stage" => "{row.stage_words}"
+          "accepted" => "{row.accepted_words}"
+          "days_behind" => <StandingCell standing={row.standing} remarks={row.remarks}/>
+          "late_tasks" => "{row.late_tasks}"
           else => <HeadCell head={row.head} field={field}/>
         }
       }
@@ -161,39 +179,38 @@ table Standing.rank(self) -> (Int, Int) {
   :on_track             => (3, 0)
 }
 
-fn remarks(sowing: Growing, today: Date) -> List<Text> {
+fn remarks_on(sowing: Growing, today: Date) -> List<Text> {
   marks =
     sowing.moved_dates.map(it => wording.date_change(it.milestone, it.earliest, it.current, today))
   stall = sowing.stall else return marks
   [wording.expected_by(stall, today), wording.last_look(stall, today)] + marks
 }
 
-view StandingCell(sowing: Growing, today: Date) {
-  live standing = standings_of(sowing)[0]
-
+view StandingCell(standing: Standing, remarks: [Text]) {
   <div class="standing">
-    <span class="badge {@standing.tone()}">{@standing.label()}</span>
-    for i, remark in remarks(sowing, today) key i { <small>{remark}</small> }
+    <span class="badge {standing.tone()}">{standing.label()}</span>
+    for i, remark in remarks key i { <small>{remark}</small> }
   </div>
 }
 
 // ## Ended
 
-data EndedRow { head: RowHead, sowing: Ended, ended_on: Text }
+data EndedRow { head: RowHead, outcome: Outcome, ended_on: Date, ended_on_words: Text, note: Text }
 
 EndedRow is fields.Fields
 
 fn ended_row(sowing: Ended) -> EndedRow {
-  head = row_head(sowing.id, sowing.learner, sowing.crop, sowing.attempt)
-  EndedRow { head, sowing, ended_on: "{sowing.ended_on}" }
+  Ended { id, learner, crop, attempt, outcome, note, ended_on } = sowing
+  head = row_head(id, learner, crop, attempt)
+  EndedRow { head, outcome, ended_on, ended_on_words: "{ended_on}", note }
 }
 
 pub view EndedTable(rows: List<Ended>) {
   live worded = rows.map(it => ended_row(it))
-  live ended = sowing_table(@worded, row => row.head.id, "-sowing.ended_on", [
-    column("sowing.outcome", "Outcome"),
-    worded_column("sowing.ended_on", "Ended", ["ended_on"]),
-    column("sowing.note", "In their words", sortable: false, cell_class: "wrap"),
+  live ended = sowing_table(@worded, row => row.head.id, "-ended_on", [
+    column("outcome", "Outcome"),
+    worded_column("ended_on", "Ended", ["ended_on_words"]),
+    column("note", "In their words", sortable: false, cell_class: "wrap"),
   ])
 
   <DataTable
@@ -204,11 +221,11 @@ pub view EndedTable(rows: List<Ended>) {
   >
     view cell(row, field) {
       match field {
-        "sowing.outcome" => <span class="badge" class.success={row.sowing.outcome is :finished}>
-          {row.sowing.outcome.label}
+        "outcome" => <span class="badge" class.success={row.outcome is :finished}>
+          {row.outcome.label}
         </span>
-        "sowing.ended_on" => "{row.ended_on}"
-        "sowing.note" => "{row.sowing.note}"
+        "ended_on" => "{row.ended_on_words}"
+        "note" => "{row.note}"
         else => <HeadCell head={row.head} field={field}/>
       }
     }
