@@ -1,91 +1,70 @@
 # Homework from Sowing Day
 
-A beginners' course for a community garden, in which each deadline follows from the learner's own plot. It's a web page and its server, written in Stet.
+This app runs a beginners' course at a community garden, where each deadline follows from what has happened in the learner's own plot. It's a web page and its server, written in Stet.
 
-- **Learners** choose a crop, record when it's sown, sprouts and flowers, and report on each task, with a photo if they like. They get a to-do list, a calendar and forecasts of what's coming, and are asked when a milestone is expected. If a sowing fails they start again, and the old attempt stays on record.
-- **Mentors** write each crop's tasks and usual times, accept reports or send them back, give a learner more time on a task, and see who is behind, has stalled or has put a date off.
+A mentor writes the tasks for a crop, and ties each to a *milestone*: the day that it's sown, sprouts or flowers. A learner records those days, and reports on each task, with a photo if they like. They get a to-do list, a calendar and forecasts of what's coming. Mentors accept reports or send them back, give more time, and see who is behind, has stalled or has put a date off. One learner's attempt at one crop is a *sowing*. If it fails they start again, and the old one stays on record.
 
-NOTES.md has the rules in full.
+NOTES.md has the rules that must always hold, and those that aren't given here.
 
-The server removes a photo's location, and its other details, before saving it. **Photos that an earlier release saved stay as they are,** so a mentor may still be able to read where those were taken.
-
-Disabling or demoting an admin withdraws their unused invitations to be a mentor or an admin. **An earlier release didn't note who sent an invitation,** so each such one that it sent is withdrawn when any admin is next removed. If you removed an admin before upgrading, look through People for invitations that they left.
-
-**Crops that an earlier release saved have no usual times.** Give them theirs under "Edit crop", or their sowings get no forecasts, and can only stall before they're sown. Back up before you upgrade, since an earlier release can't read what this one saves.
-
-## Starting it
+## Trying it
+You need Stet, and Node 22.15 or later. Start the server from this folder, with an address and a password for its first admin, who is also a mentor:
 
     ADMIN_EMAIL=you@example.com ADMIN_PASSWORD=a-long-password stet run --watch
 
-Open http://127.0.0.1:8081 and sign in as that admin. Set the garden's time zone, and under Crops add the three examples or write your own, and open them. Anyone can then join as a learner, with a code that's mailed to them, which `stet run` prints. Make someone a mentor under People, in the account menu. Admins can demote or disable each other.
+1. Open http://127.0.0.1:8081, and sign in with that address and password.
+2. Under **Crops**, press **Add three example crops**. Choose **Bush beans**, and press **Open to learners**.
+3. Open the same address in a private window, and press **Create an account**. Enter ann@example.com, the name Ann and a password, and press **Join**. The server prints the mail that it would send her. Enter the code from that, and press **Join** again.
+4. As Ann, press **Choose a crop**, **Bush beans** and **Start growing**. Each task says "No deadline yet".
+5. Press **Record sowing**, and **Save** today's date. "Water in and label the row" now says "Due tomorrow", which is her first deadline.
+6. Under that task, press **Write my report**, say what she did, and press **Hand in**.
+7. In the admin's window, open **Reports**, and press **Accept** and then **Accept and lock**.
+8. In Ann's window, the task now says "Accepted". Her day of sowing says "Locked by an accepted task", and she can no longer change it.
 
-The server also starts with no settings, but then nobody can write a crop. Running and testing need Node 22.15 or later, and the tests of layout need Chromium. The full check is `stet prove --thorough`, and then `stet test --thorough --scripts`.
+For a real course, set the time zone under **Garden settings**, and invite the other mentors under **People**. Both are in the account menu. What you save is kept in data/.
+
+## Limits
+- No photo can be removed, and a person's 500 MB is about 100 photos from a phone. After 1,000 photos, the refusal says that the site has no room, though the limit is that person's. The report is taken if it's sent again without its photo.
+- A forecast ignores more time, and taking time back leaves no trace. A report that's sent back after its deadline is late, unless more time is given.
+- Names aren't unique, and a mentor can't correct a member's. Renaming a crop renames its ended sowings too.
+- Nothing links to a disabled person's sowings, and Learners forgets its search on going back.
+- Anyone may join, and can then add 10 MB to Learners, until they're disabled.
+- The app sends no reminders.
 
 ## What's proved
-A *sowing* is one learner's attempt at one crop, and a *look* is the day on which they last answered "Not yet" about a milestone.
-
-### Of every change that's saved
-These hold for every way of saving a change, including any that's added later (src/state.stet and src/sowing_rules.stet). None may skip the proofs.
-- Only the learner changes a sowing's dates, says "Not yet" about it, or ends it.
-- A date can't change once a task that depends on it has been accepted, and that task stays as it was.
-- A new sowing has no dates, corrections, looks, extra time, reports or finished tasks.
-- A sowing is never removed, and never changes once it has ended.
-- Only the learner hands a task in. Only a mentor who isn't that learner accepts it or sends it back, and only while it's handed in. Both need its milestone to be recorded.
-- Each of those steps adds one message, which says who took it and what they did. No earlier message is dropped or changed.
-- Only a mentor who isn't the learner gives more time, changes it or takes it back, and never once the task is accepted. It names the mentor who last gave it.
-- A first report keeps the task as the mentor had written it, and that never changes. An ending keeps the crop's tasks as they stood.
-- Each date that's replaced or cleared stays on record, and no correction is made up.
-- A sowing is only finished once every task is accepted, and only fails once it's sown.
-- No milestone is given a day after the garden's today. Starts, messages, looks and endings are dated today. Once anyone has started a crop, no change of settings turns that day back. That's proved for the moment of the change, and only tested for the hours after.
+These hold for every change that's saved, including any kind that's added later (src/state.stet):
+- Only the learner records their dates, says "Not yet", hands in a task or ends their sowing. Only a mentor reviews a report or changes extra time, and never their own. Only mentors write crops, and only admins change the garden's settings.
+- An accepted task never changes, and nor does the date that it depends on.
+- A new sowing carries nothing over. No sowing is removed, and none changes once it has ended. One is only finished once every task is accepted, and only fails once it's sown.
+- Messages and corrected dates stay on record, and a report keeps its task as the mentor had written it.
+- No milestone is given a day after the garden's today, and messages and endings are dated today. Once anyone has started a crop, saving a new time zone doesn't turn that day back.
 - No crop is opened without a task, or loses its last one while it's open.
-- Only a mentor writes crops, their usual times and their tasks, and only an admin changes the garden's settings.
 
-These are about changes, so they say nothing of what an earlier release saved. A server that refused everything would keep them too, so it's tested that fair steps are accepted. They take the garden's today on trust. Working it out is only tested, and a clock that's set back can still leave a date in the future.
+The server's answers are also proved to follow the rules, as src/brief.stet words them:
+- A sowing has each of its tasks once, with the right deadline and status. None has a deadline, or is late, until its milestone is recorded.
+- Forecasts, stalls and questions have the right days. Neither they, a crop's usual times nor "Not yet" move a deadline.
+- More time is only saved for an allowed day. It moves no other deadline, and no forecast, stall or mark.
+- Learners has the growing sowings of just those who aren't disabled, with the right days behind, stalls and marks, and the right counts of people behind and stalled. Moving a date never hides a stall.
+- Each calendar has just the entries that belong on it, in order of their days.
+- A mentor's decision goes to just the report that they saw, and is refused if that has gained a message or its date has changed.
+- Only its learner or a mentor can open a sowing, and a learner is listed only the open crops.
 
-### Of what the server works out
-The claims' own wording of the rules is in src/brief.stet.
-- **A sowing's tasks** (`assignments.all`). The list has each task once: as it was reported on, or else as it stood when the sowing ended, or else as the mentor has it now. A task has no deadline, and isn't late, until its milestone is recorded. Its deadline is then that date plus its days, or the day that a mentor gave if that's later, so more time never brings it forward. It's late just when that day is over, the sowing is still growing, and it's neither handed in nor accepted. It counts as accepted only if it was accepted in this sowing.
-- **More time** (`extensions.set`). It's only changed while the sowing is growing, on one of its tasks that isn't accepted. A day is only saved if it's from today to 60 days ahead, and later than the task's usual deadline. Nothing else is changed, in that sowing or any other, and no other task's deadline or status moves, nor any forecast, stall, question or mark.
-- **Forecasts, stalls and questions** (`sowings.summary`). A sowing is given just the forecasts, the stall and the question that NOTES.md describes, with the right days and the latest look. No look bears on whether it has stalled. A task that has a forecast has no deadline, and is neither due nor late.
-- **Usual times and "Not yet" move no deadline.** Editing a crop's name or usual times (`crops.update`) changes no sowing and no task. "Not yet" (`outlook.add_look`) is allowed just for the milestone that the sowing is waiting for, and changes nothing but that milestone's look.
-- **Who is behind or stalled** (`roster.roster_of`). A mentor is given the growing sowings of everyone who isn't disabled, and no others. Each is behind by as many days as its oldest late task has been late, and is given as stalled just when it is. The counts of people behind and people stalled are right, and count each person once.
-- **Dates that were put off** (`roster.roster_of`). A date is marked just when it's unlocked, it's cleared or later than it once was, and something is counted from it: a task, or the usual time to a milestone that the sowing is still waiting for. The mark gives the earliest day that it has had. Moving or clearing a date of a stalled sowing leaves it stalled, or marks that date.
-- **Calendars** (`calendar.calendar_of`). Everyone's has their own milestones, forecasts and deadlines, apart from tasks left undone when a sowing ended. A mentor's also has what's owed by everyone else who isn't disabled. There's nothing else on it, the entries are in order of their days, and each has the right day and status.
-- **Reviews** (`reviews.decide`). A report isn't accepted or sent back if it has gained a message, or its milestone has a different date, since the mentor saw it. The mentor's answer goes to that report and no other.
-- **Dates** (`Sowing.set_date`). A date is allowed just when the sowing is growing, the date isn't locked, and it's in order, not in the future and not over a year before the start.
-- **Stopping** (`endings.stop`). It's allowed just when the sowing is the learner's own and is growing. That the sowing then ends is only tested.
-- **Photos** (`photo.clean`). That a photo loses its location is only tested. It's proved that no file crashes the cleaner, apart from two functions that could only overflow at 4 GB, and that copying which way up a photo goes copies only a number from 1 to 8.
-- **Who sees what** (src/access.stet). A request can only open a saved sowing for its learner or a mentor. That doesn't cover who is growing which crop, so it's only tested that this stays private. The list of crops and a crop's page give a learner just the open ones.
-
-Each proof stops at the function or file that it names, so these are only tested:
-- That it's given the right person, list of members and day, that what's saved is what the person entered, and that the page shows the answer.
-- That a step that's allowed is then saved. A date or more time is still refused if it has changed since the person saw it. A full record can refuse a corrected date, though never stopping or "Not yet".
-
-All the proofs take Stet's store and accounts on trust.
-
-## What's checked on every save
-Dates and ranges are in order, a range is within 1 to 365 days, a learner has one growing sowing of a crop, a sowing's crop exists and isn't deleted, only a mentor sets someone else's name, and nobody's own steps take their sowings over 10 MB, apart from stopping or finishing one (src/allowance.stet).
-
-An invitation's sponsor is whoever changed it. No admin's change is saved if it would leave an unused invitation to be a mentor or an admin with a sponsor who is disabled or no longer an admin. That leaves out invitations whose sponsor isn't known.
+The proofs take Stet's store and accounts on trust, and say nothing of what an earlier release saved. Each stops at the function that it's about. `stet prove --list-claims` lists them all, with some smaller ones.
 
 ## What's only tested
-- Everything on the page. That includes the file for a calendar app, "Came on time", what a task says about its extra time, which days have their year, that the month grid doesn't cut off an expected milestone, that a stalled row doesn't say "On track", the order of the rows, what a search finds, that long names leave every column in view, and that the first row fits a phone. A row with a very long list of late tasks can still be taller than the screen.
-- That data from three earlier releases opens as it was, with its deadlines, waiting reports and unused invitations (src/earlier_data.tests).
-- The review queue, including its order and that it leaves out those who are disabled, the learner's first screen and the numbering of attempts.
-- On the Learners screen and the calendars: names and titles, that nothing is listed twice, the other counts and columns, and the lists of ended sowings, of people who haven't begun and of tasks with no date yet.
-- Which day it is in a time zone, and that the garden's day has begun somewhere on Earth, whatever the clock and the zone have been.
-- That a fair step is accepted. src/season.tests plays generated seasons against a plain model of the brief. Two learners grow one crop, say "Not yet", and stop, finish or start again, while a mentor edits its tasks and ranges, gives more time, takes it back and changes the zone.
-- That each rule for a saved change refuses a bad one (src/state.tests).
-- That no reply tells one learner about another's plot, even by a count or a refusal, and that photos are as private as their sowing.
-- That a photo keeps just its picture, colors and orientation (src/photos/). Its pixels and its color profile aren't decoded, so words that someone has put inside those stay.
-- Joining, inviting, withdrawing an invitation, roles and disabling. src/invitations.tests plays generated invitations and removals of admins against a plain model.
-- Races, lost replies, crashes and restarts.
+- It's only tested that the proved functions are given the right person, members and day, and that a fair step is accepted and saved as it was entered. src/season.tests plays generated seasons against a plain model for that.
+- Everything on the page is only tested, including its wording, searches and layout, and the file for a calendar app.
+- So are the queue of reports and its order, My plot, the numbering of attempts, and the rest of what's on Learners and the calendars, such as names and ended sowings.
+- So are joining, invitations, roles and disabling, and that no reply tells one learner about another's plot or photos.
+- So is that a photo loses its location. Words that someone has put inside its pixels or its color profile stay.
+- So are working out the garden's day, races, lost replies, crashes, and opening the data of three earlier releases.
 
-The app sends no reminders.
+A few rules aren't proved, but are checked on every save. Dates and usual times are in order, a learner grows one sowing of a crop at a time, a sown crop isn't deleted, only a mentor sets someone else's name, and a learner's record stays within its room. An invitation to be a mentor or an admin keeps an admin as its sponsor, if its sponsor is known.
+
+To check it all, run `stet prove --thorough`, and then `stet test --thorough --scripts`. The tests of layout need Chromium.
 
 ## Finding your way
-- share/ has what both sides use: milestones, tasks and how a deadline and a forecast are worked out.
-- src/ is the server. Begin with sowing.stet, state.stet and access.stet. Each file's tests are beside it, and src/photos/ cleans photos.
+- share/ has what both sides use, such as milestones, tasks and how a deadline is worked out.
+- src/ is the server, and is best begun at sowing.stet, state.stet and access.stet. The tests are beside it, and their shared helpers are in scenes.tests.
 - site/ is the page, which starts in site/src/app.stet.
 
 The page uses Stet's look, icons, data_table, zoomable, dialog, toasts, tabs, menus, tooltips and combobox. It leaves these parts:
@@ -101,3 +80,9 @@ For a hosting service, run `stet release --verify --target x86_64-linux-gnu` and
 - DATA is the folder that it saves in, which has to be on a disk that lasts. After the first start, set DATA_THERE=1, so that it won't start empty if that disk is missing. Back it up with `out/backup --from FOLDER --to NEW_FOLDER`, and never with cp.
 - ADMIN_EMAIL and ADMIN_PASSWORD add an admin. Use an address that's yours, since its mail can reset the password. If no admin can sign in, a new address adds another.
 - SMTP is the mail relay's HOST:PORT, and SMTP_LOGIN is user:password@HOST if it needs a login. MAIL_FROM is the sender's address, and SITE_URL is where a mail's links lead.
+
+## Upgrading
+Back up first, since an earlier release may not be able to read what this one saves.
+- Photos that an earlier release saved may still tell a mentor where they were taken.
+- Crops from before usual times have none. Give them theirs under **Edit crop**, or their sowings get no forecasts, and can only stall before they're sown.
+- Earlier releases didn't note who sent an invitation. If you removed an admin before upgrading, look through **People** for any that they left. The next removal of an admin withdraws all such invitations to be a mentor or an admin.
