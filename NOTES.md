@@ -52,6 +52,7 @@
 
 ### People and invitations
 - Mentors work as a team, so any of them may edit any crop. A mentor can grow crops too. Their calendar also has what everyone else owes, but its download has only their own.
+- Admins can demote or disable each other, but not themselves.
 - People sign in again every 30 days.
 - Someone whose account is disabled leaves the Learners screen and the mentors' calendars, and their reports leave the Reports screen and every count of waiting reports. Those can still be reviewed on their sowing.
 - Disabling or demoting an admin withdraws each unused invitation to be a mentor or an admin that they sponsor, even if it has expired or is disabled. Restoring the admin doesn't bring it back, but the address can be invited afresh. Someone who is only invited to be an admin isn't one yet, so disabling or demoting them withdraws nothing.
@@ -59,27 +60,24 @@
 
 ### The garden's day
 - A day ends at midnight in the garden's time zone, which is UTC until an admin sets one.
-- Once anyone has started a crop, no change of zone turns the garden's day back. After a move to a zone that's behind, it stays on the day that it had reached, until that day ends in the new zone, which can be up to 26 hours later.
+- After a move to a zone that's behind, a garden where anyone has started a crop stays on the day that it had reached, until that day ends in the new zone, which can be up to 26 hours later.
 - If the server's clock is set back, the garden follows it, even to before such a move. Anything dated meanwhile stays in the future, and a learner can correct such a date unless it has locked.
 
 ### Crops and tasks
-- A crop begins closed, and needs a task before it can be opened. It can have 60, each due 0 to 365 days after its milestone.
-- An open crop's last task can't be removed, and the mentor is told to close the crop first. A closed crop may lose it. One that an earlier release left open with no task stays open.
+- A crop begins closed. It can have 60 tasks, each due 0 to 365 days after its milestone.
+- A mentor who tries to remove an open crop's last task is told to close the crop first, and can then remove it. A crop that an earlier release left open with no task stays open.
 - Closing a crop stops new sowings. Those who are growing it carry on, and may start again if it fails.
-- A crop that anyone has sown can't be deleted.
 - Writing, editing or removing a task applies at once to every growing sowing that hasn't reported on it, so it can make someone late at once.
 
 ### Sowings and their dates
 - A date can be up to a year before the day that the learner started that sowing in the app. They may move it until it locks, even to a day after their report.
 - The dates that a milestone had before it was corrected are shown on its sowing, and in the form where a mentor would lock it.
 - Accepting a task locks only its own milestone, for good, and the page first says which date will lock. So the day of sowing can still move after a task that follows sprouting is accepted.
-- Starting again needs a recorded sowing day, and finishing needs every task to be accepted.
 - A sowing that has ended keeps the tasks that it had, and its waiting reports are never reviewed.
-- A milestone's day or an earlier day of it, and any day in a mark, a forecast, a stall or more time, has its year if it's over 300 days from today. A day that would have its weekday, as in "Mon, Mar 1", has the year in the weekday's place, and also has it if it's in another year. So a deadline, or the day of a message or an ending, only has its year in another year.
+- A day has its year if it's over 300 days from today, wherever it's a milestone's day or an earlier day of one, or is in a mark, a forecast, a stall or "More time until". Any day that would have its weekday, as in "Mon, Mar 1", also has its year if that isn't this one, and the year then takes the weekday's place.
 
 ### Reports and their queue
 - A report needs words, and so does sending one back. A learner can add to one that's waiting, until the task has 50 messages.
-- A task that's sent back keeps its deadline, so it's late again if that has passed.
 - A mentor's reply is on the learner's first screen for a week, or until they answer it.
 - If a date is cleared, the reports that depend on it leave the queue until it's recorded again.
 - The Reports screen shows the 50 reports that have waited longest, and counts the rest. Each has waited since its first unanswered message came, within a day too, and even if the server's clock has been set back. So it keeps its place when it's added to, or comes back after a cleared date or a disabled account, and takes a new place after being sent back. Reports from an earlier release have only their day, so they come before all the others: by day, and then by who joined first, the crop and the task's place in the course.
@@ -87,7 +85,7 @@
 ### Photos and room
 - A JPEG, PNG, WebP or GIF keeps only its picture, its colors and which way up it goes. The picture is unchanged, and an animation still plays. A color profile is kept whole. The file's name is dropped too, since that can tell a place.
 - A photo that's cut off, or too damaged to tell its picture from the rest, is refused with its report. The message is at the photo field, and the words stay in the form. If only its Exif can't be read, it loses that, and so isn't turned.
-- A photo may have 10 MB, and each person may keep 1,000 of them, or 500 MB.
+- A photo may have 10 MB.
 - One person's sowings may take 10 MB, apart from photos. That counts their text, the tasks that they keep, and 10 KB for each sowing, and holds about 70 crops of 20 tasks, with 2,000 plain letters in each task and each report. Nothing frees room, so the owner of a full record needs a new account or a higher limit. There's no limit on the number of accounts or of requests.
 - Stopping or finishing, with its note, is never refused for lack of room, so each crop that's still growing can take a record further over. "Not yet" and more time take no room. Any other step of the learner's that would go over is refused, including starting again, though a mentor can still review them.
 
